@@ -1,0 +1,39 @@
+// How much rope there is, and where it is. Lengths are whole numbers, so no amount of hauling can
+// round any rope away.
+
+// A mil is a thousandth of an inch.
+pub const mils_per_foot = 12_000
+
+pub type Mils = Size
+
+// A rope's length is fixed when it's cut. Each bit of it is out in the shaft or coiled on a winch.
+pub type Stock { pub readonly length: Int, pub readonly out: Int, pub readonly coiled: Int }
+  claim @out + @coiled == @length
+  claim @out >= 0 and @coiled >= 0
+
+pub fn Stock.new(out: Mils, coiled: Mils) -> Stock {
+  claim result.out == out and result.coiled == coiled
+
+  Stock { length: out + coiled, out, coiled }
+}
+
+// Winds rope in, or pays it out if the amount is negative. Returns how much moved, which falls
+// short only when there's no more to move.
+pub fn Stock.haul(edit self, amount: Int) -> Int {
+  claim @length == old @length
+  claim @out == old @out - result and @coiled == old @coiled + result
+  claim min(amount, 0) <= result <= max(amount, 0)
+  claim result == amount or (amount > 0 and @out == 0) or (amount < 0 and @coiled == 0)
+
+  moved = amount.clamp(-@coiled, @out)
+  @out -= moved
+  @coiled += moved
+  moved
+}
+
+pub fn to_feet(mils: Int) -> F64 { F64(mils) / F64(mils_per_foot) }
+
+// This rounds up, so that a rope that's cut to fit starts out unstretched.
+pub fn to_mils(feet: F64) -> Mils {
+  (feet * F64(mils_per_foot)).ceil().to_int_clamped(0, 1 << 50)
+}
