@@ -1,0 +1,87 @@
+import ./part { Part }
+import ./route { Side }
+
+const centers = [Vector(10.3, 20.1), Vector(20.3, 10.2), Vector(30.3, 20.3), Vector(23.21, 10.3)]
+
+// The wheels are 0 to 3, and the last touches the second. The rope starts at ring 9.
+fn board() -> Parts {
+  var parts = Parts()
+  for id, center in centers { parts[id] = Part(id, :pulley, center, :pinned) }
+  parts[9] = Part(9, :ring, Vector(2.0, 15.0), :pinned)
+  parts
+}
+
+fn led_through(points: [(F64, F64)]) -> List<(PartId, Side)> {
+  parts = board()
+  var thread = Thread(9, parts)
+  for (x, y) in points { thread.lead(Vector(x, y), parts) }
+  thread.route.wraps.map(wrap => (wrap.wheel, wrap.side))
+}
+
+test "a rope that's led over, under and over lists those wheels in that order" {
+  expect led_through([
+    (10.0, 25.0), (18.0, 5.0), (26.0, 5.0), (28.0, 25.0), (35.0, 25.0), (35.0, 5.0),
+  ]) == [(0, :clockwise), (1, :counterclockwise), (3, :counterclockwise), (2, :clockwise)]
+}
+
+test "going back the same way unwinds it" {
+  expect led_through([(10.0, 25.0), (18.0, 5.0), (26.0, 5.0), (18.0, 5.0), (10.0, 25.0)]).is_empty()
+}
+
+test "the tip gets past a wheel that it meets head on" {
+  parts = board()
+  var thread = Thread(9, parts)
+  thread.lead(Vector(2.0, 20.1), parts)
+  thread.lead(Vector(15.0, 20.1), parts)
+  expect thread.tip.distance_to(Vector(15.0, 20.1)) < 1e-6
+}
+
+test "going round one wheel doesn't throw the tip onto the wrong side of the next" {
+  expect led_through([(39.467, 29.963), (17.096, 6.537)]) == [(1, :clockwise)]
+}
+
+// Imagine a plumb line under each wheel. This lists the ones that a path crosses, and which way,
+// and cancels a crossing that's taken straight back. Two paths with the same ends give the same
+// list just when one can be pulled into the other without passing through a wheel.
+fn crossings(path: [Vector]) -> List<(Int, Bool)> {
+  var word = List<(Int, Bool)>()
+  for i in 1..path.size {
+    (from, to) = (path[i - 1], path[i])
+    is_rightward = to.x > from.x
+    for id in if is_rightward { [0, 1, 3, 2] } else { [2, 3, 1, 0] } {
+      center = centers[id]
+      if (from.x < center.x) == (to.x < center.x) { continue }
+      if ((to - from).cross(center - from) > 0.0) != is_rightward { continue }
+      if word.last() == (id, not is_rightward) {
+        _ = word.pop()
+      } else {
+        word.push((id, is_rightward))
+      }
+    }
+  }
+
+  word
+}
+
+test "however it's led, the tight rope passes every wheel as the hand did" (moves: List<(u8, u8)>) {
+  parts = board()
+  var thread = Thread(9, parts), trail: List<Vector> = [thread.tip]
+  for (x, y) in moves {
+    // This scatters small numbers over the board, and off the lines through the wheels' centers.
+    target = Vector((F64(x) * 17.137).floor_mod(40.0), (F64(y) * 11.713).floor_mod(30.0))
+    thread.lead(target, parts)
+    trail.push(target)
+  }
+
+  trail.push(thread.tip)
+  var tight = List<Vector>()
+  for i, span in thread.course(parts).spans {
+    tight.extend([span.from, span.to()])
+    if thread.route.wraps.get(i) is some(wrap) {
+      tight.append(course.arc(wrap, centers[wrap.wheel], span.to()))
+    }
+  }
+
+  expect crossings(tight) == crossings(trail)
+  expect thread.route.wraps.all(wrap => wrap.angle >= 0.0)
+}
