@@ -1,0 +1,137 @@
+// Everything that's in the shaft, and the ways to add to it and take from it.
+import math { tau }
+import ./part { Kind, Mount, Part, Parts }
+import ./rope { Rope, RopeId }
+import ./route { PartId, Route }
+import ./stock { Mils, Stock, mils_per_foot, to_mils }
+import ./thread { Thread }
+import ./vector { Vector }
+
+// These limits keep the page quick and the shaft readable.
+pub const most_parts = 40
+pub const most_ropes = 12
+pub const most_springs = 12
+
+// A rope that's tied to a winch comes with 20 yards to pay out.
+pub const spare_rope = 60 * mils_per_foot
+
+pub type SpringId = Int
+pub type Stiffness = Int where 50 <= it <= 1000  // This is in pounds for each foot of stretch.
+
+pub data Spring {
+  key id: SpringId,
+  start: PartId,
+  finish: PartId,
+  rest_length: F64,
+  stiffness: Stiffness = 300,
+}
+
+pub fn Spring.name(self) -> Text { "Spring {@id}" }
+
+pub fn Spring.reach(self, parts: Parts) -> Vector { parts[@finish].eye() - parts[@start].eye() }
+
+pub table Refusal | message: Str {
+  too_many        | "The shaft can't take any more of those."
+  no_room         | "There's no room for that here."
+  same_part       | "Tie the other end to a different part."
+  winch_in_use    | "That winch already has a rope."
+  two_winches     | "A rope can have a winch at only one end."
+}
+
+pub data Rig { parts: Parts = Parts(), ropes: List<Rope> = [], springs: List<Spring> = [] }
+
+// Puts a new part in the nearest clear space.
+pub fn Rig.add(edit self, kind: Kind, near: Vector, mount: Mount) -> ignorable PartId {
+  if @parts.size >= most_parts { fail Refusal.too_many }
+  id = first_unused(@parts.keys())
+  number = first_unused(@parts.values().filter(part => part.kind == kind).map(part => part.number))
+  position = @room_for(kind, near) else fail Refusal.no_room
+  @parts[id] = Part { ..Part(id, kind, position, mount), number }
+  id
+}
+
+pub fn Rig.room_for(self, kind: Kind, near: Vector) -> Vector? {
+  for distance in 0..=24 {
+    for bearing in 0..16 {
+      // Straight up is tried first, so that one thing tends to land on top of another.
+      offset = Vector.at_angle(F64(bearing + 4) * tau / 16.0) * (F64(distance) * 0.3)
+      trial = Part(0, kind, kind.kept_inside(near + offset), :loose)
+      if @parts.all((_, part) => part.gap_to(trial).width > -1e-9) { return trial.position }
+    }
+  }
+
+  none
+}
+
+fn first_unused(numbers: [Int]) -> Int {
+  var number = 1
+  while numbers.has(number) { number += 1 }
+  number
+}
+
+pub fn Rig.start_thread(self, start: PartId) -> Thread {
+  if @is_winch_in_use(start) { fail Refusal.winch_in_use }
+  Thread(start, @parts)
+}
+
+// Leads a thread to a part, and ties it off there.
+pub fn Rig.tie_off(edit self, take thread: Thread, finish: PartId) -> ignorable RopeId {
+  thread.lead(@parts[finish].eye(), @parts)
+  @add_rope(thread.start, thread.route, finish)
+}
+
+// The new rope is cut to fit, with no slack and no stretch.
+pub fn Rig.add_rope(edit self, start: PartId, route: Route, finish: PartId) -> ignorable RopeId {
+  if @ropes.size >= most_ropes { fail Refusal.too_many }
+  if start == finish { fail Refusal.same_part }
+  if @is_winch(start) and @is_winch(finish) { fail Refusal.two_winches }
+  if @is_winch_in_use(start) or @is_winch_in_use(finish) { fail Refusal.winch_in_use }
+
+  id = first_unused(@ropes.map(rope => rope.id))
+  var rope = if @is_winch(start) {
+    Rope { id, start: finish, route: route.reversed(), finish: start, stock: Stock(0, 0) }
+  } else {
+    Rope { id, start, route, finish, stock: Stock(0, 0) }
+  }
+
+  needed = to_mils(rope.follow(@parts).length)
+  rope.stock = Stock(needed, if @is_winch(rope.finish) { spare_rope } else { 0 })
+  @ropes.push(rope)
+  id
+}
+
+pub fn Rig.is_winch(self, id: PartId) -> Bool { @parts[id].kind == :winch }
+
+fn Rig.is_winch_in_use(self, id: PartId) -> Bool {
+  @is_winch(id) and @ropes.any(rope => rope.finish == id)
+}
+
+// The new spring is at rest.
+pub fn Rig.add_spring(edit self, start: PartId, finish: PartId) -> ignorable SpringId {
+  if @springs.size >= most_springs { fail Refusal.too_many }
+  if start == finish { fail Refusal.same_part }
+  id = first_unused(@springs.map(spring => spring.id))
+  rest_length = @parts[start].eye().distance_to(@parts[finish].eye())
+  @springs.push(Spring { id, start, finish, rest_length })
+  id
+}
+
+// Whatever was tied to the part goes with it. A rope that only wrapped it keeps its length.
+pub fn Rig.remove(edit self, id: PartId) {
+  @springs.retain(spring => spring.start != id and spring.finish != id)
+  @ropes.retain(rope => not rope.is_tied_to(id))
+  before = copy @parts
+  @parts.retain((other, _) => other != id)
+  for edit rope in @ropes {
+    if rope.wraps(id) { rethread(edit rope, before, @parts) }
+  }
+}
+
+// Just striking the wheel off the list would let the rope jump through any others that are under
+// it. So this leads it along the line where it lay, and it comes to rest on those.
+fn rethread(edit rope: Rope, before: Parts, parts: Parts) {
+  var thread = Thread(rope.start, parts)
+  for point in rope.outline(before, span => [span.from, span.to()]) { thread.lead(point, parts) }
+  rope.route = thread.route
+  rope.follow(parts)
+}

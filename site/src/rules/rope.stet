@@ -1,0 +1,43 @@
+import ./course { Course }
+import ./part { Parts }
+import ./route { PartId, Route }
+import ./stock { Stock, to_feet }
+import ./thread { tied_to }
+import ./vector { Vector }
+
+pub type RopeId = Int
+
+// If a rope has a winch, that's always at its finish.
+pub data Rope { key id: RopeId, start: PartId, route: Route, finish: PartId, stock: Stock }
+
+pub fn Rope.name(self) -> Text { "Rope {@id}" }
+pub fn Rope.is_tied_to(self, id: PartId) -> Bool { @start == id or @finish == id }
+pub fn Rope.wraps(self, id: PartId) -> Bool { @route.wraps.any(wrap => wrap.wheel == id) }
+
+pub fn Rope.course(self, parts: Parts) -> Course {
+  Course(tied_to(@start, parts), @route, tied_to(@finish, parts), parts)
+}
+
+pub fn Rope.follow(edit self, parts: Parts) -> ignorable Course {
+  course.follow(tied_to(@start, parts), edit @route, tied_to(@finish, parts), parts)
+}
+
+// How many feet longer its course is than the rope that's out. That's negative if it has slack.
+pub fn Rope.stretch(self, course: Course) -> F64 { course.length - to_feet(@stock.out) }
+
+// The parts that it touches, from start to finish. Each span runs from one of these to the next.
+pub fn Rope.stops(self) -> List<PartId> {
+  [@start] + @route.wraps.map(wrap => wrap.wheel) + [@finish]
+}
+
+// Points along the whole rope. `shape` gives the ones for a span, including both of its ends.
+pub fn Rope.outline(self, parts: Parts, shape: fn(course.Span) -> List<Vector>) -> List<Vector> {
+  var points = List<Vector>()
+  for i, span in @course(parts).spans {
+    points.append(shape(span))
+    wrap = @route.wraps.get(i) else break
+    points.append(course.arc(wrap, parts[wrap.wheel].position, span.to()))
+  }
+
+  points
+}
