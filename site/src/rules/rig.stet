@@ -1,5 +1,6 @@
 // Everything that's in the shaft, and the ways to add to it and take from it.
 import math { tau }
+import ./motion { Source }
 import ./part { Kind, Mount, Part, Parts }
 import ./rope { Rope, RopeId }
 import ./route { PartId, Route }
@@ -38,7 +39,15 @@ pub table Refusal | message: Str {
   two_winches     | "A rope can have a winch at only one end."
 }
 
-pub data Rig { parts: Parts = Parts(), ropes: List<Rope> = [], springs: List<Spring> = [] }
+pub data Rig {
+  parts: Parts = Parts(),
+  ropes: List<Rope> = [],
+  springs: List<Spring> = [],
+  loads: Map<Source, F64> = Map(),
+}
+
+// How many pounds something exerted during the latest tick.
+pub fn Rig.load(self, source: Source) -> F64 { @loads.get(source) else 0.0 }
 
 // Puts a new part in the nearest clear space.
 pub fn Rig.add(edit self, kind: Kind, near: Vector, mount: Mount) -> ignorable PartId {

@@ -1,0 +1,97 @@
+// These compare the motion with answers from a mechanics textbook.
+import math
+import ./helpers { passing, run }
+
+// Sandbags 1 and 2 hang from the ends of rope 1, which runs over two fixed pulleys.
+fn atwood(left: part.Pounds, right: part.Pounds) -> Rig {
+  var rig = Rig {}
+  rig.add(:sandbag, Vector(8.75, 20.0), :loose)
+  rig.add(:sandbag, Vector(21.25, 20.0), :loose)
+  rig.add(:pulley, Vector(10.0, 43.0), :pinned)
+  rig.add(:pulley, Vector(20.0, 43.0), :pinned)
+  rig.parts[1].pounds = left
+  rig.parts[2].pounds = right
+  rig.add_rope(1, passing([(3, :clockwise), (4, :clockwise)]), 2)
+  rig
+}
+
+// How far something goes from rest in one second, for each unit of acceleration, with drag of 0.35.
+const one_second = (0.35 - 1.0 + (-0.35).exp()) / (0.35 * 0.35)
+
+test "unequal weights accelerate as in Atwood's machine" {
+  var rig = atwood(300, 100)
+  run(edit rig, 1.0)
+  fall = 32.2 * (300.0 - 100.0) / (300.0 + 100.0) * one_second
+  expect rig.parts[1].position.y.is_near(20.0 - fall, 0.05)
+  expect rig.parts[2].position.y.is_near(20.0 + fall, 0.05)
+  expect rig.load(:rope(1)).is_near(2.0 * 300.0 * 100.0 / 400.0, 0.5)
+}
+
+test "equal weights stay where they are" {
+  var rig = atwood(400, 400)
+  run(edit rig, 5.0)
+  expect rig.parts[1].position.y.is_near(20.0, 0.02) and rig.load(:rope(1)).is_near(400.0, 0.1)
+}
+
+test "when the heavy weight lands, the light one flies on and the rope goes slack" {
+  var rig = atwood(150, 100)
+  while rig.parts[1].height() > 0.001 { step(edit rig) }
+  run(edit rig, 0.1)
+  speed = rig.parts[2].velocity.y
+  run(edit rig, 0.1)
+  expect rig.load(:rope(1)) == 0.0
+  expect rig.parts[2].velocity.y.is_near(speed - (32.2 + 0.35 * speed) * 0.1, 0.1)
+
+  run(edit rig, 8.0)
+  expect rig.load(:rope(1)).is_near(100.0, 0.1) and rig.parts[2].position.y.is_near(38.4, 0.02)
+}
+
+test "a wheel that hangs from another rope makes a double Atwood's machine" {
+  var rig = Rig {}
+  heavy = rig.add(:sandbag, Vector(8.75, 20.0), :loose)
+  wheel = rig.add(:pulley, Vector(21.25, 35.0), :loose)
+  light = rig.add(:ring, Vector(20.0, 15.0), :loose)
+  middle = rig.add(:ring, Vector(22.5, 15.0), :loose)
+  left = rig.add(:pulley, Vector(10.0, 43.0), :pinned)
+  right = rig.add(:pulley, Vector(20.0, 43.0), :pinned)
+  rig.parts[heavy].pounds = 500
+  rig.parts[light].pounds = 100
+  rig.parts[middle].pounds = 300
+  rig.add_rope(heavy, passing([(left, :clockwise), (right, :clockwise)]), wheel)
+  rig.add_rope(light, passing([(wheel, :clockwise)]), middle)
+  run(edit rig, 1.0)
+
+  // The lower pair weighs on its wheel as 4 * 100 * 300 / 400 pounds would, and the wheel is 20.
+  rise = 32.2 * (500.0 - 320.0) / (500.0 + 320.0)
+  spread = (32.2 + rise) / 2.0
+  expect rig.parts[heavy].position.y.is_near(20.0 - rise * one_second, 0.1)
+  expect rig.parts[light].position.y.is_near(15.0 + (rise + spread) * one_second, 0.1)
+  expect rig.parts[middle].position.y.is_near(15.0 + (rise - spread) * one_second, 0.1)
+}
+
+test "a weight on a spring bobs at its natural rate, and settles by Hooke's law" {
+  var rig = Rig {}
+  ring = rig.add(:ring, Vector(10.0, 40.0), :pinned)
+  car = rig.add(:car, Vector(10.0, 30.0), :loose)
+  rig.parts[car].pounds = 600
+  rig.add_spring(ring, car)
+  var ticks = 0
+  while rig.parts[car].velocity.y <= 0.0 {
+    step(edit rig)
+    ticks += 1
+  }
+
+  expect (F64(ticks) / 240.0).is_near(math.pi * (600.0 / 32.2 / 300.0).sqrt(), 0.02)
+  run(edit rig, 25.0)
+  expect rig.parts[car].position.y.is_near(28.0, 0.01)
+}
+
+test "a piano that's dropped on a light sandbag comes to rest on top of it" {
+  var rig = Rig {}
+  bag = rig.add(:sandbag, Vector(10.0, 0.0), :loose)
+  piano = rig.add(:piano, Vector(10.0, 40.0), :loose)
+  rig.parts[bag].pounds = 20
+  run(edit rig, 6.0)
+  expect rig.parts[piano].height().is_near(3.2, 0.01)
+  expect rig.load(:push(bag, :floor)).is_near(980.0, 1.0)
+}
