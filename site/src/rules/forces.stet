@@ -6,6 +6,7 @@ import ./rope { Rope }
 import ./route { PartId }
 import ./shaft
 import ./solver { Action, Elastic, Force, tick }
+import ./stock { to_feet }
 import ./vector { Vector }
 
 // A rope stretches by an inch under 1,250 pounds.
@@ -19,8 +20,7 @@ const contact_give = 1e-4
 // No two things can close a wider gap than this in one tick.
 const contact_range = 0.5
 
-// `hauled` is how many feet of it a winch has just taken in.
-pub fn of_rope(rope: Rope, course: Course, hauled: F64) -> Force {
+pub fn of_rope(rope: Rope, course: Course) -> Force {
   // A rope never pushes, and it doesn't pull while it has slack.
   claim every pounds: F64 {
     if result.range.allows(pounds) {
@@ -36,7 +36,7 @@ pub fn of_rope(rope: Rope, course: Course, hauled: F64) -> Force {
     stretch,
     stiffness: rope_stiffness,
     damping: rope_damping,
-    shrinking: hauled / tick,
+    shrinking: to_feet(rope.winch.speed) / tick,
   }
 
   elastic.force(pulls(rope, course), if stretch > 0.0 { :one_way } else { :idle })
@@ -62,13 +62,17 @@ fn add_pull(edit actions: List<Action>, part: PartId, direction: Vector) {
 }
 
 pub fn of_spring(spring: Spring, parts: Parts) -> Force {
-  reach = spring.reach(parts)
-  stretch = reach.length() - spring.rest_length
-  elastic = Elastic { stretch, stiffness: F64(spring.stiffness), damping: spring_damping }
-  elastic.force(
-    opposed(spring.start, spring.finish, reach.direction()),
-    :either_way(F64.infinity()),
-  )
+  elastic = Elastic {
+    stretch: spring.stretch(parts),
+    stiffness: F64(spring.stiffness),
+    damping: spring_damping,
+  }
+
+  elastic.force(spring_pulls(spring, parts), :either_way(F64.infinity()))
+}
+
+pub fn spring_pulls(spring: Spring, parts: Parts) -> List<Action> {
+  opposed(spring.start, spring.finish, spring.reach(parts).direction())
 }
 
 fn opposed(part: PartId, other: PartId, direction: Vector) -> List<Action> {

@@ -1,5 +1,6 @@
 // Moves everything in the shaft on by one tick.
 import ./forces { Surface }
+import ./hand { Axis, Hand }
 import ./part { Part }
 import ./rig { Rig, SpringId, most_parts }
 import ./rope { RopeId }
@@ -15,7 +16,12 @@ pub const drag = Vector(1.2, 0.35)
 // At this speed a part moves a fifth of a wheel's radius in a tick, so no wheel can jump a rope.
 const top_speed = 60.0
 
-pub type Source = rope(RopeId) | spring(SpringId) | push(PartId, Surface) | rub(PartId, Surface)
+pub type Source =
+  | rope(RopeId)
+  | spring(SpringId)
+  | push(PartId, Surface)
+  | rub(PartId, Surface)
+  | hand(Axis)
 
 // The forces of one tick, and where each comes from.
 type Balance { sources: List<Source> = [], forces: List<Force> = [] }
@@ -25,15 +31,68 @@ fn Balance.add(edit self, source: Source, take force: Force) {
   @forces.push(force)
 }
 
-pub fn step(edit rig: Rig) {
-  var bodies = List.filled(most_parts + 1, Body {})
-  for id, part in rig.parts {
-    if part.mount == :loose { bodies[id] = in_free_fall(part) }
+pub fn step(edit rig: Rig, hand: Hand? = none) {
+  claim keeps_its_ropes(old rig, rig)
+
+  for edit rope in rig.ropes {
+    rope.winch.turn(edit rope.stock, rig.loads.get(:rope(rope.id)) else 0.0)
   }
 
+  var bodies = List.filled(most_parts + 1, Body {})
+  for id, part in rig.parts {
+    if part.mount == :loose or hand?.part == id { bodies[id] = in_free_fall(part) }
+  }
+
+  rig.loads = balance_forces(rig, hand, edit bodies)
+  for id, edit part in rig.parts {
+    part.velocity = bodies[id].velocity.limited_to(top_speed)
+    part.position += part.velocity * tick
+  }
+
+  follow_ropes(edit rig)
+  take_off_nails(edit rig)
+}
+
+// While time is paused, the part in the hand still moves, as far as the others allow.
+pub fn step_paused(edit rig: Rig, hand: Hand) {
+  claim keeps_its_ropes(old rig, rig)
+
+  var bodies = List.filled(most_parts + 1, Body {})
+  bodies[hand.part] = in_free_fall(rig.parts[hand.part])
+  rig.loads = balance_forces(rig, hand, edit bodies)
+
+  edit part = rig.parts[hand.part]
+  part.velocity = bodies[hand.part].velocity.limited_to(top_speed)
+  part.position += part.velocity * tick
+  follow_ropes(edit rig)
+}
+
+// The same ropes are tied to the same parts, and none has gained or lost any length.
+spec fn keeps_its_ropes(before: Rig, after: Rig) -> Bool {
+  after.ropes.size == before.ropes.size and every i, was in before.ropes {
+    now = after.ropes[i]
+    now.stock.out + now.stock.coiled == was.stock.out + was.stock.coiled
+      and now.start == was.start
+      and now.finish == was.finish
+  }
+}
+
+fn follow_ropes(edit rig: Rig) {
+  claim keeps_its_ropes(old rig, rig)
+
+  for edit rope in rig.ropes { rope.follow(rig.parts) }
+}
+
+fn balance_forces(rig: Rig, hand: Hand?, edit bodies: [Body]) -> Map<Source, F64> {
   var balance = Balance {}
+  if hand is some(held) {
+    for axis in Axis.all {
+      balance.add(:hand(axis), held.force(rig.parts[held.part], axis))
+    }
+  }
+
   for rope in rig.ropes {
-    balance.add(:rope(rope.id), forces.of_rope(rope, rope.course(rig.parts), 0.0))
+    balance.add(:rope(rope.id), forces.of_rope(rope, rope.course(rig.parts)))
   }
 
   for spring in rig.springs {
@@ -41,10 +100,7 @@ pub fn step(edit rig: Rig) {
   }
 
   balance.add_contacts(rig, bodies)
-  rig.loads = balance.settle(rig, edit bodies)
-
-  for id, edit part in rig.parts { move(edit part, bodies[id].velocity) }
-  for edit rope in rig.ropes { rope.follow(rig.parts) }
+  balance.settle(rig, edit bodies)
 }
 
 fn in_free_fall(part: Part) -> Body {
@@ -73,7 +129,13 @@ fn Balance.settle(edit self, rig: Rig, edit bodies: [Body]) -> Map<Source, F64> 
   loads
 }
 
-fn move(edit part: Part, velocity: Vector) {
-  part.velocity = velocity.limited_to(top_speed)
-  part.position += part.velocity * tick
+// A new hanging pulley comes off its nail once a rope or a spring is placed to hold it up.
+fn take_off_nails(edit rig: Rig) {
+  if rig.parts.all((_, part) => part.mount != :waiting) { return }
+  lifted = rig.ropes.flat_map(rope => forces.pulls(rope, rope.course(rig.parts)))
+    + rig.springs.flat_map(spring => forces.spring_pulls(spring, rig.parts))
+  for action in lifted {
+    edit part = rig.parts[action.part]
+    if part.mount == :waiting and action.direction.y > 0.1 { part.mount = :loose }
+  }
 }

@@ -30,6 +30,7 @@ pub data Spring {
 pub fn Spring.name(self) -> Text { "Spring {@id}" }
 
 pub fn Spring.reach(self, parts: Parts) -> Vector { parts[@finish].eye() - parts[@start].eye() }
+pub fn Spring.stretch(self, parts: Parts) -> F64 { @reach(parts).length() - @rest_length }
 
 pub table Refusal | message: Str {
   too_many        | "The shaft can't take any more of those."

@@ -4,11 +4,19 @@ import ./route { PartId, Route }
 import ./stock { Stock, to_feet }
 import ./thread { tied_to }
 import ./vector { Vector }
+import ./winch { Winch }
 
 pub type RopeId = Int
 
 // If a rope has a winch, that's always at its finish.
-pub data Rope { key id: RopeId, start: PartId, route: Route, finish: PartId, stock: Stock }
+pub data Rope {
+  key id: RopeId,
+  start: PartId,
+  route: Route,
+  finish: PartId,
+  stock: Stock,
+  winch: Winch = Winch {},
+}
 
 pub fn Rope.name(self) -> Text { "Rope {@id}" }
 pub fn Rope.is_tied_to(self, id: PartId) -> Bool { @start == id or @finish == id }

@@ -1,0 +1,25 @@
+// A hand moves a part by force, and only has so much of it. So however the pointer is dragged, it
+// can't pull a rope longer or push one part through another.
+import ./part { Part }
+import ./route { PartId }
+import ./solver { Action, Force }
+import ./vector { Vector }
+
+pub const strength = 3000.0
+const top_speed = 28.0
+
+// The speed at which it closes on its target, for each foot that's left to go.
+const eagerness = 10.0
+
+pub data Hand { part: PartId, target: Vector }
+
+pub table Axis | direction: Vector {
+  across       | Vector(1.0, 0.0)
+  up           | Vector(0.0, 1.0)
+}
+
+pub fn Hand.force(self, part: Part, axis: Axis) -> Force {
+  velocity = ((part.kind.kept_inside(@target) - part.position) * eagerness).limited_to(top_speed)
+  action = Action { part: @part, direction: axis.direction }
+  Force([action], velocity.dot(axis.direction), 1e-6, :either_way(strength))
+}

@@ -1,0 +1,55 @@
+import ./helpers { passing, run }
+import ./motion
+import ./rig { Rig }
+import ./route { Route }
+
+// Rope 1 is strung level between rings 1 and 2, below pulley 3.
+fn clothesline(mount: part.Mount) -> Rig {
+  var rig = Rig {}
+  rig.add(:ring, Vector(5.0, 20.0), :pinned)
+  rig.add(:ring, Vector(35.0, 20.0), :pinned)
+  rig.add(:pulley, Vector(20.0, 30.0), mount)
+  rig.add_rope(1, Route(), 2)
+  rig
+}
+
+test "a pinned part goes where it's taken, and stays there" {
+  var rig = clothesline(:pinned)
+  run(edit rig, 2.0, Hand { part: 3, target: Vector(30.0, 40.0) })
+  run(edit rig, 1.0)
+  expect rig.parts[3].position.distance_to(Vector(30.0, 40.0)) < 0.01
+}
+
+test "a hand can't drag a rope longer, apart from its stretch" {
+  var rig = clothesline(:pinned)
+  run(edit rig, 2.0, Hand { part: 2, target: Vector(43.0, 20.0) })
+  expect rig.parts[2].position.x.is_near(35.0 + 3000.0 / 15_000.0, 0.01)
+}
+
+test "a hand can't drag a wheel through a rope" {
+  var rig = clothesline(:pinned)
+  run(edit rig, 2.0, Hand { part: 3, target: Vector(20.0, 2.0) })
+  expect rig.parts[3].position.y > 16.0
+  expect rig.ropes[0].route.wraps.map(wrap => (wrap.wheel, wrap.side)) == [(3, :counterclockwise)]
+}
+
+test "a hanging pulley waits on its nail until a rope can hold it up" {
+  var rig = clothesline(:waiting)
+  rig.add_rope(3, Route(), rig.add(:sandbag, Vector(20.0, 0.0), :loose))
+  run(edit rig, 1.0)
+  expect rig.parts[3].position.y == 30.0
+
+  run(edit rig, 1.0, Hand { part: 3, target: Vector(20.0, 20.0) })
+  expect rig.parts[3].mount == :loose
+}
+
+test "while time is paused, only the part in the hand moves" {
+  var rig = clothesline(:pinned)
+  bag = rig.add(:sandbag, Vector(10.0, 35.0), :loose)
+  for _ in 0..480 {
+    motion.step_paused(edit rig, Hand { part: 3, target: Vector(30.0, 40.0) })
+  }
+
+  expect rig.parts[3].position.distance_to(Vector(30.0, 40.0)) < 0.01
+  expect rig.parts[bag].position == Vector(10.0, 35.0)
+}

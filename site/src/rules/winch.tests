@@ -1,0 +1,48 @@
+import ./helpers { passing, run }
+import ./rig { Rig, spare_rope }
+import ./route { Route }
+import ./stock { to_feet }
+import ./vector { Vector }
+
+// Piano 1 hangs from a pulley, which rides in a loop of rope 1.
+fn tackle() -> Rig {
+  var rig = Rig {}
+  piano = rig.add(:piano, Vector(10.0, 8.0), :loose)
+  ring = rig.add(:ring, Vector(8.75, 44.0), :pinned)
+  block = rig.add(:pulley, Vector(10.0, 15.0), :waiting)
+  fixed = rig.add(:pulley, Vector(12.5, 43.0), :pinned)
+  winch = rig.add(:winch, Vector(30.0, 2.0), :pinned)
+  rig.add_rope(ring, passing([(block, :counterclockwise), (fixed, :clockwise)]), winch)
+  rig.add_rope(block, Route(), piano)
+  run(edit rig, 2.0)
+  rig
+}
+
+test "a hanging pulley halves both the pull and the lift" {
+  var rig = tackle()
+  before = rig.parts[1].height()
+  rig.ropes[0].winch.lever = :haul
+  run(edit rig, 3.0)
+  rig.ropes[0].winch.lever = :hold
+  run(edit rig, 2.0)
+  expect to_feet(rig.ropes[0].stock.coiled - spare_rope) == 18.0
+  expect rig.parts[1].height().is_near(before + 9.0, 0.01)
+  expect rig.load(:rope(1)).is_near((960.0 + 20.0) / 2.0, 1.0)
+}
+
+test "a winch stalls when the pulley can go no higher" {
+  var rig = tackle()
+  rig.ropes[0].winch.lever = :haul
+  run(edit rig, 14.0)
+  expect rig.ropes[0].winch.speed == 0 and rig.load(:rope(1)).is_near(2000.0, 200.0)
+  expect rig.ropes[0].route.wraps.size == 2
+}
+
+test "paying out empties the drum, and the loose rope pushes nothing" {
+  var rig = tackle()
+  length = rig.ropes[0].stock.length
+  rig.ropes[0].winch.lever = :pay_out
+  run(edit rig, 12.0)
+  expect rig.ropes[0].stock.coiled == 0 and rig.ropes[0].stock.out == length
+  expect rig.load(:rope(1)) == 0.0 and rig.load(:rope(2)) == 0.0
+}
