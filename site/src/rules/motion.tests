@@ -1,6 +1,8 @@
 // These compare the motion with answers from a mechanics textbook.
 import math
 import ./helpers { passing, run }
+import ./scenes { Scene }
+import ./winch { Lever }
 
 // Sandbags 1 and 2 hang from the ends of rope 1, which runs over two fixed pulleys.
 fn atwood(left: part.Pounds, right: part.Pounds) -> Rig {
@@ -94,4 +96,65 @@ test "a piano that's dropped on a light sandbag comes to rest on top of it" {
   run(edit rig, 6.0)
   expect rig.parts[piano].height().is_near(3.2, 0.01)
   expect rig.load(:push(bag, :floor)).is_near(980.0, 1.0)
+}
+
+// Someone takes a part, and drags it toward a point or throws it there.
+data Yank { part: u8, x: u8, y: u8, is_thrown: Bool, lever: Lever }
+type Yanks = List<Yank> where it.size <= 5
+
+// How far the rope turns round a wheel's center on its whole way. If the wheel got through the
+// rope, this would jump by a full turn.
+fn winding(outline: [Vector], center: Vector) -> F64 {
+  var angle = 0.0
+  for i in 1..outline.size {
+    angle += (outline[i - 1] - center).angle_to(outline[i] - center)
+  }
+
+  angle
+}
+
+fn windings(rig: Rig) -> List<F64> {
+  var all = List<F64>()
+  for rope in rig.ropes {
+    outline = rope.outline(rig.parts, span => [span.from, span.to()])
+    for id, part in rig.parts {
+      if part.kind == :pulley and not rope.is_tied_to(id) {
+        all.push(winding(outline, part.position))
+      }
+    }
+  }
+
+  all
+}
+
+fn handle_roughly(scene: Scene, yanks: [Yank]) {
+  var rig = scene.rig(), before = windings(rig)
+  for yank in yanks {
+    target = Vector(F64(Int(yank.x) * 17 % 45), F64(Int(yank.y) * 19 % 46))
+    held = Hand { part: Int(yank.part) % rig.parts.size + 1, target }
+    for edit rope in rig.ropes {
+      if rig.parts[rope.finish].kind == :winch { rope.winch.lever = yank.lever }
+    }
+
+    for elapsed in 0..300 {
+      slack = rig.ropes.filter(rope => rope.stretch(rope.course(rig.parts)) < -0.03)
+      step(edit rig, if yank.is_thrown and elapsed > 120 { none } else { held })
+      expect slack.all(rope => rig.load(:rope(rope.id)) == 0.0)
+      expect rig.ropes.all(rope => rig.load(:rope(rope.id)) >= 0.0)
+
+      now = windings(rig)
+      for i, angle in now { expect angle.is_near(before[i], 1.0) }
+      before = now
+    }
+
+    for contact in forces.contacts(rig.parts) { expect contact.gap.width > -0.2 }
+  }
+}
+
+test "however a scene is handled, no rope pushes or goes through a wheel" (
+  scene: Scene,
+  yanks: Yanks,
+) {
+  set_time_limit(5m)
+  if scene != :empty { handle_roughly(scene, yanks) }
 }

@@ -11,7 +11,7 @@ pub table Lever | speed: Int {
 }
 
 // A winch that started at full speed would jerk its load into the air.
-const pickup = 4
+const pickup = 2
 
 pub data Winch { lever: Lever = :hold, speed: Int = 0 }
 
