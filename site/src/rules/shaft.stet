@@ -8,3 +8,7 @@ pub type Floor = Int where 0 <= it <= 3
 pub const top_floor = 3
 
 pub fn level_of(floor: Int) -> F64 { F64(floor) * story }
+
+pub fn sign_for(floor: Int) -> Text {
+  if floor == 0 { "G" } else { "{floor}" }
+}

@@ -1,0 +1,34 @@
+// Ways for a page test to read the drawing, in feet.
+import test_tabs { BrowserTab, css, open_tab }
+import ./rules/vector { Vector }
+
+pub fn open_scene(title: Str) -> BrowserTab {
+  tab = open_tab("/")
+  tab.set_frame_rate(20)
+  tab.click(title)
+  tab
+}
+
+pub fn part(name: Str) -> Text { css(".part[aria-label='{name}']") }
+
+pub fn position(tab: BrowserTab, name: Str) -> Vector {
+  transform = tab.attribute(part(name), "transform") else panic("{name} has no place")
+  in_feet(transform.replace("translate(", "").replace(")", ""))
+}
+
+pub fn rope_points(tab: BrowserTab, rope: Int) -> List<Vector> {
+  path = tab.attribute(css("[data-rope='{rope}'] .fiber"), "d") else panic("the rope has no path")
+  path.replace("M ", "").split_text(" L ").list().map(pair => in_feet(pair))
+}
+
+pub fn drawn_length(tab: BrowserTab, rope: Int) -> F64 {
+  points = rope_points(tab, rope)
+  var length = 0.0
+  for i in 1..points.size { length += points[i - 1].distance_to(points[i]) }
+  length
+}
+
+fn in_feet(pair: Str) -> Vector {
+  numbers = pair.split(' ').list().map(word => word.to_float() else panic("{word} isn't a number"))
+  Vector(numbers[0] / 10.0, 45.0 - numbers[1] / 10.0)
+}
