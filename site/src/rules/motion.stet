@@ -6,6 +6,7 @@ import ./rig { Rig, SpringId, most_parts }
 import ./rope { RopeId }
 import ./route { PartId }
 import ./solver { Body, Force, tick }
+import ./spin
 import ./vector { Vector }
 
 pub const gravity = 32.2
@@ -47,6 +48,7 @@ pub fn step(edit rig: Rig, hand: Hand? = none) {
   for id, edit part in rig.parts {
     part.velocity = bodies[id].velocity.limited_to(top_speed)
     part.position += part.velocity * tick
+    part.spin.coast()
   }
 
   follow_ropes(edit rig)
@@ -80,7 +82,10 @@ spec fn keeps_its_ropes(before: Rig, after: Rig) -> Bool {
 fn follow_ropes(edit rig: Rig) {
   claim keeps_its_ropes(old rig, rig)
 
-  for edit rope in rig.ropes { rope.follow(rig.parts) }
+  for edit rope in rig.ropes {
+    course = rope.follow(rig.parts)
+    if rope.stretch(course) > 0.0 { spin.drive_wheels(rope, course, edit rig.parts) }
+  }
 }
 
 fn balance_forces(rig: Rig, hand: Hand?, edit bodies: [Body]) -> Map<Source, F64> {

@@ -1,6 +1,7 @@
 // The things in the shaft, apart from ropes and springs.
 import ./route { PartId }
 import ./shaft
+import ./spin { Spin }
 import ./vector { Vector }
 
 // A rope runs in a groove that's below the rim, so it always fits between two wheels that touch.
@@ -32,6 +33,7 @@ pub data Part {
   velocity: Vector = Vector {},
   pounds: Pounds,
   mount: Mount,
+  spin: Spin = Spin {},
 }
 
 pub type Parts = Map<PartId, Part>

@@ -71,7 +71,7 @@ view Piano(pounds: Int) {
 view Pulley(part: Part) {
   <g class="sheave" class.hanging={part.mount != :pinned}>
     <circle class="web" r="13"/>
-    <g class="spokes">
+    <g class="spokes" transform="rotate({(-part.spin.angle.to_degrees()).to_fixed(1)})">
       <path d="M-12 0 H12 M-6 -10.4 L6 10.4 M6 -10.4 L-6 10.4"/>
     </g>
     <circle class="hub" r="4"/>

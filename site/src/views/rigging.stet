@@ -1,4 +1,5 @@
 // Drawings of the ropes and the springs.
+import ../rules/drape { drape }
 import ../rules/part { Parts }
 import ../rules/rig { Spring }
 import ../rules/rope { Rope }
@@ -6,7 +7,7 @@ import ../rules/vector { Vector }
 import ./picture
 
 pub view RopeLine(rope: Rope, parts: Parts) {
-  <Cord id={rope.id} points={rope.outline(parts, span => [span.from, span.to()])}/>
+  <Cord id={rope.id} points={drape(rope, parts)}/>
 }
 
 // The strands are dashes, measured from the rope's start, so they travel with the rope itself.

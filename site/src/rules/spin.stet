@@ -1,0 +1,27 @@
+// Turns the wheels to match the rope that runs over them. It's only for show, since a wheel has no
+// inertia of its own.
+import math { tau }
+import ./course { Course }
+import ./part { Parts, groove_radius }
+import ./rope { Rope }
+import ./solver { tick }
+
+// These are in radians, counterclockwise.
+pub data Spin { angle: F64 = 0.0, per_second: F64 = 0.0 }
+
+// A wheel that no tight rope is driving runs down by itself.
+pub fn Spin.coast(edit self) {
+  @angle = (@angle + @per_second * tick).floor_mod(tau)
+  @per_second *= 1.0 - 2.0 * tick
+}
+
+// A tight rope has one speed all along a span, and a rim has that speed relative to its axle.
+pub fn drive_wheels(rope: Rope, course: Course, edit parts: Parts) {
+  var speed = parts[rope.start].velocity.dot(course.spans[0].direction)
+  for i, wrap in rope.route.wraps {
+    edit wheel = parts[wrap.wheel]
+    rim_speed = speed - wheel.velocity.dot(course.spans[i].direction)
+    wheel.spin.per_second = wrap.side.sign * rim_speed / groove_radius
+    speed = rim_speed + wheel.velocity.dot(course.spans[i + 1].direction)
+  }
+}
