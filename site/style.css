@@ -9,8 +9,6 @@
   --font-heading: "Iowan Old Style", "Palatino Linotype", Georgia, serif;
 }
 
-body { background: #0e171c }
-
 /* Each rope has one of these colors, in the shaft and in the list of ropes. */
 .dye-1 { --dye: #edcf94 }
 .dye-2 { --dye: #f58f72 }
@@ -43,6 +41,8 @@ body { background: #0e171c }
 
 .stage { grid-area: stage }
 #shaft { display: block; width: 100%; border-radius: 10px; user-select: none; touch-action: none }
+#shaft.over-part { cursor: grab }
+#shaft.grabbing { cursor: grabbing }
 
 .intro { grid-area: intro; display: grid; gap: .75rem }
 .invitation { font: 1.1rem/1.4 var(--font-heading); color: var(--cream) }

@@ -1,18 +1,51 @@
-// The rig that's on show, and the clock that moves it.
+// The rig that's on show, the changes that can be made to it, and the clock that moves it.
+import ./rules/hand { Hand }
 import ./rules/motion
+import ./rules/picking { Thing }
+import ./rules/route { PartId }
 import ./rules/scenes { Scene }
-import ./rules/solver { tick }
+import ./rules/solver { tick, ticks_per_second }
+import ./rules/vector { Vector }
+
+// A part that's `arriving` has been let go, and is being taken the rest of the way to its target.
+pub type Holding = nothing | part(Hand) | arriving(Hand, ticks_left: Int)
 
 pub var scene = Scene.three_cars
 pub var rig = Scene.three_cars.rig()
 pub var is_paused = false
+pub var holding = Holding.nothing
+pub var selection: Thing? = none
+
+pub live hand: Hand? = match @holding {
+  :part(held) | :arriving(held, _) => held
+  else => none
+}
 
 pub fn open(chosen: Scene) {
   @scene = chosen
   @rig = chosen.rig()
+  @holding = :nothing
+  @selection = none
 }
 
 pub fn toggle_pause() { @is_paused = not @is_paused }
+pub fn select(thing: Thing?) { @selection = thing }
+
+pub fn pull(id: PartId, target: Vector) {
+  @holding = :part(Hand { part: id, target: @rig.parts[id].kind.kept_inside(target) })
+}
+
+// A loose part flies on from where it is. Any other would stop short of where it was dropped.
+pub fn let_go() {
+  :part(held) = @holding else return
+  if @rig.parts[held.part].mount == :loose and not @is_paused { empty_hand() } else { set_down() }
+}
+
+pub fn set_down() {
+  if @hand is some(held) { @holding = :arriving(held, ticks_per_second * 3 / 2) }
+}
+
+pub fn empty_hand() { @holding = :nothing }
 
 task keep_time {
   var last_frame = await Window.next_frame(), seconds_owed = 0.0
@@ -29,6 +62,19 @@ task keep_time {
 }
 
 fn advance(ticks: Int) {
-  if @is_paused { return }
-  for _ in 0..ticks { motion.step(edit @rig) }
+  grip = copy @hand
+  if not @is_paused {
+    for _ in 0..ticks { motion.step(edit @rig, grip) }
+  } else if grip is some(held) {
+    for _ in 0..ticks { motion.step_paused(edit @rig, held) }
+  }
+
+  if @holding is :arriving(held, ticks_left) {
+    has_arrived = @rig.parts[held.part].position.distance_to(held.target) < 0.01
+    if has_arrived or ticks_left <= 0 {
+      empty_hand()
+    } else {
+      @holding = :arriving(held, ticks_left - ticks)
+    }
+  }
 }

@@ -32,3 +32,20 @@ fn in_feet(pair: Str) -> Vector {
   numbers = pair.split(' ').list().map(word => word.to_float() else panic("{word} isn't a number"))
   Vector(numbers[0] / 10.0, 45.0 - numbers[1] / 10.0)
 }
+
+pub fn point_at(tab: BrowserTab, point: Vector) {
+  tab.point_at(css("#shaft"), point.x * 10.0, (45.0 - point.y) * 10.0)
+}
+
+pub fn click_at(tab: BrowserTab, point: Vector) {
+  point_at(tab, point)
+  tab.pointer_down()
+  tab.pointer_up()
+}
+
+// Takes a part by its middle, and keeps hold of it.
+pub fn drag(tab: BrowserTab, name: Str, to: Vector) {
+  point_at(tab, position(tab, name))
+  tab.pointer_down()
+  point_at(tab, to)
+}

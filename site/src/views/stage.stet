@@ -1,17 +1,35 @@
 // The shaft and everything in it.
 import ../bench
+import ../gestures
 import ../rules/part { Part }
+import ../rules/picking
+import ../rules/vector { Vector }
 import ./art { Art }
 import ./building { Building }
+import ./overlay { Overlay }
 import ./picture
 import ./rigging { RopeLine, SpringLine }
 
 pub view Stage() {
+  live cursor_style: Literal = if bench.holding is :part(_) {
+    "grabbing"
+  } else if gestures.cursor is some(point) and picking.part_at(bench.rig, point) is not none {
+    "over-part"
+  } else {
+    "idle"
+  }
+
   <svg
     id="shaft"
     viewBox="{picture.left} {picture.top} {picture.width} {picture.height}"
     role="application"
     aria-label="The shaft"
+    class={@cursor_style}
+    on.pointerdown={if event.button == 0 { gestures.press(event.id, point_of(event)) }}
+    on.pointermove={gestures.move(event.id, point_of(event))}
+    on.pointerup={gestures.release(event.id)}
+    on.pointercancel={gestures.interrupt(event.id)}
+    on.pointerleave={gestures.leave()}
   >
     <Building/>
     for spring in bench.rig.springs { <SpringLine spring={spring} parts={bench.rig.parts}/> }
@@ -24,8 +42,11 @@ pub view Stage() {
     for id, part in bench.rig.parts key id {
       if part.kind != :pulley { <Piece part={part}/> }
     }
+    <Overlay/>
   </svg>
 }
+
+fn point_of(event: PointerEvent) -> Vector { picture.point_at(event.x, event.y, event.width) }
 
 view Piece(part: Part) {
   <g class="part" transform={picture.moved_to(part.position)} role="img" aria-label={part.name()}>

@@ -1,0 +1,61 @@
+import test_tabs { css, wait }
+import ./helpers { drag, drawn_length, open_scene, point_at, position }
+
+with test_tabs
+
+test "lifting one car lowers the others, and the rope stays the same length" {
+  tab = open_scene("Three cars")
+  length = drawn_length(tab, 1)
+  drag(tab, "Car 2", Vector(19.0, 21.6))
+  wait(15s)
+  expect position(tab, "Car 1").y.is_near(12.6, 0.2) and position(tab, "Car 3").y.is_near(21.6, 0.2)
+  expect drawn_length(tab, 1).is_near(length, 0.1)
+}
+
+test "the hand shows the weight that it carries, and the slack rope keeps its length" {
+  tab = open_scene("Counterweight")
+  length = drawn_length(tab, 1)
+  drag(tab, "Sandbag 1", Vector(9.0, 39.0))
+  wait(2s)
+  expect tab.texts(css(".effort")) == ["400 lb"]
+  expect drawn_length(tab, 1).is_near(length, 0.05)
+
+  tab.pointer_up()
+  point_at(tab, Vector(30.0, 20.0))
+  wait(4s)
+  expect tab.count(css(".effort")) == 0
+  expect position(tab, "Sandbag 1").distance_to(Vector(9.0, 35.6)) < 0.1
+}
+
+test "a fixed pulley that's dragged quickly still gets to where it was dropped" {
+  tab = open_scene("The piano")
+  drag(tab, "Pulley 7", Vector(30.0, 30.0))
+  tab.pointer_up()
+  wait(2s)
+  expect position(tab, "Pulley 7").distance_to(Vector(30.0, 30.0)) < 0.1
+}
+
+test "a second finger is ignored, and an interrupted touch lets go" {
+  tab = open_scene("Counterweight")
+  tab.finger_down(css("#shaft"), 90.0, 94.0)
+  tab.finger_move(css("#shaft"), 90.0, 64.0)
+  tab.finger_down(css("#shaft"), 220.0, 410.0, finger: 2)
+  tab.finger_move(css("#shaft"), 300.0, 410.0, finger: 2)
+  tab.finger_up(finger: 2)
+  wait(1s)
+  expect position(tab, "Sandbag 1").y.is_near(38.6, 0.2)
+    and position(tab, "Car 1").x.is_near(22.0, 0.1)
+  expect tab.count(css(".effort")) == 1
+  tab.cancel_touch()
+  expect tab.count(css(".effort")) == 0
+}
+
+test "changing the scene in the middle of a drag drops it" {
+  tab = open_scene("Counterweight")
+  drag(tab, "Car 1", Vector(22.0, 20.0))
+  tab.press_in("Counterweight", "right")
+  point_at(tab, Vector(10.0, 10.0))
+  wait(200ms)
+  tab.pointer_up()
+  expect tab.count(css(".part")) == 0 and tab.count(css(".halo")) == 0
+}

@@ -1,0 +1,13 @@
+import ./scenes { Scene }
+
+test "a point picks the car, spring, wheel or rope that it's on" {
+  rig = Scene.three_cars.rig()
+  expect thing_at(rig, Vector(7.0, 18.0)) == :part(1)
+  expect thing_at(rig, Vector(7.2, 23.2)) == :spring(1)
+  expect thing_at(rig, Vector(5.75, 26.2)) == :part(2)
+  expect thing_at(rig, Vector(5.5, 35.0)) == :rope(1)
+  expect thing_at(rig, Vector(13.0, 35.0)) is none
+  expect part_at(rig, Vector(5.5, 35.0)) is none
+}
+
+expect thing_at(Rig {}, Vector {}) is none and part_at(Rig {}, Vector {}) is none
