@@ -43,6 +43,8 @@
 #shaft { display: block; width: 100%; border-radius: 10px; user-select: none; touch-action: none }
 #shaft.over-part { cursor: grab }
 #shaft.grabbing { cursor: grabbing }
+#shaft.aiming { cursor: crosshair }
+.hint { margin: .5rem 0 0; min-height: 2lh; color: var(--muted-foreground); font-size: .875rem; line-height: 1.3; text-align: center }
 
 .intro { grid-area: intro; display: grid; gap: .75rem }
 .invitation { font: 1.1rem/1.4 var(--font-heading); color: var(--cream) }
@@ -53,4 +55,5 @@
   .masthead h1 { font-size: 1.3rem }
   .workshop { grid-template: "intro" "stage" "tray" "panel" / minmax(0, 1fr) }
   .invitation { font-size: 1rem }
+  .hint { min-height: 3lh }
 }

@@ -1,8 +1,11 @@
 import icons { Icon }
 import widgets/tabs
+import widgets/toasts
 import ./bench
+import ./gestures
 import ./rules/scenes { Scene }
 import ./views/stage { Stage }
+import ./views/tray { Tray }
 
 view Page() {
   <div class="app dark">
@@ -20,13 +23,15 @@ view Page() {
     </header>
     <main>
       <tabs.Panel id="scenes" class="workshop">
-        <div class="stage"><Stage/></div>
+        <Tray/>
+        <div class="stage"><Stage/><p class="hint" role="status">{gestures.tool.hint}</p></div>
         <div class="intro">
           <p class="invitation">{scenes.invitation(bench.scene)}</p>
           <Transport/>
         </div>
       </tabs.Panel>
     </main>
+    <toasts.ToastList/>
   </div>
 }
 

@@ -1,6 +1,7 @@
 // The rig that's on show, the changes that can be made to it, and the clock that moves it.
 import ./rules/hand { Hand }
 import ./rules/motion
+import ./rules/part { Kind, Mount }
 import ./rules/picking { Thing }
 import ./rules/route { PartId }
 import ./rules/scenes { Scene }
@@ -46,6 +47,10 @@ pub fn set_down() {
 }
 
 pub fn empty_hand() { @holding = :nothing }
+
+pub fn add(kind: Kind, near: Vector, mount: Mount) {
+  @selection = :part(@rig.add(kind, near, mount))
+}
 
 task keep_time {
   var last_frame = await Window.next_frame(), seconds_owed = 0.0

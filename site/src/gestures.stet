@@ -1,7 +1,12 @@
 // Turns the pointer's presses and moves into changes to the rig.
+import widgets/toasts
 import ./bench
 import ./rules/picking
+import ./rules/rig { Refusal }
 import ./rules/vector { Vector }
+import ./tools { Tool, supply }
+
+pub var tool = Tool.hand
 
 // Only one pointer is followed at a time, so a second finger can't snatch what the first is
 // holding.
@@ -12,11 +17,16 @@ var grip = Vector {}
 
 pub var cursor: Vector? = none
 
+pub fn choose(chosen: Tool) {
+  cancel()
+  @tool = chosen
+}
+
 pub fn press(pointer: Int, point: Vector) {
   if is_another(pointer) { return }
   @pressed_by = pointer
   @cursor = point
-  grab(point)
+  if @tool == :hand { grab(point) }
 }
 
 pub fn move(pointer: Int, point: Vector) {
@@ -25,11 +35,22 @@ pub fn move(pointer: Int, point: Vector) {
   if bench.holding is :part(hand) { bench.pull(hand.part, point + @grip) }
 }
 
-pub fn release(pointer: Int) {
+pub fn release(pointer: Int, point: Vector) {
   if @pressed_by != pointer { return }
   @pressed_by = none
-  bench.let_go()
+  if @tool == :hand { bench.let_go() } else { place(point) }
 }
+
+// A part is on its way from the tray, and is over this point if it has reached the shaft.
+pub fn carry(point: Vector?) { @cursor = point }
+
+pub fn place(point: Vector) {
+  (kind, mount) = supply(@tool) else return
+  bench.add(kind, point, mount) catch refusal { return explain(refusal) }
+  @tool = :hand
+}
+
+fn explain(refusal: Refusal) { toasts.show(refusal.message, kind: :warning) }
 
 pub fn interrupt(pointer: Int) {
   if @pressed_by == pointer { cancel() }

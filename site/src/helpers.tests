@@ -49,3 +49,8 @@ pub fn drag(tab: BrowserTab, name: Str, to: Vector) {
   tab.pointer_down()
   point_at(tab, to)
 }
+
+pub fn add(tab: BrowserTab, tool: Str, x: F64, y: F64) {
+  tab.click(tool)
+  click_at(tab, Vector(x, y))
+}

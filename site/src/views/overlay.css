@@ -4,3 +4,4 @@
 text { font: 600 9px var(--font-sans); text-anchor: middle }
 .tag rect { fill: #0b1419dd; stroke: #fff4; stroke-width: .6 }
 .tag text { fill: var(--cream) }
+.preview { opacity: .6 }

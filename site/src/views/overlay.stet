@@ -1,14 +1,28 @@
 // What's drawn over the rig to show what the pointer is doing.
 import ../bench
+import ../gestures
 import ../rules/hand { Hand }
 import ../rules/part { Part }
 import ../rules/vector { Vector }
+import ../tools { supply }
+import ./art { Art }
 import ./picture
 
 pub view Overlay() {
   <g class="overlay" aria-hidden="true">
     if bench.selection is some(:part(id)) { <Halo part={bench.rig.parts[id]}/> }
     if bench.holding is :part(hand) { <Effort hand={hand}/> }
+    if gestures.cursor is some(point) { <Ghost near={point}/> }
+  </g>
+}
+
+// This shows where a new part would really go, which is the nearest clear space.
+view Ghost(near: Vector) {
+  (kind, mount) = supply(gestures.tool) else return
+  position = bench.rig.room_for(kind, near) else return
+
+  <g class="preview" transform={picture.moved_to(position)}>
+    <Art part={Part(0, kind, position, mount)}/>
   </g>
 }
 

@@ -13,6 +13,8 @@ import ./rigging { RopeLine, SpringLine }
 pub view Stage() {
   live cursor_style: Literal = if bench.holding is :part(_) {
     "grabbing"
+  } else if gestures.tool != :hand {
+    "aiming"
   } else if gestures.cursor is some(point) and picking.part_at(bench.rig, point) is not none {
     "over-part"
   } else {
@@ -27,7 +29,7 @@ pub view Stage() {
     class={@cursor_style}
     on.pointerdown={if event.button == 0 { gestures.press(event.id, point_of(event)) }}
     on.pointermove={gestures.move(event.id, point_of(event))}
-    on.pointerup={gestures.release(event.id)}
+    on.pointerup={gestures.release(event.id, point_of(event))}
     on.pointercancel={gestures.interrupt(event.id)}
     on.pointerleave={gestures.leave()}
   >
