@@ -8,7 +8,7 @@ import ./views/stage { Stage }
 import ./views/tray { Tray }
 
 view Page() {
-  <div class="app dark">
+  <div class="app dark" on.keydown.escape={gestures.choose(:hand)}>
     <header class="masthead">
       <h1>"Ropes " <em>"&"</em> " Elevator Cars"</h1>
       <tabs.Tabs
@@ -24,7 +24,7 @@ view Page() {
     <main>
       <tabs.Panel id="scenes" class="workshop">
         <Tray/>
-        <div class="stage"><Stage/><p class="hint" role="status">{gestures.tool.hint}</p></div>
+        <div class="stage"><Stage/><p class="hint" role="status">{gestures.hint}</p></div>
         <div class="intro">
           <p class="invitation">{scenes.invitation(bench.scene)}</p>
           <Transport/>

@@ -6,10 +6,16 @@ import ./rules/picking { Thing }
 import ./rules/route { PartId }
 import ./rules/scenes { Scene }
 import ./rules/solver { tick, ticks_per_second }
+import ./rules/thread { Thread }
 import ./rules/vector { Vector }
 
 // A part that's `arriving` has been let go, and is being taken the rest of the way to its target.
-pub type Holding = nothing | part(Hand) | arriving(Hand, ticks_left: Int)
+pub type Holding =
+  | nothing
+  | part(Hand)
+  | arriving(Hand, ticks_left: Int)
+  | rope(Thread)
+  | spring(start: PartId)
 
 pub var scene = Scene.three_cars
 pub var rig = Scene.three_cars.rig()
@@ -19,6 +25,13 @@ pub var selection: Thing? = none
 
 pub live hand: Hand? = match @holding {
   :part(held) | :arriving(held, _) => held
+  else => none
+}
+
+// The part that the rope or the spring in the hand is tied to.
+pub live tied_end: PartId? = match @holding {
+  :rope(thread) => thread.start
+  :spring(start) => start
   else => none
 }
 
@@ -52,6 +65,23 @@ pub fn add(kind: Kind, near: Vector, mount: Mount) {
   @selection = :part(@rig.add(kind, near, mount))
 }
 
+pub fn start_rope(id: PartId) { @holding = :rope(@rig.start_thread(id)) }
+pub fn start_spring(id: PartId) { @holding = :spring(id) }
+
+pub fn lead_rope(point: Vector) {
+  if edit @holding is :rope(thread) { thread.lead(point, @rig.parts) }
+}
+
+pub fn tie_off(id: PartId) {
+  match copy @holding {
+    :rope(thread) => @selection = :rope(@rig.tie_off(thread, id))
+    :spring(start) => @selection = :spring(@rig.add_spring(start, id))
+    else => return
+  }
+
+  empty_hand()
+}
+
 task keep_time {
   var last_frame = await Window.next_frame(), seconds_owed = 0.0
   loop {
@@ -69,7 +99,10 @@ task keep_time {
 fn advance(ticks: Int) {
   grip = copy @hand
   if not @is_paused {
-    for _ in 0..ticks { motion.step(edit @rig, grip) }
+    for _ in 0..ticks {
+      motion.step(edit @rig, grip)
+      if edit @holding is :rope(thread) { thread.catch_up(@rig.parts) }
+    }
   } else if grip is some(held) {
     for _ in 0..ticks { motion.step_paused(edit @rig, held) }
   }

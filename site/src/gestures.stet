@@ -17,6 +17,13 @@ var grip = Vector {}
 
 pub var cursor: Vector? = none
 
+pub live hint: Text = match bench.holding {
+  :rope(_) =>
+    "Lead it round the wheels, and click a part to tie it off. Escape or the hand drops it."
+  :spring(_) => "Click another part to hook it on. Escape or the hand drops it."
+  else => @tool.hint
+}
+
 pub fn choose(chosen: Tool) {
   cancel()
   @tool = chosen
@@ -26,19 +33,28 @@ pub fn press(pointer: Int, point: Vector) {
   if is_another(pointer) { return }
   @pressed_by = pointer
   @cursor = point
-  if @tool == :hand { grab(point) }
+  match @tool {
+    :hand => grab(point)
+    :rope | :spring => if bench.tied_end is none { tie_on(point) } else { bench.lead_rope(point) }
+    else => {}
+  }
 }
 
 pub fn move(pointer: Int, point: Vector) {
   if is_another(pointer) { return }
   @cursor = point
   if bench.holding is :part(hand) { bench.pull(hand.part, point + @grip) }
+  bench.lead_rope(point)
 }
 
 pub fn release(pointer: Int, point: Vector) {
   if @pressed_by != pointer { return }
   @pressed_by = none
-  if @tool == :hand { bench.let_go() } else { place(point) }
+  match @tool {
+    :hand => bench.let_go()
+    :rope | :spring => tie_off(point)
+    else => place(point)
+  }
 }
 
 // A part is on its way from the tray, and is over this point if it has reached the shaft.
@@ -73,6 +89,24 @@ fn grab(point: Vector) {
   some(:part(id)) = thing else return
   @grip = bench.rig.parts[id].position - point
   bench.pull(id, point + @grip)
+}
+
+fn tie_on(point: Vector) {
+  id = picking.part_at(bench.rig, point)
+    else return toasts.show("Start from a part, such as a car, a sandbag or a ring.")
+
+  bench.select(none)
+  if @tool == :spring { return bench.start_spring(id) }
+  bench.start_rope(id) catch refusal { explain(refusal) }
+}
+
+// Letting go anywhere else leaves the end in the hand, so it can be led by a drag or by clicks.
+fn tie_off(point: Vector) {
+  start = bench.tied_end else return
+  id = picking.part_at(bench.rig, point) else return
+  if id == start { return }
+  bench.tie_off(id) catch refusal { return explain(refusal) }
+  @tool = :hand
 }
 
 // A button that's released in another window is never reported.

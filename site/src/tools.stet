@@ -2,6 +2,8 @@ import ./rules/part { Kind, Mount }
 
 pub table Tool   | label: Str       | hint: Str {
   hand           | "Hand"           | "Drag anything, even while it moves. Click a part or a rope to adjust it."
+  rope           | "Rope"           | "Click the part that the rope should start from."
+  spring         | "Spring"         | "Click the part that the spring should start from."
   fixed_pulley   | "Fixed pulley"   | "Click in the shaft to bolt a pulley to the wall."
   hanging_pulley | "Hanging pulley" | "Click to place it. It waits on a nail until there's something to hang from."
   car            | "Car"            | "Click in the shaft to drop a car. Pause first to rope it in midair."
@@ -14,13 +16,13 @@ pub table Tool   | label: Str       | hint: Str {
 
 // The part that a tool adds, if it adds one.
 pub table supply(tool: Tool) -> (Kind, Mount)? {
-  :hand           => none
-  :fixed_pulley   => (:pulley, :pinned)
-  :hanging_pulley => (:pulley, :waiting)
-  :car            => (:car, :loose)
-  :sandbag        => (:sandbag, :loose)
-  :piano          => (:piano, :loose)
-  :winch          => (:winch, :pinned)
-  :ring           => (:ring, :pinned)
-  :plank          => (:plank, :pinned)
+  :hand or :rope or :spring => none
+  :fixed_pulley             => (:pulley, :pinned)
+  :hanging_pulley           => (:pulley, :waiting)
+  :car                      => (:car, :loose)
+  :sandbag                  => (:sandbag, :loose)
+  :piano                    => (:piano, :loose)
+  :winch                    => (:winch, :pinned)
+  :ring                     => (:ring, :pinned)
+  :plank                    => (:plank, :pinned)
 }

@@ -1,5 +1,5 @@
 import test_tabs { css, wait }
-import ./helpers { add, click_at, open_scene, point_at, position }
+import ./helpers { add, click_at, open_scene, point_at, position, rope_points }
 import ./rules/vector { Vector }
 
 with test_tabs
@@ -35,4 +35,63 @@ test "a sandbag that's dropped on one car's roof sends the others up" {
   add(tab, "Sandbag", 7.0, 22.0)
   wait(4s)
   expect position(tab, "Car 1").y < 11.0 and position(tab, "Car 2").y > 13.0
+}
+
+test "the invitation to build your own works, by dragging or by clicking" {
+  is_dragged = each(true, false)
+  tab = open_scene("Your own")
+  tab.click("Pause")
+  add(tab, "Fixed pulley", 20.0, 40.0)
+  add(tab, "Car", 16.0, 14.0)
+  add(tab, "Sandbag", 24.0, 20.0)
+  tab.click("Rope")
+  point_at(tab, Vector(16.0, 14.0))
+  tab.pointer_down()
+  for point in [Vector(16.0, 43.0), Vector(24.0, 43.0), Vector(24.0, 20.0)] {
+    if not is_dragged { tab.pointer_up() }
+    point_at(tab, point)
+    if not is_dragged { tab.pointer_down() }
+  }
+
+  tab.pointer_up()
+  expect tab.texts(css(".wrap-number")) == ["1"]
+  tab.click("Play")
+  wait(6s)
+  expect position(tab, "Car 1").y.is_near(3.6, 0.05)
+    and position(tab, "Sandbag 1").y.is_near(30.0, 0.3)
+}
+
+test "a rope has to start from a part, and Escape drops one that's half threaded" {
+  tab = open_scene("Counterweight")
+  add(tab, "Rope", 15.0, 20.0)
+  expect tab.is_visible("Start from a part, such as a car, a sandbag or a ring.")
+  click_at(tab, position(tab, "Car 1"))
+  click_at(tab, position(tab, "Car 1"))
+  click_at(tab, position(tab, "Winch 1"))
+  expect tab.is_visible("That winch already has a rope.") and tab.count(css("#shaft .rope")) == 3
+  tab.press("escape")
+  expect tab.count(css("#shaft .rope")) == 2 and tab.attribute("Hand", "aria-pressed") == "true"
+}
+
+test "a rope that's being threaded stays tied to a load that falls" {
+  tab = open_scene("Your own")
+  add(tab, "Fixed pulley", 20.0, 25.0)
+  add(tab, "Sandbag", 10.0, 35.0)
+  add(tab, "Rope", 10.0, 35.0)
+  point_at(tab, Vector(30.0, 30.0))
+  expect tab.count(css(".wrap-number")) == 0
+  wait(3s)
+  expect tab.count(css(".wrap-number")) == 1 and rope_points(tab, 1)[0].y.is_near(3.2, 0.05)
+}
+
+test "a spring holds a load up by Hooke's law" {
+  tab = open_scene("Your own")
+  tab.click("Pause")
+  add(tab, "Ring", 20.0, 40.0)
+  add(tab, "Piano", 20.0, 30.0)
+  add(tab, "Spring", 20.0, 40.0)
+  click_at(tab, Vector(20.0, 30.0))
+  tab.click("Play")
+  wait(15s)
+  expect position(tab, "Piano 1").y.is_near(30.0 - 960.0 / 300.0, 0.2)
 }

@@ -14,6 +14,7 @@ pub data End { point: Vector, part: PartId? = none }
 pub data Span { from: Vector, direction: Vector, length: F64 }
 
 pub fn Span.to(self) -> Vector { @from + @direction * @length }
+pub fn Span.ends(self) -> List<Vector> { [@from, @to()] }
 
 // There's a span before each wheel, and one more after the last.
 pub data Course { spans: List<Span>, length: F64 }
@@ -125,8 +126,30 @@ fn Span.side_touched(self, center: Vector) -> Side? {
   if leftward > 0.0 { :counterclockwise } else { :clockwise }
 }
 
+// The direction from a wheel's center to the middle of the rope that lies on it.
+pub fn Course.bearing(self, place: Int, wrap: Wrap) -> Vector {
+  Vector.at_angle(@spans[place].direction.angle() + wrap.side.sign * (wrap.angle - pi) / 2.0)
+}
+
+// Points along the whole rope. `shape` gives the ones for a span, including both of its ends.
+pub fn Course.outline(
+  self,
+  route: Route,
+  parts: Parts,
+  shape: fn(Span) -> List<Vector>,
+) -> List<Vector> {
+  var points = List<Vector>()
+  for i, span in @spans {
+    points.append(shape(span))
+    wrap = route.wraps.get(i) else break
+    points.append(arc(wrap, parts[wrap.wheel].position, span.to()))
+  }
+
+  points
+}
+
 // Points along the rim where the rope wraps a wheel, leaving out the two ends.
-pub fn arc(wrap: Wrap, center: Vector, arrival: Vector) -> List<Vector> {
+fn arc(wrap: Wrap, center: Vector, arrival: Vector) -> List<Vector> {
   pieces = (wrap.angle / 0.2).ceil().to_int_clamped(1, 400)
   first = (arrival - center).angle()
   step = wrap.side.sign * wrap.angle / F64(pieces)

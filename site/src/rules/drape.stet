@@ -14,7 +14,7 @@ pub fn drape(rope: Rope, parts: Parts) -> List<Vector> {
   tight = rope.course(parts)
   slack = -rope.stretch(tight)
   all_spans = max(math.sum_of(tight.spans, span => span.length), 1e-9)
-  rope.outline(parts, span => hang(span, slack * span.length / all_spans))
+  tight.outline(rope.route, parts, span => hang(span, slack * span.length / all_spans))
 }
 
 fn hang(span: Span, slack: F64) -> List<Vector> {

@@ -116,7 +116,7 @@ fn winding(outline: [Vector], center: Vector) -> F64 {
 fn windings(rig: Rig) -> List<F64> {
   var all = List<F64>()
   for rope in rig.ropes {
-    outline = rope.outline(rig.parts, span => [span.from, span.to()])
+    outline = rope.tight_outline(rig.parts)
     for id, part in rig.parts {
       if part.kind == :pulley and not rope.is_tied_to(id) {
         all.push(winding(outline, part.position))

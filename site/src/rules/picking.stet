@@ -17,8 +17,7 @@ pub fn thing_at(rig: Rig, point: Vector) -> Thing? {
   }
 
   for spring in rig.springs {
-    ends = [rig.parts[spring.start].eye(), rig.parts[spring.finish].eye()]
-    near.push((distance_to_line(ends, point) + 0.5, :spring(spring.id)))
+    near.push((distance_to_line(spring.ends(rig.parts), point) + 0.5, :spring(spring.id)))
   }
 
   (distance, thing) = try near.min_by(entry => entry.0)

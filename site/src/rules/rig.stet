@@ -29,6 +29,10 @@ pub data Spring {
 
 pub fn Spring.name(self) -> Text { "Spring {@id}" }
 
+pub fn Spring.ends(self, parts: Parts) -> [Vector; 2] {
+  [parts[@start].eye(), parts[@finish].eye()]
+}
+
 pub fn Spring.reach(self, parts: Parts) -> Vector { parts[@finish].eye() - parts[@start].eye() }
 pub fn Spring.stretch(self, parts: Parts) -> F64 { @reach(parts).length() - @rest_length }
 
@@ -97,7 +101,7 @@ pub fn Rig.add_rope(edit self, start: PartId, route: Route, finish: PartId) -> i
   if @is_winch(start) and @is_winch(finish) { fail Refusal.two_winches }
   if @is_winch_in_use(start) or @is_winch_in_use(finish) { fail Refusal.winch_in_use }
 
-  id = first_unused(@ropes.map(rope => rope.id))
+  id = @next_rope_id()
   var rope = if @is_winch(start) {
     Rope { id, start: finish, route: route.reversed(), finish: start, stock: Stock(0, 0) }
   } else {
@@ -109,6 +113,8 @@ pub fn Rig.add_rope(edit self, start: PartId, route: Route, finish: PartId) -> i
   @ropes.push(rope)
   id
 }
+
+pub fn Rig.next_rope_id(self) -> RopeId { first_unused(@ropes.map(rope => rope.id)) }
 
 pub fn Rig.is_winch(self, id: PartId) -> Bool { @parts[id].kind == :winch }
 
@@ -141,7 +147,7 @@ pub fn Rig.remove(edit self, id: PartId) {
 // it. So this leads it along the line where it lay, and it comes to rest on those.
 fn rethread(edit rope: Rope, before: Parts, parts: Parts) {
   var thread = Thread(rope.start, parts)
-  for point in rope.outline(before, span => [span.from, span.to()]) { thread.lead(point, parts) }
+  for point in rope.tight_outline(before) { thread.lead(point, parts) }
   rope.route = thread.route
   rope.follow(parts)
 }

@@ -38,14 +38,6 @@ pub fn Rope.stops(self) -> List<PartId> {
   [@start] + @route.wraps.map(wrap => wrap.wheel) + [@finish]
 }
 
-// Points along the whole rope. `shape` gives the ones for a span, including both of its ends.
-pub fn Rope.outline(self, parts: Parts, shape: fn(course.Span) -> List<Vector>) -> List<Vector> {
-  var points = List<Vector>()
-  for i, span in @course(parts).spans {
-    points.append(shape(span))
-    wrap = @route.wraps.get(i) else break
-    points.append(course.arc(wrap, parts[wrap.wheel].position, span.to()))
-  }
-
-  points
+pub fn Rope.tight_outline(self, parts: Parts) -> List<Vector> {
+  @course(parts).outline(@route, parts, span => span.ends())
 }

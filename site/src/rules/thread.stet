@@ -32,7 +32,7 @@ pub fn Thread.lead(edit self, target: Vector, parts: Parts) {
 }
 
 // When the hand crosses a wheel's face, the tip has up to half of the rim to go round.
-fn Thread.catch_up(edit self, parts: Parts) {
+pub fn Thread.catch_up(edit self, parts: Parts) {
   for _ in 0..25 {
     before = @tip
     @tip = stride_toward(before, @hand, parts)

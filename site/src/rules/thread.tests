@@ -74,14 +74,7 @@ test "however it's led, the tight rope passes every wheel as the hand did" (move
   }
 
   trail.push(thread.tip)
-  var tight = List<Vector>()
-  for i, span in thread.course(parts).spans {
-    tight.extend([span.from, span.to()])
-    if thread.route.wraps.get(i) is some(wrap) {
-      tight.append(course.arc(wrap, centers[wrap.wheel], span.to()))
-    }
-  }
-
+  tight = thread.course(parts).outline(thread.route, parts, span => span.ends())
   expect crossings(tight) == crossings(trail)
   expect thread.route.wraps.all(wrap => wrap.angle >= 0.0)
 }

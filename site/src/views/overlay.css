@@ -5,3 +5,6 @@ text { font: 600 9px var(--font-sans); text-anchor: middle }
 .tag rect { fill: #0b1419dd; stroke: #fff4; stroke-width: .6 }
 .tag text { fill: var(--cream) }
 .preview { opacity: .6 }
+.glow { fill: none; stroke: #fff3; stroke-width: 9; stroke-linecap: round; stroke-linejoin: round }
+.tip, .wrap-number circle { fill: var(--cream); stroke: var(--ink) }
+.wrap-number text { fill: var(--ink) }

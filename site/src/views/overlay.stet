@@ -1,19 +1,65 @@
 // What's drawn over the rig to show what the pointer is doing.
 import ../bench
 import ../gestures
+import ../rules/course { Course }
+import ../rules/drape { drape }
 import ../rules/hand { Hand }
 import ../rules/part { Part }
+import ../rules/picking
+import ../rules/route { Route }
+import ../rules/thread { Thread }
 import ../rules/vector { Vector }
 import ../tools { supply }
 import ./art { Art }
 import ./picture
+import ./rigging { Coil, Cord }
 
 pub view Overlay() {
   <g class="overlay" aria-hidden="true">
     if bench.selection is some(:part(id)) { <Halo part={bench.rig.parts[id]}/> }
     if bench.holding is :part(hand) { <Effort hand={hand}/> }
-    if gestures.cursor is some(point) { <Ghost near={point}/> }
+    if gestures.cursor is some(point) {
+      <Ghost near={point}/>
+      if bench.holding is :spring(start) { <Coil from={bench.rig.parts[start].eye()} to={point}/> }
+      if gestures.tool is :rope | :spring and picking.part_at(bench.rig, point) is some(id) {
+        <Halo part={bench.rig.parts[id]}/>
+      }
+    }
+    if bench.holding is :rope(thread) { <Threading thread={thread}/> }
+    for rope in bench.rig.ropes {
+      if bench.selection == :rope(rope.id) {
+        <path class="glow" d={picture.path(drape(rope, bench.rig.parts))}/>
+        <WrapNumbers route={rope.route} course={rope.course(bench.rig.parts)}/>
+      }
+    }
+    for spring in bench.rig.springs {
+      if bench.selection == :spring(spring.id) {
+        <path class="glow" d={picture.path(spring.ends(bench.rig.parts))}/>
+      }
+    }
   </g>
+}
+
+view Threading(thread: Thread) {
+  live course = thread.course(bench.rig.parts)
+
+  <Cord
+    id={bench.rig.next_rope_id()}
+    points={@course.outline(thread.route, bench.rig.parts, span => span.ends())}
+  />
+  <circle class="tip" transform={picture.moved_to(thread.tip)} r="3"/>
+  <WrapNumbers route={thread.route} course={@course}/>
+}
+
+// Numbers a rope's wheels in order, each on the side where the rope touches it.
+view WrapNumbers(route: Route, course: Course) {
+  for place, wrap in route.wraps key place {
+    center = bench.rig.parts[wrap.wheel].position
+    <g class="wrap-number" transform={picture.moved_to(center + course.bearing(place, wrap) * 1.9)}>
+      <circle r="6.5"/>
+      <text y="3.2">"{place + 1}"</text>
+    </g>
+  }
 }
 
 // This shows where a new part would really go, which is the nearest clear space.

@@ -19,6 +19,8 @@
 .tool[aria-pressed=true] { background: #d9a64826; color: var(--cream); box-shadow: inset 0 0 0 1px var(--brass) }
 .tool :global(svg) { width: 2.4rem; height: clamp(1.4rem, 4.4dvh, 2.6rem); pointer-events: none }
 .tool :global(text) { display: none }
+.cord { fill: none; stroke: #edcf94; stroke-width: 2.6; stroke-linecap: round }
+.wire { fill: none; stroke: #cfdde3; stroke-width: 1.5; stroke-linejoin: round }
 
 @media (max-width: 60rem) {
   .tray { grid-template-columns: repeat(6, 1fr) }

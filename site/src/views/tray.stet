@@ -45,6 +45,14 @@ view Sample(tool: Tool) {
     <svg viewBox="{-half} {-half} {half * 2.0} {half * 2.0}" aria-hidden="true">
       <Art part={Part(0, kind, Vector {}, mount)}/>
     </svg>
+  } else if tool == :rope {
+    <svg viewBox="0 0 30 30" aria-hidden="true">
+      <path class="cord" d="M3 25 C28 24 27 4 16 5 S6 27 27 25"/>
+    </svg>
+  } else if tool == :spring {
+    <svg viewBox="0 0 30 30" aria-hidden="true">
+      <path class="wire" d="M15 2 v4 l6 2 l-12 3 l12 3 l-12 3 l12 3 l-12 3 l6 2 v4"/>
+    </svg>
   } else {
     <Icon name={icons.hand}/>
   }
