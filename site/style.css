@@ -19,7 +19,7 @@
 
 .app {
   /* The drawing is as large as the window's height allows. */
-  --stage-height: max(30rem, 100dvh - 7.25rem);
+  --stage-height: max(30rem, 100dvh - 6.75rem);
   --stage-width: calc(var(--stage-height) * 560 / 482);
   max-width: calc(var(--stage-width) + 30.5rem);
   margin-inline: auto;
@@ -47,8 +47,13 @@
 .hint { margin: .5rem 0 0; min-height: 2lh; color: var(--muted-foreground); font-size: .875rem; line-height: 1.3; text-align: center }
 
 .intro { grid-area: intro; display: grid; gap: .75rem }
-.invitation { font: 1.1rem/1.4 var(--font-heading); color: var(--cream) }
+.invitation { margin: 0; font: 1.1rem/1.4 var(--font-heading); color: var(--cream) }
 .transport { display: flex; flex-wrap: wrap; gap: .35rem }
+
+/* The panel scrolls by itself, so that a long list doesn't push the shaft off the screen. */
+.panel { grid-area: panel; display: grid; align-content: start; gap: .75rem; contain: size; overflow-y: auto; margin-bottom: .75rem; outline: none }
+.sheet { display: grid; gap: .5rem; padding: .45rem .75rem; border: 1px solid var(--border); border-radius: 8px; background: var(--card); font-size: .875rem; font-variant-numeric: tabular-nums }
+.sheet p { margin: 0 }
 
 @media (max-width: 60rem) {
   .app { max-width: 46rem; padding: 0 .5rem 1rem }
@@ -56,4 +61,5 @@
   .workshop { grid-template: "intro" "stage" "tray" "panel" / minmax(0, 1fr) }
   .invitation { font-size: 1rem }
   .hint { min-height: 3lh }
+  .panel { contain: none }
 }

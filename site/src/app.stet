@@ -4,6 +4,7 @@ import widgets/toasts
 import ./bench
 import ./gestures
 import ./rules/scenes { Scene }
+import ./views/ropes { Ropes }
 import ./views/stage { Stage }
 import ./views/tray { Tray }
 
@@ -29,6 +30,7 @@ view Page() {
           <p class="invitation">{scenes.invitation(bench.scene)}</p>
           <Transport/>
         </div>
+        <aside class="panel" tabindex="-1"><Ropes/></aside>
       </tabs.Panel>
     </main>
     <toasts.ToastList/>

@@ -1,0 +1,78 @@
+// The figures and the words that describe a rig.
+import math { tau }
+import ./rig { Rig, Spring, spare_rope }
+import ./rope { Rope }
+import ./route { Side }
+import ./stock { Stock }
+import ./vector { Vector }
+
+const mils_per_tenth_yard = 3600
+
+// A rope's stock, in tenths of a yard.
+pub data Ledger { out: Int, coiled: Int, total: Int }
+
+// Rounding each figure by itself would make rope seem to come and go.
+pub fn ledger(stock: Stock) -> Ledger {
+  claim result.out + result.coiled == result.total and result.out >= 0 and result.coiled >= 0
+  claim -1800 < result.total * 3600 - stock.length <= 1800
+  claim -1800 < result.coiled * 3600 - stock.coiled <= 1800
+
+  (total, coiled) = (in_tenths(stock.length), in_tenths(stock.coiled))
+  Ledger { out: total - coiled, coiled, total }
+}
+
+fn in_tenths(mils: Int) -> Int { (mils + mils_per_tenth_yard / 2) / mils_per_tenth_yard }
+
+pub fn yards(tenths: Int) -> Text { "{tenths / 10}.{tenths % 10} yd" }
+
+// What a winch has done since its rope was tied.
+pub fn hauled(stock: Stock) -> Text {
+  tenths = in_tenths(stock.coiled) - in_tenths(spare_rope)
+  if tenths < 0 { "{yards(-tenths)} paid out" } else { "{yards(tenths)} hauled" }
+}
+
+pub fn distance(feet: F64) -> Text {
+  tenths = (feet * 120.0).round().to_int_clamped(0, 1 << 40)
+  inches = (tenths + 5) / 10
+  if inches < 24 { "{tenths / 10}.{tenths % 10} in" } else { "{inches / 12} ft {inches % 12} in" }
+}
+
+pub fn pounds(amount: F64) -> Text { "{amount.abs().round().to_int_clamped().with_commas()} lb" }
+
+pub fn rope_state(rig: Rig, rope: Rope) -> Text {
+  stretch = rope.stretch(rope.course(rig.parts))
+  if stretch > 0.0 {
+    "Pulling {pounds(rig.load(:rope(rope.id)))}"
+  } else {
+    "Slack by {distance(-stretch)}"
+  }
+}
+
+pub fn spring_state(rig: Rig, spring: Spring) -> Text {
+  stretch = spring.stretch(rig.parts)
+  force = pounds(stretch * F64(spring.stiffness))
+  if stretch < 0.0 {
+    "Squeezed {distance(-stretch)}, pushing {force}"
+  } else {
+    "Stretched {distance(stretch)}, pulling {force}"
+  }
+}
+
+// How a rope passes one wheel, as in "Over Pulley 2".
+pub data Pass { words: Text, side: Side }
+
+pub fn passes(rig: Rig, rope: Rope) -> List<Pass> {
+  course = rope.course(rig.parts)
+  List.filled_by(rope.route.wraps.size, place => {
+    wrap = rope.route.wraps[place]
+    way = if wrap.angle >= tau { "Wound round" } else { way_past(course.bearing(place, wrap)) }
+    Pass { words: "{way} {rig.parts[wrap.wheel].name()}", side: wrap.side }
+  })
+}
+
+// People say that a rope goes over a wheel even when it only turns a corner there.
+fn way_past(bearing: Vector) -> Str {
+  if bearing.y > 0.5 { return "Over" }
+  if bearing.y < -0.5 { return "Under" }
+  if bearing.x < 0.0 { "Left of" } else { "Right of" }
+}

@@ -1,0 +1,21 @@
+import ./route { Route, Wrap }
+
+expect distance(-0.001) == "0.0 in" and distance(0.78) == "9.4 in" and distance(8.99) == "9 ft 0 in"
+expect pounds(1249.6) == "1,250 lb"
+expect ledger(Stock(1800, 1800)) == Ledger { out: 0, coiled: 1, total: 1 }
+expect hauled(Stock(0, spare_rope + 54_000)) == "1.5 yd hauled"
+expect hauled(Stock(0, 0)) == "20.0 yd paid out"
+
+test "a rope is said to pass on the side where it lies" {
+  (x, side, angle, words) = each(
+    (15.0, Side.counterclockwise, 1.0, "Right of Pulley 1"),
+    (25.0, Side.clockwise, 1.0, "Left of Pulley 1"),
+    (25.0, Side.clockwise, 7.0, "Wound round Pulley 1"),
+  )
+  var rig = Rig {}
+  wheel = rig.add(:pulley, Vector(20.0, 20.0), :pinned)
+  low = rig.add(:ring, Vector(x, 10.0), :pinned)
+  high = rig.add(:ring, Vector(x, 30.0), :pinned)
+  rig.add_rope(low, Route([Wrap { wheel, side, angle }]), high)
+  expect passes(rig, rig.ropes[0]) == [Pass { words, side }]
+}

@@ -1,0 +1,57 @@
+// The list of ropes, with each one's tension, its length and the wheels that it wraps.
+import ../bench
+import ../rules/readings { yards }
+import ../rules/rope { Rope }
+
+pub view Ropes() {
+  <section class="ropes" aria-label="Ropes">
+    if bench.rig.ropes.is_empty() { <p class="muted">"There are no ropes yet."</p> }
+    for rope in bench.rig.ropes { <RopeCard rope={rope}/> }
+  </section>
+}
+
+// The newest rope is open, unless another has been chosen.
+live open_rope = if bench.selection is some(:rope(id)) {
+  some(id)
+} else {
+  bench.rig.ropes.last()?.id
+}
+
+view RopeCard(rope: Rope) {
+  live is_open = @open_rope == rope.id
+
+  <article class="sheet dye-{rope.id % 6}" class.chosen={bench.selection == :rope(rope.id)}>
+    <button class="plain summary" aria-expanded={@is_open} on.click={bench.select(:rope(rope.id))}>
+      <strong>{rope.name()}</strong>
+      <span class="state">{readings.rope_state(bench.rig, rope)}</span>
+    </button>
+    if @is_open {
+      <Length rope={rope}/>
+      <Itinerary rope={rope}/>
+    }
+  </article>
+}
+
+view Length(rope: Rope) {
+  live ledger = readings.ledger(rope.stock)
+
+  if bench.rig.is_winch(rope.finish) {
+    <div class="gauge"><div style.width="{@ledger.out * 100 / max(@ledger.total, 1)}%"></div></div>
+    <p class="ledger">
+      "{yards(@ledger.out)} out + {yards(@ledger.coiled)} on the drum = "
+      <b>{yards(@ledger.total)}</b>
+    </p>
+  } else {
+    <p class="ledger"><b>{yards(@ledger.total)}</b> " long"</p>
+  }
+}
+
+view Itinerary(rope: Rope) {
+  <ol class="itinerary" aria-label="Route of {rope.name()}">
+    <li class="knot">"From {bench.rig.parts[rope.start].name()}"</li>
+    for place, pass in readings.passes(bench.rig, rope) key place {
+      <li class="pass">"{pass.words} " <small>{pass.side.name}</small></li>
+    }
+    <li class="knot">"To {bench.rig.parts[rope.finish].name()}"</li>
+  </ol>
+}

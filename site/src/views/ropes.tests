@@ -1,0 +1,45 @@
+import test_tabs { css, wait }
+import ../helpers { click_at, drag, open_scene }
+import ../rules/vector { Vector }
+
+with test_tabs
+
+test "a rope lists its wheels in order, with the side of each" {
+  tab = open_scene("The piano")
+  expect tab.texts(css(".itinerary li")) == [
+    "From Ring 5",
+    "Under Pulley 5 counterclockwise",
+    "Over Pulley 6 clockwise",
+    "Over Pulley 7 clockwise",
+    "To Winch 1",
+  ]
+  tab.click(css(".summary", showing: "Rope 1"))
+  expect tab.texts(css(".itinerary li")) == ["From Piano 1", "To Pulley 1"]
+  expect tab.texts(css(".ledger")) == ["1.0 yd long"]
+  tab.click("Your own")
+  expect tab.is_visible("There are no ropes yet.")
+}
+
+test "the list follows a wheel that's dragged out of one rope and into another" {
+  tab = open_scene("Counterweight")
+  drag(tab, "Pulley 4", Vector(26.0, 25.0))
+  wait(1s)
+  expect tab.texts(css(".pass")) == ["Over Pulley 3 clockwise"]
+  helpers.point_at(tab, Vector(22.0, 25.0))
+  wait(500ms)
+  tab.pointer_up()
+  expect tab.texts(css(".pass")) == ["Left of Pulley 4 clockwise", "Over Pulley 3 clockwise"]
+  click_at(tab, Vector(15.0, 44.8))
+  expect tab.texts(css(".pass")) == [
+    "Left of Pulley 4 clockwise",
+    "Over Pulley 1 counterclockwise",
+    "Over Pulley 2 counterclockwise",
+  ]
+}
+
+test "lifting the car by hand leaves the winch's rope slack by that much" {
+  tab = open_scene("Counterweight")
+  drag(tab, "Car 1", Vector(22.0, 8.6))
+  wait(4s)
+  expect tab.texts(css(".state")) == ["Pulling 400 lb", "Slack by 5 ft 0 in"]
+}
