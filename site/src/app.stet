@@ -7,6 +7,7 @@ import ./rules/scenes { Scene }
 import ./views/ropes { Ropes }
 import ./views/stage { Stage }
 import ./views/tray { Tray }
+import ./views/winches { Winches }
 
 view Page() {
   <div class="app dark" on.keydown.escape={gestures.choose(:hand)}>
@@ -29,6 +30,7 @@ view Page() {
         <div class="intro">
           <p class="invitation">{scenes.invitation(bench.scene)}</p>
           <Transport/>
+          <Winches/>
         </div>
         <aside class="panel" tabindex="-1"><Ropes/></aside>
       </tabs.Panel>

@@ -3,11 +3,13 @@ import ./rules/hand { Hand }
 import ./rules/motion
 import ./rules/part { Kind, Mount }
 import ./rules/picking { Thing }
+import ./rules/rope { RopeId }
 import ./rules/route { PartId }
 import ./rules/scenes { Scene }
 import ./rules/solver { tick, ticks_per_second }
 import ./rules/thread { Thread }
 import ./rules/vector { Vector }
+import ./rules/winch { Lever, Winch }
 
 // A part that's `arriving` has been let go, and is being taken the rest of the way to its target.
 pub type Holding =
@@ -81,6 +83,19 @@ pub fn tie_off(id: PartId) {
 
   empty_hand()
 }
+
+pub fn set_lever(id: RopeId, lever: Lever, ticks: Int? = none) {
+  for edit rope in @rig.ropes {
+    if rope.id == id {
+      rope.winch = Winch { ..rope.winch, lever, ticks_left: ticks }
+    }
+  }
+
+  // A winch can't turn while time stands still.
+  if lever != :hold { @is_paused = false }
+}
+
+pub fn stop_winches() { @rig.stop_winches() }
 
 task keep_time {
   var last_frame = await Window.next_frame(), seconds_owed = 0.0

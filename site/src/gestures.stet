@@ -114,5 +114,6 @@ task cancel_on_blur {
   loop {
     await Window.wait_for(["blur"])
     if @pressed_by is not none { cancel() }
+    bench.stop_winches()
   }
 }

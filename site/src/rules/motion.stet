@@ -85,6 +85,7 @@ fn follow_ropes(edit rig: Rig) {
   for edit rope in rig.ropes {
     course = rope.follow(rig.parts)
     if rope.stretch(course) > 0.0 { spin.drive_wheels(rope, course, edit rig.parts) }
+    spin.drive_drum(rope, edit rig.parts)
   }
 }
 

@@ -122,6 +122,10 @@ fn Rig.is_winch_in_use(self, id: PartId) -> Bool {
   @is_winch(id) and @ropes.any(rope => rope.finish == id)
 }
 
+pub fn Rig.stop_winches(edit self) {
+  for edit rope in @ropes { rope.winch.lever = :hold }
+}
+
 // The new spring is at rest.
 pub fn Rig.add_spring(edit self, start: PartId, finish: PartId) -> ignorable SpringId {
   if @springs.size >= most_springs { fail Refusal.too_many }

@@ -5,6 +5,9 @@ import ./course { Course }
 import ./part { Parts, groove_radius }
 import ./rope { Rope }
 import ./solver { tick }
+import ./stock { to_feet }
+
+const drum_radius = 0.85
 
 // These are in radians, counterclockwise.
 pub data Spin { angle: F64 = 0.0, per_second: F64 = 0.0 }
@@ -23,5 +26,12 @@ pub fn drive_wheels(rope: Rope, course: Course, edit parts: Parts) {
     rim_speed = speed - wheel.velocity.dot(course.spans[i].direction)
     wheel.spin.per_second = wrap.side.sign * rim_speed / groove_radius
     speed = rim_speed + wheel.velocity.dot(course.spans[i + 1].direction)
+  }
+}
+
+pub fn drive_drum(rope: Rope, edit parts: Parts) {
+  edit end = parts[rope.finish]
+  if end.kind == :winch {
+    end.spin.per_second = -to_feet(rope.winch.speed) / tick / drum_radius
   }
 }

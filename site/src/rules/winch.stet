@@ -13,12 +13,20 @@ pub table Lever | speed: Int {
 // A winch that started at full speed would jerk its load into the air.
 const pickup = 2
 
-pub data Winch { lever: Lever = :hold, speed: Int = 0 }
+// Speeding up for this many ticks and slowing down again winds a yard, to a tenth of an inch.
+pub const ticks_per_yard = 134
+
+// The lever springs back after `ticks_left`, if that's given.
+pub data Winch { lever: Lever = :hold, ticks_left: Int? = none, speed: Int = 0 }
 
 // Turns the drum for one tick. `speed` is then the amount that it took in.
 pub fn Winch.turn(edit self, edit stock: Stock, tension: F64) {
   claim stock.length == old stock.length
   claim stock.out == old stock.out - @speed
+
+  if @ticks_left is some(ticks) {
+    if ticks > 0 { @ticks_left = ticks - 1 } else { @lever = :hold }
+  }
 
   wanted = @speed + (@lever.speed - @speed).clamp(-pickup, pickup)
   @speed = stock.haul(if tension >= stalling_pounds { min(wanted, 0) } else { wanted })

@@ -68,10 +68,12 @@ view Piano(pounds: Int) {
   <text class="plate" y="22">"{pounds} lb"</text>
 }
 
+fn turned(part: Part) -> Text { "rotate({(-part.spin.angle.to_degrees()).to_fixed(1)})" }
+
 view Pulley(part: Part) {
   <g class="sheave" class.hanging={part.mount != :pinned}>
     <circle class="web" r="13"/>
-    <g class="spokes" transform="rotate({(-part.spin.angle.to_degrees()).to_fixed(1)})">
+    <g class="spokes" transform={turned(part)}>
       <path d="M-12 0 H12 M-6 -10.4 L6 10.4 M6 -10.4 L-6 10.4"/>
     </g>
     <circle class="hub" r="4"/>
@@ -80,7 +82,7 @@ view Pulley(part: Part) {
 
 view Winch(part: Part) {
   <path class="iron" d="M-16 20 L-8 0 H8 L16 20 Z"/>
-  <g class="drum">
+  <g transform={turned(part)}>
     <circle class="teeth" r="14.8"/>
     <circle class="gear" r="13.6"/>
     <circle class="coil" r="8.5"/>

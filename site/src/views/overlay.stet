@@ -6,6 +6,7 @@ import ../rules/drape { drape }
 import ../rules/hand { Hand }
 import ../rules/part { Part }
 import ../rules/picking
+import ../rules/readings
 import ../rules/route { Route }
 import ../rules/thread { Thread }
 import ../rules/vector { Vector }
@@ -16,6 +17,7 @@ import ./rigging { Coil, Cord }
 
 pub view Overlay() {
   <g class="overlay" aria-hidden="true">
+    <Meters/>
     if bench.selection is some(:part(id)) { <Halo part={bench.rig.parts[id]}/> }
     if bench.holding is :part(hand) { <Effort hand={hand}/> }
     if gestures.cursor is some(point) {
@@ -38,6 +40,20 @@ pub view Overlay() {
       }
     }
   </g>
+}
+
+// These set the yards that a winch hauls beside the inches that a piano rises.
+view Meters() {
+  for rope in bench.rig.ropes {
+    if not bench.rig.is_winch(rope.finish) { continue }
+    below = bench.rig.parts[rope.finish].position - Vector(0.0, 2.6)
+    <g class="meter"><Tag at={below} text={readings.hauled(rope.stock)}/></g>
+  }
+  for id, part in bench.rig.parts key id {
+    if part.kind != :piano { continue }
+    below = part.position - Vector(0.0, 3.9)
+    <g class="meter"><Tag at={below} text="up {readings.distance(part.height())}"/></g>
+  }
 }
 
 view Threading(thread: Thread) {
@@ -95,7 +111,7 @@ view Effort(hand: Hand) {
   <g class="effort">
     <Tag
       at={hand.target + Vector(@held.kind.half_width + 3.0, 0.0)}
-      text="{@pounds.to_fixed(0)} lb"
+      text={readings.pounds(@pounds)}
     />
   </g>
 }

@@ -1,0 +1,35 @@
+// The buttons that work the winches.
+import icons { Icon }
+import ../bench
+import ../rules/rope { Rope, RopeId }
+import ../rules/winch { Lever, ticks_per_yard }
+
+pub view Winches() {
+  for rope in bench.rig.ropes {
+    if not bench.rig.is_winch(rope.finish) { continue }
+    name = bench.rig.parts[rope.finish].name()
+    <div class="sheet winch" role="group" aria-label={name}>
+      <div><strong>{name}</strong> <small>"Press and hold"</small></div>
+      <LeverButton rope={rope} lever={:haul}><Icon name={icons.chevrons_up}/>"Haul"</LeverButton>
+      <LeverButton rope={rope} lever={:pay_out}>
+        <Icon name={icons.chevrons_down}/>"Pay out"
+      </LeverButton>
+    </div>
+  }
+}
+
+// The empty handler for moves makes the button hear a release that happens outside it. A key
+// or a screen reader gives a click with no press or release, and that winds one yard.
+view LeverButton(rope: Rope, lever: Lever, children: view()) {
+  <button
+    class.primary={lever == :haul}
+    on.pointerdown={if event.button == 0 { bench.set_lever(rope.id, lever) }}
+    on.pointermove={}
+    on.pointerup={bench.set_lever(rope.id, :hold)}
+    on.pointercancel={bench.set_lever(rope.id, :hold)}
+    on.contextmenu.prevent={}
+    on.click={if event.click_count == 0 { bench.set_lever(rope.id, lever, ticks_per_yard) }}
+  >
+    children()
+  </button>
+}

@@ -1,0 +1,48 @@
+import test_tabs { BrowserTab, css, wait }
+import ../helpers { open_scene, position }
+
+with test_tabs
+
+// The pointer slips off the button before it's released.
+fn hold(tab: BrowserTab, button: Str, time: Duration) {
+  tab.hover(button)
+  tab.pointer_down()
+  wait(time)
+  tab.hover("Reset")
+  tab.pointer_up()
+  wait(3s)
+}
+
+test "hauling yards of line raises the piano by inches, and each rope carries half of the last" {
+  tab = open_scene("The piano")
+  wait(200ms)
+  expect tab.texts(css(".ledger")) == ["34.2 yd out + 20.0 yd on the drum = 54.2 yd"]
+  hold(tab, "Haul", 4s)
+  expect tab.texts(css(".ledger")) == ["26.2 yd out + 28.0 yd on the drum = 54.2 yd"]
+
+  // That's 288 inches over 32, less the inch that the ropes stretch.
+  expect tab.texts(css(".meter")) == ["8.0 yd hauled", "up 8.0 in"]
+  states = tab.texts(css(".state"))
+  for i, exact in [960.0, 490.0, 255.0, 137.5, 78.75, 49.375] {
+    shown = states[i].words().list()[1].to_float() else panic("{states[i]} has no tension")
+    expect shown.is_near(exact, 0.5)
+  }
+}
+
+test "rope that's paid out lies slack, and all of it is drawn" {
+  tab = open_scene("Counterweight")
+  wait(200ms)
+  before = helpers.drawn_length(tab, 2)
+  hold(tab, "Pay out", 11s)
+  expect tab.texts(css(".meter")) == ["20.0 yd paid out"]
+  expect helpers.drawn_length(tab, 2).is_near(before + 60.0, 0.1)
+}
+
+test "a key hauls one yard" {
+  tab = open_scene("Counterweight")
+  wait(200ms)
+  tab.press_in("Haul", "enter")
+  wait(2s)
+  expect tab.texts(css(".meter")) == ["1.0 yd hauled"]
+    and position(tab, "Car 1").y.is_near(6.6, 0.05)
+}
