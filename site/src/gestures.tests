@@ -10,6 +10,8 @@ test "lifting one car lowers the others, and the rope stays the same length" {
   wait(15s)
   expect position(tab, "Car 1").y.is_near(12.6, 0.2) and position(tab, "Car 3").y.is_near(21.6, 0.2)
   expect drawn_length(tab, 1).is_near(length, 0.1)
+  expect tab.texts(css(".remark"))
+    == ["Ding! First floor.", "Ding! Second floor.", "Ding! Second floor."]
 }
 
 test "the hand shows the weight that it carries, and the slack rope keeps its length" {

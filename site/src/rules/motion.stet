@@ -1,6 +1,7 @@
 // Moves everything in the shaft on by one tick.
 import ./forces { Surface }
 import ./hand { Axis, Hand }
+import ./operator { Ride }
 import ./part { Part }
 import ./rig { Rig, SpringId, most_parts }
 import ./rope { RopeId }
@@ -45,12 +46,7 @@ pub fn step(edit rig: Rig, hand: Hand? = none) {
   }
 
   rig.loads = balance_forces(rig, hand, edit bodies)
-  for id, edit part in rig.parts {
-    part.velocity = bodies[id].velocity.limited_to(top_speed)
-    part.position += part.velocity * tick
-    part.spin.coast()
-  }
-
+  for id, edit part in rig.parts { move(edit part, bodies[id].velocity) }
   follow_ropes(edit rig)
   take_off_nails(edit rig)
 }
@@ -62,10 +58,7 @@ pub fn step_paused(edit rig: Rig, hand: Hand) {
   var bodies = List.filled(most_parts + 1, Body {})
   bodies[hand.part] = in_free_fall(rig.parts[hand.part])
   rig.loads = balance_forces(rig, hand, edit bodies)
-
-  edit part = rig.parts[hand.part]
-  part.velocity = bodies[hand.part].velocity.limited_to(top_speed)
-  part.position += part.velocity * tick
+  move(edit rig.parts[hand.part], bodies[hand.part].velocity)
   follow_ropes(edit rig)
 }
 
@@ -133,6 +126,15 @@ fn Balance.settle(edit self, rig: Rig, edit bodies: [Body]) -> Map<Source, F64> 
   var loads = Map<Source, F64>()
   for i, source in @sources { loads[source] = @forces[i].pounds }
   loads
+}
+
+fn move(edit part: Part, velocity: Vector) {
+  acceleration = (velocity.y - part.velocity.y) / tick / gravity
+  part.velocity = velocity.limited_to(top_speed)
+  part.position += part.velocity * tick
+  part.spin.coast()
+  ride = Ride { height: part.height(), speed: part.velocity.y, acceleration }
+  if edit part.operator is some(operator) { operator.feel(ride) }
 }
 
 // A new hanging pulley comes off its nail once a rope or a spring is placed to hold it up.

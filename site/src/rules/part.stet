@@ -1,4 +1,5 @@
 // The things in the shaft, apart from ropes and springs.
+import ./operator { Operator }
 import ./route { PartId }
 import ./shaft
 import ./spin { Spin }
@@ -34,12 +35,20 @@ pub data Part {
   pounds: Pounds,
   mount: Mount,
   spin: Spin = Spin {},
+  operator: Operator? = none,
 }
 
 pub type Parts = Map<PartId, Part>
 
 pub fn Part.new(id: PartId, kind: Kind, position: Vector, mount: Mount) -> Part {
-  Part { id, kind, position, pounds: kind.pounds, mount }
+  Part {
+    id,
+    kind,
+    position,
+    pounds: kind.pounds,
+    mount,
+    operator: if kind == :car { Operator {} } else { none },
+  }
 }
 
 pub fn Part.name(self) -> Text { "{@kind.title} {@number}" }

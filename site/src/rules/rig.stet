@@ -4,6 +4,7 @@ import ./motion { Source }
 import ./part { Kind, Mount, Part, Parts }
 import ./rope { Rope, RopeId }
 import ./route { PartId, Route }
+import ./shaft { Floor }
 import ./stock { Mils, Stock, mils_per_foot, to_mils }
 import ./thread { Thread }
 import ./vector { Vector }
@@ -120,6 +121,10 @@ pub fn Rig.is_winch(self, id: PartId) -> Bool { @parts[id].kind == :winch }
 
 fn Rig.is_winch_in_use(self, id: PartId) -> Bool {
   @is_winch(id) and @ropes.any(rope => rope.finish == id)
+}
+
+pub fn Rig.send(edit self, car: PartId, floor: Floor) {
+  if edit @parts[car].operator is some(operator) { operator.floor = floor }
 }
 
 pub fn Rig.stop_winches(edit self) {

@@ -43,9 +43,10 @@ fn build(scene: Scene, edit rig: Rig) {
 
 fn three_cars(edit rig: Rig) {
   var wraps = List<Wrap>()
-  for (x, level) in [(7.0, 13.5), (19.0, 9.0), (31.0, 22.5)] {
+  for (x, level, floor) in [(7.0, 13.5, 1), (19.0, 9.0, 2), (31.0, 22.5, 2)] {
     // Each car starts a foot too high, so that the page opens with them bobbing.
     car = load(edit rig, :car, x, level + 1.0, 400)
+    rig.send(car, floor)
     block = rig.add(:pulley, Vector(x, level + 12.7), :loose)
     spring(edit rig, block, car, 3.5, 200)
     wraps.push(counterclockwise(block))
@@ -79,6 +80,7 @@ fn piano(edit rig: Rig) {
 
 fn sandbag_drop(edit rig: Rig) {
   car = load(edit rig, :car, 8.0, 0.0, 300)
+  rig.send(car, 2)
   link = rig.add(:ring, Vector(8.0, 10.7), :loose)
   spring(edit rig, link, car, 3.5, 150)
   rig.add(:plank, Vector(34.0, 19.88), :pinned)
@@ -92,6 +94,7 @@ fn wheel_on_a_rope(edit rig: Rig) {
   heavy = load(edit rig, :car, 7.0, 11.0, 660)
   first = load(edit rig, :car, 20.75, 7.0, 400)
   second = load(edit rig, :car, 35.25, 8.0, 400)
+  rig.send(second, 2)
   block = rig.add(:pulley, Vector(28.0, 35.0), :loose)
   top_left = overhead(edit rig, :pulley, 8.25)
   top_right = overhead(edit rig, :pulley, 26.75)
@@ -103,6 +106,7 @@ fn wheel_on_a_rope(edit rig: Rig) {
 
 fn counterweight(edit rig: Rig) {
   car = load(edit rig, :car, 22.0, 0.0, 800)
+  rig.send(car, 3)
   bag = load(edit rig, :sandbag, 9.0, 34.0, 400)
   inner_left = overhead(edit rig, :pulley, 20.5)
   outer_left = overhead(edit rig, :pulley, 10.25)

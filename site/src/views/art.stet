@@ -1,5 +1,6 @@
 // A drawing of each kind of part, with its middle at the origin.
 import ../rules/part { Part }
+import ./attendant { Attendant }
 
 pub view Art(part: Part) {
   match part.kind {
@@ -31,6 +32,9 @@ view Car(part: Part) {
     <rect class="cabin" x="-23" y="-27" width="46" height="56"/>
     <path class="paneling" d="M-15 -26 V28 M15 -26 V28 M-23 8 H23"/>
     <path class="lamp" d="M-4 -26 a4 3 0 0 0 8 0 Z"/>
+    if part.operator is some(operator) {
+      <g transform="translate(0 27)"><Attendant operator={operator}/></g>
+    }
     <path
       class="coachwork"
       d="M-25 -26 v-4 q0 -4 25 -5 q25 1 25 5 v4 Z M-25 27 h50 v6 q0 3 -3 3 h-44 q-3 0 -3 -3 Z"

@@ -5,6 +5,7 @@ import ../rules/part { Part }
 import ../rules/picking
 import ../rules/vector { Vector }
 import ./art { Art }
+import ./attendant { Remark }
 import ./building { Building }
 import ./overlay { Overlay }
 import ./picture
@@ -43,6 +44,9 @@ pub view Stage() {
     for rope in bench.rig.ropes { <RopeLine rope={rope} parts={bench.rig.parts}/> }
     for id, part in bench.rig.parts key id {
       if part.kind != :pulley { <Piece part={part}/> }
+    }
+    for id, part in bench.rig.parts key id {
+      if part.operator is some(operator) { <Remark car={part} operator={operator}/> }
     }
     <Overlay/>
   </svg>

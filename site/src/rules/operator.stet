@@ -1,0 +1,44 @@
+// Each car has an operator, who'd like to be brought gently to his floor.
+import ./shaft { Floor }
+import ./solver { ticks_per_second }
+
+pub type Mood = waiting | startled | overshot | arrived
+
+// He keeps a strong feeling for `ticks_left`. `lift` is how much of his weight the car has stopped
+// carrying, where 1 is free fall, and is negative when it presses him down.
+pub data Operator { floor: Floor = 1, mood: Mood = :waiting, ticks_left: Int = 0, lift: F64 = 0.0 }
+
+// What the car is doing, in feet and feet a second. Its acceleration is in gravities.
+pub data Ride { height: F64, speed: F64, acceleration: F64 = 0.0 }
+
+pub fn Operator.feel(edit self, ride: Ride) {
+  @lift += ((-ride.acceleration).clamp(-8.0, 8.0) - @lift) * 0.04
+  miss = (ride.height - shaft.level_of(@floor)).abs()
+  speed = ride.speed.abs()
+  if miss < 0.3 and speed > 7.0 {
+    @react(:overshot)
+  } else if @ticks_left > 0 {
+    @ticks_left -= 1
+  } else if speed > 12.0 or @lift.abs() > 0.8 {
+    @react(:startled)
+  } else {
+    // Once he's there, he puts up with a little bobbing.
+    is_there = if @mood == :arrived { miss < 1.2 } else { miss < 0.6 and speed < 1.0 }
+    @mood = if is_there { :arrived } else { :waiting }
+  }
+}
+
+fn Operator.react(edit self, mood: Mood) {
+  @mood = mood
+  @ticks_left = ticks_per_second
+}
+
+pub fn Operator.remark(self) -> Text {
+  floor = ["Ground", "First", "Second", "Third"][@floor]
+  match @mood {
+    :waiting => "{floor} floor, please."
+    :startled => "Whoa!"
+    :overshot => "That was my floor!"
+    :arrived => "Ding! {floor} floor."
+  }
+}
