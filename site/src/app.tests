@@ -23,7 +23,7 @@ test "a rope is drawn from its load, over the top of its wheels, to its other lo
   points = rope_points(tab, 1)
   expect points[0].distance_to(position(tab, "Car 1") + Vector(0.0, 3.6)) < 0.01
   expect points[points.size - 1].distance_to(position(tab, "Sandbag 1") + Vector(0.0, 1.6)) < 0.01
-  for name in ["Pulley 1", "Pulley 2"] {
+  for name in ["Pulley A", "Pulley B"] {
     top = position(tab, name) + Vector(0.0, 1.25)
     expect points.any(point => point.distance_to(top) < 0.01)
   }

@@ -31,10 +31,10 @@ test "the hand shows the weight that it carries, and the slack rope keeps its le
 
 test "a fixed pulley that's dragged quickly still gets to where it was dropped" {
   tab = open_scene("The piano")
-  drag(tab, "Pulley 7", Vector(30.0, 30.0))
+  drag(tab, "Pulley G", Vector(30.0, 30.0))
   tab.pointer_up()
   wait(2s)
-  expect position(tab, "Pulley 7").distance_to(Vector(30.0, 30.0)) < 0.1
+  expect position(tab, "Pulley G").distance_to(Vector(30.0, 30.0)) < 0.1
 }
 
 test "a second finger is ignored, and an interrupted touch lets go" {

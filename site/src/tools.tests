@@ -12,7 +12,7 @@ test "one click adds one part, and a load falls while a pulley doesn't" {
   click_at(tab, Vector(20.0, 20.0))
   wait(2s)
   expect tab.count(css(".part")) == 3
-  expect position(tab, "Pulley 1").distance_to(Vector(30.0, 30.0)) < 0.1
+  expect position(tab, "Pulley A").distance_to(Vector(30.0, 30.0)) < 0.1
   expect position(tab, "Sandbag 1").distance_to(Vector(10.0, 10.0 + 0.35 + 1.6)) < 0.1
 }
 
@@ -27,7 +27,7 @@ test "a part can be dragged in from the tray, and isn't added if it's dropped ou
   }
 
   expect tab.count(css(".part")) == 1 and tab.attribute("Hand", "aria-pressed") == "true"
-  expect position(tab, "Pulley 1").distance_to(Vector(20.0, 30.0)) < 0.1
+  expect position(tab, "Pulley A").distance_to(Vector(20.0, 30.0)) < 0.1
 }
 
 test "a sandbag that's dropped on one car's roof sends the others up" {

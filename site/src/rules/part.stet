@@ -51,7 +51,15 @@ pub fn Part.new(id: PartId, kind: Kind, position: Vector, mount: Mount) -> Part 
   }
 }
 
-pub fn Part.name(self) -> Text { "{@kind.title} {@number}" }
+pub fn Part.name(self) -> Text { "{@kind.title} {@mark()}" }
+
+// Pulleys have letters, which leaves numbers for their order along a rope. After Z comes AA.
+pub fn Part.mark(self) -> Text {
+  if @kind != :pulley { return "{@number}" }
+  letter = (@number - 1) % 26
+  "A".repeat((@number - 1) / 26) + "ABCDEFGHIJKLMNOPQRSTUVWXYZ"[letter..=letter]
+}
+
 pub fn Part.eye(self) -> Vector { @position + Vector(0.0, @kind.eye) }
 
 // How far its underside is above the bottom of the shaft.

@@ -13,3 +13,6 @@ test "a sandbag that has sunk into a car's roof is pushed straight up" {
 
 expect at(:car, 10.0, 10.0).distance_to(Vector(6.5, 11.0)).is_near(1.0, 1e-9)
 expect Kind.car.kept_inside(Vector(-5.0, 99.0)) == Vector(2.5, 41.4)
+
+expect [1, 26, 28].map(number => Part { ..at(:pulley, 0.0, 0.0), number }.mark())
+  == ["A", "Z", "AB"]

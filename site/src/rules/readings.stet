@@ -58,7 +58,7 @@ pub fn spring_state(rig: Rig, spring: Spring) -> Text {
   }
 }
 
-// How a rope passes one wheel, as in "Over Pulley 2".
+// How a rope passes one wheel, as in "Over Pulley B".
 pub data Pass { words: Text, side: Side }
 
 pub fn passes(rig: Rig, rope: Rope) -> List<Pass> {

@@ -8,9 +8,9 @@ expect hauled(Stock(0, 0)) == "20.0 yd paid out"
 
 test "a rope is said to pass on the side where it lies" {
   (x, side, angle, words) = each(
-    (15.0, Side.counterclockwise, 1.0, "Right of Pulley 1"),
-    (25.0, Side.clockwise, 1.0, "Left of Pulley 1"),
-    (25.0, Side.clockwise, 7.0, "Wound round Pulley 1"),
+    (15.0, Side.counterclockwise, 1.0, "Right of Pulley A"),
+    (25.0, Side.clockwise, 1.0, "Left of Pulley A"),
+    (25.0, Side.clockwise, 7.0, "Wound round Pulley A"),
   )
   var rig = Rig {}
   wheel = rig.add(:pulley, Vector(20.0, 20.0), :pinned)

@@ -31,6 +31,7 @@ text { text-anchor: middle; font-family: var(--font-sans); font-weight: 700 }
 .web { fill: #0005; stroke: currentColor; stroke-width: 3.4 }
 .spokes { stroke: currentColor; stroke-width: 1.8 }
 .hub { fill: currentColor }
+.letter { fill: var(--ink); font-size: 8.5px }
 
 .iron { fill: #55666f }
 .teeth { fill: none; stroke: #b8433a; stroke-width: 3; stroke-dasharray: 3.1 2.71 }

@@ -1,6 +1,7 @@
 // A drawing of each kind of part, with its middle at the origin.
 import ../rules/part { Part }
 import ./attendant { Attendant }
+import ./picture
 
 pub view Art(part: Part) {
   match part.kind {
@@ -13,7 +14,7 @@ pub view Art(part: Part) {
     :plank => <Plank/>
   }
   match part.mount {
-    :pinned => <Bolt y={-part.kind.eye * 10.0}/>
+    :pinned => if part.kind != :pulley { <Bolt y={-part.kind.eye * picture.scale}/> }
     :waiting => <path class="nail" d="M0 0 V-22 m-4 0 h8"/>
     :loose => {}
   }
@@ -80,7 +81,20 @@ view Pulley(part: Part) {
     <g class="spokes" transform={turned(part)}>
       <path d="M-12 0 H12 M-6 -10.4 L6 10.4 M6 -10.4 L-6 10.4"/>
     </g>
-    <circle class="hub" r="4"/>
+    <circle class="hub" r="6.2"/>
+  </g>
+}
+
+// This is drawn after the ropes, to cover the end of any that's tied to the axle.
+pub view Hubcap(part: Part) {
+  <g
+    class="sheave"
+    class.hanging={part.mount != :pinned}
+    transform={picture.moved_to(part.position)}
+    aria-hidden="true"
+  >
+    <circle class="hub" r="6.2"/>
+    <text class="letter" y="3">{part.mark()}</text>
   </g>
 }
 

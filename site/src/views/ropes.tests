@@ -8,13 +8,13 @@ test "a rope lists its wheels in order, with the side of each" {
   tab = open_scene("The piano")
   expect tab.texts(css(".itinerary li")) == [
     "From Ring 5",
-    "Under Pulley 5 counterclockwise",
-    "Over Pulley 6 clockwise",
-    "Over Pulley 7 clockwise",
+    "Under Pulley E counterclockwise",
+    "Over Pulley F clockwise",
+    "Over Pulley G clockwise",
     "To Winch 1",
   ]
   tab.click(css(".summary", showing: "Rope 1"))
-  expect tab.texts(css(".itinerary li")) == ["From Piano 1", "To Pulley 1"]
+  expect tab.texts(css(".itinerary li")) == ["From Piano 1", "To Pulley A"]
   expect tab.texts(css(".ledger")) == ["1.0 yd long"]
   tab.click("Your own")
   expect tab.is_visible("There are no ropes yet.")
@@ -22,18 +22,18 @@ test "a rope lists its wheels in order, with the side of each" {
 
 test "the list follows a wheel that's dragged out of one rope and into another" {
   tab = open_scene("Counterweight")
-  drag(tab, "Pulley 4", Vector(26.0, 25.0))
+  drag(tab, "Pulley D", Vector(26.0, 25.0))
   wait(1s)
-  expect tab.texts(css(".pass")) == ["Over Pulley 3 clockwise"]
+  expect tab.texts(css(".pass")) == ["Over Pulley C clockwise"]
   helpers.point_at(tab, Vector(22.0, 25.0))
   wait(500ms)
   tab.pointer_up()
-  expect tab.texts(css(".pass")) == ["Left of Pulley 4 clockwise", "Over Pulley 3 clockwise"]
+  expect tab.texts(css(".pass")) == ["Left of Pulley D clockwise", "Over Pulley C clockwise"]
   click_at(tab, Vector(15.0, 44.8))
   expect tab.texts(css(".pass")) == [
-    "Left of Pulley 4 clockwise",
-    "Over Pulley 1 counterclockwise",
-    "Over Pulley 2 counterclockwise",
+    "Left of Pulley D clockwise",
+    "Over Pulley A counterclockwise",
+    "Over Pulley B counterclockwise",
   ]
 }
 

@@ -4,7 +4,7 @@ import ../gestures
 import ../rules/part { Part }
 import ../rules/picking
 import ../rules/vector { Vector }
-import ./art { Art }
+import ./art { Art, Hubcap }
 import ./attendant { Remark }
 import ./building { Building }
 import ./overlay { Overlay }
@@ -43,7 +43,7 @@ pub view Stage() {
     }
     for rope in bench.rig.ropes { <RopeLine rope={rope} parts={bench.rig.parts}/> }
     for id, part in bench.rig.parts key id {
-      if part.kind != :pulley { <Piece part={part}/> }
+      if part.kind == :pulley { <Hubcap part={part}/> } else { <Piece part={part}/> }
     }
     for id, part in bench.rig.parts key id {
       if part.operator is some(operator) { <Remark car={part} operator={operator}/> }
