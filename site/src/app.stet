@@ -4,6 +4,7 @@ import widgets/toasts
 import ./bench
 import ./gestures
 import ./rules/scenes { Scene }
+import ./views/inspector { Inspector }
 import ./views/ropes { Ropes }
 import ./views/stage { Stage }
 import ./views/tray { Tray }
@@ -32,7 +33,7 @@ view Page() {
           <Transport/>
           <Winches/>
         </div>
-        <aside class="panel" tabindex="-1"><Ropes/></aside>
+        <aside class="panel" tabindex="-1"><Inspector/><Ropes/></aside>
       </tabs.Panel>
     </main>
     <toasts.ToastList/>

@@ -1,11 +1,13 @@
 // The rig that's on show, the changes that can be made to it, and the clock that moves it.
 import ./rules/hand { Hand }
 import ./rules/motion
-import ./rules/part { Kind, Mount }
+import ./rules/part { Kind, Mount, Pounds }
 import ./rules/picking { Thing }
+import ./rules/rig { SpringId, Stiffness }
 import ./rules/rope { RopeId }
 import ./rules/route { PartId }
 import ./rules/scenes { Scene }
+import ./rules/shaft { Floor }
 import ./rules/solver { tick, ticks_per_second }
 import ./rules/thread { Thread }
 import ./rules/vector { Vector }
@@ -83,6 +85,36 @@ pub fn tie_off(id: PartId) {
 
   empty_hand()
 }
+
+pub fn remove(thing: Thing) {
+  empty_hand()
+  @selection = none
+  match thing {
+    :part(id) => @rig.remove(id)
+    :rope(id) => @rig.ropes.retain(rope => rope.id != id)
+    :spring(id) => @rig.springs.retain(spring => spring.id != id)
+  }
+}
+
+pub fn remove_selected() {
+  if copy @selection is some(thing) { remove(thing) }
+}
+
+pub fn toggle_pin() {
+  some(:part(id)) = @selection else return
+  edit part = @rig.parts[id]
+  part.mount = if part.mount == :pinned { :loose } else { :pinned }
+}
+
+pub fn set_weight(id: PartId, pounds: Pounds) { @rig.parts[id].pounds = pounds }
+
+pub fn set_stiffness(id: SpringId, stiffness: Stiffness) {
+  for edit spring in @rig.springs {
+    if spring.id == id { spring.stiffness = stiffness }
+  }
+}
+
+pub fn send(car: PartId, floor: Floor) { @rig.send(car, floor) }
 
 pub fn set_lever(id: RopeId, lever: Lever, ticks: Int? = none) {
   for edit rope in @rig.ropes {

@@ -16,3 +16,5 @@ li small { margin-left: auto; color: var(--muted-foreground) }
 li::before { content: ""; width: 1.125rem; height: 1.125rem; border-radius: 50%; background: var(--dye) }
 .knot::before { scale: .5 }
 .pass::before { counter-increment: wheel; content: counter(wheel); color: var(--ink); font: 700 .7rem/1.125rem var(--font-sans); text-align: center }
+
+.cut { justify-self: start; margin-bottom: .3rem }

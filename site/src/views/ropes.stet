@@ -1,4 +1,5 @@
 // The list of ropes, with each one's tension, its length and the wheels that it wraps.
+import icons { Icon }
 import ../bench
 import ../rules/readings { yards }
 import ../rules/rope { Rope }
@@ -28,6 +29,9 @@ view RopeCard(rope: Rope) {
     if @is_open {
       <Length rope={rope}/>
       <Itinerary rope={rope}/>
+      <button class="small cut" on.click={bench.remove(:rope(rope.id))}>
+        <Icon name={icons.scissors}/>"Cut {rope.name()}"
+      </button>
     }
   </article>
 }

@@ -1,0 +1,93 @@
+// The settings of the part or the spring that's selected.
+import icons { Icon }
+import ../bench
+import ../rules/part { Part }
+import ../rules/readings
+import ../rules/rig { Spring }
+import ../rules/shaft
+
+pub view Inspector() {
+  if bench.selection is some(:part(id)) { <PartSettings key={id} part={bench.rig.parts[id]}/> }
+  for spring in bench.rig.springs {
+    if bench.selection == :spring(spring.id) { <SpringSettings spring={spring}/> }
+  }
+}
+
+view PartSettings(part: Part) {
+  <Settings name={part.name()} state="{readings.distance(part.height())} off the ground">
+    <label class="setting">
+      <span>"Weight"</span>
+      <input
+        type="range"
+        aria-label="Weight"
+        min="20"
+        max="1500"
+        step="20"
+        value={part.pounds}
+        on.input={bench.set_weight(part.id, value)}
+      />
+      <span class="amount">{readings.pounds(F64(part.pounds))}</span>
+    </label>
+    if part.operator is some(operator) {
+      <div class="setting">
+        <span>"Bound for"</span>
+        <div class="segmented" role="group" aria-label="Bound for">
+          for floor in 0..=shaft.top_floor {
+            <button
+              class="small"
+              aria-label="Floor {shaft.sign_for(floor)}"
+              aria-pressed={operator.floor == floor}
+              on.click={bench.send(part.id, floor)}
+            >
+              {shaft.sign_for(floor)}
+            </button>
+          }
+        </div>
+      </div>
+    }
+    <label>
+      <input
+        type="checkbox"
+        role="switch"
+        checked={part.mount == :pinned}
+        on.change={bench.toggle_pin()}
+      />
+      "Pinned to the wall"
+    </label>
+  </Settings>
+}
+
+view SpringSettings(spring: Spring) {
+  <Settings name={spring.name()} state={readings.spring_state(bench.rig, spring)}>
+    <label class="setting">
+      <span>"Stiffness"</span>
+      <input
+        type="range"
+        aria-label="Stiffness"
+        min="50"
+        max="1000"
+        step="50"
+        value={spring.stiffness}
+        on.input={bench.set_stiffness(spring.id, value)}
+      />
+      <span class="amount">"{spring.stiffness} lb/ft"</span>
+    </label>
+  </Settings>
+}
+
+view Settings(name: Str, state: Str, children: view()) {
+  <section class="sheet inspector" aria-label="Settings">
+    <header>
+      <div><h2>{name}</h2><p class="muted">{state}</p></div>
+      <button
+        class="ghost icon"
+        aria-label="Remove {name}"
+        data-tip="Remove"
+        on.click={bench.remove_selected()}
+      >
+        <Icon name={icons.trash_2}/>
+      </button>
+    </header>
+    children()
+  </section>
+}
