@@ -1,6 +1,7 @@
 import icons { Icon }
 import widgets/tabs
 import widgets/toasts
+import widgets/tooltips
 import ./bench
 import ./gestures
 import ./rules/scenes { Scene }
@@ -37,6 +38,7 @@ view Page() {
       </tabs.Panel>
     </main>
     <toasts.ToastList/>
+    <tooltips.Tooltips/>
   </div>
 }
 
@@ -49,6 +51,24 @@ view Transport() {
         <Icon name={icons.pause}/>"Pause"
       }
     </button>
-    <button on.click={bench.open(bench.scene)}><Icon name={icons.rotate_ccw}/>"Reset"</button>
+    <button on.click={bench.reset()}><Icon name={icons.rotate_ccw}/>"Reset"</button>
+    <button
+      class="ghost icon end"
+      aria-label="Undo"
+      data-tip="Undo"
+      disabled={not bench.history.can_undo()}
+      on.click={bench.go_back()}
+    >
+      <Icon name={icons.undo_2}/>
+    </button>
+    <button
+      class="ghost icon"
+      aria-label="Redo"
+      data-tip="Redo"
+      disabled={not bench.history.can_redo()}
+      on.click={bench.go_forward()}
+    >
+      <Icon name={icons.redo_2}/>
+    </button>
   </div>
 }

@@ -1,9 +1,10 @@
 // The rig that's on show, the changes that can be made to it, and the clock that moves it.
+import extra/undo { History }
 import ./rules/hand { Hand }
 import ./rules/motion
 import ./rules/part { Kind, Mount, Pounds }
 import ./rules/picking { Thing }
-import ./rules/rig { SpringId, Stiffness }
+import ./rules/rig { Rig, SpringId, Stiffness }
 import ./rules/rope { RopeId }
 import ./rules/route { PartId }
 import ./rules/scenes { Scene }
@@ -21,11 +22,16 @@ pub type Holding =
   | rope(Thread)
   | spring(start: PartId)
 
+// A drag or a slider makes many small changes, which Undo takes back together.
+type Change = single | drag | weight(PartId) | stiffness(SpringId)
+
 pub var scene = Scene.three_cars
 pub var rig = Scene.three_cars.rig()
 pub var is_paused = false
 pub var holding = Holding.nothing
 pub var selection: Thing? = none
+pub var history = History<Rig>.new(100)
+var latest_change = Change.single
 
 pub live hand: Hand? = match @holding {
   :part(held) | :arriving(held, _) => held
@@ -42,14 +48,58 @@ pub live tied_end: PartId? = match @holding {
 pub fn open(chosen: Scene) {
   @scene = chosen
   @rig = chosen.rig()
+  @history.clear()
+  clear_hands()
+}
+
+pub fn reset() {
+  change(:single, it => it = @scene.rig())
+  clear_hands()
+}
+
+pub fn go_back() {
+  stop_winches()
+  if @history.undo(edit @rig) { clear_hands() }
+}
+
+pub fn go_forward() {
+  stop_winches()
+  if @history.redo(edit @rig) { clear_hands() }
+}
+
+// What was held or selected may no longer be there.
+fn clear_hands() {
   @holding = :nothing
-  @selection = none
+  select(none)
+}
+
+// Every change that Undo can take back goes through here. One that's refused leaves no trace.
+fn change<E>(kind: Change, make: fn(edit Rig) fails E) fails E {
+  var next = copy @rig
+  make(edit next)
+  var before = replace(edit @rig, next)
+  before.stop_winches()
+  if kind == :single or kind != @latest_change { @history.record(before) }
+  @latest_change = kind
 }
 
 pub fn toggle_pause() { @is_paused = not @is_paused }
-pub fn select(thing: Thing?) { @selection = thing }
+
+pub fn select(thing: Thing?) {
+  @selection = thing
+  @latest_change = :single
+}
+
+pub fn grab(id: PartId) {
+  @holding = :part(Hand { part: id, target: @rig.parts[id].position })
+}
 
 pub fn pull(id: PartId, target: Vector) {
+  // The clock does the moving, so this only marks where the drag began.
+  if @latest_change != :drag {
+    change(:drag, _ => {})
+  }
+
   @holding = :part(Hand { part: id, target: @rig.parts[id].kind.kept_inside(target) })
 }
 
@@ -65,8 +115,8 @@ pub fn set_down() {
 
 pub fn empty_hand() { @holding = :nothing }
 
-pub fn add(kind: Kind, near: Vector, mount: Mount) {
-  @selection = :part(@rig.add(kind, near, mount))
+pub fn add_part(kind: Kind, near: Vector, mount: Mount) {
+  change(:single, it => @selection = :part(it.add(kind, near, mount)))
 }
 
 pub fn start_rope(id: PartId) { @holding = :rope(@rig.start_thread(id)) }
@@ -78,8 +128,8 @@ pub fn lead_rope(point: Vector) {
 
 pub fn tie_off(id: PartId) {
   match copy @holding {
-    :rope(thread) => @selection = :rope(@rig.tie_off(thread, id))
-    :spring(start) => @selection = :spring(@rig.add_spring(start, id))
+    :rope(thread) => change(:single, it => @selection = :rope(it.tie_off(thread, id)))
+    :spring(start) => change(:single, it => @selection = :spring(it.add_spring(start, id)))
     else => return
   }
 
@@ -87,13 +137,13 @@ pub fn tie_off(id: PartId) {
 }
 
 pub fn remove(thing: Thing) {
-  empty_hand()
-  @selection = none
-  match thing {
-    :part(id) => @rig.remove(id)
-    :rope(id) => @rig.ropes.retain(rope => rope.id != id)
-    :spring(id) => @rig.springs.retain(spring => spring.id != id)
-  }
+  change(:single, it => match thing {
+    :part(id) => it.remove(id)
+    :rope(id) => it.ropes.retain(rope => rope.id != id)
+    :spring(id) => it.springs.retain(spring => spring.id != id)
+  })
+
+  clear_hands()
 }
 
 pub fn remove_selected() {
@@ -101,22 +151,30 @@ pub fn remove_selected() {
 }
 
 pub fn toggle_pin() {
-  some(:part(id)) = @selection else return
-  edit part = @rig.parts[id]
-  part.mount = if part.mount == :pinned { :loose } else { :pinned }
+  some(:part(id)) = copy @selection else return
+  mount: Mount = if @rig.parts[id].mount == :pinned { :loose } else { :pinned }
+  change(:single, it => it.parts[id].mount = mount)
 }
 
-pub fn set_weight(id: PartId, pounds: Pounds) { @rig.parts[id].pounds = pounds }
+pub fn set_weight(id: PartId, pounds: Pounds) {
+  change(:weight(id), it => it.parts[id].pounds = pounds)
+}
 
 pub fn set_stiffness(id: SpringId, stiffness: Stiffness) {
-  for edit spring in @rig.springs {
-    if spring.id == id { spring.stiffness = stiffness }
-  }
+  change(:stiffness(id), it => {
+    for edit spring in it.springs {
+      if spring.id == id { spring.stiffness = stiffness }
+    }
+  })
 }
 
-pub fn send(car: PartId, floor: Floor) { @rig.send(car, floor) }
+pub fn send(car: PartId, floor: Floor) { change(:single, it => it.send(car, floor)) }
 
 pub fn set_lever(id: RopeId, lever: Lever, ticks: Int? = none) {
+  if lever != :hold {
+    change(:single, _ => {})
+  }
+
   for edit rope in @rig.ropes {
     if rope.id == id {
       rope.winch = Winch { ..rope.winch, lever, ticks_left: ticks }

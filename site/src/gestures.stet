@@ -62,7 +62,7 @@ pub fn carry(point: Vector?) { @cursor = point }
 
 pub fn place(point: Vector) {
   (kind, mount) = supply(@tool) else return
-  bench.add(kind, point, mount) catch refusal { return explain(refusal) }
+  bench.add_part(kind, point, mount) catch refusal { return explain(refusal) }
   @tool = :hand
 }
 
@@ -88,7 +88,7 @@ fn grab(point: Vector) {
   bench.select(thing)
   some(:part(id)) = thing else return
   @grip = bench.rig.parts[id].position - point
-  bench.pull(id, point + @grip)
+  bench.grab(id)
 }
 
 fn tie_on(point: Vector) {

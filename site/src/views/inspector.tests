@@ -1,6 +1,6 @@
 import test_tabs { css, wait }
 import ../helpers { click_at, open_scene, position }
-import ../rules/vector
+import ../rules/vector { Vector }
 
 with test_tabs
 
@@ -32,7 +32,7 @@ test "a spring's pull is its stretch times its stiffness" {
   tab = open_scene("Three cars")
   tab.click("Pause")
   tab.click("Reset")
-  click_at(tab, vector.Vector(7.0, 23.2))
+  click_at(tab, Vector(7.0, 23.2))
   expect tab.texts(css(".inspector p")) == ["Stretched 12.0 in, pulling 200 lb"]
   tab.type("Stiffness", "650")
   expect tab.texts(css(".inspector p")) == ["Stretched 12.0 in, pulling 650 lb"]
