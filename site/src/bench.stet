@@ -13,6 +13,7 @@ import ./rules/solver { tick, ticks_per_second }
 import ./rules/thread { Thread }
 import ./rules/vector { Vector }
 import ./rules/winch { Lever, Winch }
+import ./shelf
 
 // A part that's `arriving` has been let go, and is being taken the rest of the way to its target.
 pub type Holding =
@@ -26,7 +27,7 @@ pub type Holding =
 type Change = single | drag | weight(PartId) | stiffness(SpringId)
 
 pub var scene = Scene.three_cars
-pub var rig = Scene.three_cars.rig()
+pub var rig = shelf.take_down(:three_cars)
 pub var is_paused = false
 pub var holding = Holding.nothing
 pub var selection: Thing? = none
@@ -46,8 +47,10 @@ pub live tied_end: PartId? = match @holding {
 }
 
 pub fn open(chosen: Scene) {
+  if chosen == @scene { return }
+  empty_hand()
   @scene = chosen
-  @rig = chosen.rig()
+  @rig = shelf.take_down(chosen)
   @history.clear()
   clear_hands()
 }
@@ -59,12 +62,16 @@ pub fn reset() {
 
 pub fn go_back() {
   stop_winches()
-  if @history.undo(edit @rig) { clear_hands() }
+  if not @history.undo(edit @rig) { return }
+  clear_hands()
+  save()
 }
 
 pub fn go_forward() {
   stop_winches()
-  if @history.redo(edit @rig) { clear_hands() }
+  if not @history.redo(edit @rig) { return }
+  clear_hands()
+  save()
 }
 
 // What was held or selected may no longer be there.
@@ -81,7 +88,10 @@ fn change<E>(kind: Change, make: fn(edit Rig) fails E) fails E {
   before.stop_winches()
   if kind == :single or kind != @latest_change { @history.record(before) }
   @latest_change = kind
+  save()
 }
+
+fn save() { shelf.put_up(@scene, @rig) }
 
 pub fn toggle_pause() { @is_paused = not @is_paused }
 
@@ -113,7 +123,11 @@ pub fn set_down() {
   if @hand is some(held) { @holding = :arriving(held, ticks_per_second * 3 / 2) }
 }
 
-pub fn empty_hand() { @holding = :nothing }
+pub fn empty_hand() {
+  if @hand is not none and @latest_change == :drag { save() }
+  @holding = :nothing
+  @latest_change = :single
+}
 
 pub fn add_part(kind: Kind, near: Vector, mount: Mount) {
   change(:single, it => @selection = :part(it.add(kind, near, mount)))
@@ -183,6 +197,7 @@ pub fn set_lever(id: RopeId, lever: Lever, ticks: Int? = none) {
 
   // A winch can't turn while time stands still.
   if lever != :hold { @is_paused = false }
+  save()
 }
 
 pub fn stop_winches() { @rig.stop_winches() }

@@ -1,4 +1,5 @@
 // Each car has an operator, who'd like to be brought gently to his floor.
+import json { Json }
 import ./shaft { Floor }
 import ./solver { ticks_per_second }
 
@@ -7,6 +8,7 @@ pub type Mood = waiting | startled | overshot | arrived
 // He keeps a strong feeling for `ticks_left`. `lift` is how much of his weight the car has stopped
 // carrying, where 1 is free fall, and is negative when it presses him down.
 pub data Operator { floor: Floor = 1, mood: Mood = :waiting, ticks_left: Int = 0, lift: F64 = 0.0 }
+pub Operator is Json
 
 // What the car is doing, in feet and feet a second. Its acceleration is in gravities.
 pub data Ride { height: F64, speed: F64, acceleration: F64 = 0.0 }

@@ -1,4 +1,5 @@
 // The things in the shaft, apart from ropes and springs.
+import json { Json }
 import ./operator { Operator }
 import ./route { PartId }
 import ./shaft
@@ -37,6 +38,8 @@ pub data Part {
   spin: Spin = Spin {},
   operator: Operator? = none,
 }
+
+pub Part is Json
 
 pub type Parts = Map<PartId, Part>
 

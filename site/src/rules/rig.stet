@@ -1,4 +1,5 @@
 // Everything that's in the shaft, and the ways to add to it and take from it.
+import json { Json }
 import math { tau }
 import ./motion { Source }
 import ./part { Kind, Mount, Part, Parts }
@@ -28,6 +29,8 @@ pub data Spring {
   stiffness: Stiffness = 300,
 }
 
+pub Spring is Json
+
 pub fn Spring.name(self) -> Text { "Spring {@id}" }
 
 pub fn Spring.ends(self, parts: Parts) -> [Vector; 2] {
@@ -51,6 +54,8 @@ pub data Rig {
   springs: List<Spring> = [],
   loads: Map<Source, F64> = Map(),
 }
+
+pub Rig is Json { skip loads }
 
 // How many pounds something exerted during the latest tick.
 pub fn Rig.load(self, source: Source) -> F64 { @loads.get(source) else 0.0 }

@@ -1,3 +1,4 @@
+import json { Json }
 import ./course { Course }
 import ./part { Parts }
 import ./route { PartId, Route }
@@ -17,6 +18,8 @@ pub data Rope {
   stock: Stock,
   winch: Winch = Winch {},
 }
+
+pub Rope is Json
 
 pub fn Rope.name(self) -> Text { "Rope {@id}" }
 pub fn Rope.is_tied_to(self, id: PartId) -> Bool { @start == id or @finish == id }

@@ -1,4 +1,5 @@
 // The ordered list of the wheels that a rope wraps, and the side on which it passes each one.
+import json { Json }
 
 pub type PartId = Int
 
@@ -16,9 +17,11 @@ pub fn Side.opposite(self) -> Side {
 
 // `angle` is how much of the rim the rope covers, in radians. It can be more than a full turn.
 pub data Wrap { wheel: PartId, side: Side, angle: F64 = 0.0 }
+pub Wrap is Json
 
 // Only the methods here can change the list, and each says exactly what it does to it.
 pub type Route { pub readonly wraps: List<Wrap> }
+pub Route is Json
 
 pub fn Route.new(take wraps: List<Wrap> = []) -> Route { Route { wraps } }
 

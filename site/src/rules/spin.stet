@@ -1,5 +1,6 @@
 // Turns the wheels to match the rope that runs over them. It's only for show, since a wheel has no
 // inertia of its own.
+import json { Json }
 import math { tau }
 import ./course { Course }
 import ./part { Parts, groove_radius }
@@ -11,6 +12,7 @@ const drum_radius = 0.85
 
 // These are in radians, counterclockwise.
 pub data Spin { angle: F64 = 0.0, per_second: F64 = 0.0 }
+pub Spin is Json
 
 // A wheel that no tight rope is driving runs down by itself.
 pub fn Spin.coast(edit self) {

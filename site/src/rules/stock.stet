@@ -1,5 +1,6 @@
 // How much rope there is, and where it is. Lengths are whole numbers, so no amount of hauling can
 // round any rope away.
+import json { Json }
 
 // A mil is a thousandth of an inch.
 pub const mils_per_foot = 12_000
@@ -10,6 +11,8 @@ pub type Mils = Size
 pub type Stock { pub readonly length: Int, pub readonly out: Int, pub readonly coiled: Int }
   claim @out + @coiled == @length
   claim @out >= 0 and @coiled >= 0
+
+pub Stock is Json
 
 pub fn Stock.new(out: Mils, coiled: Mils) -> Stock {
   claim result.out == out and result.coiled == coiled

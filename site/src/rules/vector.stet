@@ -1,5 +1,8 @@
+import json { Json }
+
 // A position in feet, or a velocity or a direction. The y axis points up.
 pub data Vector { x: F64 = 0.0, y: F64 = 0.0 }
+pub Vector is Json
 pub Vector is vector
 
 pub fn Vector.new(x: F64, y: F64) -> Vector { Vector { x, y } }

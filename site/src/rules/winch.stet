@@ -1,3 +1,4 @@
+import json { Json }
 import ./stock { Stock }
 
 // A winch stalls if its rope pulls this hard.
@@ -18,6 +19,7 @@ pub const ticks_per_yard = 134
 
 // The lever springs back after `ticks_left`, if that's given.
 pub data Winch { lever: Lever = :hold, ticks_left: Int? = none, speed: Int = 0 }
+pub Winch is Json
 
 // Turns the drum for one tick. `speed` is then the amount that it took in.
 pub fn Winch.turn(edit self, edit stock: Stock, tension: F64) {

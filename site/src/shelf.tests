@@ -1,0 +1,48 @@
+import test_tabs { css, open_tab, wait }
+import ./helpers { add, drag, open_scene, position }
+import ./rules/vector { Vector }
+
+with test_tabs
+
+test "every scene reads back as it was saved" {
+  rig = each(Scene.all).rig()
+  expect is_sound(rig) and json.try_decode<Rig>(json.encode(rig)) == rig
+}
+
+test "a rig is still there after a look at another scene, and after a reload" {
+  tab = open_scene("Your own")
+  add(tab, "Ring", 20.0, 20.0)
+  drag(tab, "Ring 1", Vector(30.0, 30.0))
+  tab.pointer_up()
+  wait(2s)
+  tab.click("The piano")
+  tab.reload()
+  tab.click("Your own")
+  expect position(tab, "Ring 1").distance_to(Vector(30.0, 30.0)) < 0.1
+}
+
+test "a reload keeps what was hauled, and doesn't leave the winch running" {
+  is_released = each(true, false)
+  tab = open_scene("Three cars")
+  wait(200ms)
+  tab.hover("Haul")
+  tab.pointer_down()
+  wait(1s)
+  if is_released { tab.pointer_up() }
+  tab.reload()
+  wait(1s)
+  expect tab.texts(css(".meter")) == [if is_released { "2.0 yd hauled" } else { "0.0 yd hauled" }]
+}
+
+test "a damaged save gives the scene as it came" {
+  (sound, damaged) =
+    each((`"wheel":2,`, `"wheel":39,`), (`"coiled":720000`, `"coiled":5`), (`"id":1,`, `"id":99,`))
+  tab = open_tab("/")
+  tab.click("Reset")
+  saved = tab.stored(:local, "rigs") else panic("nothing was saved")
+  expect saved.contains(sound)
+  tab.store(:local, "rigs", saved.replace(sound, damaged))
+  tab.reload()
+  wait(200ms)
+  expect tab.count(css(".pass")) == 9 and tab.texts(css(".meter")) == ["0.0 yd hauled"]
+}
