@@ -41,6 +41,8 @@
 
 .stage { grid-area: stage }
 #shaft { display: block; width: 100%; border-radius: 10px; user-select: none; touch-action: none }
+#shaft .part { pointer-events: none; outline: none } /* The halo shows which has the focus. */
+#shaft:focus:not(:focus-visible) { outline: none }
 #shaft.over-part { cursor: grab }
 #shaft.grabbing { cursor: grabbing }
 #shaft.aiming { cursor: crosshair }

@@ -3,6 +3,7 @@ import widgets/tabs
 import widgets/toasts
 import widgets/tooltips
 import ./bench
+import ./commands
 import ./gestures
 import ./rules/scenes { Scene }
 import ./views/inspector { Inspector }
@@ -12,7 +13,7 @@ import ./views/tray { Tray }
 import ./views/winches { Winches }
 
 view Page() {
-  <div class="app dark" on.keydown.escape={gestures.choose(:hand)}>
+  <div class="app dark" on.keydown={commands.hear(event)}>
     <header class="masthead">
       <h1>"Ropes " <em>"&"</em> " Elevator Cars"</h1>
       <tabs.Tabs
@@ -37,6 +38,7 @@ view Page() {
         <aside class="panel" tabindex="-1"><Inspector/><Ropes/></aside>
       </tabs.Panel>
     </main>
+    <commands.Help/>
     <toasts.ToastList/>
     <tooltips.Tooltips/>
   </div>
@@ -69,6 +71,9 @@ view Transport() {
       on.click={bench.go_forward()}
     >
       <Icon name={icons.redo_2}/>
+    </button>
+    <button class="ghost icon" aria-label="Help" data-tip="Help" on.click={commands.show_help()}>
+      <Icon name={icons.info}/>
     </button>
   </div>
 }

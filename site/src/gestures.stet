@@ -3,6 +3,8 @@ import widgets/toasts
 import ./bench
 import ./rules/picking
 import ./rules/rig { Refusal }
+import ./rules/route { PartId }
+import ./rules/shaft
 import ./rules/vector { Vector }
 import ./tools { Tool, supply }
 
@@ -17,6 +19,10 @@ var grip = Vector {}
 
 pub var cursor: Vector? = none
 
+// The arrow keys and Enter work a pointer of their own, which has this id.
+const keyboard = -2
+pub var is_cursor_keyed = false
+
 pub live hint: Text = match bench.holding {
   :rope(_) =>
     "Lead it round the wheels, and click a part to tie it off. Escape or the hand drops it."
@@ -30,6 +36,7 @@ pub fn choose(chosen: Tool) {
 }
 
 pub fn press(pointer: Int, point: Vector) {
+  if @pressed_by == keyboard { cancel() }
   if is_another(pointer) { return }
   @pressed_by = pointer
   @cursor = point
@@ -43,6 +50,7 @@ pub fn press(pointer: Int, point: Vector) {
 pub fn move(pointer: Int, point: Vector) {
   if is_another(pointer) { return }
   @cursor = point
+  @is_cursor_keyed = pointer == keyboard
   if bench.holding is :part(hand) { bench.pull(hand.part, point + @grip) }
   bench.lead_rope(point)
 }
@@ -55,6 +63,33 @@ pub fn release(pointer: Int, point: Vector) {
     :rope | :spring => tie_off(point)
     else => place(point)
   }
+}
+
+pub fn choose_by_key(chosen: Tool) {
+  choose(chosen)
+  if chosen == :hand { return }
+  Window.focus("shaft")
+  steer(Vector {})
+}
+
+pub fn steer(by: Vector) {
+  point = (@cursor else Vector(shaft.width / 2.0, shaft.height / 2.0)) + by
+  move(keyboard, Vector(point.x.clamp(0.0, shaft.width), point.y.clamp(0.0, shaft.height)))
+}
+
+// With the hand, one press of Enter takes hold and the next lets go. Otherwise it's a click.
+pub fn enter() {
+  point = copy @cursor else return
+  if @pressed_by == keyboard { return release(keyboard, point) }
+  press(keyboard, point)
+  if bench.holding is not :part(_) { release(keyboard, point) }
+}
+
+// The focus has come to a part.
+pub fn visit(id: PartId) {
+  if @pressed_by is not none { return }
+  move(keyboard, copy bench.rig.parts[id].position)
+  if @tool == :hand { bench.select(:part(id)) }
 }
 
 // A part is on its way from the tray, and is over this point if it has reached the shaft.

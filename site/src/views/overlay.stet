@@ -22,6 +22,9 @@ pub view Overlay() {
     if bench.holding is :part(hand) { <Effort hand={hand}/> }
     if gestures.cursor is some(point) {
       <Ghost near={point}/>
+      if gestures.is_cursor_keyed {
+        <circle class="tip" transform={picture.moved_to(point)} r="4"/>
+      }
       if bench.holding is :spring(start) { <Coil from={bench.rig.parts[start].eye()} to={point}/> }
       if gestures.tool is :rope | :spring and picking.part_at(bench.rig, point) is some(id) {
         <Halo part={bench.rig.parts[id]}/>

@@ -27,7 +27,9 @@ pub view Stage() {
     viewBox="{picture.left} {picture.top} {picture.width} {picture.height}"
     role="application"
     aria-label="The shaft"
+    tabindex="0"
     class={@cursor_style}
+    on.keydown={hear(event)}
     on.pointerdown={if event.button == 0 { gestures.press(event.id, point_of(event)) }}
     on.pointermove={gestures.move(event.id, point_of(event))}
     on.pointerup={gestures.release(event.id, point_of(event))}
@@ -52,10 +54,32 @@ pub view Stage() {
   </svg>
 }
 
+fn hear(event: KeyEvent) {
+  if event.ctrl or event.alt or event.meta { return }
+  feet = if event.shift { 3.0 } else { 1.0 }
+  match event.key {
+    "ArrowLeft" => gestures.steer(Vector(-feet, 0.0))
+    "ArrowRight" => gestures.steer(Vector(feet, 0.0))
+    "ArrowUp" => gestures.steer(Vector(0.0, feet))
+    "ArrowDown" => gestures.steer(Vector(0.0, -feet))
+    "Enter" | " " => if not event.repeat { gestures.enter() }
+    else => return
+  }
+
+  event.prevent_default()
+}
+
 fn point_of(event: PointerEvent) -> Vector { picture.point_at(event.x, event.y, event.width) }
 
 view Piece(part: Part) {
-  <g class="part" transform={picture.moved_to(part.position)} role="img" aria-label={part.name()}>
+  <g
+    class="part"
+    transform={picture.moved_to(part.position)}
+    role="button"
+    tabindex="0"
+    aria-label={part.name()}
+    on.focus={gestures.visit(part.id)}
+  >
     <Art part={part}/>
   </g>
 }

@@ -18,7 +18,7 @@ view ToolButton(tool: Tool) {
   <button
     class="plain tool"
     aria-pressed={gestures.tool == tool}
-    on.click={if event.click_count == 0 { gestures.choose(tool) }}
+    on.click={if event.click_count == 0 { gestures.choose_by_key(tool) }}
     on.pointerdown={gestures.choose(tool)}
     on.pointermove={gestures.carry(over_shaft(event))}
     on.pointerup={if over_shaft(event) is some(point) { gestures.place(point) }}

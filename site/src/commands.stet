@@ -1,0 +1,60 @@
+// The keyboard's shortcuts, and the help that lists them.
+import widgets/dialog
+import widgets/shortcuts { Command }
+import ./bench
+import ./gestures
+import ./tools { Tool }
+
+type Shortcut = choose(Tool) | pause | pin | remove | undo | redo | help
+
+const commands: List<Command<Shortcut>> = [
+  Command { id: :choose(:hand), label: "Let go, and use the hand", keys: "escape" },
+  Command { id: :choose(:rope), label: "Take a rope", keys: "r" },
+  Command { id: :choose(:spring), label: "Take a spring", keys: "s" },
+  Command { id: :pause, label: "Pause or play", keys: "p" },
+  Command { id: :pin, label: "Pin or unpin", keys: "n" },
+  Command { id: :remove, label: "Remove", keys: "delete" },
+  Command { id: :undo, label: "Undo", keys: "mod+z" },
+  Command { id: :redo, label: "Redo", keys: "mod+shift+z" },
+  Command { id: :help, label: "Show this help", keys: "?" },
+]
+
+// The key that a Mac calls Delete is Backspace.
+const all_commands =
+  commands + [Command { id: Shortcut.remove, label: "Remove", keys: "backspace" }]
+
+var listener = shortcuts.Listener()
+var shows_help = false
+
+pub fn show_help() { @shows_help = true }
+
+pub fn hear(event: KeyEvent) {
+  shortcut = @listener.press(event, all_commands) else return
+  match shortcut {
+    :choose(tool) => gestures.choose_by_key(tool)
+    :pause => bench.toggle_pause()
+    :pin => bench.toggle_pin()
+    :remove => bench.remove_selected()
+    :undo => bench.go_back()
+    :redo => bench.go_forward()
+    :help => show_help()
+  }
+}
+
+pub view Help() {
+  if not @shows_help { return }
+  <dialog.Dialog aria-label="How it works" on.close={@shows_help = false}>
+    <h2 tabindex="-1" autofocus>"How it works"</h2>
+    <p>
+      "To thread a rope, click a part, lead the end round the wheels, and click another part. "
+      "It catches on any wheel that runs into it, and leaves one that it no longer bends round. "
+      "A rope only pulls. A spring can push too."
+    </p>
+    <p>
+      "Without a mouse, Tab goes from part to part, and the arrow keys move a pointer, faster "
+      "with Shift. Enter picks up, lets go, ties or places."
+    </p>
+    <shortcuts.Sheet commands={commands}/>
+    <footer><button on.click={@shows_help = false}>"Close"</button></footer>
+  </dialog.Dialog>
+}

@@ -1,0 +1,55 @@
+import test_tabs { BrowserTab, css, role, wait }
+import ./helpers { drag, open_scene, part, position }
+import ./rules/vector { Vector }
+
+with test_tabs
+
+fn press_all(tab: BrowserTab, keys: Str) {
+  for key in keys.words() { tab.press(key) }
+}
+
+test "a rope can be threaded over a wheel with the keyboard alone" {
+  tab = open_scene("Your own")
+  tab.press_in("Fixed pulley", "enter")
+  press_all(tab, "enter")
+  tab.press_in("Ring", "enter")
+  press_all(tab, "shift+left shift+down enter")
+  tab.press_in("Ring", "enter")
+  press_all(tab, "shift+right shift+right enter")
+  press_all(tab, "r enter shift+up shift+up shift+left shift+left shift+down shift+down enter")
+  expect tab.texts(css(".itinerary li"))
+    == ["From Ring 2", "Over Pulley A counterclockwise", "To Ring 1"]
+}
+
+test "the keyboard picks a part up and puts it down, removes it and brings it back" {
+  tab = open_scene("Counterweight")
+  tab.focus(part("Winch 1"))
+  press_all(tab, "enter shift+up up enter up")
+  wait(2s)
+  expect position(tab, "Winch 1").y.is_near(6.0, 0.02)
+  tab.press(each("delete", "backspace"))
+  expect tab.count(part("Winch 1")) == 0
+  tab.press("ctrl+z")
+  expect tab.count(part("Winch 1")) == 1
+}
+
+test "the mouse takes over from the keyboard, and what it holds can be deleted" {
+  tab = open_scene("Counterweight")
+  tab.press_in(part("Winch 1"), "enter")
+  drag(tab, "Car 1", Vector(22.0, 10.0))
+  wait(1s)
+  expect position(tab, "Car 1").y.is_near(10.0, 0.1)
+  tab.press("delete")
+  helpers.point_at(tab, Vector(22.0, 20.0))
+  wait(200ms)
+  tab.pointer_up()
+  expect tab.count(part("Car 1")) == 0
+}
+
+test "the help opens and closes" {
+  tab = open_scene("Your own")
+  tab.press("?")
+  expect tab.is_visible(role(:dialog))
+  tab.click("Close")
+  expect not tab.is_visible(role(:dialog))
+}
