@@ -53,7 +53,7 @@
 .transport { display: flex; flex-wrap: wrap; gap: .35rem }
 
 /* The panel scrolls by itself, so that a long list doesn't push the shaft off the screen. */
-.panel { grid-area: panel; display: grid; align-content: start; gap: .75rem; contain: size; overflow-y: auto; margin-bottom: .75rem; outline: none }
+.panel { grid-area: panel; display: grid; align-content: start; gap: .75rem; contain: size; min-height: 16rem; overflow-y: auto; margin-bottom: .75rem; outline: none }
 .sheet { display: grid; gap: .5rem; padding: .45rem .75rem; border: 1px solid var(--border); border-radius: 8px; background: var(--card); font-size: .875rem; font-variant-numeric: tabular-nums }
 .sheet p { margin: 0 }
 
@@ -62,6 +62,6 @@
   .masthead h1 { font-size: 1.3rem }
   .workshop { grid-template: "intro" "stage" "tray" "panel" / minmax(0, 1fr) }
   .invitation { font-size: 1rem }
-  .hint { min-height: 3lh }
-  .panel { contain: none }
+  .masthead [role=tablist] { flex-wrap: wrap; row-gap: 0 }
+  .panel { contain: none; min-height: 0 }
 }

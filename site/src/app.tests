@@ -28,3 +28,16 @@ test "a rope is drawn from its load, over the top of its wheels, to its other lo
     expect points.any(point => point.distance_to(top) < 0.01)
   }
 }
+
+test "the page fits a phone, and a laptop without scrolling" {
+  tab = open_scene("The piano")
+  tab.focus(helpers.part("Piano 1"))
+  expect tab.bounding_box(css(".app")).height <= 800.0
+  tab.resize(360, 740)
+  expect not tab.overflows_horizontally(css("html"))
+}
+
+test "random use never makes it panic" {
+  set_time_limit(3m)
+  open_scene("Three cars").run_random_steps(60)
+}

@@ -50,7 +50,7 @@ pub view Help() {
       "It catches on any wheel that runs into it, and leaves one that it no longer bends round. "
       "A rope only pulls. A spring can push too."
     </p>
-    <p>
+    <p class="muted">
       "Without a mouse, Tab goes from part to part, and the arrow keys move a pointer, faster "
       "with Shift. Enter picks up, lets go, ties or places."
     </p>

@@ -24,9 +24,8 @@ const keyboard = -2
 pub var is_cursor_keyed = false
 
 pub live hint: Text = match bench.holding {
-  :rope(_) =>
-    "Lead it round the wheels, and click a part to tie it off. Escape or the hand drops it."
-  :spring(_) => "Click another part to hook it on. Escape or the hand drops it."
+  :rope(_) => "Lead it round the wheels, and click a part to tie it off. To give up, choose Hand or press Escape."
+  :spring(_) => "Click another part to hook it on. To give up, choose Hand or press Escape."
   else => @tool.hint
 }
 

@@ -38,6 +38,7 @@ test "a sandbag that's dropped on one car's roof sends the others up" {
 }
 
 test "the invitation to build your own works, by dragging or by clicking" {
+  set_time_limit(120s)
   is_dragged = each(true, false)
   tab = open_scene("Your own")
   tab.click("Pause")

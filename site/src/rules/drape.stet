@@ -13,9 +13,12 @@ const deepest_sag = 24.0
 pub fn drape(rope: Rope, parts: Parts) -> List<Vector> {
   tight = rope.course(parts)
   slack = -rope.stretch(tight)
-  all_spans = max(math.sum_of(tight.spans, span => span.length), 1e-9)
-  tight.outline(rope.route, parts, span => hang(span, slack * span.length / all_spans))
+  all_shares = max(math.sum_of(tight.spans, share_of_slack), 1e-9)
+  tight.outline(rope.route, parts, span => hang(span, slack * share_of_slack(span) / all_shares))
 }
+
+// The weight of an upright span draws most of the slack out of a level one.
+fn share_of_slack(span: Span) -> F64 { span.length * (0.1 + span.direction.y.abs()) }
 
 fn hang(span: Span, slack: F64) -> List<Vector> {
   if slack < 0.002 { return [span.from, span.to()] }

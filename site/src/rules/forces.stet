@@ -13,7 +13,7 @@ import ./vector { Vector }
 pub const rope_stiffness = 15_000.0
 const rope_damping = 250.0
 
-const spring_damping = 3.0
+const spring_damping = 8.0
 const friction = 0.5
 const contact_give = 1e-4
 

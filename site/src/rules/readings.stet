@@ -1,5 +1,6 @@
 // The figures and the words that describe a rig.
 import math { tau }
+import ./forces { rope_stiffness }
 import ./rig { Rig, Spring, spare_rope }
 import ./rope { Rope }
 import ./route { Side }
@@ -41,11 +42,10 @@ pub fn pounds(amount: F64) -> Text { "{amount.abs().round().to_int_clamped().wit
 
 pub fn rope_state(rig: Rig, rope: Rope) -> Text {
   stretch = rope.stretch(rope.course(rig.parts))
-  if stretch > 0.0 {
-    "Pulling {pounds(rig.load(:rope(rope.id)))}"
-  } else {
-    "Slack by {distance(-stretch)}"
-  }
+
+  // A rig that's opened while time is paused has had no tick yet.
+  tension = rig.loads.get(:rope(rope.id)) else (stretch * rope_stiffness)
+  if stretch > 0.0 { "Pulling {pounds(tension)}" } else { "Slack by {distance(-stretch)}" }
 }
 
 pub fn spring_state(rig: Rig, spring: Spring) -> Text {

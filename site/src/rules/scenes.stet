@@ -16,12 +16,12 @@ pub table Scene   | title: Str {
 }
 
 pub table invitation(scene: Scene) -> Str {
-  :three_cars      => "One rope holds all three cars. Drag the middle one up to floor 2, and see where the others end up."
+  :three_cars      => "One rope holds all three cars. Drag the middle one up to floor 2 and hold it there, and see where the others settle."
   :piano           => "Five hanging pulleys each halve the load. Haul with the winch: a yard of line lifts the piano about an inch."
   :sandbag_drop    => "He only asked for the second floor. Nudge the sandbag off the left end of its plank."
   :wheel_on_a_rope => "Two cars share a wheel, and the third car holds that wheel up. Tug any of them, and let go."
   :counterweight   => "The sandbag carries half of the car, and the winch has the rest. Can you stop level with floor 3?"
-  :empty           => "Add a pulley and two loads. Then take the rope, and lead it from one load over the wheel to the other."
+  :empty           => "Pause, and add a fixed pulley and two loads. Then take the rope, and lead it from one load over the wheel to the other."
 }
 
 pub fn Scene.rig(self) -> Rig {

@@ -12,3 +12,7 @@ path { stroke-linecap: round; stroke-linejoin: round }
 .remark:is([data-mood=startled], [data-mood=overshot]) { fill: #ffc9a8 }
 .remark[data-mood=arrived] { fill: #b9f0c4 }
 .remark text { fill: var(--ink); font: 600 8.5px var(--font-sans); text-anchor: middle }
+
+@media (max-width: 32rem) {
+  .remark > * { scale: 1.25 }
+}

@@ -48,7 +48,7 @@ view Pleased() {
 // The bubble is on the car's right, unless it would run off the picture there.
 pub view Remark(car: Part, operator: Operator) {
   live width = F64(operator.remark().char_count()) * 4.3 + 14.0
-  live side = if car.position.x > 38.0 { -1.0 } else { 1.0 }
+  live side = if car.position.x > 35.8 { -1.0 } else { 1.0 }
 
   <g
     class="remark"

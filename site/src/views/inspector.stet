@@ -15,7 +15,7 @@ pub view Inspector() {
 
 view PartSettings(part: Part) {
   <Settings name={part.name()} state="{readings.distance(part.height())} off the ground">
-    <label class="setting">
+    <div class="setting">
       <span>"Weight"</span>
       <input
         type="range"
@@ -27,7 +27,7 @@ view PartSettings(part: Part) {
         on.input={bench.set_weight(part.id, value)}
       />
       <span class="amount">{readings.pounds(F64(part.pounds))}</span>
-    </label>
+    </div>
     if part.operator is some(operator) {
       <div class="setting">
         <span>"Bound for"</span>
@@ -59,7 +59,7 @@ view PartSettings(part: Part) {
 
 view SpringSettings(spring: Spring) {
   <Settings name={spring.name()} state={readings.spring_state(bench.rig, spring)}>
-    <label class="setting">
+    <div class="setting">
       <span>"Stiffness"</span>
       <input
         type="range"
@@ -71,7 +71,7 @@ view SpringSettings(spring: Spring) {
         on.input={bench.set_stiffness(spring.id, value)}
       />
       <span class="amount">"{spring.stiffness} lb/ft"</span>
-    </label>
+    </div>
   </Settings>
 }
 

@@ -8,3 +8,7 @@ text { font: 600 9px var(--font-sans); text-anchor: middle }
 .glow { fill: none; stroke: #fff3; stroke-width: 9; stroke-linecap: round; stroke-linejoin: round }
 .tip, .wrap-number circle { fill: var(--cream); stroke: var(--ink) }
 .wrap-number text { fill: var(--ink) }
+
+@media (max-width: 32rem) {
+  .tag > * { scale: 1.4 }
+}

@@ -18,6 +18,7 @@ import ./rigging { Coil, Cord }
 pub view Overlay() {
   <g class="overlay" aria-hidden="true">
     <Meters/>
+    if bench.is_paused { <Tag at={Vector(-3.0, 43.5)} text="Paused"/> }
     if bench.selection is some(:part(id)) { <Halo part={bench.rig.parts[id]}/> }
     if bench.holding is :part(hand) { <Effort hand={hand}/> }
     if gestures.cursor is some(point) {
