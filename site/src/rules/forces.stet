@@ -17,6 +17,9 @@ const spring_damping = 8.0
 const friction = 0.5
 const contact_give = 1e-4
 
+// With much more than this, a load that's pulled sideways would creep along the floor.
+const friction_give = 1e-7
+
 // No two things can close a wider gap than this in one tick.
 const contact_range = 0.5
 
@@ -126,5 +129,5 @@ pub fn Contact.push(self) -> Force {
 }
 
 pub fn Contact.rub(self, pressure: F64) -> Force {
-  Force(@actions(@gap.normal.left()), 0.0, contact_give, :either_way(friction * pressure))
+  Force(@actions(@gap.normal.left()), 0.0, friction_give, :either_way(friction * pressure))
 }

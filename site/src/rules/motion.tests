@@ -1,7 +1,9 @@
 // These compare the motion with answers from a mechanics textbook.
 import math
+import random
 import ./helpers { passing, run }
 import ./scenes { Scene }
+import ./soundness { is_sound }
 import ./winch { Lever }
 
 // Sandbags 1 and 2 hang from the ends of rope 1, which runs over two fixed pulleys.
@@ -127,8 +129,8 @@ fn windings(rig: Rig) -> List<F64> {
   all
 }
 
-fn handle_roughly(scene: Scene, yanks: [Yank]) {
-  var rig = scene.rig(), before = windings(rig)
+fn handle_roughly(take rig: Rig, yanks: [Yank]) {
+  var before = windings(rig)
   for yank in yanks {
     target = Vector(F64(Int(yank.x) * 17 % 45), F64(Int(yank.y) * 19 % 46))
     held = Hand { part: Int(yank.part) % rig.parts.size + 1, target }
@@ -148,6 +150,7 @@ fn handle_roughly(scene: Scene, yanks: [Yank]) {
     }
 
     for contact in forces.contacts(rig.parts) { expect contact.gap.width > -0.2 }
+    expect is_sound(rig)
   }
 }
 
@@ -156,5 +159,88 @@ test "however a scene is handled, no rope pushes or goes through a wheel" (
   yanks: Yanks,
 ) {
   set_time_limit(5m)
-  if scene != :empty { handle_roughly(scene, yanks) }
+  if scene != :empty { handle_roughly(scene.rig(), yanks) }
+}
+
+fn anywhere(edit dice: random.Rng) -> Vector { Vector(dice.float() * 44.0, dice.float() * 45.0) }
+
+// A rig that nobody planned: parts of any weight, and ropes that wander among them.
+fn tangle(edit dice: random.Rng) -> Rig {
+  var rig = Rig {}
+  for i in 0..14 {
+    kind = part.Kind.all.get(i) else :pulley
+    var place = anywhere(edit dice)
+    while rig.room_for(kind, place) is none { place = anywhere(edit dice) }
+    id = rig.add(kind, place, if dice.below(2) == 0 { :pinned } else { :loose })
+    rig.parts[id].pounds = [20, 400, 1500][dice.below(3)]
+  }
+
+  for start in 1..=4 {
+    var thread = rig.start_thread(start)
+    for _ in 0..dice.below(8) { thread.lead(anywhere(edit dice), rig.parts) }
+    rig.tie_off(thread, start + 4)
+    rig.add_spring(start, 5 + dice.below(10))
+  }
+
+  rig
+}
+
+test "the rules hold in a tangle too" {
+  set_time_limit(5m)
+  var dice = random.new(each(0..100))
+  rig = tangle(edit dice)
+  yanks = List.filled_by(5, _ => Yank {
+    part: u8(dice.below(256)),
+    x: u8(dice.below(256)),
+    y: u8(dice.below(256)),
+    is_thrown: dice.below(2) == 0,
+    lever: :haul,
+  })
+
+  handle_roughly(rig, yanks)
+}
+
+// In foot-pounds, counting height, speed and everything that's stretched or squeezed.
+fn energy(rig: Rig) -> F64 {
+  var total = 0.0
+  for _, part in rig.parts {
+    total += F64(part.pounds) * (part.position.y + part.velocity.dot(part.velocity) / 64.4)
+  }
+
+  for rope in rig.ropes {
+    total += 7500.0 * max(rope.stretch(rope.course(rig.parts)), 0.0).powi(2)
+  }
+
+  for spring in rig.springs {
+    total += F64(spring.stiffness) * spring.stretch(rig.parts).powi(2) / 2.0
+  }
+
+  // A contact gives a little, as a spring of 480,000 pounds a foot would.
+  for contact in forces.contacts(rig.parts) {
+    total += 240_000.0 * min(contact.gap.width, 0.0).powi(2)
+  }
+
+  total
+}
+
+test "a tangle that's left alone never gains energy" {
+  set_time_limit(5m)
+  var dice = random.new(each(0..40))
+  var rig = tangle(edit dice)
+  for _ in 0..20 {
+    before = energy(rig)
+    run(edit rig, 0.5)
+    expect energy(rig) < before + 1.0
+  }
+}
+
+test "a rope that starts at its own hanging pulley carries the load on three lines" {
+  var rig = Rig {}
+  block = rig.add(:pulley, Vector(20.0, 5.0), :loose)
+  fixed = rig.add(:pulley, Vector(19.0, 43.0), :pinned)
+  ring = rig.add(:ring, Vector(22.0, 43.0), :pinned)
+  rig.parts[block].pounds = 900
+  rig.add_rope(block, passing([(fixed, :counterclockwise), (block, :counterclockwise)]), ring)
+  run(edit rig, 5.0)
+  expect rig.load(:rope(1)).is_near(300.0, 1.0)
 }
