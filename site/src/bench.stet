@@ -119,7 +119,7 @@ pub fn let_go() {
   if @rig.parts[held.part].mount == :loose and not @is_paused { empty_hand() } else { set_down() }
 }
 
-pub fn set_down() {
+fn set_down() {
   if @hand is some(held) { @holding = :arriving(held, ticks_per_second * 3 / 2) }
 }
 

@@ -11,13 +11,19 @@ pub fn open_scene(title: Str) -> BrowserTab {
 
 pub fn part(name: Str) -> Text { css(".part[aria-label='{name}']") }
 
-pub fn position(tab: BrowserTab, name: Str) -> Vector {
-  transform = tab.attribute(part(name), "transform") else panic("{name} has no place")
+pub fn position(tab: BrowserTab, name: Str) -> Vector { place_of(tab, part(name)) }
+
+pub fn place_of(tab: BrowserTab, target: Str) -> Vector {
+  transform = tab.attribute(target, "transform") else panic("{target} has no place")
   in_feet(transform.replace("translate(", "").replace(")", ""))
 }
 
 pub fn rope_points(tab: BrowserTab, rope: Int) -> List<Vector> {
-  path = tab.attribute(css("[data-rope='{rope}'] .fiber"), "d") else panic("the rope has no path")
+  points_of(tab, css("[data-rope='{rope}'] .fiber"))
+}
+
+pub fn points_of(tab: BrowserTab, target: Str) -> List<Vector> {
+  path = tab.attribute(target, "d") else panic("{target} has no path")
   path.replace("M ", "").split_text(" L ").list().map(pair => in_feet(pair))
 }
 
