@@ -28,7 +28,7 @@ Each rig is kept in the browser as it stood after your latest change. Reset brin
 **A rope goes slack whenever holding its length would mean pushing.**
 
 - *Proved* (`forces.stet`, `solver.stet`): a rope is never allowed a negative tension, nor any tension while there's more of it out than its course needs. The solver never gives a rope a tension that it isn't allowed.
-- *Only tested:* measuring the course, and turning tensions into motion. Those are compared with textbook answers for Atwood's machines, tackles and springs.
+- *Only tested:* measuring the course, handing each rope to the solver, and turning tensions into motion. Those are compared with textbook answers for Atwood's machines, tackles and springs.
 
 **Stretch aside, hauling never creates or loses rope.** Lengths are whole thousandths of an inch.
 
