@@ -1,5 +1,5 @@
 import test_tabs { css, wait }
-import ./helpers { drag, drawn_length, open_scene, point_at, position }
+import ./helpers { add, click_at, drag, drawn_length, open_scene, point_at, position }
 
 with test_tabs
 
@@ -35,6 +35,22 @@ test "a fixed pulley that's dragged quickly still gets to where it was dropped" 
   tab.pointer_up()
   wait(2s)
   expect position(tab, "Pulley G").distance_to(Vector(30.0, 30.0)) < 0.1
+}
+
+test "a wheel that's dragged into a rope while paused is caught, and the rope only stretches" {
+  tab = open_scene("Your own")
+  tab.click("Pause")
+  add(tab, "Ring", 5.0, 20.0)
+  add(tab, "Ring", 35.0, 20.0)
+  add(tab, "Fixed pulley", 20.0, 30.0)
+  add(tab, "Rope", 5.0, 20.0)
+  click_at(tab, Vector(35.0, 20.0))
+  drag(tab, "Pulley A", Vector(20.0, 2.0))
+  wait(2s)
+  expect tab.texts(css(".pass")) == ["Under Pulley A counterclockwise"]
+
+  // The hand's 3,000 pounds sag it by 3 feet, where it pulls about 7,900.
+  expect drawn_length(tab, 1).is_near(30.0 + 7900.0 / 15_000.0, 0.05)
 }
 
 test "a second finger is ignored, and an interrupted touch lets go" {

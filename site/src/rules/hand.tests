@@ -1,5 +1,4 @@
-import ./helpers { passing, run }
-import ./motion
+import ./helpers { drag_paused, passes, run }
 import ./rig { Rig }
 import ./route { Route }
 
@@ -46,10 +45,25 @@ test "a hanging pulley waits on its nail until a rope can hold it up" {
 test "while time is paused, only the part in the hand moves" {
   var rig = clothesline(:pinned)
   bag = rig.add(:sandbag, Vector(10.0, 35.0), :loose)
-  for _ in 0..480 {
-    motion.step_paused(edit rig, Hand { part: 3, target: Vector(30.0, 40.0) })
-  }
-
+  drag_paused(edit rig, Hand { part: 3, target: Vector(30.0, 40.0) })
   expect rig.parts[3].position.distance_to(Vector(30.0, 40.0)) < 0.01
   expect rig.parts[bag].position == Vector(10.0, 35.0)
+}
+
+test "while time is paused, a rope still holds the hand back, and doesn't push it" {
+  var rig = clothesline(:pinned)
+  drag_paused(edit rig, Hand { part: 2, target: Vector(43.0, 20.0) })
+  expect rig.parts[2].position.x.is_near(35.0 + 3000.0 / 15_000.0, 0.01)
+
+  drag_paused(edit rig, Hand { part: 2, target: Vector(25.0, 20.0) })
+  expect rig.parts[2].position.x.is_near(25.0, 0.01) and rig.load(:rope(1)) == 0.0
+}
+
+test "while time is paused, a rope catches a wheel that's dragged into it, and lets it go again" {
+  var rig = clothesline(:pinned)
+  drag_paused(edit rig, Hand { part: 3, target: Vector(20.0, 2.0) })
+  expect rig.parts[3].position.y > 16.0 and passes(rig.ropes[0]) == [(3, :counterclockwise)]
+
+  drag_paused(edit rig, Hand { part: 3, target: Vector(20.0, 30.0) })
+  expect passes(rig.ropes[0]).is_empty()
 }

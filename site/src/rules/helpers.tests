@@ -1,13 +1,65 @@
+import random
 import ./hand { Hand }
 import ./motion
+import ./part { Kind }
 import ./rig { Rig }
+import ./rope { Rope }
 import ./route { PartId, Route, Side, Wrap }
 import ./solver { ticks_per_second }
+import ./vector { Vector }
 
 pub fn run(edit rig: Rig, seconds: F64, hand: Hand? = none) {
   for _ in 0..(seconds * F64(ticks_per_second)).to_int_clamped() { motion.step(edit rig, hand) }
 }
 
+// This takes two seconds, which is enough to cross the shaft.
+pub fn drag_paused(edit rig: Rig, hand: Hand) {
+  for _ in 0..2 * ticks_per_second { motion.step_paused(edit rig, hand) }
+}
+
 pub fn passing(wheels: [(PartId, Side)]) -> Route {
   Route(wheels.map(((wheel, side)) => Wrap { wheel, side, angle: 2.0 }))
+}
+
+pub fn passes(rope: Rope) -> List<(PartId, Side)> {
+  rope.route.wraps.map(wrap => (wrap.wheel, wrap.side))
+}
+
+pub fn anywhere(edit dice: random.Rng) -> Vector { Vector(dice.float() * 44.0, dice.float() * 45.0) }
+
+// A rig that nobody planned: parts of any weight, and ropes that wander among them.
+pub fn tangle(edit dice: random.Rng) -> Rig {
+  var rig = Rig {}
+  for i in 0..14 {
+    kind = Kind.all.get(i) else :pulley
+    var place = anywhere(edit dice)
+    while rig.room_for(kind, place) is none { place = anywhere(edit dice) }
+    id = rig.add(kind, place, if dice.below(2) == 0 { :pinned } else { :loose })
+    rig.parts[id].pounds = [20, 400, 1500][dice.below(3)]
+  }
+
+  for start in 1..=4 {
+    var thread = rig.start_thread(start)
+    for _ in 0..dice.below(8) { thread.lead(anywhere(edit dice), rig.parts) }
+    rig.tie_off(thread, start + 4)
+    rig.add_spring(start, 5 + dice.below(10))
+  }
+
+  rig
+}
+
+// Each rope bends round every wheel on its list, and cuts into no wheel that the list leaves out.
+pub fn expect_exact_lists(rig: Rig) {
+  for rope in rig.ropes {
+    expect rope.route.wraps.all(wrap => rig.parts[wrap.wheel].kind == :pulley and wrap.angle >= 0.0)
+    stops = rope.stops()
+    for i, span in rope.course(rig.parts).spans {
+      expect stops[i] != stops[i + 1]
+      for id, wheel in rig.parts {
+        if wheel.kind != :pulley or id == stops[i] or id == stops[i + 1] { continue }
+        along = span.direction.dot(wheel.position - span.from).clamp(0.0, span.length)
+        expect wheel.position.distance_to(span.from + span.direction * along) > 1.24
+      }
+    }
+  }
 }

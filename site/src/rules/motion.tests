@@ -1,7 +1,7 @@
 // These compare the motion with answers from a mechanics textbook.
 import math
 import random
-import ./helpers { passing, run }
+import ./helpers { anywhere, expect_exact_lists, passing, run, tangle }
 import ./scenes { Scene }
 import ./soundness { is_sound }
 import ./winch { Lever }
@@ -129,7 +129,7 @@ fn windings(rig: Rig) -> List<F64> {
   all
 }
 
-fn handle_roughly(take rig: Rig, yanks: [Yank]) {
+fn handle_roughly(take rig: Rig, yanks: [Yank], is_paused: Bool = false) {
   var before = windings(rig)
   for yank in yanks {
     target = Vector(F64(Int(yank.x) * 17 % 45), F64(Int(yank.y) * 19 % 46))
@@ -140,7 +140,9 @@ fn handle_roughly(take rig: Rig, yanks: [Yank]) {
 
     for elapsed in 0..300 {
       slack = rig.ropes.filter(rope => rope.stretch(rope.course(rig.parts)) < -0.03)
-      step(edit rig, if yank.is_thrown and elapsed > 120 { none } else { held })
+      hand: Hand? = if yank.is_thrown and elapsed > 120 { none } else { held }
+      if is_paused { step_paused(edit rig, held) } else { step(edit rig, hand) }
+      expect_exact_lists(rig)
       expect slack.all(rope => rig.load(:rope(rope.id)) == 0.0)
       expect rig.ropes.all(rope => rig.load(:rope(rope.id)) >= 0.0)
 
@@ -162,42 +164,33 @@ test "however a scene is handled, no rope pushes or goes through a wheel" (
   if scene != :empty { handle_roughly(scene.rig(), yanks) }
 }
 
-fn anywhere(edit dice: random.Rng) -> Vector { Vector(dice.float() * 44.0, dice.float() * 45.0) }
-
-// A rig that nobody planned: parts of any weight, and ropes that wander among them.
-fn tangle(edit dice: random.Rng) -> Rig {
-  var rig = Rig {}
-  for i in 0..14 {
-    kind = part.Kind.all.get(i) else :pulley
-    var place = anywhere(edit dice)
-    while rig.room_for(kind, place) is none { place = anywhere(edit dice) }
-    id = rig.add(kind, place, if dice.below(2) == 0 { :pinned } else { :loose })
-    rig.parts[id].pounds = [20, 400, 1500][dice.below(3)]
-  }
-
-  for start in 1..=4 {
-    var thread = rig.start_thread(start)
-    for _ in 0..dice.below(8) { thread.lead(anywhere(edit dice), rig.parts) }
-    rig.tie_off(thread, start + 4)
-    rig.add_spring(start, 5 + dice.below(10))
-  }
-
-  rig
+test "the same holds while time is paused" (scene: Scene, yanks: Yanks) {
+  set_time_limit(5m)
+  if scene != :empty { handle_roughly(scene.rig(), yanks, is_paused: true) }
 }
 
-test "the rules hold in a tangle too" {
-  set_time_limit(5m)
-  var dice = random.new(each(0..100))
-  rig = tangle(edit dice)
-  yanks = List.filled_by(5, _ => Yank {
+fn random_yanks(edit dice: random.Rng) -> List<Yank> {
+  List.filled_by(5, _ => Yank {
     part: u8(dice.below(256)),
     x: u8(dice.below(256)),
     y: u8(dice.below(256)),
     is_thrown: dice.below(2) == 0,
     lever: :haul,
   })
+}
 
-  handle_roughly(rig, yanks)
+test "the rules hold in a tangle too" {
+  set_time_limit(5m)
+  var dice = random.new(each(0..100))
+  rig = tangle(edit dice)
+  handle_roughly(rig, random_yanks(edit dice))
+}
+
+test "the rules hold in a tangle that's rearranged while time is paused" {
+  set_time_limit(5m)
+  var dice = random.new(each(0..40))
+  rig = tangle(edit dice)
+  handle_roughly(rig, random_yanks(edit dice), is_paused: true)
 }
 
 // In foot-pounds, counting height, speed and everything that's stretched or squeezed.

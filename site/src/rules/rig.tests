@@ -1,12 +1,9 @@
 import math { pi }
-import ./route { Side, Wrap }
+import ./helpers { passes }
+import ./route { Wrap }
 import ./stock { to_feet }
 
 fn over(wheel: PartId) -> Route { Route([Wrap { wheel, side: :clockwise, angle: 2.0 }]) }
-
-fn passes(rope: Rope) -> List<(PartId, Side)> {
-  rope.route.wraps.map(wrap => (wrap.wheel, wrap.side))
-}
 
 test "a new part never overlaps another, or the wall" {
   var rig = Rig {}
