@@ -23,7 +23,8 @@ const friction_give = 1e-7
 // No two things can close a wider gap than this in one tick.
 const contact_range = 0.5
 
-pub fn of_rope(rope: Rope, course: Course) -> Force {
+// `hauled` is how many mils its winch takes in during this tick.
+pub fn of_rope(rope: Rope, course: Course, hauled: Int) -> Force {
   // A rope never pushes, and it doesn't pull while it has slack.
   claim every pounds: F64 {
     if result.range.allows(pounds) {
@@ -39,7 +40,7 @@ pub fn of_rope(rope: Rope, course: Course) -> Force {
     stretch,
     stiffness: rope_stiffness,
     damping: rope_damping,
-    shrinking: to_feet(rope.winch.speed) / tick,
+    shrinking: to_feet(hauled) / tick,
   }
 
   elastic.force(pulls(rope, course), if stretch > 0.0 { :one_way } else { :idle })

@@ -57,7 +57,7 @@ pub fn step_paused(edit rig: Rig, hand: Hand) {
 
   var bodies = List.filled(most_parts + 1, Body {})
   bodies[hand.part] = in_free_fall(rig.parts[hand.part])
-  rig.loads = balance_forces(rig, hand, edit bodies)
+  rig.loads = balance_forces(rig, hand, edit bodies, is_paused: true)
   move(edit rig.parts[hand.part], bodies[hand.part].velocity)
   follow_ropes(edit rig)
 }
@@ -82,7 +82,12 @@ fn follow_ropes(edit rig: Rig) {
   }
 }
 
-fn balance_forces(rig: Rig, hand: Hand?, edit bodies: [Body]) -> Map<Source, F64> {
+fn balance_forces(
+  rig: Rig,
+  hand: Hand?,
+  edit bodies: [Body],
+  is_paused: Bool = false,
+) -> Map<Source, F64> {
   var balance = Balance {}
   if hand is some(held) {
     for axis in Axis.all {
@@ -91,7 +96,9 @@ fn balance_forces(rig: Rig, hand: Hand?, edit bodies: [Body]) -> Map<Source, F64
   }
 
   for rope in rig.ropes {
-    balance.add(:rope(rope.id), forces.of_rope(rope, rope.course(rig.parts)))
+    // A paused winch keeps its speed for later, but takes nothing in.
+    hauled = if is_paused { 0 } else { rope.winch.speed }
+    balance.add(:rope(rope.id), forces.of_rope(rope, rope.course(rig.parts), hauled))
   }
 
   for spring in rig.springs {

@@ -1,4 +1,5 @@
-import ./helpers { passing, run }
+import ./hand { Hand }
+import ./helpers { drag_paused, passing, run }
 import ./rig { Rig, spare_rope }
 import ./route { Route }
 import ./stock { to_feet }
@@ -45,4 +46,15 @@ test "paying out empties the drum, and the loose rope pushes nothing" {
   run(edit rig, 12.0)
   expect rig.ropes[0].stock.coiled == 0 and rig.ropes[0].stock.out == length
   expect rig.load(:rope(1)) == 0.0 and rig.load(:rope(2)) == 0.0
+}
+
+test "a winch that's paused in the middle of a haul adds nothing to its rope's tension" {
+  var rig = tackle()
+  rig.ropes[0].winch.lever = each(Lever.haul, Lever.pay_out)
+  run(edit rig, 1.5)
+  before = copy rig
+  ring = rig.add(:ring, Vector(40.0, 30.0), :pinned)
+  drag_paused(edit rig, Hand { part: ring, target: Vector(40.0, 20.0) })
+  expect rig.load(:rope(1)).is_near((960.0 + 20.0) / 2.0, 25.0)
+  expect rig.ropes[0].stock == before.ropes[0].stock and rig.ropes[0].winch == before.ropes[0].winch
 }
