@@ -25,7 +25,9 @@ pub fn passes(rope: Rope) -> List<(PartId, Side)> {
   rope.route.wraps.map(wrap => (wrap.wheel, wrap.side))
 }
 
-pub fn anywhere(edit dice: random.Rng) -> Vector { Vector(dice.float() * 44.0, dice.float() * 45.0) }
+pub fn anywhere(edit dice: random.Rng) -> Vector {
+  Vector(dice.float() * 44.0, dice.float() * 45.0)
+}
 
 // A rig that nobody planned: parts of any weight, and ropes that wander among them.
 pub fn tangle(edit dice: random.Rng) -> Rig {

@@ -2,9 +2,9 @@
 import ./forces { Surface }
 import ./hand { Axis, Hand }
 import ./operator { Ride }
-import ./part { Part }
+import ./part { Part, Parts }
 import ./rig { Rig, SpringId, most_parts }
-import ./rope { RopeId }
+import ./rope { Rope, RopeId }
 import ./route { PartId }
 import ./solver { Body, Force, tick }
 import ./spin
@@ -27,14 +27,36 @@ pub type Source =
 
 // The forces of one tick, and where each comes from.
 type Balance { sources: List<Source> = [], forces: List<Force> = [] }
+  claim @sources.size == @forces.size
 
 fn Balance.add(edit self, source: Source, take force: Force) {
   @sources.push(source)
   @forces.push(force)
 }
 
+// The first `count` ropes each have a force here, and no force lets a rope push or pull while
+// slack.
+spec fn Balance.lists_ropes(self, rig: Rig, count: Int) -> Bool {
+  every i, rope in rig.ropes {
+    (i >= count or @sources.has(:rope(rope.id))) and every at, force in @forces {
+      if @sources[at] == :rope(rope.id) {
+        force.range is :idle or (force.range is :one_way and is_stretched(rope, rig.parts))
+      }
+    }
+  }
+}
+
+spec fn is_stretched(rope: Rope, parts: Parts) -> Bool { rope.stretch(rope.course(parts)) > 0.0 }
+
 pub fn step(edit rig: Rig, hand: Hand? = none) {
   claim keeps_its_ropes(old rig, rig)
+
+  // Slack is judged once the winches have turned, and before anything else moves.
+  claim if has_distinct_ids(old rig.ropes) {
+    every i, was in old rig.ropes {
+      only_pulls(Rope { ..was, stock: rig.ropes[i].stock }, old rig.parts, rig.loads)
+    }
+  }
 
   for edit rope in rig.ropes {
     rope.winch.turn(edit rope.stock, rig.loads.get(:rope(rope.id)) else 0.0)
@@ -54,6 +76,9 @@ pub fn step(edit rig: Rig, hand: Hand? = none) {
 // While time is paused, the part in the hand still moves, as far as the others allow.
 pub fn step_paused(edit rig: Rig, hand: Hand) {
   claim keeps_its_ropes(old rig, rig)
+  claim if has_distinct_ids(old rig.ropes) {
+    every was in old rig.ropes { only_pulls(was, old rig.parts, rig.loads) }
+  }
 
   var bodies = List.filled(most_parts + 1, Body {})
   bodies[hand.part] = in_free_fall(rig.parts[hand.part])
@@ -72,6 +97,19 @@ spec fn keeps_its_ropes(before: Rig, after: Rig) -> Bool {
   }
 }
 
+spec fn has_distinct_ids(ropes: [Rope]) -> Bool {
+  every later in 0..ropes.size {
+    every earlier in 0..later { ropes[earlier].id != ropes[later].id }
+  }
+}
+
+// The rope has been given a tension, which isn't a push, and is nothing at all if it has slack.
+spec fn only_pulls(rope: Rope, parts: Parts, loads: Map<Source, F64>) -> Bool {
+  loads.get(:rope(rope.id)) is some(pounds)
+    and pounds >= 0.0
+    and (is_stretched(rope, parts) or pounds == 0.0)
+}
+
 fn follow_ropes(edit rig: Rig) {
   claim keeps_its_ropes(old rig, rig)
 
@@ -88,20 +126,30 @@ fn balance_forces(
   edit bodies: [Body],
   is_paused: Bool = false,
 ) -> Map<Source, F64> {
+  claim if has_distinct_ids(rig.ropes) {
+    every rope in rig.ropes { only_pulls(rope, rig.parts, result) }
+  }
+
   var balance = Balance {}
   if hand is some(held) {
     for axis in Axis.all {
+      invariant balance.lists_ropes(rig, 0)
+
       balance.add(:hand(axis), held.force(rig.parts[held.part], axis))
     }
   }
 
-  for rope in rig.ropes {
+  for i, rope in rig.ropes {
+    invariant if has_distinct_ids(rig.ropes) { balance.lists_ropes(rig, i) }
+
     // A paused winch keeps its speed for later, but takes nothing in.
     hauled = if is_paused { 0 } else { rope.winch.speed }
     balance.add(:rope(rope.id), forces.of_rope(rope, rope.course(rig.parts), hauled))
   }
 
   for spring in rig.springs {
+    invariant if has_distinct_ids(rig.ropes) { balance.lists_ropes(rig, rig.ropes.size) }
+
     balance.add(:spring(spring.id), forces.of_spring(spring, rig.parts))
   }
 
@@ -115,6 +163,8 @@ fn in_free_fall(part: Part) -> Body {
 }
 
 fn Balance.add_contacts(edit self, rig: Rig, bodies: [Body]) {
+  claim if (old self).lists_ropes(rig, rig.ropes.size) { @lists_ropes(rig, rig.ropes.size) }
+
   for contact in forces.contacts(rig.parts) {
     can_move = bodies[contact.part].mobility > 0.0
       or (contact.surface is :part(other) and bodies[other].mobility > 0.0)
@@ -127,6 +177,11 @@ fn Balance.add_contacts(edit self, rig: Rig, bodies: [Body]) {
 
 // Forces change little from one tick to the next, so each starts from what it last was.
 fn Balance.settle(edit self, rig: Rig, edit bodies: [Body]) -> Map<Source, F64> {
+  claim every source in old @sources { result.has(source) }
+  claim every source, pounds in result {
+    any i, force in old @forces { (old @sources)[i] == source and force.range.allows(pounds) }
+  }
+
   for i, source in @sources { @forces[i].exert(rig.load(source), edit bodies) }
   solver.solve(edit @forces, edit bodies)
 
