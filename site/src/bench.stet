@@ -12,7 +12,7 @@ import ./rules/shaft { Floor }
 import ./rules/solver { tick, ticks_per_second }
 import ./rules/thread { Thread }
 import ./rules/vector { Vector }
-import ./rules/winch { Lever, Winch }
+import ./rules/winch { Lever }
 import ./shelf
 
 // A part that's `arriving` has been let go, and is being taken the rest of the way to its target.
@@ -153,7 +153,7 @@ pub fn tie_off(id: PartId) {
 pub fn remove(thing: Thing) {
   change(:single, it => match thing {
     :part(id) => it.remove(id)
-    :rope(id) => it.ropes.retain(rope => rope.id != id)
+    :rope(id) => it.cut(id)
     :spring(id) => it.springs.retain(spring => spring.id != id)
   })
 
@@ -189,11 +189,7 @@ pub fn set_lever(id: RopeId, lever: Lever, ticks: Int? = none) {
     change(:single, _ => {})
   }
 
-  for edit rope in @rig.ropes {
-    if rope.id == id {
-      rope.winch = Winch { ..rope.winch, lever, ticks_left: ticks }
-    }
-  }
+  @rig.set_lever(id, lever, ticks)
 
   // A winch can't turn while time stands still.
   if lever != :hold { @is_paused = false }

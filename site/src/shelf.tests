@@ -9,6 +9,12 @@ test "every scene reads back as it was saved" {
   expect is_sound(rig) and json.try_decode<Rig>(json.encode(rig)) == rig
 }
 
+test "a saved rig can't give two ropes one id" {
+  saved = json.encode(Scene.counterweight.rig())
+  expect saved.contains(`"id":2,"start"`)
+  expect json.try_decode<Rig>(saved.replace(`"id":2,"start"`, `"id":1,"start"`)) is none
+}
+
 test "a rig is still there after a look at another scene, and after a reload" {
   tab = open_scene("Your own")
   add(tab, "Ring", 20.0, 20.0)

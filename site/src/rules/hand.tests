@@ -4,7 +4,7 @@ import ./route { Route }
 
 // Rope 1 is strung level between rings 1 and 2, below pulley 3.
 fn clothesline(mount: part.Mount) -> Rig {
-  var rig = Rig {}
+  var rig = Rig()
   rig.add(:ring, Vector(5.0, 20.0), :pinned)
   rig.add(:ring, Vector(35.0, 20.0), :pinned)
   rig.add(:pulley, Vector(20.0, 30.0), mount)

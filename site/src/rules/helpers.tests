@@ -31,7 +31,7 @@ pub fn anywhere(edit dice: random.Rng) -> Vector {
 
 // A rig that nobody planned: parts of any weight, and ropes that wander among them.
 pub fn tangle(edit dice: random.Rng) -> Rig {
-  var rig = Rig {}
+  var rig = Rig()
   for i in 0..14 {
     kind = Kind.all.get(i) else :pulley
     var place = anywhere(edit dice)

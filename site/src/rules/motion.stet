@@ -3,11 +3,10 @@ import ./forces { Surface }
 import ./hand { Axis, Hand }
 import ./operator { Ride }
 import ./part { Part, Parts }
-import ./rig { Rig, SpringId, most_parts }
+import ./rig { Rig, SpringId, keeps_ropes, most_parts }
 import ./rope { Rope, RopeId }
 import ./route { PartId }
 import ./solver { Body, Force, tick }
-import ./spin
 import ./vector { Vector }
 
 pub const gravity = 32.2
@@ -49,19 +48,14 @@ spec fn Balance.lists_ropes(self, rig: Rig, count: Int) -> Bool {
 spec fn is_stretched(rope: Rope, parts: Parts) -> Bool { rope.stretch(rope.course(parts)) > 0.0 }
 
 pub fn step(edit rig: Rig, hand: Hand? = none) {
-  claim keeps_its_ropes(old rig, rig)
+  claim keeps_ropes(old rig.ropes, rig.ropes)
 
   // Slack is judged once the winches have turned, and before anything else moves.
-  claim if has_distinct_ids(old rig.ropes) {
-    every i, was in old rig.ropes {
-      only_pulls(Rope { ..was, stock: rig.ropes[i].stock }, old rig.parts, rig.loads)
-    }
+  claim every i, was in old rig.ropes {
+    only_pulls(Rope { ..was, stock: rig.ropes[i].stock }, old rig.parts, rig.loads)
   }
 
-  for edit rope in rig.ropes {
-    rope.winch.turn(edit rope.stock, rig.loads.get(:rope(rope.id)) else 0.0)
-  }
-
+  rig.turn_winches()
   var bodies = List.filled(most_parts + 1, Body {})
   for id, part in rig.parts {
     if part.mount == :loose or hand?.part == id { bodies[id] = in_free_fall(part) }
@@ -69,38 +63,20 @@ pub fn step(edit rig: Rig, hand: Hand? = none) {
 
   rig.loads = balance_forces(rig, hand, edit bodies)
   for id, edit part in rig.parts { move(edit part, bodies[id].velocity) }
-  follow_ropes(edit rig)
+  rig.follow_ropes()
   take_off_nails(edit rig)
 }
 
 // While time is paused, the part in the hand still moves, as far as the others allow.
 pub fn step_paused(edit rig: Rig, hand: Hand) {
-  claim keeps_its_ropes(old rig, rig)
-  claim if has_distinct_ids(old rig.ropes) {
-    every was in old rig.ropes { only_pulls(was, old rig.parts, rig.loads) }
-  }
+  claim keeps_ropes(old rig.ropes, rig.ropes)
+  claim every was in old rig.ropes { only_pulls(was, old rig.parts, rig.loads) }
 
   var bodies = List.filled(most_parts + 1, Body {})
   bodies[hand.part] = in_free_fall(rig.parts[hand.part])
   rig.loads = balance_forces(rig, hand, edit bodies, is_paused: true)
   move(edit rig.parts[hand.part], bodies[hand.part].velocity)
-  follow_ropes(edit rig)
-}
-
-// The same ropes are tied to the same parts, and none has gained or lost any length.
-spec fn keeps_its_ropes(before: Rig, after: Rig) -> Bool {
-  after.ropes.size == before.ropes.size and every i, was in before.ropes {
-    now = after.ropes[i]
-    now.stock.out + now.stock.coiled == was.stock.out + was.stock.coiled
-      and now.start == was.start
-      and now.finish == was.finish
-  }
-}
-
-spec fn has_distinct_ids(ropes: [Rope]) -> Bool {
-  every later in 0..ropes.size {
-    every earlier in 0..later { ropes[earlier].id != ropes[later].id }
-  }
+  rig.follow_ropes()
 }
 
 // The rope has been given a tension, which isn't a push, and is nothing at all if it has slack.
@@ -110,25 +86,13 @@ spec fn only_pulls(rope: Rope, parts: Parts, loads: Map<Source, F64>) -> Bool {
     and (is_stretched(rope, parts) or pounds == 0.0)
 }
 
-fn follow_ropes(edit rig: Rig) {
-  claim keeps_its_ropes(old rig, rig)
-
-  for edit rope in rig.ropes {
-    course = rope.follow(rig.parts)
-    if rope.stretch(course) > 0.0 { spin.drive_wheels(rope, course, edit rig.parts) }
-    spin.drive_drum(rope, edit rig.parts)
-  }
-}
-
 fn balance_forces(
   rig: Rig,
   hand: Hand?,
   edit bodies: [Body],
   is_paused: Bool = false,
 ) -> Map<Source, F64> {
-  claim if has_distinct_ids(rig.ropes) {
-    every rope in rig.ropes { only_pulls(rope, rig.parts, result) }
-  }
+  claim every rope in rig.ropes { only_pulls(rope, rig.parts, result) }
 
   var balance = Balance {}
   if hand is some(held) {
@@ -140,7 +104,7 @@ fn balance_forces(
   }
 
   for i, rope in rig.ropes {
-    invariant if has_distinct_ids(rig.ropes) { balance.lists_ropes(rig, i) }
+    invariant balance.lists_ropes(rig, i)
 
     // A paused winch keeps its speed for later, but takes nothing in.
     hauled = if is_paused { 0 } else { rope.winch.speed }
@@ -148,7 +112,7 @@ fn balance_forces(
   }
 
   for spring in rig.springs {
-    invariant if has_distinct_ids(rig.ropes) { balance.lists_ropes(rig, rig.ropes.size) }
+    invariant balance.lists_ropes(rig, rig.ropes.size)
 
     balance.add(:spring(spring.id), forces.of_spring(spring, rig.parts))
   }

@@ -8,7 +8,7 @@ import ./winch { Lever }
 
 // Sandbags 1 and 2 hang from the ends of rope 1, which runs over two fixed pulleys.
 fn atwood(left: part.Pounds, right: part.Pounds) -> Rig {
-  var rig = Rig {}
+  var rig = Rig()
   rig.add(:sandbag, Vector(8.75, 20.0), :loose)
   rig.add(:sandbag, Vector(21.25, 20.0), :loose)
   rig.add(:pulley, Vector(10.0, 43.0), :pinned)
@@ -51,7 +51,7 @@ test "when the heavy weight lands, the light one flies on and the rope goes slac
 }
 
 test "a wheel that hangs from another rope makes a double Atwood's machine" {
-  var rig = Rig {}
+  var rig = Rig()
   heavy = rig.add(:sandbag, Vector(8.75, 20.0), :loose)
   wheel = rig.add(:pulley, Vector(21.25, 35.0), :loose)
   light = rig.add(:ring, Vector(20.0, 15.0), :loose)
@@ -74,7 +74,7 @@ test "a wheel that hangs from another rope makes a double Atwood's machine" {
 }
 
 test "a weight on a spring bobs at its natural rate, and settles by Hooke's law" {
-  var rig = Rig {}
+  var rig = Rig()
   ring = rig.add(:ring, Vector(10.0, 40.0), :pinned)
   car = rig.add(:car, Vector(10.0, 30.0), :loose)
   rig.parts[car].pounds = 600
@@ -91,7 +91,7 @@ test "a weight on a spring bobs at its natural rate, and settles by Hooke's law"
 }
 
 test "a piano that's dropped on a light sandbag comes to rest on top of it" {
-  var rig = Rig {}
+  var rig = Rig()
   bag = rig.add(:sandbag, Vector(10.0, 0.0), :loose)
   piano = rig.add(:piano, Vector(10.0, 40.0), :loose)
   rig.parts[bag].pounds = 20
@@ -134,8 +134,8 @@ fn handle_roughly(take rig: Rig, yanks: [Yank], is_paused: Bool = false) {
   for yank in yanks {
     target = Vector(F64(Int(yank.x) * 17 % 45), F64(Int(yank.y) * 19 % 46))
     held = Hand { part: Int(yank.part) % rig.parts.size + 1, target }
-    for edit rope in rig.ropes {
-      if rig.parts[rope.finish].kind == :winch { rope.winch.lever = yank.lever }
+    for rope in copy rig.ropes {
+      if rig.parts[rope.finish].kind == :winch { rig.set_lever(rope.id, yank.lever) }
     }
 
     for elapsed in 0..300 {
@@ -228,7 +228,7 @@ test "a tangle that's left alone never gains energy" {
 }
 
 test "a rope that starts at its own hanging pulley carries the load on three lines" {
-  var rig = Rig {}
+  var rig = Rig()
   block = rig.add(:pulley, Vector(20.0, 5.0), :loose)
   fixed = rig.add(:pulley, Vector(19.0, 43.0), :pinned)
   ring = rig.add(:ring, Vector(22.0, 43.0), :pinned)

@@ -10,4 +10,4 @@ test "a point picks the car, spring, wheel or rope that it's on" {
   expect part_at(rig, Vector(5.5, 35.0)) is none
 }
 
-expect thing_at(Rig {}, Vector {}) is none and part_at(Rig {}, Vector {}) is none
+expect thing_at(Rig(), Vector {}) is none and part_at(Rig(), Vector {}) is none

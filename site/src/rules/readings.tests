@@ -12,7 +12,7 @@ test "a rope is said to pass on the side where it lies" {
     (25.0, Side.clockwise, 1.0, "Left of Pulley A"),
     (25.0, Side.clockwise, 7.0, "Wound round Pulley A"),
   )
-  var rig = Rig {}
+  var rig = Rig()
   wheel = rig.add(:pulley, Vector(20.0, 20.0), :pinned)
   low = rig.add(:ring, Vector(x, 10.0), :pinned)
   high = rig.add(:ring, Vector(x, 30.0), :pinned)

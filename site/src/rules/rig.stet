@@ -6,9 +6,11 @@ import ./part { Kind, Mount, Part, Parts }
 import ./rope { Rope, RopeId }
 import ./route { PartId, Route }
 import ./shaft { Floor }
+import ./spin
 import ./stock { Mils, Stock, mils_per_foot, to_mils }
 import ./thread { Thread }
 import ./vector { Vector }
+import ./winch { Lever, Winch }
 
 // These limits keep the page quick and the shaft readable.
 pub const most_parts = 40
@@ -48,14 +50,44 @@ pub table Refusal | message: Str {
   two_winches     | "A rope can have a winch at only one end."
 }
 
-pub data Rig {
-  parts: Parts = Parts(),
-  ropes: List<Rope> = [],
-  springs: List<Spring> = [],
-  loads: Map<Source, F64> = Map(),
+// Only the methods here can change a rope, so their claims cover whatever is done to a rig.
+pub type Rig {
+  pub parts: Parts = Parts(),
+  pub readonly ropes: List<Rope> = [],
+  pub springs: List<Spring> = [],
+  pub loads: Map<Source, F64> = Map(),
 }
+  // A rope's tension is kept under its id.
+  // allow(slow-guard): a saved rig is the user's own, and has a dozen ropes at most.
+  claim every later in 0..@ropes.size {
+    every earlier in 0..later { @ropes[earlier].id != @ropes[later].id }
+  }
+  // The exceptions add or take away whole ropes, and each says just which.
+  claim every method except [tie_off, add_rope, cut, remove] { keeps_ropes(old @ropes, @ropes) }
+  // Nothing but a winch moves rope onto a drum or off it.
+  claim every method except [tie_off, add_rope, cut, remove, turn_winches] {
+    every i, was in old @ropes { @ropes[i].stock == was.stock }
+  }
 
 pub Rig is Json { skip loads }
+
+pub fn Rig.new() -> Rig { Rig {} }
+
+// The same ropes are tied to the same parts, and none has gained or lost any length.
+pub spec fn keeps_ropes(before: [Rope], after: [Rope]) -> Bool {
+  after.size == before.size and every i, was in before {
+    now = after[i]
+    now.stock.out + now.stock.coiled == was.stock.out + was.stock.coiled
+      and now.id == was.id
+      and now.start == was.start
+      and now.finish == was.finish
+  }
+}
+
+// There are `count` more ropes, and those that were there are untouched.
+spec fn gains_ropes(before: [Rope], after: [Rope], count: Size) -> Bool {
+  after.size == before.size + count and every i, was in before { identical(after[i], was) }
+}
 
 // How many pounds something exerted during the latest tick.
 pub fn Rig.load(self, source: Source) -> F64 { @loads.get(source) else 0.0 }
@@ -96,12 +128,16 @@ pub fn Rig.start_thread(self, start: PartId) -> Thread {
 
 // Leads a thread to a part, and ties it off there.
 pub fn Rig.tie_off(edit self, take thread: Thread, finish: PartId) -> ignorable RopeId {
+  claim gains_ropes(old @ropes, @ropes, if succeeds { 1 } else { 0 })
+
   thread.lead(@parts[finish].eye(), @parts)
   @add_rope(thread.start, thread.route, finish)
 }
 
 // The new rope is cut to fit, with no slack and no stretch.
 pub fn Rig.add_rope(edit self, start: PartId, route: Route, finish: PartId) -> ignorable RopeId {
+  claim gains_ropes(old @ropes, @ropes, if succeeds { 1 } else { 0 })
+
   if @ropes.size >= most_ropes { fail Refusal.too_many }
   if start == finish { fail Refusal.same_part }
   if @is_winch(start) and @is_winch(finish) { fail Refusal.two_winches }
@@ -122,6 +158,12 @@ pub fn Rig.add_rope(edit self, start: PartId, route: Route, finish: PartId) -> i
 
 pub fn Rig.next_rope_id(self) -> RopeId { first_unused(@ropes.map(rope => rope.id)) }
 
+pub fn Rig.cut(edit self, id: RopeId) {
+  claim identical(@ropes, (old @ropes).filter(rope => rope.id != id))
+
+  @ropes.retain(rope => rope.id != id)
+}
+
 pub fn Rig.is_winch(self, id: PartId) -> Bool { @parts[id].kind == :winch }
 
 fn Rig.is_winch_in_use(self, id: PartId) -> Bool {
@@ -132,8 +174,31 @@ pub fn Rig.send(edit self, car: PartId, floor: Floor) {
   if edit @parts[car].operator is some(operator) { operator.floor = floor }
 }
 
+pub fn Rig.set_lever(edit self, id: RopeId, lever: Lever, ticks: Int? = none) {
+  for edit rope in @ropes {
+    if rope.id == id {
+      rope.winch = Winch { ..rope.winch, lever, ticks_left: ticks }
+    }
+  }
+}
+
 pub fn Rig.stop_winches(edit self) {
   for edit rope in @ropes { rope.winch.lever = :hold }
+}
+
+pub fn Rig.turn_winches(edit self) {
+  for edit rope in @ropes {
+    rope.winch.turn(edit rope.stock, @loads.get(:rope(rope.id)) else 0.0)
+  }
+}
+
+// Brings each rope's list up to date, and turns the wheels that it runs over.
+pub fn Rig.follow_ropes(edit self) {
+  for edit rope in @ropes {
+    course = rope.follow(@parts)
+    if rope.stretch(course) > 0.0 { spin.drive_wheels(rope, course, edit @parts) }
+    spin.drive_drum(rope, edit @parts)
+  }
 }
 
 // The new spring is at rest.
@@ -148,6 +213,11 @@ pub fn Rig.add_spring(edit self, start: PartId, finish: PartId) -> ignorable Spr
 
 // Whatever was tied to the part goes with it. A rope that only wrapped it keeps its length.
 pub fn Rig.remove(edit self, id: PartId) {
+  spec kept = (old @ropes).filter(rope => rope.start != id and rope.finish != id)
+  claim @ropes.size == kept.size
+  claim every i, was in kept { identical(@ropes[i], Rope { ..was, route: @ropes[i].route }) }
+  claim every i, was in kept { was.wraps(id) or identical(@ropes[i].route, was.route) }
+
   @springs.retain(spring => spring.start != id and spring.finish != id)
   @ropes.retain(rope => not rope.is_tied_to(id))
   before = copy @parts

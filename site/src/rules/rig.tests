@@ -6,7 +6,7 @@ import ./stock { to_feet }
 fn over(wheel: PartId) -> Route { Route([Wrap { wheel, side: :clockwise, angle: 2.0 }]) }
 
 test "a new part never overlaps another, or the wall" {
-  var rig = Rig {}
+  var rig = Rig()
   first = rig.add(:car, Vector(0.0, 0.0), :loose)
   second = rig.add(:car, Vector(2.5, 4.0), :loose)
   expect rig.parts[first].position == Vector(2.5, 3.6)
@@ -15,7 +15,7 @@ test "a new part never overlaps another, or the wall" {
 }
 
 test "a corner fills up, and so does the shaft" {
-  var rig = Rig {}
+  var rig = Rig()
   for x in [3.2, 9.6, 16.0] {
     for y in [3.0, 9.0, 15.0] { rig.add(:piano, Vector(x, y), :pinned) }
   }
@@ -26,7 +26,7 @@ test "a corner fills up, and so does the shaft" {
 }
 
 test "a rope is cut to fit, and one that starts at a winch is turned round" {
-  var rig = Rig {}
+  var rig = Rig()
   winch = rig.add(:winch, Vector(8.75, 10.0), :pinned)
   wheel = rig.add(:pulley, Vector(10.0, 30.0), :pinned)
   ring = rig.add(:ring, Vector(11.25, 25.0), :pinned)
@@ -38,7 +38,7 @@ test "a rope is cut to fit, and one that starts at a winch is turned round" {
 }
 
 test "a winch takes one rope, and a rope takes one winch" {
-  var rig = Rig {}
+  var rig = Rig()
   winch = rig.add(:winch, Vector(10.0, 10.0), :pinned)
   other = rig.add(:winch, Vector(20.0, 10.0), :pinned)
   ring = rig.add(:ring, Vector(30.0, 10.0), :pinned)
@@ -52,7 +52,7 @@ test "a winch takes one rope, and a rope takes one winch" {
 }
 
 test "when its wheel is removed, a rope drops onto the one below and keeps its length" {
-  var rig = Rig {}
+  var rig = Rig()
   left = rig.add(:ring, Vector(5.0, 5.0), :pinned)
   right = rig.add(:ring, Vector(35.0, 5.0), :pinned)
   top = rig.add(:pulley, Vector(20.0, 35.0), :pinned)

@@ -25,7 +25,7 @@ pub table invitation(scene: Scene) -> Str {
 }
 
 pub fn Scene.rig(self) -> Rig {
-  var rig = Rig {}
+  var rig = Rig()
   build(self, edit rig) catch refusal { panic("a scene can't be built: {refusal.message}") }
   rig
 }

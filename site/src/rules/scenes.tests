@@ -7,10 +7,10 @@ fn named(rig: Rig, name: Str) -> part.Part {
 }
 
 fn haul_for(edit rig: Rig, seconds: F64) {
-  last = rig.ropes.size - 1
-  rig.ropes[last].winch.lever = :haul
+  last = rig.ropes[rig.ropes.size - 1].id
+  rig.set_lever(last, :haul)
   run(edit rig, seconds)
-  rig.ropes[last].winch.lever = :hold
+  rig.set_lever(last, :hold)
   run(edit rig, 4.0)
 }
 

@@ -3,7 +3,7 @@ import ./scenes { Scene }
 
 test "each of the piano's hanging wheels turns half as fast as the one above it" {
   var rig = Scene.piano.rig()
-  rig.ropes[5].winch.lever = :haul
+  rig.set_lever(6, :haul)
   run(edit rig, 4.0)
   wheels = rig.parts.values().filter(part => part.kind == :pulley)
   rim_speeds = wheels.map(wheel => (wheel.spin.per_second * 1.25).round_to(3))

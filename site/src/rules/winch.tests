@@ -7,7 +7,7 @@ import ./vector { Vector }
 
 // Piano 1 hangs from a pulley, which rides in a loop of rope 1.
 fn tackle() -> Rig {
-  var rig = Rig {}
+  var rig = Rig()
   piano = rig.add(:piano, Vector(10.0, 8.0), :loose)
   ring = rig.add(:ring, Vector(8.75, 44.0), :pinned)
   block = rig.add(:pulley, Vector(10.0, 15.0), :waiting)
@@ -22,9 +22,9 @@ fn tackle() -> Rig {
 test "a hanging pulley halves both the pull and the lift" {
   var rig = tackle()
   before = rig.parts[1].height()
-  rig.ropes[0].winch.lever = :haul
+  rig.set_lever(1, :haul)
   run(edit rig, 3.0)
-  rig.ropes[0].winch.lever = :hold
+  rig.set_lever(1, :hold)
   run(edit rig, 2.0)
   expect to_feet(rig.ropes[0].stock.coiled - spare_rope) == 18.0
   expect rig.parts[1].height().is_near(before + 9.0, 0.01)
@@ -33,7 +33,7 @@ test "a hanging pulley halves both the pull and the lift" {
 
 test "a winch stalls when the pulley can go no higher" {
   var rig = tackle()
-  rig.ropes[0].winch.lever = :haul
+  rig.set_lever(1, :haul)
   run(edit rig, 14.0)
   expect rig.ropes[0].winch.speed == 0 and rig.load(:rope(1)).is_near(2000.0, 200.0)
   expect rig.ropes[0].route.wraps.size == 2
@@ -42,7 +42,7 @@ test "a winch stalls when the pulley can go no higher" {
 test "paying out empties the drum, and the loose rope pushes nothing" {
   var rig = tackle()
   length = rig.ropes[0].stock.length
-  rig.ropes[0].winch.lever = :pay_out
+  rig.set_lever(1, :pay_out)
   run(edit rig, 12.0)
   expect rig.ropes[0].stock.coiled == 0 and rig.ropes[0].stock.out == length
   expect rig.load(:rope(1)) == 0.0 and rig.load(:rope(2)) == 0.0
@@ -50,7 +50,7 @@ test "paying out empties the drum, and the loose rope pushes nothing" {
 
 test "a winch that's paused in the middle of a haul adds nothing to its rope's tension" {
   var rig = tackle()
-  rig.ropes[0].winch.lever = each(Lever.haul, Lever.pay_out)
+  rig.set_lever(1, each(Lever.haul, Lever.pay_out))
   run(edit rig, 1.5)
   before = copy rig
   ring = rig.add(:ring, Vector(40.0, 30.0), :pinned)

@@ -1,5 +1,5 @@
 import test_tabs { css, wait }
-import ../helpers { click_at, drag, open_scene }
+import ../helpers { add, click_at, drag, open_scene, position }
 import ../rules/vector { Vector }
 
 with test_tabs
@@ -42,4 +42,24 @@ test "lifting the car by hand leaves the winch's rope slack by that much" {
   drag(tab, "Car 1", Vector(22.0, 8.6))
   wait(4s)
   expect tab.texts(css(".state")) == ["Pulling 400 lb", "Slack by 5 ft 0 in"]
+}
+
+test "a rope shows the same length after its parts are weighted, pinned, added to and removed" {
+  tab = open_scene("Three cars")
+  ledger = "60.0 yd out + 20.0 yd on the drum = 80.0 yd"
+  always(
+    () => tab.texts(css(".ledger")) == [ledger],
+    () => {
+      click_at(tab, position(tab, "Car 1"))
+      tab.type("Weight", "900")
+      tab.click("Pinned to the wall")
+      add(tab, "Fixed pulley", 39.5, 20.0)
+      wait(200ms)
+      expect tab.count(css(".pass")) == 10
+      click_at(tab, position(tab, "Pulley D"))
+      tab.click("Remove Pulley D")
+      wait(200ms)
+      expect tab.texts(css(".pass")).all(pass => not pass.contains("Pulley D"))
+    },
+  )
 }
