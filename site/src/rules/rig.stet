@@ -99,6 +99,9 @@ pub fn Rig.add(edit self, kind: Kind, near: Vector, mount: Mount) -> ignorable P
   number = first_unused(@parts.values().filter(part => part.kind == kind).map(part => part.number))
   position = @room_for(kind, near) else fail Refusal.no_room
   @parts[id] = Part { ..Part(id, kind, position, mount), number }
+
+  // A wheel may have landed on a rope, and no tick will notice that while time is paused.
+  @follow_ropes()
   id
 }
 

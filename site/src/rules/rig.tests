@@ -1,6 +1,6 @@
 import math { pi }
 import ./helpers { passes }
-import ./route { Wrap }
+import ./route { Side, Wrap }
 import ./stock { to_feet }
 
 fn over(wheel: PartId) -> Route { Route([Wrap { wheel, side: :clockwise, angle: 2.0 }]) }
@@ -65,4 +65,14 @@ test "when its wheel is removed, a rope drops onto the one below and keeps its l
   rig.add_spring(left, right)
   rig.remove(right)
   expect rig.ropes.is_empty() and rig.springs.is_empty()
+}
+
+test "a pulley that's put down on a rope is on its list at once, and only stretches it" {
+  (y, side) = each((19.5, Side.clockwise), (20.5, Side.counterclockwise))
+  var rig = Rig()
+  left = rig.add(:ring, Vector(5.0, 20.0), :pinned)
+  right = rig.add(:ring, Vector(35.0, 20.0), :pinned)
+  rig.add_rope(left, Route(), right)
+  wheel = rig.add(:pulley, Vector(20.0, y), :pinned)
+  expect passes(rig.ropes[0]) == [(wheel, side)] and to_feet(rig.ropes[0].stock.length) == 30.0
 }
