@@ -1,7 +1,7 @@
 import random
 import ./hand { Hand }
 import ./motion
-import ./part { Kind }
+import ./part { Kind, Parts }
 import ./rig { Rig }
 import ./rope { Rope }
 import ./route { PartId, Route, Side, Wrap }
@@ -29,13 +29,18 @@ pub fn anywhere(edit dice: random.Rng) -> Vector {
   Vector(dice.float() * 44.0, dice.float() * 45.0)
 }
 
+pub fn anywhere_with_room(rig: Rig, kind: Kind, edit dice: random.Rng) -> Vector {
+  var place = anywhere(edit dice)
+  while rig.room_for(kind, place) is none { place = anywhere(edit dice) }
+  place
+}
+
 // A rig that nobody planned: parts of any weight, and ropes that wander among them.
 pub fn tangle(edit dice: random.Rng) -> Rig {
   var rig = Rig()
   for i in 0..14 {
     kind = Kind.all.get(i) else :pulley
-    var place = anywhere(edit dice)
-    while rig.room_for(kind, place) is none { place = anywhere(edit dice) }
+    place = anywhere_with_room(rig, kind, edit dice)
     id = rig.add(kind, place, if dice.below(2) == 0 { :pinned } else { :loose })
     rig.parts[id].pounds = [20, 400, 1500][dice.below(3)]
   }
@@ -64,4 +69,28 @@ pub fn expect_exact_lists(rig: Rig) {
       }
     }
   }
+}
+
+// Imagine a plumb line under each wheel. This lists the ones that a path crosses, and which way,
+// and cancels a crossing that's taken straight back. Two paths with the same ends give the same
+// list just when one can be pulled into the other without passing through a wheel.
+pub fn crossings(path: [Vector], parts: Parts) -> List<(PartId, Bool)> {
+  wheels = parts.values().filter(part => part.kind == :pulley).sorted_by(part => part.position.x)
+  var word = List<(PartId, Bool)>()
+  for i in 1..path.size {
+    (from, to) = (path[i - 1], path[i])
+    is_rightward = to.x > from.x
+    for wheel in if is_rightward { wheels } else { wheels.reversed() } {
+      (id, center) = (wheel.id, wheel.position)
+      if (from.x < center.x) == (to.x < center.x) { continue }
+      if ((to - from).cross(center - from) > 0.0) != is_rightward { continue }
+      if word.last() == (id, not is_rightward) {
+        _ = word.pop()
+      } else {
+        word.push((id, is_rightward))
+      }
+    }
+  }
+
+  word
 }

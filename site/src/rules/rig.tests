@@ -1,6 +1,10 @@
 import math { pi }
-import ./helpers { passes }
+import random
+import ./helpers {
+  anywhere, anywhere_with_room, crossings, expect_exact_lists, passes, passing, run, tangle,
+}
 import ./route { Side, Wrap }
+import ./scenes { Scene }
 import ./stock { to_feet }
 
 fn over(wheel: PartId) -> Route { Route([Wrap { wheel, side: :clockwise, angle: 2.0 }]) }
@@ -75,4 +79,96 @@ test "a pulley that's put down on a rope is on its list at once, and only stretc
   rig.add_rope(left, Route(), right)
   wheel = rig.add(:pulley, Vector(20.0, y), :pinned)
   expect passes(rig.ropes[0]) == [(wheel, side)] and to_feet(rig.ropes[0].stock.length) == 30.0
+}
+
+test "removing a wheel from a long route leaves the others in their order and on their sides" {
+  // The rope goes once round the outside of a ring of 36 wheels.
+  var rig = Rig()
+  for i in 0..38 {
+    place = Vector(22.0, 22.0) + Vector.at_angle(F64(i) * 0.16) * 19.0
+    rig.add(if i == 0 or i == 37 { :ring } else { :pulley }, place, :pinned)
+  }
+
+  wheels = List.filled_by(36, i => (i + 2, Side.counterclockwise))
+  rig.add_rope(1, passing(wheels), 38)
+  removed = each(2, 3, 20, 37)
+  rig.remove(removed)
+  expect passes(rig.ropes[0]) == wheels.filter(((wheel, _)) => wheel != removed)
+}
+
+test "a rope that's wound round one wheel stays wound when another is removed" {
+  var rig = Rig()
+  left = rig.add(:ring, Vector(8.75, 5.0), :pinned)
+  right = rig.add(:ring, Vector(11.25, 5.0), :pinned)
+  wound = rig.add(:pulley, Vector(10.0, 30.0), :pinned)
+  other = rig.add(:pulley, Vector(20.0, 30.0), :pinned)
+  route = Route([
+    Wrap { wheel: wound, side: :clockwise, angle: 4.5 * pi },
+    Wrap { wheel: other, side: :clockwise, angle: 2.0 },
+  ])
+  rig.add_rope(left, route, right)
+  rig.remove(other)
+  expect passes(rig.ropes[0]) == [(wound, :clockwise)]
+  expect rig.ropes[0].route.wraps[0].angle.is_near(5.0 * pi, 1e-9)
+}
+
+// An end that's tied to an axle swivels, so turns round that wheel don't count there.
+fn way_among(parts: Parts, rope: Rope, outline: [Vector]) -> List<(PartId, Bool)> {
+  var way = crossings(outline, parts)
+  while way.first()?.0 == rope.start { _ = way.remove(0) }
+  while way.last()?.0 == rope.finish { _ = way.pop() }
+  way
+}
+
+// Each rope could have got from where it lay to where it lies without going through a wheel.
+fn expect_no_jumps(before: Rig, after: Rig) {
+  for now in after.ropes {
+    was = before.ropes.first_where(rope => rope.id == now.id) else panic("a rope has appeared")
+    expect way_among(after.parts, now, now.tight_outline(after.parts))
+      == way_among(after.parts, was, was.tight_outline(before.parts))
+  }
+
+  expect_exact_lists(after)
+}
+
+fn remove_every_wheel(take rig: Rig, edit dice: random.Rng) {
+  var ids = rig.parts.keys().filter(id => rig.parts[id].kind == :pulley)
+  dice.shuffle(edit ids)
+  for id in ids {
+    before = copy rig
+    rig.remove(id)
+    expect_no_jumps(before, rig)
+  }
+}
+
+test "as wheels are added to a tangle and taken out, its ropes stay on their sides of the rest" {
+  set_time_limit(5m)
+  var dice = random.new(each(0..60))
+  var rig = tangle(edit dice)
+  run(edit rig, each(0.0, 2.0))
+  for _ in 0..12 {
+    before = copy rig
+    rig.add(:pulley, anywhere_with_room(rig, :pulley, edit dice), :pinned)
+    expect_no_jumps(before, rig)
+  }
+
+  remove_every_wheel(rig, edit dice)
+}
+
+// Their spans are exactly upright or level, and many start or end at an axle.
+test "so do the ropes of each scene, in whatever order its wheels are taken out" {
+  var dice = random.new(each(0..10))
+  remove_every_wheel(each(Scene.all).rig(), edit dice)
+}
+
+test "so does a rope that wanders from axle to axle through a pack of wheels that touch" {
+  var dice = random.new(each(0..40)), rig = Rig()
+  for _ in 0..12 { rig.add(:pulley, Vector(22.0, 22.0), :pinned) }
+  var thread = rig.start_thread(1 + dice.below(6))
+  for _ in 0..12 {
+    thread.lead(Vector(15.0, 15.0) + anywhere(edit dice) / 3.0, rig.parts)
+  }
+
+  rig.tie_off(thread, 7 + dice.below(6))
+  remove_every_wheel(rig, edit dice)
 }

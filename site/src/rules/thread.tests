@@ -1,3 +1,4 @@
+import ./helpers { crossings }
 import ./part { Part }
 import ./route { Side }
 
@@ -40,29 +41,6 @@ test "going round one wheel doesn't throw the tip onto the wrong side of the nex
   expect led_through([(39.467, 29.963), (17.096, 6.537)]) == [(1, :clockwise)]
 }
 
-// Imagine a plumb line under each wheel. This lists the ones that a path crosses, and which way,
-// and cancels a crossing that's taken straight back. Two paths with the same ends give the same
-// list just when one can be pulled into the other without passing through a wheel.
-fn crossings(path: [Vector]) -> List<(Int, Bool)> {
-  var word = List<(Int, Bool)>()
-  for i in 1..path.size {
-    (from, to) = (path[i - 1], path[i])
-    is_rightward = to.x > from.x
-    for id in if is_rightward { [0, 1, 3, 2] } else { [2, 3, 1, 0] } {
-      center = centers[id]
-      if (from.x < center.x) == (to.x < center.x) { continue }
-      if ((to - from).cross(center - from) > 0.0) != is_rightward { continue }
-      if word.last() == (id, not is_rightward) {
-        _ = word.pop()
-      } else {
-        word.push((id, is_rightward))
-      }
-    }
-  }
-
-  word
-}
-
 test "however it's led, the tight rope passes every wheel as the hand did" (moves: List<(u8, u8)>) {
   parts = board()
   var thread = Thread(9, parts), trail: List<Vector> = [thread.tip]
@@ -75,6 +53,6 @@ test "however it's led, the tight rope passes every wheel as the hand did" (move
 
   trail.push(thread.tip)
   tight = thread.course(parts).outline(thread.route, parts, span => span.ends())
-  expect crossings(tight) == crossings(trail)
+  expect crossings(tight, parts) == crossings(trail, parts)
   expect thread.route.wraps.all(wrap => wrap.angle >= 0.0)
 }
