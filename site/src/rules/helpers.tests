@@ -75,14 +75,16 @@ pub fn expect_exact_lists(rig: Rig) {
 // and cancels a crossing that's taken straight back. Two paths with the same ends give the same
 // list just when one can be pulled into the other without passing through a wheel.
 pub fn crossings(path: [Vector], parts: Parts) -> List<(PartId, Bool)> {
-  wheels = parts.values().filter(part => part.kind == :pulley).sorted_by(part => part.position.x)
+  // The lines slant a little, or those of two wheels that are one above the other would be the same.
+  right = Vector.at_angle(0.0137)
+  wheels = parts.values().filter(part => part.kind == :pulley).sorted_by(part => right.dot(part.position))
   var word = List<(PartId, Bool)>()
   for i in 1..path.size {
     (from, to) = (path[i - 1], path[i])
-    is_rightward = to.x > from.x
+    is_rightward = right.dot(to) > right.dot(from)
     for wheel in if is_rightward { wheels } else { wheels.reversed() } {
       (id, center) = (wheel.id, wheel.position)
-      if (from.x < center.x) == (to.x < center.x) { continue }
+      if (right.dot(from - center) < 0.0) == (right.dot(to - center) < 0.0) { continue }
       if ((to - from).cross(center - from) > 0.0) != is_rightward { continue }
       if word.last() == (id, not is_rightward) {
         _ = word.pop()
