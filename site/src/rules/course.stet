@@ -51,8 +51,17 @@ fn tangent(from: Vector, from_radius: F64, to: Vector, to_radius: F64) -> Span {
 // Nothing may move by as much as a wheel's radius between two calls. A wheel that has touched the
 // rope then still has its center on the side that it came from.
 pub fn follow(start: End, edit route: Route, finish: End, parts: Parts) -> Course {
-  // One change can lead to another, but there are seldom two. Any more wait for the next call.
-  for _ in 0..8 {
+  // It goes on until there's nothing left to change, or it has made enough changes for each span to
+  // have caught and left each part. Any more wait for the next call.
+  claim is_settled(start, route, finish, result, parts)
+    or Route.catch_on.calls.size + Route.lift_off.calls.size
+      >= 2 * (old route.wraps.size + 1) * parts.size
+
+  // There's seldom even one change, but a wheel can run into many laps of a rope at once.
+  most_changes = 2 * (route.wraps.size + 1) * parts.size
+  for changes in 0..most_changes {
+    invariant Route.catch_on.calls.size + Route.lift_off.calls.size == changes
+
     course = measure(start, edit route, finish, parts)
     if first_lifted(start, route, finish) is some(place) {
       route.lift_off(place)
@@ -66,9 +75,39 @@ pub fn follow(start: End, edit route: Route, finish: End, parts: Parts) -> Cours
   measure(start, edit route, finish, parts)
 }
 
+spec fn is_settled(start: End, route: Route, finish: End, course: Course, parts: Parts) -> Bool {
+  stops = stops_of(start, route, finish)
+  has_none_to_leave(route, stops) and has_none_to_catch(course, stops, parts)
+}
+
+// The parts that a rope touches, from its start to its finish.
+spec fn stops_of(start: End, route: Route, finish: End) -> [PartId?] {
+  [start.part] + route.wraps.map(wrap => some(wrap.wheel)) + [finish.part]
+}
+
+// The rope bends away from no wheel on its list, and no wheel comes twice running.
+spec fn has_none_to_leave(route: Route, stops: [PartId?]) -> Bool {
+  stops.size == route.wraps.size + 2 and every i, wrap in route.wraps {
+    not (wrap.angle < 0.0) and stops[i] != wrap.wheel and stops[i + 2] != wrap.wheel
+  }
+}
+
+// No span touches a wheel, other than those at its own ends.
+spec fn has_none_to_catch(course: Course, stops: [PartId?], parts: Parts) -> Bool {
+  stops.size == course.spans.size + 1 and every id, wheel in parts {
+    every i, span in course.spans {
+      if wheel.kind == :pulley and span.side_touched(wheel.position) is not none {
+        stops[i] == id or stops[i + 1] == id
+      }
+    }
+  }
+}
+
 // Directions only give a wrap's angle up to whole turns, so this takes the one that's nearest to
 // what it was. That's how a rope that's wound twice round a wheel stays wound twice.
 fn measure(start: End, edit route: Route, finish: End, parts: Parts) -> Course {
+  claim result.spans.size == route.wraps.size + 1
+
   var course = Course(start, route, finish, parts)
   for place in 0..route.wraps.size {
     Wrap { side, angle, .. } = route.wraps[place]
@@ -83,12 +122,16 @@ fn measure(start: End, edit route: Route, finish: End, parts: Parts) -> Course {
 
 // The part at a stop along the rope, where stop 0 is its start and stop 1 is its first wheel.
 fn part_at(start: End, route: Route, finish: End, stop: Int) -> PartId? {
+  claim if 0 <= stop <= route.wraps.size + 1 { result == stops_of(start, route, finish)[stop] }
+
   if stop == 0 { return start.part }
   if stop > route.wraps.size { return finish.part }
   route.wraps[stop - 1].wheel
 }
 
 fn first_lifted(start: End, route: Route, finish: End) -> Size? {
+  claim if result is none { has_none_to_leave(route, stops_of(start, route, finish)) }
+
   for place, wrap in route.wraps {
     is_repeat = part_at(start, route, finish, place) == wrap.wheel
       or part_at(start, route, finish, place + 2) == wrap.wheel
@@ -105,6 +148,11 @@ fn first_touch(
   course: Course,
   parts: Parts,
 ) -> (Size, PartId, Side)? {
+  proved require course.spans.size == route.wraps.size + 1
+  claim if result is none {
+    has_none_to_catch(course, stops_of(start, route, finish), parts)
+  }
+
   for id, wheel in parts {
     if wheel.kind != :pulley { continue }
     for index, span in course.spans {

@@ -59,3 +59,29 @@ test "each lap round a wheel takes one more circumference" {
 
   expect route.wraps.size == 1 and (lengths[300] - lengths[100]).is_near(2.0 * 1.25 * tau, 1e-9)
 }
+
+fn passes(route: Route) -> List<(PartId, Side)> { route.wraps.map(wrap => (wrap.wheel, wrap.side)) }
+
+test "a rope can leave one wheel and catch two others in the same call" {
+  var route = Route()
+  before = wheels_at([(5.0, 1.4), (15.0, -1.15), (25.0, 1.4)])
+  _ = follow(end_at(0.0, 0.0), edit route, end_at(30.0, 0.0), before)
+  expect passes(route) == [(1, :clockwise)]
+
+  after = wheels_at([(5.0, 1.2), (15.0, -1.35), (25.0, 1.2)])
+  course = follow(end_at(0.0, 0.0), edit route, end_at(30.0, 0.0), after)
+  expect passes(route) == [(0, :counterclockwise), (2, :counterclockwise)]
+  expect course.spans.size == 3 and course.spans[1].length.is_near(20.0, 1e-9)
+}
+
+test "a wheel that runs into many laps of a rope catches them all at once, and leaves them all" {
+  laps = each(2, 9, 60)
+  var route =
+    Route(List.filled_by(laps * 2, i => Wrap { wheel: i % 2, side: :clockwise, angle: pi }))
+  for (y, lap) in [(21.4, [0, 1].list()), (21.2, [0, 2, 1].list()), (21.4, [0, 1].list())] {
+    parts = wheels_at([(10.0, 18.75), (30.0, 18.75), (20.0, y)])
+    _ = follow(end_at(8.75, 0.0), edit route, end_at(31.25, 0.0), parts)
+    expect route.wraps.map(wrap => wrap.wheel)
+      == List.filled_by(laps * lap.size, i => lap[i % lap.size])
+  }
+}

@@ -75,9 +75,11 @@ pub fn expect_exact_lists(rig: Rig) {
 // and cancels a crossing that's taken straight back. Two paths with the same ends give the same
 // list just when one can be pulled into the other without passing through a wheel.
 pub fn crossings(path: [Vector], parts: Parts) -> List<(PartId, Bool)> {
-  // The lines slant a little, or those of two wheels that are one above the other would be the same.
+  // The lines slant a little, or those of two wheels that are one above the other would be the
+  // same.
   right = Vector.at_angle(0.0137)
-  wheels = parts.values().filter(part => part.kind == :pulley).sorted_by(part => right.dot(part.position))
+  wheels =
+    parts.values().filter(part => part.kind == :pulley).sorted_by(part => right.dot(part.position))
   var word = List<(PartId, Bool)>()
   for i in 1..path.size {
     (from, to) = (path[i - 1], path[i])
