@@ -48,8 +48,9 @@ fn tangent(from: Vector, from_radius: F64, to: Vector, to_radius: F64) -> Span {
 // Brings a route up to date after things have moved, and returns its course. The rope lifts off
 // each wheel that it no longer bends round, and catches on each one that has run into it.
 //
-// Nothing may move by as much as a wheel's radius between two calls. A wheel that has touched the
-// rope then still has its center on the side that it came from.
+// A wheel and the rope mustn't close by as much as its radius between two calls. A wheel that has
+// touched the rope then still has its center on the side that it came from. For a tick, that's the
+// claim `nothing_jumps` in motion.stet.
 pub fn follow(start: End, edit route: Route, finish: End, parts: Parts) -> Course {
   // It goes on until there's nothing left to change, or it has made enough changes for each span to
   // have caught and left each part. Any more wait for the next call.

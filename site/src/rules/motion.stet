@@ -2,7 +2,7 @@
 import ./forces { Surface }
 import ./hand { Axis, Hand }
 import ./operator { Ride }
-import ./part { Part, Parts }
+import ./part { Part, Parts, groove_radius, nothing_moves }
 import ./rig { Rig, SpringId, keeps_ropes, most_parts }
 import ./rope { Rope, RopeId }
 import ./route { PartId }
@@ -49,6 +49,7 @@ spec fn is_stretched(rope: Rope, parts: Parts) -> Bool { rope.stretch(rope.cours
 
 pub fn step(edit rig: Rig, hand: Hand? = none) {
   claim keeps_ropes(old rig.ropes, rig.ropes)
+  claim nothing_jumps(old rig.parts, rig.parts)
 
   // Slack is judged once the winches have turned, and before anything else moves.
   claim every i, was in old rig.ropes {
@@ -70,6 +71,7 @@ pub fn step(edit rig: Rig, hand: Hand? = none) {
 // While time is paused, the part in the hand still moves, as far as the others allow.
 pub fn step_paused(edit rig: Rig, hand: Hand) {
   claim keeps_ropes(old rig.ropes, rig.ropes)
+  claim nothing_jumps(old rig.parts, rig.parts)
   claim every was in old rig.ropes { only_pulls(was, old rig.parts, rig.loads) }
 
   var bodies = List.filled(most_parts + 1, Body {})
@@ -77,6 +79,19 @@ pub fn step_paused(edit rig: Rig, hand: Hand) {
   rig.loads = balance_forces(rig, hand, edit bodies, is_paused: true)
   move(edit rig.parts[hand.part], bodies[hand.part].velocity)
   rig.follow_ropes()
+}
+
+// Following a rope relies on this. Two things that move so little, even head on and at a slant,
+// close by less than three quarters of a wheel's radius.
+spec fn nothing_jumps(before: Parts, after: Parts) -> Bool {
+  every id, was in before {
+    after.get(id) is some(now) and is_short_move(was.position, now.position)
+  }
+}
+
+// The shaft is 45 feet high, and rounding would only matter far outside it.
+spec fn is_short_move(from: Vector, to: Vector) -> Bool {
+  not from.is_within(1e6) or (to - from).is_within(groove_radius / 4.0)
 }
 
 // The rope has been given a tension, which isn't a push, and is nothing at all if it has slack.
@@ -155,6 +170,9 @@ fn Balance.settle(edit self, rig: Rig, edit bodies: [Body]) -> Map<Source, F64> 
 }
 
 fn move(edit part: Part, velocity: Vector) {
+  require velocity.is_within(1e15)  // Only a fault in the solver could break this.
+  claim is_short_move(old part.position, part.position)
+
   acceleration = (velocity.y - part.velocity.y) / tick / gravity
   part.velocity = velocity.limited_to(top_speed)
   part.position += part.velocity * tick
@@ -165,6 +183,8 @@ fn move(edit part: Part, velocity: Vector) {
 
 // A new hanging pulley comes off its nail once a rope or a spring is placed to hold it up.
 fn take_off_nails(edit rig: Rig) {
+  claim nothing_moves(old rig.parts, rig.parts)
+
   if rig.parts.all((_, part) => part.mount != :waiting) { return }
   lifted = rig.ropes.flat_map(rope => forces.pulls(rope, rope.course(rig.parts)))
     + rig.springs.flat_map(spring => forces.spring_pulls(spring, rig.parts))

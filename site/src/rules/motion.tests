@@ -1,7 +1,7 @@
 // These compare the motion with answers from a mechanics textbook.
 import math
 import random
-import ./helpers { anywhere, expect_exact_lists, passing, run, tangle }
+import ./helpers { anywhere, expect_exact_lists, passes, passing, run, tangle }
 import ./scenes { Scene }
 import ./soundness { is_sound }
 import ./winch { Lever }
@@ -98,6 +98,34 @@ test "a piano that's dropped on a light sandbag comes to rest on top of it" {
   run(edit rig, 6.0)
   expect rig.parts[piano].height().is_near(3.2, 0.01)
   expect rig.load(:push(bag, :floor)).is_near(980.0, 1.0)
+}
+
+test "however hard a wheel and a rope are flung at each other, it's caught on the near side" {
+  var rig = Rig()
+  left = rig.add(:ring, Vector(5.0, 20.0), :loose)
+  right = rig.add(:ring, Vector(35.0, 20.0), :loose)
+  wheel = rig.add(:pulley, Vector(20.0, 25.0 + F64(each(0..10)) * 0.23), :loose)
+  rig.add_rope(left, passing([]), right)
+  speed = each(60.0, 600.0, 6000.0)
+  for id, edit part in rig.parts {
+    part.velocity.y = if id == wheel { -speed } else { speed }
+  }
+
+  run(edit rig, 0.1)
+  expect passes(rig.ropes[0]) == [(wheel, :counterclockwise)]
+}
+
+// If they overlapped, there'd be no room between them for a rope.
+test "two wheels that are flung head on stop as they touch" {
+  var rig = Rig()
+  left = rig.add(:pulley, Vector(15.0, 30.0), :loose)
+  right = rig.add(:pulley, Vector(20.0 + F64(each(0..10)) * 0.05, 30.0), :loose)
+  rig.parts[left].velocity.x = 6000.0
+  rig.parts[right].velocity.x = -6000.0
+  for _ in 0..24 {
+    step(edit rig)
+    expect rig.parts[right].position.x - rig.parts[left].position.x > 2.9 - 0.02
+  }
 }
 
 // Someone takes a part, and drags it toward a point or throws it there.

@@ -43,6 +43,12 @@ pub Part is Json
 
 pub type Parts = Map<PartId, Part>
 
+pub spec fn nothing_moves(before: Parts, after: Parts) -> Bool {
+  every id, was in before {
+    after.get(id) is some(now) and identical(now.position, was.position)
+  }
+}
+
 pub fn Part.new(id: PartId, kind: Kind, position: Vector, mount: Mount) -> Part {
   Part {
     id,

@@ -2,7 +2,7 @@
 import json { Json }
 import math { tau }
 import ./motion { Source }
-import ./part { Kind, Mount, Part, Parts }
+import ./part { Kind, Mount, Part, Parts, nothing_moves }
 import ./rope { Rope, RopeId }
 import ./route { PartId, Route }
 import ./shaft { Floor }
@@ -197,6 +197,8 @@ pub fn Rig.turn_winches(edit self) {
 
 // Brings each rope's list up to date, and turns the wheels that it runs over.
 pub fn Rig.follow_ropes(edit self) {
+  claim nothing_moves(old @parts, @parts)
+
   for edit rope in @ropes {
     course = rope.follow(@parts)
     if rope.stretch(course) > 0.0 { spin.drive_wheels(rope, course, edit @parts) }
