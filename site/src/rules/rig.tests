@@ -41,6 +41,17 @@ test "a rope is cut to fit, and one that starts at a winch is turned round" {
     and to_feet(rope.stock.coiled) == 60.0
 }
 
+test "a rope that's tied off goes round the wheels between the hand and the knot" {
+  var rig = Rig()
+  ring = rig.add(:ring, Vector(2.0, 10.0), :pinned)
+  wheel = rig.add(:pulley, Vector(25.0, 10.0), :pinned)
+  car = rig.add(:car, Vector(30.0, 10.0), :pinned)
+  var thread = rig.start_thread(ring)
+  thread.lead(Vector(30.0, 7.0), rig.parts)
+  rig.tie_off(thread, car)
+  expect passes(rig.ropes[0]) == [(wheel, :counterclockwise)]
+}
+
 test "a winch takes one rope, and a rope takes one winch" {
   var rig = Rig()
   winch = rig.add(:winch, Vector(10.0, 10.0), :pinned)

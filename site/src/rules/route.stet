@@ -56,6 +56,10 @@ pub fn Route.bend(edit self, place: Size, angle: F64) {
     @wraps[i].wheel == wrap.wheel and @wraps[i].side == wrap.side
   }
 
+  claim every i, wrap in old @wraps {
+    identical(@wraps[i].angle, if i == place { angle } else { wrap.angle })
+  }
+
   @wraps[place].angle = angle
 }
 
@@ -65,6 +69,7 @@ pub fn Route.reversed(self) -> Route {
   claim every i, wrap in result.wraps {
     wrap.wheel == @wraps[@wraps.size - 1 - i].wheel
       and wrap.side != @wraps[@wraps.size - 1 - i].side
+      and identical(wrap.angle, @wraps[@wraps.size - 1 - i].angle)
   }
 
   Route { wraps: @wraps.reversed().map(wrap => Wrap { ..wrap, side: wrap.side.opposite() }) }

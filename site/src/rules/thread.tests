@@ -37,6 +37,23 @@ test "the tip gets past a wheel that it meets head on" {
   expect thread.tip.distance_to(Vector(15.0, 20.1)) < 1e-6
 }
 
+test "a long rope that's swept just beyond a wheel catches it on the near side" {
+  var parts = Parts()
+  parts[1] = Part(1, :ring, Vector(1.0, 20.0), :pinned)
+  parts[2] = Part(2, :pulley, Vector(41.0, 20.0), :pinned)
+  var thread = Thread(1, parts)
+  thread.lead(Vector(42.3, 25.0 + F64(each(0..40)) * 0.037), parts)
+  thread.lead(Vector(42.3, 10.0), parts)
+  expect thread.route.wraps.map(wrap => (wrap.wheel, wrap.side)) == [(2, :clockwise)]
+}
+
+test "when the hand crosses a wheel's axle, the tip goes right round to the far side" {
+  parts = board()
+  var thread = Thread(9, parts)
+  for x in [2.0, 10.25, 10.35] { thread.lead(Vector(x, 20.1), parts) }
+  expect thread.tip.distance_to(Vector(10.3 + 1.28, 20.1)) < 1e-6
+}
+
 test "going round one wheel doesn't throw the tip onto the wrong side of the next" {
   expect led_through([(39.467, 29.963), (17.096, 6.537)]) == [(1, :clockwise)]
 }
