@@ -222,6 +222,7 @@ pub fn Rig.remove(edit self, id: PartId) {
   claim @ropes.size == kept.size
   claim every i, was in kept { identical(@ropes[i], Rope { ..was, route: @ropes[i].route }) }
   claim every i, was in kept { was.wraps(id) or identical(@ropes[i].route, was.route) }
+  claim identical(@springs, (old @springs).filter(was => was.start != id and was.finish != id))
 
   @springs.retain(spring => spring.start != id and spring.finish != id)
   @ropes.retain(rope => not rope.is_tied_to(id))

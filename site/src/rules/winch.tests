@@ -39,6 +39,20 @@ test "a winch stalls when the pulley can go no higher" {
   expect rig.ropes[0].route.wraps.size == 2
 }
 
+test "each winch answers to its own lever, and stalls on its own rope" {
+  var rig = tackle()
+  ring = rig.add(:ring, Vector(40.0, 40.0), :pinned)
+  stuck = rig.add_rope(ring, Route(), rig.add(:winch, Vector(40.0, 2.0), :pinned))
+  rig.set_lever(stuck, :haul)
+  run(edit rig, 2.0)
+  expect rig.ropes[2].winch.speed == 0 and rig.load(:rope(stuck)).is_near(2000.0, 200.0)
+  expect rig.ropes[0].stock.coiled == spare_rope
+
+  rig.set_lever(1, :haul)
+  run(edit rig, 1.0)
+  expect rig.ropes.map(rope => rope.winch.speed) == [300, 0, 0]
+}
+
 test "paying out empties the drum, and the loose rope pushes nothing" {
   var rig = tackle()
   length = rig.ropes[0].stock.length

@@ -1,0 +1,37 @@
+import json
+import ./helpers { passing }
+import ./rig { Refusal }
+import ./scenes { Scene }
+import ./vector { Vector }
+
+// If the shaft took more than a save may hold, the whole rig would be lost at the next reload.
+test "a shaft takes 12 ropes and 12 springs, and is still sound when it's full" {
+  var rig = Rig()
+  for i in 0..40 { rig.add(:ring, Vector(F64(i), 30.0), :pinned) }
+  for _ in 0..12 {
+    rig.add_rope(1, passing([]), 40)
+    rig.add_spring(1, 40)
+  }
+
+  expect rig.add_rope(1, passing([]), 40) fails Refusal.too_many
+  expect rig.add_spring(1, 40) fails Refusal.too_many
+  rig.cut(5)
+  expect rig.add_rope(1, passing([]), 40) == 5 and is_sound(rig)
+}
+
+test "a save isn't sound if a rope or a spring names the wrong part, or a number is far out" {
+  (sound, damaged) = each(
+    (`"wheel":2,`, `"wheel":1,`),
+    (`"start":13,`, `"start":39,`),
+    (`"finish":14,`, `"finish":39,`),
+    (`"start":2,`, `"start":39,`),
+    (`"finish":1,`, `"finish":39,`),
+    (`"speed":0`, `"speed":301`),
+    (`"speed":0`, `"speed":-301`),
+    (`"rest_length":3.5`, `"rest_length":-3.5`),
+    (`"x":39.75`, `"x":99.75`),
+  )
+  saved = json.encode(Scene.three_cars.rig())
+  expect is_sound(json.decode<Rig>(saved))
+  expect not is_sound(json.decode<Rig>(saved.replace(sound, damaged)))
+}
