@@ -22,20 +22,23 @@ Each rig is kept in the browser as it stood after your latest change. Reset brin
 
 **Each rope keeps an exact ordered list of the wheels that it wraps, and the side on which it passes each.** It catches on a wheel that runs into it, and leaves one that it no longer bends round.
 
-- *Proved* (`route.stet`): catching adds just that wheel, on that side and at that place. Leaving removes just one. Neither disturbs the others, and nor does bending further round a wheel. Read from the other end, the list is reversed and every side is swapped.
-- *Only tested:* the geometry that decides when to catch or leave, and on which side. A threaded rope is compared with the path of the hand that led it. Rigs and random tangles are thrown about, and no wheel may get through a rope in any tick.
+- *Proved* (`route.stet`): catching adds just that wheel, on that side and at that place. Leaving removes just one. Neither disturbs the others, and nor does bending further round a wheel. Read from the other end, the list is reversed, every side is swapped and every turn is kept.
+- *Proved* (`course.stet`): bringing a list up to date goes on until no wheel is found to catch or leave. It stops short only after two changes for each pair of a span and a part.
+- *Proved* (`motion.stet`): in a tick, paused or not, no part moves by more than a quarter of a wheel's radius across, nor up or down. That the solver's speeds are numbers, and under 10¹⁵, is checked on every move.
+- *Only tested:* the geometry that decides when to catch or leave, and on which side, and that such short moves are enough for it. So is that the lists are brought up to date after every tick, and when a wheel is added or removed. A threaded rope is compared with the path of the hand that led it, and one that has lost a wheel with where it lay. Rigs and random tangles are thrown about, running and paused, and after each tick every list has to be exact, with no wheel having got through a rope.
 
 **A rope goes slack whenever holding its length would mean pushing.**
 
-- *Proved* (`forces.stet`, `solver.stet`): a rope is never allowed a negative tension, nor any tension while there's more of it out than its course needs. The solver never gives a rope a tension that it isn't allowed.
-- *Only tested:* measuring the course, handing each rope to the solver, and turning tensions into motion. Those are compared with textbook answers for Atwood's machines, tackles and springs.
+- *Proved* (`motion.stet`, `forces.stet`, `solver.stet`): every tick, paused or not, gives every rope a tension. That's never negative, and it's zero if there was at least as much rope out as its course needed, once the winches had turned.
+- *Only tested:* measuring the course against the rope that's out, that a tight rope pulls as hard as it should, and turning tensions into motion. Those are compared with textbook answers for Atwood's machines, tackles and springs, and with how far a hand can stretch a rope, running and paused.
 
-**Stretch aside, hauling never creates or loses rope.** Lengths are whole thousandths of an inch.
+**Stretch aside, hauling never creates or loses rope.** Lengths are whole thousandths of an inch. A pulley that's put down on a tight rope stretches it, and doesn't lengthen it.
 
 - *Proved* (`stock.stet`, `winch.stet`, `motion.stet`, `readings.stet`): what's out and what's on the drum always add up to the rope's length, and neither is negative. No tick changes that length. The three rounded numbers that describe it add up too.
-- *Only tested:* that a load moves as far as the hauled rope says, that a rope is drawn at its length, slack or tight, that it keeps its length when a wheel is removed, and that the page prints those numbers.
+- *Proved* (`rig.stet`): adding, tying, cutting, pinning, weighing or removing never changes how much of another rope is out or on its drum, or what it's tied to. Only the rig's own methods can change its ropes, and the claims cover them all. Tying adds one rope, cutting takes just that one, and removing a part takes just the ropes and springs that were tied to it.
+- *Only tested:* that a new rope is cut to fit, that a load moves as far as the hauled rope says, that a rope is drawn at its length, slack or tight, and that the page prints those numbers. Undo, Reset and a reload swap the whole rig for another, which no claim covers.
 
-Everything else is only tested, including gestures, undo and saving.
+A saved rig is checked as it's read, and a damaged one gives way to the original. Everything else is only tested, including gestures, undo and saving.
 
 ## What the model leaves out
 
