@@ -55,6 +55,23 @@ pub fn tangle(edit dice: random.Rng) -> Rig {
   rig
 }
 
+// Rope 1 is led by hand from a ring to a winch, with this many laps round fixed pulley 1 and
+// hanging pulley 2. Each lap adds twice the winch's pull to what draws those two together.
+pub fn block_and_tackle(laps: Int, feet_apart: F64) -> Rig {
+  var rig = Rig()
+  rig.add(:pulley, Vector(20.0, 40.0), :pinned)
+  rig.add(:pulley, Vector(20.0, 40.0 - feet_apart), :loose)
+  ring = rig.add(:ring, Vector(10.0, 40.0), :pinned)
+  winch = rig.add(:winch, Vector(35.0, 30.0), :pinned)
+
+  low = 37.0 - feet_apart
+  corners = [Vector(17.0, 43.0), Vector(23.0, 43.0), Vector(23.0, low), Vector(17.0, low)]
+  var thread = rig.start_thread(ring)
+  for i in 0..laps * 4 + 2 { thread.lead(corners[i % 4], rig.parts) }
+  rig.tie_off(thread, winch)
+  rig
+}
+
 // Each rope bends round every wheel on its list, and cuts into no wheel that the list leaves out.
 pub fn expect_exact_lists(rig: Rig) {
   for rope in rig.ropes {

@@ -1,5 +1,5 @@
 import ./hand { Hand }
-import ./helpers { drag_paused, passing, run }
+import ./helpers { block_and_tackle, drag_paused, passes, passing, run }
 import ./rig { Rig, spare_rope }
 import ./route { Route }
 import ./stock { to_feet }
@@ -37,6 +37,15 @@ test "a winch stalls when the pulley can go no higher" {
   run(edit rig, 14.0)
   expect rig.ropes[0].winch.speed == 0 and rig.load(:rope(1)).is_near(2000.0, 200.0)
   expect rig.ropes[0].route.wraps.size == 2
+}
+
+test "a winch stalls when the wheels of a tackle meet, even with sixteen laps" {
+  var rig = block_and_tackle(16, 4.0)
+  wheels = passes(rig.ropes[0])
+  rig.set_lever(1, :haul)
+  run(edit rig, 30.0)
+  expect passes(rig.ropes[0]) == wheels and wheels.size == 33
+  expect rig.parts[1].gap_to(rig.parts[2]).width > -0.2 and rig.ropes[0].winch.speed == 0
 }
 
 test "each winch answers to its own lever, and stalls on its own rope" {
