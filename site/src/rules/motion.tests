@@ -1,7 +1,7 @@
 // These compare the motion with answers from a mechanics textbook.
 import math
 import random
-import ./helpers { anywhere, expect_exact_lists, passes, passing, run, tangle }
+import ./helpers { anywhere, block_and_tackle, expect_exact_lists, passes, passing, run, tangle }
 import ./scenes { Scene }
 import ./soundness { is_sound }
 import ./winch { Lever }
@@ -157,8 +157,26 @@ fn windings(rig: Rig) -> List<F64> {
   all
 }
 
-fn handle_roughly(take rig: Rig, yanks: [Yank], is_paused: Bool = false) {
+// `move_on` makes one tick, and is told how many have gone before it.
+fn expect_rules_kept(edit rig: Rig, ticks: Int, move_on: fn(edit Rig, Int)) {
   var before = windings(rig)
+  for elapsed in 0..ticks {
+    slack = rig.ropes.filter(rope => rope.stretch(rope.course(rig.parts)) < -0.03)
+    move_on(edit rig, elapsed)
+    expect_exact_lists(rig)
+    expect slack.all(rope => rig.load(:rope(rope.id)) == 0.0)
+    expect rig.ropes.all(rope => rig.load(:rope(rope.id)) >= 0.0)
+
+    now = windings(rig)
+    for i, angle in now { expect angle.is_near(before[i], 1.0) }
+    before = now
+  }
+
+  for contact in forces.contacts(rig.parts) { expect contact.gap.width > -0.2 }
+  expect is_sound(rig)
+}
+
+fn handle_roughly(take rig: Rig, yanks: [Yank], is_paused: Bool = false) {
   for yank in yanks {
     target = Vector(F64(Int(yank.x) * 17 % 45), F64(Int(yank.y) * 19 % 46))
     held = Hand { part: Int(yank.part) % rig.parts.size + 1, target }
@@ -166,21 +184,10 @@ fn handle_roughly(take rig: Rig, yanks: [Yank], is_paused: Bool = false) {
       if rig.parts[rope.finish].kind == :winch { rig.set_lever(rope.id, yank.lever) }
     }
 
-    for elapsed in 0..300 {
-      slack = rig.ropes.filter(rope => rope.stretch(rope.course(rig.parts)) < -0.03)
+    expect_rules_kept(edit rig, 300, (it, elapsed) => {
       hand: Hand? = if yank.is_thrown and elapsed > 120 { none } else { held }
-      if is_paused { step_paused(edit rig, held) } else { step(edit rig, hand) }
-      expect_exact_lists(rig)
-      expect slack.all(rope => rig.load(:rope(rope.id)) == 0.0)
-      expect rig.ropes.all(rope => rig.load(:rope(rope.id)) >= 0.0)
-
-      now = windings(rig)
-      for i, angle in now { expect angle.is_near(before[i], 1.0) }
-      before = now
-    }
-
-    for contact in forces.contacts(rig.parts) { expect contact.gap.width > -0.2 }
-    expect is_sound(rig)
+      if is_paused { step_paused(edit it, held) } else { step(edit it, hand) }
+    })
   }
 }
 
@@ -219,6 +226,26 @@ test "the rules hold in a tangle that's rearranged while time is paused" {
   var dice = random.new(each(0..40))
   rig = tangle(edit dice)
   handle_roughly(rig, random_yanks(edit dice), is_paused: true)
+}
+
+test "the rules hold however strong a tackle is, and whatever is caught between its wheels" {
+  set_time_limit(5m)
+  var dice = random.new(each(0..8))
+  var rig = block_and_tackle(each(3, 16, 40), 10.0)
+  rig.parts[2].pounds = [20, 400, 1500][dice.below(3)]
+
+  // Parts are stacked on the lower wheel, up to the one above.
+  var top = 31.45
+  for _ in 0..6 {
+    kind = [part.Kind.pulley, :plank, :ring, :sandbag][dice.below(4)]
+    if top + 2.0 * kind.half_height > 38.55 { continue }
+    place = Vector(20.0 + F64(dice.below(2)) * (dice.float() - 0.5), top + kind.half_height)
+    rig.add(kind, place, if dice.below(4) == 0 { :pinned } else { :loose })
+    top += 2.0 * kind.half_height
+  }
+
+  rig.set_lever(1, :haul)
+  for _ in 0..20 { expect_rules_kept(edit rig, 120, (it, _) => step(edit it)) }
 }
 
 // In foot-pounds, counting height, speed and everything that's stretched or squeezed.
