@@ -17,6 +17,10 @@ const spring_damping = 8.0
 const friction = 0.5
 const contact_give = 1e-4
 
+// Once two things overlap by half of this many feet, they give less and less. By the whole of it
+// they hardly give at all, since there's no limit to how far a tackle can multiply a pull.
+const hard_overlap = 0.15
+
 // With much more than this, a load that's pulled sideways would creep along the floor.
 const friction_give = 1e-7
 
@@ -126,7 +130,8 @@ fn Contact.actions(self, direction: Vector) -> List<Action> {
 // This lets a gap close and no more. It eases an overlap apart, so that nothing is flung.
 pub fn Contact.push(self) -> Force {
   speed = if @gap.width > 0.0 { -@gap.width / tick } else { min(-@gap.width * 0.2 / tick, 6.0) }
-  Force(@actions(@gap.normal), speed, contact_give, :one_way)
+  softness = (2.0 * (hard_overlap + @gap.width) / hard_overlap).clamp(0.001, 1.0)
+  Force(@actions(@gap.normal), speed, contact_give * softness, :one_way)
 }
 
 pub fn Contact.rub(self, pressure: F64) -> Force {
