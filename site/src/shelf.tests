@@ -1,5 +1,5 @@
 import test_tabs { css, open_tab, wait }
-import ./helpers { add, drag, open_scene, position }
+import ./helpers { add, drag, open_scene, part, position }
 import ./rules/vector { Vector }
 
 with test_tabs
@@ -51,4 +51,16 @@ test "a damaged save gives the scene as it came" {
   tab.reload()
   wait(200ms)
   expect tab.count(css(".pass")) == 9 and tab.texts(css(".meter")) == ["0.0 yd hauled"]
+}
+
+test "a tab that was left open doesn't erase what has been built in another" {
+  left_open = open_scene("Your own")
+  tab = open_scene("Your own")
+  tab.press_in("Ring", "enter")
+  tab.press("enter")
+  left_open.press_in("Plank", "enter")
+  left_open.press("enter")
+  tab.reload()
+  tab.click("Your own")
+  expect tab.count(part("Ring 1")) == 1 and tab.count(part("Plank 1")) == 1
 }
