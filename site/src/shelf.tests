@@ -1,3 +1,4 @@
+import random
 import test_tabs { css, open_tab, wait }
 import ./helpers { add, drag, open_scene, part, position }
 import ./rules/vector { Vector }
@@ -63,4 +64,49 @@ test "a tab that was left open doesn't erase what has been built in another" {
   tab.reload()
   tab.click("Your own")
   expect tab.count(part("Ring 1")) == 1 and tab.count(part("Plank 1")) == 1
+}
+
+type Deed = add_ring | undo | switch_scene | reload
+
+test "two tabs show the same rigs, and each can undo only its own latest changes" {
+  set_time_limit(5m)
+  var dice = random.new(each(0..12))
+  titles = ["Your own", "Counterweight"]
+  tabs = [open_scene(titles[1]), open_scene(titles[1])]
+  var parts_in_scene = [0, 7], scene_in_tab = [1, 1], steps_in_tab = [0, 0]
+  for _ in 0..14 {
+    actor = dice.below(2)
+    (tab, scene) = (tabs[actor], scene_in_tab[actor])
+    var added = 0
+    match Deed.all.get(dice.below(6)) else :add_ring {
+      :add_ring => {
+        tab.press_in("Ring", "enter")
+        tab.press("enter")
+        added = 1
+      }
+      :undo => {
+        tab.press("ctrl+z")
+        added = -min(steps_in_tab[actor], 1)
+      }
+      :switch_scene => {
+        scene_in_tab[actor] = 1 - scene
+        tab.click(titles[1 - scene])
+        steps_in_tab[actor] = 0
+      }
+      :reload => {
+        tab.reload()
+        tab.click(titles[scene])
+        steps_in_tab[actor] = 0
+      }
+    }
+
+    parts_in_scene[scene] += added
+    steps_in_tab[actor] += added
+    if added != 0 and scene_in_tab[1 - actor] == scene { steps_in_tab[1 - actor] = 0 }
+    wait(50ms)
+    for i, shown in tabs {
+      expect shown.count(css(".part")) == parts_in_scene[scene_in_tab[i]]
+      expect shown.is_disabled("Undo") == (steps_in_tab[i] == 0)
+    }
+  }
 }
