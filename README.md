@@ -16,7 +16,7 @@ An open elevator shaft to tinker in. Thread ropes through fixed and hanging pull
 - Each operator has a floor that he'd like to reach gently.
 - Press `?` for the keys. All of the above can be done without a mouse.
 
-Each rig is kept in the browser as it stood after your latest change. Reset brings back the original, and Undo goes back to the moment before a change. If two tabs change the same rig, the later change is the one that's kept.
+Each rig is kept in the browser as it stood after your latest change. Reset brings back the original, and Undo goes back to the moment before a change. If another tab changes the rig that's on show, this one shows the change too, and forgets its own steps to undo.
 
 ## The rules
 

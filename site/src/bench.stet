@@ -50,7 +50,12 @@ pub fn open(chosen: Scene) {
   if chosen == @scene { return }
   empty_hand()
   @scene = chosen
-  @rig = shelf.take_down(chosen)
+  load()
+}
+
+// Shows the scene as it was last saved, here or in another tab.
+pub fn load() {
+  @rig = shelf.take_down(@scene)
   @history.clear()
   clear_hands()
 }
