@@ -1,12 +1,8 @@
-import test_tabs { BrowserTab, css, role, wait }
-import ./helpers { drag, open_scene, part, position }
+import test_tabs { css, role, wait }
+import ./helpers { drag, open_scene, part, position, press_all }
 import ./rules/vector { Vector }
 
 with test_tabs
-
-fn press_all(tab: BrowserTab, keys: Str) {
-  for key in keys.words() { tab.press(key) }
-}
 
 test "a rope can be threaded over a wheel with the keyboard alone" {
   tab = open_scene("Your own")

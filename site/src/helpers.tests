@@ -60,3 +60,7 @@ pub fn add(tab: BrowserTab, tool: Str, x: F64, y: F64) {
   tab.click(tool)
   click_at(tab, Vector(x, y))
 }
+
+pub fn press_all(tab: BrowserTab, keys: Str) {
+  for key in keys.words() { tab.press(key) }
+}

@@ -1,6 +1,6 @@
 import random
 import test_tabs { css, open_tab, wait }
-import ./helpers { add, drag, open_scene, part, position }
+import ./helpers { add, drag, open_scene, part, position, press_all }
 import ./rules/vector { Vector }
 
 with test_tabs
@@ -109,4 +109,22 @@ test "two tabs show the same rigs, and each can undo only its own latest changes
       expect shown.is_disabled("Undo") == (steps_in_tab[i] == 0)
     }
   }
+}
+
+test "a reload keeps the yard that a key hauled" {
+  tab = open_scene("Three cars")
+  tab.press_in("Haul", "enter")
+  wait(2s)
+  tab.reload()
+  wait(1s)
+  expect tab.texts(css(".meter")) == ["1.0 yd hauled"]
+}
+
+test "a drag is kept if something else is selected before the part has arrived" {
+  tab = open_scene("Three cars")
+  tab.focus(part("Winch 1"))
+  press_all(tab, "enter shift+up shift+up enter shift+tab")
+  wait(2s)
+  tab.reload()
+  expect position(tab, "Winch 1").y.is_near(8.0, 0.02)
 }
