@@ -1,5 +1,5 @@
 import random
-import test_tabs { css, open_tab, wait }
+import test_tabs { BrowserTab, css, open_tab, wait }
 import ./helpers { add, drag, open_scene, part, position, press_all }
 import ./rules/vector { Vector }
 
@@ -127,4 +127,50 @@ test "a drag is kept if something else is selected before the part has arrived" 
   wait(2s)
   tab.reload()
   expect position(tab, "Winch 1").y.is_near(8.0, 0.02)
+}
+
+fn winch_as_shown(tab: BrowserTab) -> (Vector, List<Text>) {
+  (position(tab, "Winch 1"), tab.texts(css(".meter")))
+}
+
+test "whatever comes in the middle of a drag or a haul, a reload finds it as it ended" {
+  set_time_limit(5m)
+  tab = open_scene("Counterweight")
+  tab.focus(part("Winch 1"))
+  (drags, hauls) = each((true, false), (false, true), (true, true))
+  if drags { press_all(tab, "enter shift+up shift+up enter") }
+  if hauls { tab.press_in("Haul", "enter") }
+  wait(400ms)
+  match each("nothing", "select", "escape", "r", "p", "n n") {
+    "nothing" => {}
+    "select" => tab.focus(part("Car 1"))
+    keys => press_all(tab, keys)
+  }
+
+  wait(2s)
+  ended = winch_as_shown(tab)
+  is_paused = tab.is_visible("Play")
+  tab.reload()
+  if is_paused { tab.click("Pause") }
+  tab.click("Counterweight")
+  wait(1s)
+  expect winch_as_shown(tab) == ended
+}
+
+test "leaving a scene keeps as much of a drag or a haul as was done" {
+  tab = open_scene("Counterweight")
+  before = winch_as_shown(tab)
+  tab.focus(part("Winch 1"))
+  if each(true, false) {
+    press_all(tab, "enter shift+up n n")
+  } else {
+    tab.press_in("Haul", "enter")
+  }
+
+  wait(400ms)
+  left = winch_as_shown(tab)
+  tab.click("Your own")
+  tab.click("Pause")
+  tab.click("Counterweight")
+  expect winch_as_shown(tab) == left and left != before
 }
