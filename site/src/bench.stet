@@ -34,6 +34,9 @@ pub var selection: Thing? = none
 pub var history = History<Rig>.new(100)
 var latest_change = Change.single
 
+// A drag or a haul has begun. The clock carries it out, so it has to be saved again when it ends.
+var is_under_way = false
+
 pub live hand: Hand? = match @holding {
   :part(held) | :arriving(held, _) => held
   else => none
@@ -56,6 +59,7 @@ pub fn open(chosen: Scene) {
 // Shows the scene as it was last saved, here or in another tab.
 pub fn load() {
   @rig = shelf.take_down(@scene)
+  @is_under_way = false
   @history.clear()
   clear_hands()
 }
@@ -98,7 +102,20 @@ fn change<E>(kind: Change, make: fn(edit Rig) fails E) fails E {
 
 fn save() { shelf.put_up(@scene, @rig) }
 
-pub fn toggle_pause() { @is_paused = not @is_paused }
+fn save_progress() {
+  if not @is_under_way { return }
+  @is_under_way = is_being_worked()
+  save()
+}
+
+fn is_being_worked() -> Bool {
+  @hand is not none or @rig.ropes.any(rope => rope.winch.lever != :hold)
+}
+
+pub fn toggle_pause() {
+  @is_paused = not @is_paused
+  save_progress()
+}
 
 pub fn select(thing: Thing?) {
   @selection = thing
@@ -115,6 +132,7 @@ pub fn pull(id: PartId, target: Vector) {
     change(:drag, _ => {})
   }
 
+  @is_under_way = true
   @holding = :part(Hand { part: id, target: @rig.parts[id].kind.kept_inside(target) })
 }
 
@@ -129,9 +147,9 @@ fn set_down() {
 }
 
 pub fn empty_hand() {
-  if @hand is not none and @latest_change == :drag { save() }
   @holding = :nothing
   @latest_change = :single
+  save_progress()
 }
 
 pub fn add_part(kind: Kind, near: Vector, mount: Mount) {
@@ -192,16 +210,18 @@ pub fn send(car: PartId, floor: Floor) { change(:single, it => it.send(car, floo
 pub fn set_lever(id: RopeId, lever: Lever, ticks: Int? = none) {
   if lever != :hold {
     change(:single, _ => {})
+    @is_under_way = true
+    @is_paused = false  // A winch can't turn while time stands still.
   }
 
   @rig.set_lever(id, lever, ticks)
-
-  // A winch can't turn while time stands still.
-  if lever != :hold { @is_paused = false }
-  save()
+  save_progress()
 }
 
-pub fn stop_winches() { @rig.stop_winches() }
+pub fn stop_winches() {
+  @rig.stop_winches()
+  save_progress()
+}
 
 task keep_time {
   var last_frame = await Window.next_frame(), seconds_owed = 0.0
@@ -236,4 +256,6 @@ fn advance(ticks: Int) {
       @holding = :arriving(held, ticks_left - ticks)
     }
   }
+
+  if not is_being_worked() { save_progress() }
 }
