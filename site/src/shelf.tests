@@ -174,3 +174,18 @@ test "leaving a scene keeps as much of a drag or a haul as was done" {
   tab.click("Counterweight")
   expect winch_as_shown(tab) == left and left != before
 }
+
+test "damage to one scene's save leaves the other scenes' rigs" {
+  tab = open_scene("Three cars")
+  tab.click("Reset")
+  tab.click("Your own")
+  tab.press_in("Ring", "enter")
+  tab.press("enter")
+  saved = tab.stored(:local, "rigs") else panic("nothing was saved")
+  expect saved.contains(`"coiled":720000`)
+  tab.store(:local, "rigs", saved.replace(`"coiled":720000`, `"coiled":5`))
+  tab.reload()
+  tab.click("Reset")
+  tab.click("Your own")
+  expect tab.count(part("Ring 1")) == 1
+}
