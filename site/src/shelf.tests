@@ -1,6 +1,7 @@
 import random
 import test_tabs { BrowserTab, css, open_tab, wait }
 import ./helpers { add, drag, open_scene, part, position, press_all }
+import ./rules/damage { damaged_versions }
 import ./rules/vector { Vector }
 
 with test_tabs
@@ -188,4 +189,17 @@ test "damage to one scene's save leaves the other scenes' rigs" {
   tab.click("Reset")
   tab.click("Your own")
   expect tab.count(part("Ring 1")) == 1
+}
+
+test "whichever value is damaged in a saved rig, the rig that's saved beside it comes back" {
+  set_time_limit(5m)
+  var dice = random.new(each(0..20))
+  versions = damaged_versions(json.encode(Scene.counterweight.rig()))
+  broken = `"piano":` + versions[dice.below(versions.size)]
+  whole = `"three_cars":` + json.encode(Scene.sandbag_drop.rig())
+  rigs = if dice.below(2) == 0 { "{broken},{whole}" } else { "{whole},{broken}" }
+  tab = open_tab("/")
+  tab.store(:local, "rigs", `{"rigs":{` + rigs + `}}`)
+  tab.reload()
+  expect tab.count(part("Plank 1")) == 1
 }
