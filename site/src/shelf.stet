@@ -9,7 +9,8 @@ import ./rules/soundness { is_sound }
 data Shelf { rigs: Map<Text, Rig> = Map() }
 Shelf is Json
 
-live shelf = storage.slot("rigs", Shelf {}, on.outside_change: hear_other_tab())
+live shelf =
+  storage.slot("rigs", Shelf {}, from_text: read_shelf, on.outside_change: hear_other_tab())
 
 // This tells which scenes another tab has changed.
 var last_seen = @shelf.value
@@ -18,6 +19,21 @@ fn hear_other_tab() {
   before = replace(edit @last_seen, @shelf.value)
   name = bench.scene.name
   if @last_seen.rigs.get(name) != before.rigs.get(name) { bench.load() }
+}
+
+fn read_shelf(text: Str) -> Shelf? {
+  json.decode_saved<Shelf>(text) catch _ { return salvage(text) }
+}
+
+// Reads each rig by itself, so that a damaged one doesn't take the others with it.
+fn salvage(text: Str) -> Shelf? {
+  saved = json.parse(text) catch _ { return none }
+  var rigs = Map<Text, Rig>()
+  for member in try saved.at("rigs").as_object() {
+    if json.try_decode<Rig>(member.value.json()) is some(rig) { rigs[member.name] = rig }
+  }
+
+  Shelf { rigs }
 }
 
 pub fn take_down(scene: Scene) -> Rig {
