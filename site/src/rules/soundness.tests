@@ -35,3 +35,8 @@ test "a save isn't sound if a rope or a spring names the wrong part, or a number
   expect is_sound(json.decode<Rig>(saved))
   expect not is_sound(json.decode<Rig>(saved.replace(sound, damaged)))
 }
+
+test "a save isn't sound if it has a rope being hauled with no winch" {
+  saved = json.encode(Scene.sandbag_drop.rig())
+  expect not is_sound(json.decode<Rig>(saved.replace(`"lever":"hold"`, `"lever":"haul"`)))
+}
