@@ -1,5 +1,6 @@
 import json
-import ./helpers { passing }
+import ./damage { damaged_versions }
+import ./helpers { passing, run }
 import ./rig { Refusal }
 import ./scenes { Scene }
 import ./vector { Vector }
@@ -39,4 +40,15 @@ test "a save isn't sound if a rope or a spring names the wrong part, or a number
 test "a save isn't sound if it has a rope being hauled with no winch" {
   saved = json.encode(Scene.sandbag_drop.rig())
   expect not is_sound(json.decode<Rig>(saved.replace(`"lever":"hold"`, `"lever":"haul"`)))
+}
+
+test "a damaged save that passes as sound runs on in numbers, and loses no rope" {
+  set_time_limit(5m)
+  for text in damaged_versions(json.encode(each(Scene.counterweight, Scene.sandbag_drop).rig())) {
+    var rig = json.try_decode<Rig>(text) else continue
+    if not is_sound(rig) { continue }
+    run(edit rig, 0.1)
+    expect json.decode<Rig>(json.encode(rig), accepts_non_finite: false) succeeds
+    expect rig.ropes.all(rope => rig.is_winch(rope.finish) or rope.stock.out == rope.stock.length)
+  }
 }
