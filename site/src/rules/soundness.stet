@@ -3,7 +3,7 @@ import ./part { Part }
 import ./rig { Rig, Spring, most_parts, most_ropes, most_springs }
 import ./rope { Rope }
 import ./stock { to_feet }
-import ./winch { Lever }
+import ./winch { Lever, Winch }
 
 pub fn is_sound(rig: Rig) -> Bool {
   rig.parts.all((id, part) => id == part.id and is_sound_part(part))
@@ -22,6 +22,9 @@ fn is_sound_part(part: Part) -> Bool {
     and 1 <= part.number <= most_parts
     and part.position.distance_to(part.kind.kept_inside(part.position)) < 5.0
     and part.velocity.length() < 100.0
+    and part.spin.angle.is_finite()
+    and part.spin.per_second.is_finite()
+    and (part.operator?.lift else 0.0).is_finite()
 }
 
 fn is_sound_rope(rig: Rig, rope: Rope) -> Bool {
@@ -31,6 +34,7 @@ fn is_sound_rope(rig: Rig, rope: Rope) -> Bool {
     )
     and to_feet(rope.stock.length) < 20_000.0
     and Lever.pay_out.speed <= rope.winch.speed <= Lever.haul.speed
+    and (rig.is_winch(rope.finish) or (rope.winch == Winch {} and rope.stock.coiled == 0))
 }
 
 fn is_sound_spring(rig: Rig, spring: Spring) -> Bool {
