@@ -77,3 +77,13 @@ test "changing the scene in the middle of a drag drops it" {
   tab.pointer_up()
   expect tab.count(css(".part")) == 0 and tab.count(css(".halo")) == 0
 }
+
+test "a ring that's flicked from corner to corner gets all the way" {
+  tab = open_scene("Your own")
+  add(tab, "Ring", 2.0, 2.0)
+  drag(tab, "Ring 1", Vector(42.0, 43.0))
+  wait(200ms)
+  tab.pointer_up()
+  wait(4s)
+  expect position(tab, "Ring 1").distance_to(Vector(42.0, 43.0)) < 0.1
+}
