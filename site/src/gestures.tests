@@ -1,3 +1,4 @@
+import random
 import test_tabs { css, wait }
 import ./helpers { add, click_at, drag, drawn_length, open_scene, point_at, position }
 
@@ -86,4 +87,22 @@ test "a ring that's flicked from corner to corner gets all the way" {
   tab.pointer_up()
   wait(4s)
   expect position(tab, "Ring 1").distance_to(Vector(42.0, 43.0)) < 0.1
+}
+
+test "a part that nothing holds back ends where it's put down, running or paused" {
+  set_time_limit(5m)
+  var dice = random.new(each(0..3))
+  is_paused = each(true, false)
+  tab = open_scene("Your own")
+  if is_paused { tab.click("Pause") }
+  name = if is_paused { "Piano" } else { "Winch" }
+  add(tab, name, 22.0, 22.0)
+  tab.type("Weight", ["20", "400", "1500"][dice.below(3)])
+  for _ in 0..4 {
+    target = Vector([4.0, 22.0, 40.0][dice.below(3)], [4.0, 41.0][dice.below(2)])
+    drag(tab, "{name} 1", target)
+    tab.pointer_up()
+    wait(4s)
+    expect position(tab, "{name} 1").distance_to(target) < 0.1
+  }
 }
