@@ -9,7 +9,7 @@ import ./rules/rope { RopeId }
 import ./rules/route { PartId }
 import ./rules/scenes { Scene }
 import ./rules/shaft { Floor }
-import ./rules/solver { tick, ticks_per_second }
+import ./rules/solver { tick }
 import ./rules/thread { Thread }
 import ./rules/vector { Vector }
 import ./rules/winch { Lever }
@@ -139,11 +139,8 @@ pub fn pull(id: PartId, target: Vector) {
 // A loose part flies on from where it is. Any other would stop short of where it was dropped.
 pub fn let_go() {
   :part(held) = @holding else return
-  if @rig.parts[held.part].mount == :loose and not @is_paused { empty_hand() } else { set_down() }
-}
-
-fn set_down() {
-  if @hand is some(held) { @holding = :arriving(held, ticks_per_second * 3 / 2) }
+  if @rig.parts[held.part].mount == :loose and not @is_paused { return empty_hand() }
+  @holding = :arriving(held, held.ticks_to_arrive(@rig.parts[held.part]))
 }
 
 pub fn empty_hand() {

@@ -2,11 +2,14 @@
 // can't pull a rope longer or push one part through another.
 import ./part { Part }
 import ./route { PartId }
-import ./solver { Action, Force }
+import ./solver { Action, Force, tick }
 import ./vector { Vector }
 
 pub const strength = 3000.0
 const top_speed = 28.0
+
+// The heaviest part swings past its target a few times.
+const seconds_to_settle = 3.0
 
 // The speed at which it closes on its target, for each foot that's left to go.
 const eagerness = 10.0
@@ -16,6 +19,12 @@ pub data Hand { part: PartId, target: Vector }
 pub table Axis | direction: Vector {
   across       | Vector(1.0, 0.0)
   up           | Vector(0.0, 1.0)
+}
+
+// After this long, a part that hasn't reached the target is being held back.
+pub fn Hand.ticks_to_arrive(self, part: Part) -> Int {
+  seconds = part.position.distance_to(@target) / top_speed + seconds_to_settle
+  (seconds / tick).ceil().to_int_clamped()
 }
 
 pub fn Hand.force(self, part: Part, axis: Axis) -> Force {

@@ -67,3 +67,12 @@ test "while time is paused, a rope catches a wheel that's dragged into it, and l
   drag_paused(edit rig, Hand { part: 3, target: Vector(20.0, 30.0) })
   expect passes(rig.ropes[0]).is_empty()
 }
+
+test "the time to arrive is enough for the lightest part and the heaviest, across the shaft" {
+  var rig = Rig()
+  rig.add(:piano, Vector(4.0, each(4.0, 22.0, 40.0)), :pinned)
+  rig.parts[1].pounds = each(20, 1500)
+  held = Hand { part: 1, target: Vector(each(4.0, 22.0, 40.0), each(4.0, 16.0, 28.0, 40.0)) }
+  run(edit rig, F64(held.ticks_to_arrive(rig.parts[1])) * tick, held)
+  expect rig.parts[1].position.distance_to(held.target) < 0.01
+}
