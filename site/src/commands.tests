@@ -49,3 +49,13 @@ test "the help opens and closes" {
   tab.click("Close")
   expect not tab.is_visible(role(:dialog))
 }
+
+test "after deleting the part that the keyboard holds, it can pick up the next" {
+  tab = open_scene("Counterweight")
+  tab.press_in(part("Winch 1"), "enter")
+  tab.press("delete")
+  tab.focus(part("Car 1"))
+  expect tab.count(css(".halo")) == 1
+  tab.press("enter")
+  expect tab.count(css(".effort")) == 1
+}
