@@ -59,3 +59,15 @@ test "after deleting the part that the keyboard holds, it can pick up the next" 
   tab.press("enter")
   expect tab.count(css(".effort")) == 1
 }
+
+test "however the keyboard's hold ends, Tab selects a part and Enter picks it up" {
+  tab = open_scene("Counterweight")
+  tab.focus(part("Winch 1"))
+  press_all(tab, "enter up")
+  ending = each("enter", "escape", "delete", "ctrl+z", "Reset", "Cut Rope 2", "Three cars")
+  if ending[0] is 'A'..='Z' { tab.click(ending) } else { tab.press(ending) }
+  tab.focus(part("Car 1"))
+  expect tab.texts(css(".inspector h2")) == ["Car 1"] and tab.count(css(".effort")) == 0
+  tab.press("enter")
+  expect tab.texts(css(".inspector h2")) == ["Car 1"] and tab.count(css(".effort")) == 1
+}
