@@ -14,6 +14,10 @@ pub var tool = Tool.hand
 // holding.
 var pressed_by: Int? = none
 
+// The keyboard has no button to release, so its press also ends if the part is taken from it.
+live followed: Int? =
+  if @pressed_by == keyboard and bench.holding is not :part(_) { none } else { @pressed_by }
+
 // This leads from the pointer to the middle of the part that it holds.
 var grip = Vector {}
 
@@ -79,14 +83,14 @@ pub fn steer(by: Vector) {
 // With the hand, one press of Enter takes hold and the next lets go. Otherwise it's a click.
 pub fn enter() {
   point = copy @cursor else return
-  if @pressed_by == keyboard { return release(keyboard, point) }
+  if @followed == keyboard { return release(keyboard, point) }
   press(keyboard, point)
   if bench.holding is not :part(_) { release(keyboard, point) }
 }
 
 // The focus has come to a part.
 pub fn visit(id: PartId) {
-  if @pressed_by is not none { return }
+  if @followed is not none { return }
   move(keyboard, copy bench.rig.parts[id].position)
   if @tool == :hand { bench.select(:part(id)) }
 }
@@ -107,7 +111,7 @@ pub fn interrupt(pointer: Int) {
 }
 
 pub fn leave() {
-  if @pressed_by is none { @cursor = none }
+  if @followed is none { @cursor = none }
 }
 
 pub fn cancel() {
@@ -115,7 +119,7 @@ pub fn cancel() {
   bench.empty_hand()
 }
 
-fn is_another(pointer: Int) -> Bool { @pressed_by is some(first) and first != pointer }
+fn is_another(pointer: Int) -> Bool { @followed is some(first) and first != pointer }
 
 fn grab(point: Vector) {
   thing = picking.thing_at(bench.rig, point)
