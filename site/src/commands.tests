@@ -71,3 +71,13 @@ test "however the keyboard's hold ends, Tab selects a part and Enter picks it up
   tab.press("enter")
   expect tab.texts(css(".inspector h2")) == ["Car 1"] and tab.count(css(".effort")) == 1
 }
+
+test "Enter picks up the part that has the focus, after it has fallen" {
+  tab = open_scene("Counterweight")
+  tab.click(css(".summary", showing: "Rope 1"))
+  tab.click("Cut Rope 1")
+  tab.focus(part("Sandbag 1"))
+  wait(1s)
+  tab.press("enter")
+  expect tab.texts(css(".inspector h2")) == ["Sandbag 1"] and tab.count(css(".effort")) == 1
+}
