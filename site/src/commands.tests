@@ -1,5 +1,5 @@
 import test_tabs { css, role, wait }
-import ./helpers { drag, open_scene, part, position, press_all }
+import ./helpers { drag, open_scene, part, points_of, position, press_all }
 import ./rules/vector { Vector }
 
 with test_tabs
@@ -80,4 +80,22 @@ test "Enter picks up the part that has the focus, after it has fallen" {
   wait(1s)
   tab.press("enter")
   expect tab.texts(css(".inspector h2")) == ["Sandbag 1"] and tab.count(css(".effort")) == 1
+}
+
+test "with each tool, Enter acts on the part that has the focus, wherever it has got to" {
+  set_time_limit(3m)
+  name = each("Car 1", "Car 3", "Pulley D", "Ring 1")
+  tab = open_scene("Three cars")
+  tab.click("Cut Rope 1")
+  tool = each("escape", "r", "s")
+  tab.press(tool)
+  tab.focus(part(name))
+  wait(1s)
+  press_all(tab, "p enter")
+  if tool != "escape" { tab.press_in(part("Winch 1"), "enter") }
+  match tool {
+    "r" => expect tab.texts(css(".knot")) == ["From {name}", "To Winch 1"]
+    "s" => expect points_of(tab, css(".glow"))[0].distance_to(position(tab, name)) < 3.61
+    else => expect tab.texts(css(".inspector h2")) == [name] and tab.count(css(".effort")) == 1
+  }
 }
