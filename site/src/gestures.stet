@@ -21,7 +21,21 @@ live followed: Int? =
 // This leads from the pointer to the middle of the part that it holds.
 var grip = Vector {}
 
-pub var cursor: Vector? = none
+var pointed_at: Vector? = none
+
+// The cursor rides on the part that the focus came to, until it's pointed somewhere else.
+var visited: PartId? = none
+
+pub live cursor: Vector? = if @visited is some(id) and bench.rig.parts.get(id) is some(part) {
+  part.position
+} else {
+  @pointed_at
+}
+
+fn aim(point: Vector?) {
+  @pointed_at = point
+  @visited = none
+}
 
 // The arrow keys and Enter work a pointer of their own, which has this id.
 const keyboard = -2
@@ -42,7 +56,7 @@ pub fn press(pointer: Int, point: Vector) {
   if @pressed_by == keyboard { cancel() }
   if is_another(pointer) { return }
   @pressed_by = pointer
-  @cursor = point
+  aim(point)
   match @tool {
     :hand => grab(point)
     :rope | :spring => if bench.tied_end is none { tie_on(point) } else { bench.lead_rope(point) }
@@ -52,7 +66,7 @@ pub fn press(pointer: Int, point: Vector) {
 
 pub fn move(pointer: Int, point: Vector) {
   if is_another(pointer) { return }
-  @cursor = point
+  aim(point)
   @is_cursor_keyed = pointer == keyboard
   if bench.holding is :part(hand) { bench.pull(hand.part, point + @grip) }
   bench.lead_rope(point)
@@ -72,7 +86,7 @@ pub fn choose_by_key(chosen: Tool) {
   choose(chosen)
   if chosen == :hand { return }
   Window.focus("shaft")
-  steer(Vector {})
+  if @visited is none { steer(Vector {}) }
 }
 
 pub fn steer(by: Vector) {
@@ -92,11 +106,12 @@ pub fn enter() {
 pub fn visit(id: PartId) {
   if @followed is not none { return }
   move(keyboard, copy bench.rig.parts[id].position)
+  @visited = id
   if @tool == :hand { bench.select(:part(id)) }
 }
 
 // A part is on its way from the tray, and is over this point if it has reached the shaft.
-pub fn carry(point: Vector?) { @cursor = point }
+pub fn carry(point: Vector?) { aim(point) }
 
 pub fn place(point: Vector) {
   (kind, mount) = supply(@tool) else return
@@ -111,7 +126,7 @@ pub fn interrupt(pointer: Int) {
 }
 
 pub fn leave() {
-  if @followed is none { @cursor = none }
+  if @followed is none { aim(none) }
 }
 
 pub fn cancel() {
