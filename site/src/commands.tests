@@ -1,4 +1,4 @@
-import test_tabs { css, role, wait }
+import test_tabs { BrowserTab, css, role, wait }
 import ./helpers { drag, open_scene, part, points_of, position, press_all }
 import ./rules/vector { Vector }
 
@@ -98,4 +98,19 @@ test "with each tool, Enter acts on the part that has the focus, wherever it has
     "s" => expect points_of(tab, css(".glow"))[0].distance_to(position(tab, name)) < 3.61
     else => expect tab.texts(css(".inspector h2")) == [name] and tab.count(css(".effort")) == 1
   }
+}
+
+fn hold_key(tab: BrowserTab, key: Str, repeats: Int) {
+  tab.key_down(key)
+  for _ in 0..repeats { tab.key_repeat(key) }
+  tab.key_up(key)
+}
+
+test "holding N doesn't use up the steps that Undo can take back" {
+  tab = open_scene("Counterweight")
+  tab.click("Cut Rope 2")
+  tab.focus(part("Car 1"))
+  hold_key(tab, "n", 100)
+  press_all(tab, "ctrl+z ctrl+z")
+  expect tab.is_visible("Cut Rope 2")
 }
