@@ -1,4 +1,4 @@
-import test_tabs { BrowserTab, css, role, wait }
+import test_tabs { BrowserTab, css, open_tab, role, wait }
 import ./helpers { drag, open_scene, part, points_of, position, press_all }
 import ./rules/vector { Vector }
 
@@ -113,4 +113,18 @@ test "holding N doesn't use up the steps that Undo can take back" {
   hold_key(tab, "n", 100)
   press_all(tab, "ctrl+z ctrl+z")
   expect tab.is_visible("Cut Rope 2")
+}
+
+test "a shortcut of one key does the same whether it's held or pressed" {
+  key = each(all_commands.filter(command => not command.keys.contains("+"))).keys
+  var screens = List<Text>()
+  for repeats in [0, 3] {
+    tab = open_tab("/", browser: "with {repeats} repeats")
+    tab.click("Pause")
+    tab.focus(part("Car 1"))
+    hold_key(tab, key, repeats)
+    screens.push(tab.screen())
+  }
+
+  expect screens[0] == screens[1]
 }
