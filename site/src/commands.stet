@@ -30,6 +30,7 @@ pub fn show_help() { @shows_help = true }
 
 pub fn hear(event: KeyEvent) {
   shortcut = @listener.press(event, all_commands) else return
+  if event.repeat and shortcut is not :undo | :redo { return }
   match shortcut {
     :choose(tool) => gestures.choose_by_key(tool)
     :pause => bench.toggle_pause()
