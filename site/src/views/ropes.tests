@@ -63,3 +63,18 @@ test "a rope shows the same length after its parts are weighted, pinned, added t
     },
   )
 }
+
+test "a rope shows its tension when a pulley is put down on it while paused" {
+  tab = open_scene("Your own")
+  add(tab, "Ring", 15.0, 20.0)
+  add(tab, "Ring", 25.0, 20.0)
+  add(tab, "Rope", 15.0, 20.0)
+  click_at(tab, Vector(25.0, 20.0))
+  wait(200ms)
+  tab.click("Pause")
+  add(tab, "Fixed pulley", 20.0, 20.2)
+  paused = tab.texts(css(".state"))
+  tab.click("Play")
+  wait(200ms)
+  expect paused == tab.texts(css(".state")) and paused[0].starts_with("Pulling 3,")
+}
