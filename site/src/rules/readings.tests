@@ -1,3 +1,6 @@
+import random
+import ./helpers { anywhere_with_room, tangle }
+import ./motion
 import ./route { Route, Wrap }
 
 expect distance(-0.001) == "0.0 in" and distance(0.78) == "9.4 in" and distance(8.99) == "9 ft 0 in"
@@ -18,4 +21,21 @@ test "a rope is said to pass on the side where it lies" {
   high = rig.add(:ring, Vector(x, 30.0), :pinned)
   rig.add_rope(low, Route([Wrap { wheel, side, angle }]), high)
   expect passes(rig, rig.ropes[0]) == [Pass { words, side }]
+}
+
+test "where everything is pinned, a change gives the readings that the next tick will" {
+  var dice = random.new(each(0..30))
+  var rig = tangle(edit dice)
+  for _, edit part in rig.parts { part.mount = :pinned }
+  for _ in 0..16 {
+    if dice.below(3) == 0 {
+      rig.remove(rig.parts.keys()[dice.below(rig.parts.size)])
+    } else {
+      rig.add(:pulley, anywhere_with_room(rig, :pulley, edit dice), :pinned)
+    }
+
+    shown = rig.ropes.map(rope => rope_state(rig, rope))
+    motion.step(edit rig)
+    expect shown == rig.ropes.map(rope => rope_state(rig, rope))
+  }
 }
