@@ -43,7 +43,7 @@ pub fn pounds(amount: F64) -> Text { "{amount.abs().round().to_int_clamped().wit
 pub fn rope_state(rig: Rig, rope: Rope) -> Text {
   stretch = rope.stretch(rope.course(rig.parts))
 
-  // A rig that's opened while time is paused has had no tick yet.
+  // A rig that's opened or changed while time is paused has had no tick since.
   tension = rig.loads.get(:rope(rope.id)) else (stretch * rope_stiffness)
   if stretch > 0.0 { "Pulling {pounds(tension)}" } else { "Slack by {distance(-stretch)}" }
 }

@@ -102,7 +102,15 @@ pub fn Rig.add(edit self, kind: Kind, near: Vector, mount: Mount) -> ignorable P
 
   // A wheel may have landed on a rope, and no tick will notice that while time is paused.
   @follow_ropes()
+  @forget_tensions(id)
   id
+}
+
+// A wheel that comes or goes changes the stretch of each rope that wraps it.
+fn Rig.forget_tensions(edit self, wheel: PartId) {
+  for rope in @ropes {
+    if rope.wraps(wheel) { _ = @loads.swap_remove(:rope(rope.id)) }
+  }
 }
 
 pub fn Rig.room_for(self, kind: Kind, near: Vector) -> Vector? {
@@ -224,6 +232,7 @@ pub fn Rig.remove(edit self, id: PartId) {
   claim every i, was in kept { was.wraps(id) or identical(@ropes[i].route, was.route) }
   claim identical(@springs, (old @springs).filter(was => was.start != id and was.finish != id))
 
+  @forget_tensions(id)
   @springs.retain(spring => spring.start != id and spring.finish != id)
   @ropes.retain(rope => not rope.is_tied_to(id))
   before = copy @parts
