@@ -15,8 +15,11 @@ pub var tool = Tool.hand
 var pressed_by: Int? = none
 
 // The keyboard has no button to release, so its press also ends if the part is taken from it.
-live followed: Int? =
-  if @pressed_by == keyboard and bench.holding is not :part(_) { none } else { @pressed_by }
+live followed: Int? = if @pressed_by == keyboard and bench.holding is not :part(_) {
+  none
+} else {
+  @pressed_by
+}
 
 // This leads from the pointer to the middle of the part that it holds.
 var grip = Vector {}

@@ -1,5 +1,14 @@
-const nonsense: List<Text> =
-  ["-1", "0", "1", "5", "9223372036854775807", "1e308", `"NaN"`, `"haul"`, "null"]
+const nonsense: List<Text> = [
+  "-1",
+  "0",
+  "1",
+  "5",
+  "9223372036854775807",
+  "1e308",
+  `"NaN"`,
+  `"haul"`,
+  "null",
+]
 
 // Every way to replace one plain value in this JSON with nonsense.
 pub fn damaged_versions(saved: Str) -> List<Text> {
