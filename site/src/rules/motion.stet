@@ -51,6 +51,11 @@ pub fn step(edit rig: Rig, hand: Hand? = none) {
   claim keeps_ropes(old rig.ropes, rig.ropes)
   claim nothing_jumps(old rig.parts, rig.parts)
 
+  // No rope goes onto a drum or comes off it by itself.
+  claim every i, was in old rig.ropes {
+    if was.winch.is_at_rest() { rig.ropes[i].stock == was.stock }
+  }
+
   // Slack is judged once the winches have turned, and before anything else moves.
   claim every i, was in old rig.ropes {
     only_pulls(Rope { ..was, stock: rig.ropes[i].stock }, old rig.parts, rig.loads)
@@ -72,6 +77,7 @@ pub fn step(edit rig: Rig, hand: Hand? = none) {
 pub fn step_paused(edit rig: Rig, hand: Hand) {
   claim keeps_ropes(old rig.ropes, rig.ropes)
   claim nothing_jumps(old rig.parts, rig.parts)
+  claim every i, was in old rig.ropes { rig.ropes[i].stock == was.stock }
   claim every was in old rig.ropes { only_pulls(was, old rig.parts, rig.loads) }
 
   var bodies = List.filled(most_parts + 1, Body {})

@@ -89,6 +89,21 @@ spec fn gains_ropes(before: [Rope], after: [Rope], count: Size) -> Bool {
   after.size == before.size + count and every i, was in before { identical(after[i], was) }
 }
 
+// There's room for a rope, its ends differ, and at most one of them is a winch, which is free.
+spec fn Rig.can_tie(self, one: PartId, other: PartId) -> Bool {
+  @ropes.size < most_ropes
+    and one != other
+    and not (@is_winch(one) and @is_winch(other))
+    and every rope in @ropes {
+      not (rope.finish == one and @is_winch(one))
+        and not (rope.finish == other and @is_winch(other))
+    }
+}
+
+spec fn joins(rope: Rope, one: PartId, other: PartId) -> Bool {
+  (rope.start, rope.finish) == (one, other) or (rope.start, rope.finish) == (other, one)
+}
+
 // How many pounds something exerted during the latest tick.
 pub fn Rig.load(self, source: Source) -> F64 { @loads.get(source) else 0.0 }
 
@@ -140,6 +155,8 @@ pub fn Rig.start_thread(self, start: PartId) -> Thread {
 // Leads a thread to a part, and ties it off there.
 pub fn Rig.tie_off(edit self, take thread: Thread, finish: PartId) -> ignorable RopeId {
   claim gains_ropes(old @ropes, @ropes, if succeeds { 1 } else { 0 })
+  claim succeeds == (old self).can_tie(old thread.start, finish)
+  claim if succeeds { joins(@ropes[@ropes.size - 1], old thread.start, finish) }
 
   thread.lead(@parts[finish].eye(), @parts)
   @add_rope(thread.start, thread.route, finish)
@@ -148,6 +165,8 @@ pub fn Rig.tie_off(edit self, take thread: Thread, finish: PartId) -> ignorable 
 // The new rope is cut to fit, with no slack and no stretch.
 pub fn Rig.add_rope(edit self, start: PartId, route: Route, finish: PartId) -> ignorable RopeId {
   claim gains_ropes(old @ropes, @ropes, if succeeds { 1 } else { 0 })
+  claim succeeds == (old self).can_tie(start, finish)
+  claim if succeeds { joins(@ropes[@ropes.size - 1], start, finish) }
 
   if @ropes.size >= most_ropes { fail Refusal.too_many }
   if start == finish { fail Refusal.same_part }

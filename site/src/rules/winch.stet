@@ -21,10 +21,13 @@ pub const ticks_per_yard = 134
 pub data Winch { lever: Lever = :hold, ticks_left: Int? = none, speed: Int = 0 }
 pub Winch is Json
 
+pub spec fn Winch.is_at_rest(self) -> Bool { @lever == :hold and @speed == 0 }
+
 // Turns the drum for one tick. `speed` is then the amount that it took in.
 pub fn Winch.turn(edit self, edit stock: Stock, tension: F64) {
   claim stock.length == old stock.length
   claim stock.out == old stock.out - @speed
+  claim if (old self).is_at_rest() { @is_at_rest() }
 
   if @ticks_left is some(ticks) {
     if ticks > 0 { @ticks_left = ticks - 1 } else { @lever = :hold }
