@@ -203,3 +203,12 @@ test "whichever value is damaged in a saved rig, the rig that's saved beside it 
   tab.reload()
   expect tab.count(part("Plank 1")) == 1
 }
+
+test "the rig on show stays if its save is wiped from outside" {
+  tab = open_scene("Your own")
+  tab.press_in("Ring", "enter")
+  tab.press("enter")
+  tab.store(:local, "rigs", each(`{"rigs":{}}`, "nonsense"))
+  wait(50ms)
+  expect tab.count(part("Ring 1")) == 1 and not tab.is_disabled("Undo")
+}
