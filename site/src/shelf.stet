@@ -9,6 +9,10 @@ import ./rules/soundness { is_sound }
 data Shelf { rigs: Map<Text, Rig> = Map() }
 Shelf is Json
 
+fn Shelf.rig_for(self, scene: Scene) -> Rig? {
+  if @rigs.get(scene.name) is some(rig) and is_sound(rig) { rig } else { none }
+}
+
 live shelf =
   storage.slot("rigs", Shelf {}, from_text: read_shelf, on.outside_change: hear_other_tab())
 
@@ -17,8 +21,8 @@ var last_seen = @shelf.value
 
 fn hear_other_tab() {
   before = replace(edit @last_seen, @shelf.value)
-  name = bench.scene.name
-  if @last_seen.rigs.get(name) != before.rigs.get(name) { bench.load() }
+  rig = @last_seen.rig_for(bench.scene) else return
+  if before.rig_for(bench.scene) != rig { bench.load() }
 }
 
 fn read_shelf(text: Str) -> Shelf? {
@@ -36,9 +40,7 @@ fn salvage(text: Str) -> Shelf? {
   Shelf { rigs }
 }
 
-pub fn take_down(scene: Scene) -> Rig {
-  if @shelf.value.rigs.get(scene.name) is some(rig) and is_sound(rig) { rig } else { scene.rig() }
-}
+pub fn take_down(scene: Scene) -> Rig { @shelf.value.rig_for(scene) else scene.rig() }
 
 pub fn put_up(scene: Scene, take rig: Rig) {
   rig.stop_winches()
