@@ -53,7 +53,8 @@ pub view Help() {
     </p>
     <p class="muted">
       "Without a mouse, Tab goes from part to part, and the arrow keys move a pointer, faster "
-      "with Shift. Enter picks up, lets go, ties or places."
+      "with Shift. Enter picks up, lets go, ties or places. To reach a part's settings, pick it up "
+      "and Tab on to them, and then press Escape to let go."
     </p>
     <shortcuts.Sheet commands={commands}/>
     <footer><button on.click={@shows_help = false}>"Close"</button></footer>

@@ -128,3 +128,15 @@ test "a shortcut of one key does the same whether it's held or pressed" {
 
   expect screens[0] == screens[1]
 }
+
+test "the keyboard reaches any part's settings by holding it on the way, as the help says" {
+  tab = open_scene("Counterweight")
+  tab.press_in(part("Car 1"), "enter")
+  for _ in 0..30 {
+    if not tab.is_focused("Weight") { tab.press("tab") }
+  }
+
+  tab.press("escape")
+  expect tab.is_focused("Weight") and tab.texts(css(".inspector h2")) == ["Car 1"]
+  expect tab.count(css(".effort")) == 0
+}
