@@ -6,17 +6,6 @@ An open elevator shaft to tinker in. Thread ropes through fixed and hanging pull
     stet prove
     stet test           # the page tests need Chromium
 
-## Questions for the owner
-
-The spec doesn't settle these. Each gives what the page does today, and the alternative.
-
-1. **Should a slack rope catch wheels where it's drawn?** It catches them along the line that it would take if it were tight. So a pulley that's put in the sag of a slack rope isn't caught, and hauling draws the rope up through it. The alternative is to simulate the slack rope itself, which is a new model.
-2. **Should a pulley be put down on a tight rope at all?** It stretches the rope at once: in the middle of a 10-foot line, to about 3,300 lb. It could go in the nearest space that's clear of ropes instead.
-3. **Should Reset be harder to regret?** It doesn't ask, and a reload or a look at another scene forgets Undo, so the rig is then gone. Reset could ask first, or each scene could keep its own history.
-4. **Should a rig that was left paused open paused?** After a reload time runs, so loads that were placed in midair fall, and the next change saves them fallen.
-5. **Should clicking a part while paused stop it?** The hand takes it, so a falling sandbag starts again from rest on Play. It could keep its speed unless it's dragged.
-6. **Should a part finish its trip once you've moved on?** There's one hand. A pinned part that's still catching up with a quick drag stops short if you take another part or a tool.
-
 ## Using it
 
 - **Pick a rig** along the top. There are five, and an empty shaft.
@@ -27,7 +16,18 @@ The spec doesn't settle these. Each gives what the page does today, and the alte
 - Each operator has a floor that he'd like to reach gently.
 - Press `?` for the keys. All of the above can be done without a mouse.
 
-Each rig is kept in the browser as it stood after your latest change. Reset brings back the original, and Undo goes back to the moment before a change. If another tab changes the rig that's on show, this one shows the change too, and forgets its own steps to undo.
+### Putting down a pulley
+
+- A new pulley, fixed or hanging, whose center is between a slack rope's drawn line and its tight line joins that rope's list at once. It takes its place in order, and the rope passes it on the side where it was drawn. That goes for every rope that sags round it.
+- It goes to the nearest clear space where it adds to no rope's stretch, and is refused if there's none nearby. A slack rope with enough to spare takes it where it's put. To stretch a rope with a pulley, drag it there.
+- A slack rope hangs in one loop below a wheel that its list says it passes under, and rises to meet it as the slack is taken in. Any other wheel on the list holds it.
+
+### Pausing, saving and Undo
+
+- While paused, a part that's let go within half a foot of where it was taken keeps the speed that it had. One that's dragged farther starts from rest. Looking at a part or at another scene never changes a paused rig.
+- Each rig is kept in the browser as it stood after your latest change. Pause and Play are kept like any other change, so a scene that was left paused opens paused, with every part where it stood. One that was never paused opens running.
+- Reset brings back the original, without asking, and Undo goes back to the moment before a change. Pause and Play aren't steps for Undo, and Reset, Undo and Redo leave the pause alone.
+- Each scene keeps its own Undo and Redo while the page is open. A reload forgets them all. If another tab changes a scene, this one shows the change too, and forgets that scene's steps, whether it's on show or not.
 
 ## The rules
 
@@ -53,7 +53,7 @@ A saved rig is checked as it's read, and a damaged one gives way to the original
 
 ## What the model leaves out
 
-Ropes weigh nothing, and stretch an inch under 1,250 lb whatever their length. They touch only wheels, and pass behind loads and each other. A slack rope catches and leaves wheels along the line that it would take if it were tight, so its sag is only a drawing. Wheels turn without friction or inertia, loads stay upright, and the air slows everything a little. A winch stalls at 2,000 lb, and your hand can lift 3,000. A shaft holds 40 parts, 12 ropes and 12 springs.
+Ropes weigh nothing, and stretch an inch under 1,250 lb whatever their length. They touch only wheels, and pass behind loads and each other. The slack isn't simulated: only a new pulley is caught where a rope is drawn, and a wheel that moves meets and leaves a rope along the line that it would take if it were tight. Wheels turn without friction or inertia, loads stay upright, and the air slows everything a little. A winch stalls at 2,000 lb, and your hand can lift 3,000. There's one hand, so a part that's still catching up with a drag stops when you take another. A shaft holds 40 parts, 12 ropes and 12 springs.
 
 ## The code
 
