@@ -180,16 +180,17 @@ pub fn Course.bearing(self, place: Int, wrap: Wrap) -> Vector {
   Vector.at_angle(@spans[place].direction.angle() + wrap.side.sign * (wrap.angle - pi) / 2.0)
 }
 
-// Points along the whole rope. `shape` gives the ones for a span, including both of its ends.
-pub fn Course.outline(
-  self,
-  route: Route,
-  parts: Parts,
-  shape: fn(Span) -> List<Vector>,
-) -> List<Vector> {
+// A rope passes under a wheel if the middle of its arc is on the bottom third of the rim, unless
+// it's wound right round.
+pub fn Course.passes_under(self, place: Int, wrap: Wrap) -> Bool {
+  wrap.angle < tau and @bearing(place, wrap).y < -0.5
+}
+
+// Points along the whole rope.
+pub fn Course.outline(self, route: Route, parts: Parts) -> List<Vector> {
   var points = List<Vector>()
   for i, span in @spans {
-    points.append(shape(span))
+    points.append(span.ends())
     wrap = route.wraps.get(i) else break
     points.append(arc(wrap, parts[wrap.wheel].position, span.to()))
   }
@@ -198,7 +199,7 @@ pub fn Course.outline(
 }
 
 // Points along the rim where the rope wraps a wheel, leaving out the two ends.
-fn arc(wrap: Wrap, center: Vector, arrival: Vector) -> List<Vector> {
+pub fn arc(wrap: Wrap, center: Vector, arrival: Vector) -> List<Vector> {
   pieces = (wrap.angle / 0.2).ceil().to_int_clamped(1, 400)
   first = (arrival - center).angle()
   step = wrap.side.sign * wrap.angle / F64(pieces)

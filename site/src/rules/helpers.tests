@@ -6,6 +6,7 @@ import ./rig { Rig }
 import ./rope { Rope }
 import ./route { PartId, Route, Side, Wrap }
 import ./solver { ticks_per_second }
+import ./stock { to_mils }
 import ./vector { Vector }
 
 pub fn run(edit rig: Rig, seconds: F64, hand: Hand? = none) {
@@ -15,6 +16,22 @@ pub fn run(edit rig: Rig, seconds: F64, hand: Hand? = none) {
 // This takes two seconds, which is enough to cross the shaft.
 pub fn drag_paused(edit rig: Rig, hand: Hand) {
   for _ in 0..2 * ticks_per_second { motion.step_paused(edit rig, hand) }
+}
+
+// Each winch pays out at least this much, if it has it, while nothing else moves.
+pub fn pay_out(edit rig: Rig, feet: F64) {
+  for i, rope in copy rig.ropes {
+    left = max(rope.stock.coiled - to_mils(feet), 0)
+
+    // It only creeps, so that it hardly overshoots.
+    while rig.ropes[i].stock.coiled > left {
+      rig.set_lever(rope.id, if rig.ropes[i].winch.speed > -20 { :pay_out } else { :hold })
+      rig.turn_winches()
+    }
+
+    rig.stop_winches()
+    while rig.ropes[i].winch.speed != 0 { rig.turn_winches() }
+  }
 }
 
 pub fn passing(wheels: [(PartId, Side)]) -> Route {
@@ -114,4 +131,24 @@ pub fn crossings(path: [Vector], parts: Parts) -> List<(PartId, Bool)> {
   }
 
   word
+}
+
+// How far the rope turns round a wheel's center on its whole way. If the wheel got through the
+// rope, this would jump by a full turn.
+pub fn winding(outline: [Vector], center: Vector) -> F64 {
+  var angle = 0.0
+  for i in 1..outline.size {
+    angle += (outline[i - 1] - center).angle_to(outline[i] - center)
+  }
+
+  angle
+}
+
+// The sharpest corner in a line, in radians.
+pub fn sharpest_turn(line: [Vector]) -> F64 {
+  pieces = List.filled_by(line.size - 1, i => line[i + 1] - line[i])
+    .filter(piece => piece.length() > 0.02)
+  var sharpest = 0.0
+  for i in 1..pieces.size { sharpest = max(sharpest, pieces[i - 1].angle_to(pieces[i]).abs()) }
+  sharpest
 }

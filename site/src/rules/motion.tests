@@ -1,7 +1,7 @@
 // These compare the motion with answers from a mechanics textbook.
 import math
 import random
-import ./helpers { anywhere, block_and_tackle, expect_exact_lists, passes, passing, run, tangle }
+import ./helpers { anywhere, block_and_tackle, expect_exact_lists, passes, passing, run, tangle, winding }
 import ./scenes { Scene }
 import ./soundness { is_sound }
 import ./winch { Lever }
@@ -131,17 +131,6 @@ test "two wheels that are flung head on stop as they touch" {
 // Someone takes a part, and drags it toward a point or throws it there.
 data Yank { part: u8, x: u8, y: u8, is_thrown: Bool, lever: Lever }
 type Yanks = List<Yank> where it.size <= 5
-
-// How far the rope turns round a wheel's center on its whole way. If the wheel got through the
-// rope, this would jump by a full turn.
-fn winding(outline: [Vector], center: Vector) -> F64 {
-  var angle = 0.0
-  for i in 1..outline.size {
-    angle += (outline[i - 1] - center).angle_to(outline[i] - center)
-  }
-
-  angle
-}
 
 fn windings(rig: Rig) -> List<F64> {
   var all = List<F64>()

@@ -1,11 +1,11 @@
 // The figures and the words that describe a rig.
 import math { tau }
+import ./course { Course }
 import ./forces { rope_stiffness }
 import ./rig { Rig, Spring, spare_rope }
 import ./rope { Rope }
-import ./route { Side }
+import ./route { Side, Wrap }
 import ./stock { Stock }
-import ./vector { Vector }
 
 const mils_per_tenth_yard = 3600
 
@@ -65,14 +65,16 @@ pub fn passes(rig: Rig, rope: Rope) -> List<Pass> {
   course = rope.course(rig.parts)
   List.filled_by(rope.route.wraps.size, place => {
     wrap = rope.route.wraps[place]
-    way = if wrap.angle >= tau { "Wound round" } else { way_past(course.bearing(place, wrap)) }
+    way = way_past(course, place, wrap)
     Pass { words: "{way} {rig.parts[wrap.wheel].name()}", side: wrap.side }
   })
 }
 
 // People say that a rope goes over a wheel even when it only turns a corner there.
-fn way_past(bearing: Vector) -> Str {
+fn way_past(course: Course, place: Int, wrap: Wrap) -> Str {
+  if wrap.angle >= tau { return "Wound round" }
+  if course.passes_under(place, wrap) { return "Under" }
+  bearing = course.bearing(place, wrap)
   if bearing.y > 0.5 { return "Over" }
-  if bearing.y < -0.5 { return "Under" }
   if bearing.x < 0.0 { "Left of" } else { "Right of" }
 }

@@ -1,7 +1,8 @@
 import random
 import ./helpers { anywhere_with_room, tangle }
 import ./motion
-import ./route { Route, Wrap }
+import ./route { Route }
+import ./vector { Vector }
 
 expect distance(-0.001) == "0.0 in" and distance(0.78) == "9.4 in" and distance(8.99) == "9 ft 0 in"
 expect pounds(1249.6) == "1,250 lb"

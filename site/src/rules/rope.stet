@@ -42,5 +42,5 @@ pub fn Rope.stops(self) -> List<PartId> {
 }
 
 pub fn Rope.tight_outline(self, parts: Parts) -> List<Vector> {
-  @course(parts).outline(@route, parts, span => span.ends())
+  @course(parts).outline(@route, parts)
 }

@@ -69,7 +69,7 @@ test "however it's led, the tight rope passes every wheel as the hand did" (move
   }
 
   trail.push(thread.tip)
-  tight = thread.course(parts).outline(thread.route, parts, span => span.ends())
+  tight = thread.course(parts).outline(thread.route, parts)
   expect crossings(tight, parts) == crossings(trail, parts)
   expect thread.route.wraps.all(wrap => wrap.angle >= 0.0)
 }

@@ -65,7 +65,7 @@ view Threading(thread: Thread) {
 
   <Cord
     id={bench.rig.next_rope_id()}
-    points={@course.outline(thread.route, bench.rig.parts, span => span.ends())}
+    points={@course.outline(thread.route, bench.rig.parts)}
   />
   <circle class="tip" transform={picture.moved_to(thread.tip)} r="3"/>
   <WrapNumbers route={thread.route} course={@course}/>

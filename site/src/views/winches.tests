@@ -1,5 +1,6 @@
 import test_tabs { BrowserTab, css, wait }
 import ../helpers { open_scene, position }
+import ../rules/helpers as lines
 
 with test_tabs
 
@@ -36,6 +37,23 @@ test "rope that's paid out lies slack, and all of it is drawn" {
   hold(tab, "Pay out", 11s)
   expect tab.texts(css(".meter")) == ["20.0 yd paid out"]
   expect helpers.drawn_length(tab, 2).is_near(before + 60.0, 0.1)
+}
+
+test "rope that's paid out hangs in one loop below the pulley that it passes under" {
+  tab = open_scene("The piano")
+  wait(200ms)
+  hold(tab, "Pay out", 6s)
+  expect tab.texts(css(".pass"))
+    == ["Under Pulley E counterclockwise", "Over Pulley F clockwise", "Over Pulley G clockwise"]
+  expect tab.texts(css(".ledger")) == ["46.2 yd out + 8.0 yd on the drum = 54.2 yd"]
+  expect helpers.drawn_length(tab, 6).is_near(46.2 * 3.0, 0.15)
+
+  points = helpers.rope_points(tab, 6)
+  (under, over) = (position(tab, "Pulley E"), position(tab, "Pulley F"))
+  reaches_f = points.find_where(point => point.distance_to(over) < 1.26) else panic("F is missed")
+  hanging = points[..=reaches_f + 1]
+  expect lines.sharpest_turn(hanging) < 0.3 and lines.winding(hanging, under) > 6.0
+  expect hanging.any(point => point.y < under.y - 5.0)
 }
 
 test "a key hauls one yard" {
