@@ -146,9 +146,12 @@ pub fn winding(outline: [Vector], center: Vector) -> F64 {
 
 // The sharpest corner in a line, in radians.
 pub fn sharpest_turn(line: [Vector]) -> F64 {
-  pieces = List.filled_by(line.size - 1, i => line[i + 1] - line[i])
-    .filter(piece => piece.length() > 0.02)
+  pieces =
+    List.filled_by(line.size - 1, i => line[i + 1] - line[i]).filter(piece => piece.length() > 0.02)
   var sharpest = 0.0
-  for i in 1..pieces.size { sharpest = max(sharpest, pieces[i - 1].angle_to(pieces[i]).abs()) }
+  for i in 1..pieces.size {
+    sharpest = max(sharpest, pieces[i - 1].angle_to(pieces[i]).abs())
+  }
+
   sharpest
 }

@@ -33,7 +33,7 @@ pub fn part_at(rig: Rig, point: Vector) -> PartId? {
   if nearest.distance_to(point) < reach { nearest.id } else { none }
 }
 
-fn distance_to_line(line: [Vector], point: Vector) -> F64 {
+pub fn distance_to_line(line: [Vector], point: Vector) -> F64 {
   var least = F64.infinity()
   for i in 1..line.size {
     piece = line[i] - line[i - 1]

@@ -1,6 +1,6 @@
 // Everything that's in the shaft, and the ways to add to it and take from it.
 import json { Json }
-import math { tau }
+import ./landing { Landing }
 import ./motion { Source }
 import ./part { Kind, Mount, Part, Parts, nothing_moves }
 import ./rope { Rope, RopeId }
@@ -107,38 +107,32 @@ spec fn joins(rope: Rope, one: PartId, other: PartId) -> Bool {
 // How many pounds something exerted during the latest tick.
 pub fn Rig.load(self, source: Source) -> F64 { @loads.get(source) else 0.0 }
 
-// Puts a new part in the nearest clear space.
+// Puts a new part in the nearest space that has room for it.
 pub fn Rig.add(edit self, kind: Kind, near: Vector, mount: Mount) -> ignorable PartId {
-  if @parts.size >= most_parts { fail Refusal.too_many }
-  id = first_unused(@parts.keys())
-  number = first_unused(@parts.values().filter(part => part.kind == kind).map(part => part.number))
-  position = @room_for(kind, near) else fail Refusal.no_room
-  @parts[id] = Part { ..Part(id, kind, position, mount), number }
-
-  // A wheel may have landed on a rope, and no tick will notice that while time is paused.
-  @follow_ropes()
-  @forget_tensions(id)
-  id
-}
-
-// A wheel that comes or goes changes the stretch of each rope that wraps it.
-fn Rig.forget_tensions(edit self, wheel: PartId) {
-  for rope in @ropes {
-    if rope.wraps(wheel) { _ = @loads.swap_remove(:rope(rope.id)) }
-  }
-}
-
-pub fn Rig.room_for(self, kind: Kind, near: Vector) -> Vector? {
-  for distance in 0..=24 {
-    for bearing in 0..16 {
-      // Straight up is tried first, so that one thing tends to land on top of another.
-      offset = Vector.at_angle(F64(bearing + 4) * tau / 16.0) * (F64(distance) * 0.3)
-      trial = Part(0, kind, kind.kept_inside(near + offset), :loose)
-      if @parts.all((_, part) => part.gap_to(trial).width > -1e-9) { return trial.position }
+  claim if fails { identical(self, old self) }
+  claim if kind == :pulley and succeeds {
+    every i, was in old @ropes {
+      @ropes[i].stretch(@ropes[i].course(@parts)) <= max(was.stretch(was.course(old @parts)), 0.0)
     }
   }
 
-  none
+  if @parts.size >= most_parts { fail Refusal.too_many }
+  part = @new_part(kind, near, mount)
+  Landing { parts, routes } = landing.find(part, @parts, @ropes) else fail Refusal.no_room
+  @parts = parts
+  for i, edit rope in @ropes { rope.route = routes[i] }
+  part.id
+}
+
+// Where `add` would put it.
+pub fn Rig.room_for(self, kind: Kind, near: Vector) -> Vector? {
+  part = @new_part(kind, near, :loose)
+  (try landing.find(part, @parts, @ropes)).parts[part.id].position
+}
+
+fn Rig.new_part(self, kind: Kind, position: Vector, mount: Mount) -> Part {
+  number = first_unused(@parts.values().filter(part => part.kind == kind).map(part => part.number))
+  Part { ..Part(first_unused(@parts.keys()), kind, position, mount), number }
 }
 
 fn first_unused(numbers: [Int]) -> Int {
@@ -258,6 +252,13 @@ pub fn Rig.remove(edit self, id: PartId) {
   @parts.retain((other, _) => other != id)
   for edit rope in @ropes {
     if rope.wraps(id) { rethread(edit rope, before, @parts) }
+  }
+}
+
+// A wheel that goes changes the stretch of each rope that wraps it.
+fn Rig.forget_tensions(edit self, wheel: PartId) {
+  for rope in @ropes {
+    if rope.wraps(wheel) { _ = @loads.swap_remove(:rope(rope.id)) }
   }
 }
 

@@ -82,16 +82,6 @@ test "when its wheel is removed, a rope drops onto the one below and keeps its l
   expect rig.ropes.is_empty() and rig.springs.is_empty()
 }
 
-test "a pulley that's put down on a rope is on its list at once, and only stretches it" {
-  (y, side) = each((19.5, Side.clockwise), (20.5, Side.counterclockwise))
-  var rig = Rig()
-  left = rig.add(:ring, Vector(5.0, 20.0), :pinned)
-  right = rig.add(:ring, Vector(35.0, 20.0), :pinned)
-  rig.add_rope(left, Route(), right)
-  wheel = rig.add(:pulley, Vector(20.0, y), :pinned)
-  expect passes(rig.ropes[0]) == [(wheel, side)] and to_feet(rig.ropes[0].stock.length) == 30.0
-}
-
 test "removing a wheel from a long route leaves the others in their order and on their sides" {
   // The rope goes once round the outside of a ring of 36 wheels.
   var rig = Rig()

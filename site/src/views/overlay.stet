@@ -63,10 +63,7 @@ view Meters() {
 view Threading(thread: Thread) {
   live course = thread.course(bench.rig.parts)
 
-  <Cord
-    id={bench.rig.next_rope_id()}
-    points={@course.outline(thread.route, bench.rig.parts)}
-  />
+  <Cord id={bench.rig.next_rope_id()} points={@course.outline(thread.route, bench.rig.parts)}/>
   <circle class="tip" transform={picture.moved_to(thread.tip)} r="3"/>
   <WrapNumbers route={thread.route} course={@course}/>
 }

@@ -53,8 +53,10 @@ test "a rope shows the same length after its parts are weighted, pinned, added t
       click_at(tab, position(tab, "Car 1"))
       tab.type("Weight", "900")
       tab.click("Pinned to the wall")
-      add(tab, "Fixed pulley", 39.5, 20.0)
-      wait(200ms)
+      add(tab, "Fixed pulley", 37.0, 20.0)
+      drag(tab, "Pulley J", Vector(39.5, 20.0))
+      tab.pointer_up()
+      wait(500ms)
       expect tab.count(css(".pass")) == 10
       click_at(tab, position(tab, "Pulley D"))
       tab.click("Remove Pulley D")
@@ -64,17 +66,19 @@ test "a rope shows the same length after its parts are weighted, pinned, added t
   )
 }
 
-test "a rope shows its tension when a pulley is put down on it while paused" {
+test "a pulley that's put down on a tight rope lands beside it, and the rope pulls nothing" {
   tab = open_scene("Your own")
   add(tab, "Ring", 15.0, 20.0)
   add(tab, "Ring", 25.0, 20.0)
   add(tab, "Rope", 15.0, 20.0)
   click_at(tab, Vector(25.0, 20.0))
   wait(200ms)
-  tab.click("Pause")
-  add(tab, "Fixed pulley", 20.0, 20.2)
-  paused = tab.texts(css(".state"))
-  tab.click("Play")
+  if each(true, false) { tab.click("Pause") }
+  tab.click("Fixed pulley")
+  helpers.point_at(tab, Vector(20.0, 20.2))
+  preview = helpers.place_of(tab, css(".preview"))
+  click_at(tab, Vector(20.0, 20.2))
   wait(200ms)
-  expect paused == tab.texts(css(".state")) and paused[0].starts_with("Pulling 3,")
+  expect position(tab, "Pulley A") == preview and 21.2 < preview.y < 21.6
+  expect tab.count(css(".pass")) == 0 and tab.texts(css(".state")) == ["Slack by 0.0 in"]
 }
