@@ -1,4 +1,4 @@
-import test_tabs { css, wait }
+import test_tabs { BrowserTab, css, wait }
 import ../helpers { add, click_at, drag, open_scene, position }
 import ../rules/vector { Vector }
 
@@ -81,4 +81,48 @@ test "a pulley that's put down on a tight rope lands beside it, and the rope pul
   wait(200ms)
   expect position(tab, "Pulley A") == preview and 21.2 < preview.y < 21.6
   expect tab.count(css(".pass")) == 0 and tab.texts(css(".state")) == ["Slack by 0.0 in"]
+}
+
+// A rope hangs from a ring at (10, 30) to a winch at (34, 30), and sags to about 22 feet.
+fn open_sagging_rope() -> BrowserTab {
+  tab = open_scene("Your own")
+  add(tab, "Ring", 10.0, 30.0)
+  add(tab, "Winch", 34.0, 30.0)
+  add(tab, "Rope", 10.0, 30.0)
+  click_at(tab, Vector(34.0, 30.0))
+  for _ in 0..2 {
+    tab.press_in("Pay out", "enter")
+    wait(1500ms)
+  }
+
+  expect tab.texts(css(".state")) == ["Slack by 6 ft 0 in"]
+  tab
+}
+
+test "a pulley that's put in the sag of a rope is caught, and hauling draws the rope up to it" {
+  tab = open_sagging_rope()
+  add(tab, "Fixed pulley", 22.0, 26.5)
+  listed: List<Text> = ["From Ring 1", "Under Pulley A counterclockwise", "To Winch 1"]
+  expect tab.texts(css(".itinerary li")) == listed
+  expect tab.texts(css(".ledger")) == ["10.0 yd out + 18.0 yd on the drum = 28.0 yd"]
+  expect tab.texts(css(".state")) == ["Slack by 4 ft 2 in"]
+
+  tab.hover("Haul")
+  tab.pointer_down()
+  wait(3s)
+  expect tab.texts(css(".itinerary li")) == listed
+  expect tab.texts(css(".ledger")) == ["8.6 yd out + 19.4 yd on the drum = 28.0 yd"]
+}
+
+test "a slack rope passes under a pulley just below its tight line, and misses any outside its sag" {
+  set_time_limit(2m)
+  y = each(29.5, 17.0, 35.0)
+  tab = open_sagging_rope()
+  add(tab, "Fixed pulley", 22.0, y)
+  if y == 29.5 {
+    expect tab.texts(css(".pass")) == ["Under Pulley A counterclockwise"]
+    expect tab.texts(css(".state")) == ["Slack by 5 ft 9 in"]
+  } else {
+    expect tab.count(css(".pass")) == 0 and tab.texts(css(".state")) == ["Slack by 6 ft 0 in"]
+  }
 }
