@@ -133,6 +133,14 @@ pub fn crossings(path: [Vector], parts: Parts) -> List<(PartId, Bool)> {
   word
 }
 
+// An end that's tied to an axle swivels, so turns round that wheel don't count there.
+pub fn way_among(parts: Parts, rope: Rope, outline: [Vector]) -> List<(PartId, Bool)> {
+  var way = crossings(outline, parts)
+  while way.first()?.0 == rope.start { _ = way.remove(0) }
+  while way.last()?.0 == rope.finish { _ = way.pop() }
+  way
+}
+
 // How far the rope turns round a wheel's center on its whole way. If the wheel got through the
 // rope, this would jump by a full turn.
 pub fn winding(outline: [Vector], center: Vector) -> F64 {

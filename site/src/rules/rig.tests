@@ -1,7 +1,7 @@
 import math { pi }
 import random
 import ./helpers {
-  anywhere, anywhere_with_room, crossings, expect_exact_lists, passes, passing, run, tangle,
+  anywhere, anywhere_with_room, expect_exact_lists, passes, passing, run, tangle, way_among,
 }
 import ./route { Side, Wrap }
 import ./scenes { Scene }
@@ -111,14 +111,6 @@ test "a rope that's wound round one wheel stays wound when another is removed" {
   rig.remove(other)
   expect passes(rig.ropes[0]) == [(wound, :clockwise)]
   expect rig.ropes[0].route.wraps[0].angle.is_near(5.0 * pi, 1e-9)
-}
-
-// An end that's tied to an axle swivels, so turns round that wheel don't count there.
-fn way_among(parts: Parts, rope: Rope, outline: [Vector]) -> List<(PartId, Bool)> {
-  var way = crossings(outline, parts)
-  while way.first()?.0 == rope.start { _ = way.remove(0) }
-  while way.last()?.0 == rope.finish { _ = way.pop() }
-  way
 }
 
 // Each rope could have got from where it lay to where it lies without going through a wheel.
