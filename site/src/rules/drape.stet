@@ -1,9 +1,11 @@
 // How a slack rope is drawn. Its spare length hangs in curves, and what reaches the ground lies in
-// a heap, so the drawing is as long as the rope. None of this affects the motion.
+// a heap, so the drawing is as long as the rope. The motion takes no notice of it, but a new
+// pulley is caught by the rope as it's drawn.
 import math { pi, tau }
 import ./course { Course, Span, arc }
 import ./part { Parts, groove_radius }
 import ./rope { Rope }
+import ./route { Side }
 import ./shaft
 import ./vector { Vector }
 
@@ -11,30 +13,41 @@ const pieces = 28
 const deepest_sag = 24.0
 const ground = 0.15
 
-// Less slack than this isn't drawn.
-const least_slack = 0.002
-
 // A loop's sides sag this many feet for each foot that its bottom drops, so a wide loop soon
 // becomes the plain sag that it would be without the wheel.
 const sag_per_drop = 3.0
 
-// `spare` is the length that's left over for a heap.
-data Curve { points: List<Vector>, spare: F64 = 0.0 }
+// The rope between two points that are held, as it would be if it were tight and as it's drawn. It
+// begins with this span, and dips under these wheels, with one more span after each.
+pub data Sag {
+  span: Size,
+  wheels: List<Vector> = [],
+  tight: List<Vector>,
+  drawn: List<Vector> = [],
+}
 
-// The rope from one thing that holds it to the next, which is spans `first` to `last`. It passes
-// under the wheels between those.
-data Bight { first: Size, last: Size, curve: Curve }
+// The rope from one wheel that holds it to the next, or to an end. `last` is its last span, and
+// `spare` is the length that's left over for a heap.
+data Bight { last: Size, sags: List<Sag>, spare: F64 }
 
 pub fn drape(rope: Rope, parts: Parts) -> List<Vector> {
   tight = rope.course(parts)
   var points = List<Vector>()
   for bight in bights(rope, tight, parts) {
-    points.append(with_heap(bight.curve.points, bight.curve.spare))
+    points.append(bight.outline())
     wrap = rope.route.wraps.get(bight.last) else break
     points.append(arc(wrap, parts[wrap.wheel].position, tight.spans[bight.last].to()))
   }
 
   points
+}
+
+pub fn sags_of(rope: Rope, parts: Parts) -> List<Sag> {
+  bights(rope, rope.course(parts), parts).flat_map(bight => bight.sags)
+}
+
+fn Bight.outline(self) -> List<Vector> {
+  with_heap([@sags[0].drawn[0]] + @sags.flat_map(sag => sag.drawn[1..].list()), @spare)
 }
 
 fn bights(rope: Rope, tight: Course, parts: Parts) -> List<Bight> {
@@ -43,46 +56,72 @@ fn bights(rope: Rope, tight: Course, parts: Parts) -> List<Bight> {
   for last, span in tight.spans {
     if rope.route.wraps.get(last) is some(wrap) and tight.passes_under(last, wrap) { continue }
     slack = slack_per_share * math.sum_of(tight.spans[first..=last], share_of_slack)
-    curve = if first == last {
-      hang(span, slack)
+    if first == last {
+      found.push(hang(span, last, slack))
     } else {
-      hang_below(marks_along(rope, tight, first, last, parts), slack)
+      sags = between_holds(rope, tight, first, last, parts)
+      found.push(fitted(last, sags, slack, shaft.height * sag_per_drop, looping))
     }
 
-    found.push(Bight { first, last, curve })
     first = last + 1
   }
 
   found
 }
 
+// If a point is between the drawn line and the tight one, this is the side on which it's passed.
+pub fn Sag.side_round(self, point: Vector) -> Side? {
+  difference = passes_below(@drawn, point) - passes_below(@tight, point)
+  if difference == 0 { return none }
+  if difference > 0 { :counterclockwise } else { :clockwise }
+}
+
+// How many more times a line goes below a point from left to right than from right to left.
+fn passes_below(line: [Vector], point: Vector) -> Int {
+  var count = 0
+  for i in 1..line.size {
+    (from, to) = (line[i - 1], line[i])
+    if (from.x < point.x) == (to.x < point.x) { continue }
+    height = from.y + (to.y - from.y) * (point.x - from.x) / (to.x - from.x)
+    if height < point.y {
+      count += if from.x < to.x { 1 } else { -1 }
+    }
+  }
+
+  count
+}
+
 // The weight of an upright span draws most of the slack out of a level one.
 fn share_of_slack(span: Span) -> F64 { span.length * (0.1 + span.direction.y.abs()) }
 
-fn hang(span: Span, slack: F64) -> Curve {
-  if slack < least_slack { return Curve { points: span.ends() } }
-  fitted(span.length + slack, deepest_sag, depth => sagging(span, depth))
+fn hang(span: Span, index: Size, slack: F64) -> Bight {
+  sag = Sag { span: index, tight: span.ends() }
+  fitted(index, [sag], slack, deepest_sag, (_, depth) => sagging(span, depth))
 }
 
-fn hang_below(marks: [Mark], slack: F64) -> Curve {
-  points = marks.map(mark => mark.point)
-  if slack < least_slack { return Curve { points } }
-  fitted(length_of(points) + slack, shaft.height * sag_per_drop, depth => looping(marks, depth))
-}
-
-// Finds the depth at which a shape has this length.
-fn fitted(length: F64, most_depth: F64, shape: fn(F64) -> List<Vector>) -> Curve {
-  deepest = shape(most_depth)
-  spare = length - length_of(deepest)
-  if spare > 0.0 { return Curve { points: deepest, spare } }
-
-  var shallow = 0.0, deep = most_depth
-  while deep - shallow > 0.002 {
-    middle = (shallow + deep) / 2.0
-    if length_of(shape(middle)) < length { shallow = middle } else { deep = middle }
+// Draws these sags at the depth that takes up the slack.
+fn fitted(
+  last: Size,
+  take sags: List<Sag>,
+  slack: F64,
+  most_depth: F64,
+  shape: fn(Sag, F64) -> List<Vector>,
+) -> Bight {
+  if slack < 0.002 {
+    return Bight { last, sags: sags.map(sag => Sag { ..sag, drawn: sag.tight }), spare: 0.0 }
   }
 
-  Curve { points: shape(shallow) }
+  length = math.sum_of(sags, sag => length_of(sag.tight)) + slack
+  spare = max(length - math.sum_of(sags, sag => length_of(shape(sag, most_depth))), 0.0)
+  var shallow = if spare > 0.0 { most_depth } else { 0.0 }, deep = most_depth
+  while deep - shallow > 0.002 {
+    middle = (shallow + deep) / 2.0
+    is_short = math.sum_of(sags, sag => length_of(shape(sag, middle))) < length
+    if is_short { shallow = middle } else { deep = middle }
+  }
+
+  for edit sag in sags { sag.drawn = shape(sag, shallow) }
+  Bight { last, sags, spare }
 }
 
 fn sagging(span: Span, depth: F64) -> List<Vector> {
@@ -99,49 +138,38 @@ fn sagging(span: Span, depth: F64) -> List<Vector> {
   points + [span.to()]
 }
 
-// A point on a bight's tight line. One on the lower half of a wheel is free to fall away from it,
-// and has that wheel's center. The rest are held.
-data Mark { point: Vector, under: Vector? = none }
-
-fn marks_along(rope: Rope, tight: Course, first: Int, last: Int, parts: Parts) -> List<Mark> {
-  var marks: List<Mark> = [Mark { point: tight.spans[first].from }]
+// A rope that passes under a wheel falls away from its lower half. Wherever it lies on the upper
+// half, it's held.
+fn between_holds(rope: Rope, tight: Course, first: Size, last: Size, parts: Parts) -> List<Sag> {
+  var sags = List<Sag>(), sag = Sag { span: first, tight: [tight.spans[first].from] }
   for place in first..last {
     wrap = rope.route.wraps[place]
     (center, arrival) = (parts[wrap.wheel].position, tight.spans[place].to())
+    var span = place
     for point in [arrival] + arc(wrap, center, arrival) + [tight.spans[place + 1].from] {
-      marks.push(Mark { point, under: if point.y < center.y { center } else { none } })
+      sag.tight.push(point)
+      if point.y >= center.y {
+        sags.push(replace(edit sag, Sag { span, tight: [point] }))
+      } else if span == place {
+        sag.wheels.push(center)
+        span += 1
+      }
     }
   }
 
-  marks + [Mark { point: tight.spans[last].to() }]
+  sag.tight.push(tight.spans[last].to())
+  sags + [sag]
 }
 
-fn looping(marks: [Mark], depth: F64) -> List<Vector> {
-  var points = List<Vector>(), wheels = List<Vector>()
-  for mark in marks {
-    if mark.under is some(center) {
-      if not wheels.has(center) { wheels.push(center) }
-      continue
-    }
-
-    if not wheels.is_empty() {
-      points.append(one_loop(copy points[points.size - 1], wheels, mark.point, depth))
-    }
-
-    points.push(mark.point)
-    wheels.clear()
-  }
-
-  points
-}
-
-// The points between two that are held. The rope hangs in parabolas, and is weighed down by a ghost
-// of each wheel that has dropped below the real one. That keeps it under the wheel, and gives a
-// narrow loop a round bottom where a parabola would come to a point.
-fn one_loop(from: Vector, wheels: [Vector], to: Vector, depth: F64) -> List<Vector> {
+// The rope hangs in parabolas, and is weighed down by a ghost of each wheel that has dropped below
+// the real one. That keeps it under the wheel, and gives a narrow loop a round bottom where a
+// parabola would come to a point.
+fn looping(sag: Sag, depth: F64) -> List<Vector> {
+  if sag.wheels.is_empty() { return sag.tight }
+  (from, to) = (sag.tight[0], sag.tight[sag.tight.size - 1])
   width = to.x - from.x
   bend = min(4.0 * depth / (width * width), 0.25 / groove_radius)
-  rims = wheels
+  rims = sag.wheels
     .flat_map(center => lower_rim(center, depth / sag_per_drop))
     .filter(point => min(from.x, to.x) < point.x < max(from.x, to.x))
     .sorted_by(point => point.x * width)
@@ -164,7 +192,7 @@ fn one_loop(from: Vector, wheels: [Vector], to: Vector, depth: F64) -> List<Vect
     }
   }
 
-  points[1..].list()
+  points + [to]
 }
 
 // The lower half of a wheel's groove, once it has dropped this far or reached the ground.

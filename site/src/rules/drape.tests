@@ -1,7 +1,7 @@
 import random
 import ./helpers { pay_out, run, sharpest_turn, tangle, winding }
 import ./rig { Rig }
-import ./route { Route, Side, Wrap }
+import ./route { Route, Wrap }
 import ./stock { to_feet }
 
 test "a span is drawn at its full length, between its ends and above the ground" {
@@ -12,8 +12,7 @@ test "a span is drawn at its full length, between its ends and above the ground"
     length: each(0.0, 12.0),
   }
 
-  curve = hang(span, slack)
-  points = with_heap(curve.points, curve.spare)
+  points = hang(span, 0, slack).outline()
   expect length_of(points).is_near(span.length + slack, 0.01)
   expect points.first() == from and points.last() == span.to()
   expect points.all(point => point.y >= 0.0)
@@ -21,7 +20,7 @@ test "a span is drawn at its full length, between its ends and above the ground"
 
 test "a level span sags in the middle, by the textbook amount for a shallow curve" {
   span = Span { from: Vector(5.0, 30.0), direction: Vector(1.0, 0.0), length: 30.0 }
-  points = hang(span, 0.2).points
+  points = hang(span, 0, 0.2).outline()
   expect points[pieces / 2].distance_to(Vector(20.0, 30.0 - (3.0 * 30.0 * 0.2 / 8.0).sqrt())) < 0.02
 }
 
@@ -103,18 +102,15 @@ test "any slack rope is drawn at its length, above the ground, and below what it
       (points, tight) = (drape(rope, rig.parts), rope.course(rig.parts))
       expect length_of(points).is_near(max(to_feet(rope.stock.out), tight.length), 0.15)
       expect points.all(point => point.y >= 0.0)
-      for bight in bights(rope, tight, rig.parts) {
-        marks = marks_along(rope, tight, bight.first, bight.last, rig.parts)
-        for mark in marks {
-          center = mark.under else continue
-          if not mark.point.x.is_near(center.x, 1.0) { continue }
-          expect height_at(bight.curve.points, mark.point.x) < mark.point.y + 0.02
-
-          // Like any sag, one wheel's loop may be drawn down past another wheel.
-          if bight.last > bight.first + 1 { continue }
-          expect winding(bight.curve.points, center)
-            .is_near(winding(marks.map(each_mark => each_mark.point), center), 0.01)
-        }
+      sags = sags_of(rope, rig.parts)
+      for place, wrap in rope.route.wraps {
+        if not tight.passes_under(place, wrap) { continue }
+        center = rig.parts[wrap.wheel].position
+        sag = sags.first_where(it => it.span <= place < it.span + it.wheels.size)
+          else panic("no loop hangs below a wheel")
+        on_rim = center + tight.bearing(place, wrap) * 1.25
+        expect height_at(sag.drawn, on_rim.x) < on_rim.y + 0.02
+        expect winding(sag.drawn, center).is_near(winding(sag.tight, center), 0.01)
       }
     }
   }

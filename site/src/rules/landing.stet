@@ -1,8 +1,10 @@
 // Where a new part goes, and what that does to the ropes.
 import math { tau }
+import ./drape { Sag, sags_of }
 import ./part { Part, Parts }
 import ./rope { Rope }
-import ./route { PartId, Route }
+import ./route { Route }
+import ./snare { snare }
 import ./vector { Vector }
 
 // The parts, with the new one among them, and the route that each rope then takes.
@@ -15,6 +17,7 @@ pub fn find(part: Part, parts: Parts, ropes: [Rope]) -> Landing? {
       and (part.kind != :pulley or stretches_none(ropes, parts, found.routes, found.parts))
   }
 
+  sags = if part.kind == :pulley { ropes.map(rope => sags_of(rope, parts)) } else { [] }
   for distance in 0..=24 {
     for bearing in 0..16 {
       // Straight up is tried first, so that one thing tends to land on top of another.
@@ -28,7 +31,7 @@ pub fn find(part: Part, parts: Parts, ropes: [Rope]) -> Landing? {
         return Landing { parts: after, routes: ropes.map(rope => rope.route) }
       }
 
-      if routes_past(part.id, ropes, parts, after) is some(routes) {
+      if routes_past(trial, ropes, sags, parts, after) is some(routes) {
         return Landing { parts: after, routes }
       }
     }
@@ -45,16 +48,20 @@ spec fn stretches_none(ropes: [Rope], before: Parts, routes: [Route], after: Par
 }
 
 // This is none if the wheel would add to a rope's stretch.
-fn routes_past(wheel: PartId, ropes: [Rope], before: Parts, after: Parts) -> List<Route>? {
+fn routes_past(
+  wheel: Part,
+  ropes: [Rope],
+  sags: [List<Sag>],
+  before: Parts,
+  after: Parts,
+) -> List<Route>? {
   claim if result is some(routes) {
     routes.size == ropes.size and stretches_none(ropes, before, routes, after)
   }
 
   var routes = List<Route>()
   for i, was in ropes {
-    invariant routes.size == i
-
-    now = Rope { ..was, route: route_past(wheel, was, after) }
+    now = Rope { ..was, route: route_past(wheel, was, sags[i], before, after) }
     if not now.stretch(now.course(after)) <= max(was.stretch(was.course(before)), 0.0) {
       return none
     }
@@ -66,8 +73,8 @@ fn routes_past(wheel: PartId, ropes: [Rope], before: Parts, after: Parts) -> Lis
 }
 
 // Measuring a rope again could round its stretch up, so one that misses the wheel is left alone.
-fn route_past(wheel: PartId, rope: Rope, parts: Parts) -> Route {
-  var caught = copy rope
-  caught.follow(parts)
-  if caught.wraps(wheel) { caught.route } else { rope.route }
+fn route_past(wheel: Part, rope: Rope, sags: [Sag], before: Parts, after: Parts) -> Route {
+  var caught = Rope { ..rope, route: snare(rope, sags, wheel, before) }
+  caught.follow(after)
+  if caught.wraps(wheel.id) { caught.route } else { rope.route }
 }

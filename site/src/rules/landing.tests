@@ -5,7 +5,7 @@ import ./helpers {
 }
 import ./picking
 import ./rig { Refusal, Rig }
-import ./route { Side }
+import ./route { Side, Wrap }
 import ./scenes { Scene }
 
 // Rope 1 runs level from ring 1 to winch 2, with this much slack.
@@ -66,10 +66,12 @@ test "in a tangle, a pulley goes where its preview is, and is only moved when it
     for i, stretch in stretches(rig) { expect stretch <= max(stretches(before)[i], 0.0) }
 
     // A winch is a little larger than a pulley, and takes no notice of ropes.
-    is_clear = before.room_for(:winch, near) == near
-      and before.ropes.all(
-        rope => picking.distance_to_line(rope.tight_outline(before.parts), near) > 1.26
-      )
+    is_clear = before.room_for(:winch, near) == near and before.ropes.all(rope => {
+      (drawn, tight) = (as_seen(rope, before.parts), rope.tight_outline(before.parts))
+      picking.distance_to_line(tight, near) > 1.26
+        and winding(drawn, near).is_near(winding(tight, near), 0.01)
+    })
+
     if is_clear { expect preview == near }
   }
 }
@@ -88,30 +90,38 @@ fn as_seen(rope: Rope, parts: Parts) -> List<Vector> {
   line
 }
 
-// Puts pulleys down in and around the ropes' sags, and returns how many times one was in a sag.
+// Puts a pulley down if there's room, and returns how many ropes had it in their sags.
+fn expect_caught_as_seen(edit rig: Rig, near: Vector) -> Int {
+  before = copy rig
+  wheel = rig.add(:pulley, near, :pinned) catch _ { return 0 }
+  center = rig.parts[wheel].position
+  expect_exact_lists(rig)
+  var times_in_a_sag = 0
+  for i, was in before.ropes {
+    now = rig.ropes[i]
+    (old_line, new_line) = (was.tight_outline(before.parts), now.tight_outline(rig.parts))
+    drawn = as_seen(was, before.parts)
+    if picking.distance_to_line(drawn, center) < 1e-9 { continue }  // It was seen on neither side.
+    seen = winding(drawn, center)
+
+    // It passes the new wheel where it was seen, and each old one as it did.
+    expect winding(new_line, center).is_near(seen, 0.01)
+    expect way_among(before.parts, now, new_line) == way_among(before.parts, was, old_line)
+    if not seen.is_near(winding(old_line, center), 0.01) {
+      expect now.wraps(wheel)
+      times_in_a_sag += 1
+    }
+  }
+
+  times_in_a_sag
+}
+
 fn fill_the_sags(take rig: Rig, edit dice: random.Rng) -> Int {
   var times_in_a_sag = 0
   for _ in 0..8 {
-    aimed_at = rig.ropes[dice.below(rig.ropes.size)]
-    line = as_seen(aimed_at, rig.parts)
+    line = as_seen(rig.ropes[dice.below(rig.ropes.size)], rig.parts)
     near = line[dice.below(line.size)] + Vector(dice.float() * 4.0 - 2.0, dice.float() * 6.0 - 1.0)
-    before = copy rig
-    wheel = rig.add(:pulley, near, :pinned) catch _ { continue }
-    center = rig.parts[wheel].position
-    expect_exact_lists(rig)
-    for i, was in before.ropes {
-      now = rig.ropes[i]
-      (old_line, new_line) = (was.tight_outline(before.parts), now.tight_outline(rig.parts))
-      seen = winding(as_seen(was, before.parts), center)
-
-      // It passes the new wheel where it was seen, and each old one as it did.
-      expect winding(new_line, center).is_near(seen, 0.01)
-      expect way_among(before.parts, now, new_line) == way_among(before.parts, was, old_line)
-      if not seen.is_near(winding(old_line, center), 0.01) {
-        expect now.wraps(wheel)
-        times_in_a_sag += 1
-      }
-    }
+    times_in_a_sag += expect_caught_as_seen(edit rig, near)
   }
 
   times_in_a_sag
@@ -143,4 +153,78 @@ test "so does every rope of a scene or a tackle that has been paid out" {
   )
   pay_out(edit rig, each(6.0, 55.0))
   _ = fill_the_sags(rig, edit dice)
+}
+
+// Rope 1 runs from a ring, round these wheels by these angles, to a winch.
+fn strung(from: Vector, wheels: [(Vector, Side, F64)], to: Vector, slack: F64) -> Rig {
+  var rig = Rig()
+  wraps = wheels.map(((center, side, angle)) => Wrap {
+    wheel: rig.add(:pulley, center, :pinned),
+    side,
+    angle,
+  })
+
+  ring = rig.add(:ring, from, :pinned)
+  rig.add_rope(ring, Route(wraps), rig.add(:winch, to, :pinned))
+  pay_out(edit rig, slack)
+  rig
+}
+
+// The keyboard puts parts on whole feet, where they line up exactly.
+test "so does a rope that's level, upright, steep or doubled back, at every place near it" {
+  set_time_limit(5m)
+  (from, wheels, to) = each<(Vector, List<(Vector, Side, F64)>, Vector)>(
+    (Vector(16.0, 30.0), [], Vector(28.0, 30.0)),
+    (Vector(22.0, 40.0), [], Vector(22.0, 25.0)),
+    (Vector(16.0, 30.0), [(Vector(22.0, 26.0), Side.counterclockwise, 1.0)], Vector(28.0, 30.0)),
+    (Vector(19.0, 40.0), [(Vector(22.0, 32.0), Side.counterclockwise, 0.1)], Vector(25.0, 23.0)),
+    (Vector(15.0, 34.0), [(Vector(27.0, 16.0), Side.counterclockwise, 4.0)], Vector(8.0, 20.0)),
+    (
+      Vector(26.0, 38.0),
+      [(Vector(22.5, 26.5), Side.counterclockwise, 0.6), (Vector(21.5, 19.5), Side.clockwise, 5.3)],
+      Vector(29.0, 18.0),
+    ),
+  )
+  rig = strung(from, wheels, to, each(12.0, 50.0))
+  var times_in_a_sag = 0
+  for x in 15..=29 {
+    for y in 12..=31 {
+      var trial = copy rig
+      times_in_a_sag += expect_caught_as_seen(edit trial, Vector(F64(x), F64(y)))
+    }
+  }
+
+  expect times_in_a_sag > 5
+}
+
+test "a pulley in a sag takes its place in the list, for each rope that sags round it" {
+  top = (Vector(22.0, 40.0), Side.clockwise, 0.5)
+  var rig = strung(Vector(4.0, 38.0), [top], Vector(40.0, 38.0), 20.0)
+  rig.add_rope(
+    rig.add(:ring, Vector(42.0, 34.0), :pinned),
+    Route(),
+    rig.add(:winch, Vector(20.0, 34.0), :pinned),
+  )
+  pay_out(edit rig, 10.0)
+  right = rig.add(:pulley, Vector(31.0, 32.0), :waiting)
+  left = rig.add(:pulley, Vector(13.0, 36.5), :pinned)
+  expect passes(rig.ropes[0])
+    == [(left, :counterclockwise), (1, :clockwise), (right, :counterclockwise)]
+  expect passes(rig.ropes[1]) == [(right, :clockwise)]
+}
+
+test "a pulley that a sag would catch, but hasn't the rope to go round, lands where it has" {
+  // The rope sags to 21.9 feet, and can go round a pulley that's at least 22.4 feet up.
+  var rig = washing_line(6.0)
+  wheel = rig.add(:pulley, Vector(22.0, 22.2), :pinned)
+  expect rig.parts[wheel].position.distance_to(Vector(22.0, 22.5)) < 1e-9
+  expect passes(rig.ropes[0]) == [(wheel, :counterclockwise)]
+}
+
+test "a wheel that was in the sag already stays on its side of the rope" {
+  var rig = washing_line(0.0)
+  earlier = rig.add(:pulley, Vector(16.0, 27.0), :pinned)
+  pay_out(edit rig, 12.0)
+  wheel = rig.add(:pulley, Vector(22.0, 23.0), :pinned)
+  expect passes(rig.ropes[0]) == [(earlier, :clockwise), (wheel, :counterclockwise)]
 }

@@ -117,8 +117,13 @@ test "a rope that's wound round one wheel stays wound when another is removed" {
 fn expect_no_jumps(before: Rig, after: Rig) {
   for now in after.ropes {
     was = before.ropes.first_where(rope => rope.id == now.id) else panic("a rope has appeared")
-    expect way_among(after.parts, now, now.tight_outline(after.parts))
-      == way_among(after.parts, was, was.tight_outline(before.parts))
+
+    // A slack rope catches a new wheel where it was drawn, which landing.tests checks.
+    is_snared = was.stretch(was.course(before.parts)) < 0.0
+      and now.route.wraps.any(wrap => not before.parts.has(wrap.wheel))
+    wheels = if is_snared { before.parts } else { after.parts }
+    expect way_among(wheels, now, now.tight_outline(after.parts))
+      == way_among(wheels, was, was.tight_outline(before.parts))
   }
 
   expect_exact_lists(after)

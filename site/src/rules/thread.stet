@@ -41,6 +41,27 @@ pub fn Thread.catch_up(edit self, parts: Parts) {
   }
 }
 
+// Draws whichever of a rope's ends aren't tied to a target, which has to be clear of the wheels.
+pub fn gather(
+  take start: End,
+  edit route: Route,
+  take finish: End,
+  target: Vector,
+  parts: Parts,
+) -> Course {
+  for _ in 0..2000 {
+    if start.part is none { start.point = stride_toward(start.point, target, parts) }
+    if finish.part is none { finish.point = stride_toward(finish.point, target, parts) }
+    if [start, finish].all(end => end.part is not none or end.point.distance_to(target) < 1e-9) {
+      break
+    }
+
+    _ = follow(start, edit route, finish, parts)
+  }
+
+  follow(start, edit route, finish, parts)
+}
+
 fn stride_toward(from: Vector, target: Vector, parts: Parts) -> Vector {
   next = from + (target - from).limited_to(stride)
   for _, wheel in parts {
