@@ -1,4 +1,4 @@
-import test_tabs { css, wait }
+import test_tabs { BrowserTab, css, wait }
 import ./helpers { add, click_at, drag, open_scene, point_at, position }
 
 with test_tabs
@@ -43,4 +43,31 @@ test "Reset can be undone, but a step from another scene can't" {
   expect tab.is_visible("There are no ropes yet.")
   tab.click("The piano")
   expect tab.is_disabled("Undo") and tab.is_disabled("Redo")
+}
+
+fn open_falling_sandbag() -> BrowserTab {
+  tab = open_scene("Your own")
+  add(tab, "Sandbag", 20.0, 42.0)
+  wait(1s)
+  tab.click("Pause")
+  tab
+}
+
+test "a falling sandbag keeps its speed if it's clicked while paused, but not if it's dragged" {
+  (sideways, fall) = each((0.0, 16.0), (5.0, 4.0))
+  tab = open_falling_sandbag()
+  paused_at = position(tab, "Sandbag 1")
+  if sideways == 0.0 {
+    point_at(tab, paused_at)
+    tab.pointer_down()
+  } else {
+    drag(tab, "Sandbag 1", paused_at + Vector(sideways, 0.0))
+  }
+
+  wait(100ms)
+  tab.pointer_up()
+  wait(1s)
+  tab.click("Play")
+  wait(500ms)
+  expect (paused_at.y - position(tab, "Sandbag 1").y).is_near(fall, 0.3)
 }
