@@ -1,8 +1,9 @@
 // The rig that's on show, the changes that can be made to it, and the clock that moves it.
 import extra/undo { History }
+import ./rules/carry { Carry }
 import ./rules/hand { Hand }
 import ./rules/motion
-import ./rules/part { Kind, Mount, Pounds }
+import ./rules/part { Kind, Mount, Part, Pounds }
 import ./rules/picking { Thing }
 import ./rules/rig { Rig, SpringId, Stiffness }
 import ./rules/rope { RopeId }
@@ -33,6 +34,7 @@ pub var holding = Holding.nothing
 pub var selection: Thing? = none
 pub var history = History<Rig>.new(100)
 var latest_change = Change.single
+var carrying = Carry {}
 
 // A drag or a haul has begun. The clock carries it out, so it has to be saved again when it ends.
 var is_under_way = false
@@ -113,8 +115,19 @@ fn is_being_worked() -> Bool {
 }
 
 pub fn toggle_pause() {
+  if @is_paused {
+    finish_trip()
+  } else if @hand is some(held) {
+    @carrying = Carry { taken_from: @carrying.taken_from, speed: @rig.parts[held.part].velocity }
+  }
+
   @is_paused = not @is_paused
   save_progress()
+}
+
+// A loose part that's still arriving gets there before time runs, or the hand would slow it down.
+fn finish_trip() {
+  while @holding is :arriving(held, _) and @rig.parts[held.part].mount == :loose { advance(1) }
 }
 
 pub fn select(thing: Thing?) {
@@ -123,7 +136,9 @@ pub fn select(thing: Thing?) {
 }
 
 pub fn grab(id: PartId) {
-  @holding = :part(Hand { part: id, target: @rig.parts[id].position })
+  Part { position, velocity, .. } = @rig.parts[id]
+  @holding = :part(Hand { part: id, target: position })
+  @carrying = Carry { taken_from: position, speed: velocity }
 }
 
 pub fn pull(id: PartId, target: Vector) {
@@ -139,8 +154,13 @@ pub fn pull(id: PartId, target: Vector) {
 // A loose part flies on from where it is. Any other would stop short of where it was dropped.
 pub fn let_go() {
   :part(held) = @holding else return
-  if @rig.parts[held.part].mount == :loose and not @is_paused { return empty_hand() }
+  flies_on = @rig.parts[held.part].mount == :loose and not @is_paused
+  if flies_on or has_arrived(held) { return empty_hand() }
   @holding = :arriving(held, held.ticks_to_arrive(@rig.parts[held.part]))
+}
+
+fn has_arrived(held: Hand) -> Bool {
+  @rig.parts[held.part].position.distance_to(held.target) < 0.01
 }
 
 pub fn empty_hand() {
@@ -206,9 +226,9 @@ pub fn send(car: PartId, floor: Floor) { change(:single, it => it.send(car, floo
 
 pub fn set_lever(id: RopeId, lever: Lever, ticks: Int? = none) {
   if lever != :hold {
+    if @is_paused { toggle_pause() }  // A winch can't turn while time stands still.
     change(:single, _ => {})
     @is_under_way = true
-    @is_paused = false  // A winch can't turn while time stands still.
   }
 
   @rig.set_lever(id, lever, ticks)
@@ -242,12 +262,11 @@ fn advance(ticks: Int) {
       if edit @holding is :rope(thread) { thread.catch_up(@rig.parts) }
     }
   } else if grip is some(held) {
-    for _ in 0..ticks { motion.step_paused(edit @rig, held) }
+    for _ in 0..ticks { @carrying.step(edit @rig, held) }
   }
 
   if @holding is :arriving(held, ticks_left) {
-    has_arrived = @rig.parts[held.part].position.distance_to(held.target) < 0.01
-    if has_arrived or ticks_left <= 0 {
+    if has_arrived(held) or ticks_left <= 0 {
       empty_hand()
     } else {
       @holding = :arriving(held, ticks_left - ticks)

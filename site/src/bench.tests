@@ -148,3 +148,28 @@ test "the keyboard's drags go by the same rule, however they end" {
   wait(500ms)
   expect (paused_at.y - position(tab, "Sandbag 1").y).is_near(fall, 0.3)
 }
+
+test "a press that goes nowhere while paused shows the part's weight, and is no step to undo" {
+  tab = open_falling_sandbag()
+  point = position(tab, "Sandbag 1") + Vector(0.3, 0.7)
+  point_at(tab, point)
+  tab.pointer_down()
+  point_at(tab, point)
+  wait(100ms)
+  expect tab.texts(css(".effort")) == ["200 lb"]
+  tab.pointer_up()
+  tab.click("Undo")
+  expect tab.count(css(".part")) == 0
+}
+
+test "a part that's paused in the middle of a drag starts from rest" {
+  tab = open_scene("Your own")
+  add(tab, "Sandbag", 5.0, 2.0)
+  drag(tab, "Sandbag 1", Vector(30.0, 40.0))
+  wait(300ms)
+  tab.press("p")
+  tab.pointer_up()
+  tab.press("p")
+  wait(500ms)
+  expect position(tab, "Sandbag 1").distance_to(Vector(30.0, 36.2)) < 0.1
+}

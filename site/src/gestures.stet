@@ -69,9 +69,10 @@ pub fn press(pointer: Int, point: Vector) {
 
 pub fn move(pointer: Int, point: Vector) {
   if is_another(pointer) { return }
+  has_moved = @cursor != point  // A change of pressure is reported as a move too.
   aim(point)
   @is_cursor_keyed = pointer == keyboard
-  if bench.holding is :part(hand) { bench.pull(hand.part, point + @grip) }
+  if has_moved and bench.holding is :part(hand) { bench.pull(hand.part, point + @grip) }
   bench.lead_rope(point)
 }
 

@@ -1,6 +1,7 @@
 // What's drawn over the rig to show what the pointer is doing.
 import ../bench
 import ../gestures
+import ../rules/carry
 import ../rules/course { Course }
 import ../rules/drape { drape }
 import ../rules/hand { Hand }
@@ -106,7 +107,7 @@ view Halo(part: Part) {
 // A screen can't push back, so this says how hard the hand is working.
 view Effort(hand: Hand) {
   live held = bench.rig.parts[hand.part]
-  live pounds = bench.rig.load(:hand(:across)).hypot(bench.rig.load(:hand(:up)))
+  live pounds = carry.effort(bench.rig, hand, bench.is_paused)
 
   <path class="tether" d={picture.path([@held.position, hand.target])}/>
   <g class="effort">
