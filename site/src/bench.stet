@@ -27,14 +27,19 @@ pub type Holding =
 // A drag or a slider makes many small changes, which Undo takes back together.
 type Change = single | drag | weight(PartId) | stiffness(SpringId)
 
+const most_steps = 100
+
 pub var scene = Scene.three_cars
 pub var rig = shelf.take_down(:three_cars)
 pub var is_paused = false
 pub var holding = Holding.nothing
 pub var selection: Thing? = none
-pub var history = History<Rig>.new(100)
+pub var history = History<Rig>.new(most_steps)
 var latest_change = Change.single
 var carrying = Carry {}
+
+// The histories of the scenes that aren't on show.
+var set_aside = Map<Scene, History<Rig>>()
 
 // A drag or a haul has begun. The clock carries it out, so it has to be saved again when it ends.
 var is_under_way = false
@@ -54,15 +59,24 @@ pub live tied_end: PartId? = match @holding {
 pub fn open(chosen: Scene) {
   if chosen == @scene { return }
   empty_hand()
+  history_of_chosen = @set_aside.swap_remove(chosen) else History<Rig>.new(most_steps)
+  @set_aside[@scene] = replace(edit @history, history_of_chosen)
   @scene = chosen
   load()
 }
 
+// Another tab has changed a scene, and Undo here would erase its work.
+pub fn give_way(changed: Scene) {
+  _ = @set_aside.swap_remove(changed)
+  if changed != @scene { return }
+  @history.clear()
+  load()
+}
+
 // Shows the scene as it was last saved, here or in another tab.
-pub fn load() {
+fn load() {
   @rig = shelf.take_down(@scene)
   @is_under_way = false
-  @history.clear()
   clear_hands()
 }
 

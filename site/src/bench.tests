@@ -45,6 +45,24 @@ test "Reset can be undone, but a step from another scene can't" {
   expect tab.is_disabled("Undo") and tab.is_disabled("Redo")
 }
 
+test "a Reset can be undone and redone after a look at another scene, but not after a reload" {
+  tab = open_scene("Your own")
+  tab.press_in("Ring", "enter")
+  tab.press("enter")
+  tab.click("Reset")
+  for (button, rings) in [("Undo", 1), ("Redo", 0)] {
+    tab.click("The piano")
+    expect tab.is_disabled("Undo") and tab.is_disabled("Redo")
+    tab.click("Your own")
+    tab.click(button)
+    expect tab.count(part("Ring 1")) == rings
+  }
+
+  tab.reload()
+  tab.click("Your own")
+  expect tab.is_disabled("Undo")
+}
+
 fn open_falling_sandbag() -> BrowserTab {
   tab = open_scene("Your own")
   add(tab, "Sandbag", 20.0, 42.0)

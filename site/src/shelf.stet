@@ -21,8 +21,10 @@ var last_seen = @shelf.value
 
 fn hear_other_tab() {
   before = replace(edit @last_seen, @shelf.value)
-  rig = @last_seen.rig_for(bench.scene) else return
-  if before.rig_for(bench.scene) != rig { bench.load() }
+  for scene in Scene.all {
+    rig = @last_seen.rig_for(scene) else continue
+    if before.rig_for(scene) != rig { bench.give_way(scene) }
+  }
 }
 
 fn read_shelf(text: Str) -> Shelf? {

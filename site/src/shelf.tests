@@ -67,6 +67,20 @@ test "a tab that was left open doesn't erase what has been built in another" {
   expect tab.count(part("Ring 1")) == 1 and tab.count(part("Plank 1")) == 1
 }
 
+test "another tab's change forgets the steps of that scene alone, though it isn't on show" {
+  tab = open_scene("Counterweight")
+  tab.click("Cut Rope 2")
+  tab.click("Three cars")
+  tab.click("Cut Rope 1")
+  tab.click("The piano")
+  open_scene("Counterweight").click("Cut Rope 1")
+  wait(50ms)
+  tab.click("Three cars")
+  expect not tab.is_disabled("Undo")
+  tab.click("Counterweight")
+  expect tab.is_disabled("Undo") and tab.is_visible("There are no ropes yet.")
+}
+
 type Deed = add_ring | undo | switch_scene | reload
 
 test "two tabs show the same rigs, and each can undo only its own latest changes" {
@@ -74,7 +88,9 @@ test "two tabs show the same rigs, and each can undo only its own latest changes
   var dice = random.new(each(0..12))
   titles = ["Your own", "Counterweight"]
   tabs = [open_scene(titles[1]), open_scene(titles[1])]
-  var parts_in_scene = [0, 7], scene_in_tab = [1, 1], steps_in_tab = [0, 0]
+
+  // Each tab has so many steps to undo in each scene.
+  var parts_in_scene = [0, 7], scene_in_tab = [1, 1], steps = [[0, 0], [0, 0]]
   for _ in 0..14 {
     actor = dice.below(2)
     (tab, scene) = (tabs[actor], scene_in_tab[actor])
@@ -87,27 +103,26 @@ test "two tabs show the same rigs, and each can undo only its own latest changes
       }
       :undo => {
         tab.press("ctrl+z")
-        added = -min(steps_in_tab[actor], 1)
+        added = -min(steps[actor][scene], 1)
       }
       :switch_scene => {
         scene_in_tab[actor] = 1 - scene
         tab.click(titles[1 - scene])
-        steps_in_tab[actor] = 0
       }
       :reload => {
         tab.reload()
         tab.click(titles[scene])
-        steps_in_tab[actor] = 0
+        steps[actor] = [0, 0]
       }
     }
 
     parts_in_scene[scene] += added
-    steps_in_tab[actor] += added
-    if added != 0 and scene_in_tab[1 - actor] == scene { steps_in_tab[1 - actor] = 0 }
+    steps[actor][scene] += added
+    if added != 0 { steps[1 - actor][scene] = 0 }
     wait(50ms)
     for i, shown in tabs {
       expect shown.count(css(".part")) == parts_in_scene[scene_in_tab[i]]
-      expect shown.is_disabled("Undo") == (steps_in_tab[i] == 0)
+      expect shown.is_disabled("Undo") == (steps[i][scene_in_tab[i]] == 0)
     }
   }
 }
