@@ -29,17 +29,19 @@ type Change = single | drag | weight(PartId) | stiffness(SpringId)
 
 const most_steps = 100
 
+// What's kept of a scene that isn't on show. A paused rig is kept whole, since a save leaves out
+// its tensions and the rest of a haul.
+data Aside { history: History<Rig> = History<Rig>.new(most_steps), paused_rig: Rig? = none }
+
 pub var scene = Scene.three_cars
 pub var rig = shelf.take_down(:three_cars)
-pub var is_paused = false
+pub var is_paused = shelf.is_paused(:three_cars)
 pub var holding = Holding.nothing
 pub var selection: Thing? = none
 pub var history = History<Rig>.new(most_steps)
 var latest_change = Change.single
 var carrying = Carry {}
-
-// The histories of the scenes that aren't on show.
-var set_aside = Map<Scene, History<Rig>>()
+var set_aside = Map<Scene, Aside>()
 
 // A drag or a haul has begun. The clock carries it out, so it has to be saved again when it ends.
 var is_under_way = false
@@ -59,10 +61,22 @@ pub live tied_end: PartId? = match @holding {
 pub fn open(chosen: Scene) {
   if chosen == @scene { return }
   empty_hand()
-  history_of_chosen = @set_aside.swap_remove(chosen) else History<Rig>.new(most_steps)
-  @set_aside[@scene] = replace(edit @history, history_of_chosen)
+  release_levers()
+  aside = @set_aside.swap_remove(chosen) else Aside {}
+  @set_aside[@scene] = Aside {
+    history: replace(edit @history, aside.history),
+    paused_rig: if @is_paused { @rig } else { none },
+  }
+
   @scene = chosen
-  load()
+  load(aside.paused_rig)
+}
+
+// A lever that's held down would never hear that it was let go.
+fn release_levers() {
+  for rope in copy @rig.ropes {
+    if rope.winch.ticks_left is none { @rig.set_lever(rope.id, :hold) }
+  }
 }
 
 // Another tab has changed a scene, and Undo here would erase its work.
@@ -70,14 +84,15 @@ pub fn give_way(changed: Scene) {
   _ = @set_aside.swap_remove(changed)
   if changed != @scene { return }
   @history.clear()
-  load()
+  load(none)
 }
 
-// Shows the scene as it was last saved, here or in another tab.
-fn load() {
-  @rig = shelf.take_down(@scene)
-  @is_under_way = false
+// Shows the scene as it was left paused, or else as it was last saved, here or in another tab.
+fn load(take paused_rig: Rig?) {
+  @is_paused = paused_rig is not none or shelf.is_paused(@scene)
+  @rig = paused_rig else shelf.take_down(@scene)
   clear_hands()
+  @is_under_way = is_being_worked()
 }
 
 pub fn reset() {
@@ -116,7 +131,7 @@ fn change<E>(kind: Change, make: fn(edit Rig) fails E) fails E {
   save()
 }
 
-fn save() { shelf.put_up(@scene, @rig) }
+fn save() { shelf.put_up(@scene, @rig, @is_paused) }
 
 fn save_progress() {
   if not @is_under_way { return }
@@ -136,7 +151,7 @@ pub fn toggle_pause() {
   }
 
   @is_paused = not @is_paused
-  save_progress()
+  save()
 }
 
 // A loose part that's still arriving gets there before time runs, or the hand would slow it down.
@@ -252,6 +267,14 @@ pub fn set_lever(id: RopeId, lever: Lever, ticks: Int? = none) {
 pub fn stop_winches() {
   @rig.stop_winches()
   save_progress()
+}
+
+// A paused rig has to open as it stood, even if a part was still in the hand.
+task save_on_leaving {
+  loop {
+    await Window.wait_for(["pagehide"])
+    if @is_paused { save_progress() }
+  }
 }
 
 task keep_time {

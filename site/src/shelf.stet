@@ -1,4 +1,4 @@
-// Keeps each scene's rig in the browser, as it stood just after its latest change.
+// Keeps each scene's rig and its pause in the browser, as they were just after its latest change.
 import json { Json }
 import storage
 import ./bench
@@ -6,7 +6,7 @@ import ./rules/rig { Rig }
 import ./rules/scenes { Scene }
 import ./rules/soundness { is_sound }
 
-data Shelf { rigs: Map<Text, Rig> = Map() }
+data Shelf { rigs: Map<Text, Rig> = Map(), paused: Set<Text> = Set() }
 Shelf is Json
 
 fn Shelf.rig_for(self, scene: Scene) -> Rig? {
@@ -23,7 +23,8 @@ fn hear_other_tab() {
   before = replace(edit @last_seen, @shelf.value)
   for scene in Scene.all {
     rig = @last_seen.rig_for(scene) else continue
-    if before.rig_for(scene) != rig { bench.give_way(scene) }
+    is_same_pause = before.paused.has(scene.name) == @last_seen.paused.has(scene.name)
+    if before.rig_for(scene) != rig or not is_same_pause { bench.give_way(scene) }
   }
 }
 
@@ -39,14 +40,20 @@ fn salvage(text: Str) -> Shelf? {
     if json.try_decode<Rig>(member.value.json()) is some(rig) { rigs[member.name] = rig }
   }
 
-  Shelf { rigs }
+  Shelf { rigs, paused: json.try_decode<Set<Text>>(saved.at("paused").json()) else Set() }
 }
 
 pub fn take_down(scene: Scene) -> Rig { @shelf.value.rig_for(scene) else scene.rig() }
 
-pub fn put_up(scene: Scene, take rig: Rig) {
+pub fn is_paused(scene: Scene) -> Bool { @shelf.value.paused.has(scene.name) }
+
+pub fn put_up(scene: Scene, take rig: Rig, paused: Bool) {
   rig.stop_winches()
   rig.loads.clear()  // They aren't saved, so they would look like a change when it's read back.
-  @shelf.change(it => it.rigs[scene.name] = copy rig)
+  @shelf.change(it => {
+    it.rigs[scene.name] = copy rig
+    if paused { _ = it.paused.add(scene.name) } else { _ = it.paused.swap_remove(scene.name) }
+  })
+
   @last_seen = @shelf.value
 }

@@ -81,9 +81,9 @@ test "another tab's change forgets the steps of that scene alone, though it isn'
   expect tab.is_disabled("Undo") and tab.is_visible("There are no ropes yet.")
 }
 
-type Deed = add_ring | undo | switch_scene | reload
+type Deed = add_ring | undo | switch_scene | reload | pause_or_play
 
-test "two tabs show the same rigs, and each can undo only its own latest changes" {
+test "two tabs show the same rigs and pauses, and each can undo only its own latest changes" {
   set_time_limit(5m)
   var dice = random.new(each(0..12))
   titles = ["Your own", "Counterweight"]
@@ -91,11 +91,12 @@ test "two tabs show the same rigs, and each can undo only its own latest changes
 
   // Each tab has so many steps to undo in each scene.
   var parts_in_scene = [0, 7], scene_in_tab = [1, 1], steps = [[0, 0], [0, 0]]
+  var is_paused = [false, false]
   for _ in 0..14 {
     actor = dice.below(2)
     (tab, scene) = (tabs[actor], scene_in_tab[actor])
     var added = 0
-    match Deed.all.get(dice.below(6)) else :add_ring {
+    match Deed.all.get(dice.below(7)) else :add_ring {
       :add_ring => {
         tab.press_in("Ring", "enter")
         tab.press("enter")
@@ -114,6 +115,11 @@ test "two tabs show the same rigs, and each can undo only its own latest changes
         tab.click(titles[scene])
         steps[actor] = [0, 0]
       }
+      :pause_or_play => {
+        tab.press("p")
+        is_paused[scene] = not is_paused[scene]
+        steps[1 - actor][scene] = 0
+      }
     }
 
     parts_in_scene[scene] += added
@@ -122,6 +128,7 @@ test "two tabs show the same rigs, and each can undo only its own latest changes
     wait(50ms)
     for i, shown in tabs {
       expect shown.count(css(".part")) == parts_in_scene[scene_in_tab[i]]
+      expect shown.is_visible("Play") == is_paused[scene_in_tab[i]]
       expect shown.is_disabled("Undo") == (steps[i][scene_in_tab[i]] == 0)
     }
   }
@@ -167,10 +174,9 @@ test "whatever comes in the middle of a drag or a haul, a reload finds it as it 
   ended = winch_as_shown(tab)
   is_paused = tab.is_visible("Play")
   tab.reload()
-  if is_paused { tab.click("Pause") }
   tab.click("Counterweight")
   wait(1s)
-  expect winch_as_shown(tab) == ended
+  expect winch_as_shown(tab) == ended and tab.is_visible("Play") == is_paused
 }
 
 test "leaving a scene keeps as much of a drag or a haul as was done" {
@@ -186,7 +192,6 @@ test "leaving a scene keeps as much of a drag or a haul as was done" {
   wait(400ms)
   left = winch_as_shown(tab)
   tab.click("Your own")
-  tab.click("Pause")
   tab.click("Counterweight")
   expect winch_as_shown(tab) == left and left != before
 }
@@ -226,4 +231,114 @@ test "the rig on show stays if its save is wiped from outside" {
   tab.store(:local, "rigs", each(`{"rigs":{}}`, "nonsense"))
   wait(50ms)
   expect tab.count(part("Ring 1")) == 1 and not tab.is_disabled("Undo")
+}
+
+test "a scene that was left paused opens paused, with its loads in midair" {
+  tab = open_scene("Your own")
+  tab.click("Pause")
+  add(tab, "Car", 15.0, 30.0)
+  add(tab, "Sandbag", 25.0, 30.0)
+  for is_reloaded in [false, true] {
+    if is_reloaded { tab.reload() } else { tab.click("Three cars") }
+    expect tab.is_visible("Pause")
+    wait(200ms)
+    tab.click("Your own")
+    wait(200ms)
+    expect tab.is_visible("Play")
+    expect position(tab, "Car 1").distance_to(Vector(15.0, 30.0)) < 0.1
+    expect position(tab, "Sandbag 1").distance_to(Vector(25.0, 30.0)) < 0.1
+  }
+
+  tab.click("Play")
+  tab.reload()
+  tab.click("Your own")
+  expect tab.is_visible("Pause")
+}
+
+fn places(tab: BrowserTab) -> List<Vector> {
+  ["Car 1", "Car 2", "Car 3", "Pulley A", "Winch 1"].map(name => position(tab, name))
+}
+
+test "a moving rig opens where it was paused, with a part that was being carried" {
+  tab = open_scene("Three cars")
+  wait(400ms)
+  tab.click("Pause")
+  if each(true, false) {
+    tab.focus(part("Car 1"))
+    press_all(tab, "enter up")
+    wait(200ms)
+  }
+
+  stood = places(tab)
+  tab.reload()
+  wait(500ms)
+  expect tab.is_visible("Play") and places(tab) == stood
+}
+
+test "a look at another scene leaves a paused rig's readings, and the rest of its haul" {
+  tabs = [open_tab("/", browser: "looked away"), open_tab("/", browser: "stayed")]
+  for tab in tabs { tab.press_in("Haul", "enter") }
+  wait(300ms)
+  for tab in tabs { tab.click("Pause") }
+  tabs[0].click("The piano")
+  wait(200ms)
+  tabs[0].click("Three cars")
+  expect tabs[0].screen() == tabs[1].screen() and places(tabs[0]) == places(tabs[1])
+
+  for tab in tabs { tab.click("Play") }
+  wait(1s)
+  tabs[0].reload()
+  wait(1s)
+  expect tabs[0].texts(css(".meter")) == ["1.0 yd hauled"]
+}
+
+test "a lever that's held down as a paused scene is left has sprung back on its return" {
+  tab = open_scene("Counterweight")
+  tab.hover("Haul")
+  tab.pointer_down()
+  wait(500ms)
+  tab.press("p")
+  tab.press_in("Counterweight", "right")
+  tab.pointer_up()
+  tab.click("Counterweight")
+  tab.click("Play")
+  wait(2s)
+
+  // It sped up for 120 ticks to 240 mils a tick, and slows down for as long.
+  expect tab.texts(css(".meter")) == ["0.8 yd hauled"]
+}
+
+test "Pause and Play are no steps to undo, and Reset, Undo and Redo leave the pause alone" {
+  tab = open_scene("Counterweight")
+  press_all(tab, "p p")
+  expect tab.is_disabled("Undo")
+  for button in ["Reset", "Undo", "Redo"] {
+    tab.press("p")
+    was_paused = tab.is_visible("Play")
+    tab.click(button)
+    expect tab.is_visible("Play") == was_paused
+    expect open_scene("Counterweight").is_visible("Play") == was_paused
+  }
+}
+
+test "working a winch ends the pause, after a reload too" {
+  tab = open_scene("Three cars")
+  tab.click("Pause")
+  tab.press_in("Haul", "enter")
+  tab.reload()
+  expect tab.is_visible("Pause")
+}
+
+test "an old save opens running, and a damaged rig or pause doesn't take the other with it" {
+  whole = `"three_cars":` + json.encode(Scene.sandbag_drop.rig())
+  (saved, button) = each(
+    (`{"rigs":{` + whole + `}}`, "Pause"),
+    (`{"rigs":{` + whole + `},"paused":7}`, "Pause"),
+    (`{"rigs":{"piano":7,` + whole + `}}`, "Pause"),
+    (`{"rigs":{"piano":7,` + whole + `},"paused":["three_cars"]}`, "Play"),
+  )
+  tab = open_tab("/")
+  tab.store(:local, "rigs", saved)
+  tab.reload()
+  expect tab.count(part("Plank 1")) == 1 and tab.is_visible(button)
 }

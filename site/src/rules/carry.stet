@@ -9,7 +9,11 @@ import ./vector { Vector }
 const nudge = 0.5
 
 // `speed` is what the part had when it was taken, or when time stopped if that was later.
-pub data Carry { taken_from: Vector = Vector {}, speed: Vector = Vector {}, pace: Vector = Vector {} }
+pub data Carry {
+  taken_from: Vector = Vector {},
+  speed: Vector = Vector {},
+  pace: Vector = Vector {},
+}
 
 pub fn Carry.step(edit self, edit rig: Rig, hand: Hand) {
   claim identical(self, Carry { ..old self, pace: @pace })
