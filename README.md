@@ -19,15 +19,15 @@ An open elevator shaft to tinker in. Thread ropes through fixed and hanging pull
 ### Putting down a pulley
 
 - A new pulley, fixed or hanging, whose center is between a slack rope's drawn line and its tight line joins that rope's list at once. It takes its place in order, and the rope passes it on the side where it was drawn. That goes for every rope that sags round it.
-- It goes to the nearest clear space where it adds to no rope's stretch, and is refused if there's none nearby. A slack rope with enough to spare takes it where it's put. To stretch a rope with a pulley, drag it there.
+- It goes to the nearest clear space where it adds to no rope's stretch, and is refused if there's none nearby. A slack rope with enough to spare takes it where it's put. A pulley that's dragged into a rope does stretch it.
 - A slack rope hangs in one loop below a wheel that its list says it passes under, and rises to meet it as the slack is taken in. Any other wheel on the list holds it.
 
 ### Pausing, saving and Undo
 
-- While paused, a part that's let go within half a foot of where it was taken keeps the speed that it had. One that's dragged farther starts from rest. Looking at a part or at another scene never changes a paused rig.
+- While paused, a part that's let go within half a foot of where it was taken keeps the speed that it had. One that's dragged farther starts from rest. That goes for the keyboard too. A loose part that's still catching up when you press Play gets there first. Looking at a part or at another scene never changes a paused rig.
 - Each rig is kept in the browser as it stood after your latest change. Pause and Play are kept like any other change, so a scene that was left paused opens paused, with every part where it stood. One that was never paused opens running.
 - Reset brings back the original, without asking, and Undo goes back to the moment before a change. Pause and Play aren't steps for Undo, and Reset, Undo and Redo leave the pause alone.
-- Each scene keeps its own Undo and Redo while the page is open. A reload forgets them all. If another tab changes a scene, this one shows the change too, and forgets that scene's steps, whether it's on show or not.
+- Each scene keeps its own Undo and Redo while the page is open. A reload forgets them all. If another tab changes a scene, even by Pause or Play, this one shows the change too, and forgets that scene's steps, whether it's on show or not.
 
 ## The rules
 
@@ -43,21 +43,35 @@ An open elevator shaft to tinker in. Thread ropes through fixed and hanging pull
 - *Proved* (`motion.stet`, `forces.stet`, `solver.stet`): every tick, paused or not, gives every rope a tension. That's never negative, and it's zero if there was at least as much rope out as its course needed, once the winches had turned.
 - *Only tested:* measuring the course against the rope that's out, that a tight rope pulls as hard as it should, and turning tensions into motion. Those are compared with textbook answers for Atwood's machines, tackles and springs, and with how far a hand can stretch a rope, running and paused.
 
-**Stretch aside, hauling never creates or loses rope.** Lengths are whole thousandths of an inch. A pulley that's put down on a tight rope stretches it, and doesn't lengthen it.
+**Stretch aside, hauling never creates or loses rope.** Lengths are whole thousandths of an inch.
 
 - *Proved* (`stock.stet`, `winch.stet`, `motion.stet`, `readings.stet`): what's out and what's on the drum always add up to the rope's length, and neither is negative. No tick changes that length, and none moves rope onto or off a drum while its winch is at rest or time is paused. The three rounded numbers that describe it add up too.
 - *Proved* (`rig.stet`): adding, tying, cutting, pinning, weighing or removing never changes how much of another rope is out or on its drum, or what it's tied to. Only the rig's own methods can change its ropes, and the claims cover them all. Tying adds one rope between the two parts, and is refused just when they're the same part, both are winches, one is a winch in use or there are 12 ropes. Cutting takes just that one, and removing a part takes just the ropes and springs that were tied to it.
 - *Only tested:* that a new rope is cut to fit, that a winch obeys its lever and only a rope with a winch is given one, that a load moves as far as the hauled rope says, that a rope is drawn at its length, slack or tight, and that the page prints those numbers. Undo, Reset and a reload swap the whole rig for another, which no claim covers.
 
+**Putting down a pulley never stretches a rope, and never changes how much of one is out or on its drum.**
+
+- *Proved* (`rig.stet`, `landing.stet`): once a pulley is added, no rope is stretched further than it was, and none that had slack is stretched at all. That's because each place is checked, on every call, before it's taken. No rope moves onto or off a drum, and a part that's refused changes nothing.
+- *Only tested:* that the place is the nearest one, that a pulley isn't moved or refused without need, and that the preview shows where it goes.
+
+**A rope passes a new pulley on the side where you saw it.**
+
+- *Only tested:* pulleys are put in and around the sags of tangles, scenes and tackles. Each rope then has to pass the new wheel as its drawing did, and every other wheel as its tight line did. So is the drawing of a loop below a wheel.
+
+**Looking at a part or at another scene never changes a paused rig.**
+
+- *Proved* (`carry.stet`): while the paused hand's target is just where its part is, the rig doesn't change at all. After any other paused tick the part has the speed that was put by for it if it's within half a foot of where it was taken, and otherwise has none.
+- *Only tested:* that the right place and speed are put by, that a click gives the hand no other target, and all that happens on a change of scene or a reload. A rig that was looked at is compared with a twin that was left alone.
+
 A saved rig is checked as it's read, and a damaged one gives way to the original. The other scenes' rigs are kept, as long as the save is still JSON. Everything else is only tested, including gestures, undo and saving.
 
 ## What the model leaves out
 
-Ropes weigh nothing, and stretch an inch under 1,250 lb whatever their length. They touch only wheels, and pass behind loads and each other. The slack isn't simulated: only a new pulley is caught where a rope is drawn, and a wheel that moves meets and leaves a rope along the line that it would take if it were tight. Wheels turn without friction or inertia, loads stay upright, and the air slows everything a little. A winch stalls at 2,000 lb, and your hand can lift 3,000. There's one hand, so a part that's still catching up with a drag stops when you take another. A shaft holds 40 parts, 12 ropes and 12 springs.
+Ropes weigh nothing, and stretch an inch under 1,250 lb whatever their length. They touch only wheels, and pass behind loads and each other. The slack isn't simulated: only a new pulley is caught where a rope is drawn, and a wheel that moves meets and leaves a rope along the line that it would take if it were tight. So a sag may be drawn down past a wheel that was there already, and the rope stays on its old side of that wheel. Wheels turn without friction or inertia, loads stay upright, and the air slows everything a little. A winch stalls at 2,000 lb, and your hand can lift 3,000. There's one hand, so a part that's still catching up with a drag stops when you take another part or a tool, or open another scene. A shaft holds 40 parts, 12 ropes and 12 springs.
 
 ## The code
 
-- `site/src/rules/` has the model, with no vars or views. Begin at `motion.stet`.
+- `site/src/rules/` has the model, with no vars or views. Begin at `motion.stet`. `landing.stet` and `snare.stet` put a new part down, and `drape.stet` shapes a slack rope.
 - `site/src/bench.stet` holds the rig and its clock, `gestures.stet` and `commands.stet` turn input into changes, and `shelf.stet` saves.
 - `site/src/views/` draws.
 
