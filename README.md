@@ -56,7 +56,7 @@ An open elevator shaft to tinker in. Thread ropes through fixed and hanging pull
 
 **A rope passes a new pulley on the side where you saw it.**
 
-- *Only tested:* pulleys are put in and around the sags of tangles, scenes and tackles. Each rope then has to pass the new wheel as its drawing did, and every other wheel as its tight line did. So is the drawing of a loop below a wheel.
+- *Only tested:* pulleys are put in and around the sags of tangles, scenes and tackles. Each rope then has to pass the new wheel as its drawing did, and every other wheel as its tight line did. A loop below a wheel is checked for its length, for corners, and for having the wheel inside it.
 
 **Looking at a part or at another scene never changes a paused rig.**
 
