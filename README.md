@@ -12,9 +12,32 @@ An open elevator shaft to tinker in. Thread ropes through fixed and hanging pull
 - **Drag any part,** even while it moves. Click one to change its weight, pin it or remove it.
 - **Add a part** by dragging it in from the tray. Pause first to build in midair.
 - **Thread a rope:** take Rope, click a part, lead the end round the wheels, and click another part.
-- **Hold Haul or Pay out** to work a winch.
+- **Drag a rope** to pull it by hand. Click one to move an end, or to make it longer or shorter.
+- **Hold Haul or Pay out** to work a winch. Its card says "Stalled" while it's told to haul and can't, and "No more rope" while its drum is empty.
 - Each operator has a floor that he'd like to reach gently.
 - Press `?` for the keys. All of the above can be done without a mouse.
+
+### Pulling a rope
+
+- Dragging a rope hooks it where it's drawn, once the pointer has gone half a foot. Anything less is a click, and only selects. With the keyboard, steer the pointer to the rope, press Enter, pull with the arrows, and press Enter to let go.
+- The rope slides freely through the hand, so slack comes first, and then the loads answer. The hand has its usual strength, speed and meter. Winches may turn meanwhile. While paused, the rope gives only slack and stretch.
+- Both legs catch and leave wheels, and the list shows "Through your hand" in its place. The hand goes round wheels, and gives way to one that runs into it. Let go, and the rope at once draws back along the way that it was pulled.
+- A rope with no slack and no stretch is "Just tight".
+
+### Moving an end
+
+- Drag one of a selected rope's two knots, or press Untie on its card. Each knot sits just clear of its part, so the part can still be dragged. The rope keeps its list, and the end is led like a new thread, by the pointer, by taps or by the arrows, and tied to a part. The usual refusals leave it in the hand.
+- Time stands still until then, without changing the scene's pause. The winches and the length buttons do nothing meanwhile.
+- The rope keeps its name and color. What's out is cut to fit, and the drum keeps what it had. A rope that comes to a new winch has 20 yd on it, and one that leaves a winch loses what was there. A list always ends at the winch, so it may turn round.
+- A message gives the change in the whole length. That's the difference between the two lengths, each to the nearest inch.
+- Escape, another tool or another scene gives up. That changes nothing, slack included, and nor does tying it back to the same part with the same list. Another lap round a wheel counts as a different list.
+
+### Making a rope longer or shorter
+
+- The card of a rope without a winch gives its length to the inch, with buttons for −1 ft, −1 in, +1 in and +1 ft. Presses add up.
+- While running, the length changes smoothly, and the card shows how much is still to come. Shortening waits while the rope pulls 2,000 lb, and after a quarter of a second of that, the rest is dropped. It never goes below 1 ft, and lengthening stops at 20 yd of slack. A message says why it stopped.
+- While paused, a press takes effect at once, along with anything that was still to come, and shortening takes in only slack.
+- Pause, a loose end and a look at another scene only hold up a change that's under way. Undo, Redo, Reset, a reload and moving that rope's end drop the rest of it.
 
 ### Putting down a pulley
 
@@ -27,6 +50,7 @@ An open elevator shaft to tinker in. Thread ropes through fixed and hanging pull
 - While paused, a part that's let go within half a foot of where it was taken keeps the speed that it had. One that's dragged farther starts from rest. That goes for the keyboard too. A loose part that's still catching up when you press Play gets there first. Looking at a part or at another scene never changes a paused rig.
 - Each rig is kept in the browser as it stood after your latest change. Pause and Play are kept like any other change, so a scene that was left paused opens paused, with every part where it stood. One that was never paused opens running.
 - Reset brings back the original, without asking, and Undo goes back to the moment before a change. Pause and Play aren't steps for Undo, and Reset, Undo and Redo leave the pause alone.
+- A pull, a moved end, and a run of presses on one rope's length are each one step for Undo. Undo and a reload never bring back a hand on a rope, a loose end or a length that's still changing.
 - Each scene keeps its own Undo and Redo while the page is open. A reload forgets them all. If another tab changes a scene, even by Pause or Play, this one shows the change too, and forgets that scene's steps, whether it's on show or not.
 
 ## The rules
