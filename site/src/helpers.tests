@@ -1,5 +1,5 @@
 // Ways for a page test to read the drawing, in feet.
-import test_tabs { BrowserTab, css, open_tab }
+import test_tabs { BrowserTab, css, open_tab, wait }
 import ./rules/vector { Vector }
 
 pub fn open_scene(title: Str) -> BrowserTab {
@@ -63,4 +63,28 @@ pub fn add(tab: BrowserTab, tool: Str, x: F64, y: F64) {
 
 pub fn press_all(tab: BrowserTab, keys: Str) {
   for key in keys.words() { tab.press(key) }
+}
+
+// Threads a rope from the part at the first point, through the others, to the part at the last.
+pub fn tie(tab: BrowserTab, points: [(F64, F64)]) {
+  tab.click("Rope")
+  for (x, y) in points { click_at(tab, Vector(x, y)) }
+}
+
+pub fn pay_out(tab: BrowserTab, yards: Int) {
+  for _ in 0..yards {
+    tab.press_in("Pay out", "enter")
+    wait(1500ms)
+  }
+}
+
+// A rope hangs from a ring at (10, 30) to a winch at (34, 30), and sags to about 22 feet.
+pub fn open_sagging_rope() -> BrowserTab {
+  tab = open_scene("Your own")
+  add(tab, "Ring", 10.0, 30.0)
+  add(tab, "Winch", 34.0, 30.0)
+  tie(tab, [(10.0, 30.0), (34.0, 30.0)])
+  pay_out(tab, 2)
+  expect tab.texts(css(".state")) == ["Slack by 6 ft 0 in"]
+  tab
 }

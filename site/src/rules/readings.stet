@@ -45,7 +45,16 @@ pub fn rope_state(rig: Rig, rope: Rope) -> Text {
 
   // A rig that's opened or changed while time is paused has had no tick since.
   tension = rig.loads.get(:rope(rope.id)) else (stretch * rope_stiffness)
-  if stretch > 0.0 { "Pulling {pounds(tension)}" } else { "Slack by {distance(-stretch)}" }
+  if stretch > 0.0 { return "Pulling {pounds(tension)}" }
+  if distance(-stretch) == distance(0.0) { "Just tight" } else { "Slack by {distance(-stretch)}" }
+}
+
+// What keeps a rope's winch from turning, one way or the other.
+pub fn winch_troubles(rig: Rig, rope: Rope) -> List<Text> {
+  var troubles = List<Text>()
+  if rope.winch.is_stalled(rope.stock, rig.load(:rope(rope.id))) { troubles.push("Stalled") }
+  if rope.stock.coiled == 0 { troubles.push("No more rope") }
+  troubles
 }
 
 pub fn spring_state(rig: Rig, spring: Spring) -> Text {

@@ -40,3 +40,13 @@ test "where everything is pinned, a change gives the readings that the next tick
     expect shown == rig.ropes.map(rope => rope_state(rig, rope))
   }
 }
+
+test "a rope is just tight until it has slack enough to show" {
+  (inches, words) = each((0.0, "Just tight"), (0.04, "Just tight"), (0.06, "Slack by 0.1 in"))
+  var rig = Rig()
+  rig.add(:ring, Vector(15.0, 20.0), :pinned)
+  rig.add(:ring, Vector(25.0, 20.0), :pinned)
+  rig.add_rope(1, Route(), 2)
+  rig.parts[2].position.x -= inches / 12.0
+  expect rope_state(rig, rig.ropes[0]) == words
+}

@@ -23,6 +23,11 @@ pub Winch is Json
 
 pub spec fn Winch.is_at_rest(self) -> Bool { @lever == :hold and @speed == 0 }
 
+// It's told to haul, and can't.
+pub fn Winch.is_stalled(self, stock: Stock, tension: F64) -> Bool {
+  @lever == :haul and (tension >= stalling_pounds or stock.out == 0)
+}
+
 // Turns the drum for one tick. `speed` is then the amount that it took in.
 pub fn Winch.turn(edit self, edit stock: Stock, tension: F64) {
   claim stock.length == old stock.length

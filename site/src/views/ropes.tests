@@ -1,5 +1,5 @@
 import test_tabs { BrowserTab, css, wait }
-import ../helpers { add, click_at, drag, open_scene, position }
+import ../helpers { add, click_at, drag, open_sagging_rope, open_scene, position }
 import ../rules/vector { Vector }
 
 with test_tabs
@@ -80,23 +80,7 @@ test "a pulley that's put down on a tight rope lands beside it, and the rope pul
   click_at(tab, Vector(20.0, 20.2))
   wait(200ms)
   expect position(tab, "Pulley A") == preview and 21.2 < preview.y < 21.6
-  expect tab.count(css(".pass")) == 0 and tab.texts(css(".state")) == ["Slack by 0.0 in"]
-}
-
-// A rope hangs from a ring at (10, 30) to a winch at (34, 30), and sags to about 22 feet.
-fn open_sagging_rope() -> BrowserTab {
-  tab = open_scene("Your own")
-  add(tab, "Ring", 10.0, 30.0)
-  add(tab, "Winch", 34.0, 30.0)
-  add(tab, "Rope", 10.0, 30.0)
-  click_at(tab, Vector(34.0, 30.0))
-  for _ in 0..2 {
-    tab.press_in("Pay out", "enter")
-    wait(1500ms)
-  }
-
-  expect tab.texts(css(".state")) == ["Slack by 6 ft 0 in"]
-  tab
+  expect tab.count(css(".pass")) == 0 and tab.texts(css(".state")) == ["Just tight"]
 }
 
 test "a pulley that's put in the sag of a rope is caught, and hauling draws the rope up to it" {

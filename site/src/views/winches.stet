@@ -1,6 +1,7 @@
 // The buttons that work the winches.
 import icons { Icon }
 import ../bench
+import ../rules/readings
 import ../rules/rope { Rope, RopeId }
 import ../rules/winch { Lever, ticks_per_yard }
 
@@ -9,13 +10,21 @@ pub view Winches() {
     if not bench.rig.is_winch(rope.finish) { continue }
     name = bench.rig.parts[rope.finish].name()
     <div class="sheet winch" role="group" aria-label={name}>
-      <div><strong>{name}</strong> <small>"Press and hold"</small></div>
+      <div>
+        <strong>{name}</strong> <Status troubles={readings.winch_troubles(bench.rig, rope)}/>
+      </div>
       <LeverButton rope={rope} lever={:haul}><Icon name={icons.chevrons_up}/>"Haul"</LeverButton>
       <LeverButton rope={rope} lever={:pay_out}>
         <Icon name={icons.chevrons_down}/>"Pay out"
       </LeverButton>
     </div>
   }
+}
+
+view Status(troubles: [Text]) {
+  <small role="status" class.trouble={not troubles.is_empty()}>
+    if troubles.is_empty() { "Press and hold" } else { {troubles.join(", ")} }
+  </small>
 }
 
 // The empty handler for moves makes the button hear a release that happens outside it. A key

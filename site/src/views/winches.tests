@@ -64,3 +64,24 @@ test "a key hauls one yard" {
   expect tab.texts(css(".meter")) == ["1.0 yd hauled"]
     and position(tab, "Car 1").y.is_near(6.6, 0.05)
 }
+
+test "a winch says when it's stalled, and when its drum is empty" {
+  set_time_limit(2m)
+  tab = helpers.open_sagging_rope()
+  status = css(".winch small")
+  tab.hover("Haul")
+  tab.pointer_down()
+  wait(500ms)
+  expect tab.texts(status) == ["Press and hold"]
+  wait(2s)
+  always(() => tab.texts(status) == ["Stalled"], () => wait(500ms))
+  tab.pointer_up()
+  expect tab.texts(status) == ["Press and hold"]
+
+  hold(tab, "Pay out", 11s)
+  expect tab.texts(status) == ["No more rope"]
+  expect tab.texts(css(".ledger")) == ["28.0 yd out + 0.0 yd on the drum = 28.0 yd"]
+  tab.press_in("Haul", "enter")
+  wait(200ms)
+  expect tab.texts(status) == ["Press and hold"]
+}
