@@ -27,8 +27,9 @@ const friction_give = 1e-7
 // No two things can close a wider gap than this in one tick.
 const contact_range = 0.5
 
-// `hauled` is how many mils its winch takes in during this tick.
-pub fn of_rope(rope: Rope, course: Course, hauled: Int) -> Force {
+// `hauled` is how many mils its winch has taken in for this tick, and `spliced` is how many it will
+// have gained by the end of it.
+pub fn of_rope(rope: Rope, course: Course, hauled: Int, spliced: Int) -> Force {
   // A rope never pushes, and it doesn't pull while it has slack.
   claim every pounds: F64 {
     if result.range.allows(pounds) {
@@ -41,10 +42,10 @@ pub fn of_rope(rope: Rope, course: Course, hauled: Int) -> Force {
 
   stretch = rope.stretch(course)
   elastic = Elastic {
-    stretch,
+    stretch: stretch - to_feet(spliced),
     stiffness: rope_stiffness,
     damping: rope_damping,
-    shrinking: to_feet(hauled) / tick,
+    shrinking: to_feet(hauled - spliced) / tick,
   }
 
   elastic.force(pulls(rope, course), if stretch > 0.0 { :one_way } else { :idle })

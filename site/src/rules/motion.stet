@@ -1,4 +1,5 @@
 // Moves everything in the shaft on by one tick.
+import ./alteration { Alterations }
 import ./forces { Surface }
 import ./hand { Axis, Hand }
 import ./operator { Ride }
@@ -47,7 +48,8 @@ spec fn Balance.lists_ropes(self, rig: Rig, count: Int) -> Bool {
 
 spec fn is_stretched(rope: Rope, parts: Parts) -> Bool { rope.stretch(rope.course(parts)) > 0.0 }
 
-pub fn step(edit rig: Rig, hand: Hand? = none) {
+// The alterations only say how much each rope is about to gain.
+pub fn step(edit rig: Rig, hand: Hand? = none, alterations: Alterations = Alterations()) {
   claim keeps_ropes(old rig.ropes, rig.ropes)
   claim nothing_jumps(old rig.parts, rig.parts)
 
@@ -67,7 +69,7 @@ pub fn step(edit rig: Rig, hand: Hand? = none) {
     if part.mount == :loose or hand?.part == id { bodies[id] = in_free_fall(part) }
   }
 
-  rig.loads = balance_forces(rig, hand, edit bodies)
+  rig.loads = balance_forces(rig, hand, alterations, edit bodies)
   for id, edit part in rig.parts { move(edit part, bodies[id].velocity) }
   rig.follow_ropes()
   take_off_nails(edit rig)
@@ -82,7 +84,7 @@ pub fn step_paused(edit rig: Rig, hand: Hand) {
 
   var bodies = List.filled(most_parts + 1, Body {})
   bodies[hand.part] = in_free_fall(rig.parts[hand.part])
-  rig.loads = balance_forces(rig, hand, edit bodies, is_paused: true)
+  rig.loads = balance_forces(rig, hand, Alterations(), edit bodies, is_paused: true)
   move(edit rig.parts[hand.part], bodies[hand.part].velocity)
   rig.follow_ropes()
 }
@@ -110,6 +112,7 @@ spec fn only_pulls(rope: Rope, parts: Parts, loads: Map<Source, F64>) -> Bool {
 fn balance_forces(
   rig: Rig,
   hand: Hand?,
+  alterations: Alterations,
   edit bodies: [Body],
   is_paused: Bool = false,
 ) -> Map<Source, F64> {
@@ -129,7 +132,8 @@ fn balance_forces(
 
     // A paused winch keeps its speed for later, but takes nothing in.
     hauled = if is_paused { 0 } else { rope.winch.speed }
-    balance.add(:rope(rope.id), forces.of_rope(rope, rope.course(rig.parts), hauled))
+    spliced = alterations.get(rope.id)?.speed else 0
+    balance.add(:rope(rope.id), forces.of_rope(rope, rope.course(rig.parts), hauled, spliced))
   }
 
   for spring in rig.springs {

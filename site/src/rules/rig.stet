@@ -62,10 +62,10 @@ pub type Rig {
   claim every later in 0..@ropes.size {
     every earlier in 0..later { @ropes[earlier].id != @ropes[later].id }
   }
-  // The exceptions add or take away whole ropes, and each says just which.
-  claim every method except [tie_off, add_rope, cut, remove] { keeps_ropes(old @ropes, @ropes) }
+  // The exceptions add, alter or take away ropes, and each says just which.
+  claim every method except [tie_off, add_rope, resize, cut, remove] { keeps_ropes(old @ropes, @ropes) }
   // Nothing but a winch moves rope onto a drum or off it.
-  claim every method except [tie_off, add_rope, cut, remove, turn_winches] {
+  claim every method except [tie_off, add_rope, resize, cut, remove, turn_winches] {
     every i, was in old @ropes { @ropes[i].stock == was.stock }
   }
 
@@ -181,6 +181,28 @@ pub fn Rig.add_rope(edit self, start: PartId, route: Route, finish: PartId) -> i
 }
 
 pub fn Rig.next_rope_id(self) -> RopeId { first_unused(@ropes.map(rope => rope.id)) }
+
+pub fn Rig.rope(self, id: RopeId) -> read Rope { @ropes[@place_of(id)] }
+
+fn Rig.place_of(self, id: RopeId) -> Size {
+  @ropes.find_where(rope => rope.id == id) else panic("there's no rope {id}")
+}
+
+// Makes one rope this many mils longer.
+pub fn Rig.resize(edit self, id: RopeId, amount: Int) {
+  claim @ropes.size == old @ropes.size and identical(@parts, old @parts)
+  claim every i, was in old @ropes {
+    now = @ropes[i]
+    identical(now, Rope { ..was, stock: now.stock })
+      and now.stock.coiled == was.stock.coiled
+      and now.stock.length == was.stock.length + (if was.id == id { amount } else { 0 })
+  }
+
+  @ropes[@place_of(id)].stock.splice(amount)
+}
+
+// Until the next tick, the rope's pull is worked out from its stretch.
+pub fn Rig.forget_tension(edit self, id: RopeId) { _ = @loads.swap_remove(:rope(id)) }
 
 pub fn Rig.cut(edit self, id: RopeId) {
   claim identical(@ropes, (old @ropes).filter(rope => rope.id != id))

@@ -7,7 +7,7 @@ pub const mils_per_foot = 12_000
 
 pub type Mils = Size
 
-// A rope's length is fixed when it's cut. Each bit of it is out in the shaft or coiled on a winch.
+// A rope's length changes only when it's spliced. Each bit of it is out in the shaft or coiled on a winch.
 pub type Stock { pub readonly length: Int, pub readonly out: Int, pub readonly coiled: Int }
   claim @out + @coiled == @length
   claim @out >= 0 and @coiled >= 0
@@ -32,6 +32,15 @@ pub fn Stock.haul(edit self, amount: Int) -> Int {
   @out -= moved
   @coiled += moved
   moved
+}
+
+// Adds to the rope that's out, or cuts some off if the amount is negative.
+pub fn Stock.splice(edit self, amount: Int) {
+  require @out + amount >= 0
+  claim @length == old @length + amount and @coiled == old @coiled
+
+  @out += amount
+  @length += amount
 }
 
 pub fn to_feet(mils: Int) -> F64 { F64(mils) / F64(mils_per_foot) }
