@@ -1,5 +1,7 @@
 // The rig that's on show, the changes that can be made to it, and the clock that moves it.
 import extra/undo { History }
+import widgets/toasts
+import ./rules/alteration { Alteration, Alterations, Gauge, Halt }
 import ./rules/carry { Carry }
 import ./rules/hand { Hand }
 import ./rules/motion
@@ -24,26 +26,33 @@ pub type Holding =
   | rope(Thread)
   | spring(start: PartId)
 
-// A drag or a slider makes many small changes, which Undo takes back together.
-type Change = single | drag | weight(PartId) | stiffness(SpringId)
+// A drag, a slider or a run of presses makes many small changes, which Undo takes back together.
+type Change = single | drag | weight(PartId) | stiffness(SpringId) | length(RopeId)
 
 const most_steps = 100
 
 // What's kept of a scene that isn't on show. A paused rig is kept whole, since a save leaves out
-// its tensions and the rest of a haul.
-data Aside { history: History<Rig> = History<Rig>.new(most_steps), paused_rig: Rig? = none }
+// its tensions and the rest of a haul. So is one whose ropes are changing, since a save can be lost.
+data Aside {
+  history: History<Rig> = History<Rig>.new(most_steps),
+  rig: Rig? = none,
+  was_paused: Bool = false,
+  alterations: Alterations = Alterations(),
+}
 
 pub var scene = Scene.three_cars
 pub var rig = shelf.take_down(:three_cars)
 pub var is_paused = shelf.is_paused(:three_cars)
 pub var holding = Holding.nothing
+pub var alterations = Alterations()
 pub var selection: Thing? = none
 pub var history = History<Rig>.new(most_steps)
 var latest_change = Change.single
 var carrying = Carry {}
 var set_aside = Map<Scene, Aside>()
 
-// A drag or a haul has begun. The clock carries it out, so it has to be saved again when it ends.
+// A drag, a haul or a change of length has begun. The clock carries it out, so it has to be saved
+// again when it ends.
 var is_under_way = false
 
 pub live hand: Hand? = match @holding {
@@ -65,11 +74,14 @@ pub fn open(chosen: Scene) {
   aside = @set_aside.swap_remove(chosen) else Aside {}
   @set_aside[@scene] = Aside {
     history: replace(edit @history, aside.history),
-    paused_rig: if @is_paused { @rig } else { none },
+    rig: if @is_paused or not @alterations.is_empty() { @rig } else { none },
+    was_paused: @is_paused,
+    alterations: @alterations,
   }
 
   @scene = chosen
-  load(aside.paused_rig)
+  @alterations = aside.alterations
+  load(aside.rig, aside.was_paused)
 }
 
 // A lever that's held down would never hear that it was let go.
@@ -84,25 +96,28 @@ pub fn give_way(changed: Scene) {
   _ = @set_aside.swap_remove(changed)
   if changed != @scene { return }
   @history.clear()
-  load(none)
+  @alterations.clear()
+  load(none, false)
 }
 
-// Shows the scene as it was left paused, or else as it was last saved, here or in another tab.
-fn load(take paused_rig: Rig?) {
-  @is_paused = paused_rig is not none or shelf.is_paused(@scene)
-  @rig = paused_rig else shelf.take_down(@scene)
+// Shows the scene as it was kept, or else as it was last saved, here or in another tab.
+fn load(take kept: Rig?, was_paused: Bool) {
+  @is_paused = was_paused or shelf.is_paused(@scene)
+  @rig = kept else shelf.take_down(@scene)
   clear_hands()
   @is_under_way = is_being_worked()
 }
 
 pub fn reset() {
   change(:single, it => it = @scene.rig())
+  @alterations.clear()
   clear_hands()
 }
 
 pub fn go_back() {
   stop_winches()
   if not @history.undo(edit @rig) { return }
+  @alterations.clear()
   clear_hands()
   save()
 }
@@ -110,6 +125,7 @@ pub fn go_back() {
 pub fn go_forward() {
   stop_winches()
   if not @history.redo(edit @rig) { return }
+  @alterations.clear()
   clear_hands()
   save()
 }
@@ -140,7 +156,7 @@ fn save_progress() {
 }
 
 fn is_being_worked() -> Bool {
-  @hand is not none or @rig.ropes.any(rope => rope.winch.lever != :hold)
+  @hand is not none or not @alterations.is_empty() or @rig.ropes.any(rope => rope.winch.lever != :hold)
 }
 
 pub fn toggle_pause() {
@@ -226,6 +242,7 @@ pub fn remove(thing: Thing) {
     :spring(id) => it.springs.retain(spring => spring.id != id)
   })
 
+  @alterations.retain((id, _) => @rig.ropes.any(rope => rope.id == id))
   clear_hands()
 }
 
@@ -251,6 +268,33 @@ pub fn set_stiffness(id: SpringId, stiffness: Stiffness) {
   })
 }
 
+// Makes a rope this many mils longer. A press that can do nothing is no step for Undo.
+pub fn lengthen(id: RopeId, mils: Int) {
+  if @is_paused { return lengthen_at_once(id, mils) }
+  if not @alterations.has(id) and Gauge(@rig, id).limit(mils) is (0, some(halt)) {
+    return report(id, halt)
+  }
+
+  change(:length(id), _ => {})
+  @is_under_way = true
+  @alterations.get_or_insert(id, Alteration {}).left += mils
+}
+
+fn lengthen_at_once(id: RopeId, mils: Int) {
+  wanted = mils + (@alterations.swap_remove(id)?.left else 0)
+  (amount, halt) = Gauge(@rig, id).limit_paused(wanted)
+  if halt is some(why) { report(id, why) }
+  if amount == 0 { return }
+  change(:length(id), it => {
+    it.resize(id, amount)
+    it.forget_tension(id)
+  })
+}
+
+fn report(id: RopeId, halt: Halt) {
+  toasts.show("{@rig.rope(id).name()}: {halt.reason}", kind: :warning)
+}
+
 pub fn send(car: PartId, floor: Floor) { change(:single, it => it.send(car, floor)) }
 
 pub fn set_lever(id: RopeId, lever: Lever, ticks: Int? = none) {
@@ -269,11 +313,12 @@ pub fn stop_winches() {
   save_progress()
 }
 
-// A paused rig has to open as it stood, even if a part was still in the hand.
+// A paused rig has to open as it stood, even if a part was still in the hand, and a rope at the
+// length that it had come to.
 task save_on_leaving {
   loop {
     await Window.wait_for(["pagehide"])
-    if @is_paused { save_progress() }
+    if @is_paused or not @alterations.is_empty() { save_progress() }
   }
 }
 
@@ -295,7 +340,9 @@ fn advance(ticks: Int) {
   grip = copy @hand
   if not @is_paused {
     for _ in 0..ticks {
-      motion.step(edit @rig, grip)
+      for (id, halt) in alteration.plan(edit @alterations, @rig) { report(id, halt) }
+      motion.step(edit @rig, grip, @alterations)
+      alteration.carry_out(edit @alterations, edit @rig)
       if edit @holding is :rope(thread) { thread.catch_up(@rig.parts) }
     }
   } else if grip is some(held) {

@@ -88,3 +88,21 @@ pub fn open_sagging_rope() -> BrowserTab {
   expect tab.texts(css(".state")) == ["Slack by 6 ft 0 in"]
   tab
 }
+
+// Rope 1 is strung between rings at (15, 20) and (25, 20).
+pub fn open_tight_rope() -> BrowserTab {
+  tab = open_scene("Your own")
+  add(tab, "Ring", 15.0, 20.0)
+  add(tab, "Ring", 25.0, 20.0)
+  tie(tab, [(15.0, 20.0), (25.0, 20.0)])
+  tab
+}
+
+// The first number in an element, as in "Pulling 1,250 lb".
+pub fn number_in(tab: BrowserTab, target: Str) -> F64 {
+  text = tab.texts(target)[0].replace(",", "")
+  text.words().list().filter_map(word => word.to_float()).first() else panic("{target} has no number")
+}
+
+// What the cards say that the ropes are doing, and how long the open one is.
+pub fn readout(tab: BrowserTab) -> List<Text> { tab.texts(css(".state, .ledger")) }

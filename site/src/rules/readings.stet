@@ -5,7 +5,7 @@ import ./forces { rope_stiffness }
 import ./rig { Rig, Spring, spare_rope }
 import ./rope { Rope }
 import ./route { Side, Wrap }
-import ./stock { Stock }
+import ./stock { Stock, mils_per_inch }
 
 const mils_per_tenth_yard = 3600
 
@@ -32,10 +32,19 @@ pub fn hauled(stock: Stock) -> Text {
   if tenths < 0 { "{yards(-tenths)} paid out" } else { "{yards(tenths)} hauled" }
 }
 
+// A length to the nearest inch.
+pub fn length(mils: Int) -> Text { feet_and_inches(in_inches(mils)) }
+
+fn in_inches(mils: Int) -> Int { (mils + mils_per_inch / 2) / mils_per_inch }
+
+fn feet_and_inches(inches: Int) -> Text {
+  if inches < 12 { "{inches} in" } else { "{inches / 12} ft {inches % 12} in" }
+}
+
 pub fn distance(feet: F64) -> Text {
   tenths = (feet * 120.0).round().to_int_clamped(0, 1 << 40)
   inches = (tenths + 5) / 10
-  if inches < 24 { "{tenths / 10}.{tenths % 10} in" } else { "{inches / 12} ft {inches % 12} in" }
+  if inches < 24 { "{tenths / 10}.{tenths % 10} in" } else { feet_and_inches(inches) }
 }
 
 pub fn pounds(amount: F64) -> Text { "{amount.abs().round().to_int_clamped().with_commas()} lb" }

@@ -3,6 +3,7 @@
 import json { Json }
 
 // A mil is a thousandth of an inch.
+pub const mils_per_inch = 1000
 pub const mils_per_foot = 12_000
 
 pub type Mils = Size

@@ -9,6 +9,7 @@
 .gauge div { height: 100%; background: var(--dye) }
 .ledger { color: var(--muted-foreground) }
 .ledger b { color: var(--foreground) }
+.steps { display: grid; grid-template-columns: repeat(4, 1fr); gap: .35rem; touch-action: manipulation }
 
 .itinerary { margin: 0; padding: 0; list-style: none; counter-reset: wheel; background: linear-gradient(var(--dye) 0 0) .5rem 50% / 2px calc(100% - 1.4rem) no-repeat }
 li { display: flex; align-items: center; gap: .6rem; margin: 0; min-height: 1.4rem }

@@ -3,6 +3,14 @@ import icons { Icon }
 import ../bench
 import ../rules/readings { yards }
 import ../rules/rope { Rope }
+import ../rules/stock { mils_per_foot, mils_per_inch }
+
+table Step | label: Str | mils: Int {
+  foot_less | "−1 ft" | -mils_per_foot
+  inch_less | "−1 in" | -mils_per_inch
+  inch_more | "+1 in" | mils_per_inch
+  foot_more | "+1 ft" | mils_per_foot
+}
 
 pub view Ropes() {
   <section class="ropes" aria-label="Ropes">
@@ -46,7 +54,18 @@ view Length(rope: Rope) {
       <b>{yards(@ledger.total)}</b>
     </p>
   } else {
-    <p class="ledger"><b>{yards(@ledger.total)}</b> " long"</p>
+    <p class="ledger">
+      <b>{readings.length(rope.stock.length)}</b>
+      " long"
+      if bench.alterations.get(rope.id)?.left is some(left) and left.abs() >= mils_per_inch / 2 {
+        ", {readings.length(left.abs())} to {if left < 0 { "take in" } else { "let out" }}"
+      }
+    </p>
+    <div class="steps" role="group" aria-label="Length of {rope.name()}">
+      for step in Step.all {
+        <button class="small" on.click={bench.lengthen(rope.id, step.mils)}>{step.label}</button>
+      }
+    </div>
   }
 }
 

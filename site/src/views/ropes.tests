@@ -15,7 +15,7 @@ test "a rope lists its wheels in order, with the side of each" {
   ]
   tab.click(css(".summary", showing: "Rope 1"))
   expect tab.texts(css(".itinerary li")) == ["From Piano 1", "To Pulley A"]
-  expect tab.texts(css(".ledger")) == ["1.0 yd long"]
+  expect tab.texts(css(".ledger")) == ["3 ft 0 in long"]
   tab.click("Your own")
   expect tab.is_visible("There are no ropes yet.")
 }
