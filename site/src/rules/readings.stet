@@ -35,6 +35,19 @@ pub fn hauled(stock: Stock) -> Text {
 // A length to the nearest inch.
 pub fn length(mils: Int) -> Text { feet_and_inches(in_inches(mils)) }
 
+// How many inches a rope has gained. It's the difference between the lengths as they're shown.
+fn inches_gained(before: Stock, after: Stock) -> Int {
+  claim -1000 < result * 1000 - (after.length - before.length) < 1000
+
+  in_inches(after.length) - in_inches(before.length)
+}
+
+pub fn splice(before: Stock, after: Stock) -> Text {
+  inches = inches_gained(before, after)
+  if inches == 0 { return "the same length as before" }
+  "{feet_and_inches(inches.abs())} {if inches > 0 { "spliced in" } else { "cut off" }}"
+}
+
 fn in_inches(mils: Int) -> Int { (mils + mils_per_inch / 2) / mils_per_inch }
 
 fn feet_and_inches(inches: Int) -> Text {

@@ -6,6 +6,9 @@ import ./vector { Vector }
 
 expect distance(-0.001) == "0.0 in" and distance(0.78) == "9.4 in" and distance(8.99) == "9 ft 0 in"
 expect length(196_800) == "16 ft 5 in" and length(11_500) == "1 ft 0 in" and length(6499) == "6 in"
+expect splice(Stock(100_400, 0), Stock(103_600, 0)) == "4 in spliced in"
+expect splice(Stock(9000, 720_000), Stock(21_000, 0)) == "59 ft 0 in cut off"
+expect splice(Stock(100_400, 0), Stock(100_100, 0)) == "the same length as before"
 expect pounds(1249.6) == "1,250 lb"
 expect ledger(Stock(1800, 1800)) == Ledger { out: 0, coiled: 1, total: 1 }
 expect hauled(Stock(0, spare_rope + 54_000)) == "1.5 yd hauled"

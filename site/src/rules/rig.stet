@@ -1,6 +1,7 @@
 // Everything that's in the shaft, and the ways to add to it and take from it.
 import json { Json }
 import ./landing { Landing }
+import ./loose_end { LooseEnd }
 import ./motion { Source }
 import ./part { Kind, Mount, Part, Parts, nothing_moves }
 import ./rope { Rope, RopeId }
@@ -63,9 +64,11 @@ pub type Rig {
     every earlier in 0..later { @ropes[earlier].id != @ropes[later].id }
   }
   // The exceptions add, alter or take away ropes, and each says just which.
-  claim every method except [tie_off, add_rope, resize, cut, remove] { keeps_ropes(old @ropes, @ropes) }
+  claim every method except [tie_off, add_rope, move_end, resize, cut, remove] {
+    keeps_ropes(old @ropes, @ropes)
+  }
   // Nothing but a winch moves rope onto a drum or off it.
-  claim every method except [tie_off, add_rope, resize, cut, remove, turn_winches] {
+  claim every method except [tie_off, add_rope, move_end, resize, cut, remove, turn_winches] {
     every i, was in old @ropes { @ropes[i].stock == was.stock }
   }
 
@@ -98,6 +101,19 @@ spec fn Rig.can_tie(self, one: PartId, other: PartId) -> Bool {
       not (rope.finish == one and @is_winch(one))
         and not (rope.finish == other and @is_winch(other))
     }
+}
+
+// The ends differ, and the new one isn't a second winch or another rope's.
+spec fn Rig.can_retie(self, id: RopeId, kept: PartId, part: PartId) -> Bool {
+  part != kept
+    and (not @is_winch(part)
+      or (not @is_winch(kept) and every rope in @ropes { rope.id == id or rope.finish != part }))
+}
+
+// A drum keeps what it had, a new one comes with 20 yards, and nothing else holds any.
+spec fn Rig.due_on_drum(self, was: Rope, now: Rope) -> Int {
+  if not @is_winch(now.finish) { return 0 }
+  if now.finish == was.finish { was.stock.coiled } else { 720_000 }
 }
 
 spec fn joins(rope: Rope, one: PartId, other: PartId) -> Bool {
@@ -168,6 +184,11 @@ pub fn Rig.add_rope(edit self, start: PartId, route: Route, finish: PartId) -> i
   if @is_winch_in_use(start) or @is_winch_in_use(finish) { fail Refusal.winch_in_use }
 
   id = @next_rope_id()
+  @ropes.push(@cut_to_fit(id, start, route, finish))
+  id
+}
+
+fn Rig.cut_to_fit(self, id: RopeId, start: PartId, route: Route, finish: PartId) -> Rope {
   var rope = if @is_winch(start) {
     Rope { id, start: finish, route: route.reversed(), finish: start, stock: Stock(0, 0) }
   } else {
@@ -176,8 +197,45 @@ pub fn Rig.add_rope(edit self, start: PartId, route: Route, finish: PartId) -> i
 
   needed = to_mils(rope.follow(@parts).length)
   rope.stock = Stock(needed, if @is_winch(rope.finish) { spare_rope } else { 0 })
-  @ropes.push(rope)
-  id
+  rope
+}
+
+// Leads a loose end to a part, and ties it there. Returns false if that's just where it was.
+pub fn Rig.move_end(edit self, take loose: LooseEnd, part: PartId) -> ignorable Bool {
+  claim if fails or not result { identical(self, old self) }
+  claim @ropes.size == old @ropes.size and identical(@parts, old @parts)
+  claim every i, was in old @ropes {
+    if was.id != old loose.rope {
+      identical(@ropes[i], was)
+    } else {
+      kept = was.part_at((old loose.end).other())
+      succeeds == (old self).can_retie(was.id, kept, part)
+        and (fails or (joins(@ropes[i], kept, part) and @ropes[i].id == was.id))
+        and (fails or not result or @ropes[i].stock.coiled == @due_on_drum(was, @ropes[i]))
+    }
+  }
+
+  place = @place_of(loose.rope)
+  was = copy @ropes[place]
+  kept = was.part_at(loose.end.other())
+  if part == kept { fail Refusal.same_part }
+  if @is_winch(part) and @is_winch(kept) { fail Refusal.two_winches }
+  if @is_winch(part) and @ropes.any(rope => rope.finish == part and rope.id != was.id) {
+    fail Refusal.winch_in_use
+  }
+
+  loose.thread.lead(@parts[part].eye(), @parts)
+  (start, finish) = if loose.end == :start { (part, kept) } else { (kept, part) }
+  var now = @cut_to_fit(was.id, start, loose.route(), finish)
+  if part == was.part_at(loose.end) and now.route.is_like(was.route) { return false }
+  if now.finish == was.finish and @is_winch(now.finish) {
+    now.stock = Stock(now.stock.out, was.stock.coiled)
+    now.winch = was.winch
+  }
+
+  @ropes[place] = now
+  @forget_tension(was.id)
+  true
 }
 
 pub fn Rig.next_rope_id(self) -> RopeId { first_unused(@ropes.map(rope => rope.id)) }

@@ -21,7 +21,12 @@ pub data Rope {
 
 pub Rope is Json
 
+pub type RopeEnd = start | finish
+
+pub fn RopeEnd.other(self) -> RopeEnd { if self == :start { :finish } else { :start } }
+
 pub fn Rope.name(self) -> Text { "Rope {@id}" }
+pub fn Rope.part_at(self, end: RopeEnd) -> PartId { if end == :start { @start } else { @finish } }
 pub fn Rope.is_tied_to(self, id: PartId) -> Bool { @start == id or @finish == id }
 pub fn Rope.wraps(self, id: PartId) -> Bool { @route.wraps.any(wrap => wrap.wheel == id) }
 

@@ -1,5 +1,6 @@
 // The ordered list of the wheels that a rope wraps, and the side on which it passes each one.
 import json { Json }
+import math { pi }
 
 pub type PartId = Int
 
@@ -73,4 +74,16 @@ pub fn Route.reversed(self) -> Route {
   }
 
   Route { wraps: @wraps.reversed().map(wrap => Wrap { ..wrap, side: wrap.side.opposite() }) }
+}
+
+// Both pass the same wheels on the same sides, and neither makes a lap that the other doesn't.
+pub fn Route.is_like(self, other: Route) -> Bool {
+  if @wraps.size != other.wraps.size { return false }
+  for i, wrap in @wraps {
+    twin = other.wraps[i]
+    if wrap.wheel != twin.wheel or wrap.side != twin.side { return false }
+    if (wrap.angle - twin.angle).abs() > pi { return false }
+  }
+
+  true
 }

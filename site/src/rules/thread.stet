@@ -7,7 +7,7 @@ import ./vector { Vector }
 const stride = 0.2
 
 // The tip slides round a wheel at this distance from its center.
-const clearance = groove_radius + 0.03
+pub const clearance = groove_radius + 0.03
 
 // The tip is in the hand, unless the hand is over a wheel.
 pub data Thread { start: PartId, route: Route, hand: Vector, tip: Vector }
