@@ -4,11 +4,14 @@ import widgets/toasts
 import ./rules/alteration { Alteration, Alterations, Gauge, Halt }
 import ./rules/carry { Carry }
 import ./rules/hand { Hand }
+import ./rules/lie { Lie }
+import ./rules/loose_end { LooseEnd }
 import ./rules/motion
 import ./rules/part { Kind, Mount, Part, Pounds }
 import ./rules/picking { Thing }
+import ./rules/readings
 import ./rules/rig { Rig, SpringId, Stiffness }
-import ./rules/rope { RopeId }
+import ./rules/rope { Rope, RopeEnd, RopeId }
 import ./rules/route { PartId }
 import ./rules/scenes { Scene }
 import ./rules/shaft { Floor }
@@ -25,6 +28,7 @@ pub type Holding =
   | arriving(Hand, ticks_left: Int)
   | rope(Thread)
   | spring(start: PartId)
+  | end(LooseEnd)
 
 // A drag, a slider or a run of presses makes many small changes, which Undo takes back together.
 type Change = single | drag | weight(PartId) | stiffness(SpringId) | length(RopeId)
@@ -65,6 +69,28 @@ pub live tied_end: PartId? = match @holding {
   :rope(thread) => thread.start
   :spring(start) => start
   else => none
+}
+
+// Time stands still while an end is loose, whatever the scene's own pause.
+pub live has_loose_end = @holding is :end(_)
+
+// The rope that doesn't lie as the rig has it. Asking this first saves redrawing all the others
+// whenever the hand moves.
+live held_rope: RopeId? = match @holding {
+  :end(loose) => loose.rope
+  else => none
+}
+
+pub fn loose_end_of(id: RopeId) -> RopeEnd? {
+  if @held_rope == id and @holding is :end(loose) { loose.end } else { none }
+}
+
+pub fn lie_of(rope: Rope) -> Lie {
+  if @held_rope != rope.id { return rope.lie(@rig.parts) }
+  match @holding {
+    :end(loose) => loose.lie(@rig.parts)
+    else => rope.lie(@rig.parts)
+  }
 }
 
 pub fn open(chosen: Scene) {
@@ -221,7 +247,13 @@ pub fn add_part(kind: Kind, near: Vector, mount: Mount) {
 pub fn start_rope(id: PartId) { @holding = :rope(@rig.start_thread(id)) }
 pub fn start_spring(id: PartId) { @holding = :spring(id) }
 
+pub fn untie(id: RopeId, end: RopeEnd) {
+  select(:rope(id))
+  @holding = :end(LooseEnd(@rig.rope(id), end, @rig.parts))
+}
+
 pub fn lead_rope(point: Vector) {
+  if edit @holding is :end(loose) { loose.thread.lead(point, @rig.parts) }
   if edit @holding is :rope(thread) { thread.lead(point, @rig.parts) }
 }
 
@@ -229,10 +261,20 @@ pub fn tie_off(id: PartId) {
   match copy @holding {
     :rope(thread) => change(:single, it => @selection = :rope(it.tie_off(thread, id)))
     :spring(start) => change(:single, it => @selection = :spring(it.add_spring(start, id)))
+    :end(loose) => retie(loose, id)
     else => return
   }
 
   empty_hand()
+}
+
+fn retie(loose: LooseEnd, part: PartId) {
+  was = copy @rig.rope(loose.rope)
+  var next = copy @rig
+  if not next.move_end(loose, part) { return }
+  change(:single, it => it = copy next)
+  _ = @alterations.swap_remove(was.id)
+  toasts.show("{was.name()}: {readings.splice(was.stock, next.rope(was.id).stock)}")
 }
 
 pub fn remove(thing: Thing) {
@@ -299,6 +341,7 @@ pub fn send(car: PartId, floor: Floor) { change(:single, it => it.send(car, floo
 
 pub fn set_lever(id: RopeId, lever: Lever, ticks: Int? = none) {
   if lever != :hold {
+    if @has_loose_end { return }
     if @is_paused { toggle_pause() }  // A winch can't turn while time stands still.
     change(:single, _ => {})
     @is_under_way = true
@@ -337,6 +380,7 @@ task keep_time {
 }
 
 fn advance(ticks: Int) {
+  if @has_loose_end { return }
   grip = copy @hand
   if not @is_paused {
     for _ in 0..ticks {

@@ -3,6 +3,7 @@ import widgets/toasts
 import ./bench
 import ./rules/picking
 import ./rules/rig { Refusal }
+import ./rules/rope { RopeEnd, RopeId }
 import ./rules/route { PartId }
 import ./rules/shaft
 import ./rules/vector { Vector }
@@ -47,6 +48,7 @@ pub var is_cursor_keyed = false
 pub live hint: Text = match bench.holding {
   :rope(_) => "Lead it round the wheels, and click a part to tie it off. To give up, choose Hand or press Escape."
   :spring(_) => "Click another part to hook it on. To give up, choose Hand or press Escape."
+  :end(_) => "Time stands still. Lead the end round the wheels, and click a part to tie it. To give up, choose Hand or press Escape."
   else => @tool.hint
 }
 
@@ -61,7 +63,7 @@ pub fn press(pointer: Int, point: Vector) {
   @pressed_by = pointer
   aim(point)
   match @tool {
-    :hand => grab(point)
+    :hand => if bench.has_loose_end { bench.lead_rope(point) } else { grab(point) }
     :rope | :spring => if bench.tied_end is none { tie_on(point) } else { bench.lead_rope(point) }
     else => {}
   }
@@ -80,7 +82,7 @@ pub fn release(pointer: Int, point: Vector) {
   if @pressed_by != pointer { return }
   @pressed_by = none
   match @tool {
-    :hand => bench.let_go()
+    :hand => if bench.has_loose_end { tie_off(point) } else { bench.let_go() }
     :rope | :spring => tie_off(point)
     else => place(point)
   }
@@ -91,6 +93,15 @@ pub fn choose_by_key(chosen: Tool) {
   if chosen == :hand { return }
   Window.focus("shaft")
   if @visited is none { steer(Vector {}) }
+}
+
+// The focus goes to the shaft for the arrow keys, and that brings it into view on a phone.
+pub fn untie(id: RopeId, end: RopeEnd, by_key: Bool) {
+  choose(:hand)
+  bench.untie(id, end)
+  if bench.holding is :end(loose) { aim(loose.thread.tip) }
+  @is_cursor_keyed = by_key
+  Window.focus("shaft")
 }
 
 pub fn steer(by: Vector) {
@@ -111,7 +122,7 @@ pub fn visit(id: PartId) {
   if @followed is not none { return }
   move(keyboard, copy bench.rig.parts[id].position)
   @visited = id
-  if @tool == :hand { bench.select(:part(id)) }
+  if @tool == :hand and not bench.has_loose_end { bench.select(:part(id)) }
 }
 
 // A part is on its way from the tray, and is over this point if it has reached the shaft.
@@ -159,9 +170,8 @@ fn tie_on(point: Vector) {
 
 // Letting go anywhere else leaves the end in the hand, so it can be led by a drag or by clicks.
 fn tie_off(point: Vector) {
-  start = bench.tied_end else return
   id = picking.part_at(bench.rig, point) else return
-  if id == start { return }
+  if not bench.has_loose_end and (bench.tied_end is none or bench.tied_end == id) { return }
   bench.tie_off(id) catch refusal { return explain(refusal) }
   @tool = :hand
 }

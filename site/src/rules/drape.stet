@@ -3,9 +3,10 @@
 // pulley is caught by the rope as it's drawn.
 import math { pi, tau }
 import ./course { Course, Span, arc }
+import ./lie { Leg, Lie }
 import ./part { Parts, groove_radius }
 import ./rope { Rope }
-import ./route { Side }
+import ./route { Route, Side }
 import ./shaft
 import ./vector { Vector }
 
@@ -30,36 +31,45 @@ pub data Sag {
 // `spare` is the length that's left over for a heap.
 data Bight { last: Size, sags: List<Sag>, spare: F64 }
 
-pub fn drape(rope: Rope, parts: Parts) -> List<Vector> {
-  tight = rope.course(parts)
+pub fn drape(rope: Rope, parts: Parts) -> List<Vector> { drape_lie(rope.lie(parts), parts) }
+
+pub fn drape_lie(lie: Lie, parts: Parts) -> List<Vector> {
   var points = List<Vector>()
-  for bight in bights(rope, tight, parts) {
-    points.append(bight.outline())
-    wrap = rope.route.wraps.get(bight.last) else break
-    points.append(arc(wrap, parts[wrap.wheel].position, tight.spans[bight.last].to()))
+  for leg in lie.legs {
+    for bight in bights(leg, slack_per_share_of(lie), parts) {
+      points.append(bight.outline())
+      wrap = leg.route.wraps.get(bight.last) else break
+      points.append(arc(wrap, parts[wrap.wheel].position, leg.course.spans[bight.last].to()))
+    }
   }
 
   points
 }
 
 pub fn sags_of(rope: Rope, parts: Parts) -> List<Sag> {
-  bights(rope, rope.course(parts), parts).flat_map(bight => bight.sags)
+  lie = rope.lie(parts)
+  bights(lie.legs[0], slack_per_share_of(lie), parts).flat_map(bight => bight.sags)
+}
+
+fn slack_per_share_of(lie: Lie) -> F64 {
+  shares = math.sum_of(lie.legs, leg => math.sum_of(leg.course.spans, share_of_slack))
+  -lie.stretch / max(shares, 1e-9)
 }
 
 fn Bight.outline(self) -> List<Vector> {
   with_heap([@sags[0].drawn[0]] + @sags.flat_map(sag => sag.drawn[1..].list()), @spare)
 }
 
-fn bights(rope: Rope, tight: Course, parts: Parts) -> List<Bight> {
-  slack_per_share = -rope.stretch(tight) / max(math.sum_of(tight.spans, share_of_slack), 1e-9)
+fn bights(leg: Leg, slack_per_share: F64, parts: Parts) -> List<Bight> {
+  Leg { route, course: tight } = leg
   var found = List<Bight>(), first = 0
   for last, span in tight.spans {
-    if rope.route.wraps.get(last) is some(wrap) and tight.passes_under(last, wrap) { continue }
+    if route.wraps.get(last) is some(wrap) and tight.passes_under(last, wrap) { continue }
     slack = slack_per_share * math.sum_of(tight.spans[first..=last], share_of_slack)
     if first == last {
       found.push(hang(span, last, slack))
     } else {
-      sags = between_holds(rope, tight, first, last, parts)
+      sags = between_holds(route, tight, first, last, parts)
       found.push(fitted(last, sags, slack, shaft.height * sag_per_drop, looping))
     }
 
@@ -140,10 +150,10 @@ fn sagging(span: Span, depth: F64) -> List<Vector> {
 
 // A rope that passes under a wheel falls away from its lower half. Wherever it lies on the upper
 // half, it's held.
-fn between_holds(rope: Rope, tight: Course, first: Size, last: Size, parts: Parts) -> List<Sag> {
+fn between_holds(route: Route, tight: Course, first: Size, last: Size, parts: Parts) -> List<Sag> {
   var sags = List<Sag>(), sag = Sag { span: first, tight: [tight.spans[first].from] }
   for place in first..last {
-    wrap = rope.route.wraps[place]
+    wrap = route.wraps[place]
     (center, arrival) = (parts[wrap.wheel].position, tight.spans[place].to())
     var span = place
     for point in [arrival] + arc(wrap, center, arrival) + [tight.spans[place + 1].from] {

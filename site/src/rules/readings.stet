@@ -2,6 +2,7 @@
 import math { tau }
 import ./course { Course }
 import ./forces { rope_stiffness }
+import ./lie { Leg }
 import ./rig { Rig, Spring, spare_rope }
 import ./rope { Rope }
 import ./route { Side, Wrap }
@@ -92,11 +93,10 @@ pub fn spring_state(rig: Rig, spring: Spring) -> Text {
 // How a rope passes one wheel, as in "Over Pulley B".
 pub data Pass { words: Text, side: Side }
 
-pub fn passes(rig: Rig, rope: Rope) -> List<Pass> {
-  course = rope.course(rig.parts)
-  List.filled_by(rope.route.wraps.size, place => {
-    wrap = rope.route.wraps[place]
-    way = way_past(course, place, wrap)
+pub fn passes(rig: Rig, leg: Leg) -> List<Pass> {
+  List.filled_by(leg.route.wraps.size, place => {
+    wrap = leg.route.wraps[place]
+    way = way_past(leg.course, place, wrap)
     Pass { words: "{way} {rig.parts[wrap.wheel].name()}", side: wrap.side }
   })
 }

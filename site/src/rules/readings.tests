@@ -25,7 +25,7 @@ test "a rope is said to pass on the side where it lies" {
   low = rig.add(:ring, Vector(x, 10.0), :pinned)
   high = rig.add(:ring, Vector(x, 30.0), :pinned)
   rig.add_rope(low, Route([Wrap { wheel, side, angle }]), high)
-  expect passes(rig, rig.ropes[0]) == [Pass { words, side }]
+  expect passes(rig, rig.ropes[0].lie(rig.parts).legs[0]) == [Pass { words, side }]
 }
 
 test "where everything is pinned, a change gives the readings that the next tick will" {

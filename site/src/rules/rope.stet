@@ -1,5 +1,6 @@
 import json { Json }
 import ./course { Course }
+import ./lie { Leg, Lie }
 import ./part { Parts }
 import ./route { PartId, Route }
 import ./stock { Stock, to_feet }
@@ -40,6 +41,11 @@ pub fn Rope.follow(edit self, parts: Parts) -> ignorable Course {
 
 // How many feet longer its course is than the rope that's out. That's negative if it has slack.
 pub fn Rope.stretch(self, course: Course) -> F64 { course.length - to_feet(@stock.out) }
+
+pub fn Rope.lie(self, parts: Parts) -> Lie {
+  course = @course(parts)
+  Lie { stretch: @stretch(course), legs: [Leg { route: @route, course }] }
+}
 
 // The parts that it touches, from start to finish. Each span runs from one of these to the next.
 pub fn Rope.stops(self) -> List<PartId> {

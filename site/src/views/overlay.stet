@@ -3,8 +3,9 @@ import ../bench
 import ../gestures
 import ../rules/carry
 import ../rules/course { Course }
-import ../rules/drape { drape }
+import ../rules/drape { drape_lie }
 import ../rules/hand { Hand }
+import ../rules/lie { Lie }
 import ../rules/part { Part }
 import ../rules/picking
 import ../rules/readings
@@ -28,16 +29,17 @@ pub view Overlay() {
         <circle class="tip" transform={picture.moved_to(point)} r="4"/>
       }
       if bench.holding is :spring(start) { <Coil from={bench.rig.parts[start].eye()} to={point}/> }
-      if gestures.tool is :rope | :spring and picking.part_at(bench.rig, point) is some(id) {
+      is_tying = gestures.tool is :rope | :spring or bench.has_loose_end
+      if is_tying and picking.part_at(bench.rig, point) is some(id) {
         <Halo part={bench.rig.parts[id]}/>
       }
     }
     if bench.holding is :rope(thread) { <Threading thread={thread}/> }
     for rope in bench.rig.ropes {
-      if bench.selection == :rope(rope.id) {
-        <path class="glow" d={picture.path(drape(rope, bench.rig.parts))}/>
-        <WrapNumbers route={rope.route} course={rope.course(bench.rig.parts)}/>
-      }
+      if bench.selection == :rope(rope.id) { <Highlight lie={bench.lie_of(rope)}/> }
+    }
+    if bench.holding is :end(loose) {
+      <circle class="tip" transform={picture.moved_to(loose.thread.tip)} r="3"/>
     }
     for spring in bench.rig.springs {
       if bench.selection == :spring(spring.id) {
@@ -59,6 +61,11 @@ view Meters() {
     below = part.position - Vector(0.0, 3.9)
     <g class="meter"><Tag at={below} text="up {readings.distance(part.height())}"/></g>
   }
+}
+
+view Highlight(lie: Lie) {
+  <path class="glow" d={picture.path(drape_lie(lie, bench.rig.parts))}/>
+  for i, leg in lie.legs key i { <WrapNumbers route={leg.route} course={leg.course}/> }
 }
 
 view Threading(thread: Thread) {

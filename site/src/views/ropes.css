@@ -18,4 +18,4 @@ li::before { content: ""; width: 1.125rem; height: 1.125rem; border-radius: 50%;
 .knot::before { scale: .5 }
 .pass::before { counter-increment: wheel; content: counter(wheel); color: var(--ink); font: 700 .7rem/1.125rem var(--font-sans); text-align: center }
 
-.cut { justify-self: start; margin-bottom: .3rem }
+.actions { display: flex; flex-wrap: wrap; gap: .35rem; margin-bottom: .3rem }

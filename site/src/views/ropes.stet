@@ -1,8 +1,9 @@
 // The list of ropes, with each one's tension, its length and the wheels that it wraps.
 import icons { Icon }
 import ../bench
+import ../gestures
 import ../rules/readings { yards }
-import ../rules/rope { Rope }
+import ../rules/rope { Rope, RopeEnd }
 import ../rules/stock { mils_per_foot, mils_per_inch }
 
 table Step | label: Str | mils: Int {
@@ -32,14 +33,23 @@ view RopeCard(rope: Rope) {
   <article class="sheet dye-{rope.id % 6}" class.chosen={bench.selection == :rope(rope.id)}>
     <button class="plain summary" aria-expanded={@is_open} on.click={bench.select(:rope(rope.id))}>
       <strong>{rope.name()}</strong>
-      <span class="state">{readings.rope_state(bench.rig, rope)}</span>
+      <span class="state">
+        if bench.loose_end_of(rope.id) is none { {readings.rope_state(bench.rig, rope)} } else { "Untied" }
+      </span>
     </button>
     if @is_open {
       <Length rope={rope}/>
       <Itinerary rope={rope}/>
-      <button class="small cut" on.click={bench.remove(:rope(rope.id))}>
-        <Icon name={icons.scissors}/>"Cut {rope.name()}"
-      </button>
+      <div class="actions">
+        for end in RopeEnd.all {
+          <button class="small" on.click={gestures.untie(rope.id, end, event.click_count == 0)}>
+            "Untie from {bench.rig.parts[rope.part_at(end)].name()}"
+          </button>
+        }
+        <button class="small" on.click={bench.remove(:rope(rope.id))}>
+          <Icon name={icons.scissors}/>"Cut {rope.name()}"
+        </button>
+      </div>
     }
   </article>
 }
@@ -63,7 +73,7 @@ view Length(rope: Rope) {
     </p>
     <div class="steps" role="group" aria-label="Length of {rope.name()}">
       for step in Step.all {
-        <button class="small" on.click={bench.lengthen(rope.id, step.mils)}>{step.label}</button>
+        <button class="small" disabled={bench.has_loose_end} on.click={bench.lengthen(rope.id, step.mils)}>{step.label}</button>
       }
     </div>
   }
@@ -71,10 +81,17 @@ view Length(rope: Rope) {
 
 view Itinerary(rope: Rope) {
   <ol class="itinerary" aria-label="Route of {rope.name()}">
-    <li class="knot">"From {bench.rig.parts[rope.start].name()}"</li>
-    for place, pass in readings.passes(bench.rig, rope) key place {
-      <li class="pass">"{pass.words} " <small>{pass.side.name}</small></li>
+    <li class="knot">"From {holder(rope, :start)}"</li>
+    for i, leg in bench.lie_of(rope).legs key i {
+      for place, pass in readings.passes(bench.rig, leg) key place {
+        <li class="pass">"{pass.words} " <small>{pass.side.name}</small></li>
+      }
     }
-    <li class="knot">"To {bench.rig.parts[rope.finish].name()}"</li>
+    <li class="knot">"To {holder(rope, :finish)}"</li>
   </ol>
+}
+
+fn holder(rope: Rope, end: RopeEnd) -> Text {
+  if bench.loose_end_of(rope.id) == end { return "your hand" }
+  bench.rig.parts[rope.part_at(end)].name()
 }

@@ -14,7 +14,7 @@ import ./rigging { RopeLine, SpringLine }
 pub view Stage() {
   live cursor_style: Literal = if bench.holding is :part(_) {
     "grabbing"
-  } else if gestures.tool != :hand {
+  } else if gestures.tool != :hand or bench.has_loose_end {
     "aiming"
   } else if gestures.cursor is some(point) and picking.part_at(bench.rig, point) is not none {
     "over-part"

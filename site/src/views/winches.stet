@@ -32,6 +32,7 @@ view Status(troubles: [Text]) {
 view LeverButton(rope: Rope, lever: Lever, children: view()) {
   <button
     class.primary={lever == :haul}
+    aria-disabled={bench.has_loose_end}
     on.pointerdown={if event.button == 0 { bench.set_lever(rope.id, lever) }}
     on.pointermove={}
     on.pointerup={bench.set_lever(rope.id, :hold)}
