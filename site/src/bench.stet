@@ -21,13 +21,15 @@ import ./rules/vector { Vector }
 import ./rules/winch { Lever }
 import ./shelf
 
-// A part that's `arriving` has been let go, and is being taken the rest of the way to its target.
+// A part that's `arriving` has been let go, and is being taken the rest of the way to its target. A
+// knot that's been pressed isn't untied until it's dragged.
 pub type Holding =
   | nothing
   | part(Hand)
   | arriving(Hand, ticks_left: Int)
   | rope(Thread)
   | spring(start: PartId)
+  | knot(RopeId, RopeEnd, pressed_at: Vector)
   | end(LooseEnd)
 
 // A drag, a slider or a run of presses makes many small changes, which Undo takes back together.
@@ -70,6 +72,9 @@ pub live tied_end: PartId? = match @holding {
   :spring(start) => start
   else => none
 }
+
+// The hand has hold of something that it drops when the press ends.
+pub live is_gripping = @holding is :part(_) | :knot(..)
 
 // Time stands still while an end is loose, whatever the scene's own pause.
 pub live has_loose_end = @holding is :end(_)
@@ -224,6 +229,7 @@ pub fn pull(id: PartId, target: Vector) {
 
 // A loose part flies on from where it is. Any other would stop short of where it was dropped.
 pub fn let_go() {
+  if @holding is :knot(..) { return empty_hand() }
   :part(held) = @holding else return
   flies_on = @rig.parts[held.part].mount == :loose and not @is_paused
   if flies_on or has_arrived(held) { return empty_hand() }
@@ -246,6 +252,8 @@ pub fn add_part(kind: Kind, near: Vector, mount: Mount) {
 
 pub fn start_rope(id: PartId) { @holding = :rope(@rig.start_thread(id)) }
 pub fn start_spring(id: PartId) { @holding = :spring(id) }
+
+pub fn press_knot(id: RopeId, end: RopeEnd, point: Vector) { @holding = :knot(id, end, point) }
 
 pub fn untie(id: RopeId, end: RopeEnd) {
   select(:rope(id))

@@ -1,7 +1,7 @@
 import test_tabs { BrowserTab, css, open_tab, wait }
 import ./helpers {
-  add, click_at, open_scene, open_tight_rope, part, point_at, position, press_all, readout,
-  rope_points, tie,
+  add, click_at, open_scene, open_tight_rope, part, place_of, point_at, position, press_all,
+  readout, rope_points, tie,
 }
 import ./rules/vector { Vector }
 
@@ -159,4 +159,56 @@ test "Undo and Cut take a loose end out of the hand, and time goes on" {
   tab.click("Cut Rope 1")
   wait(500ms)
   expect position(tab, "Sandbag 1").y < 33.0
+}
+
+fn knot(tab: BrowserTab, end: Str) -> Vector { helpers.place_of(tab, css(".end-knot.{end}")) }
+
+test "a selected rope's knot is dragged to another part, by the mouse or by a finger" {
+  tab = open_tight_rope()
+  add(tab, "Ring", 15.0, 32.0)
+  expect tab.count(css(".end-knot")) == 0
+  click_at(tab, Vector(20.0, 20.0))
+  from = knot(tab, "finish")
+  expect from.distance_to(Vector(24.0, 20.0)) < 0.15
+  if each(true, false) {
+    point_at(tab, from)
+    tab.pointer_down()
+    point_at(tab, Vector(15.0, 32.0))
+    tab.pointer_up()
+  } else {
+    tab.finger_down(css("#shaft"), from.x * 10.0, 250.0)
+    tab.finger_move(css("#shaft"), 300.0, 100.0)
+    tab.finger_up()
+    expect itinerary(tab) == ["From Ring 1", "To your hand"]
+    tab.finger_down(css("#shaft"), 150.0, 130.0)
+    tab.finger_up()
+  }
+
+  expect itinerary(tab) == ["From Ring 1", "To Ring 3"]
+  expect tab.is_visible("Rope 1: 2 ft 0 in spliced in")
+}
+
+test "a click on a knot unties nothing, and the ring beside it can still be dragged" {
+  tab = open_tight_rope()
+  point_at(tab, knot(tab, "start"))
+  tab.pointer_down()
+  point_at(tab, knot(tab, "start") + Vector(0.0, 0.3))
+  expect itinerary(tab) == ["From Ring 1", "To Ring 2"]
+  tab.pointer_up()
+  helpers.drag(tab, "Ring 1", Vector(17.0, 20.0))
+  wait(1s)
+  expect readout(tab) == ["Slack by 2 ft 0 in", "10 ft 0 in long"]
+}
+
+test "the keyboard can drag a knot too, and Enter in midair leaves it in the hand" {
+  tab = open_scene("Your own")
+  for steps in ["", "shift+left", "shift+left"] {
+    tab.press_in("Ring", "enter")
+    press_all(tab, "{steps} enter")
+  }
+
+  press_all(tab, "r enter shift+right enter left enter shift+up enter")
+  expect itinerary(tab) == ["From Ring 3", "To your hand"]
+  press_all(tab, "shift+down right shift+right enter")
+  expect itinerary(tab) == ["From Ring 3", "To Ring 1"]
 }

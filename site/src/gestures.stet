@@ -15,12 +15,15 @@ pub var tool = Tool.hand
 // holding.
 var pressed_by: Int? = none
 
-// The keyboard has no button to release, so its press also ends if the part is taken from it.
-live followed: Int? = if @pressed_by == keyboard and bench.holding is not :part(_) {
+// The keyboard has no button to release, so its press also ends if what it holds is taken away.
+live followed: Int? = if @pressed_by == keyboard and not bench.is_gripping {
   none
 } else {
   @pressed_by
 }
+
+// A finger can slip by this many feet, and still mean a click.
+const click_slop = 0.5
 
 // This leads from the pointer to the middle of the part that it holds.
 var grip = Vector {}
@@ -75,6 +78,13 @@ pub fn move(pointer: Int, point: Vector) {
   aim(point)
   @is_cursor_keyed = pointer == keyboard
   if has_moved and bench.holding is :part(hand) { bench.pull(hand.part, point + @grip) }
+  if bench.holding is :knot(id, end, pressed_at) and point.distance_to(pressed_at) > click_slop {
+    bench.untie(id, end)
+
+    // The keyboard's next Enter is a click, which ties the end or leaves it in the hand.
+    if pointer == keyboard { @pressed_by = none }
+  }
+
   bench.lead_rope(point)
 }
 
@@ -114,7 +124,7 @@ pub fn enter() {
   point = copy @cursor else return
   if @followed == keyboard { return release(keyboard, point) }
   press(keyboard, point)
-  if bench.holding is not :part(_) { release(keyboard, point) }
+  if not bench.is_gripping { release(keyboard, point) }
 }
 
 // The focus has come to a part.
@@ -152,6 +162,10 @@ pub fn cancel() {
 fn is_another(pointer: Int) -> Bool { @followed is some(first) and first != pointer }
 
 fn grab(point: Vector) {
+  if bench.selection is some(:rope(id)) and picking.knot_at(bench.rig, bench.rig.rope(id), point) is some(end) {
+    return bench.press_knot(id, end, point)
+  }
+
   thing = picking.thing_at(bench.rig, point)
   bench.select(thing)
   some(:part(id)) = thing else return

@@ -241,7 +241,7 @@ fn flat_loop(half_width: F64, half_height: F64) -> List<Vector> {
   })
 }
 
-fn length_of(points: [Vector]) -> F64 {
+pub fn length_of(points: [Vector]) -> F64 {
   var length = 0.0
   for i in 1..points.size { length += points[i - 1].distance_to(points[i]) }
   length

@@ -11,3 +11,14 @@ test "a point picks the car, spring, wheel or rope that it's on" {
 }
 
 expect thing_at(Rig(), Vector {}) is none and part_at(Rig(), Vector {}) is none
+
+test "each knot can be picked, and so can the part that it's tied to, by its middle" {
+  rig = each(Scene.all[..5]).rig()
+  for rope in rig.ropes {
+    for knot in knots(rig, rope) {
+      part = rig.parts[rope.part_at(knot.end)]
+      expect knot_at(rig, rope, knot.point) == knot.end and part.distance_to(knot.point) < 0.6
+      expect knot_at(rig, rope, part.position) is none
+    }
+  }
+}

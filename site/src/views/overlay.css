@@ -7,8 +7,9 @@ text { font: 600 9px var(--font-sans); text-anchor: middle }
 .preview { opacity: .6 }
 .glow { fill: none; stroke: #fff3; stroke-width: 9; stroke-linecap: round; stroke-linejoin: round }
 .tip, .wrap-number circle { fill: var(--cream); stroke: var(--ink) }
+.end-knot circle { fill: var(--dye); stroke: #fff; stroke-width: 1.4 }
 .wrap-number text { fill: var(--ink) }
 
 @media (max-width: 32rem) {
-  .tag > * { scale: 1.4 }
+  .tag > *, .end-knot > * { scale: 1.4 }
 }

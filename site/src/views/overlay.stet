@@ -9,6 +9,7 @@ import ../rules/lie { Lie }
 import ../rules/part { Part }
 import ../rules/picking
 import ../rules/readings
+import ../rules/rope { Rope }
 import ../rules/route { Route }
 import ../rules/thread { Thread }
 import ../rules/vector { Vector }
@@ -36,7 +37,9 @@ pub view Overlay() {
     }
     if bench.holding is :rope(thread) { <Threading thread={thread}/> }
     for rope in bench.rig.ropes {
-      if bench.selection == :rope(rope.id) { <Highlight lie={bench.lie_of(rope)}/> }
+      if bench.selection != :rope(rope.id) { continue }
+      <Highlight lie={bench.lie_of(rope)}/>
+      if not bench.has_loose_end { <Knots rope={rope}/> }
     }
     if bench.holding is :end(loose) {
       <circle class="tip" transform={picture.moved_to(loose.thread.tip)} r="3"/>
@@ -66,6 +69,14 @@ view Meters() {
 view Highlight(lie: Lie) {
   <path class="glow" d={picture.path(drape_lie(lie, bench.rig.parts))}/>
   for i, leg in lie.legs key i { <WrapNumbers route={leg.route} course={leg.course}/> }
+}
+
+view Knots(rope: Rope) {
+  for knot in picking.knots(bench.rig, rope) {
+    <g class="end-knot {knot.end.name} dye-{rope.id % 6}" transform={picture.moved_to(knot.point)}>
+      <circle r={picking.knot_radius * picture.scale}/>
+    </g>
+  }
 }
 
 view Threading(thread: Thread) {
