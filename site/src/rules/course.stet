@@ -15,6 +15,13 @@ pub data Span { from: Vector, direction: Vector, length: F64 }
 
 pub fn Span.to(self) -> Vector { @from + @direction * @length }
 pub fn Span.ends(self) -> List<Vector> { [@from, @to()] }
+pub fn Span.along(self, point: Vector) -> F64 { @direction.dot(point - @from) }
+
+// The point that's this far along, but off the span's very ends.
+pub fn Span.inside(self, along: F64) -> Vector {
+  margin = min(0.1, @length / 2.0)
+  @from + @direction * along.clamp(margin, @length - margin)
+}
 
 // There's a span before each wheel, and one more after the last.
 pub data Course { spans: List<Span>, length: F64 }

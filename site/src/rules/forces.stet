@@ -29,7 +29,7 @@ const contact_range = 0.5
 
 // `hauled` is how many mils its winch has taken in for this tick, and `spliced` is how many it will
 // have gained by the end of it.
-pub fn of_rope(rope: Rope, course: Course, hauled: Int, spliced: Int) -> Force {
+pub fn of_rope(rope: Rope, course: Course, stops: [PartId], hauled: Int, spliced: Int) -> Force {
   // A rope never pushes, and it doesn't pull while it has slack.
   claim every pounds: F64 {
     if result.range.allows(pounds) {
@@ -48,13 +48,12 @@ pub fn of_rope(rope: Rope, course: Course, hauled: Int, spliced: Int) -> Force {
     shrinking: to_feet(hauled - spliced) / tick,
   }
 
-  elastic.force(pulls(rope, course), if stretch > 0.0 { :one_way } else { :idle })
+  elastic.force(pulls(stops, course), if stretch > 0.0 { :one_way } else { :idle })
 }
 
 // Each span draws the parts at its two ends together. Every mechanical advantage comes from this.
-pub fn pulls(rope: Rope, course: Course) -> List<Action> {
+pub fn pulls(stops: [PartId], course: Course) -> List<Action> {
   var actions = List<Action>()
-  stops = rope.stops()
   for i, span in course.spans {
     add_pull(edit actions, stops[i], span.direction)
     add_pull(edit actions, stops[i + 1], -span.direction)

@@ -28,7 +28,12 @@ pub fn Hand.ticks_to_arrive(self, part: Part) -> Int {
 }
 
 pub fn Hand.force(self, part: Part, axis: Axis) -> Force {
-  velocity = ((part.kind.kept_inside(@target) - part.position) * eagerness).limited_to(top_speed)
-  action = Action { part: @part, direction: axis.direction }
+  force_toward(@part, part.kind.kept_inside(@target) - part.position, axis)
+}
+
+// The force on something that has this far to go.
+pub fn force_toward(part: PartId, offset: Vector, axis: Axis) -> Force {
+  velocity = (offset * eagerness).limited_to(top_speed)
+  action = Action { part, direction: axis.direction }
   Force([action], velocity.dot(axis.direction), 1e-6, :either_way(strength))
 }

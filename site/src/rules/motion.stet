@@ -2,9 +2,10 @@
 import ./alteration { Alterations }
 import ./forces { Surface }
 import ./hand { Axis, Hand }
+import ./hook { Hook, course_of, hand_id, stops_of }
 import ./operator { Ride }
 import ./part { Part, Parts, groove_radius, nothing_moves }
-import ./rig { Rig, SpringId, keeps_ropes, most_parts }
+import ./rig { Rig, SpringId, keeps_ropes }
 import ./rope { Rope, RopeId }
 import ./route { PartId }
 import ./solver { Body, Force, tick }
@@ -16,7 +17,7 @@ pub const gravity = 32.2
 pub const drag = Vector(1.2, 0.35)
 
 // At this speed a part moves a fifth of a wheel's radius in a tick, so no wheel can jump a rope.
-const top_speed = 60.0
+pub const top_speed = 60.0
 
 pub type Source =
   | rope(RopeId)
@@ -36,20 +37,21 @@ fn Balance.add(edit self, source: Source, take force: Force) {
 
 // The first `count` ropes each have a force here, and no force lets a rope push or pull while
 // slack.
-spec fn Balance.lists_ropes(self, rig: Rig, count: Int) -> Bool {
+spec fn Balance.lists_ropes(self, rig: Rig, hook: Hook?, count: Int) -> Bool {
   every i, rope in rig.ropes {
     (i >= count or @sources.has(:rope(rope.id))) and every at, force in @forces {
       if @sources[at] == :rope(rope.id) {
-        force.range is :idle or (force.range is :one_way and is_stretched(rope, rig.parts))
+        force.range is :idle or (force.range is :one_way and is_stretched(rope, rig.parts, hook))
       }
     }
   }
 }
 
-spec fn is_stretched(rope: Rope, parts: Parts) -> Bool { rope.stretch(rope.course(parts)) > 0.0 }
+spec fn is_stretched(rope: Rope, parts: Parts, hook: Hook?) -> Bool { rope.stretch(course_of(rope, parts, hook)) > 0.0 }
 
-// The alterations only say how much each rope is about to gain.
-pub fn step(edit rig: Rig, hand: Hand? = none, alterations: Alterations = Alterations()) {
+// The alterations only say how much each rope is about to gain. If there's a hook, this returns
+// the velocity that it should move at.
+pub fn step(edit rig: Rig, hand: Hand? = none, alterations: Alterations = Alterations(), hook: Hook? = none) -> ignorable Vector {
   claim keeps_ropes(old rig.ropes, rig.ropes)
   claim nothing_jumps(old rig.parts, rig.parts)
 
@@ -60,19 +62,21 @@ pub fn step(edit rig: Rig, hand: Hand? = none, alterations: Alterations = Altera
 
   // Slack is judged once the winches have turned, and before anything else moves.
   claim every i, was in old rig.ropes {
-    only_pulls(Rope { ..was, stock: rig.ropes[i].stock }, old rig.parts, rig.loads)
+    only_pulls(Rope { ..was, stock: rig.ropes[i].stock }, old rig.parts, hook, rig.loads)
   }
 
   rig.turn_winches()
-  var bodies = List.filled(most_parts + 1, Body {})
+  var bodies = List.filled(hand_id + 1, Body {})
   for id, part in rig.parts {
     if part.mount == :loose or hand?.part == id { bodies[id] = in_free_fall(part) }
   }
 
-  rig.loads = balance_forces(rig, hand, alterations, edit bodies)
+  if hook is some(held) { bodies[hand_id] = held.body() }
+  rig.loads = balance_forces(rig, hand, hook, alterations, edit bodies)
   for id, edit part in rig.parts { move(edit part, bodies[id].velocity) }
   rig.follow_ropes()
-  take_off_nails(edit rig)
+  take_off_nails(edit rig, hook)
+  bodies[hand_id].velocity
 }
 
 // While time is paused, the part in the hand still moves, as far as the others allow.
@@ -80,11 +84,11 @@ pub fn step_paused(edit rig: Rig, hand: Hand) {
   claim keeps_ropes(old rig.ropes, rig.ropes)
   claim nothing_jumps(old rig.parts, rig.parts)
   claim every i, was in old rig.ropes { rig.ropes[i].stock == was.stock }
-  claim every was in old rig.ropes { only_pulls(was, old rig.parts, rig.loads) }
+  claim every was in old rig.ropes { only_pulls(was, old rig.parts, none, rig.loads) }
 
-  var bodies = List.filled(most_parts + 1, Body {})
+  var bodies = List.filled(hand_id + 1, Body {})
   bodies[hand.part] = in_free_fall(rig.parts[hand.part])
-  rig.loads = balance_forces(rig, hand, Alterations(), edit bodies, is_paused: true)
+  rig.loads = balance_forces(rig, hand, none, Alterations(), edit bodies, is_paused: true)
   move(edit rig.parts[hand.part], bodies[hand.part].velocity)
   rig.follow_ropes()
 }
@@ -103,41 +107,49 @@ spec fn is_short_move(from: Vector, to: Vector) -> Bool {
 }
 
 // The rope has been given a tension, which isn't a push, and is nothing at all if it has slack.
-spec fn only_pulls(rope: Rope, parts: Parts, loads: Map<Source, F64>) -> Bool {
+spec fn only_pulls(rope: Rope, parts: Parts, hook: Hook?, loads: Map<Source, F64>) -> Bool {
   loads.get(:rope(rope.id)) is some(pounds)
     and pounds >= 0.0
-    and (is_stretched(rope, parts) or pounds == 0.0)
+    and (is_stretched(rope, parts, hook) or pounds == 0.0)
 }
 
 fn balance_forces(
   rig: Rig,
   hand: Hand?,
+  hook: Hook?,
   alterations: Alterations,
   edit bodies: [Body],
   is_paused: Bool = false,
 ) -> Map<Source, F64> {
-  claim every rope in rig.ropes { only_pulls(rope, rig.parts, result) }
+  claim every rope in rig.ropes { only_pulls(rope, rig.parts, hook, result) }
 
   var balance = Balance {}
   if hand is some(held) {
     for axis in Axis.all {
-      invariant balance.lists_ropes(rig, 0)
+      invariant balance.lists_ropes(rig, hook, 0)
 
       balance.add(:hand(axis), held.force(rig.parts[held.part], axis))
+    }
+  } else if hook is some(held) {
+    for axis in Axis.all {
+      invariant balance.lists_ropes(rig, hook, 0)
+
+      balance.add(:hand(axis), held.force(axis, rig.parts))
     }
   }
 
   for i, rope in rig.ropes {
-    invariant balance.lists_ropes(rig, i)
+    invariant balance.lists_ropes(rig, hook, i)
 
     // A paused winch keeps its speed for later, but takes nothing in.
     hauled = if is_paused { 0 } else { rope.winch.speed }
     spliced = alterations.get(rope.id)?.speed else 0
-    balance.add(:rope(rope.id), forces.of_rope(rope, rope.course(rig.parts), hauled, spliced))
+    course = course_of(rope, rig.parts, hook)
+    balance.add(:rope(rope.id), forces.of_rope(rope, course, stops_of(rope, hook), hauled, spliced))
   }
 
   for spring in rig.springs {
-    invariant balance.lists_ropes(rig, rig.ropes.size)
+    invariant balance.lists_ropes(rig, hook, rig.ropes.size)
 
     balance.add(:spring(spring.id), forces.of_spring(spring, rig.parts))
   }
@@ -152,7 +164,9 @@ fn in_free_fall(part: Part) -> Body {
 }
 
 fn Balance.add_contacts(edit self, rig: Rig, bodies: [Body]) {
-  claim if (old self).lists_ropes(rig, rig.ropes.size) { @lists_ropes(rig, rig.ropes.size) }
+  claim every hook: Hook? {
+    if (old self).lists_ropes(rig, hook, rig.ropes.size) { @lists_ropes(rig, hook, rig.ropes.size) }
+  }
 
   for contact in forces.contacts(rig.parts) {
     can_move = bodies[contact.part].mobility > 0.0
@@ -192,13 +206,14 @@ fn move(edit part: Part, velocity: Vector) {
 }
 
 // A new hanging pulley comes off its nail once a rope or a spring is placed to hold it up.
-fn take_off_nails(edit rig: Rig) {
+fn take_off_nails(edit rig: Rig, hook: Hook?) {
   claim nothing_moves(old rig.parts, rig.parts)
 
   if rig.parts.all((_, part) => part.mount != :waiting) { return }
-  lifted = rig.ropes.flat_map(rope => forces.pulls(rope, rope.course(rig.parts)))
+  lifted = rig.ropes.flat_map(rope => forces.pulls(stops_of(rope, hook), course_of(rope, rig.parts, hook)))
     + rig.springs.flat_map(spring => forces.spring_pulls(spring, rig.parts))
   for action in lifted {
+    if action.part == hand_id { continue }
     edit part = rig.parts[action.part]
     if part.mount == :waiting and action.direction.y > 0.1 { part.mount = :loose }
   }

@@ -72,12 +72,17 @@ pub fn part_at(rig: Rig, point: Vector) -> PartId? {
 }
 
 pub fn distance_to_line(line: [Vector], point: Vector) -> F64 {
-  var least = F64.infinity()
+  point.distance_to(nearest_on_line(line, point))
+}
+
+pub fn nearest_on_line(line: [Vector], point: Vector) -> Vector {
+  var nearest = line[0]
   for i in 1..line.size {
     piece = line[i] - line[i - 1]
     along = piece.direction().dot(point - line[i - 1]).clamp(0.0, piece.length())
-    least = min(least, point.distance_to(line[i - 1] + piece.direction() * along))
+    foot = line[i - 1] + piece.direction() * along
+    if point.distance_to(foot) < point.distance_to(nearest) { nearest = foot }
   }
 
-  least
+  nearest
 }

@@ -302,7 +302,11 @@ pub fn Rig.follow_ropes(edit self) {
 
   for edit rope in @ropes {
     course = rope.follow(@parts)
-    if rope.stretch(course) > 0.0 { spin.drive_wheels(rope, course, edit @parts) }
+    if rope.stretch(course) > 0.0 {
+      speed = @parts[rope.start].velocity.dot(course.spans[0].direction)
+      spin.drive_wheels(rope.route, course, speed, edit @parts)
+    }
+
     spin.drive_drum(rope, edit @parts)
   }
 }

@@ -49,7 +49,7 @@ pub fn Rope.lie(self, parts: Parts) -> Lie {
 
 // The parts that it touches, from start to finish. Each span runs from one of these to the next.
 pub fn Rope.stops(self) -> List<PartId> {
-  [@start] + @route.wraps.map(wrap => wrap.wheel) + [@finish]
+  [@start] + @route.wheels() + [@finish]
 }
 
 pub fn Rope.tight_outline(self, parts: Parts) -> List<Vector> {

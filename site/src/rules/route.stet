@@ -26,6 +26,8 @@ pub Route is Json
 
 pub fn Route.new(take wraps: List<Wrap> = []) -> Route { Route { wraps } }
 
+pub fn Route.wheels(self) -> List<PartId> { @wraps.map(wrap => wrap.wheel) }
+
 // A wheel has run into the rope. Span 0 is the stretch of rope before the first wheel.
 pub fn Route.catch_on(edit self, span: Size, wheel: PartId, side: Side) {
   require span <= @wraps.size

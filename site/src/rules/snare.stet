@@ -35,12 +35,10 @@ fn cut_for(sag: Sag, rope: Rope, center: Vector, parts: Parts) -> Cut? {
     } else if i == sag.wheels.size and sag.tight.last() != span.to() {
       0.0
     } else {
-      span.direction.dot(center - span.from)
+      span.along(center)
     }
 
-    margin = min(0.1, span.length / 2.0)
-    along = nearest.clamp(margin, span.length - margin)
-    Cut { span: sag.span + i, point: span.from + span.direction * along, side }
+    Cut { span: sag.span + i, point: span.inside(nearest), side }
   })
 
   cuts.min_by(cut => cut.point.distance_to(center))

@@ -5,6 +5,7 @@ import math { tau }
 import ./course { Course }
 import ./part { Parts, groove_radius }
 import ./rope { Rope }
+import ./route { Route }
 import ./solver { tick }
 import ./stock { to_feet }
 
@@ -21,14 +22,17 @@ pub fn Spin.coast(edit self) {
 }
 
 // A tight rope has one speed all along a span, and a rim has that speed relative to its axle.
-pub fn drive_wheels(rope: Rope, course: Course, edit parts: Parts) {
-  var speed = parts[rope.start].velocity.dot(course.spans[0].direction)
-  for i, wrap in rope.route.wraps {
+// This is given the speed along the first span, and returns the speed along the last.
+pub fn drive_wheels(route: Route, course: Course, first: F64, edit parts: Parts) -> ignorable F64 {
+  var speed = first
+  for i, wrap in route.wraps {
     edit wheel = parts[wrap.wheel]
     rim_speed = speed - wheel.velocity.dot(course.spans[i].direction)
     wheel.spin.per_second = wrap.side.sign * rim_speed / groove_radius
     speed = rim_speed + wheel.velocity.dot(course.spans[i + 1].direction)
   }
+
+  speed
 }
 
 pub fn drive_drum(rope: Rope, edit parts: Parts) {

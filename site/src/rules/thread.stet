@@ -4,7 +4,7 @@ import ./part { Parts, groove_radius }
 import ./route { PartId, Route }
 import ./vector { Vector }
 
-const stride = 0.2
+pub const stride = 0.2
 
 // The tip slides round a wheel at this distance from its center.
 pub const clearance = groove_radius + 0.03
@@ -62,7 +62,7 @@ pub fn gather(
   follow(start, edit route, finish, parts)
 }
 
-fn stride_toward(from: Vector, target: Vector, parts: Parts) -> Vector {
+pub fn stride_toward(from: Vector, target: Vector, parts: Parts) -> Vector {
   next = from + (target - from).limited_to(stride)
   for _, wheel in parts {
     if wheel.kind != :pulley or wheel.position.distance_to(next) >= clearance { continue }
