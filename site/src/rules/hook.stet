@@ -7,6 +7,7 @@ import ./course { Course, End, follow }
 import ./drape { drape, sags_of }
 import ./forces
 import ./hand { Axis }
+import ./leash { Leash }
 import ./lie { Leg, Lie }
 import ./motion
 import ./part { Parts }
@@ -17,7 +18,7 @@ import ./route { PartId, Route }
 import ./shaft
 import ./solver { Body, Force, tick }
 import ./spin
-import ./thread { clearance, stride, stride_toward, tied_to }
+import ./thread { clearance, stride_toward, tied_to }
 import ./vector { Vector }
 
 // The solver takes the hand for one more part, which is as light as a ring and doesn't fall.
@@ -31,7 +32,7 @@ pub data Hook {
   before: Route,
   point: Vector,
   after: Route,
-  target: Vector,
+  leash: Leash,
   velocity: Vector = Vector {},
   effort: Vector = Vector {},
   tension: F64 = 0.0,
@@ -51,7 +52,7 @@ pub fn Hook.new(rig: Rig, id: RopeId, near: Vector) -> Hook {
     hook = next
   }
 
-  Hook { ..hook, target: hook.point, tension: rig.load(:rope(id)) }
+  Hook { ..hook, leash: Leash(hook.point), tension: rig.load(:rope(id)) }
 }
 
 // The hook begins on one of the spans that this point of the drawing hangs from.
@@ -67,7 +68,7 @@ fn on_tight_line(rope: Rope, drawn: Vector, parts: Parts) -> Hook {
     before: Route(rope.route.wraps[..place].list()),
     point,
     after: Route(rope.route.wraps[place..].list()),
-    target: point,
+    leash: Leash(point),
   }
 
   hook.follow(rope, parts)
@@ -130,18 +131,17 @@ pub fn Hook.lie(self, rig: Rig) -> Lie {
   }
 }
 
-pub fn Hook.aim(edit self, target: Vector) {
-  @target = Vector(target.x.clamp(0.0, shaft.width), target.y.clamp(0.0, shaft.height))
+pub fn Hook.aim(edit self, target: Vector, parts: Parts) {
+  @leash.target = Vector(target.x.clamp(0.0, shaft.width), target.y.clamp(0.0, shaft.height))
+  @leash.follow(@point, parts)
 }
 
 pub fn Hook.body(self) -> Body {
   Body { velocity: @velocity, mobility: motion.gravity / pounds }
 }
 
-// It hurries as a hand always does, but its next stride goes round any wheel that's in the way.
 pub fn Hook.force(self, axis: Axis, parts: Parts) -> Force {
-  strides = max(@point.distance_to(@target) / stride, 1.0)
-  hand.force_toward(hand_id, (stride_toward(@point, @target, parts) - @point) * strides, axis)
+  hand.force_toward(hand_id, @leash.heading(@point, parts), axis)
 }
 
 // What the meter reads. A slack rope takes no effort, since the hand's own weight is make-believe.
@@ -184,6 +184,11 @@ fn Hook.move(edit self, velocity: Vector, rig: Rig) {
   @velocity = (point - @point) / tick
   @point = point
   @follow(rig.rope(@rope), rig.parts)
+  @leash.follow(point, rig.parts)
+
+  // A hand that's held back pulls toward the pointer, whatever wheels that has wandered round.
+  is_held_back = @pounds_pulled() >= hand.strength and @velocity.length() < 1.0
+  if is_held_back and not @leash.route.wraps.is_empty() { @leash.straighten(point, rig.parts) }
 }
 
 fn Hook.drive_wheels(self, edit rig: Rig) {

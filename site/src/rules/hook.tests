@@ -6,7 +6,7 @@ import ./solver { ticks_per_second }
 import ./stock
 
 fn pull(edit hook: Hook, edit rig: Rig, x: F64, y: F64, seconds: Int = 3) {
-  hook.aim(Vector(x, y))
+  hook.aim(Vector(x, y), rig.parts)
   for _ in 0..seconds * ticks_per_second { hook.step(edit rig) }
 }
 
@@ -37,7 +37,7 @@ fn sagging(slack: F64, pulley: Vector? = none) -> Rig {
 test "a rope slides through the hand, which feels both legs, and turns its wheel" {
   var rig = hoist()
   var hook = Hook(rig, 1, Vector(20.0, 30.6))
-  hook.aim(Vector(20.0, 22.0))
+  hook.aim(Vector(20.0, 22.0), rig.parts)
   for _ in 0..30 { hook.step(edit rig) }
   expect rig.parts[2].spin.per_second.is_near(rig.parts[3].velocity.y / 1.25, 1.0)
   expect rig.parts[3].velocity.y > 5.0
@@ -52,7 +52,7 @@ test "slack comes first, and then the hand is held back at its strength, running
   var rig = sagging(6.0)
   var hook = Hook(rig, 1, Vector(22.0, 22.0))
   for (y, reached, pounds_pulled) in [(24.0, 24.0, 0.0), (10.0, 20.86, 3000.0)] {
-    hook.aim(Vector(22.0, y))
+    hook.aim(Vector(22.0, y), rig.parts)
     for _ in 0..ticks_per_second {
       if is_paused { hook.step_paused(rig) } else { hook.step(edit rig) }
     }
@@ -65,9 +65,32 @@ test "slack comes first, and then the hand is held back at its strength, running
 test "both legs catch a wheel that the hand goes round, and the rig's own rope doesn't" {
   var rig = sagging(24.0, Vector(22.0, 35.0))
   var hook = Hook(rig, 1, Vector(22.0, 10.0))
-  for (x, y) in [(18.0, 39.0), (26.0, 39.0), (26.0, 33.0)] { pull(edit hook, edit rig, x, y) }
+
+  // The pointer may be all the way round before the hand has begun to move.
+  seconds = each(2, 0)
+  for (x, y) in [(18.0, 39.0), (26.0, 39.0)] { pull(edit hook, edit rig, x, y, seconds) }
+  pull(edit hook, edit rig, 26.0, 33.0)
+  expect hook.point.distance_to(Vector(26.0, 33.0)) < 0.01
   expect sides(hook.before) == [(3, :clockwise)] and sides(hook.after) == [(3, :counterclockwise)]
   expect passes(rig.ropes[0]).is_empty()
+}
+
+test "a hand that's held back doesn't later tour the wheels that the pointer went round" {
+  var rig = sagging(6.0, Vector(22.0, 10.0))
+  var hook = Hook(rig, 1, Vector(22.0, 22.0))
+  for (x, y) in [(18.0, 5.0), (26.0, 5.0), (26.0, 15.0), (22.0, 25.0)] {
+    pull(edit hook, edit rig, x, y, 1)
+  }
+
+  expect hook.point.distance_to(Vector(22.0, 25.0)) < 0.01
+}
+
+test "a hand that's aimed into a wheel comes to rest on its rim" {
+  var rig = sagging(24.0, Vector(22.0, 35.0))
+  var hook = Hook(rig, 1, Vector(22.0, 10.0))
+  pull(edit hook, edit rig, 22.0 + each(-0.5, 0.0, 0.01), 35.0 + each(-1.0, 0.0, 0.5))
+  expect hook.point.distance_to(Vector(22.0, 35.0)).is_near(1.28, 0.01)
+  expect hook.velocity.length() < 0.01
 }
 
 test "a winch that hauls draws the hand up until it stalls" {
@@ -160,7 +183,8 @@ test "however a rope is pulled, it goes through no wheel, and keeps its list amo
     // Half of the targets are on a part, so that the hand meets wheels head on.
     parts = rig.parts.values()
     hook.aim(
-      if dice.below(2) == 0 { anywhere(edit dice) } else { parts[dice.below(parts.size)].eye() }
+      if dice.below(2) == 0 { anywhere(edit dice) } else { parts[dice.below(parts.size)].eye() },
+      rig.parts,
     )
     is_paused = dice.below(4) == 0
     for _ in 0..dice.below(300) {
