@@ -4,6 +4,7 @@ import widgets/toasts
 import ./rules/alteration { Alteration, Alterations, Gauge, Halt }
 import ./rules/carry { Carry }
 import ./rules/hand { Hand }
+import ./rules/hook { Hook }
 import ./rules/lie { Lie }
 import ./rules/loose_end { LooseEnd }
 import ./rules/motion
@@ -22,14 +23,15 @@ import ./rules/winch { Lever }
 import ./shelf
 
 // A part that's `arriving` has been let go, and is being taken the rest of the way to its target. A
-// knot that's been pressed isn't untied until it's dragged.
+// rope that's `pressed` isn't hooked, nor its knot untied, until it's dragged.
 pub type Holding =
   | nothing
   | part(Hand)
   | arriving(Hand, ticks_left: Int)
   | rope(Thread)
   | spring(start: PartId)
-  | knot(RopeId, RopeEnd, pressed_at: Vector)
+  | pressed(RopeId, knot: RopeEnd?, at: Vector)
+  | hook(Hook)
   | end(LooseEnd)
 
 // A drag, a slider or a run of presses makes many small changes, which Undo takes back together.
@@ -66,6 +68,8 @@ pub live hand: Hand? = match @holding {
   else => none
 }
 
+live hooked: Hook? = if @holding is :hook(held) { held } else { none }
+
 // The part that the rope or the spring in the hand is tied to.
 pub live tied_end: PartId? = match @holding {
   :rope(thread) => thread.start
@@ -74,7 +78,7 @@ pub live tied_end: PartId? = match @holding {
 }
 
 // The hand has hold of something that it drops when the press ends.
-pub live is_gripping = @holding is :part(_) | :knot(..)
+pub live is_gripping = @holding is :part(_) | :pressed(..) | :hook(_)
 
 // Time stands still while an end is loose, whatever the scene's own pause.
 pub live has_loose_end = @holding is :end(_)
@@ -82,6 +86,7 @@ pub live has_loose_end = @holding is :end(_)
 // The rope that doesn't lie as the rig has it. Asking this first saves redrawing all the others
 // whenever the hand moves.
 live held_rope: RopeId? = match @holding {
+  :hook(held) => held.rope
   :end(loose) => loose.rope
   else => none
 }
@@ -93,8 +98,17 @@ pub fn loose_end_of(id: RopeId) -> RopeEnd? {
 pub fn lie_of(rope: Rope) -> Lie {
   if @held_rope != rope.id { return rope.lie(@rig.parts) }
   match @holding {
+    :hook(held) => held.lie(@rig)
     :end(loose) => loose.lie(@rig.parts)
     else => rope.lie(@rig.parts)
+  }
+}
+
+pub fn state_of(rope: Rope) -> Text {
+  match @holding {
+    :hook(held) if held.rope == rope.id => readings.state(held.lie(@rig).stretch, held.tension)
+    :end(loose) if loose.rope == rope.id => "Untied"
+    else => readings.rope_state(@rig, rope)
   }
 }
 
@@ -187,7 +201,7 @@ fn save_progress() {
 }
 
 fn is_being_worked() -> Bool {
-  @hand is not none or not @alterations.is_empty() or @rig.ropes.any(rope => rope.winch.lever != :hold)
+  @hand is not none or @hooked is not none or not @alterations.is_empty() or @rig.ropes.any(rope => rope.winch.lever != :hold)
 }
 
 pub fn toggle_pause() {
@@ -229,7 +243,7 @@ pub fn pull(id: PartId, target: Vector) {
 
 // A loose part flies on from where it is. Any other would stop short of where it was dropped.
 pub fn let_go() {
-  if @holding is :knot(..) { return empty_hand() }
+  if @holding is :pressed(..) | :hook(_) { return empty_hand() }
   :part(held) = @holding else return
   flies_on = @rig.parts[held.part].mount == :loose and not @is_paused
   if flies_on or has_arrived(held) { return empty_hand() }
@@ -241,9 +255,18 @@ fn has_arrived(held: Hand) -> Bool {
 }
 
 pub fn empty_hand() {
+  if copy @hooked is some(held) { held.let_go(edit @rig) }
   @holding = :nothing
   @latest_change = :single
   save_progress()
+}
+
+pub fn press_rope(id: RopeId, knot: RopeEnd?, point: Vector) { @holding = :pressed(id, knot, point) }
+
+pub fn hook_rope(id: RopeId, near: Vector) {
+  change(:single, _ => {})
+  @is_under_way = true
+  @holding = :hook(Hook(@rig, id, near))
 }
 
 pub fn add_part(kind: Kind, near: Vector, mount: Mount) {
@@ -253,14 +276,13 @@ pub fn add_part(kind: Kind, near: Vector, mount: Mount) {
 pub fn start_rope(id: PartId) { @holding = :rope(@rig.start_thread(id)) }
 pub fn start_spring(id: PartId) { @holding = :spring(id) }
 
-pub fn press_knot(id: RopeId, end: RopeEnd, point: Vector) { @holding = :knot(id, end, point) }
-
 pub fn untie(id: RopeId, end: RopeEnd) {
   select(:rope(id))
   @holding = :end(LooseEnd(@rig.rope(id), end, @rig.parts))
 }
 
 pub fn lead_rope(point: Vector) {
+  if edit @holding is :hook(held) { held.aim(point, @rig.parts) }
   if edit @holding is :end(loose) { loose.thread.lead(point, @rig.parts) }
   if edit @holding is :rope(thread) { thread.lead(point, @rig.parts) }
 }
@@ -321,7 +343,7 @@ pub fn set_stiffness(id: SpringId, stiffness: Stiffness) {
 // Makes a rope this many mils longer. A press that can do nothing is no step for Undo.
 pub fn lengthen(id: RopeId, mils: Int) {
   if @is_paused { return lengthen_at_once(id, mils) }
-  if not @alterations.has(id) and Gauge(@rig, id).limit(mils) is (0, some(halt)) {
+  if not @alterations.has(id) and Gauge(@rig, id, @hooked).limit(mils) is (0, some(halt)) {
     return report(id, halt)
   }
 
@@ -332,7 +354,7 @@ pub fn lengthen(id: RopeId, mils: Int) {
 
 fn lengthen_at_once(id: RopeId, mils: Int) {
   wanted = mils + (@alterations.swap_remove(id)?.left else 0)
-  (amount, halt) = Gauge(@rig, id).limit_paused(wanted)
+  (amount, halt) = Gauge(@rig, id, @hooked).limit_paused(wanted)
   if halt is some(why) { report(id, why) }
   if amount == 0 { return }
   change(:length(id), it => {
@@ -392,13 +414,20 @@ fn advance(ticks: Int) {
   grip = copy @hand
   if not @is_paused {
     for _ in 0..ticks {
-      for (id, halt) in alteration.plan(edit @alterations, @rig) { report(id, halt) }
-      motion.step(edit @rig, grip, @alterations)
+      for (id, halt) in alteration.plan(edit @alterations, @rig, @hooked) { report(id, halt) }
+      if edit @holding is :hook(held) {
+        held.step(edit @rig, @alterations)
+      } else {
+        motion.step(edit @rig, grip, @alterations)
+      }
+
       alteration.carry_out(edit @alterations, edit @rig)
       if edit @holding is :rope(thread) { thread.catch_up(@rig.parts) }
     }
   } else if grip is some(held) {
     for _ in 0..ticks { @carrying.step(edit @rig, held) }
+  } else if edit @holding is :hook(held) {
+    for _ in 0..ticks { held.step_paused(@rig) }
   }
 
   if @holding is :arriving(held, ticks_left) {

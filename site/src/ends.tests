@@ -1,13 +1,11 @@
 import test_tabs { BrowserTab, css, open_tab, wait }
 import ./helpers {
-  add, click_at, open_scene, open_tight_rope, part, place_of, point_at, position, press_all,
+  add, click_at, itinerary, open_scene, open_tight_rope, part, place_of, point_at, position, press_all,
   readout, rope_points, tie,
 }
 import ./rules/vector { Vector }
 
 with test_tabs
-
-fn itinerary(tab: BrowserTab) -> List<Text> { tab.texts(css(".itinerary li")) }
 
 test "an end is led on round a wheel, the other is led back off one, and each is a step" {
   set_time_limit(2m)

@@ -78,11 +78,11 @@ pub fn move(pointer: Int, point: Vector) {
   aim(point)
   @is_cursor_keyed = pointer == keyboard
   if has_moved and bench.holding is :part(hand) { bench.pull(hand.part, point + @grip) }
-  if bench.holding is :knot(id, end, pressed_at) and point.distance_to(pressed_at) > click_slop {
-    bench.untie(id, end)
+  if copy bench.holding is :pressed(id, knot, at) and point.distance_to(at) > click_slop {
+    if knot is some(end) { bench.untie(id, end) } else { bench.hook_rope(id, at) }
 
-    // The keyboard's next Enter is a click, which ties the end or leaves it in the hand.
-    if pointer == keyboard { @pressed_by = none }
+    // With an end loose, the keyboard's next Enter is a click, which may tie it.
+    if pointer == keyboard and bench.has_loose_end { @pressed_by = none }
   }
 
   bench.lead_rope(point)
@@ -163,11 +163,12 @@ fn is_another(pointer: Int) -> Bool { @followed is some(first) and first != poin
 
 fn grab(point: Vector) {
   if bench.selection is some(:rope(id)) and picking.knot_at(bench.rig, bench.rig.rope(id), point) is some(end) {
-    return bench.press_knot(id, end, point)
+    return bench.press_rope(id, end, point)
   }
 
   thing = picking.thing_at(bench.rig, point)
   bench.select(thing)
+  if thing is some(:rope(id)) { return bench.press_rope(id, none, point) }
   some(:part(id)) = thing else return
   @grip = bench.rig.parts[id].position - point
   bench.grab(id)

@@ -106,3 +106,5 @@ pub fn number_in(tab: BrowserTab, target: Str) -> F64 {
 
 // What the cards say that the ropes are doing, and how long the open one is.
 pub fn readout(tab: BrowserTab) -> List<Text> { tab.texts(css(".state, .ledger")) }
+
+pub fn itinerary(tab: BrowserTab) -> List<Text> { tab.texts(css(".itinerary li")) }

@@ -1,7 +1,7 @@
 import ./rules/part { Kind, Mount }
 
 pub table Tool   | label: Str       | hint: Str {
-  hand           | "Hand"           | "Drag any part, even while it moves. Click a part, a spring or a rope for its details."
+  hand           | "Hand"           | "Drag any part or rope, even while it moves. Click a part, a spring or a rope for its details."
   rope           | "Rope"           | "Click the part that the rope should start from."
   spring         | "Spring"         | "Click the part that the spring should start from."
   fixed_pulley   | "Fixed pulley"   | "Click in the shaft to bolt a pulley to the wall."

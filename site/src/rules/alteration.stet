@@ -1,5 +1,6 @@
 // Makes a rope longer or shorter. What's still to come is kept outside the rig, so no save and no
 // step for Undo can hold it.
+import ./hook { Hook, course_of }
 import ./rig { Rig }
 import ./rope { RopeId }
 import ./solver { ticks_per_second }
@@ -32,9 +33,9 @@ pub type Alterations = Map<RopeId, Alteration>
 // What a change has to go by. Its lengths are in mils.
 pub data Gauge { length: Int, slack: Int, tension: F64 }
 
-pub fn Gauge.new(rig: Rig, id: RopeId) -> Gauge {
+pub fn Gauge.new(rig: Rig, id: RopeId, hook: Hook?) -> Gauge {
   rope = rig.rope(id)
-  slack = rope.stock.out - stock.to_mils(rope.course(rig.parts).length)
+  slack = rope.stock.out - stock.to_mils(course_of(rope, rig.parts, hook).length)
   Gauge { length: rope.stock.length, slack, tension: rig.load(:rope(id)) }
 }
 
@@ -103,10 +104,10 @@ fn speed_to_stop_in(mils: Int) -> Int {
 }
 
 // Decides how much each rope gains in the coming tick, and returns the changes that end short.
-pub fn plan(edit alterations: Alterations, rig: Rig) -> List<(RopeId, Halt)> {
+pub fn plan(edit alterations: Alterations, rig: Rig, hook: Hook? = none) -> List<(RopeId, Halt)> {
   var halts = List<(RopeId, Halt)>()
   for id, edit alteration in alterations {
-    if alteration.advance(Gauge(rig, id)) is some(halt) { halts.push((id, halt)) }
+    if alteration.advance(Gauge(rig, id, hook)) is some(halt) { halts.push((id, halt)) }
   }
 
   halts

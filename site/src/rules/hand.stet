@@ -7,6 +7,7 @@ import ./vector { Vector }
 
 pub const strength = 3000.0
 const top_speed = 28.0
+const least_give = 1e-6
 
 // The heaviest part swings past its target a few times.
 const seconds_to_settle = 3.0
@@ -28,12 +29,19 @@ pub fn Hand.ticks_to_arrive(self, part: Part) -> Int {
 }
 
 pub fn Hand.force(self, part: Part, axis: Axis) -> Force {
-  force_toward(@part, part.kind.kept_inside(@target) - part.position, axis)
+  push(@part, velocity_for(part.kind.kept_inside(@target) - part.position), axis, least_give)
 }
 
-// The force on something that has this far to go.
-pub fn force_toward(part: PartId, offset: Vector, axis: Axis) -> Force {
-  velocity = (offset * eagerness).limited_to(top_speed)
+// Nothing keeps a hand from sliding along a rope, so at full strength on each axis it would swing
+// off sideways. This eases off as it gains speed, and when it's stopped pulls straight at its goal.
+pub fn force_on_rope(body: PartId, offset: Vector, axis: Axis) -> Force {
+  velocity = velocity_for(offset)
+  push(body, velocity, axis, max(velocity.length() / strength, least_give))
+}
+
+fn velocity_for(offset: Vector) -> Vector { (offset * eagerness).limited_to(top_speed) }
+
+fn push(part: PartId, velocity: Vector, axis: Axis, give: F64) -> Force {
   action = Action { part, direction: axis.direction }
-  Force([action], velocity.dot(axis.direction), 1e-6, :either_way(strength))
+  Force([action], velocity.dot(axis.direction), give, :either_way(strength))
 }

@@ -36,6 +36,7 @@ pub data Hook {
   velocity: Vector = Vector {},
   effort: Vector = Vector {},
   tension: F64 = 0.0,
+  has_run: Bool = false,
 }
 
 // Hooks a rope at the nearest point of its drawing. The hand is led there from the tight line, and
@@ -141,7 +142,7 @@ pub fn Hook.body(self) -> Body {
 }
 
 pub fn Hook.force(self, axis: Axis, parts: Parts) -> Force {
-  hand.force_toward(hand_id, @leash.heading(@point, parts), axis)
+  hand.force_on_rope(hand_id, @leash.heading(@point, parts), axis)
 }
 
 // What the meter reads. A slack rope takes no effort, since the hand's own weight is make-believe.
@@ -156,6 +157,7 @@ pub fn Hook.step(edit self, edit rig: Rig, alterations: Alterations = Alteration
   velocity = motion.step(edit rig, alterations: alterations, hook: self)
   @effort = Vector(rig.load(:hand(:across)), rig.load(:hand(:up)))
   @tension = rig.load(:rope(@rope))
+  @has_run = true
   @move(velocity, rig)
   if @tension > 0.0 { @drive_wheels(edit rig) }
 }
@@ -179,6 +181,11 @@ pub fn Hook.step_paused(edit self, rig: Rig) {
   @move(bodies[hand_id].velocity, rig)
 }
 
+// A tension that the hand caused mustn't stay on the rope's card. A paused pull left none there.
+pub fn Hook.let_go(self, edit rig: Rig) {
+  if @has_run { rig.forget_tension(@rope) }
+}
+
 fn Hook.move(edit self, velocity: Vector, rig: Rig) {
   point = clear_of_wheels(@point + velocity.limited_to(motion.top_speed) * tick, rig.parts)
   @velocity = (point - @point) / tick
@@ -187,7 +194,7 @@ fn Hook.move(edit self, velocity: Vector, rig: Rig) {
   @leash.follow(point, rig.parts)
 
   // A hand that's held back pulls toward the pointer, whatever wheels that has wandered round.
-  is_held_back = @pounds_pulled() >= hand.strength and @velocity.length() < 1.0
+  is_held_back = @pounds_pulled() > 0.9 * hand.strength and @velocity.length() < 1.0
   if is_held_back and not @leash.route.wraps.is_empty() { @leash.straighten(point, rig.parts) }
 }
 

@@ -197,3 +197,21 @@ test "however a rope is pulled, it goes through no wheel, and keeps its list amo
   expect rig.ropes.map(rope => rope.stock) == before.map(rope => rope.stock)
   expect not is_still or rig.ropes.map(passes) == before.map(passes)
 }
+
+test "a hand either reaches the pointer, or comes to rest pulling at just its strength" {
+  set_time_limit(2m)
+  seed = each(0..20)
+  var dice = random.new(seed)
+  rig = rig_for(seed, edit dice)
+  var hook = Hook(rig, rig.ropes[dice.below(rig.ropes.size)].id, anywhere(edit dice))
+  for _ in 0..2 { hook.aim(anywhere(edit dice), rig.parts) }
+  for _ in 0..6 * ticks_per_second { hook.step_paused(rig) }
+  expect hook.velocity.length() < 0.1
+  if hook.point.distance_to(hook.leash.tip) < 0.05 { return }
+
+  // A rope that presses the hand onto a rim adds a push toward the axle, which gets it nowhere.
+  wheel = rig.parts.values()
+    .first_where(part => part.position.distance_to(hook.point).is_near(clearance, 1e-6))
+  way = wheel.map(part => (hook.point - part.position).left()) else hook.effort
+  expect hook.effort.dot(way.direction()).abs().is_near(3000.0, 10.0)
+}

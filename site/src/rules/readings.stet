@@ -67,7 +67,10 @@ pub fn rope_state(rig: Rig, rope: Rope) -> Text {
   stretch = rope.stretch(rope.course(rig.parts))
 
   // A rig that's opened or changed while time is paused has had no tick since.
-  tension = rig.loads.get(:rope(rope.id)) else (stretch * rope_stiffness)
+  state(stretch, rig.loads.get(:rope(rope.id)) else (stretch * rope_stiffness))
+}
+
+pub fn state(stretch: F64, tension: F64) -> Text {
   if stretch > 0.0 { return "Pulling {pounds(tension)}" }
   if distance(-stretch) == distance(0.0) { "Just tight" } else { "Slack by {distance(-stretch)}" }
 }

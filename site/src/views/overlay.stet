@@ -5,6 +5,7 @@ import ../rules/carry
 import ../rules/course { Course }
 import ../rules/drape { drape_lie }
 import ../rules/hand { Hand }
+import ../rules/hook { Hook }
 import ../rules/lie { Lie }
 import ../rules/part { Part }
 import ../rules/picking
@@ -39,8 +40,9 @@ pub view Overlay() {
     for rope in bench.rig.ropes {
       if bench.selection != :rope(rope.id) { continue }
       <Highlight lie={bench.lie_of(rope)}/>
-      if not bench.has_loose_end { <Knots rope={rope}/> }
+      if bench.holding is not :end(_) | :hook(_) { <Knots rope={rope}/> }
     }
+    if bench.holding is :hook(hook) { <Pulling hook={hook}/> }
     if bench.holding is :end(loose) {
       <circle class="tip" transform={picture.moved_to(loose.thread.tip)} r="3"/>
     }
@@ -68,7 +70,10 @@ view Meters() {
 
 view Highlight(lie: Lie) {
   <path class="glow" d={picture.path(drape_lie(lie, bench.rig.parts))}/>
-  for i, leg in lie.legs key i { <WrapNumbers route={leg.route} course={leg.course}/> }
+  for i, leg in lie.legs key i {
+    passed = lie.legs[..i].sum(earlier => earlier.route.wraps.size)
+    <WrapNumbers route={leg.route} course={leg.course} first={passed + 1}/>
+  }
 }
 
 view Knots(rope: Rope) {
@@ -88,12 +93,12 @@ view Threading(thread: Thread) {
 }
 
 // Numbers a rope's wheels in order, each on the side where the rope touches it.
-view WrapNumbers(route: Route, course: Course) {
+view WrapNumbers(route: Route, course: Course, first: Int = 1) {
   for place, wrap in route.wraps key place {
     center = bench.rig.parts[wrap.wheel].position
     <g class="wrap-number" transform={picture.moved_to(center + course.bearing(place, wrap) * 1.9)}>
       <circle r="6.5"/>
-      <text y="3.2">"{place + 1}"</text>
+      <text y="3.2">"{first + place}"</text>
     </g>
   }
 }
@@ -133,6 +138,16 @@ view Effort(hand: Hand) {
       at={hand.target + Vector(@held.kind.half_width + 3.0, 0.0)}
       text={readings.pounds(@pounds)}
     />
+  </g>
+}
+
+view Pulling(hook: Hook) {
+  live way = hook.leash.course(hook.point, bench.rig.parts)
+
+  <path class="tether" d={picture.path(@way.outline(hook.leash.route, bench.rig.parts))}/>
+  <circle class="hook" transform={picture.moved_to(hook.point)} r="3.5"/>
+  <g class="effort">
+    <Tag at={hook.leash.target + Vector(3.5, 0.0)} text={readings.pounds(hook.pounds_pulled())}/>
   </g>
 }
 

@@ -16,6 +16,7 @@ li { display: flex; align-items: center; gap: .6rem; margin: 0; min-height: 1.4r
 li small { margin-left: auto; color: var(--muted-foreground) }
 li::before { content: ""; width: 1.125rem; height: 1.125rem; border-radius: 50%; background: var(--dye) }
 .knot::before { scale: .5 }
+.held::before { box-sizing: border-box; border: 3px solid var(--cream); background: var(--card) }
 .pass::before { counter-increment: wheel; content: counter(wheel); color: var(--ink); font: 700 .7rem/1.125rem var(--font-sans); text-align: center }
 
 .actions { display: flex; flex-wrap: wrap; gap: .35rem; margin-bottom: .3rem }

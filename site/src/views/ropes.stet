@@ -33,9 +33,7 @@ view RopeCard(rope: Rope) {
   <article class="sheet dye-{rope.id % 6}" class.chosen={bench.selection == :rope(rope.id)}>
     <button class="plain summary" aria-expanded={@is_open} on.click={bench.select(:rope(rope.id))}>
       <strong>{rope.name()}</strong>
-      <span class="state">
-        if bench.loose_end_of(rope.id) is none { {readings.rope_state(bench.rig, rope)} } else { "Untied" }
-      </span>
+      <span class="state">{bench.state_of(rope)}</span>
     </button>
     if @is_open {
       <Length rope={rope}/>
@@ -83,6 +81,7 @@ view Itinerary(rope: Rope) {
   <ol class="itinerary" aria-label="Route of {rope.name()}">
     <li class="knot">"From {holder(rope, :start)}"</li>
     for i, leg in bench.lie_of(rope).legs key i {
+      if i > 0 { <li class="held">"Through your hand"</li> }
       for place, pass in readings.passes(bench.rig, leg) key place {
         <li class="pass">"{pass.words} " <small>{pass.side.name}</small></li>
       }
