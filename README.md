@@ -27,6 +27,7 @@ An open elevator shaft to tinker in. Thread ropes through fixed and hanging pull
 ### Moving an end
 
 - Drag one of a selected rope's two knots, or press Untie on its card. Each knot sits just clear of its part, so the part can still be dragged. The rope keeps its list, and the end is led like a new thread, by the pointer, by taps or by the arrows, and tied to a part. The usual refusals leave it in the hand.
+- A mouse that comes in from the card leaves the end where it is until it gets within 2 ft of it, or clicks. So the end catches no wheels on the way.
 - Time stands still until then, without changing the scene's pause. The winches and the length buttons do nothing meanwhile.
 - The rope keeps its name and color. What's out is cut to fit, and the drum keeps what it had. A rope that comes to a new winch has 20 yd on it, and one that leaves a winch loses what was there. A list always ends at the winch, so it may turn round.
 - A message gives the change in the whole length. That's the difference between the two lengths, each to the nearest inch.

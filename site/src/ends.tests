@@ -1,7 +1,7 @@
 import test_tabs { BrowserTab, css, open_tab, wait }
 import ./helpers {
-  add, click_at, itinerary, open_scene, open_tight_rope, part, place_of, point_at, position, press_all,
-  readout, rope_points, tie,
+  add, click_at, itinerary, open_scene, open_tight_rope, part, place_of, point_at, position,
+  press_all, readout, rope_points, tie,
 }
 import ./rules/vector { Vector }
 
@@ -209,4 +209,23 @@ test "the keyboard can drag a knot too, and Enter in midair leaves it in the han
   expect itinerary(tab) == ["From Ring 3", "To your hand"]
   press_all(tab, "shift+down right shift+right enter")
   expect itinerary(tab) == ["From Ring 3", "To Ring 1"]
+}
+
+test "an untied end waits for a mouse that comes in from the card, and catches nothing on its way" {
+  tab = open_scene("Three cars")
+  wheels = tab.texts(css(".pass"))
+  tab.click("Untie from Ring 1")
+  for x in [49.0, 40.0, 20.0] { point_at(tab, Vector(x, 20.0)) }
+  expect tab.texts(css(".pass")) == wheels and tab.has_text(css(".hint"), "Go to the loose end")
+  expect rope_points(tab, 1)[0].distance_to(position(tab, "Ring 1")) < 0.01
+
+  if each(true, false) {
+    point_at(tab, Vector(5.0, 43.0))
+  } else {
+    click_at(tab, Vector(3.0, 35.0))
+  }
+
+  point_at(tab, Vector(2.0, 38.0))
+  expect rope_points(tab, 1)[0].distance_to(Vector(2.0, 38.0)) < 0.1
+  expect tab.texts(css(".pass")) == wheels and not tab.has_text(css(".hint"), "Go to the loose end")
 }

@@ -48,9 +48,18 @@ fn aim(point: Vector?) {
 const keyboard = -2
 pub var is_cursor_keyed = false
 
+// After Untie, a mouse has to come over from the card. If the end rushed to meet it at the edge of
+// the shaft, it would catch wheels on the way.
+type Errand = not_begun | on_the_way | done
+
+var errand = Errand.done
+const edge = 2.0
+const reach = 2.0
+
 pub live hint: Text = match bench.holding {
   :rope(_) => "Lead it round the wheels, and click a part to tie it off. To give up, choose Hand or press Escape."
   :spring(_) => "Click another part to hook it on. To give up, choose Hand or press Escape."
+  :end(_) if @errand == :on_the_way => "Time stands still. Go to the loose end to pick it up, or click where it should go. To give up, press Escape."
   :end(_) => "Time stands still. Lead the end round the wheels, and click a part to tie it. To give up, choose Hand or press Escape."
   else => @tool.hint
 }
@@ -64,6 +73,7 @@ pub fn press(pointer: Int, point: Vector) {
   if @pressed_by == keyboard { cancel() }
   if is_another(pointer) { return }
   @pressed_by = pointer
+  @errand = :done
   aim(point)
   match @tool {
     :hand => if bench.has_loose_end { bench.lead_rope(point) } else { grab(point) }
@@ -85,7 +95,15 @@ pub fn move(pointer: Int, point: Vector) {
     if pointer == keyboard and bench.has_loose_end { @pressed_by = none }
   }
 
-  bench.lead_rope(point)
+  if pointer == keyboard { @errand = :done } else { fetch_end(point) }
+  if @errand == :done { bench.lead_rope(point) }
+}
+
+fn fetch_end(point: Vector) {
+  :end(loose) = bench.holding else return
+  is_inside = edge < point.x < shaft.width - edge and edge < point.y < shaft.height - edge
+  if @errand == :not_begun { @errand = if is_inside { :done } else { :on_the_way } }
+  if point.distance_to(loose.thread.tip) < reach { @errand = :done }
 }
 
 pub fn release(pointer: Int, point: Vector) {
@@ -111,6 +129,7 @@ pub fn untie(id: RopeId, end: RopeEnd, by_key: Bool) {
   bench.untie(id, end)
   if bench.holding is :end(loose) { aim(loose.thread.tip) }
   @is_cursor_keyed = by_key
+  @errand = :not_begun
   Window.focus("shaft")
 }
 

@@ -44,7 +44,7 @@ pub view Overlay() {
     }
     if bench.holding is :hook(hook) { <Pulling hook={hook}/> }
     if bench.holding is :end(loose) {
-      <circle class="tip" transform={picture.moved_to(loose.thread.tip)} r="3"/>
+      <circle class="tip" transform={picture.moved_to(loose.thread.tip)} r="4.5"/>
     }
     for spring in bench.rig.springs {
       if bench.selection == :spring(spring.id) {
