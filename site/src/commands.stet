@@ -51,10 +51,16 @@ pub view Help() {
       "It catches on any wheel that runs into it, and leaves one that it no longer bends round. "
       "A rope only pulls. A spring can push too."
     </p>
+    <p>
+      "Drag a rope to pull it by hand. To move an end, click the rope and drag one of its knots, or "
+      "press Untie on its card. Time stands still until you tie it to a part, or give up with Hand "
+      "or Escape. A rope without a winch has buttons on its card that make it longer or shorter."
+    </p>
     <p class="muted">
       "Without a mouse, Tab goes from part to part, and the arrow keys move a pointer, faster "
       "with Shift. Enter picks up, lets go, ties or places. To reach a part's settings, pick it up "
-      "and Tab on to them, and then press Escape to let go."
+      "and Tab on to them, and then press Escape to let go. "
+      "Enter on a rope takes hold of it, and the arrows then pull. After Untie, they lead the end."
     </p>
     <shortcuts.Sheet commands={commands}/>
     <footer><button on.click={@shows_help = false}>"Close"</button></footer>

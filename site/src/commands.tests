@@ -45,7 +45,7 @@ test "the mouse takes over from the keyboard, and what it holds can be deleted" 
 test "the help opens and closes" {
   tab = open_scene("Your own")
   tab.press("?")
-  expect tab.is_visible(role(:dialog))
+  expect tab.is_visible(role(:dialog)) and tab.has_text(role(:dialog), "Drag a rope to pull it")
   tab.click("Close")
   expect not tab.is_visible(role(:dialog))
 }
