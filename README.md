@@ -15,13 +15,13 @@ An open elevator shaft to tinker in. Thread ropes through fixed and hanging pull
 - **Drag a rope** to pull it by hand. Click one to move an end, or to make it longer or shorter.
 - **Hold Haul or Pay out** to work a winch. Its card says "Stalled" while it's told to haul and can't, and "No more rope" while its drum is empty.
 - Each operator has a floor that he'd like to reach gently.
-- Press `?` for the keys. All of the above can be done without a mouse.
+- Press `?` for the keys. All of the above can be done by touch, or with the keyboard alone.
 
 ### Pulling a rope
 
 - Dragging a rope hooks it where it's drawn, once the pointer has gone half a foot. Anything less is a click, and only selects. With the keyboard, steer the pointer to the rope, press Enter, pull with the arrows, and press Enter to let go.
-- The rope slides freely through the hand, so slack comes first, and then the loads answer. The hand has its usual strength, speed and meter. Winches may turn meanwhile. While paused, the rope gives only slack and stretch.
-- Both legs catch and leave wheels, and the list shows "Through your hand" in its place. The hand goes round wheels, and gives way to one that runs into it. Let go, and the rope at once draws back along the way that it was pulled.
+- The rope slides freely through the hand, so slack comes first, and then the loads answer. The hand has its usual strength, speed and meter, and slows as the load nears its strength. Winches may turn meanwhile. While paused, the rope gives only slack and stretch.
+- Both legs catch and leave wheels, and the list shows "Through your hand" in its place. The hand goes round each wheel on the side where the pointer did, even if it has fallen behind, and gives way to one that runs into it. While it's held back, it pulls straight for the pointer. Let go, and the rope at once draws back along the way that it was pulled.
 - A rope with no slack and no stretch is "Just tight".
 
 ### Moving an end
@@ -36,7 +36,7 @@ An open elevator shaft to tinker in. Thread ropes through fixed and hanging pull
 ### Making a rope longer or shorter
 
 - The card of a rope without a winch gives its length to the inch, with buttons for −1 ft, −1 in, +1 in and +1 ft. Presses add up.
-- While running, the length changes smoothly, and the card shows how much is still to come. Shortening waits while the rope pulls 2,000 lb, and after a quarter of a second of that, the rest is dropped. It never goes below 1 ft, and lengthening stops at 20 yd of slack. A message says why it stopped.
+- While running, the length changes smoothly, and the card shows how much is still to come. Shortening slows down to keep the pull to about 2,000 lb, and once it has stood still for a quarter of a second, the rest is dropped. It never goes below 1 ft, and lengthening stops at 20 yd of slack. A message says why it stopped. A press that's refused outright is no step for Undo.
 - While paused, a press takes effect at once, along with anything that was still to come, and shortening takes in only slack.
 - Pause, a loose end and a look at another scene only hold up a change that's under way. Undo, Redo, Reset, a reload and moving that rope's end drop the rest of it.
 
@@ -65,14 +65,30 @@ An open elevator shaft to tinker in. Thread ropes through fixed and hanging pull
 
 **A rope goes slack whenever holding its length would mean pushing.**
 
-- *Proved* (`motion.stet`, `forces.stet`, `solver.stet`): every tick, paused or not, gives every rope a tension. That's never negative, and it's zero if there was at least as much rope out as its course needed, once the winches had turned.
-- *Only tested:* measuring the course against the rope that's out, that a tight rope pulls as hard as it should, and turning tensions into motion. Those are compared with textbook answers for Atwood's machines, tackles and springs, and with how far a hand can stretch a rope, running and paused.
+- *Proved* (`motion.stet`, `forces.stet`, `solver.stet`): every tick, paused or not, gives every rope a tension. That's never negative, and it's zero if there was at least as much rope out as its course needed, once the winches had turned. A pulled rope's course goes through the hand.
+- *Only tested:* a pull while paused, which uses the same force but isn't such a tick, measuring the course against the rope that's out, that a tight rope pulls as hard as it should, and turning tensions into motion. Those are compared with textbook answers for Atwood's machines, tackles and springs, and with how far a hand can stretch a rope, running and paused.
 
 **Stretch aside, hauling never creates or loses rope.** Lengths are whole thousandths of an inch.
 
-- *Proved* (`stock.stet`, `winch.stet`, `motion.stet`, `readings.stet`): what's out and what's on the drum always add up to the rope's length, and neither is negative. No tick changes that length, and none moves rope onto or off a drum while its winch is at rest or time is paused. The three rounded numbers that describe it add up too.
-- *Proved* (`rig.stet`): adding, tying, cutting, pinning, weighing or removing never changes how much of another rope is out or on its drum, or what it's tied to. Only the rig's own methods can change its ropes, and the claims cover them all. Tying adds one rope between the two parts, and is refused just when they're the same part, both are winches, one is a winch in use or there are 12 ropes. Cutting takes just that one, and removing a part takes just the ropes and springs that were tied to it.
+- *Proved* (`stock.stet`, `winch.stet`, `motion.stet`, `readings.stet`): what's out and what's on the drum always add up to the rope's length, and neither is negative. No tick of the motion changes that length, and none moves rope onto or off a drum while its winch is at rest or time is paused. The three rounded numbers that describe it add up too.
+- *Proved* (`rig.stet`): adding, tying, cutting, pinning, weighing, removing, moving an end or changing a length never changes how much of another rope is out or on its drum, or what it's tied to. Only the rig's own methods can change its ropes, and the claims cover them all. Tying adds one rope between the two parts, and is refused just when they're the same part, both are winches, one is a winch in use or there are 12 ropes. Cutting takes just that one, and removing a part takes just the ropes and springs that were tied to it.
 - *Only tested:* that a new rope is cut to fit, that a winch obeys its lever and only a rope with a winch is given one, that a load moves as far as the hauled rope says, that a rope is drawn at its length, slack or tight, and that the page prints those numbers. Undo, Reset and a reload swap the whole rig for another, which no claim covers.
+
+**A rope's whole length changes only when you move one of its ends or press one of its length buttons, and by just the amount that the page shows.**
+
+- *Proved* (`rig.stet`, `hook.stet`): the rig has only two ways to change a rope's length, which are to resize it and to move an end. Each changes just that rope, and resizing adds just the amount that it's given. A tick with a hand on a rope changes no length.
+- *Proved* (`alteration.stet`): each tick adds to a rope just what it takes off the amount that's still to come, unless it drops the rest and gives a reason. No tick or paused press shortens a rope to under 1 ft, or lengthens it past 20 yd of slack, going by the slack that was measured. At 2,000 lb, shortening slows or stops. A paused press takes in only slack, does all that was asked if the limits allow, and gives a reason just when it doesn't.
+- *Proved* (`rig.stet`, `readings.stet`): moving an end is refused just when it's to the other end's part, to a second winch or to another rope's winch. Otherwise the rope keeps its number, and joins the new part to the one that it kept. Its drum keeps what it had, a new one has 20 yd, and any other part has none. The inches in the message are within an inch of the true change.
+- *Only tested:* that only those controls ask for a change, that presses add up and the change does finish, that it's smooth and stalls at about 2,000 lb, that a moved rope is cut to fit and passes the wheels as it was led, and that the page prints those numbers.
+
+**Pulling a rope by hand never takes it through a wheel.** The hand and its two legs are kept outside the rig. The rig's own rope goes on as if there were no hand, and that's the list that it comes back to.
+
+- *Only tested:* ropes in the scenes and in random tangles are hooked and pulled about, running and paused. After each tick the two legs have to pass every wheel as the rig's own rope does, with the hand inside none. Where the parts are pinned, every list has to end as it began. Where a rope is hooked, and the hand's strength, are only tested too.
+
+**Giving up on moving an end leaves the rig exactly as it was.** A loose end is kept outside the rig too, so there's nothing to put back.
+
+- *Proved* (`rig.stet`): a refusal changes nothing, and nor does tying an end where it's found to have been already.
+- *Only tested:* finding that it's the same list, and that time stands still. A rig whose end was untied and given up, in each way, is compared with a twin that was left alone.
 
 **Putting down a pulley never stretches a rope, and never changes how much of one is out or on its drum.**
 
@@ -92,11 +108,11 @@ A saved rig is checked as it's read, and a damaged one gives way to the original
 
 ## What the model leaves out
 
-Ropes weigh nothing, and stretch an inch under 1,250 lb whatever their length. They touch only wheels, and pass behind loads and each other. The slack isn't simulated: only a new pulley is caught where a rope is drawn, and a wheel that moves meets and leaves a rope along the line that it would take if it were tight. So a sag may be drawn down past a wheel that was there already, and the rope stays on its old side of that wheel. Wheels turn without friction or inertia, loads stay upright, and the air slows everything a little. A winch stalls at 2,000 lb, and your hand can lift 3,000. There's one hand, so a part that's still catching up with a drag stops when you take another part or a tool, or open another scene. A shaft holds 40 parts, 12 ropes and 12 springs.
+Ropes weigh nothing, and stretch an inch under 1,250 lb whatever their length. They touch only wheels, and pass behind loads and each other. The slack isn't simulated: only a new pulley and your hand catch a rope where it's drawn, and a wheel that moves meets and leaves a rope along the line that it would take if it were tight. So a sag may be drawn down past a wheel that was there already, and the rope stays on its old side of that wheel. A hand that hooks such a sag goes round the wheel to get there, and stops short if the slack runs out. Wheels turn without friction or inertia, loads stay upright, and the air slows everything a little. A winch stalls at 2,000 lb, and your hand can lift 3,000. There's one hand, so a part that's still catching up with a drag stops when you take another part, a rope or a tool, or open another scene. A shaft holds 40 parts, 12 ropes and 12 springs.
 
 ## The code
 
-- `site/src/rules/` has the model, with no vars or views. Begin at `motion.stet`. `landing.stet` and `snare.stet` put a new part down, and `drape.stet` shapes a slack rope.
+- `site/src/rules/` has the model, with no vars or views. Begin at `motion.stet`. `landing.stet` and `snare.stet` put a new part down, and `drape.stet` shapes a slack rope. `hook.stet`, `loose_end.stet` and `alteration.stet` pull a rope, move its end and change its length.
 - `site/src/bench.stet` holds the rig and its clock, `gestures.stet` and `commands.stet` turn input into changes, and `shelf.stet` saves.
 - `site/src/views/` draws.
 

@@ -40,7 +40,8 @@ type Change = single | drag | weight(PartId) | stiffness(SpringId) | length(Rope
 const most_steps = 100
 
 // What's kept of a scene that isn't on show. A paused rig is kept whole, since a save leaves out
-// its tensions and the rest of a haul. So is one whose ropes are changing, since a save can be lost.
+// its tensions and the rest of a haul. So is one whose ropes are changing, since a save can be
+// lost.
 data Aside {
   history: History<Rig> = History<Rig>.new(most_steps),
   rig: Rig? = none,
@@ -201,7 +202,10 @@ fn save_progress() {
 }
 
 fn is_being_worked() -> Bool {
-  @hand is not none or @hooked is not none or not @alterations.is_empty() or @rig.ropes.any(rope => rope.winch.lever != :hold)
+  @hand is not none
+    or @hooked is not none
+    or not @alterations.is_empty()
+    or @rig.ropes.any(rope => rope.winch.lever != :hold)
 }
 
 pub fn toggle_pause() {
@@ -261,7 +265,9 @@ pub fn empty_hand() {
   save_progress()
 }
 
-pub fn press_rope(id: RopeId, knot: RopeEnd?, point: Vector) { @holding = :pressed(id, knot, point) }
+pub fn press_rope(id: RopeId, knot: RopeEnd?, point: Vector) {
+  @holding = :pressed(id, knot, point)
+}
 
 pub fn hook_rope(id: RopeId, near: Vector) {
   change(:single, _ => {})

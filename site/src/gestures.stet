@@ -102,7 +102,10 @@ pub fn move(pointer: Int, point: Vector) {
 fn fetch_end(point: Vector) {
   :end(loose) = bench.holding else return
   is_inside = edge < point.x < shaft.width - edge and edge < point.y < shaft.height - edge
-  if @errand == :not_begun { @errand = if is_inside { :done } else { :on_the_way } }
+  if @errand == :not_begun {
+    @errand = if is_inside { :done } else { :on_the_way }
+  }
+
   if point.distance_to(loose.thread.tip) < reach { @errand = :done }
 }
 
@@ -181,7 +184,8 @@ pub fn cancel() {
 fn is_another(pointer: Int) -> Bool { @followed is some(first) and first != pointer }
 
 fn grab(point: Vector) {
-  if bench.selection is some(:rope(id)) and picking.knot_at(bench.rig, bench.rig.rope(id), point) is some(end) {
+  if bench.selection is some(:rope(id))
+      and picking.knot_at(bench.rig, bench.rig.rope(id), point) is some(end) {
     return bench.press_rope(id, end, point)
   }
 

@@ -101,7 +101,8 @@ pub fn open_tight_rope() -> BrowserTab {
 // The first number in an element, as in "Pulling 1,250 lb".
 pub fn number_in(tab: BrowserTab, target: Str) -> F64 {
   text = tab.texts(target)[0].replace(",", "")
-  text.words().list().filter_map(word => word.to_float()).first() else panic("{target} has no number")
+  text.words().list().filter_map(word => word.to_float()).first()
+    else panic("{target} has no number")
 }
 
 // What the cards say that the ropes are doing, and how long the open one is.

@@ -116,6 +116,21 @@ pub fn plan(edit alterations: Alterations, rig: Rig, hook: Hook? = none) -> List
 // This comes after the tick, once the loads have followed. If it came first, a light load's rope
 // would be slack as each tick began, and the load would go down in jerks.
 pub fn carry_out(edit alterations: Alterations, edit rig: Rig) {
-  for id, alteration in alterations { rig.resize(id, alteration.speed) }
+  claim rig.ropes.size == old rig.ropes.size
+  claim every i, was in old rig.ropes {
+    gained = (old alterations).get(was.id)?.speed else 0
+    rig.ropes[i].stock.length == was.stock.length + gained
+  }
+
+  for id, alteration in alterations {
+    invariant rig.ropes.size == old rig.ropes.size
+    invariant every i, was in old rig.ropes {
+      gained = if _rest.has(was.id) { 0 } else { alterations.get(was.id)?.speed else 0 }
+      rig.ropes[i].id == was.id and rig.ropes[i].stock.length == was.stock.length + gained
+    }
+
+    rig.resize(id, alteration.speed)
+  }
+
   alterations.retain((_, alteration) => not alteration.is_done())
 }

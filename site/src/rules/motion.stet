@@ -47,11 +47,18 @@ spec fn Balance.lists_ropes(self, rig: Rig, hook: Hook?, count: Int) -> Bool {
   }
 }
 
-spec fn is_stretched(rope: Rope, parts: Parts, hook: Hook?) -> Bool { rope.stretch(course_of(rope, parts, hook)) > 0.0 }
+spec fn is_stretched(rope: Rope, parts: Parts, hook: Hook?) -> Bool {
+  rope.stretch(course_of(rope, parts, hook)) > 0.0
+}
 
 // The alterations only say how much each rope is about to gain. If there's a hook, this returns
 // the velocity that it should move at.
-pub fn step(edit rig: Rig, hand: Hand? = none, alterations: Alterations = Alterations(), hook: Hook? = none) -> ignorable Vector {
+pub fn step(
+  edit rig: Rig,
+  hand: Hand? = none,
+  alterations: Alterations = Alterations(),
+  hook: Hook? = none,
+) -> ignorable Vector {
   claim keeps_ropes(old rig.ropes, rig.ropes)
   claim nothing_jumps(old rig.parts, rig.parts)
 
@@ -210,8 +217,9 @@ fn take_off_nails(edit rig: Rig, hook: Hook?) {
   claim nothing_moves(old rig.parts, rig.parts)
 
   if rig.parts.all((_, part) => part.mount != :waiting) { return }
-  lifted = rig.ropes.flat_map(rope => forces.pulls(stops_of(rope, hook), course_of(rope, rig.parts, hook)))
-    + rig.springs.flat_map(spring => forces.spring_pulls(spring, rig.parts))
+  lifted = rig.ropes.flat_map(
+    rope => forces.pulls(stops_of(rope, hook), course_of(rope, rig.parts, hook))
+  ) + rig.springs.flat_map(spring => forces.spring_pulls(spring, rig.parts))
   for action in lifted {
     if action.part == hand_id { continue }
     edit part = rig.parts[action.part]

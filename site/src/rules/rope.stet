@@ -24,10 +24,16 @@ pub Rope is Json
 
 pub type RopeEnd = start | finish
 
-pub fn RopeEnd.other(self) -> RopeEnd { if self == :start { :finish } else { :start } }
+pub fn RopeEnd.other(self) -> RopeEnd {
+  if self == :start { :finish } else { :start }
+}
 
 pub fn Rope.name(self) -> Text { "Rope {@id}" }
-pub fn Rope.part_at(self, end: RopeEnd) -> PartId { if end == :start { @start } else { @finish } }
+
+pub fn Rope.part_at(self, end: RopeEnd) -> PartId {
+  if end == :start { @start } else { @finish }
+}
+
 pub fn Rope.is_tied_to(self, id: PartId) -> Bool { @start == id or @finish == id }
 pub fn Rope.wraps(self, id: PartId) -> Bool { @route.wraps.any(wrap => wrap.wheel == id) }
 
@@ -48,9 +54,7 @@ pub fn Rope.lie(self, parts: Parts) -> Lie {
 }
 
 // The parts that it touches, from start to finish. Each span runs from one of these to the next.
-pub fn Rope.stops(self) -> List<PartId> {
-  [@start] + @route.wheels() + [@finish]
-}
+pub fn Rope.stops(self) -> List<PartId> { [@start] + @route.wheels() + [@finish] }
 
 pub fn Rope.tight_outline(self, parts: Parts) -> List<Vector> {
   @course(parts).outline(@route, parts)

@@ -8,7 +8,8 @@ pub const mils_per_foot = 12_000
 
 pub type Mils = Size
 
-// A rope's length changes only when it's spliced. Each bit of it is out in the shaft or coiled on a winch.
+// A rope's length changes only when it's spliced. Each bit of it is out in the shaft or coiled on a
+// winch.
 pub type Stock { pub readonly length: Int, pub readonly out: Int, pub readonly coiled: Int }
   claim @out + @coiled == @length
   claim @out >= 0 and @coiled >= 0

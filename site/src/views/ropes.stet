@@ -6,11 +6,11 @@ import ../rules/readings { yards }
 import ../rules/rope { Rope, RopeEnd }
 import ../rules/stock { mils_per_foot, mils_per_inch }
 
-table Step | label: Str | mils: Int {
-  foot_less | "−1 ft" | -mils_per_foot
-  inch_less | "−1 in" | -mils_per_inch
-  inch_more | "+1 in" | mils_per_inch
-  foot_more | "+1 ft" | mils_per_foot
+table Step  | label: Str | mils: Int {
+  foot_less | "−1 ft"    | -mils_per_foot
+  inch_less | "−1 in"    | -mils_per_inch
+  inch_more | "+1 in"    | mils_per_inch
+  foot_more | "+1 ft"    | mils_per_foot
 }
 
 pub view Ropes() {
@@ -71,7 +71,13 @@ view Length(rope: Rope) {
     </p>
     <div class="steps" role="group" aria-label="Length of {rope.name()}">
       for step in Step.all {
-        <button class="small" disabled={bench.has_loose_end} on.click={bench.lengthen(rope.id, step.mils)}>{step.label}</button>
+        <button
+          class="small"
+          disabled={bench.has_loose_end}
+          on.click={bench.lengthen(rope.id, step.mils)}
+        >
+          {step.label}
+        </button>
       }
     </div>
   }
