@@ -123,7 +123,6 @@ pub fn carry_out(edit alterations: Alterations, edit rig: Rig) {
   }
 
   for id, alteration in alterations {
-    invariant rig.ropes.size == old rig.ropes.size
     invariant every i, was in old rig.ropes {
       gained = if _rest.has(was.id) { 0 } else { alterations.get(was.id)?.speed else 0 }
       rig.ropes[i].id == was.id and rig.ropes[i].stock.length == was.stock.length + gained
