@@ -84,7 +84,7 @@ test "Undo, Redo and a reload bring back no length that's still changing" {
   set_time_limit(2m)
   tab = open_changing_rope()
   reached = length(tab).cut(',').0
-  expect reached == "3 ft 7 in long"
+  expect reached == "3 ft 4 in long"
   match each("undo and redo", "cut and undo", "reload") {
     "undo and redo" => click_all(tab, ["Undo", "Redo"])
     "cut and undo" => click_all(tab, ["Cut Rope 1", "Undo"])
@@ -106,7 +106,7 @@ test "a change of length goes on after a pause or a look at another scene, and i
   wait(200ms)
   tab.click(back)
   expect length_of_first(tab) == held_up
-  wait(1s)
+  wait(1500ms)
   tab.reload()
   tab.click("The piano")
   expect length_of_first(tab) == "5 ft 0 in long"

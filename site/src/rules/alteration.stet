@@ -13,8 +13,11 @@ const most_slack = 60 * mils_per_foot
 // A load that bounces can pull hard for a moment, and that isn't a stall.
 const ticks_to_stall = ticks_per_second / 4
 
-// A rope's damping adds about this much to its pull for each mil a tick that's taken in.
-const pounds_per_speed = 5.0
+// A pace is in half mils a tick. The fastest is a winch's.
+const top_pace = 2 * Lever.haul.speed
+
+// A rope's damping adds about this much to its pull for each unit of pace.
+const pounds_per_pace = 2.5
 
 // Why the rest of a change was dropped.
 pub table Halt | reason: Str {
@@ -25,8 +28,8 @@ pub table Halt | reason: Str {
 }
 
 // `left` is the mils that are still to be added, and `speed` is those that this tick adds.
-// Both are negative when it's shortening.
-pub data Alteration { left: Int = 0, speed: Int = 0, ticks_stalled: Int = 0 }
+// That's its `pace`, rounded to whole mils. All are negative when it's shortening.
+pub data Alteration { left: Int = 0, speed: Int = 0, pace: Int = 0, ticks_stalled: Int = 0 }
 
 pub type Alterations = Map<RopeId, Alteration>
 
@@ -65,25 +68,28 @@ pub fn Gauge.limit_paused(self, wanted: Int) -> (Int, Halt?) {
 
 pub fn Alteration.is_done(self) -> Bool { @left == 0 and @speed == 0 }
 
-// Sets `speed` to what this tick should add. It changes by a mil a tick, which is a seventh of
-// gravity's pull, and slows down in time to stop at the goal.
+// Sets `speed` to what this tick should add, and slows down in time to stop at the goal. Its pace
+// changes by one a tick, which is a thirteenth of gravity's pull. With twice that, presses in time
+// with a heavy load's bounce could build it up into a jerk.
 pub fn Alteration.advance(edit self, gauge: Gauge) -> Halt? {
   claim gauge.allows(@speed)
-  claim if gauge.tension >= 2000.0 { @speed >= 0 or @speed > old @speed }
+  claim if gauge.tension >= 2000.0 { @speed >= 0 or @pace > old @pace }
   claim if result is none { @speed + @left == old @left } else { @speed == 0 and @left == 0 }
 
   (reach, limit) = gauge.limit(@left)
-  wanted = if reach < 0 { -speed_to_stop_in(-reach) } else { speed_to_stop_in(reach) }
-  var next = @speed + (wanted - @speed).clamp(-1, 1)
+  wanted = if reach < 0 { -pace_to_stop_in(-reach) } else { pace_to_stop_in(reach) }
+  var next = @pace + (wanted - @pace).clamp(-1, 1)
 
   // Too hard a pull slows it just enough. Stopping dead would toss a heavy load into the air.
   is_strained = gauge.tension >= stalling_pounds and next < 0
   if is_strained {
-    excess = (gauge.tension - stalling_pounds) / pounds_per_speed
-    next = min(@speed + 1 + excess.to_int_clamped(0, Lever.haul.speed), 0)
+    excess = (gauge.tension - stalling_pounds) / pounds_per_pace
+    next = min(@pace + 1 + excess.to_int_clamped(0, top_pace), 0)
   }
 
-  @speed = gauge.limit(next).0
+  (speed, bound) = gauge.limit(next - next / 2)
+  @speed = speed
+  @pace = if bound is none { next } else { 2 * speed }
   @ticks_stalled = if is_strained and @speed == 0 { @ticks_stalled + 1 } else { 0 }
 
   halt: Halt? = if @ticks_stalled >= ticks_to_stall {
@@ -98,9 +104,9 @@ pub fn Alteration.advance(edit self, gauge: Gauge) -> Halt? {
   halt
 }
 
-// Slowing down from a speed of n covers 1 + 2 + … + n mils.
-fn speed_to_stop_in(mils: Int) -> Int {
-  (((8.0 * F64(mils) + 1.0).sqrt() - 1.0) / 2.0).floor().to_int_clamped(0, Lever.haul.speed)
+// Slowing down from a pace of n covers 1 + 1 + 2 + 2 + … mils, which is (n + 1)² / 4.
+fn pace_to_stop_in(mils: Int) -> Int {
+  ((4.0 * F64(mils) + 1.0).sqrt() - 1.0).floor().to_int_clamped(0, top_pace)
 }
 
 // Decides how much each rope gains in the coming tick, and returns the changes that end short.

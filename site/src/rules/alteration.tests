@@ -67,9 +67,17 @@ test "the lightest load is let down as smoothly as any, even at full speed" {
   expect press(edit rig, [(15 * foot, 1200)]).tensions.all(tension => tension.is_near(20.0, 10.0))
 }
 
+test "presses in time with the heaviest load's bounce don't build it up" {
+  var rig = hanging(:car, 1500)
+  mils = each(foot, -foot)
+  gaps = each([74, 75, 82, 79, 38], [84; 5], [120; 5], [168; 5])
+  outcome = press(edit rig, [(-1000, 0)] + gaps.map(ticks => (mils, ticks)) + [(0, 1200)])
+  expect outcome.halts.is_empty() and outcome.tensions.all(tension => 1000.0 < tension < 2000.0)
+}
+
 test "the heaviest load isn't tossed by a press that comes as it's slowing down" {
   var rig = hanging(:car, 1500)
-  outcome = press(edit rig, [(-3 * foot, 206), (-foot, 600)])
+  outcome = press(edit rig, [(-3 * foot, each(206, 290)), (-foot, 600)])
   expect outcome.halts.is_empty() and outcome.tensions.all(tension => 1000.0 < tension < 2100.0)
 }
 
@@ -84,7 +92,7 @@ test "shortening stalls at 2,000 lb, with or without a run at it, and the rest i
 
 test "lengthening stops at 20 yd of slack" {
   var rig = between_rings(10.0)
-  expect press(edit rig, [(61 * foot, 3000)]).halts == [:too_slack]
+  expect press(edit rig, [(61 * foot, 3200)]).halts == [:too_slack]
   expect rig.ropes[0].stock.length == 70 * foot
 }
 
