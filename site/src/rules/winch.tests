@@ -1,7 +1,10 @@
 import ./hand { Hand }
 import ./helpers { block_and_tackle, drag_paused, passes, passing, run }
+import ./motion
+import ./part { Pounds }
 import ./rig { Rig, spare_rope }
 import ./route { Route }
+import ./scenes { Scene }
 import ./stock { to_feet }
 import ./vector { Vector }
 
@@ -80,4 +83,65 @@ test "a winch that's paused in the middle of a haul adds nothing to its rope's t
   drag_paused(edit rig, Hand { part: ring, target: Vector(40.0, 20.0) })
   expect rig.load(:rope(1)).is_near((960.0 + 20.0) / 2.0, 25.0)
   expect rig.ropes[0].stock == before.ropes[0].stock and rig.ropes[0].winch == before.ropes[0].winch
+}
+
+// Sandbag 1 hangs at rest from a winch, by rope 1.
+fn hanging_bag(pounds: Pounds) -> Rig {
+  var rig = Rig()
+  bag = rig.add(:sandbag, Vector(20.0, 34.0), :loose)
+  rig.parts[bag].pounds = pounds
+  rig.add_rope(bag, Route(), rig.add(:winch, Vector(20.0, 42.0), :pinned))
+  run(edit rig, 3.0)
+  rig
+}
+
+// Runs for a while, and expects a rope's pull to be in a range after every tick.
+fn expect_pull(edit rig: Rig, rope: Int, seconds: F64, least: F64, most: F64) {
+  for _ in 0..(seconds * 240.0).to_int_clamped() {
+    motion.step(edit rig)
+    expect least <= rig.load(:rope(rope)) <= most
+  }
+}
+
+test "a sandbag that's let down pulls its weight less the air's drag, and goes steadily" {
+  (pounds, least, most) = each((200, 184.0, 190.0), (20, 17.5, 19.5))
+  var rig = hanging_bag(pounds)
+  weight = F64(pounds)
+  rig.set_lever(1, :pay_out)
+  expect_pull(edit rig, 1, 1.0, weight * 0.5, weight * 1.5)
+  for _ in 0..200 {
+    expect_pull(edit rig, 1, 0.01, least, most)
+    expect rig.parts[1].velocity.y.is_near(-6.0, 0.01)
+  }
+
+  rig.set_lever(1, :hold)
+  expect_pull(edit rig, 1, 3.0, weight * 0.5, weight * 1.5)
+  expect rig.load(:rope(1)).is_near(weight, 0.1)
+}
+
+test "a single yard is let down without a jerk" {
+  var rig = hanging_bag(200)
+  before = rig.parts[1].height()
+  rig.set_lever(1, :pay_out, ticks_per_yard)
+  expect_pull(edit rig, 1, 3.0, 100.0, 300.0)
+  expect rig.parts[1].height().is_near(before - 3.0, 0.01)
+}
+
+test "the piano comes down on a steady 49 lb" {
+  var rig = Scene.piano.rig()
+  for lever in [Lever.haul, :hold] {
+    rig.set_lever(6, lever)
+    run(edit rig, 5.0)
+  }
+
+  rig.set_lever(6, :pay_out)
+  run(edit rig, 1.0)
+  expect_pull(edit rig, 6, 2.0, 47.0, 51.0)
+}
+
+test "the three cars come down on a rope that stays tight" {
+  var rig = Scene.three_cars.rig()
+  run(edit rig, 15.0)
+  rig.set_lever(1, :pay_out)
+  expect_pull(edit rig, 1, 3.0, 180.0, 230.0)
 }

@@ -1,5 +1,5 @@
 import test_tabs { BrowserTab, css, wait }
-import ../helpers { open_scene, position }
+import ../helpers { add, number_in, open_scene, position, readout, tie }
 import ../rules/helpers as lines
 
 with test_tabs
@@ -84,4 +84,53 @@ test "a winch says when it's stalled, and when its drum is empty" {
   tab.press_in("Haul", "enter")
   wait(200ms)
   expect tab.texts(status) == ["Press and hold"]
+}
+
+// A sandbag hangs at rest at (20, 34), from a winch at (20, 42).
+fn open_hanging_bag() -> BrowserTab {
+  tab = open_scene("Your own")
+  tab.click("Pause")
+  add(tab, "Sandbag", 20.0, 34.0)
+  add(tab, "Winch", 20.0, 42.0)
+  tie(tab, [(20.0, 34.0), (20.0, 42.0)])
+  tab.click("Play")
+  wait(1s)
+  tab
+}
+
+test "the card gives a steady pull while a sandbag is let down" {
+  set_time_limit(2m)
+  tab = open_hanging_bag()
+  tab.hover("Pay out")
+  tab.pointer_down()
+  wait(1s)
+  from = position(tab, "Sandbag 1").y
+  always(() => tab.texts(css(".state")) == ["Pulling 187 lb"], () => wait(2s))
+  expect position(tab, "Sandbag 1").y.is_near(from - 12.0, 0.05)
+  tab.pointer_up()
+  wait(2s)
+  expect tab.texts(css(".state")) == ["Pulling 200 lb"]
+}
+
+test "a key lets a sandbag down one yard, without a jerk" {
+  set_time_limit(2m)
+  tab = open_hanging_bag()
+  from = position(tab, "Sandbag 1").y
+  always(
+    () => 100.0 <= number_in(tab, css(".state")) <= 300.0,
+    () => {
+      tab.press_in("Pay out", "enter")
+      wait(2s)
+    },
+  )
+  expect position(tab, "Sandbag 1").y.is_near(from - 3.0, 0.02)
+  expect readout(tab) == ["Pulling 200 lb", "3.1 yd out + 19.0 yd on the drum = 22.1 yd"]
+}
+
+test "a rope goes slack once its sandbag has landed" {
+  set_time_limit(2m)
+  tab = open_hanging_bag()
+  hold(tab, "Pay out", 11s)
+  expect tab.is_visible("No more rope") and position(tab, "Sandbag 1").y.is_near(1.6, 0.01)
+  expect readout(tab) == ["Slack by 27 ft 7 in", "22.1 yd out + 0.0 yd on the drum = 22.1 yd"]
 }
