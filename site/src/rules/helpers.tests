@@ -1,7 +1,7 @@
 import random
 import ./hand { Hand }
 import ./motion
-import ./part { Kind, Parts }
+import ./part { Kind, Parts, Pounds }
 import ./rig { Rig }
 import ./rope { Rope }
 import ./route { PartId, Route, Side, Wrap }
@@ -69,6 +69,16 @@ pub fn tangle(edit dice: random.Rng) -> Rig {
     rig.add_spring(start, 5 + dice.below(10))
   }
 
+  rig
+}
+
+// Sandbag 1 hangs at rest from a winch, by rope 1.
+pub fn hanging_bag(pounds: Pounds) -> Rig {
+  var rig = Rig()
+  bag = rig.add(:sandbag, Vector(20.0, 34.0), :loose)
+  rig.parts[bag].pounds = pounds
+  rig.add_rope(bag, Route(), rig.add(:winch, Vector(20.0, 42.0), :pinned))
+  run(edit rig, 3.0)
   rig
 }
 

@@ -1,7 +1,6 @@
 import ./hand { Hand }
-import ./helpers { block_and_tackle, drag_paused, passes, passing, run }
+import ./helpers { block_and_tackle, drag_paused, hanging_bag, passes, passing, run }
 import ./motion
-import ./part { Pounds }
 import ./rig { Rig, spare_rope }
 import ./route { Route }
 import ./scenes { Scene }
@@ -83,16 +82,6 @@ test "a winch that's paused in the middle of a haul adds nothing to its rope's t
   drag_paused(edit rig, Hand { part: ring, target: Vector(40.0, 20.0) })
   expect rig.load(:rope(1)).is_near((960.0 + 20.0) / 2.0, 25.0)
   expect rig.ropes[0].stock == before.ropes[0].stock and rig.ropes[0].winch == before.ropes[0].winch
-}
-
-// Sandbag 1 hangs at rest from a winch, by rope 1.
-fn hanging_bag(pounds: Pounds) -> Rig {
-  var rig = Rig()
-  bag = rig.add(:sandbag, Vector(20.0, 34.0), :loose)
-  rig.parts[bag].pounds = pounds
-  rig.add_rope(bag, Route(), rig.add(:winch, Vector(20.0, 42.0), :pinned))
-  run(edit rig, 3.0)
-  rig
 }
 
 // Runs for a while, and expects a rope's pull to be in a range after every tick.
