@@ -65,8 +65,13 @@ An open elevator shaft to tinker in. Thread ropes through fixed and hanging pull
 
 **A rope goes slack whenever holding its length would mean pushing.**
 
-- *Proved* (`motion.stet`, `forces.stet`, `solver.stet`): every tick, paused or not, gives every rope a tension. That's never negative, and it's zero if there was at least as much rope out as its course needed, once the winches had turned. A pulled rope's course goes through the hand.
+- *Proved* (`motion.stet`, `forces.stet`, `solver.stet`): every tick, paused or not, gives every rope a tension. That's never negative, and it's zero if there was at least as much rope out as its course needed when the tick began, both before and after its winch turned. A pulled rope's course goes through the hand.
 - *Only tested:* a pull while paused, which uses the same force but isn't such a tick, measuring the course against the rope that's out, that a tight rope pulls as hard as it should, and turning tensions into motion. Those are compared with textbook answers for Atwood's machines, tackles and springs, and with how far a hand can stretch a rope, running and paused.
+
+**While a winch lets a hanging load down at a steady speed, the rope stays tight, and its card gives the true pull.** It still goes slack when the load lands, or can't keep up. The car in Counterweight gathers speed more slowly than the winch, so it falls behind at first and catches up with a bump.
+
+- *Proved* (`forces.stet`): the force that's made for a rope is free to pull if the rope was stretched before its winch paid out, however much that was.
+- *Only tested:* that the load then goes steadily. Loads of any weight are let down through tackles of up to 40 laps, by a winch and by the length buttons. The rope has to be tight after every tick, and at full speed its pull and the load's speed have to be within 1% of the textbook's. So is that a rope that's being paid out stops pulling in the very tick that leaves it slack, and that the card prints the pull.
 
 **Stretch aside, hauling never creates or loses rope.** Lengths are whole thousandths of an inch.
 
@@ -108,7 +113,7 @@ A saved rig is checked as it's read, and a damaged one gives way to the original
 
 ## What the model leaves out
 
-Ropes weigh nothing, and stretch an inch under 1,250 lb whatever their length. They touch only wheels, and pass behind loads and each other. The slack isn't simulated: only a new pulley and your hand catch a rope where it's drawn, and a wheel that moves meets and leaves a rope along the line that it would take if it were tight. So a sag may be drawn down past a wheel that was there already, and the rope stays on its old side of that wheel. A hand that hooks such a sag goes round the wheel to get there, and stops short if the slack runs out. Wheels turn without friction or inertia, loads stay upright, and the air slows everything a little. A winch stalls at 2,000 lb, and your hand can lift 3,000. There's one hand, so a part that's still catching up with a drag stops when you take another part, a rope or a tool, or open another scene. A shaft holds 40 parts, 12 ropes and 12 springs.
+Ropes weigh nothing, and stretch an inch under 1,250 lb whatever their length. They touch only wheels, and pass behind loads and each other. The slack isn't simulated: only a new pulley and your hand catch a rope where it's drawn, and a wheel that moves meets and leaves a rope along the line that it would take if it were tight. So a sag may be drawn down past a wheel that was there already, and the rope stays on its old side of that wheel. A hand that hooks such a sag goes round the wheel to get there, and stops short if the slack runs out. Wheels turn without friction or inertia, loads stay upright, and the air slows everything a little. A winch stalls at 2,000 lb and stops dead when its drum is empty, and your hand can lift 3,000. There's one hand, so a part that's still catching up with a drag stops when you take another part, a rope or a tool, or open another scene. A shaft holds 40 parts, 12 ropes and 12 springs.
 
 ## The code
 

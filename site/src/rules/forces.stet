@@ -30,25 +30,29 @@ const contact_range = 0.5
 // `hauled` is how many mils its winch has taken in for this tick, and `spliced` is how many it will
 // have gained by the end of it.
 pub fn of_rope(rope: Rope, course: Course, stops: [PartId], hauled: Int, spliced: Int) -> Force {
+  // It's stretched now, or it was before its winch paid out.
+  spec is_stretched =
+    rope.stretch(course) > 0.0 or (hauled < 0 and course.length > to_feet(rope.stock.out + hauled))
+
   // A rope never pushes, and it doesn't pull while it has slack.
   claim every pounds: F64 {
-    if result.range.allows(pounds) {
-      pounds >= 0.0 and (rope.stretch(course) > 0.0 or pounds == 0.0)
-    }
+    if result.range.allows(pounds) { pounds >= 0.0 and (is_stretched or pounds == 0.0) }
   }
 
   // Once it's stretched, it can pull as hard as it has to.
-  claim if rope.stretch(course) > 0.0 { result.range is :one_way }
+  claim if is_stretched { result.range is :one_way }
 
-  stretch = rope.stretch(course)
   elastic = Elastic {
-    stretch: stretch - to_feet(spliced),
+    stretch: rope.stretch(course) - to_feet(spliced),
     stiffness: rope_stiffness,
     damping: rope_damping,
     shrinking: to_feet(hauled - spliced) / tick,
   }
 
-  elastic.force(pulls(stops, course), if stretch > 0.0 { :one_way } else { :idle })
+  // What was paid out for this tick isn't slack, since the load has yet to follow it. It can be far
+  // more than a light load stretches the rope.
+  is_tight = course.length > to_feet(rope.stock.out + min(hauled, 0))
+  elastic.force(pulls(stops, course), if is_tight { :one_way } else { :idle })
 }
 
 // Each span draws the parts at its two ends together. Every mechanical advantage comes from this.

@@ -9,6 +9,7 @@ import ./rig { Rig, SpringId, keeps_ropes }
 import ./rope { Rope, RopeId }
 import ./route { PartId }
 import ./solver { Body, Force, tick }
+import ./stock
 import ./vector { Vector }
 
 pub const gravity = 32.2
@@ -37,18 +38,26 @@ fn Balance.add(edit self, source: Source, take force: Force) {
 
 // The first `count` ropes each have a force here, and no force lets a rope push or pull while
 // slack.
-spec fn Balance.lists_ropes(self, rig: Rig, hook: Hook?, count: Int) -> Bool {
+spec fn Balance.lists_ropes(self, rig: Rig, hook: Hook?, is_paused: Bool, count: Int) -> Bool {
   every i, rope in rig.ropes {
     (i >= count or @sources.has(:rope(rope.id))) and every at, force in @forces {
       if @sources[at] == :rope(rope.id) {
-        force.range is :idle or (force.range is :one_way and is_stretched(rope, rig.parts, hook))
+        force.range is :idle
+          or (force.range is :one_way
+            and is_stretched(rope, least_out(rope, is_paused), rig.parts, hook))
       }
     }
   }
 }
 
-spec fn is_stretched(rope: Rope, parts: Parts, hook: Hook?) -> Bool {
-  rope.stretch(course_of(rope, parts, hook)) > 0.0
+// Its course needs more than `out` mils.
+spec fn is_stretched(rope: Rope, out: Int, parts: Parts, hook: Hook?) -> Bool {
+  course_of(rope, parts, hook).length > stock.to_feet(out)
+}
+
+// What was out before its winch turned or what's out now, whichever is less.
+spec fn least_out(rope: Rope, is_paused: Bool) -> Int {
+  if is_paused { rope.stock.out } else { rope.stock.out + min(rope.winch.speed, 0) }
 }
 
 // The alterations only say how much each rope is about to gain. If there's a hook, this returns
@@ -67,9 +76,9 @@ pub fn step(
     if was.winch.is_at_rest() { rig.ropes[i].stock == was.stock }
   }
 
-  // Slack is judged once the winches have turned, and before anything else moves.
+  // A rope pulls only if it's stretched as the tick begins, or by what its winch then hauls in.
   claim every i, was in old rig.ropes {
-    only_pulls(Rope { ..was, stock: rig.ropes[i].stock }, old rig.parts, hook, rig.loads)
+    only_pulls(was, min(was.stock.out, rig.ropes[i].stock.out), old rig.parts, hook, rig.loads)
   }
 
   rig.turn_winches()
@@ -91,7 +100,9 @@ pub fn step_paused(edit rig: Rig, hand: Hand) {
   claim keeps_ropes(old rig.ropes, rig.ropes)
   claim nothing_jumps(old rig.parts, rig.parts)
   claim every i, was in old rig.ropes { rig.ropes[i].stock == was.stock }
-  claim every was in old rig.ropes { only_pulls(was, old rig.parts, none, rig.loads) }
+  claim every was in old rig.ropes {
+    only_pulls(was, was.stock.out, old rig.parts, none, rig.loads)
+  }
 
   var bodies = List.filled(hand_id + 1, Body {})
   bodies[hand.part] = in_free_fall(rig.parts[hand.part])
@@ -114,10 +125,16 @@ spec fn is_short_move(from: Vector, to: Vector) -> Bool {
 }
 
 // The rope has been given a tension, which isn't a push, and is nothing at all if it has slack.
-spec fn only_pulls(rope: Rope, parts: Parts, hook: Hook?, loads: Map<Source, F64>) -> Bool {
+spec fn only_pulls(
+  rope: Rope,
+  out: Int,
+  parts: Parts,
+  hook: Hook?,
+  loads: Map<Source, F64>,
+) -> Bool {
   loads.get(:rope(rope.id)) is some(pounds)
     and pounds >= 0.0
-    and (is_stretched(rope, parts, hook) or pounds == 0.0)
+    and (is_stretched(rope, out, parts, hook) or pounds == 0.0)
 }
 
 fn balance_forces(
@@ -128,25 +145,27 @@ fn balance_forces(
   edit bodies: [Body],
   is_paused: Bool = false,
 ) -> Map<Source, F64> {
-  claim every rope in rig.ropes { only_pulls(rope, rig.parts, hook, result) }
+  claim every rope in rig.ropes {
+    only_pulls(rope, least_out(rope, is_paused), rig.parts, hook, result)
+  }
 
   var balance = Balance {}
   if hand is some(held) {
     for axis in Axis.all {
-      invariant balance.lists_ropes(rig, hook, 0)
+      invariant balance.lists_ropes(rig, hook, is_paused, 0)
 
       balance.add(:hand(axis), held.force(rig.parts[held.part], axis))
     }
   } else if hook is some(held) {
     for axis in Axis.all {
-      invariant balance.lists_ropes(rig, hook, 0)
+      invariant balance.lists_ropes(rig, hook, is_paused, 0)
 
       balance.add(:hand(axis), held.force(axis, rig.parts))
     }
   }
 
   for i, rope in rig.ropes {
-    invariant balance.lists_ropes(rig, hook, i)
+    invariant balance.lists_ropes(rig, hook, is_paused, i)
 
     // A paused winch keeps its speed for later, but takes nothing in.
     hauled = if is_paused { 0 } else { rope.winch.speed }
@@ -156,7 +175,7 @@ fn balance_forces(
   }
 
   for spring in rig.springs {
-    invariant balance.lists_ropes(rig, hook, rig.ropes.size)
+    invariant balance.lists_ropes(rig, hook, is_paused, rig.ropes.size)
 
     balance.add(:spring(spring.id), forces.of_spring(spring, rig.parts))
   }
@@ -171,8 +190,10 @@ fn in_free_fall(part: Part) -> Body {
 }
 
 fn Balance.add_contacts(edit self, rig: Rig, bodies: [Body]) {
-  claim every hook: Hook? {
-    if (old self).lists_ropes(rig, hook, rig.ropes.size) { @lists_ropes(rig, hook, rig.ropes.size) }
+  claim every hook: Hook?, is_paused: Bool {
+    if (old self).lists_ropes(rig, hook, is_paused, rig.ropes.size) {
+      @lists_ropes(rig, hook, is_paused, rig.ropes.size)
+    }
   }
 
   for contact in forces.contacts(rig.parts) {
