@@ -51,7 +51,8 @@ An open elevator shaft to tinker in. Thread ropes through fixed and hanging pull
 - While paused, a part that's let go within half a foot of where it was taken keeps the speed that it had. One that's dragged farther starts from rest. That goes for the keyboard too. A loose part that's still catching up when you press Play gets there first. Looking at a part or at another scene never changes a paused rig.
 - Each rig is kept in the browser as it stood after your latest change. Pause and Play are kept like any other change, so a scene that was left paused opens paused, with every part where it stood. One that was never paused opens running.
 - Reset brings back the original, without asking, and Undo goes back to the moment before a change. Pause and Play aren't steps for Undo, and Reset, Undo and Redo leave the pause alone.
-- A pull, a moved end, and a run of presses on one rope's length are each one step for Undo. Undo and a reload never bring back a hand on a rope, a loose end or a length that's still changing.
+- A pull during which time runs, a moved end, and a run of presses on one rope's length are each one step for Undo. Undo and a reload never bring back a hand on a rope, a loose end or a length that's still changing.
+- A pull that's made wholly while paused changes nothing, so it's no step for Undo, and leaves Redo alone. One that's still held when time starts becomes a step then.
 - Each scene keeps its own Undo and Redo while the page is open. A reload forgets them all. If another tab changes a scene, even by Pause or Play, this one shows the change too, and forgets that scene's steps, whether it's on show or not.
 
 ## The rules
