@@ -64,6 +64,9 @@ var set_aside = Map<Scene, Aside>()
 // again when it ends.
 var is_under_way = false
 
+// The pull on the hooked rope already has its step for Undo.
+var is_pull_recorded = false
+
 pub live hand: Hand? = match @holding {
   :part(held) | :arriving(held, _) => held
   else => none
@@ -216,6 +219,7 @@ pub fn toggle_pause() {
   }
 
   @is_paused = not @is_paused
+  record_pull()
   save()
 }
 
@@ -270,9 +274,17 @@ pub fn press_rope(id: RopeId, knot: RopeEnd?, point: Vector) {
 }
 
 pub fn hook_rope(id: RopeId, near: Vector) {
-  change(:single, _ => {})
-  @is_under_way = true
   @holding = :hook(Hook(@rig, id, near))
+  @is_pull_recorded = false
+  record_pull()
+}
+
+// A pull changes nothing until time runs, so that's when it becomes a step for Undo.
+fn record_pull() {
+  if @is_paused or @hooked is none or @is_pull_recorded { return }
+  change(:single, _ => {})
+  @is_pull_recorded = true
+  @is_under_way = true
 }
 
 pub fn add_part(kind: Kind, near: Vector, mount: Mount) {

@@ -96,6 +96,17 @@ test "Undo, Redo and a reload bring back no length that's still changing" {
   expect length_of_first(tab) == reached
 }
 
+test "Undo in the middle of a run of presses takes them all back, and drops the rest" {
+  set_time_limit(2m)
+  tab = open_tight_rope()
+  click_all(tab, ["+1 ft", "+1 ft", "+1 ft"])
+  wait(500ms)
+  expect length(tab) == "10 ft 4 in long, 2 ft 8 in to let out"
+  tab.click("Undo")
+  wait(5s)
+  expect readout(tab) == ["Just tight", "10 ft 0 in long"]
+}
+
 test "a change of length goes on after a pause or a look at another scene, and is saved" {
   set_time_limit(2m)
   tab = open_changing_rope()

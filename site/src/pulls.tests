@@ -1,7 +1,7 @@
 import test_tabs { BrowserTab, css, wait }
 import ./helpers {
-  add, itinerary, number_in, open_sagging_rope, open_scene, pay_out, place_of, point_at, position,
-  press_all, readout, rope_points, tie,
+  add, itinerary, number_in, open_sagging_rope, open_scene, open_tight_rope, pay_out, place_of,
+  point_at, position, press_all, readout, rope_points, tie,
 }
 import ./rules/vector { Vector }
 
@@ -148,6 +148,46 @@ test "a paused pull moves nothing, and leaves the readings as they were" {
   expect 42.5 < hand(tab).y < 44.0 and number_in(tab, css(".state")) > 4000.0
   tab.pointer_up()
   expect tab.texts(css(".state")) == states and position(tab, "Sandbag 1") == bag
+}
+
+test "a pull that's wholly paused is no step to undo, and leaves Redo alone" {
+  set_time_limit(2m)
+  tab = open_tight_rope()
+  for button in ["Pause", "+1 ft", "Undo"] { tab.click(button) }
+  pull(tab, Vector(20.0, 20.0), [(20.0, 15.0)])
+  wait(200ms)
+  expect tab.is_visible("Through your hand")
+  tab.pointer_up()
+  if each(false, true) { tab.click("Play") }
+  tab.click("Redo")
+  expect tab.texts(css(".ledger")) == ["11 ft 0 in long"]
+  for _ in 0..2 { tab.click("Undo") }
+  expect tab.is_visible("There are no ropes yet.")
+}
+
+test "a pull is one step if time runs during any of it, however often it's paused" {
+  set_time_limit(3m)
+  tab = open_scene("Counterweight")
+  (starts_paused, toggles) = each((true, 1), (true, 4), (false, 1), (false, 2))
+  for button in ["Cut Rope 2", "Undo"] { tab.click(button) }
+  if starts_paused { tab.click("Pause") }
+
+  // The second pull has to be a step of its own.
+  for _ in 0..2 {
+    pull(tab, Vector(15.0, 44.8), [(15.0, 38.0)])
+    expect tab.is_disabled("Redo") == not starts_paused
+    for _ in 0..toggles {
+      wait(300ms)
+      tab.press("p")
+    }
+
+    wait(300ms)
+    tab.pointer_up()
+    expect position(tab, "Sandbag 1").y > 36.0 and tab.is_disabled("Redo")
+    if toggles % 2 == 1 { tab.press("p") }
+    tab.click("Undo")
+    expect position(tab, "Sandbag 1").y.is_near(35.6, 0.1) and tab.is_disabled("Undo")
+  }
 }
 
 test "a finger pulls a rope while a key works its winch" {
