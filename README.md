@@ -66,13 +66,13 @@ An open elevator shaft to tinker in. Thread ropes through fixed and hanging pull
 
 **A rope goes slack whenever holding its length would mean pushing.**
 
-- *Proved* (`motion.stet`, `forces.stet`, `solver.stet`): every tick, paused or not, gives every rope a tension. That's never negative, and it's zero if there was at least as much rope out as its course needed when the tick began, both before and after its winch turned. A pulled rope's course goes through the hand.
+- *Proved* (`motion.stet`, `forces.stet`, `solver.stet`): every tick, paused or not, gives every rope a tension. That's never negative, and it's zero if there was at least as much rope out as its course needed, both before and after its winch turned. A pulled rope's course goes through the hand.
 - *Only tested:* a pull while paused, which uses the same force but isn't such a tick, measuring the course against the rope that's out, that a tight rope pulls as hard as it should, and turning tensions into motion. Those are compared with textbook answers for Atwood's machines, tackles and springs, and with how far a hand can stretch a rope, running and paused.
 
-**While a winch lets a hanging load down at a steady speed, the rope stays tight, and its card gives the true pull.** It still goes slack when the load lands, or can't keep up. The car in Counterweight gathers speed more slowly than the winch, so it falls behind at first and catches up with a bump.
+**While a winch lets a hanging load down at a steady speed, the rope stays tight, and its card gives the true pull.** It still goes slack when the load lands, or can't keep up. The car in Counterweight is slow to start down, so it falls behind the winch at first, and catches up with a bump.
 
 - *Proved* (`forces.stet`): the force that's made for a rope is free to pull if the rope was stretched before its winch paid out, however much that was.
-- *Only tested:* that the load then goes steadily. Loads of any weight are let down through tackles of up to 40 laps, by a winch and by the length buttons. The rope has to be tight after every tick, and at full speed its pull and the load's speed have to be within 1% of the textbook's. So is that a rope that's being paid out stops pulling in the very tick that leaves it slack, and that the card prints the pull.
+- *Only tested:* that the load then goes steadily, that the rope stops pulling in the very tick that leaves it slack, and that the card prints the pull. Loads of any weight are let down through tackles of up to 40 laps, by a winch and by the length buttons. The rope has to be tight after every tick, and at full speed its pull and the load's speed have to be within 1% of the textbook's.
 
 **Stretch aside, hauling never creates or loses rope.** Lengths are whole thousandths of an inch.
 
