@@ -6,10 +6,14 @@ An open elevator shaft to tinker in. Thread ropes through fixed and hanging pull
     stet prove
     stet test           # the page tests need Chromium
 
+## Open question
+
+**Should changing a part into a winch, or out of one, change the length of its rope?** The ticket for "Change to" doesn't say. Moving an end onto a winch adds 20 yd, and moving it off loses what was on the drum, but a rule below lets nothing else but the length buttons change a rope's whole length. So that rule is kept: the new winch starts with an empty drum, and the old one's rope comes off as slack.
+
 ## Using it
 
 - **Pick a rig** along the top. There are five, and an empty shaft.
-- **Drag any part,** even while it moves. Click one to change its weight, pin it or remove it.
+- **Drag any part,** even while it moves. Click one to change its weight, pin it, change it to another kind or remove it.
 - **Add a part** by dragging it in from the tray. Pause first to build in midair.
 - **Thread a rope:** take Rope, click a part, lead the end round the wheels, and click another part.
 - **Drag a rope** to pull it by hand. Click one to move an end, or to make it longer or shorter.
@@ -45,6 +49,16 @@ An open elevator shaft to tinker in. Thread ropes through fixed and hanging pull
 - A new pulley, fixed or hanging, whose center is between a slack rope's drawn line and its tight line joins that rope's list at once. It takes its place in order, and the rope passes it on the side where it was drawn. That goes for every rope that sags round it.
 - It goes to the nearest clear space where it adds to no rope's stretch, and is refused if there's none nearby. A slack rope with enough to spare takes it where it's put. A pulley that's dragged into a rope does stretch it.
 - A slack rope hangs in one loop below a wheel that its list says it passes under, and rises to meet it as the slack is taken in. Any other wheel on the list holds it.
+
+### Changing a part into another kind
+
+- The card of a car, a sandbag, a piano, a ring or a winch has "Change to", which offers the other four. It works at once, running or paused, and in a full shaft. The new part is selected, and the hand lets go if it held the old one.
+- The point where ropes are tied stays where it was, and every rope and spring stays tied, under the same name. The part keeps its speed, and is pinned if it was. It has its kind's usual weight and first free name, and a new car's operator wants floor 1.
+- If it doesn't fit there, it goes to the nearest clear space where it adds to no rope's stretch, and its ropes are led there round any wheels. It's refused if there's none within about 7 ft. It still fits against whatever the old part was touching, if it reaches no further.
+- Each rope keeps its whole length. So a new winch that has a rope starts with an empty drum, and has to haul before it can pay out. When a winch becomes something else, what was on its drum comes off as slack, and a message says how much.
+- A list always ends at the winch, so it may turn round. A change of length that's under way is dropped if its rope gets a winch.
+- A part can't become a winch if it has two or more ropes, or if its rope has a winch at the other end. A message says why.
+- A change is one step for Undo, and a refusal is none.
 
 ### Pausing, saving and Undo
 
@@ -104,6 +118,10 @@ An open elevator shaft to tinker in. Thread ropes through fixed and hanging pull
 **A rope passes a new pulley on the side where you saw it.**
 
 - *Only tested:* pulleys are put in and around the sags of tangles, scenes and tackles. Each rope then has to pass the new wheel as its drawing did, and every other wheel as its tight line did. A loop below a wheel is checked for its length, for corners, and for having the wheel inside it.
+
+**A changed part is still tied to every rope and spring that it had.**
+
+**A refused change leaves the rig exactly as it was.**
 
 **Looking at a part or at another scene never changes a paused rig.**
 
