@@ -40,6 +40,24 @@ pub fn find(part: Part, parts: Parts, ropes: [Rope]) -> Landing? {
   none
 }
 
+// Puts a part in place of the one that has its id, if it fits there.
+pub fn find_instead(part: Part, parts: Parts, ropes: [Rope]) -> Landing? {
+  if not fits_in_place(part, parts) { return none }
+  var after = copy parts
+  after[part.id] = part
+  Landing { parts: after, routes: ropes.map(rope => rope.route) }
+}
+
+// Parts that press on each other overlap a little, and the new one may do so as much as the old.
+fn fits_in_place(part: Part, parts: Parts) -> Bool {
+  was = parts[part.id]
+  part.kind.kept_inside(part.position) == part.position
+    and parts.all(
+      (id, other) => id == part.id
+        or other.gap_to(part).width > min(other.gap_to(was).width, 0.0) - 1e-9
+    )
+}
+
 spec fn stretches_none(ropes: [Rope], before: Parts, routes: [Route], after: Parts) -> Bool {
   every i, was in ropes {
     now = Rope { ..was, route: routes[i] }

@@ -22,6 +22,13 @@ pub table Kind | title: Str | half_width: F64 | half_height: F64 | corner: F64 |
   plank   | "Plank"   | 3.0  | 0.35 | 0.2  | 0.0 | 40
 }
 
+const interchangeable: List<Kind> = [:car, :sandbag, :piano, :ring, :winch]
+
+// The kinds that a part of this kind can be changed to.
+pub fn Kind.alternatives(self) -> List<Kind> {
+  if interchangeable.has(self) { interchangeable.filter(kind => kind != self) } else { [] }
+}
+
 pub type Pounds = Int where 20 <= it <= 1500
 
 // A hanging pulley is `waiting` on a nail until there's something for it to hang from.

@@ -49,6 +49,7 @@ pub table Refusal | message: Str {
   same_part       | "Tie the other end to a different part."
   winch_in_use    | "That winch already has a rope."
   two_winches     | "A rope can have a winch at only one end."
+  many_ropes      | "A winch can have only one rope, and this part has more."
 }
 
 // Only the methods here can change a rope, so their claims cover whatever is done to a rig.
@@ -64,11 +65,11 @@ pub type Rig {
     every earlier in 0..later { @ropes[earlier].id != @ropes[later].id }
   }
   // The exceptions add, alter or take away ropes, and each says just which.
-  claim every method except [tie_off, add_rope, move_end, resize, cut, remove] {
+  claim every method except [tie_off, add_rope, move_end, resize, cut, remove, change_kind] {
     keeps_ropes(old @ropes, @ropes)
   }
   // Nothing but a winch moves rope onto a drum or off it.
-  claim every method except [tie_off, add_rope, move_end, resize, cut, remove, turn_winches] {
+  claim every method except [tie_off, add_rope, move_end, resize, cut, remove, change_kind, turn_winches] {
     every i, was in old @ropes { @ropes[i].stock == was.stock }
   }
 
@@ -149,6 +150,43 @@ pub fn Rig.room_for(self, kind: Kind, near: Vector) -> Vector? {
 fn Rig.new_part(self, kind: Kind, position: Vector, mount: Mount) -> Part {
   number = first_unused(@parts.values().filter(part => part.kind == kind).map(part => part.number))
   Part { ..Part(first_unused(@parts.keys()), kind, position, mount), number }
+}
+
+// Puts a part of another kind in place of this one. It has the same id, so it's tied as that was.
+pub fn Rig.change_kind(edit self, id: PartId, kind: Kind) {
+  require @parts[id].kind.alternatives().has(kind)
+  claim if fails { identical(self, old self) }
+  claim identical(@springs, old @springs)
+  claim @ropes.size == old @ropes.size
+  claim every i, was in old @ropes {
+    now = @ropes[i]
+    loses_drum = succeeds and was.finish == id and (old self).is_winch(id)
+    now.id == was.id
+      and joins(now, was.start, was.finish)
+      and now.stock.length == was.stock.length
+      and now.stock.coiled == (if loses_drum { 0 } else { was.stock.coiled })
+  }
+
+  tied = @ropes.filter(rope => rope.is_tied_to(id))
+  if kind == :winch {
+    if tied.size > 1 { fail Refusal.many_ropes }
+    if tied.any(rope => @is_winch(rope.finish)) { fail Refusal.two_winches }
+  }
+
+  was = copy @parts[id]
+  fresh = @new_part(kind, was.eye() - Vector(0.0, kind.eye), was.mount)
+  part = Part { ..fresh, id, velocity: was.velocity }
+  ropes = @ropes.map(rope => refitted(rope, was, kind))
+  Landing { parts, routes } = landing.find_instead(part, @parts, ropes) else fail Refusal.no_room
+  @parts = parts
+  for i, edit rope in @ropes { rope = Rope { ..ropes[i], route: routes[i] } }
+  for rope in tied { @forget_tension(rope.id) }
+}
+
+// Unlike moving an end, this keeps the rope's whole length.
+fn refitted(rope: Rope, was: Part, kind: Kind) -> Rope {
+  if kind == :winch and rope.is_tied_to(was.id) { return rope.onto_winch(was.id) }
+  if was.kind == :winch and rope.finish == was.id { rope.off_winch() } else { rope }
 }
 
 fn first_unused(numbers: [Int]) -> Int {

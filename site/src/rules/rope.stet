@@ -37,6 +37,15 @@ pub fn Rope.part_at(self, end: RopeEnd) -> PartId {
 pub fn Rope.is_tied_to(self, id: PartId) -> Bool { @start == id or @finish == id }
 pub fn Rope.wraps(self, id: PartId) -> Bool { @route.wraps.any(wrap => wrap.wheel == id) }
 
+// The same rope, once the part at one of its ends has become a winch. None of it is on the drum.
+pub fn Rope.onto_winch(self, winch: PartId) -> Rope {
+  if @finish == winch { return self }
+  Rope { ..self, start: @finish, route: @route.reversed(), finish: @start }
+}
+
+// The same rope, once its winch has become something else. What was on the drum is slack.
+pub fn Rope.off_winch(self) -> Rope { Rope { ..self, stock: Stock(@stock.length, 0), winch: Winch {} } }
+
 pub fn Rope.course(self, parts: Parts) -> Course {
   Course(tied_to(@start, parts), @route, tied_to(@finish, parts), parts)
 }
