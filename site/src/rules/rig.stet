@@ -69,7 +69,16 @@ pub type Rig {
     keeps_ropes(old @ropes, @ropes)
   }
   // Nothing but a winch moves rope onto a drum or off it.
-  claim every method except [tie_off, add_rope, move_end, resize, cut, remove, change_kind, turn_winches] {
+  claim every method except [
+    tie_off,
+    add_rope,
+    move_end,
+    resize,
+    cut,
+    remove,
+    change_kind,
+    turn_winches,
+  ] {
     every i, was in old @ropes { @ropes[i].stock == was.stock }
   }
 
