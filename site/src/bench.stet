@@ -291,6 +291,13 @@ pub fn add_part(kind: Kind, near: Vector, mount: Mount) {
   change(:single, it => @selection = :part(it.add(kind, near, mount)))
 }
 
+pub fn change_kind(id: PartId, kind: Kind) {
+  change(:single, it => it.change_kind(id, kind))
+
+  // The hand is aimed at the old part's middle, and would drag the new one there.
+  if @hand?.part == id { empty_hand() }
+}
+
 pub fn start_rope(id: PartId) { @holding = :rope(@rig.start_thread(id)) }
 pub fn start_spring(id: PartId) { @holding = :spring(id) }
 

@@ -1,6 +1,7 @@
 // Turns the pointer's presses and moves into changes to the rig.
 import widgets/toasts
 import ./bench
+import ./rules/part { Kind }
 import ./rules/picking
 import ./rules/rig { Refusal }
 import ./rules/rope { RopeEnd, RopeId }
@@ -164,6 +165,10 @@ pub fn place(point: Vector) {
   (kind, mount) = supply(@tool) else return
   bench.add_part(kind, point, mount) catch refusal { return explain(refusal) }
   @tool = :hand
+}
+
+pub fn change_kind(id: PartId, kind: Kind) {
+  bench.change_kind(id, kind) catch refusal { explain(refusal) }
 }
 
 fn explain(refusal: Refusal) { toasts.show(refusal.message, kind: :warning) }

@@ -1,6 +1,8 @@
 // The settings of the part or the spring that's selected.
 import icons { Icon }
+import widgets/menus
 import ../bench
+import ../gestures
 import ../rules/part { Part }
 import ../rules/readings
 import ../rules/rig { Spring }
@@ -45,16 +47,31 @@ view PartSettings(part: Part) {
         </div>
       </div>
     }
-    <label>
-      <input
-        type="checkbox"
-        role="switch"
-        checked={part.mount == :pinned}
-        on.change={bench.toggle_pin()}
-      />
-      "Pinned to the wall"
-    </label>
+    <div class="last-row">
+      <label>
+        <input
+          type="checkbox"
+          role="switch"
+          checked={part.mount == :pinned}
+          on.change={bench.toggle_pin()}
+        />
+        "Pinned to the wall"
+      </label>
+      <KindMenu part={part}/>
+    </div>
   </Settings>
+}
+
+view KindMenu(part: Part) {
+  live kinds = part.kind.alternatives()
+
+  if @kinds.is_empty() { return }
+  <menus.Menu class="small">
+    view label() { "Change to" <Icon name={icons.chevron_down}/> }
+    for kind in @kinds {
+      <menus.MenuItem on.click={gestures.change_kind(part.id, kind)}>{kind.title}</menus.MenuItem>
+    }
+  </menus.Menu>
 }
 
 view SpringSettings(spring: Spring) {
