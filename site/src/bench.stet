@@ -292,7 +292,14 @@ pub fn add_part(kind: Kind, near: Vector, mount: Mount) {
 }
 
 pub fn change_kind(id: PartId, kind: Kind) {
+  rope = copy @rig.ropes.first_where(it => it.finish == id)
   change(:single, it => it.change_kind(id, kind))
+  if rope is some(was) and was.stock.coiled > 0 {
+    toasts.show("{was.name()}: {readings.unwound(was.stock)}")
+  }
+
+  // A rope that has a winch has no length buttons, and its card wouldn't show what's to come.
+  @alterations.retain((altered, _) => not @rig.is_winch(@rig.rope(altered).finish))
 
   // The hand is aimed at the old part's middle, and would drag the new one there.
   if @hand?.part == id { empty_hand() }

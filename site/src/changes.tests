@@ -155,6 +155,39 @@ test "a part can be changed in a full shaft, unless it's a pulley or a plank" {
   }
 }
 
+test "a rope keeps its whole length as its ring becomes a winch, hauls, and is a ring again" {
+  set_time_limit(2m)
+  tab = open_hanging_bag()
+  expect readout(tab) == ["Just tight", "16 ft 5 in long"]
+  change(tab, "Ring 1", "Winch")
+  expect itinerary(tab) == ["From Sandbag 1", "To Winch 1"]
+  expect readout(tab) == ["Just tight", "5.5 yd out + 0.0 yd on the drum = 5.5 yd"]
+  expect tab.texts(css(".meter, .trouble")) == ["0.0 yd hauled", "No more rope"]
+
+  tab.press_in("Haul", "enter")
+  wait(2s)
+  tab.click("Pause")
+  tab.reload()
+  tab.click("Your own")
+  expect is_at(tab, "Sandbag 1", 20.0, 25.0) and tab.texts(css(".meter")) == ["1.0 yd hauled"]
+
+  change(tab, "Winch 1", "Ring")
+  expect tab.is_visible("Rope 1: 1.0 yd came off the drum as slack")
+  expect readout(tab) == ["Slack by 3 ft 0 in", "16 ft 5 in long"] and not tab.is_visible("Haul")
+}
+
+test "a change of length that's under way goes on, unless its rope gets a winch" {
+  set_time_limit(2m)
+  (kind, ledger) =
+    each(("Sandbag", "22 ft 5 in long"), ("Winch", "5.5 yd out + 0.0 yd on the drum = 5.5 yd"))
+  tab = open_hanging_bag()
+  tab.click("Play")
+  for _ in 0..6 { tab.click("+1 ft") }
+  change(tab, "Ring 1", kind)
+  wait(4s)
+  expect tab.texts(css(".ledger")) == [ledger]
+}
+
 test "the keyboard alone can change a part, and its hand doesn't move the new one" {
   tab = open_hanging_bag()
   tab.press_in(part("Sandbag 1"), "enter")

@@ -28,9 +28,14 @@ fn in_tenths(mils: Int) -> Int { (mils + mils_per_tenth_yard / 2) / mils_per_ten
 pub fn yards(tenths: Int) -> Text { "{tenths / 10}.{tenths % 10} yd" }
 
 // What a winch has done since its rope was tied.
-pub fn hauled(stock: Stock) -> Text {
-  tenths = in_tenths(stock.coiled) - in_tenths(spare_rope)
+pub fn hauled(stock: Stock, began_empty: Bool = false) -> Text {
+  tenths = in_tenths(stock.coiled) - in_tenths(if began_empty { 0 } else { spare_rope })
   if tenths < 0 { "{yards(-tenths)} paid out" } else { "{yards(tenths)} hauled" }
+}
+
+// What happens to a rope when its winch becomes something else.
+pub fn unwound(stock: Stock) -> Text {
+  "{yards(in_tenths(stock.coiled))} came off the drum as slack"
 }
 
 // A length to the nearest inch.

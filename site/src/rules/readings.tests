@@ -13,6 +13,7 @@ expect pounds(1249.6) == "1,250 lb"
 expect ledger(Stock(1800, 1800)) == Ledger { out: 0, coiled: 1, total: 1 }
 expect hauled(Stock(0, spare_rope + 54_000)) == "1.5 yd hauled"
 expect hauled(Stock(0, 0)) == "20.0 yd paid out"
+expect hauled(Stock(0, 54_000), began_empty: true) == "1.5 yd hauled"
 
 test "a rope is said to pass on the side where it lies" {
   (x, side, angle, words) = each(

@@ -39,8 +39,9 @@ pub fn Rope.wraps(self, id: PartId) -> Bool { @route.wraps.any(wrap => wrap.whee
 
 // The same rope, once the part at one of its ends has become a winch. None of it is on the drum.
 pub fn Rope.onto_winch(self, winch: PartId) -> Rope {
-  if @finish == winch { return self }
-  Rope { ..self, start: @finish, route: @route.reversed(), finish: @start }
+  rope = Rope { ..self, winch: Winch { began_empty: true } }
+  if @finish == winch { return rope }
+  Rope { ..rope, start: @finish, route: @route.reversed(), finish: @start }
 }
 
 // The same rope, once its winch has become something else. What was on the drum is slack.

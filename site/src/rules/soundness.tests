@@ -42,6 +42,12 @@ test "a save isn't sound if it has a rope being hauled with no winch" {
   expect not is_sound(json.decode<Rig>(saved.replace(`"lever":"hold"`, `"lever":"haul"`)))
 }
 
+test "a save from before a drum could begin empty opens as it was" {
+  rig = Scene.counterweight.rig()
+  saved = json.encode(rig).replace(`,"began_empty":false`, "")
+  expect saved != json.encode(rig) and json.decode_saved<Rig>(saved) == rig
+}
+
 test "a damaged save that passes as sound runs on in numbers, and loses no rope" {
   set_time_limit(5m)
   for text in damaged_versions(json.encode(each(Scene.counterweight, Scene.sandbag_drop).rig())) {

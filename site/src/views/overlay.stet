@@ -59,7 +59,8 @@ view Meters() {
   for rope in bench.rig.ropes {
     if not bench.rig.is_winch(rope.finish) { continue }
     below = bench.rig.parts[rope.finish].position - Vector(0.0, 2.6)
-    <g class="meter"><Tag at={below} text={readings.hauled(rope.stock)}/></g>
+    hauled = readings.hauled(rope.stock, rope.winch.began_empty)
+    <g class="meter"><Tag at={below} text={hauled}/></g>
   }
   for id, part in bench.rig.parts key id {
     if part.kind != :piano { continue }
