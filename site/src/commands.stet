@@ -56,6 +56,11 @@ pub view Help() {
       "press Untie on its card. Time stands still until you tie it to a part, or give up with Hand "
       "or Escape. A rope without a winch has buttons on its card that make it longer or shorter."
     </p>
+    <p>
+      "To try a piano in place of a sandbag, click the sandbag and use Change to on its card. A car, "
+      "a sandbag, a piano, a ring or a winch can become any of the others, and keeps its ropes and "
+      "springs. Each rope keeps its length, so a new winch starts with an empty drum."
+    </p>
     <p class="muted">
       "Without a mouse, Tab goes from part to part, and the arrow keys move a pointer, faster "
       "with Shift. Enter picks up, lets go, ties or places. To reach a part's settings, pick it up "

@@ -46,6 +46,7 @@ test "the help opens and closes" {
   tab = open_scene("Your own")
   tab.press("?")
   expect tab.is_visible(role(:dialog)) and tab.has_text(role(:dialog), "Drag a rope to pull it")
+  expect tab.has_text(role(:dialog), "use Change to on its card")
   tab.click("Close")
   expect not tab.is_visible(role(:dialog))
 }
