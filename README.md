@@ -121,7 +121,14 @@ An open elevator shaft to tinker in. Thread ropes through fixed and hanging pull
 
 **A changed part is still tied to every rope and spring that it had.**
 
+- *Proved* (`rig.stet`): after a change, every rope has its name, its two parts and its whole length, and the springs and the other parts are untouched. Only the drum of a winch that was changed gives up its rope. The new part has its kind's weight, and the old one's speed and pin. A new winch has at most one rope, which ends at it and had no winch before.
+- *Proved* (`landing.stet`): a part that's found to fit is given the place that was asked for. One that's moved stretches no rope further, since each place is checked, on every call, before it's taken.
+- *Only tested:* that the place asked for keeps the point where ropes are tied, judging whether the part fits, its name and its operator, and that a moved part's ropes stay on their sides of every wheel. So is that it goes to the nearest space, on a grid of a fifth of a foot, and isn't refused without need. That's compared with a plain search in crowded shafts without wheels.
+
 **A refused change leaves the rig exactly as it was.**
+
+- *Proved* (`rig.stet`): that holds whatever the reason for the refusal.
+- *Only tested:* that the message gives the right reason, that nothing is saved, and that it's no step for Undo.
 
 **Looking at a part or at another scene never changes a paused rig.**
 
@@ -136,8 +143,8 @@ Ropes weigh nothing, and stretch an inch under 1,250 lb whatever their length. T
 
 ## The code
 
-- `site/src/rules/` has the model, with no vars or views. Begin at `motion.stet`. `landing.stet` and `snare.stet` put a new part down, and `drape.stet` shapes a slack rope. `hook.stet`, `loose_end.stet` and `alteration.stet` pull a rope, move its end and change its length.
+- `site/src/rules/` has the model, with no vars or views. Begin at `motion.stet`. `landing.stet` and `snare.stet` put a new or a changed part down, and `drape.stet` shapes a slack rope. `hook.stet`, `loose_end.stet` and `alteration.stet` pull a rope, move its end and change its length.
 - `site/src/bench.stet` holds the rig and its clock, `gestures.stet` and `commands.stet` turn input into changes, and `shelf.stet` saves.
 - `site/src/views/` draws.
 
-It uses Stet's look, icons, tabs, dialog, toasts, tooltips, shortcuts and extra/undo. It leaves out extra/data_table, since the ropes are a few cards that open and have nothing to sort or filter. It leaves out extra/sortable, since a rope's order comes from where it lies, and extra/zoomable, since a drag in the shaft has to move a part and not the picture.
+It uses Stet's look, icons, tabs, dialog, menus, toasts, tooltips, shortcuts and extra/undo. It leaves out extra/data_table, since the ropes are a few cards that open and have nothing to sort or filter. It leaves out extra/sortable, since a rope's order comes from where it lies, and extra/zoomable, since a drag in the shaft has to move a part and not the picture.

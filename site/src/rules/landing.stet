@@ -48,6 +48,13 @@ pub fn find(part: Part, parts: Parts, ropes: [Rope]) -> Landing? {
 pub fn find_instead(part: Part, parts: Parts, ropes: [Rope]) -> Landing? {
   claim if fits_in_place(part, parts) { result is not none }
   claim if result is some(found) {
+    identical(found.parts[part.id], Part { ..part, position: found.parts[part.id].position })
+      and every id, other in parts {
+        id == part.id or (found.parts.get(id) is some(now) and identical(now, other))
+      }
+  }
+
+  claim if result is some(found) {
     position = found.parts[part.id].position
     found.routes.size == ropes.size
       and if fits_in_place(part, parts) {

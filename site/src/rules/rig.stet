@@ -174,6 +174,26 @@ pub fn Rig.change_kind(edit self, id: PartId, kind: Kind) {
       and joins(now, was.start, was.finish)
       and now.stock.length == was.stock.length
       and now.stock.coiled == (if loses_drum { 0 } else { was.stock.coiled })
+      and (now.start == was.start or (kind == :winch and was.start == id))
+  }
+
+  // No winch is left with two ropes, or with another winch on its rope.
+  claim if succeeds and kind == :winch {
+    (old @ropes).count(rope => rope.is_tied_to(id)) <= 1 and every i, was in old @ropes {
+      if was.is_tied_to(id) {
+        @ropes[i].finish == id and not (old self).is_winch(was.finish)
+      }
+    }
+  }
+
+  claim every other, was in old @parts {
+    other == id or (@parts.get(other) is some(now) and identical(now, was))
+  }
+
+  claim if succeeds {
+    (was, now) = ((old @parts)[id], @parts[id])
+    (now.id, now.kind, now.pounds, now.mount) == (id, kind, kind.pounds, was.mount)
+      and identical(now.velocity, was.velocity)
   }
 
   tied = @ropes.filter(rope => rope.is_tied_to(id))
@@ -185,17 +205,17 @@ pub fn Rig.change_kind(edit self, id: PartId, kind: Kind) {
   was = copy @parts[id]
   fresh = @new_part(kind, was.eye() - Vector(0.0, kind.eye), was.mount)
   part = Part { ..fresh, id, velocity: was.velocity }
-  ropes = @ropes.map(rope => refitted(rope, was, kind))
+  ropes = @ropes.map(rope => @refitted(rope, id, kind))
   Landing { parts, routes } = landing.find_instead(part, @parts, ropes) else fail Refusal.no_room
   @parts = parts
-  for i, edit rope in @ropes { rope = Rope { ..ropes[i], route: routes[i] } }
+  @ropes = List.filled_by(ropes.size, i => Rope { ..ropes[i], route: routes[i] })
   for rope in tied { @forget_tension(rope.id) }
 }
 
 // Unlike moving an end, this keeps the rope's whole length.
-fn refitted(rope: Rope, was: Part, kind: Kind) -> Rope {
-  if kind == :winch and rope.is_tied_to(was.id) { return rope.onto_winch(was.id) }
-  if was.kind == :winch and rope.finish == was.id { rope.off_winch() } else { rope }
+fn Rig.refitted(self, rope: Rope, id: PartId, kind: Kind) -> Rope {
+  if kind == :winch and rope.is_tied_to(id) { return rope.onto_winch(id) }
+  if rope.finish == id and @is_winch(id) { rope.off_winch() } else { rope }
 }
 
 fn first_unused(numbers: [Int]) -> Int {

@@ -45,7 +45,9 @@ pub fn Rope.onto_winch(self, winch: PartId) -> Rope {
 }
 
 // The same rope, once its winch has become something else. What was on the drum is slack.
-pub fn Rope.off_winch(self) -> Rope { Rope { ..self, stock: Stock(@stock.length, 0), winch: Winch {} } }
+pub fn Rope.off_winch(self) -> Rope {
+  Rope { ..self, stock: Stock(@stock.length, 0), winch: Winch {} }
+}
 
 pub fn Rope.course(self, parts: Parts) -> Course {
   Course(tied_to(@start, parts), @route, tied_to(@finish, parts), parts)

@@ -19,7 +19,13 @@ pub const ticks_per_yard = 134
 
 // The lever springs back after `ticks_left`, if that's given. A drum `began_empty` if its rope was
 // tied before the part became a winch.
-pub data Winch { lever: Lever = :hold, ticks_left: Int? = none, speed: Int = 0, began_empty: Bool = false }
+pub data Winch {
+  lever: Lever = :hold,
+  ticks_left: Int? = none,
+  speed: Int = 0,
+  began_empty: Bool = false,
+}
+
 pub Winch is Json
 
 pub spec fn Winch.is_at_rest(self) -> Bool { @lever == :hold and @speed == 0 }
