@@ -71,35 +71,42 @@ An open elevator shaft to tinker in. Thread ropes through fixed and hanging pull
 
 ## The rules
 
+The proofs are about the model, which moves in ticks of a 240th of a second. Three gaps run through them. Each of these is only tested:
+
+- That the page hands the model what you did, and shows what the model answers. Undo, Reset and a reload swap the whole rig for another, which no proof covers.
+- Measuring a rope's course, which is the line that it would take if it were tight. "Slack" and "stretched" below go by that measurement.
+- That a rope's list always ends at its winch. What's proved about who may use a winch, and about what's on a new drum, takes that for granted.
+
 **Each rope keeps an exact ordered list of the wheels that it wraps, and the side on which it passes each.** It catches on a wheel that runs into it, and leaves one that it no longer bends round.
 
 - *Proved* (`route.stet`): catching adds just that wheel, on that side and at that place. Leaving removes just one. Neither disturbs the others, and nor does bending further round a wheel. Read from the other end, the list is reversed, every side is swapped and every turn is kept.
-- *Proved* (`course.stet`): bringing a list up to date goes on until no wheel is found to catch or leave. It stops short only after two changes for each pair of a span and a part.
+- *Proved* (`course.stet`): bringing a list up to date goes on until no wheel is found to catch or leave. It stops short only at a limit, which is enough for each straight piece of the rope to catch and leave every part.
 - *Proved* (`motion.stet`): in a tick, paused or not, no part moves by more than a quarter of a wheel's radius across, nor up or down. That the solver's speeds are numbers, and under 10¹⁵, is checked on every move.
 - *Only tested:* the geometry that decides when to catch or leave, and on which side, and that such short moves are enough for it. So is that the lists are brought up to date after every tick, and when a wheel is added or removed. A threaded rope is compared with the path of the hand that led it, and one that has lost a wheel with where it lay. Rigs and random tangles are thrown about, running and paused, and after each tick every list has to be exact, with no wheel having got through a rope. That relies on wheels not passing through each other, which is tested with tackles of up to 40 laps.
 
 **A rope goes slack whenever holding its length would mean pushing.**
 
 - *Proved* (`motion.stet`, `forces.stet`, `solver.stet`): every tick, paused or not, gives every rope a tension. That's never negative, and it's zero if there was at least as much rope out as its course needed, both before and after its winch turned. A pulled rope's course goes through the hand.
-- *Only tested:* a pull while paused, which uses the same force but isn't such a tick, measuring the course against the rope that's out, that a tight rope pulls as hard as it should, and turning tensions into motion. Those are compared with textbook answers for Atwood's machines, tackles and springs, and with how far a hand can stretch a rope, running and paused.
+- *Only tested:* the tension in a rope that you pull while paused, that a tight rope pulls as hard as it should, and turning tensions into motion. Those are compared with textbook answers for Atwood's machines, tackles and springs, and with how far a hand can stretch a rope, running and paused.
 
 **While a winch lets a hanging load down at a steady speed, the rope stays tight, and its card gives the true pull.** It still goes slack when the load lands, or can't keep up. The car in Counterweight is slow to start down, so it falls behind the winch at first, and catches up with a bump.
 
-- *Proved* (`forces.stet`): the force that's made for a rope is free to pull if the rope was stretched before its winch paid out, however much that was.
-- *Only tested:* that the load then goes steadily, that the rope stops pulling in the very tick that leaves it slack, and that the card prints the pull. Loads of any weight are let down through tackles of up to 40 laps, by a winch and by the length buttons. The rope has to be tight after every tick, and at full speed its pull and the load's speed have to be within 1% of the textbook's.
+- *Proved* (`forces.stet`): a rope that was stretched just before its winch paid out is still allowed to pull in that tick, however much was paid out.
+- *Only tested:* that it does pull, that the load goes steadily, and that the rope stops pulling in the very tick that leaves it slack. Loads of any weight are let down through tackles of up to 40 laps, by a winch and by the length buttons. The rope has to be tight after every tick, and at full speed its pull and the load's speed have to be within 1% of the textbook's.
 
 **Stretch aside, hauling never creates or loses rope.** Lengths are whole thousandths of an inch.
 
-- *Proved* (`stock.stet`, `winch.stet`, `motion.stet`, `readings.stet`): what's out and what's on the drum always add up to the rope's length, and neither is negative. No tick of the motion changes that length, and none moves rope onto or off a drum while its winch is at rest or time is paused. The three rounded numbers that describe it add up too.
-- *Proved* (`rig.stet`): adding, tying, cutting, pinning, weighing, removing, moving an end or changing a length never changes how much of another rope is out or on its drum, or what it's tied to. Only the rig's own methods can change its ropes, and the claims cover them all. Tying adds one rope between the two parts, and is refused just when they're the same part, both are winches, one is a winch in use or there are 12 ropes. Cutting takes just that one, and removing a part takes just the ropes and springs that were tied to it.
-- *Only tested:* that a new rope is cut to fit, that a winch obeys its lever and only a rope with a winch is given one, that a load moves as far as the hauled rope says, that a rope is drawn at its length, slack or tight, and that the page prints those numbers. Undo, Reset and a reload swap the whole rig for another, which no claim covers.
+- *Proved* (`stock.stet`, `winch.stet`, `motion.stet`, `readings.stet`): what's out and what's on the drum always add up to the rope's length, and neither is negative. No tick of the motion changes that length, and none moves rope onto or off a drum while its winch is at rest or time is paused. The three rounded figures on a winched rope's card add up too.
+- *Proved* (`rig.stet`): adding, tying, cutting, pinning, weighing, removing, moving an end or changing a length never changes how much of another rope is out or on its drum, or what it's tied to.
+- *Proved* (`rig.stet`): tying adds one rope between the two parts, and is refused just when they're the same part, both are winches, one is a winch in use or there are 12 ropes. Cutting takes just that one, and removing a part takes just the ropes and springs that were tied to it.
+- *Only tested:* that a new rope is cut to fit, that a winch obeys its lever and only a rope with a winch is given one, that a load moves as far as the hauled rope says, and that a rope is drawn at its length, slack or tight.
 
 **A rope's whole length changes only when you move one of its ends or press one of its length buttons, and by just the amount that the page shows.**
 
-- *Proved* (`rig.stet`, `hook.stet`): the rig has only two ways to change a rope's length, which are to resize it and to move an end. Each changes just that rope, and resizing adds just the amount that it's given. A tick with a hand on a rope changes no length.
-- *Proved* (`alteration.stet`): each tick adds to a rope just what it takes off the amount that's still to come, unless it drops the rest and gives a reason. No tick or paused press shortens a rope to under 1 ft, or lengthens it past 20 yd of slack, going by the slack that was measured. At 2,000 lb, shortening slows or stops. A paused press takes in only slack, does all that was asked if the limits allow, and gives a reason just when it doesn't.
+- *Proved* (`rig.stet`, `hook.stet`): a rope's length changes only when it's made longer or shorter, which is by just the amount asked for, or when an end is moved. Neither changes another rope's length, and pulling a rope by hand changes none.
+- *Proved* (`alteration.stet`): each tick adds to a rope just what it takes off the amount that's still to come, unless it drops the rest and gives a reason. No tick or paused press shortens a rope to under 1 ft, or lengthens it past 20 yd of slack. At 2,000 lb, shortening slows or stops. A paused press takes in only slack, does all that was asked if the limits allow, and gives a reason just when it doesn't.
 - *Proved* (`rig.stet`, `readings.stet`): moving an end is refused just when it's to the other end's part, to a second winch or to another rope's winch. Otherwise the rope keeps its number, and joins the new part to the one that it kept. Its drum keeps what it had, a new one has 20 yd, and any other part has none. The inches in the message are within an inch of the true change.
-- *Only tested:* that only those controls ask for a change, that presses add up and the change does finish, that it's smooth and stalls at about 2,000 lb, that a moved rope is cut to fit and passes the wheels as it was led, and that the page prints those numbers.
+- *Only tested:* that only those controls ask for a change, that presses add up and the change does finish, that it's smooth and stalls at about 2,000 lb, and that a moved rope is cut to fit and passes the wheels as it was led.
 
 **Pulling a rope by hand never takes it through a wheel.** The hand and its two legs are kept outside the rig. The rig's own rope goes on as if there were no hand, and that's the list that it comes back to.
 
@@ -113,7 +120,7 @@ An open elevator shaft to tinker in. Thread ropes through fixed and hanging pull
 **Putting down a pulley never stretches a rope, and never changes how much of one is out or on its drum.**
 
 - *Proved* (`rig.stet`, `landing.stet`): once a pulley is added, no rope is stretched further than it was, and none that had slack is stretched at all. That's because each place is checked, on every call, before it's taken. No rope moves onto or off a drum, and a part that's refused changes nothing.
-- *Only tested:* that the place is the nearest one, that a pulley isn't moved or refused without need, and that the preview shows where it goes.
+- *Only tested:* that a pulley with room where it's put stays there, and that the preview shows where it goes. That it otherwise goes to the nearest space is tested only in simple cases, and isn't always so: it can miss a narrow space, and go farther or be refused (see REVIEWS.md).
 
 **A rope passes a new pulley on the side where you saw it.**
 
@@ -121,9 +128,10 @@ An open elevator shaft to tinker in. Thread ropes through fixed and hanging pull
 
 **A changed part is still tied to every rope and spring that it had.**
 
-- *Proved* (`rig.stet`): after a change, every rope has its name, its two parts and its whole length, and the springs and the other parts are untouched. Only the drum of a winch that was changed gives up its rope. The new part has its kind's weight, and the old one's speed and pin. A new winch has at most one rope, which ends at it and had no winch before.
-- *Proved* (`landing.stet`): a part that's found to fit is given the place that was asked for. One that's moved stretches no rope further, since each place is checked, on every call, before it's taken.
-- *Only tested:* that the place asked for keeps the point where ropes are tied, judging whether the part fits, its name and its operator, and that a moved part's ropes stay on their sides of every wheel. So is that it goes to the nearest space, on a grid of a fifth of a foot, and isn't refused without need. That's compared with a plain search in crowded shafts without wheels.
+- *Proved* (`rig.stet`): after a change, every rope keeps its name, its two parts and its whole length. Every spring is tied as it was, though it may be stretched or squeezed if the part has to move. The other parts are untouched. Only the drum of a winch that was changed gives up its rope. The new part has its kind's weight, and the old one's speed and pin. A new winch has at most one rope, which ends at it and had no winch before.
+- *Proved* (`landing.stet`): the search for a place doesn't move a part that it finds to fit. Any other place that it offers stretches no rope further, since that's checked on every call.
+- *Only tested:* that the part is then put in that place, and that every rope stays on its side of every wheel, whether or not the part moves. So are judging whether it fits, keeping the point where ropes are tied, its name and its operator.
+- *Only tested:* that it goes to the nearest space, on a grid of a fifth of a foot, and isn't refused without need. That's compared with a plain search in crowded shafts without wheels.
 
 **A refused change leaves the rig exactly as it was.**
 
@@ -132,8 +140,8 @@ An open elevator shaft to tinker in. Thread ropes through fixed and hanging pull
 
 **Looking at a part or at another scene never changes a paused rig.**
 
-- *Proved* (`carry.stet`): while the paused hand's target is just where its part is, the rig doesn't change at all. After any other paused tick the part has the speed that was put by for it if it's within half a foot of where it was taken, and otherwise has none.
-- *Only tested:* that the right place and speed are put by, that a click gives the hand no other target, and all that happens on a change of scene or a reload. A rig that was looked at is compared with a twin that was left alone.
+- *Proved* (`carry.stet`): while paused, holding a part without moving it changes nothing in the rig. A part that you do move has the speed that the hand remembers for it while it's within half a foot of where it was taken, and has none farther off.
+- *Only tested:* that the hand remembers the right place and speed, that a click doesn't count as a move, and all that happens on a change of scene or a reload. A rig that was looked at is compared with a twin that was left alone.
 
 A saved rig is checked as it's read, and a damaged one gives way to the original. The other scenes' rigs are kept, as long as the save is still JSON. Everything else is only tested, including gestures, undo and saving.
 
