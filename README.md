@@ -6,10 +6,6 @@ An open elevator shaft to tinker in. Thread ropes through fixed and hanging pull
     stet prove
     stet test           # the page tests need Chromium
 
-## Open question
-
-**Should changing a part into a winch, or out of one, change the length of its rope?** The ticket for "Change to" doesn't say. Moving an end onto a winch adds 20 yd, and moving it off loses what was on the drum, but a rule below lets nothing else but the length buttons change a rope's whole length. So that rule is kept: the new winch starts with an empty drum, and the old one's rope comes off as slack.
-
 ## Using it
 
 - **Pick a rig** along the top. There are five, and an empty shaft.
