@@ -9,6 +9,13 @@ pub fn open_scene(title: Str) -> BrowserTab {
   tab
 }
 
+// An empty shaft, with time standing still.
+pub fn open_paused() -> BrowserTab {
+  tab = open_scene("Your own")
+  tab.click("Pause")
+  tab
+}
+
 pub fn part(name: Str) -> Text { css(".part[aria-label='{name}']") }
 
 pub fn position(tab: BrowserTab, name: Str) -> Vector { place_of(tab, part(name)) }
