@@ -1,5 +1,7 @@
 // Ways for a page test to read the drawing, in feet.
-import test_tabs { BrowserTab, css, open_tab, wait }
+import json
+import test_tabs { BrowserTab, css, open_blank_tab, open_tab, wait }
+import ./rules/rig { Rig }
 import ./rules/vector { Vector }
 
 pub fn open_scene(title: Str) -> BrowserTab {
@@ -13,6 +15,16 @@ pub fn open_scene(title: Str) -> BrowserTab {
 pub fn open_paused() -> BrowserTab {
   tab = open_scene("Your own")
   tab.click("Pause")
+  tab
+}
+
+// Opens a rig that was built in the model, as if it had been saved.
+pub fn open_rig(rig: Rig, is_paused: Bool = false) -> BrowserTab {
+  tab = open_blank_tab()
+  paused = if is_paused { `["three_cars"]` } else { "[]" }
+  tab.store(:local, "rigs", `{"rigs":{"three_cars":` + json.encode(rig) + `},"paused":` + paused + "}")
+  tab.visit("/")
+  tab.set_frame_rate(20)
   tab
 }
 
@@ -54,6 +66,41 @@ pub fn click_at(tab: BrowserTab, point: Vector) {
   point_at(tab, point)
   tab.pointer_down()
   tab.pointer_up()
+}
+
+pub type Pointer = mouse | finger | keyboard
+
+// The keyboard presses wherever its own pointer is.
+pub fn press_with(tab: BrowserTab, pointer: Pointer, point: Vector) {
+  match pointer {
+    :mouse => {
+      point_at(tab, point)
+      tab.pointer_down()
+    }
+    :finger => tab.finger_down(css("#shaft"), point.x * 10.0, (45.0 - point.y) * 10.0)
+    :keyboard => tab.press("enter")
+  }
+}
+
+// The keyboard goes in whole feet, so it doesn't slip.
+pub fn move_with(tab: BrowserTab, pointer: Pointer, from: Vector, by: Vector) {
+  to = from + by
+  match pointer {
+    :mouse => point_at(tab, to)
+    :finger => tab.finger_move(css("#shaft"), to.x * 10.0, (45.0 - to.y) * 10.0)
+    :keyboard => {
+      for _ in 0..by.x.abs().floor().to_int_clamped() { tab.press(if by.x < 0.0 { "left" } else { "right" }) }
+      for _ in 0..by.y.abs().floor().to_int_clamped() { tab.press(if by.y < 0.0 { "down" } else { "up" }) }
+    }
+  }
+}
+
+pub fn release_with(tab: BrowserTab, pointer: Pointer) {
+  match pointer {
+    :mouse => tab.pointer_up()
+    :finger => tab.finger_up()
+    :keyboard => tab.press("enter")
+  }
 }
 
 // Takes a part by its middle, and keeps hold of it.
