@@ -235,7 +235,7 @@ pub fn select(thing: Thing?) {
 
 pub fn grab(id: PartId) {
   Part { position, velocity, .. } = @rig.parts[id]
-  @holding = :part(Hand { part: id, target: position })
+  @holding = :part(Hand { part: id, target: position, stage: :pressed })
   @carrying = Carry { taken_from: position, speed: velocity }
 }
 
@@ -253,9 +253,10 @@ pub fn pull(id: PartId, target: Vector) {
 pub fn let_go() {
   if @holding is :pressed(..) | :hook(_) { return empty_hand() }
   :part(held) = @holding else return
-  flies_on = @rig.parts[held.part].mount == :loose and not @is_paused
-  if flies_on or has_arrived(held) { return empty_hand() }
-  @holding = :arriving(held, held.ticks_to_arrive(@rig.parts[held.part]))
+  part = copy @rig.parts[held.part]
+  flies_on = part.mount == :loose and not @is_paused
+  if flies_on or not held.carries(part) or has_arrived(held) { return empty_hand() }
+  @holding = :arriving(held, held.ticks_to_arrive(part))
 }
 
 fn has_arrived(held: Hand) -> Bool {

@@ -1,6 +1,7 @@
 // Turns the pointer's presses and moves into changes to the rig.
 import widgets/toasts
 import ./bench
+import ./rules/hand { Hand }
 import ./rules/part { Kind }
 import ./rules/picking
 import ./rules/rig { Refusal }
@@ -88,7 +89,10 @@ pub fn move(pointer: Int, point: Vector) {
   has_moved = @cursor != point  // A change of pressure is reported as a move too.
   aim(point)
   @is_cursor_keyed = pointer == keyboard
-  if has_moved and bench.holding is :part(hand) { bench.pull(hand.part, point + @grip) }
+  if has_moved and bench.holding is :part(hand) and not is_slip(hand, point + @grip) {
+    bench.pull(hand.part, point + @grip)
+  }
+
   if copy bench.holding is :pressed(id, knot, at) and point.distance_to(at) > click_slop {
     if knot is some(end) { bench.untie(id, end) } else { bench.hook_rope(id, at) }
 
@@ -98,6 +102,11 @@ pub fn move(pointer: Int, point: Vector) {
 
   if pointer == keyboard { @errand = :done } else { fetch_end(point) }
   if @errand == :done { bench.lead_rope(point) }
+}
+
+// A loose part follows the least move, but it takes a real drag to shift one that's pinned.
+fn is_slip(hand: Hand, target: Vector) -> Bool {
+  not hand.carries(bench.rig.parts[hand.part]) and target.distance_to(hand.target) <= click_slop
 }
 
 fn fetch_end(point: Vector) {

@@ -18,6 +18,7 @@ test "a click on a plank under four pianos opens its card, and changes nothing" 
   set_time_limit(3m)
   tab = open_paused()
   add(tab, "Plank", 22.0, 15.0)
+  put_at = position(tab, "Plank 1")
   for y in [18.4, 24.5, 30.6, 36.7] { add(tab, "Piano", 22.0, y) }
   tab.click("Play")
   wait(2s)
@@ -28,7 +29,7 @@ test "a click on a plank under four pianos opens its card, and changes nothing" 
   tab.pointer_up()
   expect tab.texts(css(".inspector h2")) == ["Plank 1"]
   wait(10s)
-  expect position(tab, "Plank 1") == Vector(22.0, 15.0)
+  expect position(tab, "Plank 1") == put_at
   expect position(tab, "Piano 4").y.is_near(36.35, 0.05)
 
   tab.click("Undo")
@@ -51,6 +52,23 @@ test "a loaded pulley stays put while it's held with Enter" {
   tab.press("escape")
   expect position(tab, "Pulley A") == Vector(22.0, 40.0)
   expect helpers.number_in(tab, css(".state")).is_near(1500.0, 2.0)
+}
+
+test "a press on a pinned part shows what it bears, and a drag of over half a foot moves it" {
+  tab = open_paused()
+  add(tab, "Ring", 22.0, 42.0)
+  add(tab, "Piano", 22.0, 20.0)
+  tie(tab, [(22.0, 42.0), (22.0, 20.0)])
+  tab.click("Play")
+  wait(3s)
+  drag(tab, "Ring 1", Vector(22.4, 42.0))
+  wait(200ms)
+  expect tab.texts(css(".effort")) == ["980 lb"] and position(tab, "Ring 1") == Vector(22.0, 42.0)
+  for x in [22.6, 22.2] {
+    point_at(tab, Vector(x, 42.0))
+    wait(1s)
+    expect position(tab, "Ring 1").distance_to(Vector(x, 42.0)) < 0.02
+  }
 }
 
 // Ring 1 is at (22, 42), and holds more than a hand can.
@@ -148,6 +166,23 @@ test "however a loaded part is held, running or paused, it stays put until it's 
     },
   )
   expect tab.texts(css(".inspector h2")) == [name] and tab.is_disabled("Undo")
+}
+
+test "a part that's pinned while the hand is on it stays there" {
+  var dice = random.new(0)
+  rig = burdened(:on_ropes, edit dice)
+  name = rig.parts[1].name()
+  tab = open_rig(rig)
+  tab.press_in(part(name), "enter")
+  tab.press("n")
+  wait(500ms)
+  tab.press("n")
+  pinned_at = position(tab, name)
+  expect pinned_at.y < 21.5
+  wait(500ms)
+  tab.press("enter")
+  wait(500ms)
+  expect position(tab, name) == pinned_at
 }
 
 // It may go on to where it was dropped, but no load may take it anywhere else.

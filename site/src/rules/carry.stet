@@ -37,12 +37,14 @@ pub fn Carry.step(edit self, edit rig: Rig, hand: Hand) {
 
 fn is_only_touching(hand: Hand, rig: Rig) -> Bool { hand.target == rig.parts[hand.part].position }
 
-// How many pounds the hand exerts. Where no tick has told, one is tried on a copy of the rig.
+// How many pounds it takes to hold the part. Where no tick has told, one is tried on a copy of the
+// rig.
 pub fn effort(rig: Rig, hand: Hand, is_paused: Bool) -> F64 {
-  if not (is_paused and is_only_touching(hand, rig)) { return latest_effort(rig) }
+  is_idle = not hand.carries(rig.parts[hand.part]) or (is_paused and is_only_touching(hand, rig))
+  if not is_idle { return latest_effort(rig) }
   var trial = copy rig
   trial.parts[hand.part].velocity = Vector {}
-  motion.step_paused(edit trial, hand)
+  motion.step_paused(edit trial, Hand { ..hand, stage: :dragged })
   latest_effort(trial)
 }
 

@@ -15,7 +15,13 @@ const seconds_to_settle = 3.0
 // The speed at which it closes on its target, for each foot that's left to go.
 const eagerness = 10.0
 
-pub data Hand { part: PartId, target: Vector }
+// A press becomes a drag when the pointer moves.
+pub type Stage = pressed | dragged
+
+pub data Hand { part: PartId, target: Vector, stage: Stage = :dragged }
+
+// Until it's dragged, a part on a pin or a nail is held by that, and not by the hand.
+pub fn Hand.carries(self, part: Part) -> Bool { part.mount == :loose or @stage != :pressed }
 
 pub table Axis | direction: Vector {
   across       | Vector(1.0, 0.0)

@@ -84,11 +84,11 @@ pub fn step(
   rig.turn_winches()
   var bodies = List.filled(hand_id + 1, Body {})
   for id, part in rig.parts {
-    if part.mount == :loose or hand?.part == id { bodies[id] = in_free_fall(part) }
+    if part.mount == :loose { bodies[id] = in_free_fall(part) }
   }
 
   if hook is some(held) { bodies[hand_id] = held.body() }
-  rig.loads = balance_forces(rig, hand, hook, alterations, edit bodies)
+  rig.loads = balance_with_hand(rig, hand, hook, alterations, edit bodies)
   for id, edit part in rig.parts { move(edit part, bodies[id].velocity) }
   rig.follow_ropes()
   take_off_nails(edit rig, hook)
@@ -105,8 +105,7 @@ pub fn step_paused(edit rig: Rig, hand: Hand) {
   }
 
   var bodies = List.filled(hand_id + 1, Body {})
-  bodies[hand.part] = in_free_fall(rig.parts[hand.part])
-  rig.loads = balance_forces(rig, hand, none, Alterations(), edit bodies, is_paused: true)
+  rig.loads = balance_with_hand(rig, hand, none, Alterations(), edit bodies, is_paused: true)
   move(edit rig.parts[hand.part], bodies[hand.part].velocity)
   rig.follow_ropes()
 }
@@ -137,13 +136,30 @@ spec fn only_pulls(
     and (is_stretched(rope, out, parts, hook) or pounds == 0.0)
 }
 
+// Sets the part in the hand free to move, unless its pin is to hold it for this tick.
+fn balance_with_hand(
+  rig: Rig,
+  hand: Hand?,
+  hook: Hook?,
+  alterations: Alterations,
+  edit bodies: List<Body>,
+  is_paused: Bool = false,
+) -> Map<Source, F64> {
+  if hand is some(held) and held.carries(rig.parts[held.part]) {
+    bodies[held.part] = in_free_fall(rig.parts[held.part])
+    return balance_forces(rig, held, hook, alterations, edit bodies, is_paused)
+  }
+
+  balance_forces(rig, none, hook, alterations, edit bodies, is_paused)
+}
+
 fn balance_forces(
   rig: Rig,
   hand: Hand?,
   hook: Hook?,
   alterations: Alterations,
   edit bodies: [Body],
-  is_paused: Bool = false,
+  is_paused: Bool,
 ) -> Map<Source, F64> {
   claim every rope in rig.ropes {
     only_pulls(rope, least_out(rope, is_paused), rig.parts, hook, result)
