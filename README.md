@@ -17,6 +17,11 @@ An open elevator shaft to tinker in. Thread ropes through fixed and hanging pull
 - Each operator has a floor that he'd like to reach gently.
 - Press `?` for the keys. All of the above can be done by touch, or with the keyboard alone.
 
+### Holding a pinned part
+
+- A pinned part stays put under any load until it's dragged, however long it's held. A click on it may slip by half a foot, and is no step for Undo. The meter shows what it would take to hold it, up to the hand's strength. All this goes for a hanging pulley on its nail too.
+- Once it's dragged, the hand bears its load, and may give way. When it's let go, it goes on toward where it was dropped if it can, but strays no more than 3 in from the box between those two places. So it stops sinking.
+
 ### Pulling a rope
 
 - Dragging a rope hooks it where it's drawn, once the pointer has gone half a foot. Anything less is a click, and only selects. With the keyboard, steer the pointer to the rope, press Enter, pull with the arrows, and press Enter to let go.

@@ -256,7 +256,7 @@ pub fn let_go() {
   part = copy @rig.parts[held.part]
   flies_on = part.mount == :loose and not @is_paused
   if flies_on or not held.carries(part) or has_arrived(held) { return empty_hand() }
-  @holding = :arriving(held, held.ticks_to_arrive(part))
+  @holding = :arriving(Hand { ..held, stage: :let_go(part.position) }, held.ticks_to_arrive(part))
 }
 
 fn has_arrived(held: Hand) -> Bool {

@@ -15,13 +15,29 @@ const seconds_to_settle = 3.0
 // The speed at which it closes on its target, for each foot that's left to go.
 const eagerness = 10.0
 
-// A press becomes a drag when the pointer moves.
-pub type Stage = pressed | dragged
+// A part that has been let go may stray this far off its way, to get round something.
+const leeway = 0.25
+
+// A press becomes a drag when the pointer moves. A part that's let go short of its target is taken
+// the rest of the way.
+pub type Stage = pressed | dragged | let_go(at: Vector)
 
 pub data Hand { part: PartId, target: Vector, stage: Stage = :dragged }
 
 // Until it's dragged, a part on a pin or a nail is held by that, and not by the hand.
 pub fn Hand.carries(self, part: Part) -> Bool { part.mount == :loose or @stage != :pressed }
+
+// Once it's let go, a pin catches a part that's too much for the hand. It may only go on between
+// that place and its target.
+pub fn Hand.allows(self, part: Part, position: Vector) -> Bool {
+  :let_go(at) = @stage else return true
+  part.mount == :loose
+    or (is_between(position.x, at.x, @target.x) and is_between(position.y, at.y, @target.y))
+}
+
+fn is_between(value: F64, one: F64, other: F64) -> Bool {
+  min(one, other) - leeway <= value <= max(one, other) + leeway
+}
 
 pub table Axis | direction: Vector {
   across       | Vector(1.0, 0.0)

@@ -1,4 +1,5 @@
 import ./helpers { drag_paused, passes, run }
+import ./motion
 import ./rig { Rig }
 import ./route { Route }
 
@@ -75,4 +76,21 @@ test "the time to arrive is enough for the lightest part and the heaviest, acros
   held = Hand { part: 1, target: Vector(each(4.0, 22.0, 40.0), each(4.0, 16.0, 28.0, 40.0)) }
   run(edit rig, F64(held.ticks_to_arrive(rig.parts[1])) * tick, held)
   expect rig.parts[1].position.distance_to(held.target) < 0.01
+}
+
+test "a pinned part that the hand can lift still gets to where it was dropped, with its load" {
+  var rig = Rig()
+  rig.add(:ring, Vector(22.0, 30.0), :pinned)
+  rig.parts[1].pounds = each(20, 1500)
+  rig.add_rope(1, Route(), rig.add(:piano, Vector(22.0, 20.0), :loose))
+  run(edit rig, 2.0)
+  held = Hand { part: 1, target: Vector(each(12.0, 22.0, 25.0), each(20.0, 30.0, 33.0)) }
+  run(edit rig, each(0.0, 0.2), held)
+  let_go = Hand { ..held, stage: :let_go(rig.parts[1].position) }
+  var ticks_left = held.ticks_to_arrive(rig.parts[1])
+  while rig.parts[1].position.distance_to(held.target) >= 0.01 {
+    expect ticks_left > 0
+    motion.step(edit rig, let_go)
+    ticks_left -= 1
+  }
 }

@@ -146,8 +146,14 @@ fn balance_with_hand(
   is_paused: Bool = false,
 ) -> Map<Source, F64> {
   if hand is some(held) and held.carries(rig.parts[held.part]) {
-    bodies[held.part] = in_free_fall(rig.parts[held.part])
-    return balance_forces(rig, held, hook, alterations, edit bodies, is_paused)
+    part = rig.parts[held.part]
+    var freed = copy bodies
+    freed[held.part] = in_free_fall(part)
+    loads = balance_forces(rig, held, hook, alterations, edit freed, is_paused)
+    if held.allows(part, next_position(part, freed[held.part].velocity)) {
+      bodies = freed
+      return loads
+    }
   }
 
   balance_forces(rig, none, hook, alterations, edit bodies, is_paused)
@@ -243,10 +249,14 @@ fn move(edit part: Part, velocity: Vector) {
 
   acceleration = (velocity.y - part.velocity.y) / tick / gravity
   part.velocity = velocity.limited_to(top_speed)
-  part.position += part.velocity * tick
+  part.position = next_position(part, velocity)
   part.spin.coast()
   ride = Ride { height: part.height(), speed: part.velocity.y, acceleration }
   if edit part.operator is some(operator) { operator.feel(ride) }
+}
+
+fn next_position(part: Part, velocity: Vector) -> Vector {
+  part.position + velocity.limited_to(top_speed) * tick
 }
 
 // A new hanging pulley comes off its nail once a rope or a spring is placed to hold it up.
