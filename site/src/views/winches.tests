@@ -134,3 +134,62 @@ test "a rope goes slack once its sandbag has landed" {
   expect tab.is_visible("No more rope") and position(tab, "Sandbag 1").y.is_near(1.6, 0.01)
   expect readout(tab) == ["Slack by 27 ft 7 in", "22.1 yd out + 0.0 yd on the drum = 22.1 yd"]
 }
+
+// A piano stands at (20, 3), tied to a winch at (20, 42). It may have one of 960 lb on top.
+fn open_standing_piano(pounds: Str, has_another: Bool = false) -> BrowserTab {
+  tab = helpers.open_paused()
+  add(tab, "Piano", 20.0, 3.0)
+  tab.type("Weight", pounds)
+  add(tab, "Winch", 20.0, 42.0)
+  tie(tab, [(20.0, 3.0), (20.0, 42.0)])
+  if has_another { add(tab, "Piano", 20.0, 9.1) }
+  tab.click("Play")
+  wait(1s)
+  tab
+}
+
+test "a piano of 1,500 lb rises steadily, with its true pull on the card" {
+  set_time_limit(2m)
+  tab = open_standing_piano("1500")
+  tab.hover("Haul")
+  tab.pointer_down()
+  always(() => not tab.is_visible("Stalled"), () => wait(4s))
+  always(
+    () => not tab.is_visible("Stalled") and number_in(tab, css(".state")).is_near(1598.0, 32.0),
+    () => wait(1s),
+  )
+  expect position(tab, "Piano 1").y >= 23.0
+}
+
+test "a key hauls a piano of 1,500 lb one yard" {
+  set_time_limit(2m)
+  tab = open_standing_piano("1500")
+  tab.press_in("Haul", "enter")
+  wait(3s)
+  expect tab.texts(css(".meter"))[0] == "1.0 yd hauled"
+}
+
+test "two pianos of 1,920 lb in all rise without jerks, and the winch never says that it's stalled" {
+  set_time_limit(3m)
+  tab = open_standing_piano("960", has_another: true)
+  tab.hover("Haul")
+  tab.pointer_down()
+  always(() => not tab.is_visible("Stalled"), () => wait(1s))
+  for _ in 0..18 {
+    from = position(tab, "Piano 1").y
+    always(
+      () => not tab.is_visible("Stalled") and 1920.0 <= number_in(tab, css(".state")) <= 2000.0,
+      () => wait(500ms),
+    )
+    expect position(tab, "Piano 1").y > from + 0.25
+  }
+}
+
+test "two pianos of 2,160 lb in all stay down, and the winch goes on saying that it's stalled" {
+  set_time_limit(2m)
+  tab = open_standing_piano("1200", has_another: true)
+  tab.hover("Haul")
+  tab.pointer_down()
+  wait(1s)
+  always(() => tab.is_visible("Stalled") and position(tab, "Piano 1").y < 3.01, () => wait(4s))
+}
