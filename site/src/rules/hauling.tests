@@ -1,0 +1,115 @@
+// Whatever a winch can lift has to rise steadily, however the haul begins.
+import ./helpers { pay_out, run }
+import ./motion
+import ./readings
+import ./rig { Rig, Stiffness }
+import ./route { Route }
+import ./solver { ticks_per_second }
+import ./vector { Vector }
+import ./winch { ticks_per_yard }
+
+// Weights are set in steps of 20 lb.
+type Liftable = Int where 1 <= it <= 99
+type TooHeavy = Int where 101 <= it <= 150
+
+// The rope may have slack to snatch up, or the load may be on its way down.
+type Start = standing | slack | hanging | sinking
+
+// Piano 1 is tied to a winch by rope 1. What it can't weigh itself is in another that's on top.
+fn hoist(pounds: Int, start: Start) -> Rig {
+  var rig = Rig()
+  height = if start is :hanging | :sinking { 12.0 } else { 3.0 }
+  rig.add(:piano, Vector(20.0, height), :loose)
+  rig.add_rope(1, Route(), rig.add(:winch, Vector(20.0, 43.0), :pinned))
+  weigh(edit rig, pounds)
+  if start == :slack { pay_out(edit rig, 3.0) }
+  run(edit rig, 3.0)
+  if start == :sinking {
+    rig.set_lever(1, :pay_out)
+    run(edit rig, 1.0)
+  }
+
+  rig
+}
+
+fn weigh(edit rig: Rig, pounds: Int) {
+  rig.parts[1].pounds = min(pounds, 1500)
+  if pounds <= 1500 { return }
+  upper = rig.add(:piano, rig.parts[1].position + Vector(0.0, 6.0), :loose)
+  rig.parts[upper].pounds = pounds - 1500
+}
+
+fn says_stalled(rig: Rig) -> Bool { readings.winch_troubles(rig, rig.ropes[0]).has("Stalled") }
+
+fn expect_steady_rise(pounds: Int, start: Start) {
+  var rig = hoist(pounds, start)
+  rig.set_lever(1, :haul)
+  for elapsed in 0..4 * ticks_per_second {
+    speed_before = rig.parts[1].velocity.y
+    motion.step(edit rig)
+    expect not says_stalled(rig)
+    speed = rig.parts[1].velocity.y
+    if elapsed > 3 * ticks_per_second / 2 { expect speed > 0.0 }
+    if elapsed < 3 * ticks_per_second { continue }
+
+    // The air takes 0.35 of the load's speed each second.
+    pull = F64(pounds) * (1.0 + 0.35 * speed / 32.2)
+    expect rig.load(:rope(1)).is_near(pull, pull * 0.03)
+    expect speed.is_near(speed_before, 0.005)
+    if pounds <= 1500 { expect speed.is_near(6.0, 0.05) }
+  }
+}
+
+test "any load under 2,000 lb rises steadily, and the winch never says that it's stalled" (
+  steps: Liftable,
+  start: Start,
+) {
+  set_time_limit(2m)
+  expect_steady_rise(steps * 20, start)
+}
+
+test "so do the loads that are nearest to each limit" {
+  set_time_limit(2m)
+  expect_steady_rise(each(20, 1400, 1420, 1500, 1780, 1880, 1960, 1980), each(Start.all))
+}
+
+test "nor does it stall when the load is on a spring" (steps: Liftable, stiffness: Stiffness) {
+  set_time_limit(2m)
+  var rig = Rig()
+  rig.add(:piano, Vector(20.0, 3.0), :loose)
+  weigh(edit rig, max(steps - 1, 1) * 20)
+  link = rig.add(:ring, Vector(20.0, 13.0), :loose)
+  rig.add_spring(1, link)
+  rig.springs[0].stiffness = stiffness
+  rig.add_rope(link, Route(), rig.add(:winch, Vector(20.0, 43.0), :pinned))
+  rig.set_lever(1, :haul)
+  for _ in 0..4 * ticks_per_second {
+    motion.step(edit rig)
+    expect not says_stalled(rig)
+  }
+}
+
+test "a key hauls any such load one yard" (steps: Liftable, is_hanging: Bool) {
+  set_time_limit(2m)
+  var rig = hoist(steps * 20, if is_hanging { :hanging } else { :standing })
+  rig.set_lever(1, :haul, ticks_per_yard)
+  run(edit rig, 10.0)
+  expect readings.hauled(rig.ropes[0].stock) == "1.0 yd hauled" and rig.ropes[0].winch.speed == 0
+}
+
+test "a heavier load stays down, and once the winch says that it's stalled, it goes on saying so" (
+  steps: TooHeavy,
+  has_slack: Bool,
+) {
+  set_time_limit(2m)
+  var rig = hoist(steps * 20, if has_slack { :slack } else { :standing }), has_said = false
+  rig.set_lever(1, :haul)
+  for _ in 0..4 * ticks_per_second {
+    motion.step(edit rig)
+    expect says_stalled(rig) or not has_said
+    has_said = says_stalled(rig)
+    expect rig.parts[1].height() < 0.1
+  }
+
+  expect has_said and rig.load(:rope(1)).is_near(2000.0, 100.0)
+}
