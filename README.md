@@ -22,6 +22,12 @@ An open elevator shaft to tinker in. Thread ropes through fixed and hanging pull
 - A pinned part stays put under any load until it's dragged, however long it's held. A click on it may slip by half a foot, and is no step for Undo. The meter shows what it would take to hold it, up to the hand's strength. All this goes for a hanging pulley on its nail too.
 - Once it's dragged, the hand bears its load, and may give way. When it's let go, it goes on toward where it was dropped if it can, but strays no more than 3 in from the box between those two places. So it stops sinking.
 
+### Hauling a heavy load
+
+- A winch eases off as its pull nears 2,000 lb. So a heavy load takes longer to get going, and one of over about 1,780 lb rises more slowly: 1,920 lb at about 2 ft a second, in place of 6. It can't lift 1,994 lb or more.
+- "Stalled" comes on once it has been stuck for a quarter of a second, and stays on until it's hauling an inch a second again.
+- Enter on Haul winds a yard, however long that takes, unless the winch stalls.
+
 ### Pulling a rope
 
 - Dragging a rope hooks it where it's drawn, once the pointer has gone half a foot. Anything less is a click, and only selects. With the keyboard, steer the pointer to the rope, press Enter, pull with the arrows, and press Enter to let go.

@@ -3,15 +3,11 @@
 import ./hook { Hook, course_of }
 import ./rig { Rig }
 import ./rope { RopeId }
-import ./solver { ticks_per_second }
 import ./stock { mils_per_foot }
-import ./winch { Lever, stalling_pounds }
+import ./winch { Lever, stalling_pounds, ticks_to_stall }
 
 const shortest = mils_per_foot
 const most_slack = 60 * mils_per_foot
-
-// A load that bounces can pull hard for a moment, and that isn't a stall.
-const ticks_to_stall = ticks_per_second / 4
 
 // A pace is in half mils a tick. The fastest is a winch's.
 const top_pace = 2 * Lever.haul.speed

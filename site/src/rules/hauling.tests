@@ -15,10 +15,10 @@ type TooHeavy = Int where 101 <= it <= 150
 // The rope may have slack to snatch up, or the load may be on its way down.
 type Start = standing | slack | hanging | sinking
 
-// Piano 1 is tied to a winch by rope 1. What it can't weigh itself is in another that's on top.
+// Piano 1 is tied to a winch by rope 1. What it can't weigh itself is in a plank that's on top.
 fn hoist(pounds: Int, start: Start) -> Rig {
   var rig = Rig()
-  height = if start is :hanging | :sinking { 12.0 } else { 3.0 }
+  height = if start is :hanging | :sinking { 10.0 } else { 3.0 }
   rig.add(:piano, Vector(20.0, height), :loose)
   rig.add_rope(1, Route(), rig.add(:winch, Vector(20.0, 43.0), :pinned))
   weigh(edit rig, pounds)
@@ -35,22 +35,23 @@ fn hoist(pounds: Int, start: Start) -> Rig {
 fn weigh(edit rig: Rig, pounds: Int) {
   rig.parts[1].pounds = min(pounds, 1500)
   if pounds <= 1500 { return }
-  upper = rig.add(:piano, rig.parts[1].position + Vector(0.0, 6.0), :loose)
+  upper = rig.add(:plank, rig.parts[1].position + Vector(0.0, 3.35), :loose)
   rig.parts[upper].pounds = pounds - 1500
 }
 
-fn says_stalled(rig: Rig) -> Bool { readings.winch_troubles(rig, rig.ropes[0]).has("Stalled") }
+fn says_stalled(rig: Rig) -> Bool { readings.winch_troubles(rig.ropes[0]).has("Stalled") }
 
 fn expect_steady_rise(pounds: Int, start: Start) {
   var rig = hoist(pounds, start)
   rig.set_lever(1, :haul)
-  for elapsed in 0..4 * ticks_per_second {
+  for elapsed in 0..9 * ticks_per_second / 2 {
     speed_before = rig.parts[1].velocity.y
     motion.step(edit rig)
     expect not says_stalled(rig)
     speed = rig.parts[1].velocity.y
     if elapsed > 3 * ticks_per_second / 2 { expect speed > 0.0 }
-    if elapsed < 3 * ticks_per_second { continue }
+    if start != :sinking { expect speed > -0.01 }
+    if elapsed < 4 * ticks_per_second { continue }
 
     // The air takes 0.35 of the load's speed each second.
     pull = F64(pounds) * (1.0 + 0.35 * speed / 32.2)
@@ -111,5 +112,39 @@ test "a heavier load stays down, and once the winch says that it's stalled, it g
     expect rig.parts[1].height() < 0.1
   }
 
-  expect has_said and rig.load(:rope(1)).is_near(2000.0, 100.0)
+  // Snatching up slack at full speed stretches the rope a little past the winch's limit.
+  expect has_said and 1990.0 < rig.load(:rope(1)) < (if has_slack { 2150.0 } else { 2070.0 })
+}
+
+test "a key gives up on a load that's too heavy, after saying so" {
+  var rig = hoist(each(2000, 2160), each(Start.standing, Start.hanging)), ticks_shown = 0
+  rig.set_lever(1, :haul, ticks_per_yard)
+  for _ in 0..5 * ticks_per_second {
+    motion.step(edit rig)
+    if says_stalled(rig) { ticks_shown += 1 }
+  }
+
+  expect rig.ropes[0].winch.lever == :hold and ticks_shown >= ticks_per_second / 4
+}
+
+test "a tackle's load rises steadily too, and a stalled winch goes on once it's lightened" {
+  var rig = helpers.block_and_tackle(1, 20.0)
+  rig.parts[2].pounds = 1500
+  for (y, above) in [(14.0, 2), (8.0, 5)] {
+    bag = rig.add(:sandbag, Vector(20.0, y), :loose)
+    rig.parts[bag].pounds = 1500
+    rig.add_rope(above, Route(), bag)
+  }
+
+  run(edit rig, 5.0)
+  rig.set_lever(1, :haul)
+  run(edit rig, 2.0)
+  expect says_stalled(rig)
+
+  rig.parts[2].pounds = each(20, 900)
+  run(edit rig, 1.0)
+  for _ in 0..3 * ticks_per_second {
+    motion.step(edit rig)
+    expect not says_stalled(rig) and rig.parts[2].velocity.y > 0.0
+  }
 }

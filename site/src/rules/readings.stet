@@ -81,9 +81,9 @@ pub fn state(stretch: F64, tension: F64) -> Text {
 }
 
 // What keeps a rope's winch from turning, one way or the other.
-pub fn winch_troubles(rig: Rig, rope: Rope) -> List<Text> {
+pub fn winch_troubles(rope: Rope) -> List<Text> {
   var troubles = List<Text>()
-  if rope.winch.is_stalled(rope.stock, rig.load(:rope(rope.id))) { troubles.push("Stalled") }
+  if rope.winch.is_stalled() { troubles.push("Stalled") }
   if rope.stock.coiled == 0 { troubles.push("No more rope") }
   troubles
 }

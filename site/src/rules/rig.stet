@@ -348,13 +348,14 @@ pub fn Rig.send(edit self, car: PartId, floor: Floor) {
 pub fn Rig.set_lever(edit self, id: RopeId, lever: Lever, ticks: Int? = none) {
   for edit rope in @ropes {
     if rope.id == id {
-      rope.winch = Winch { ..rope.winch, lever, ticks_left: ticks }
+      rope.winch.set_lever(lever)
+      rope.winch.ticks_left = ticks
     }
   }
 }
 
 pub fn Rig.stop_winches(edit self) {
-  for edit rope in @ropes { rope.winch.lever = :hold }
+  for edit rope in @ropes { rope.winch.set_lever(:hold) }
 }
 
 pub fn Rig.turn_winches(edit self) {

@@ -1,7 +1,8 @@
 import json { Json }
+import ./solver { ticks_per_second }
 import ./stock { Stock }
 
-// A winch stalls if its rope pulls this hard.
+// A winch slows down as its rope's pull nears this, and can haul no harder.
 pub const stalling_pounds = 2000.0
 
 // Speeds are in mils a tick, where 300 is two yards a second.
@@ -14,25 +15,50 @@ pub table Lever | speed: Int {
 // A winch that started at full speed would jerk its load into the air.
 const pickup = 2
 
+// Each mil a tick that it speeds up adds this much to its rope's pull at once.
+const pounds_per_speed = 6.25
+
+// It has this many pounds less to give for each mil a tick that it's going. So it has begun to slow
+// down before the pull gets to its limit, and doesn't overshoot.
+const fade = 0.3
+
+// A load that bounces can stop it for a moment, and that isn't a stall.
+pub const ticks_to_stall = ticks_per_second / 4
+
+// Nor is it one while the pull is falling by this many pounds a tick, as the load catches up.
+const easing = 0.02
+
+// A stall lasts until it's back up to this speed, which is about an inch a second.
+const headway = 4
+
 // Speeding up for this many ticks and slowing down again winds a yard, to a tenth of an inch.
 pub const ticks_per_yard = 134
+const yard = pickup * ticks_per_yard * ticks_per_yard
 
-// The lever springs back after `ticks_left`, if that's given. A drum `began_empty` if its rope was
-// tied before the part became a winch.
+// How a haul is going: the mils that it has wound, how long it has been stuck, and its latest pull.
+pub data Progress { mils: Int = 0, ticks_stuck: Int = 0, tension: F64 = 0.0 }
+
+// The lever springs back after `ticks_left`, if that's given, though a slow haul goes on for its
+// yard. A drum `began_empty` if its rope was tied before the part became a winch.
 pub data Winch {
   lever: Lever = :hold,
   ticks_left: Int? = none,
   speed: Int = 0,
   began_empty: Bool = false,
+  progress: Progress = Progress {},
 }
 
-pub Winch is Json
+pub Winch is Json { skip progress }
 
 pub spec fn Winch.is_at_rest(self) -> Bool { @lever == :hold and @speed == 0 }
 
 // It's told to haul, and can't.
-pub fn Winch.is_stalled(self, stock: Stock, tension: F64) -> Bool {
-  @lever == :haul and (tension >= stalling_pounds or stock.out == 0)
+pub fn Winch.is_stalled(self) -> Bool { @progress.ticks_stuck >= ticks_to_stall }
+
+// A second order to haul counts its yard afresh, but doesn't end a stall.
+pub fn Winch.set_lever(edit self, lever: Lever) {
+  @lever = lever
+  @progress = if lever == :haul { Progress { ..@progress, mils: 0 } } else { Progress {} }
 }
 
 // Turns the drum for one tick. `speed` is then the amount that it took in.
@@ -42,9 +68,30 @@ pub fn Winch.turn(edit self, edit stock: Stock, tension: F64) {
   claim if (old self).is_at_rest() { @is_at_rest() }
 
   if @ticks_left is some(ticks) {
-    if ticks > 0 { @ticks_left = ticks - 1 } else { @lever = :hold }
+    if ticks > 0 { @ticks_left = ticks - 1 } else if not @owes_rope() { @set_lever(:hold) }
   }
 
   wanted = @speed + (@lever.speed - @speed).clamp(-pickup, pickup)
-  @speed = stock.haul(if tension >= stalling_pounds { min(wanted, 0) } else { wanted })
+  @speed = stock.haul(min(wanted, @most_speed(tension)))
+  if @lever == :haul { @progress.note(@speed, tension) }
+}
+
+// Too hard a pull slows it just enough. After a dead stop, the load would bounce and stop it again.
+fn Winch.most_speed(self, tension: F64) -> Int {
+  to_spare = stalling_pounds - fade * F64(@speed) - tension
+  max(@speed + (to_spare / pounds_per_speed).floor().to_int_clamped(-1000, 1000), 0)
+}
+
+// If it slowed down now, it would be short of a yard. One that has stalled gives up, once there has
+// been time to see that.
+fn Winch.owes_rope(self) -> Bool {
+  run_on = @speed * (@speed - pickup) / (2 * pickup)
+  @lever == :haul and @progress.mils + run_on < yard and @progress.ticks_stuck < 2 * ticks_to_stall
+}
+
+fn Progress.note(edit self, speed: Int, tension: F64) {
+  @mils += max(speed, 0)
+  if speed >= headway { @ticks_stuck = 0 }
+  if speed == 0 and tension > @tension - easing { @ticks_stuck += 1 }
+  @tension = tension
 }

@@ -11,7 +11,7 @@ pub view Winches() {
     name = bench.rig.parts[rope.finish].name()
     <div class="sheet winch" role="group" aria-label={name}>
       <div>
-        <strong>{name}</strong> <Status troubles={readings.winch_troubles(bench.rig, rope)}/>
+        <strong>{name}</strong> <Status troubles={readings.winch_troubles(rope)}/>
       </div>
       <LeverButton rope={rope} lever={:haul}><Icon name={icons.chevrons_up}/>"Haul"</LeverButton>
       <LeverButton rope={rope} lever={:pay_out}>
