@@ -17,6 +17,12 @@ An open elevator shaft to tinker in. Thread ropes through fixed and hanging pull
 - Each operator has a floor that he'd like to reach gently.
 - Press `?` for the keys. All of the above can be done by touch, or with the keyboard alone.
 
+### Selecting a spring or a rope
+
+- Where several lie within half a foot of one another, a click or a tap selects the nearest. If one of them is selected already, it selects the next, and so on round.
+- A drag there pulls the selected rope, or the first rope there if a spring is selected.
+- With the keyboard, steer the pointer there, and keep pressing Enter. Where there's a rope, one press selects and takes hold, and the next lets go. While the pointer is on a selected spring, Tab goes straight to its stiffness.
+
 ### Holding a pinned part
 
 - A pinned part stays put under any load until it's dragged, however long it's held. A click on it may slip by half a foot, and is no step for Undo. The meter shows what it would take to hold it, up to the hand's strength. All this goes for a hanging pulley on its nail too.

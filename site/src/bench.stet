@@ -23,14 +23,15 @@ import ./rules/winch { Lever }
 import ./shelf
 
 // A part that's `arriving` has been let go, and is being taken the rest of the way to its target. A
-// rope that's `pressed` isn't hooked, nor its knot untied, until it's dragged.
+// rope that's `pressed` isn't hooked, nor its knot untied, until it's dragged. If it's only
+// clicked, `next` is selected.
 pub type Holding =
   | nothing
   | part(Hand)
   | arriving(Hand, ticks_left: Int)
   | rope(Thread)
   | spring(start: PartId)
-  | pressed(RopeId, knot: RopeEnd?, at: Vector)
+  | pressed(RopeId, knot: RopeEnd?, at: Vector, next: Thing?)
   | hook(Hook)
   | end(LooseEnd)
 
@@ -251,6 +252,7 @@ pub fn pull(id: PartId, target: Vector) {
 
 // A loose part flies on from where it is. Any other would stop short of where it was dropped.
 pub fn let_go() {
+  if copy @holding is :pressed(_, _, _, some(next)) { select(next) }
   if @holding is :pressed(..) | :hook(_) { return empty_hand() }
   :part(held) = @holding else return
   part = copy @rig.parts[held.part]
@@ -270,11 +272,12 @@ pub fn empty_hand() {
   save_progress()
 }
 
-pub fn press_rope(id: RopeId, knot: RopeEnd?, point: Vector) {
-  @holding = :pressed(id, knot, point)
+pub fn press_rope(id: RopeId, knot: RopeEnd?, point: Vector, next: Thing?) {
+  @holding = :pressed(id, knot, point, next)
 }
 
 pub fn hook_rope(id: RopeId, near: Vector) {
+  select(:rope(id))
   @holding = :hook(Hook(@rig, id, near))
   @is_pull_recorded = false
   record_pull()

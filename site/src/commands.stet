@@ -57,6 +57,10 @@ pub view Help() {
       "or Escape. A rope without a winch has buttons on its card that make it longer or shorter."
     </p>
     <p>
+      "Where springs or ropes lie along one another, click or tap there again to select the next. "
+      "A drag there still pulls a rope."
+    </p>
+    <p>
       "To try a piano in place of a sandbag, click the sandbag and use Change to on its card. A car, "
       "a sandbag, a piano, a ring or a winch can become any of the others, and keeps its ropes and "
       "springs. Each rope keeps its length, so a new winch starts with an empty drum."
@@ -65,7 +69,9 @@ pub view Help() {
       "Without a mouse, Tab goes from part to part, and the arrow keys move a pointer, faster "
       "with Shift. Enter picks up, lets go, ties or places. To reach a part's settings, pick it up "
       "and Tab on to them, and then press Escape to let go. "
-      "Enter on a rope takes hold of it, and the arrows then pull. After Untie, they lead the end."
+      "Enter on a rope takes hold of it, and the arrows then pull. After Untie, they lead the end. "
+      "Keep pressing Enter to go round springs and ropes that lie together. From a spring, Tab "
+      "goes to its settings."
     </p>
     <shortcuts.Sheet commands={commands}/>
     <footer><button on.click={@shows_help = false}>"Close"</button></footer>

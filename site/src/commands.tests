@@ -47,6 +47,7 @@ test "the help opens and closes" {
   tab.press("?")
   expect tab.is_visible(role(:dialog)) and tab.has_text(role(:dialog), "Drag a rope to pull it")
   expect tab.has_text(role(:dialog), "use Change to on its card")
+  expect tab.has_text(role(:dialog), "click or tap there again to select the next")
   tab.click("Close")
   expect not tab.is_visible(role(:dialog))
 }

@@ -78,7 +78,7 @@ pub fn press(pointer: Int, point: Vector) {
   @errand = :done
   aim(point)
   match @tool {
-    :hand => if bench.has_loose_end { bench.lead_rope(point) } else { grab(point) }
+    :hand => if bench.has_loose_end { bench.lead_rope(point) } else { grab(pointer, point) }
     :rope | :spring => if bench.tied_end is none { tie_on(point) } else { bench.lead_rope(point) }
     else => {}
   }
@@ -93,7 +93,7 @@ pub fn move(pointer: Int, point: Vector) {
     bench.pull(hand.part, point + @grip)
   }
 
-  if copy bench.holding is :pressed(id, knot, at) and point.distance_to(at) > click_slop {
+  if copy bench.holding is :pressed(id, knot, at, _) and point.distance_to(at) > click_slop {
     if knot is some(end) { bench.untie(id, end) } else { bench.hook_rope(id, at) }
 
     // With an end loose, the keyboard's next Enter is a click, which may tie it.
@@ -159,6 +159,12 @@ pub fn enter() {
   if not bench.is_gripping { release(keyboard, point) }
 }
 
+// The keyboard's pointer is on the spring that's selected.
+pub fn is_on_spring() -> Bool {
+  (some(:spring(id)), some(point)) = (bench.selection, @cursor) else return false
+  @is_cursor_keyed and picking.lines_at(bench.rig, point).has(:spring(id))
+}
+
 // The focus has come to a part.
 pub fn visit(id: PartId) {
   if @followed is not none { return }
@@ -197,15 +203,25 @@ pub fn cancel() {
 
 fn is_another(pointer: Int) -> Bool { @followed is some(first) and first != pointer }
 
-fn grab(point: Vector) {
+fn grab(pointer: Int, point: Vector) {
+  lines = picking.lines_at(bench.rig, point)
+  next = picking.next_of(lines, bench.selection)
   if bench.selection is some(:rope(id))
       and picking.knot_at(bench.rig, bench.rig.rope(id), point) is some(end) {
-    return bench.press_rope(id, end, point)
+    return bench.press_rope(id, end, point, next)
   }
 
-  thing = picking.thing_at(bench.rig, point)
+  // A press may be the start of a pull on the selected rope, so the next line waits for a click.
+  // Enter goes on at once, since it isn't let go by itself.
+  if next is not none
+      and pointer != keyboard
+      and picking.rope_of(lines, bench.selection) is some(id) {
+    return bench.press_rope(id, none, point, next)
+  }
+
+  thing = if next is none { picking.thing_at(bench.rig, point) } else { next }
   bench.select(thing)
-  if thing is some(:rope(id)) { return bench.press_rope(id, none, point) }
+  if picking.rope_of(lines, thing) is some(id) { return bench.press_rope(id, none, point, none) }
   some(:part(id)) = thing else return
   @grip = bench.rig.parts[id].position - point
   bench.grab(id)

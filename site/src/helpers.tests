@@ -22,7 +22,11 @@ pub fn open_paused() -> BrowserTab {
 pub fn open_rig(rig: Rig, is_paused: Bool = false) -> BrowserTab {
   tab = open_blank_tab()
   paused = if is_paused { `["three_cars"]` } else { "[]" }
-  tab.store(:local, "rigs", `{"rigs":{"three_cars":` + json.encode(rig) + `},"paused":` + paused + "}")
+  tab.store(
+    :local,
+    "rigs",
+    `{"rigs":{"three_cars":` + json.encode(rig) + `},"paused":` + paused + "}",
+  )
   tab.visit("/")
   tab.set_frame_rate(20)
   tab
@@ -89,8 +93,13 @@ pub fn move_with(tab: BrowserTab, pointer: Pointer, from: Vector, by: Vector) {
     :mouse => point_at(tab, to)
     :finger => tab.finger_move(css("#shaft"), to.x * 10.0, (45.0 - to.y) * 10.0)
     :keyboard => {
-      for _ in 0..by.x.abs().floor().to_int_clamped() { tab.press(if by.x < 0.0 { "left" } else { "right" }) }
-      for _ in 0..by.y.abs().floor().to_int_clamped() { tab.press(if by.y < 0.0 { "down" } else { "up" }) }
+      for _ in 0..by.x.abs().floor().to_int_clamped() {
+        tab.press(if by.x < 0.0 { "left" } else { "right" })
+      }
+
+      for _ in 0..by.y.abs().floor().to_int_clamped() {
+        tab.press(if by.y < 0.0 { "down" } else { "up" })
+      }
     }
   }
 }

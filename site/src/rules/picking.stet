@@ -8,9 +8,39 @@ import ./vector { Vector }
 
 pub type Thing = part(PartId) | rope(RopeId) | spring(SpringId)
 
+// A line lies along the nearest if it's no more than this much farther off. That's half a step of
+// the keyboard's pointer, so no line can hide between two steps.
+const alongside = 0.5
+
+pub fn thing_at(rig: Rig, point: Vector) -> Thing? {
+  (try things_near(rig, point).min_by(entry => entry.0)).1
+}
+
+// The ropes and springs that lie along one another at a point, in an order that doesn't depend on
+// just where it is. There are none if it's on a part.
+pub fn lines_at(rig: Rig, point: Vector) -> List<Thing> {
+  near = things_near(rig, point)
+  some((least, :rope(_) | :spring(_))) = near.min_by(entry => entry.0) else return []
+  near
+    .filter(((distance, thing)) => thing is not :part(_) and distance <= least + alongside)
+    .map(entry => entry.1)
+}
+
+// The line that another click selects. That's none unless one of them is selected already.
+pub fn next_of(lines: [Thing], selected: Thing?) -> Thing? {
+  place = try lines.find(try selected)
+  lines[(place + 1) % lines.size]
+}
+
+// The rope that a drag pulls, even if it's a spring that's selected.
+pub fn rope_of(lines: [Thing], selected: Thing?) -> RopeId? {
+  if selected is some(:rope(id)) and lines.has(:rope(id)) { return id }
+  lines.filter_map(line => if line is :rope(id) { some(id) } else { none }).first()
+}
+
 // A near miss counts, since a finger is wider than a ring. A line has to be clearly the nearer to
 // win over a part, because lines run right up to parts.
-pub fn thing_at(rig: Rig, point: Vector) -> Thing? {
+fn things_near(rig: Rig, point: Vector) -> List<(F64, Thing)> {
   var near = List<(F64, Thing)>()
   for id, part in rig.parts { near.push((part.distance_to(point), :part(id))) }
   for rope in rig.ropes {
@@ -21,8 +51,7 @@ pub fn thing_at(rig: Rig, point: Vector) -> Thing? {
     near.push((distance_to_line(spring.ends(rig.parts), point) + 0.5, :spring(spring.id)))
   }
 
-  (distance, thing) = try near.min_by(entry => entry.0)
-  if distance < 1.5 { thing } else { none }
+  near.filter(entry => entry.0 < 1.5)
 }
 
 pub const knot_radius = 0.45

@@ -22,3 +22,14 @@ test "each knot can be picked, and so can the part that it's tied to, by its mid
     }
   }
 }
+
+test "lines are picked together only where they lie together, and not on a part" {
+  var rig = Rig()
+  for (x, y) in [(20.0, 40.0), (20.0, 10.0), (26.0, 10.0)] { rig.add(:ring, Vector(x, y), :pinned) }
+  rig.add_spring(1, 2)
+  rig.add_rope(1, route.Route(), 3)
+  expect lines_at(rig, Vector(20.0, 38.0)) == [:rope(1), :spring(1)]
+  expect lines_at(rig, Vector(20.0, 36.0)) == [:spring(1)]
+  expect lines_at(rig, Vector(20.8, 36.0)) == [:rope(1)]
+  expect lines_at(rig, Vector(20.0, 39.8)).is_empty()
+}

@@ -79,6 +79,7 @@ view SpringSettings(spring: Spring) {
     <div class="setting">
       <span>"Stiffness"</span>
       <input
+        id="stiffness"
         type="range"
         aria-label="Stiffness"
         min="50"

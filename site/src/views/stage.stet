@@ -63,6 +63,9 @@ fn hear(event: KeyEvent) {
     "ArrowUp" => gestures.steer(Vector(0.0, feet))
     "ArrowDown" => gestures.steer(Vector(0.0, -feet))
     "Enter" | " " => if not event.repeat { gestures.enter() }
+
+    // On its way to the spring's card, the focus would come to a part and select that.
+    "Tab" if not event.shift and gestures.is_on_spring() => Window.focus("stiffness")
     else => return
   }
 
