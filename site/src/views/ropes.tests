@@ -110,3 +110,49 @@ test "a slack rope passes under a pulley just below its tight line, and misses a
     expect tab.count(css(".pass")) == 0 and tab.texts(css(".state")) == ["Slack by 6 ft 0 in"]
   }
 }
+
+// Rope 1 runs level from a ring to a winch, which has paid out all of it.
+fn open_paid_out(left: F64, right: F64, height: F64) -> BrowserTab {
+  tab = helpers.open_paused()
+  add(tab, "Ring", left, height)
+  add(tab, "Winch", right, height)
+  helpers.tie(tab, [(left, height), (right, height)])
+  tab.hover("Pay out")
+  tab.pointer_down()
+  wait(11s)
+  tab.pointer_up()
+  expect tab.texts(css(".state")) == ["Slack by 60 ft 0 in"]
+  expect helpers.drawn_length(tab, 1).is_near(right - left + 60.0, 0.1)
+  tab
+}
+
+// The heights of the places where a rope that's drawn from left to right doubles back.
+fn heaped_at(points: [Vector]) -> List<F64> {
+  List
+    .filled_by(points.size - 1, i => i)
+    .filter(i => points[i + 1].x < points[i].x)
+    .map(i => points[i].y)
+}
+
+test "a very slack rope hangs in one long loop, where the hand and a new pulley meet it" {
+  set_time_limit(3m)
+  tab = open_paid_out(15.0, 29.0, 43.0)
+  points = helpers.rope_points(tab, 1)
+  bottom = points.min_by(point => point.y) else panic("the rope isn't drawn")
+  expect heaped_at(points).is_empty() and 6.0 < bottom.y < 9.0
+
+  helpers.press_with(tab, :mouse, bottom)
+  helpers.point_at(tab, bottom + Vector(0.6, 0.0))
+  expect helpers.place_of(tab, css(".hook")).distance_to(bottom) < 0.1
+  tab.pointer_up()
+
+  add(tab, "Fixed pulley", 22.0, 12.0)
+  expect helpers.itinerary(tab) == ["From Ring 1", "Under Pulley A counterclockwise", "To Winch 1"]
+  expect position(tab, "Pulley A").distance_to(Vector(22.0, 12.0)) < 0.01
+}
+
+test "a rope that's long enough to reach the ground has its heap there" {
+  set_time_limit(3m)
+  heap = heaped_at(helpers.rope_points(open_paid_out(10.0, 34.0, 30.0), 1))
+  expect not heap.is_empty() and heap.all(height => height < 2.0)
+}
