@@ -1,5 +1,6 @@
 import random
-import ./helpers { pay_out, run, sharpest_turn, tangle, winding }
+import ./helpers { anywhere, pay_out, run, sharpest_turn, tangle, winding }
+import ./hook { Hook }
 import ./rig { Rig }
 import ./route { Route, Wrap }
 import ./stock { to_feet }
@@ -112,6 +113,43 @@ test "any slack rope is drawn at its length, above the ground, and below what it
         expect height_at(sag.drawn, on_rim.x) < on_rim.y + 0.02
         expect winding(sag.drawn, center).is_near(winding(sag.tight, center), 0.01)
       }
+    }
+  }
+}
+
+// Each rope is drawn at its length, and has no heap that doesn't lie on the ground.
+fn expect_no_floating_heap(lie: Lie, parts: Parts) {
+  length = math.sum_of(lie.legs, leg => leg.course.length) + max(-lie.stretch, 0.0)
+  expect length_of(drape_lie(lie, parts)).is_near(length, 0.15)
+  for bight in lie.legs.flat_map(leg => bights(leg, slack_per_share_of(lie), parts)) {
+    lowest = bight.outline().map(point => point.y).min() else panic("nothing is drawn")
+    if bight.spare > 0.0 { expect lowest < 0.2 }
+  }
+}
+
+type Feet = Int where 0 <= it <= 44
+
+test "between any two points, a rope hangs as far as it can, and is heaped only on the ground" (
+  from: (Feet, Feet),
+  to: (Feet, Feet),
+  slack: u8,
+) {
+  (start, finish) = (Vector(F64(from.0), F64(from.1)), Vector(F64(to.0), F64(to.1) + 0.5))
+  tight = Course(course.End { point: start }, Route(), course.End { point: finish }, Parts())
+  lie = Lie { legs: [Leg { route: Route(), course: tight }], stretch: -F64(slack) }
+  expect_no_floating_heap(lie, Parts())
+}
+
+test "nor is it heaped in midair among wheels, or when the hand has hooked it" {
+  set_time_limit(5m)
+  var dice = random.new(each(0..60))
+  var rig = tangle(edit dice)
+  run(edit rig, each(0.0, 2.0))
+  for rope in copy rig.ropes {
+    rig.resize(rope.id, [30, 60, 200][dice.below(3)] * stock.mils_per_foot)
+    expect_no_floating_heap(rig.rope(rope.id).lie(rig.parts), rig.parts)
+    for _ in 0..3 {
+      expect_no_floating_heap(Hook(rig, rope.id, anywhere(edit dice)).lie(rig), rig.parts)
     }
   }
 }
