@@ -61,7 +61,8 @@ An open elevator shaft to tinker in. Thread ropes through fixed and hanging pull
 
 - A new pulley, fixed or hanging, whose center is between a slack rope's drawn line and its tight line joins that rope's list at once. It takes its place in order, and the rope passes it on the side where it was drawn. That goes for every rope that sags round it.
 - It goes to the nearest clear space where it adds to no rope's stretch, and is refused if there's none nearby. A slack rope with enough to spare takes it where it's put. A pulley that's dragged into a rope does stretch it.
-- A slack rope hangs in one loop below a wheel that its list says it passes under, and rises to meet it as the slack is taken in. Any other wheel on the list holds it.
+- A slack rope hangs as far as its length lets it, and lies in a heap only on the ground.
+- It hangs in one loop below a wheel that its list says it passes under, and rises to meet it as the slack is taken in. Any other wheel on the list holds it.
 
 ### Changing a part into another kind
 

@@ -11,8 +11,10 @@ import ./shaft
 import ./vector { Vector }
 
 const pieces = 28
-const deepest_sag = 24.0
 const ground = 0.15
+
+// A sag that meets the ground spreads out along it up to this depth, before any of it is heaped.
+const spreading_depth = 24.0
 
 // A loop's sides sag this many feet for each foot that its bottom drops, so a wide loop soon
 // becomes the plain sag that it would be without the wheel.
@@ -106,7 +108,13 @@ fn share_of_slack(span: Span) -> F64 { span.length * (0.1 + span.direction.y.abs
 
 fn hang(span: Span, index: Size, slack: F64) -> Bight {
   sag = Sag { span: index, tight: span.ends() }
-  fitted(index, [sag], slack, deepest_sag, (_, depth) => sagging(span, depth))
+  deepest = max(depth_to_ground(span), spreading_depth)
+  fitted(index, [sag], slack, deepest, (_, depth) => sagging(span, depth))
+}
+
+// The depth at which a span's parabola touches the shaft's floor, which is just under `ground`.
+fn depth_to_ground(span: Span) -> F64 {
+  math.sum_of(span.ends(), end => max(end.y, 0.0).sqrt()).powi(2) / 4.0
 }
 
 // Draws these sags at the depth that takes up the slack.
@@ -179,9 +187,10 @@ fn looping(sag: Sag, depth: F64) -> List<Vector> {
   (from, to) = (sag.tight[0], sag.tight[sag.tight.size - 1])
   width = to.x - from.x
   bend = min(4.0 * depth / (width * width), 0.25 / groove_radius)
+  (left, right) = (min(from.x, to.x), max(from.x, to.x))
   rims = sag.wheels
-    .flat_map(center => lower_rim(center, depth / sag_per_drop))
-    .filter(point => min(from.x, to.x) < point.x < max(from.x, to.x))
+    .flat_map(center => lower_rim(center, depth / sag_per_drop, left, right))
+    .filter(point => left < point.x < right)
     .sorted_by(point => point.x * width)
 
   // With bend * x² taken off each height those parabolas are straight, so this is a convex hull.
@@ -205,9 +214,12 @@ fn looping(sag: Sag, depth: F64) -> List<Vector> {
   points + [to]
 }
 
-// The lower half of a wheel's groove, once it has dropped this far or reached the ground.
-fn lower_rim(center: Vector, drop: F64) -> List<Vector> {
-  dropped = Vector(center.x, max(center.y - drop, groove_radius + ground))
+// The lower half of a wheel's groove, once it has dropped this far or reached the ground. A loop
+// from `left` to `right` may miss its very bottom, and then it has to go lower to get the loop
+// there.
+fn lower_rim(center: Vector, drop: F64, left: F64, right: F64) -> List<Vector> {
+  missed_by = (center.x - center.x.clamp(left, right)).abs()
+  dropped = Vector(center.x, max(center.y - drop, groove_radius + ground - missed_by))
   List.filled_by(
     pieces + 1,
     i => dropped - Vector.at_angle(F64(i) * pi / F64(pieces)) * groove_radius,

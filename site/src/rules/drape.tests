@@ -153,3 +153,14 @@ test "nor is it heaped in midair among wheels, or when the hand has hooked it" {
     }
   }
 }
+
+test "nor when the hand holds it so close to a wheel that its loop misses the wheel's bottom" {
+  var rig = round_a_wheel(Vector(19.0, 29.0), :counterclockwise, Vector(25.0, 29.0))
+  rig.resize(1, 200 * stock.mils_per_foot)
+  var hook = Hook(rig, 1, Vector(19.0, 29.0))
+  for step in 0..60 {
+    hook.aim(Vector(22.0, 25.0) - Vector.at_angle(F64(step) * pi / 60.0) * 1.35, rig.parts)
+    for _ in 0..60 { hook.step_paused(rig) }
+    expect_no_floating_heap(hook.lie(rig), rig.parts)
+  }
+}
