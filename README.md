@@ -14,7 +14,7 @@ An open elevator shaft to tinker in. Thread ropes through fixed and hanging pull
 - **Thread a rope:** take Rope, click a part, lead the end round the wheels, and click another part.
 - **Drag a rope** to pull it by hand. Click one to move an end, or to make it longer or shorter.
 - **Hold Haul or Pay out** to work a winch. Its card says "Stalled" while it's told to haul and can't, and "No more rope" while its drum is empty.
-- Each operator has a floor that he'd like to reach gently.
+- Each operator has a floor that he'd like to reach gently. He announces it only while he's there, even when time is paused.
 - Press `?` for the keys. All of the above can be done by touch, or with the keyboard alone.
 
 ### Selecting a spring or a rope

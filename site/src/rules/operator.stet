@@ -3,6 +3,9 @@ import json { Json }
 import ./shaft { Floor }
 import ./solver { ticks_per_second }
 
+// Once he's at his floor, he puts up with bobbing by this many feet.
+const bobbing = 1.2
+
 pub type Mood = waiting | startled | overshot | arrived
 
 // He keeps a strong feeling for `ticks_left`. `lift` is how much of his weight the car has stopped
@@ -15,7 +18,7 @@ pub data Ride { height: F64, speed: F64, acceleration: F64 = 0.0 }
 
 pub fn Operator.feel(edit self, ride: Ride) {
   @lift += ((-ride.acceleration).clamp(-8.0, 8.0) - @lift) * 0.04
-  miss = (ride.height - shaft.level_of(@floor)).abs()
+  miss = @miss_at(ride.height)
   speed = ride.speed.abs()
   if miss < 0.3 and speed > 7.0 {
     @react(:overshot)
@@ -24,8 +27,7 @@ pub fn Operator.feel(edit self, ride: Ride) {
   } else if speed > 12.0 or @lift.abs() > 0.8 {
     @react(:startled)
   } else {
-    // Once he's there, he puts up with a little bobbing.
-    is_there = if @mood == :arrived { miss < 1.2 } else { miss < 0.6 and speed < 1.0 }
+    is_there = if @mood == :arrived { miss < bobbing } else { miss < 0.6 and speed < 1.0 }
     @mood = if is_there { :arrived } else { :waiting }
   }
 }
@@ -35,9 +37,23 @@ fn Operator.react(edit self, mood: Mood) {
   @ticks_left = ticks_per_second
 }
 
-pub fn Operator.remark(self) -> Text {
+fn Operator.miss_at(self, height: F64) -> F64 { (height - shaft.level_of(@floor)).abs() }
+
+// The floor that he's just gone past is no longer his.
+pub fn Operator.send(edit self, floor: Floor) {
+  if floor != @floor and @mood == :overshot { @mood = :startled }
+  @floor = floor
+}
+
+// The mood that he shows. `mood` is only brought up to date while time runs, and he may have been
+// sent to another floor since.
+pub fn Operator.mood_at(self, height: F64) -> Mood {
+  if @mood == :arrived and not @miss_at(height) < bobbing { :waiting } else { @mood }
+}
+
+pub fn Operator.remark(self, height: F64) -> Text {
   floor = ["Ground", "First", "Second", "Third"][@floor]
-  match @mood {
+  match @mood_at(height) {
     :waiting => "{floor} floor, please."
     :startled => "Whoa!"
     :overshot => "That was my floor!"

@@ -342,7 +342,7 @@ fn Rig.is_winch_in_use(self, id: PartId) -> Bool {
 }
 
 pub fn Rig.send(edit self, car: PartId, floor: Floor) {
-  if edit @parts[car].operator is some(operator) { operator.floor = floor }
+  if edit @parts[car].operator is some(operator) { operator.send(floor) }
 }
 
 pub fn Rig.set_lever(edit self, id: RopeId, lever: Lever, ticks: Int? = none) {

@@ -34,7 +34,7 @@ view Car(part: Part) {
     <path class="paneling" d="M-15 -26 V28 M15 -26 V28 M-23 8 H23"/>
     <path class="lamp" d="M-4 -26 a4 3 0 0 0 8 0 Z"/>
     if part.operator is some(operator) {
-      <g transform="translate(0 27)"><Attendant operator={operator}/></g>
+      <g transform="translate(0 27)"><Attendant operator={operator} height={part.height()}/></g>
     }
     <path
       class="coachwork"

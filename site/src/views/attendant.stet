@@ -5,7 +5,7 @@ import ../rules/vector { Vector }
 import ./picture
 
 // His feet are at the origin. He floats and loses his cap in a fall, and is squashed by a jolt.
-pub view Attendant(operator: Operator) {
+pub view Attendant(operator: Operator, height: F64) {
   live float = (operator.lift - 0.3).clamp(0.0, 0.7)
   live squash = 1.0 + operator.lift.clamp(-2.0, 0.0) * 0.12
 
@@ -14,7 +14,7 @@ pub view Attendant(operator: Operator) {
     <path class="jacket" d="M-6.5 -13 v-13 q0 -3 3 -3 h7 q3 0 3 3 v13 Z"/>
     <path class="buttons" d="M-2 -25 v10 M2 -25 v10"/>
     <circle class="skin" cy="-34.5" r="6.5"/>
-    match operator.mood {
+    match operator.mood_at(height) {
       :waiting => <Patient/>
       :startled | :overshot => <Alarmed/>
       :arrived => <Pleased/>
@@ -47,18 +47,19 @@ view Pleased() {
 
 // The bubble is on the car's right, unless it would run off the picture there.
 pub view Remark(car: Part, operator: Operator) {
-  live width = F64(operator.remark().char_count()) * 4.3 + 14.0
+  live remark = operator.remark(car.height())
+  live width = F64(@remark.char_count()) * 4.3 + 14.0
   live side = if car.position.x > 35.8 { -1.0 } else { 1.0 }
 
   <g
     class="remark"
-    data-mood={operator.mood.name}
+    data-mood={operator.mood_at(car.height()).name}
     transform={picture.moved_to(car.eye() + Vector(0.0, 1.3))}
   >
     <g transform="scale({@side} 1)">
       <path d="M17 6 l-2 10 l10 -10 Z"/>
       <rect x="9" y="-8" width={@width} height="16" rx="8"/>
     </g>
-    <text x={@side * (9.0 + @width / 2.0)} y="3">{operator.remark()}</text>
+    <text x={@side * (9.0 + @width / 2.0)} y="3">{@remark}</text>
   </g>
 }
