@@ -108,12 +108,21 @@ The proofs are about the model, which moves in ticks of a 240th of a second. Thr
 - *Proved* (`forces.stet`): a rope that was stretched just before its winch paid out is still allowed to pull in that tick, however much was paid out.
 - *Only tested:* that it does pull, that the load goes steadily, and that the rope stops pulling in the very tick that leaves it slack. Loads of any weight are let down through tackles of up to 40 laps, by a winch and by the length buttons. The rope has to be tight after every tick, and at full speed its pull and the load's speed have to be within 1% of the textbook's.
 
+**A winch that's hauling a load that it can lift keeps it rising, and doesn't say "Stalled".** A load that's sinking or bouncing when you press Haul has to be stopped first, and one that pulls over 2,000 lb for long, as it may on a soft spring, does stall it meanwhile.
+
+- *Proved* (`winch.stet`): while its rope pulls 1,890 lb or less, a hauling winch speeds up at its usual rate to its full speed, and stays there, as long as there's rope out. Above 2,000 lb it slows in every tick until it has stopped.
+- *Only tested:* what it does in between, that the load goes steadily, when "Stalled" shows, and a key's yard. Loads of up to 1,980 lb are hauled from the ground, from midair, through slack and on their way down, and have to settle to a steady speed with a pull within 3% of the textbook's. Loads on springs and on a tackle are checked for stalls, and heavier ones have to stay down.
+
+**A slack rope is drawn at its length, and never heaped in midair.**
+
+- *Only tested:* ropes are drawn between any two points with any slack, and among wheels, with and without a hand on them. Each has to be its length to within 2 in, and may have a heap only where it touches the ground.
+
 **Stretch aside, hauling never creates or loses rope.** Lengths are whole thousandths of an inch.
 
 - *Proved* (`stock.stet`, `winch.stet`, `motion.stet`, `readings.stet`): what's out and what's on the drum always add up to the rope's length, and neither is negative. No tick of the motion changes that length, and none moves rope onto or off a drum while its winch is at rest or time is paused. The three rounded figures on a winched rope's card add up too.
 - *Proved* (`rig.stet`): adding, tying, cutting, pinning, weighing, removing, moving an end or changing a length never changes how much of another rope is out or on its drum, or what it's tied to.
 - *Proved* (`rig.stet`): tying adds one rope between the two parts, and is refused just when they're the same part, both are winches, one is a winch in use or there are 12 ropes. Cutting takes just that one, and removing a part takes just the ropes and springs that were tied to it.
-- *Only tested:* that a new rope is cut to fit, that a winch obeys its lever and only a rope with a winch is given one, that a load moves as far as the hauled rope says, and that a rope is drawn at its length, slack or tight.
+- *Only tested:* that a new rope is cut to fit, that a winch obeys its lever and only a rope with a winch is given one, that a load moves as far as the hauled rope says, and that a tight rope is drawn at its length.
 
 **A rope's whole length changes only when you move one of its ends or press one of its length buttons, and by just the amount that the page shows.**
 
@@ -121,6 +130,11 @@ The proofs are about the model, which moves in ticks of a 240th of a second. Thr
 - *Proved* (`alteration.stet`): each tick adds to a rope just what it takes off the amount that's still to come, unless it drops the rest and gives a reason. No tick or paused press shortens a rope to under 1 ft, or lengthens it past 20 yd of slack. At 2,000 lb, shortening slows or stops. A paused press takes in only slack, does all that was asked if the limits allow, and gives a reason just when it doesn't.
 - *Proved* (`rig.stet`, `readings.stet`): moving an end is refused just when it's to the other end's part, to a second winch or to another rope's winch. Otherwise the rope keeps its number, and joins the new part to the one that it kept. Its drum keeps what it had, a new one has 20 yd, and any other part has none. The inches in the message are within an inch of the true change.
 - *Only tested:* that only those controls ask for a change, that presses add up and the change does finish, that it's smooth and stalls at about 2,000 lb, and that a moved rope is cut to fit and passes the wheels as it was led.
+
+**A pinned part moves only when you drag it, or when it's changed to a kind that needs more room.** A change of kind keeps the point where ropes are tied, so the new part's middle may be higher or lower.
+
+- *Proved* (`motion.stet`): no tick, paused or not, moves a part that's on a pin or a nail, whatever its load, unless it has been dragged. Once it's let go, no tick takes it anywhere more than 3 in from the box between that place and where it was dropped.
+- *Only tested:* telling a click from a drag, by mouse, touch and keyboard, that the page notes when and where it's let go, and that a part that the hand can lift still gets to where it was dropped.
 
 **Pulling a rope by hand never takes it through a wheel.** The hand and its two legs are kept outside the rig. The rig's own rope goes on as if there were no hand, and that's the list that it comes back to.
 
@@ -156,6 +170,11 @@ The proofs are about the model, which moves in ticks of a 240th of a second. Thr
 
 - *Proved* (`carry.stet`): while paused, holding a part without moving it changes nothing in the rig. A part that you do move has the speed that the hand remembers for it while it's within half a foot of where it was taken, and has none farther off.
 - *Only tested:* that the hand remembers the right place and speed, that a click doesn't count as a move, and all that happens on a change of scene or a reload. A rig that was looked at is compared with a twin that was left alone.
+
+**An operator announces a floor only while he's at it.**
+
+- *Proved* (`operator.stet`): whatever was saved, he shows that he has arrived only while his car is within 1.2 ft of the floor that he's bound for.
+- *Only tested:* that his words and his pose go by that, and that he does arrive.
 
 A saved rig is checked as it's read, and a damaged one gives way to the original. The other scenes' rigs are kept, as long as the save is still JSON. Everything else is only tested, including gestures, undo and saving.
 

@@ -8,7 +8,7 @@ import ./part { Part, Parts, groove_radius, nothing_moves }
 import ./rig { Rig, SpringId, keeps_ropes }
 import ./rope { Rope, RopeId }
 import ./route { PartId }
-import ./solver { Body, Force, tick }
+import ./solver { Body, Force, keeps_fixed, tick }
 import ./stock
 import ./vector { Vector }
 
@@ -70,6 +70,7 @@ pub fn step(
 ) -> ignorable Vector {
   claim keeps_ropes(old rig.ropes, rig.ropes)
   claim nothing_jumps(old rig.parts, rig.parts)
+  claim pins_hold(old rig.parts, rig.parts, hand)
 
   // No rope goes onto a drum or comes off it by itself.
   claim every i, was in old rig.ropes {
@@ -84,12 +85,24 @@ pub fn step(
   rig.turn_winches()
   var bodies = List.filled(hand_id + 1, Body {})
   for id, part in rig.parts {
+    invariant bodies.size == hand_id + 1
+      and every at, body in bodies { body.is_fixed() or rig.parts.get(at)?.mount == :loose }
+
     if part.mount == :loose { bodies[id] = in_free_fall(part) }
   }
 
   if hook is some(held) { bodies[hand_id] = held.body() }
   rig.loads = balance_with_hand(rig, hand, hook, alterations, edit bodies)
-  for id, edit part in rig.parts { move(edit part, bodies[id].velocity) }
+  spec unmoved = rig.parts
+  for id, edit part in rig.parts {
+    invariant every at, was in unmoved {
+      rig.parts.get(at) is some(now)
+        and if _rest.has(at) { identical(now, was) } else { pin_holds(at, was, now, hand) }
+    }
+
+    move(edit part, bodies[id].velocity)
+  }
+
   rig.follow_ropes()
   take_off_nails(edit rig, hook)
   bodies[hand_id].velocity
@@ -99,6 +112,7 @@ pub fn step(
 pub fn step_paused(edit rig: Rig, hand: Hand) {
   claim keeps_ropes(old rig.ropes, rig.ropes)
   claim nothing_jumps(old rig.parts, rig.parts)
+  claim pins_hold(old rig.parts, rig.parts, hand)
   claim every i, was in old rig.ropes { rig.ropes[i].stock == was.stock }
   claim every was in old rig.ropes {
     only_pulls(was, was.stock.out, old rig.parts, none, rig.loads)
@@ -123,6 +137,30 @@ spec fn is_short_move(from: Vector, to: Vector) -> Bool {
   not from.is_within(1e6) or (to - from).is_within(groove_radius / 4.0)
 }
 
+// Whatever its load, a part on a pin or a nail stays just where it is unless it has been dragged.
+spec fn pins_hold(before: Parts, after: Parts, hand: Hand?) -> Bool {
+  every id, was in before { after.get(id) is some(now) and pin_holds(id, was, now, hand) }
+}
+
+// No part has the hook's id, or is anywhere near that far out.
+spec fn pin_holds(id: PartId, was: Part, now: Part, hand: Hand?) -> Bool {
+  was.mount == :loose
+    or id == hand_id
+    or not was.position.is_within(1e6)
+    or now.position == was.position
+    or may_take(hand, id, now.position)
+}
+
+// Once it's let go, it stays within 3 inches of the box between that place and its target.
+spec fn may_take(hand: Hand?, id: PartId, to: Vector) -> Bool {
+  hand is some(held) and held.part == id and match held.stage {
+    :pressed => false
+    :dragged => true
+    :let_go(at) => min(at.x, held.target.x) - 0.25 <= to.x <= max(at.x, held.target.x) + 0.25
+      and min(at.y, held.target.y) - 0.25 <= to.y <= max(at.y, held.target.y) + 0.25
+  }
+}
+
 // The rope has been given a tension, which isn't a push, and is nothing at all if it has slack.
 spec fn only_pulls(
   rope: Rope,
@@ -145,6 +183,16 @@ fn balance_with_hand(
   edit bodies: List<Body>,
   is_paused: Bool = false,
 ) -> Map<Source, F64> {
+  claim every rope in rig.ropes {
+    only_pulls(rope, least_out(rope, is_paused), rig.parts, hook, result)
+  }
+
+  claim bodies.size == old bodies.size and every id, was in old bodies {
+    if was.is_fixed() and rig.parts.get(id) is some(part) and part.mount != :loose {
+      bodies[id].is_fixed() or may_take(hand, id, next_position(part, bodies[id].velocity))
+    }
+  }
+
   if hand is some(held) and held.carries(rig.parts[held.part]) {
     part = rig.parts[held.part]
     var freed = copy bodies
@@ -167,6 +215,7 @@ fn balance_forces(
   edit bodies: [Body],
   is_paused: Bool,
 ) -> Map<Source, F64> {
+  claim keeps_fixed(old bodies, bodies)
   claim every rope in rig.ropes {
     only_pulls(rope, least_out(rope, is_paused), rig.parts, hook, result)
   }
@@ -230,6 +279,7 @@ fn Balance.add_contacts(edit self, rig: Rig, bodies: [Body]) {
 
 // Forces change little from one tick to the next, so each starts from what it last was.
 fn Balance.settle(edit self, rig: Rig, edit bodies: [Body]) -> Map<Source, F64> {
+  claim keeps_fixed(old bodies, bodies)
   claim every source in old @sources { result.has(source) }
   claim every source, pounds in result {
     any i, force in old @forces { (old @sources)[i] == source and force.range.allows(pounds) }
@@ -246,6 +296,10 @@ fn Balance.settle(edit self, rig: Rig, edit bodies: [Body]) -> Map<Source, F64> 
 fn move(edit part: Part, velocity: Vector) {
   require velocity.is_within(1e15)  // Only a fault in the solver could break this.
   claim is_short_move(old part.position, part.position)
+  claim identical(part.position, next_position(old part, velocity)) and part.mount == old part.mount
+  claim if Body { velocity }.is_fixed() and (old part.position).is_within(1e6) {
+    part.position == old part.position
+  }
 
   acceleration = (velocity.y - part.velocity.y) / tick / gravity
   part.velocity = velocity.limited_to(top_speed)

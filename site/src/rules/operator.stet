@@ -48,6 +48,9 @@ pub fn Operator.send(edit self, floor: Floor) {
 // The mood that he shows. `mood` is only brought up to date while time runs, and he may have been
 // sent to another floor since.
 pub fn Operator.mood_at(self, height: F64) -> Mood {
+  claim if result == :arrived { (height - 9.0 * F64(@floor)).abs() < 1.2 }
+  claim if @mood != :arrived or (height - 9.0 * F64(@floor)).abs() < 1.2 { result == @mood }
+
   if @mood == :arrived and not @miss_at(height) < bobbing { :waiting } else { @mood }
 }
 

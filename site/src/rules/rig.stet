@@ -359,6 +359,14 @@ pub fn Rig.stop_winches(edit self) {
 }
 
 pub fn Rig.turn_winches(edit self) {
+  claim identical(@parts, old @parts)
+  claim every i, was in old @ropes {
+    now = @ropes[i]
+    identical(now, Rope { ..was, stock: now.stock, winch: now.winch })
+      and now.stock.out == was.stock.out - now.winch.speed
+      and (not was.winch.is_at_rest() or now.stock == was.stock)
+  }
+
   for edit rope in @ropes {
     rope.winch.turn(edit rope.stock, @loads.get(:rope(rope.id)) else 0.0)
   }

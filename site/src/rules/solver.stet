@@ -11,6 +11,15 @@ const rounds = 16
 // `mobility` is one over the mass in slugs, and is zero for something that can't move.
 pub data Body { velocity: Vector = Vector {}, mobility: F64 = 0.0 }
 
+// It can't move, and has no speed. An infinite force would leave that speed not a number.
+pub spec fn Body.is_fixed(self) -> Bool {
+  @mobility == 0.0 and not @velocity.x.abs() > 0.0 and not @velocity.y.abs() > 0.0
+}
+
+pub spec fn keeps_fixed(before: [Body], after: [Body]) -> Bool {
+  after.size == before.size and every i, was in before { not was.is_fixed() or after[i].is_fixed() }
+}
+
 // Each pound of a force acts on this part as `direction`. That isn't always a unit vector: a rope
 // that goes halfway round a wheel pulls it twice.
 pub data Action { part: PartId, direction: Vector }
@@ -65,7 +74,7 @@ pub fn Elastic.force(self, take actions: List<Action>, range: Range) -> Force {
 
 // Changes the force to as near to `pounds` as its range allows, and the velocities to match.
 pub fn Force.exert(edit self, pounds: F64, edit bodies: [Body]) {
-  claim identical(@range, old @range)
+  claim identical(@range, old @range) and keeps_fixed(old bodies, bodies)
 
   allowed = @range.nearest(pounds)
   impulse = (allowed - @pounds) * tick
@@ -77,7 +86,7 @@ pub fn Force.exert(edit self, pounds: F64, edit bodies: [Body]) {
 }
 
 fn Force.adjust(edit self, edit bodies: [Body]) {
-  claim identical(@range, old @range)
+  claim identical(@range, old @range) and keeps_fixed(old bodies, bodies)
 
   var shortfall = @speed - @give * @pounds, response = @give
   for action in @actions {
@@ -91,6 +100,7 @@ fn Force.adjust(edit self, edit bodies: [Body]) {
 
 pub fn solve(edit forces: [Force], edit bodies: [Body]) {
   claim every i, force in old forces { force.range.allows(forces[i].pounds) }
+  claim keeps_fixed(old bodies, bodies)
 
   for _ in 0..rounds {
     for edit force in forces { force.adjust(edit bodies) }

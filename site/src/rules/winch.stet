@@ -67,6 +67,13 @@ pub fn Winch.turn(edit self, edit stock: Stock, tension: F64) {
   claim stock.out == old stock.out - @speed
   claim if (old self).is_at_rest() { @is_at_rest() }
 
+  // A pull that's well within its strength never holds it back, and one that's past it always does.
+  claim if @lever == :haul and 0 <= old @speed <= 300 and 0.0 <= tension <= 1890.0 {
+    @speed == min(min(old @speed + 2, 300), old stock.out)
+  }
+
+  claim if 0 <= old @speed <= 300 and tension > 2000.0 { @speed <= max(old @speed - 1, 0) }
+
   if @ticks_left is some(ticks) {
     if ticks > 0 { @ticks_left = ticks - 1 } else if not @owes_rope() { @set_lever(:hold) }
   }
@@ -78,6 +85,8 @@ pub fn Winch.turn(edit self, edit stock: Stock, tension: F64) {
 
 // Too hard a pull slows it just enough. After a dead stop, the load would bounce and stop it again.
 fn Winch.most_speed(self, tension: F64) -> Int {
+  claim if 0 <= @speed <= 300 and 0.0 <= tension <= 1890.0 { result >= @speed + 2 }
+
   to_spare = stalling_pounds - fade * F64(@speed) - tension
   max(@speed + (to_spare / pounds_per_speed).floor().to_int_clamped(-1000, 1000), 0)
 }
