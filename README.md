@@ -110,7 +110,7 @@ The proofs are about the model, which moves in ticks of a 240th of a second. Thr
 
 **A winch that's hauling a load that it can lift keeps it rising, and doesn't say "Stalled".** A load that's sinking or bouncing when you press Haul has to be stopped first, and one that pulls over 2,000 lb for long, as it may on a soft spring, does stall it meanwhile.
 
-- *Proved* (`winch.stet`): while its rope pulls 1,890 lb or less, a hauling winch speeds up at its usual rate to its full speed, and stays there, as long as there's rope out. Above 2,000 lb it slows in every tick until it has stopped.
+- *Proved* (`winch.stet`): while its rope pulls 1,890 lb or less, a winch whose Haul is held speeds up at its usual rate to its full speed, and stays there, as long as there's rope out. Above 2,000 lb it slows in every tick until it has stopped.
 - *Only tested:* what it does in between, that the load goes steadily, when "Stalled" shows, and a key's yard. Loads of up to 1,980 lb are hauled from the ground, from midair, through slack and on their way down, and have to settle to a steady speed with a pull within 3% of the textbook's. Loads on springs and on a tackle are checked for stalls, and heavier ones have to stay down.
 
 **A slack rope is drawn at its length, and never heaped in midair.**

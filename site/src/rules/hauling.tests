@@ -98,6 +98,15 @@ test "a key hauls any such load one yard" (steps: Liftable, is_hanging: Bool) {
   expect readings.hauled(rig.ropes[0].stock) == "1.0 yd hauled" and rig.ropes[0].winch.speed == 0
 }
 
+test "it's still a yard if the load is snatched up as the winch is slowing down" {
+  var rig = hoist(each(400, 1500, 1920), :standing)
+  pay_out(edit rig, each(1.0, 1.5, 2.0, 2.5))
+  before = rig.ropes[0].stock.coiled
+  rig.set_lever(1, :haul, ticks_per_yard)
+  run(edit rig, 5.0)
+  expect (rig.ropes[0].stock.coiled - before - 36_000).abs() < 500 and rig.ropes[0].winch.speed == 0
+}
+
 test "a heavier load stays down, and once the winch says that it's stalled, it goes on saying so" (
   steps: TooHeavy,
   has_slack: Bool,

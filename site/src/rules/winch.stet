@@ -68,17 +68,22 @@ pub fn Winch.turn(edit self, edit stock: Stock, tension: F64) {
   claim if (old self).is_at_rest() { @is_at_rest() }
 
   // A pull that's well within its strength never holds it back, and one that's past it always does.
-  claim if @lever == :haul and 0 <= old @speed <= 300 and 0.0 <= tension <= 1890.0 {
+  claim if @lever == :haul
+      and @ticks_left is none
+      and 0 <= old @speed <= 300
+      and 0.0 <= tension <= 1890.0 {
     @speed == min(min(old @speed + 2, 300), old stock.out)
   }
 
   claim if 0 <= old @speed <= 300 and tension > 2000.0 { @speed <= max(old @speed - 1, 0) }
 
-  if @ticks_left is some(ticks) {
-    if ticks > 0 { @ticks_left = ticks - 1 } else if not @owes_rope() { @set_lever(:hold) }
-  }
+  // A haul's lever stays until the drum has stopped, since a load could yet cut its yard short.
+  is_ending = @ticks_left is some(left) and left <= 0 and not @owes_rope()
+  if is_ending and (@lever != :haul or @speed == 0) { @set_lever(:hold) }
+  if @ticks_left is some(ticks) and ticks > 0 { @ticks_left = ticks - 1 }
 
-  wanted = @speed + (@lever.speed - @speed).clamp(-pickup, pickup)
+  goal = if is_ending { 0 } else { @lever.speed }
+  wanted = @speed + (goal - @speed).clamp(-pickup, pickup)
   @speed = stock.haul(min(wanted, @most_speed(tension)))
   if @lever == :haul { @progress.note(@speed, tension) }
 }
