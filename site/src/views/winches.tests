@@ -193,3 +193,100 @@ test "two pianos of 2,160 lb in all stay down, and the winch goes on saying that
   wait(1s)
   always(() => tab.is_visible("Stalled") and position(tab, "Piano 1").y < 3.01, () => wait(4s))
 }
+
+test "two pianos of 1,980 lb in all are slow to get going, and that isn't a stall" {
+  set_time_limit(3m)
+  tab = open_standing_piano("1020", has_another: true)
+  wait(1s)
+  press_haul(tab)
+  expect_status(tab, "Press and hold", 10s)
+  expect position(tab, "Piano 1").y >= 6.0
+}
+
+fn press_haul(tab: BrowserTab) {
+  tab.hover("Haul")
+  tab.pointer_down()
+}
+
+fn status_of(tab: BrowserTab) -> Text { tab.texts(css(".winch small"))[0] }
+fn meter_of(tab: BrowserTab) -> Text { tab.texts(css(".meter"))[0] }
+
+// The winch's card says this on every frame.
+fn expect_status(tab: BrowserTab, status: Str, time: Duration) {
+  always(() => status_of(tab) == status, () => wait(time))
+}
+
+fn remove_by_key(tab: BrowserTab, name: Str) {
+  tab.press_in(helpers.part(name), "delete")
+  expect tab.count(helpers.part(name)) == 0
+}
+
+test "with the three cars at the top, the winch says that it's stalled until it's let go" {
+  set_time_limit(10m)
+  tab = open_scene("Three cars")
+  if each(false, true) {
+    for car in 1..=3 {
+      tab.focus(helpers.part("Car {car}"))
+      tab.type("Weight", "1000")
+    }
+
+    wait(5s)
+  }
+
+  press_haul(tab)
+  expect_status(tab, "Press and hold", 14s)
+  wait(2500ms)
+  expect meter_of(tab) == "29.2 yd hauled"
+  expect_status(tab, "Stalled", 43500ms)
+  tab.pointer_up()
+  expect status_of(tab) == "Press and hold" and meter_of(tab) == "29.2 yd hauled"
+}
+
+test "with the three cars at the top, a key gives up after saying so, and hauls nothing later" {
+  set_time_limit(5m)
+  tab = open_scene("Three cars")
+  press_haul(tab)
+  wait(17s)
+  tab.pointer_up()
+  wait(2s)
+  tab.press_in("Haul", "enter")
+  var waited = 0ms
+  while status_of(tab) != "Stalled" {
+    expect waited < 1500ms
+    wait(50ms)
+    waited += 50ms
+  }
+
+  wait(3s - waited)
+  expect_status(tab, "Press and hold", 2s)
+  remove_by_key(tab, "Pulley I")
+  wait(3s)
+  expect meter_of(tab) == "29.2 yd hauled"
+}
+
+test "a stalled winch that's still held hauls on when a wheel is removed, and then stalls again" {
+  set_time_limit(5m)
+  tab = open_scene("Three cars")
+  press_haul(tab)
+  wait(17s)
+  expect status_of(tab) == "Stalled"
+  remove_by_key(tab, "Pulley I")
+  wait(500ms)
+  expect status_of(tab) == "Press and hold"
+  wait(2500ms)
+  expect meter_of(tab) == "30.8 yd hauled"
+  expect_status(tab, "Stalled", 10s)
+  tab.pointer_up()
+  expect status_of(tab) == "Press and hold"
+}
+
+test "the other scenes' winches say that they're stalled within a second of stopping" {
+  set_time_limit(5m)
+  (scene, hauled) = each(("Counterweight", "11.7 yd hauled"), ("The piano", "13.7 yd hauled"))
+  tab = open_scene(scene)
+  press_haul(tab)
+  expect test_tabs.becomes_true(9s, () => meter_of(tab) == hauled)
+  expect test_tabs.becomes_true(1s, () => status_of(tab) == "Stalled")
+  expect_status(tab, "Stalled", 4s)
+  expect meter_of(tab) == hauled
+}
