@@ -1,6 +1,6 @@
 import json { Json }
 import ./solver { ticks_per_second }
-import ./stock { Stock }
+import ./stock { Stock, mils_per_inch }
 
 // A winch slows down as its rope's pull nears this, and can haul no harder.
 pub const stalling_pounds = 2000.0
@@ -28,6 +28,10 @@ pub const ticks_to_stall = ticks_per_second / 4
 // Nor is it one while the pull is falling by this many pounds a tick, as the load catches up.
 const easing = 0.02
 
+// Whatever the pull, it's stalled if it takes in less than half an inch in this many ticks. A
+// 1,980 lb load on a spring can hold it up for three quarters of a second, and then rise.
+const ticks_to_creep = ticks_per_second * 9 / 10
+
 // A stall lasts until it's back up to this speed, which is about an inch a second.
 const headway = 4
 
@@ -35,8 +39,14 @@ const headway = 4
 pub const ticks_per_yard = 134
 const yard = pickup * ticks_per_yard * ticks_per_yard
 
-// How a haul is going: the mils that it has wound, how long it has been stuck, and its latest pull.
-pub data Progress { mils: Int = 0, ticks_stuck: Int = 0, tension: F64 = 0.0 }
+// How a haul is going: the mils that it has wound, in all and in each tick of the last second, how
+// long it has been stuck, and its latest pull.
+pub data Progress {
+  mils: Int = 0,
+  recent: List<Int> = [],
+  ticks_stuck: Int = 0,
+  tension: F64 = 0.0,
+}
 
 // The lever springs back after `ticks_left`, if that's given, though a slow haul goes on for its
 // yard. A drum `began_empty` if its rope was tied before the part became a winch.
@@ -105,7 +115,17 @@ fn Winch.owes_rope(self) -> Bool {
 
 fn Progress.note(edit self, speed: Int, tension: F64) {
   @mils += max(speed, 0)
+  @recent.push(max(speed, 0))
+  if @recent.size > ticks_per_second { _ = @recent.remove(0) }
   if speed >= headway { @ticks_stuck = 0 }
-  if speed == 0 and tension > @tension - easing { @ticks_stuck += 1 }
+
+  // One that's just picking up is given the whole second.
+  ticks = if speed >= headway { ticks_per_second } else { ticks_to_creep }
+  if @recent.size >= ticks and @recent[@recent.size - ticks..].sum() < mils_per_inch / 2 {
+    @ticks_stuck = max(@ticks_stuck + 1, ticks_to_stall)
+  } else if speed == 0 and tension > @tension - easing {
+    @ticks_stuck += 1
+  }
+
   @tension = tension
 }
