@@ -108,3 +108,25 @@ test "a key that can't haul its yard says so and gives up, and leaves nothing fo
   for _, edit part in rig.parts { part.mount = :loose }
   expect watch(edit rig, 2).all(sight => sight == sights[3 * second] and not sight.says_stalled)
 }
+
+// The ticks in which "Stalled" came on or went off.
+fn changes(sights: [Sight]) -> List<Int> {
+  var found = List<Int>()
+  for now in 1..sights.size {
+    if sights[now].says_stalled != sights[now - 1].says_stalled { found.push(now) }
+  }
+
+  found
+}
+
+test "a twitch of the drum doesn't end a stall" {
+  var rig = Setup.tangle(each(7, 22, 46)).rig()
+  rig.set_lever(1, :haul)
+  expect changes(watch(edit rig, 18)).size == 1
+}
+
+test "a stall that ends as a load bounces back doesn't flicker" {
+  var rig = bouncing_load(540, 700)
+  rig.set_lever(1, :haul)
+  expect changes(watch(edit rig, 2)).size <= 2
+}
