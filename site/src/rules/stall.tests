@@ -28,6 +28,16 @@ fn watch(edit rig: Rig, seconds: Int) -> List<Sight> {
 
 fn taken_in(sights: [Sight], from: Int, to: Int) -> Int { sights[to].coiled - sights[from].coiled }
 
+// The ticks in which "Stalled" came on or went off.
+fn changes(sights: [Sight]) -> List<Int> {
+  var found = List<Int>()
+  for now in 1..sights.size {
+    if sights[now].says_stalled != sights[now - 1].says_stalled { found.push(now) }
+  }
+
+  found
+}
+
 fn expect_true_card(edit rig: Rig, seconds: Int) {
   rig.set_lever(1, :haul)
   sights = watch(edit rig, seconds)
@@ -109,14 +119,17 @@ test "a key that can't haul its yard says so and gives up, and leaves nothing fo
   expect watch(edit rig, 2).all(sight => sight == sights[3 * second] and not sight.says_stalled)
 }
 
-// The ticks in which "Stalled" came on or went off.
-fn changes(sights: [Sight]) -> List<Int> {
-  var found = List<Int>()
-  for now in 1..sights.size {
-    if sights[now].says_stalled != sights[now - 1].says_stalled { found.push(now) }
+test "once it shows, it stays until the winch hauls again, and it never flashes" (setup: Setup) {
+  set_time_limit(5m)
+  var rig = setup.rig()
+  rig.set_lever(1, :haul)
+  sights = watch(edit rig, 18)
+  ticks = changes(sights)
+  for i in 1..ticks.size {
+    now = ticks[i]
+    expect now - ticks[i - 1] >= second / 2
+    expect sights[now].says_stalled or taken_in(sights, now - second / 2, now) >= mils_per_inch / 2
   }
-
-  found
 }
 
 test "a twitch of the drum doesn't end a stall" {
