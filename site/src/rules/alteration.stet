@@ -3,8 +3,9 @@
 import ./hook { Hook, course_of }
 import ./rig { Rig }
 import ./rope { RopeId }
+import ./stall { ticks_to_stall }
 import ./stock { mils_per_foot }
-import ./winch { Lever, stalling_pounds, ticks_to_stall }
+import ./winch { Lever, stalling_pounds }
 
 const shortest = mils_per_foot
 const most_slack = 60 * mils_per_foot

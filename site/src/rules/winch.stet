@@ -1,6 +1,6 @@
 import json { Json }
-import ./solver { ticks_per_second }
-import ./stock { Stock, mils_per_inch }
+import ./stall { Stall }
+import ./stock { Stock }
 
 // A winch slows down as its rope's pull nears this, and can haul no harder.
 pub const stalling_pounds = 2000.0
@@ -22,31 +22,12 @@ const pounds_per_speed = 6.25
 // down before the pull gets to its limit, and doesn't overshoot.
 const fade = 0.3
 
-// A load that bounces can stop it for a moment, and that isn't a stall.
-pub const ticks_to_stall = ticks_per_second / 4
-
-// Nor is it one while the pull is falling by this many pounds a tick, as the load catches up.
-const easing = 0.02
-
-// Whatever the pull, it's stalled if it takes in less than half an inch in this many ticks. A
-// 1,980 lb load on a spring can hold it up for three quarters of a second, and then rise.
-const ticks_to_creep = ticks_per_second * 9 / 10
-
-// A stall lasts until it's back up to this speed, which is about an inch a second.
-const headway = 4
-
 // Speeding up for this many ticks and slowing down again winds a yard, to a tenth of an inch.
 pub const ticks_per_yard = 134
 const yard = pickup * ticks_per_yard * ticks_per_yard
 
-// How a haul is going: the mils that it has wound, in all and in each tick of the last second, how
-// long it has been stuck, and its latest pull.
-pub data Progress {
-  mils: Int = 0,
-  recent: List<Int> = [],
-  ticks_stuck: Int = 0,
-  tension: F64 = 0.0,
-}
+// How a haul is going: the mils that it has wound, and whether it has stalled.
+pub data Progress { mils: Int = 0, stall: Stall = Stall() }
 
 // The lever springs back after `ticks_left`, if that's given, though a slow haul goes on for its
 // yard. A drum `began_empty` if its rope was tied before the part became a winch.
@@ -63,7 +44,7 @@ pub Winch is Json { skip progress }
 pub spec fn Winch.is_at_rest(self) -> Bool { @lever == :hold and @speed == 0 }
 
 // It's told to haul, and can't.
-pub fn Winch.is_stalled(self) -> Bool { @progress.ticks_stuck >= ticks_to_stall }
+pub fn Winch.is_stalled(self) -> Bool { @progress.stall.is_on }
 
 // A second order to haul counts its yard afresh, but doesn't end a stall.
 pub fn Winch.set_lever(edit self, lever: Lever) {
@@ -110,22 +91,10 @@ fn Winch.most_speed(self, tension: F64) -> Int {
 // been time to see that.
 fn Winch.owes_rope(self) -> Bool {
   run_on = @speed * (@speed - pickup) / (2 * pickup)
-  @lever == :haul and @progress.mils + run_on < yard and @progress.ticks_stuck < 2 * ticks_to_stall
+  @lever == :haul and @progress.mils + run_on < yard and not @progress.stall.has_lasted()
 }
 
 fn Progress.note(edit self, speed: Int, tension: F64) {
   @mils += max(speed, 0)
-  @recent.push(max(speed, 0))
-  if @recent.size > ticks_per_second { _ = @recent.remove(0) }
-  if speed >= headway { @ticks_stuck = 0 }
-
-  // One that's just picking up is given the whole second.
-  ticks = if speed >= headway { ticks_per_second } else { ticks_to_creep }
-  if @recent.size >= ticks and @recent[@recent.size - ticks..].sum() < mils_per_inch / 2 {
-    @ticks_stuck = max(@ticks_stuck + 1, ticks_to_stall)
-  } else if speed == 0 and tension > @tension - easing {
-    @ticks_stuck += 1
-  }
-
-  @tension = tension
+  @stall.note(speed, tension)
 }

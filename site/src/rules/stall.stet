@@ -1,0 +1,76 @@
+// Tells when a winch that's told to haul can't. It has no say in how fast the drum turns.
+import ./solver { ticks_per_second }
+import ./stock { mils_per_inch }
+
+const half_inch = mils_per_inch / 2
+const half_second = ticks_per_second / 2
+
+// A load that bounces can stop a winch for a moment, and that isn't a stall.
+pub const ticks_to_stall = ticks_per_second / 4
+
+// Nor is it a dead stop while the pull is changing by this many pounds a tick, since the load may
+// yet get going.
+const unsteady = 0.02
+
+// Whatever the pull, it's a stall to take in less than half an inch in this many ticks. A 1,980 lb
+// load on a spring can hold a winch up for three quarters of a second, and then rise.
+const ticks_to_creep = ticks_per_second * 9 / 10
+
+// In mils a tick, this is about an inch a second.
+const headway = 4
+
+// `recent` has the mils that were taken in on each tick of the last second. The answer may not
+// change again for `ticks_held`, so that it can't flash.
+pub type Stall {
+  pub readonly is_on: Bool,
+  pub readonly recent: List<Int>,
+  ticks_held: Int,
+  ticks_dead: Int,
+  tension: F64,
+}
+
+pub fn Stall.new() -> Stall {
+  Stall { is_on: false, recent: [], ticks_held: 0, ticks_dead: 0, tension: 0.0 }
+}
+
+// It has been on for long enough to be seen, and the winch still isn't hauling.
+pub fn Stall.has_lasted(self) -> Bool {
+  @is_on and half_second - @ticks_held >= ticks_to_stall and not is_hauling(@recent)
+}
+
+// Takes account of one tick of a haul.
+pub fn Stall.note(edit self, speed: Int, tension: F64) {
+  @recent.push(max(speed, 0))
+  if @recent.size > ticks_per_second { _ = @recent.remove(0) }
+  if speed >= headway { @ticks_dead = 0 }
+  if speed == 0 and (tension - @tension).abs() < unsteady { @ticks_dead += 1 }
+  @tension = tension
+
+  if @ticks_held > 0 { @ticks_held -= 1 }
+  if @ticks_held > 0 { return }
+  is_stuck = if @is_on {
+    not is_hauling(@recent)
+  } else {
+    @ticks_dead >= ticks_to_stall or is_creeping(@recent)
+  }
+
+  if is_stuck != @is_on { @ticks_held = half_second }
+  @is_on = is_stuck
+}
+
+// A winch that's just picking up is given the whole second.
+fn is_creeping(recent: [Int]) -> Bool {
+  ticks = if has_headway(recent) { ticks_per_second } else { ticks_to_creep }
+  recent.size >= ticks and mils_in_last(recent, ticks) < half_inch
+}
+
+// It's taking in an inch a second, and that's more than a twitch.
+fn is_hauling(recent: [Int]) -> Bool {
+  has_headway(recent)
+    and mils_in_last(recent, half_second) >= half_inch
+    and mils_in_last(recent, ticks_per_second) >= mils_per_inch
+}
+
+fn has_headway(recent: [Int]) -> Bool { recent.last() is some(speed) and speed >= headway }
+
+fn mils_in_last(recent: [Int], ticks: Int) -> Int { recent[max(recent.size - ticks, 0)..].sum() }
