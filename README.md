@@ -31,7 +31,7 @@ An open elevator shaft to tinker in. Thread ropes through fixed and hanging pull
 ### Hauling a heavy load
 
 - A winch eases off as its pull nears 2,000 lb. So a heavy load takes longer to get going, and one of over about 1,780 lb rises more slowly: 1,920 lb at about 2 ft a second, in place of 6. It can't lift 1,994 lb or more.
-- "Stalled" comes on within a second when it's told to haul and can't, and taking in less than half an inch a second counts as that. A dead stop on a steady pull shows after a quarter of a second, and anything else after about nine tenths. So a load that's slow to get going isn't a stall, unless it's slower than that.
+- "Stalled" comes on within a second when it's told to haul and can't, and taking in less than half an inch a second counts as that. A dead stop on a steady pull shows after a quarter of a second, and anything else takes most of the second. So a load that's slow to get going isn't a stall, unless it's slower than that.
 - It stays on until Haul is let go, or the winch is hauling again: an inch in the last second, and half an inch in the last half. While Haul is held, it stays on or off for at least half a second, so it doesn't flash.
 - Enter on Haul winds a yard, however long that takes. If the winch stalls, it says so for a moment and gives up, and doesn't haul the rest later.
 

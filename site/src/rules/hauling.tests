@@ -3,7 +3,7 @@ import ./helpers { pay_out, run }
 import ./motion
 import ./readings
 import ./rig { Rig, Stiffness }
-import ./route { Route }
+import ./route { Route, Side }
 import ./solver { ticks_per_second }
 import ./vector { Vector }
 import ./winch { ticks_per_yard }
@@ -74,20 +74,52 @@ test "so do the loads that are nearest to each limit" {
   expect_steady_rise(each(20, 1400, 1420, 1500, 1780, 1880, 1960, 1980), each(Start.all))
 }
 
-test "nor does it stall when the load is on a spring" (steps: Liftable, stiffness: Stiffness) {
-  set_time_limit(2m)
+// Piano 1 stands on the ground, below a spring that rope 1 hauls on.
+fn sprung(pounds: Int, stiffness: Stiffness) -> Rig {
   var rig = Rig()
   rig.add(:piano, Vector(20.0, 3.0), :loose)
-  weigh(edit rig, max(steps - 1, 1) * 20)
+  weigh(edit rig, max(pounds - 20, 20))
   link = rig.add(:ring, Vector(20.0, 13.0), :loose)
   rig.add_spring(1, link)
   rig.springs[0].stiffness = stiffness
   rig.add_rope(link, Route(), rig.add(:winch, Vector(20.0, 43.0), :pinned))
-  rig.set_lever(1, :haul)
-  for _ in 0..4 * ticks_per_second {
+  rig
+}
+
+fn expect_no_stall(edit rig: Rig, seconds: Int) {
+  for _ in 0..seconds * ticks_per_second {
     motion.step(edit rig)
     expect not says_stalled(rig)
   }
+}
+
+test "nor does it stall when the load is on a spring" (steps: Liftable, stiffness: Stiffness) {
+  set_time_limit(2m)
+  var rig = sprung(steps * 20, stiffness)
+  rig.set_lever(1, :haul)
+  expect_no_stall(edit rig, 4)
+}
+
+test "nor when a soft spring holds the winch up for a while, before the load rises" {
+  set_time_limit(2m)
+  var rig = sprung(each(1900, 1940, 1960, 1980), 50 * each(2..=6))
+  rig.set_lever(1, :haul)
+  expect_no_stall(edit rig, 9)
+  expect rig.parts[1].height() > 1.0
+}
+
+test "nor when a counterweight makes the load very slow to get going" {
+  set_time_limit(2m)
+  var rig = hoist(2980, each(Start.standing, Start.hanging))
+  wheels = [21.25, 30.0].map(x => (rig.add(:pulley, Vector(x, 38.0), :pinned), Side.clockwise))
+  bag = rig.add(:sandbag, Vector(31.25, 30.0), :loose)
+  rig.parts[bag].pounds = 1000
+  rig.add_rope(1, helpers.passing(wheels), bag)
+  run(edit rig, 5.0)
+  before = rig.parts[1].height()
+  rig.set_lever(1, :haul)
+  expect_no_stall(edit rig, 6)
+  expect before + 0.5 < rig.parts[1].height() < before + 2.0
 }
 
 test "a key hauls any such load one yard" (steps: Liftable, is_hanging: Bool) {
@@ -123,6 +155,14 @@ test "a heavier load stays down, and once the winch says that it's stalled, it g
 
   // Snatching up slack at full speed stretches the rope a little past the winch's limit.
   expect has_said and 1990.0 < rig.load(:rope(1)) < (if has_slack { 2150.0 } else { 2070.0 })
+}
+
+test "with no slack to take in, it says so within a second of the order" {
+  set_time_limit(2m)
+  var rig = hoist(20 * each(100..=150), each(Start.standing, Start.hanging))
+  rig.set_lever(1, :haul)
+  run(edit rig, 1.0)
+  expect says_stalled(rig)
 }
 
 test "a key gives up on a load that's too heavy, after saying so" {

@@ -16,6 +16,9 @@ const unsteady = 0.02
 // load on a spring can hold a winch up for three quarters of a second, and then rise.
 const ticks_to_creep = ticks_per_second * 9 / 10
 
+// A haul may begin by only stretching the rope, and the answer is still due a second after the order.
+const ticks_to_creep_at_first = ticks_per_second * 8 / 10
+
 // In mils a tick, this is about an inch a second.
 const headway = 4
 
@@ -58,9 +61,11 @@ pub fn Stall.note(edit self, speed: Int, tension: F64) {
   @is_on = is_stuck
 }
 
-// A winch that's just picking up is given the whole second.
 fn is_creeping(recent: [Int]) -> Bool {
-  ticks = if has_headway(recent) { ticks_per_second } else { ticks_to_creep }
+  usual = if recent.size < ticks_per_second { ticks_to_creep_at_first } else { ticks_to_creep }
+
+  // A winch that's just picking up is given the whole second.
+  ticks = if has_headway(recent) { ticks_per_second } else { usual }
   recent.size >= ticks and mils_in_last(recent, ticks) < half_inch
 }
 
