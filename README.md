@@ -32,7 +32,7 @@ An open elevator shaft to tinker in. Thread ropes through fixed and hanging pull
 
 - A winch eases off as its pull nears 2,000 lb. So a heavy load takes longer to get going, and one of over about 1,780 lb rises more slowly: 1,920 lb at about 2 ft a second, in place of 6. It can't lift 1,994 lb or more.
 - "Stalled" comes on within a second when it's told to haul and can't, and taking in less than half an inch a second counts as that. A dead stop on a steady pull shows after a quarter of a second, and anything else takes most of the second. So a load that's slow to get going isn't a stall, unless it's slower than that.
-- It stays on until Haul is let go, or the winch is hauling again: an inch in the last second, and half an inch in the last half. While Haul is held, it stays on or off for at least half a second, so it doesn't flash.
+- It stays on until Haul is let go, or the winch is hauling again: an inch in the last second, and half an inch in the last half. While Haul is held, it never changes twice in half a second, so it doesn't flash.
 - Enter on Haul winds a yard, however long that takes. If the winch stalls, it says so for a moment and gives up, and doesn't haul the rest later.
 
 ### Pulling a rope
@@ -109,10 +109,16 @@ The proofs are about the model, which moves in ticks of a 240th of a second. Thr
 - *Proved* (`forces.stet`): a rope that was stretched just before its winch paid out is still allowed to pull in that tick, however much was paid out.
 - *Only tested:* that it does pull, that the load goes steadily, and that the rope stops pulling in the very tick that leaves it slack. Loads of any weight are let down through tackles of up to 40 laps, by a winch and by the length buttons. The rope has to be tight after every tick, and at full speed its pull and the load's speed have to be within 1% of the textbook's.
 
-**A winch that's hauling a load that it can lift keeps it rising, and doesn't say "Stalled".** A load that's sinking or bouncing when you press Haul has to be stopped first, and one that pulls over 2,000 lb for long, as it may on a soft spring, does stall it meanwhile.
+**A winch that's told to haul and can't says "Stalled" within a second, and it doesn't flash.**
+
+- *Proved* (`stall.stet`, `winch.stet`): whatever the pull, it's stalled after any second of a haul in which its drum took in less than half an inch. Any order but Haul ends a stall. Otherwise, once one has begun or ended, that stands for at least half a second. After that, a stall ends just when the drum is turning at about an inch a second, and has taken in an inch in the last second and half an inch in the last half.
+- *Only tested:* that the card shows this, that letting go gives that order, and that a dead stop shows sooner. The three cars at any weights, tangles and loads that bounce on springs are hauled, and the card is compared with the drum after every tick. In the same rigs, a key that can't haul has to say so, give up and haul nothing once the rig is freed.
+
+**A winch that's hauling a load that it can lift keeps it rising, and doesn't say "Stalled".** A load that's sinking or bouncing when you press Haul has to be stopped first, and one that keeps the drum still for most of a second, as it may on a soft spring, does stall it meanwhile. So does one that it can raise only at about half an inch of rope a second.
 
 - *Proved* (`winch.stet`): while its rope pulls 1,890 lb or less, a winch whose Haul is held speeds up at its usual rate to its full speed, and stays there, as long as there's rope out. Above 2,000 lb it slows in every tick until it has stopped.
-- *Only tested:* what it does in between, that the load goes steadily, when "Stalled" shows, and a key's yard. Loads of up to 1,980 lb are hauled from the ground, from midair, through slack and on their way down, and have to settle to a steady speed with a pull within 3% of the textbook's. Loads on springs and on a tackle are checked for stalls, and heavier ones have to stay down.
+- *Proved* (`stall.stet`): a stall never begins while the drum is turning at an inch a second, unless it has taken in less than half an inch in the last second.
+- *Only tested:* what it does between those pulls, that the load goes steadily, that a slow start or a short stop isn't a stall, and a key's yard. Loads of up to 1,980 lb are hauled from the ground, from midair, through slack and on their way down, and have to settle to a steady speed with a pull within 3% of the textbook's. Loads on springs, on a tackle and against a counterweight are checked for stalls, and heavier ones have to stay down.
 
 **A slack rope is drawn at its length, and never heaped in midair.**
 
@@ -185,7 +191,7 @@ Ropes weigh nothing, and stretch an inch under 1,250 lb whatever their length. T
 
 ## The code
 
-- `site/src/rules/` has the model, with no vars or views. Begin at `motion.stet`. `landing.stet` and `snare.stet` put a new or a changed part down, and `drape.stet` shapes a slack rope. `hook.stet`, `loose_end.stet` and `alteration.stet` pull a rope, move its end and change its length.
+- `site/src/rules/` has the model, with no vars or views. Begin at `motion.stet`. `landing.stet` and `snare.stet` put a new or a changed part down, `drape.stet` shapes a slack rope, and `stall.stet` tells when a winch can't haul. `hook.stet`, `loose_end.stet` and `alteration.stet` pull a rope, move its end and change its length.
 - `site/src/bench.stet` holds the rig and its clock, `gestures.stet` and `commands.stet` turn input into changes, and `shelf.stet` saves.
 - `site/src/views/` draws.
 

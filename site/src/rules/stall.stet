@@ -16,7 +16,8 @@ const unsteady = 0.02
 // load on a spring can hold a winch up for three quarters of a second, and then rise.
 const ticks_to_creep = ticks_per_second * 9 / 10
 
-// A haul may begin by only stretching the rope, and the answer is still due a second after the order.
+// A haul may begin by only stretching the rope, and the answer is still due a second after the
+// order.
 const ticks_to_creep_at_first = ticks_per_second * 8 / 10
 
 // In mils a tick, this is about an inch a second.
@@ -31,6 +32,14 @@ pub type Stall {
   ticks_dead: Int,
   tension: F64,
 }
+  // Whatever its pull, a winch that has taken in under half an inch in a second says so.
+  claim if @recent.size == 240 and @recent.sum() < 500 { @is_on }
+  claim @recent.size <= 240 and 0 <= @ticks_held <= 120 and every mils in @recent { mils >= 0 }
+
+  // While it's held off, the haul that ended the stall is still within the last second.
+  claim if not @is_on and @ticks_held > 0 {
+    @recent[max(@recent.size - (240 - @ticks_held), 0)..].sum() >= 500
+  }
 
 pub fn Stall.new() -> Stall {
   Stall { is_on: false, recent: [], ticks_held: 0, ticks_dead: 0, tension: 0.0 }
@@ -41,8 +50,31 @@ pub fn Stall.has_lasted(self) -> Bool {
   @is_on and half_second - @ticks_held >= ticks_to_stall and not is_hauling(@recent)
 }
 
+// The last second's intake, one tick later.
+pub spec fn with_tick(recent: [Int], speed: Int) -> [Int] {
+  (if recent.size < 240 { recent } else { recent[1..] }) + [max(speed, 0)]
+}
+
 // Takes account of one tick of a haul.
 pub fn Stall.note(edit self, speed: Int, tension: F64) {
+  claim @recent == with_tick(old @recent, speed)
+
+  // Each answer stands for half a second.
+  claim if @is_on == old @is_on {
+    @ticks_held == max(old @ticks_held - 1, 0)
+  } else {
+    old @ticks_held <= 1 and @ticks_held == 120
+  }
+
+  // It comes on only if the winch is slow, now or over the last second.
+  claim if @is_on and not old @is_on { speed < 4 or @recent.sum() < 500 }
+
+  // It goes off just when the winch is hauling an inch a second.
+  claim if old @is_on and old @ticks_held <= 1 {
+    last_half = @recent[max(@recent.size - 120, 0)..]
+    @is_on != (speed >= 4 and @recent.sum() >= 1000 and last_half.sum() >= 500)
+  }
+
   @recent.push(max(speed, 0))
   if @recent.size > ticks_per_second { _ = @recent.remove(0) }
   if speed >= headway { @ticks_dead = 0 }

@@ -1,5 +1,5 @@
 import json { Json }
-import ./stall { Stall }
+import ./stall { Stall, with_tick }
 import ./stock { Stock }
 
 // A winch slows down as its rope's pull nears this, and can haul no harder.
@@ -48,6 +48,12 @@ pub fn Winch.is_stalled(self) -> Bool { @progress.stall.is_on }
 
 // A second order to haul counts its yard afresh, but doesn't end a stall.
 pub fn Winch.set_lever(edit self, lever: Lever) {
+  claim if lever == :haul {
+    identical(@progress.stall, old @progress.stall)
+  } else {
+    not @is_stalled()
+  }
+
   @lever = lever
   @progress = if lever == :haul { Progress { ..@progress, mils: 0 } } else { Progress {} }
 }
@@ -67,6 +73,15 @@ pub fn Winch.turn(edit self, edit stock: Stock, tension: F64) {
   }
 
   claim if 0 <= old @speed <= 300 and tension > 2000.0 { @speed <= max(old @speed - 1, 0) }
+
+  // A stall is judged by the rope that really came in, and a key's haul gives up on it.
+  claim if @lever == :haul {
+    @progress.stall.recent == with_tick(old @progress.stall.recent, old stock.out - stock.out)
+  }
+
+  claim if old @ticks_left == 0 and old @speed == 0 and (old @progress.stall).has_lasted() {
+    @is_at_rest() and not @is_stalled()
+  }
 
   // A haul's lever stays until the drum has stopped, since a load could yet cut its yard short.
   is_ending = @ticks_left is some(left) and left <= 0 and not @owes_rope()
