@@ -63,6 +63,47 @@ test "a Reset can be undone and redone after a look at another scene, but not af
   expect tab.is_disabled("Undo")
 }
 
+// Presses Undo or Redo until it's disabled, and returns how many times it worked.
+fn use_up(tab: BrowserTab, button: Str) -> Int {
+  var presses = 0
+  while not tab.is_disabled(button) {
+    tab.click(button)
+    presses += 1
+  }
+
+  presses
+}
+
+test "Undo keeps the last 100 steps, and Redo brings them all back" {
+  set_time_limit(5m)
+  tab = helpers.open_paused()
+  add(tab, "Ring", 20.0, 30.0)
+  for _ in 0..100 { tab.click("Pinned to the wall") }
+  expect use_up(tab, "Undo") == 100
+  tab.focus(part("Ring 1"))
+  expect position(tab, "Ring 1") == Vector(20.0, 30.0) and tab.is_checked("Pinned to the wall")
+  expect use_up(tab, "Redo") == 100
+}
+
+fn click_with_slip(tab: BrowserTab, name: Str) {
+  drag(tab, name, position(tab, name) + Vector(0.1, 0.0))
+  tab.pointer_up()
+  wait(1s)
+}
+
+test "a click that slips leaves Redo alone on a pinned part, but is a drag on a loose one" {
+  set_time_limit(2m)
+  tab = helpers.open_paused()
+  add(tab, "Sandbag", 10.0, 30.0)
+  for x in [20.0, 30.0] { add(tab, "Ring", x, 30.0) }
+  tab.click("Undo")
+  click_with_slip(tab, "Ring 1")
+  expect position(tab, "Ring 1") == Vector(20.0, 30.0) and not tab.is_disabled("Redo")
+  click_with_slip(tab, "Sandbag 1")
+  expect position(tab, "Sandbag 1").distance_to(Vector(10.1, 30.0)) < 0.02
+  expect tab.is_disabled("Redo")
+}
+
 fn open_falling_sandbag() -> BrowserTab {
   tab = open_scene("Your own")
   add(tab, "Sandbag", 20.0, 42.0)

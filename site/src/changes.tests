@@ -76,6 +76,18 @@ test "a sandbag on the ground becomes a car that stands there, under the next na
   expect is_at(tab, "Car 2", 20.0, 3.6) and is_at(tab, "Car 1", 10.0, 3.6)
 }
 
+test "a sandbag on a plank becomes a car under it, where the nearest space is" {
+  set_time_limit(2m)
+  tab = open_paused()
+  add(tab, "Plank", 20.0, 25.0)
+  add(tab, "Sandbag", 20.0, 27.0)
+  tab.click("Play")
+  wait(3s)
+  tab.click("Pause")
+  change(tab, "Sandbag 1", "Car")
+  expect is_at(tab, "Car 1", 20.0, 20.95)
+}
+
 test "a spring takes the new part's weight" {
   set_time_limit(2m)
   tab = open_paused()

@@ -30,6 +30,18 @@ test "the hand shows the weight that it carries, and the slack rope keeps its le
   expect position(tab, "Sandbag 1").distance_to(Vector(9.0, 35.6)) < 0.1
 }
 
+test "the hand has 3,000 lb across and 3,000 up, so it has more on a slant" {
+  set_time_limit(2m)
+  tab = helpers.open_paused()
+  for at in [10.0, 20.0] { add(tab, "Ring", at, at) }
+  helpers.tie(tab, [(10.0, 10.0), (20.0, 20.0)])
+  tab.click("Play")
+  drag(tab, "Ring 2", Vector(35.0, 35.0))
+  wait(3s)
+  expect tab.texts(css(".effort")) == ["4,243 lb"]
+  expect tab.texts(css(".ledger")) == ["14 ft 2 in long"]
+}
+
 test "a fixed pulley that's dragged quickly still gets to where it was dropped" {
   tab = open_scene("The piano")
   drag(tab, "Pulley G", Vector(30.0, 30.0))

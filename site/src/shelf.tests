@@ -55,6 +55,22 @@ test "a damaged save gives the scene as it came" {
   expect tab.count(css(".pass")) == 9 and tab.texts(css(".meter")) == ["0.0 yd hauled"]
 }
 
+test "a save that's no longer JSON is dropped with no message, and the next one is kept" {
+  tab = helpers.open_paused()
+  blank = tab.screen()
+  add(tab, "Ring", 20.0, 30.0)
+  saved = tab.stored(:local, "rigs") else panic("nothing was saved")
+  tab.store(:local, "rigs", saved[..saved.size - 5])
+  tab.reload()
+  for button in ["Your own", "Pause"] { tab.click(button) }
+  expect tab.count(css(".part")) == 0 and tab.screen() == blank
+
+  add(tab, "Ring", 10.0, 30.0)
+  tab.reload()
+  tab.click("Your own")
+  expect tab.count(css(".part")) == 1 and position(tab, "Ring 1") == Vector(10.0, 30.0)
+}
+
 test "a tab that was left open doesn't erase what has been built in another" {
   left_open = open_scene("Your own")
   tab = open_scene("Your own")

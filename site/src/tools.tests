@@ -96,3 +96,20 @@ test "a spring holds a load up by Hooke's law" {
   wait(15s)
   expect position(tab, "Piano 1").y.is_near(30.0 - 960.0 / 300.0, 0.2)
 }
+
+test "the first rig in README.md works just as it's shown" {
+  set_time_limit(3m)
+  tab = helpers.open_paused()
+  add(tab, "Fixed pulley", 22.0, 40.0)
+  add(tab, "Sandbag", 16.0, 1.6)
+  add(tab, "Car", 26.0, 25.0)
+  helpers.tie(tab, [(16.0, 1.6), (18.0, 42.0), (26.0, 42.0), (26.0, 25.0)])
+  expect helpers.itinerary(tab) == ["From Sandbag 1", "Over Pulley A clockwise", "To Car 1"]
+  expect helpers.readout(tab) == ["Just tight", "52 ft 9 in long"]
+
+  tab.click("Play")
+  wait(20s)
+  expect position(tab, "Car 1").y.is_near(3.6, 0.01)
+  expect position(tab, "Sandbag 1").distance_to(Vector(20.75, 22.4)) < 0.1
+  expect helpers.readout(tab) == ["Pulling 200 lb", "52 ft 9 in long"]
+}

@@ -65,6 +65,35 @@ test "a key hauls one yard" {
     and position(tab, "Car 1").y.is_near(6.6, 0.05)
 }
 
+test "Undo in the middle of a key's yard takes back that yard alone, and stops the winch" {
+  set_time_limit(2m)
+  tab = open_scene("The piano")
+  tab.press_in("Haul", "enter")
+  wait(3s)
+  expect meter_of(tab) == "1.0 yd hauled"
+  tab.press_in("Haul", "enter")
+  wait(500ms)
+  expect meter_of(tab) == "1.4 yd hauled"
+  tab.click("Undo")
+  wait(3s)
+  expect meter_of(tab) == "1.0 yd hauled"
+}
+
+test "a key that's held down still hauls just one yard" {
+  set_time_limit(2m)
+  tab = open_scene("The piano")
+  tab.focus("Haul")
+  tab.key_down("enter")
+  for _ in 0..100 {
+    wait(50ms)
+    tab.key_repeat("enter")
+  }
+
+  tab.key_up("enter")
+  wait(2s)
+  expect meter_of(tab) == "1.0 yd hauled"
+}
+
 test "a winch says when it's stalled, and when its drum is empty" {
   set_time_limit(2m)
   tab = helpers.open_sagging_rope()
