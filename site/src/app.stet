@@ -6,6 +6,7 @@ import ./bench
 import ./commands
 import ./gestures
 import ./rules/scenes { Scene }
+import ./steps
 import ./views/inspector { Inspector }
 import ./views/ropes { Ropes }
 import ./views/stage { Stage }
@@ -58,8 +59,8 @@ view Transport() {
       class="ghost icon end"
       aria-label="Undo"
       data-tip="Undo"
-      disabled={not bench.history.can_undo()}
-      on.click={bench.go_back()}
+      disabled={not steps.history.can_undo()}
+      on.click={steps.go_back()}
     >
       <Icon name={icons.undo_2}/>
     </button>
@@ -67,8 +68,8 @@ view Transport() {
       class="ghost icon"
       aria-label="Redo"
       data-tip="Redo"
-      disabled={not bench.history.can_redo()}
-      on.click={bench.go_forward()}
+      disabled={not steps.history.can_redo()}
+      on.click={steps.go_forward()}
     >
       <Icon name={icons.redo_2}/>
     </button>

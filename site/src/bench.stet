@@ -1,5 +1,4 @@
 // The rig that's on show, the changes that can be made to it, and the clock that moves it.
-import extra/undo { History }
 import widgets/toasts
 import ./rules/alteration { Alteration, Alterations, Gauge, Halt }
 import ./rules/carry { Carry }
@@ -20,7 +19,9 @@ import ./rules/solver { tick }
 import ./rules/thread { Thread }
 import ./rules/vector { Vector }
 import ./rules/winch { Lever }
+import ./saving
 import ./shelf
+import ./steps { Run, Steps }
 
 // A part that's `arriving` has been let go, and is being taken the rest of the way to its target. A
 // rope that's `pressed` isn't hooked, nor its knot untied, until it's dragged. If it's only
@@ -35,16 +36,11 @@ pub type Holding =
   | hook(Hook)
   | end(LooseEnd)
 
-// A drag, a slider or a run of presses makes many small changes, which Undo takes back together.
-type Change = single | drag | weight(PartId) | stiffness(SpringId) | length(RopeId)
-
-const most_steps = 100
-
 // What's kept of a scene that isn't on show. A paused rig is kept whole, since a save leaves out
 // its tensions and the rest of a haul. So is one whose ropes are changing, since a save can be
 // lost.
 data Aside {
-  history: History<Rig> = History<Rig>.new(most_steps),
+  history: Steps = steps.empty_history(),
   rig: Rig? = none,
   was_paused: Bool = false,
   alterations: Alterations = Alterations(),
@@ -56,14 +52,8 @@ pub var is_paused = shelf.is_paused(:three_cars)
 pub var holding = Holding.nothing
 pub var alterations = Alterations()
 pub var selection: Thing? = none
-pub var history = History<Rig>.new(most_steps)
-var latest_change = Change.single
 var carrying = Carry {}
 var set_aside = Map<Scene, Aside>()
-
-// A drag, a haul or a change of length has begun. The clock carries it out, so it has to be saved
-// again when it ends.
-var is_under_way = false
 
 // The pull on the hooked rope already has its step for Undo.
 var is_pull_recorded = false
@@ -123,15 +113,14 @@ pub fn open(chosen: Scene) {
   release_levers()
   aside = @set_aside.swap_remove(chosen) else Aside {}
   @set_aside[@scene] = Aside {
-    history: replace(edit @history, aside.history),
+    history: steps.swap_history(aside.history),
     rig: if @is_paused or not @alterations.is_empty() { @rig } else { none },
     was_paused: @is_paused,
     alterations: @alterations,
   }
 
   @scene = chosen
-  @alterations = aside.alterations
-  load(aside.rig, aside.was_paused)
+  load(aside)
 }
 
 // A lever that's held down would never hear that it was let go.
@@ -145,71 +134,48 @@ fn release_levers() {
 pub fn give_way(changed: Scene) {
   _ = @set_aside.swap_remove(changed)
   if changed != @scene { return }
-  @history.clear()
-  @alterations.clear()
-  load(none, false)
+  steps.swap_history(steps.empty_history())
+  load(Aside {})
 }
 
 // Shows the scene as it was kept, or else as it was last saved, here or in another tab.
-fn load(take kept: Rig?, was_paused: Bool) {
-  @is_paused = was_paused or shelf.is_paused(@scene)
-  @rig = kept else shelf.take_down(@scene)
-  clear_hands()
-  @is_under_way = is_being_worked()
+fn load(aside: Aside) {
+  @is_paused = aside.was_paused or shelf.is_paused(@scene)
+  show(aside.rig else shelf.take_down(@scene), copy aside.alterations)
+  saving.resume_work()
 }
 
 pub fn reset() {
-  change(:single, it => it = @scene.rig())
+  change(it => it = @scene.rig())
   @alterations.clear()
-  clear_hands()
+  forget_held_and_selected()
 }
 
-pub fn go_back() {
-  stop_winches()
-  if not @history.undo(edit @rig) { return }
-  @alterations.clear()
-  clear_hands()
-  save()
+// Puts another rig in place of this one. That's no step for Undo, and isn't saved.
+pub fn show(take rig: Rig, take alterations: Alterations = Alterations()) {
+  @rig = rig
+  @alterations = alterations
+  forget_held_and_selected()
 }
 
-pub fn go_forward() {
-  stop_winches()
-  if not @history.redo(edit @rig) { return }
-  @alterations.clear()
-  clear_hands()
-  save()
-}
-
-// What was held or selected may no longer be there.
-fn clear_hands() {
+// They may no longer be there. Unlike `empty_hand`, this leaves the rig alone, and saves nothing.
+fn forget_held_and_selected() {
   @holding = :nothing
   select(none)
 }
 
-// Every change that Undo can take back goes through here. One that's refused leaves no trace.
-fn change<E>(kind: Change, make: fn(edit Rig) fails E) fails E {
+// Makes an edit, which is a step for Undo and is saved. One that's refused leaves no trace.
+fn change<E>(make: fn(edit Rig) fails E, run: Run? = none) fails E {
   var next = copy @rig
   make(edit next)
-  var before = replace(edit @rig, next)
-  before.stop_winches()
-  if kind == :single or kind != @latest_change { @history.record(before) }
-  @latest_change = kind
-  save()
+  steps.record(replace(edit @rig, next), run)
+  saving.save()
 }
 
-fn save() { shelf.put_up(@scene, @rig, @is_paused) }
-
-fn save_progress() {
-  if not @is_under_way { return }
-  @is_under_way = is_being_worked()
-  save()
-}
-
-fn is_being_worked() -> Bool {
-  @hand is not none
-    or @hooked is not none
-    or not @alterations.is_empty()
-    or @rig.ropes.any(rope => rope.winch.lever != :hold)
+// The clock is about to change the rig. Undo comes back to this moment.
+fn begin_work(run: Run? = none) {
+  steps.record(@rig, run)
+  saving.begin_work()
 }
 
 pub fn toggle_pause() {
@@ -221,7 +187,7 @@ pub fn toggle_pause() {
 
   @is_paused = not @is_paused
   record_pull()
-  save()
+  saving.save()
 }
 
 // A loose part that's still arriving gets there before time runs, or the hand would slow it down.
@@ -231,7 +197,7 @@ fn finish_trip() {
 
 pub fn select(thing: Thing?) {
   @selection = thing
-  @latest_change = :single
+  steps.end_run()
 }
 
 pub fn grab(id: PartId) {
@@ -241,12 +207,7 @@ pub fn grab(id: PartId) {
 }
 
 pub fn pull(id: PartId, target: Vector) {
-  // The clock does the moving, so this only marks where the drag began.
-  if @latest_change != :drag {
-    change(:drag, _ => {})
-  }
-
-  @is_under_way = true
+  if not steps.is_in(:drag) { begin_work(run: :drag) }
   @holding = :part(Hand { part: id, target: @rig.parts[id].kind.kept_inside(target) })
 }
 
@@ -268,8 +229,8 @@ fn has_arrived(held: Hand) -> Bool {
 pub fn empty_hand() {
   if copy @hooked is some(held) { held.let_go(edit @rig) }
   @holding = :nothing
-  @latest_change = :single
-  save_progress()
+  steps.end_run()
+  saving.save_work()
 }
 
 pub fn press_rope(id: RopeId, knot: RopeEnd?, point: Vector, next: Thing?) {
@@ -286,18 +247,17 @@ pub fn hook_rope(id: RopeId, near: Vector) {
 // A pull changes nothing until time runs, so that's when it becomes a step for Undo.
 fn record_pull() {
   if @is_paused or @hooked is none or @is_pull_recorded { return }
-  change(:single, _ => {})
+  begin_work()
   @is_pull_recorded = true
-  @is_under_way = true
 }
 
 pub fn add_part(kind: Kind, near: Vector, mount: Mount) {
-  change(:single, it => @selection = :part(it.add(kind, near, mount)))
+  change(it => @selection = :part(it.add(kind, near, mount)))
 }
 
 pub fn change_kind(id: PartId, kind: Kind) {
   rope = copy @rig.ropes.first_where(it => it.finish == id)
-  change(:single, it => it.change_kind(id, kind))
+  change(it => it.change_kind(id, kind))
   if rope is some(was) and was.stock.coiled > 0 {
     toasts.show("{was.name()}: {readings.unwound(was.stock)}")
   }
@@ -325,8 +285,8 @@ pub fn lead_rope(point: Vector) {
 
 pub fn tie_off(id: PartId) {
   match copy @holding {
-    :rope(thread) => change(:single, it => @selection = :rope(it.tie_off(thread, id)))
-    :spring(start) => change(:single, it => @selection = :spring(it.add_spring(start, id)))
+    :rope(thread) => change(it => @selection = :rope(it.tie_off(thread, id)))
+    :spring(start) => change(it => @selection = :spring(it.add_spring(start, id)))
     :end(loose) => retie(loose, id)
     else => return
   }
@@ -338,20 +298,20 @@ fn retie(loose: LooseEnd, part: PartId) {
   was = copy @rig.rope(loose.rope)
   var next = copy @rig
   if not next.move_end(loose, part) { return }
-  change(:single, it => it = copy next)
+  change(it => it = copy next)
   _ = @alterations.swap_remove(was.id)
   toasts.show("{was.name()}: {readings.splice(was.stock, next.rope(was.id).stock)}")
 }
 
 pub fn remove(thing: Thing) {
-  change(:single, it => match thing {
+  change(it => match thing {
     :part(id) => it.remove(id)
     :rope(id) => it.cut(id)
     :spring(id) => it.springs.retain(spring => spring.id != id)
   })
 
   @alterations.retain((id, _) => @rig.ropes.any(rope => rope.id == id))
-  clear_hands()
+  forget_held_and_selected()
 }
 
 pub fn remove_selected() {
@@ -361,15 +321,15 @@ pub fn remove_selected() {
 pub fn toggle_pin() {
   some(:part(id)) = copy @selection else return
   mount: Mount = if @rig.parts[id].mount == :pinned { :loose } else { :pinned }
-  change(:single, it => it.parts[id].mount = mount)
+  change(it => it.parts[id].mount = mount)
 }
 
 pub fn set_weight(id: PartId, pounds: Pounds) {
-  change(:weight(id), it => it.parts[id].pounds = pounds)
+  change(it => it.parts[id].pounds = pounds, run: :weight(id))
 }
 
 pub fn set_stiffness(id: SpringId, stiffness: Stiffness) {
-  change(:stiffness(id), it => {
+  change(run: :stiffness(id), it => {
     for edit spring in it.springs {
       if spring.id == id { spring.stiffness = stiffness }
     }
@@ -383,8 +343,7 @@ pub fn lengthen(id: RopeId, mils: Int) {
     return report(id, halt)
   }
 
-  change(:length(id), _ => {})
-  @is_under_way = true
+  begin_work(run: :length(id))
   @alterations.get_or_insert(id, Alteration {}).left += mils
 }
 
@@ -393,7 +352,7 @@ fn lengthen_at_once(id: RopeId, mils: Int) {
   (amount, halt) = Gauge(@rig, id, @hooked).limit_paused(wanted)
   if halt is some(why) { report(id, why) }
   if amount == 0 { return }
-  change(:length(id), it => {
+  change(run: :length(id), it => {
     it.resize(id, amount)
     it.forget_tension(id)
   })
@@ -403,32 +362,22 @@ fn report(id: RopeId, halt: Halt) {
   toasts.show("{@rig.rope(id).name()}: {halt.reason}", kind: :warning)
 }
 
-pub fn send(car: PartId, floor: Floor) { change(:single, it => it.send(car, floor)) }
+pub fn send(car: PartId, floor: Floor) { change(it => it.send(car, floor)) }
 
 pub fn set_lever(id: RopeId, lever: Lever, ticks: Int? = none) {
   if lever != :hold {
     if @has_loose_end { return }
     if @is_paused { toggle_pause() }  // A winch can't turn while time stands still.
-    change(:single, _ => {})
-    @is_under_way = true
+    begin_work()
   }
 
   @rig.set_lever(id, lever, ticks)
-  save_progress()
+  saving.save_work()
 }
 
 pub fn stop_winches() {
   @rig.stop_winches()
-  save_progress()
-}
-
-// A paused rig has to open as it stood, even if a part was still in the hand, and a rope at the
-// length that it had come to.
-task save_on_leaving {
-  loop {
-    await Window.wait_for(["pagehide"])
-    if @is_paused or not @alterations.is_empty() { save_progress() }
-  }
+  saving.save_work()
 }
 
 task keep_time {
@@ -474,5 +423,5 @@ fn advance(ticks: Int) {
     }
   }
 
-  if not is_being_worked() { save_progress() }
+  saving.save_finished_work()
 }

@@ -3,6 +3,7 @@ import widgets/dialog
 import widgets/shortcuts { Command }
 import ./bench
 import ./gestures
+import ./steps
 import ./tools { Tool }
 
 type Shortcut = choose(Tool) | pause | pin | remove | undo | redo | help
@@ -36,8 +37,8 @@ pub fn hear(event: KeyEvent) {
     :pause => bench.toggle_pause()
     :pin => bench.toggle_pin()
     :remove => bench.remove_selected()
-    :undo => bench.go_back()
-    :redo => bench.go_forward()
+    :undo => steps.go_back()
+    :redo => steps.go_forward()
     :help => show_help()
   }
 }
