@@ -2,7 +2,7 @@
 import widgets/toasts
 import ./rules/alteration { Alteration, Alterations, Gauge, Halt }
 import ./rules/carry { Carry }
-import ./rules/hand { Hand }
+import ./rules/grip { Grip }
 import ./rules/hook { Hook }
 import ./rules/lie { Lie }
 import ./rules/loose_end { LooseEnd }
@@ -28,8 +28,8 @@ import ./steps { Run, Steps }
 // clicked, `next` is selected.
 pub type Holding =
   | nothing
-  | part(Hand)
-  | arriving(Hand, ticks_left: Int)
+  | part(Grip)
+  | arriving(Grip, ticks_left: Int)
   | rope(Thread)
   | spring(start: PartId)
   | pressed(RopeId, knot: RopeEnd?, at: Vector, next: Thing?)
@@ -58,7 +58,7 @@ var set_aside = Map<Scene, Aside>()
 // The pull on the hooked rope already has its step for Undo.
 var is_pull_recorded = false
 
-pub live hand: Hand? = match @holding {
+live grip: Grip? = match @holding {
   :part(held) | :arriving(held, _) => held
   else => none
 }
@@ -181,7 +181,7 @@ fn begin_work(run: Run? = none) {
 pub fn toggle_pause() {
   if @is_paused {
     finish_trip()
-  } else if @hand is some(held) {
+  } else if @grip is some(held) {
     @carrying = Carry { taken_from: @carrying.taken_from, speed: @rig.parts[held.part].velocity }
   }
 
@@ -202,13 +202,13 @@ pub fn select(thing: Thing?) {
 
 pub fn grab(id: PartId) {
   Part { position, velocity, .. } = @rig.parts[id]
-  @holding = :part(Hand { part: id, target: position, stage: :pressed })
+  @holding = :part(Grip { part: id, target: position, stage: :pressed })
   @carrying = Carry { taken_from: position, speed: velocity }
 }
 
 pub fn pull(id: PartId, target: Vector) {
   if not steps.is_in(:drag) { begin_work(run: :drag) }
-  @holding = :part(Hand { part: id, target: @rig.parts[id].kind.kept_inside(target) })
+  @holding = :part(Grip { part: id, target: @rig.parts[id].kind.kept_inside(target) })
 }
 
 // A loose part flies on from where it is. Any other would stop short of where it was dropped.
@@ -219,10 +219,10 @@ pub fn let_go() {
   part = copy @rig.parts[held.part]
   flies_on = part.mount == :loose and not @is_paused
   if flies_on or not held.carries(part) or has_arrived(held) { return empty_hand() }
-  @holding = :arriving(Hand { ..held, stage: :let_go(part.position) }, held.ticks_to_arrive(part))
+  @holding = :arriving(Grip { ..held, stage: :let_go(part.position) }, held.ticks_to_arrive(part))
 }
 
-fn has_arrived(held: Hand) -> Bool {
+fn has_arrived(held: Grip) -> Bool {
   @rig.parts[held.part].position.distance_to(held.target) < 0.01
 }
 
@@ -266,7 +266,7 @@ pub fn change_kind(id: PartId, kind: Kind) {
   @alterations.retain((altered, _) => not @rig.is_winch(@rig.rope(altered).finish))
 
   // The hand is aimed at the old part's middle, and would drag the new one there.
-  if @hand?.part == id { empty_hand() }
+  if @grip?.part == id { empty_hand() }
 }
 
 pub fn start_rope(id: PartId) { @holding = :rope(@rig.start_thread(id)) }
@@ -396,20 +396,20 @@ task keep_time {
 
 fn advance(ticks: Int) {
   if @has_loose_end { return }
-  grip = copy @hand
+  gripped = copy @grip
   if not @is_paused {
     for _ in 0..ticks {
       for (id, halt) in alteration.plan(edit @alterations, @rig, @hooked) { report(id, halt) }
       if edit @holding is :hook(held) {
         held.step(edit @rig, @alterations)
       } else {
-        motion.step(edit @rig, grip, @alterations)
+        motion.step(edit @rig, gripped, @alterations)
       }
 
       alteration.carry_out(edit @alterations, edit @rig)
       if edit @holding is :rope(thread) { thread.catch_up(@rig.parts) }
     }
-  } else if grip is some(held) {
+  } else if gripped is some(held) {
     for _ in 0..ticks { @carrying.step(edit @rig, held) }
   } else if edit @holding is :hook(held) {
     for _ in 0..ticks { held.step_paused(@rig) }

@@ -1,7 +1,7 @@
 // Turns the pointer's presses and moves into changes to the rig.
 import widgets/toasts
 import ./bench
-import ./rules/hand { Hand }
+import ./rules/grip { Grip }
 import ./rules/part { Kind }
 import ./rules/picking
 import ./rules/rig { Refusal }
@@ -28,7 +28,7 @@ live followed: Int? = if @pressed_by == keyboard and not bench.is_gripping {
 const click_slop = 0.5
 
 // This leads from the pointer to the middle of the part that it holds.
-var grip = Vector {}
+var offset = Vector {}
 
 var pointed_at: Vector? = none
 
@@ -89,8 +89,8 @@ pub fn move(pointer: Int, point: Vector) {
   has_moved = @cursor != point  // A change of pressure is reported as a move too.
   aim(point)
   @is_cursor_keyed = pointer == keyboard
-  if has_moved and bench.holding is :part(hand) and not is_slip(hand, point + @grip) {
-    bench.pull(hand.part, point + @grip)
+  if has_moved and bench.holding is :part(grip) and not is_slip(grip, point + @offset) {
+    bench.pull(grip.part, point + @offset)
   }
 
   if copy bench.holding is :pressed(id, knot, at, _) and point.distance_to(at) > click_slop {
@@ -105,8 +105,8 @@ pub fn move(pointer: Int, point: Vector) {
 }
 
 // A loose part follows the least move, but it takes a real drag to shift one that's pinned.
-fn is_slip(hand: Hand, target: Vector) -> Bool {
-  not hand.carries(bench.rig.parts[hand.part]) and target.distance_to(hand.target) <= click_slop
+fn is_slip(grip: Grip, target: Vector) -> Bool {
+  not grip.carries(bench.rig.parts[grip.part]) and target.distance_to(grip.target) <= click_slop
 }
 
 fn fetch_end(point: Vector) {
@@ -223,7 +223,7 @@ fn grab(pointer: Int, point: Vector) {
   bench.select(thing)
   if picking.rope_of(lines, thing) is some(id) { return bench.press_rope(id, none, point, none) }
   some(:part(id)) = thing else return
-  @grip = bench.rig.parts[id].position - point
+  @offset = bench.rig.parts[id].position - point
   bench.grab(id)
 }
 

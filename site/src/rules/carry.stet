@@ -1,6 +1,6 @@
 // While time is paused, the hand moves a part at a pace of its own. The rig never sees that pace,
 // so however the hold ends, the part is left with the speed that it should have on Play.
-import ./hand { Hand }
+import ./grip { Grip }
 import ./motion
 import ./rig { Rig }
 import ./vector { Vector }
@@ -15,36 +15,36 @@ pub data Carry {
   pace: Vector = Vector {},
 }
 
-pub fn Carry.step(edit self, edit rig: Rig, hand: Hand) {
+pub fn Carry.step(edit self, edit rig: Rig, grip: Grip) {
   claim identical(self, Carry { ..old self, pace: @pace })
 
   // Only taking hold of a part changes nothing.
-  spec is_still = hand.target == (old rig).parts[hand.part].position
+  spec is_still = grip.target == (old rig).parts[grip.part].position
   claim if is_still { identical(rig, old rig) }
   claim if not is_still {
-    now = rig.parts[hand.part]
+    now = rig.parts[grip.part]
     is_near = now.position.distance_to(@taken_from) <= 0.5
     identical(now.velocity, if is_near { @speed } else { Vector(0.0, 0.0) })
   }
 
-  if is_only_touching(hand, rig) { return }
-  rig.parts[hand.part].velocity = @pace
-  motion.step_paused(edit rig, hand)
-  edit part = rig.parts[hand.part]
+  if is_only_touching(grip, rig) { return }
+  rig.parts[grip.part].velocity = @pace
+  motion.step_paused(edit rig, grip)
+  edit part = rig.parts[grip.part]
   @pace = part.velocity
   part.velocity = if part.position.distance_to(@taken_from) <= nudge { @speed } else { Vector {} }
 }
 
-fn is_only_touching(hand: Hand, rig: Rig) -> Bool { hand.target == rig.parts[hand.part].position }
+fn is_only_touching(grip: Grip, rig: Rig) -> Bool { grip.target == rig.parts[grip.part].position }
 
 // How many pounds it takes to hold the part. Where no tick has told, one is tried on a copy of the
 // rig.
-pub fn effort(rig: Rig, hand: Hand, is_paused: Bool) -> F64 {
-  is_idle = not hand.carries(rig.parts[hand.part]) or (is_paused and is_only_touching(hand, rig))
+pub fn effort(rig: Rig, grip: Grip, is_paused: Bool) -> F64 {
+  is_idle = not grip.carries(rig.parts[grip.part]) or (is_paused and is_only_touching(grip, rig))
   if not is_idle { return latest_effort(rig) }
   var trial = copy rig
-  trial.parts[hand.part].velocity = Vector {}
-  motion.step_paused(edit trial, Hand { ..hand, stage: :dragged })
+  trial.parts[grip.part].velocity = Vector {}
+  motion.step_paused(edit trial, Grip { ..grip, stage: :dragged })
   latest_effort(trial)
 }
 

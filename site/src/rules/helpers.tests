@@ -1,5 +1,5 @@
 import random
-import ./hand { Hand }
+import ./grip { Grip }
 import ./motion
 import ./part { Kind, Parts, Pounds }
 import ./rig { Rig }
@@ -9,13 +9,13 @@ import ./solver { ticks_per_second }
 import ./stock { to_mils }
 import ./vector { Vector }
 
-pub fn run(edit rig: Rig, seconds: F64, hand: Hand? = none) {
-  for _ in 0..(seconds * F64(ticks_per_second)).to_int_clamped() { motion.step(edit rig, hand) }
+pub fn run(edit rig: Rig, seconds: F64, grip: Grip? = none) {
+  for _ in 0..(seconds * F64(ticks_per_second)).to_int_clamped() { motion.step(edit rig, grip) }
 }
 
 // This takes two seconds, which is enough to cross the shaft.
-pub fn drag_paused(edit rig: Rig, hand: Hand) {
-  for _ in 0..2 * ticks_per_second { motion.step_paused(edit rig, hand) }
+pub fn drag_paused(edit rig: Rig, grip: Grip) {
+  for _ in 0..2 * ticks_per_second { motion.step_paused(edit rig, grip) }
 }
 
 // Each winch pays out at least this much, if it has it, while nothing else moves.

@@ -1,4 +1,4 @@
-// A hand that has hooked a rope, which slides through it as through a tiny ring.
+// The hand's hold on a rope, which slides through it as through a tiny ring.
 //
 // The rig's own rope is left as it is, and goes on following the wheels as if there were no hand.
 // That's the line that it would draw back to, so letting go only has to forget the hook.
@@ -6,10 +6,10 @@ import ./alteration { Alterations }
 import ./course { Course, End, follow }
 import ./drape { drape, sags_of }
 import ./forces
-import ./hand { Axis }
 import ./leash { Leash }
 import ./lie { Leg, Lie }
 import ./motion
+import ./muscle { Axis }
 import ./part { Parts }
 import ./picking { distance_to_line, nearest_on_line }
 import ./rig { Rig, keeps_ropes, most_parts }
@@ -21,11 +21,11 @@ import ./spin
 import ./thread { clearance, stride_toward, tied_to }
 import ./vector { Vector }
 
-// The solver takes the hand for one more part, which is as light as a ring and doesn't fall.
-pub const hand_id = most_parts + 1
+// The solver takes the hook for one more part, which is as light as a ring and doesn't fall.
+pub const hook_id = most_parts + 1
 const pounds = 20.0
 
-// `before` is the list from the rope's start to the hand, and `after` is the rest. `effort` and
+// `before` is the list from the rope's start to the hook, and `after` is the rest. `effort` and
 // `tension` are the pounds that the hand and the rope exerted in the latest tick.
 pub data Hook {
   rope: RopeId,
@@ -39,7 +39,7 @@ pub data Hook {
   has_run: Bool = false,
 }
 
-// Hooks a rope at the nearest point of its drawing. The hand is led there from the tight line, and
+// Hooks a rope at the nearest point of its drawing. The hook is led there from the tight line, and
 // stops short if a wheel that's in the way would take more than the slack.
 pub fn Hook.new(rig: Rig, id: RopeId, near: Vector) -> Hook {
   rope = rig.rope(id)
@@ -76,7 +76,7 @@ fn on_tight_line(rope: Rope, drawn: Vector, parts: Parts) -> Hook {
   hook
 }
 
-// Wheels never overlap by enough for one to push the hand into another.
+// Wheels never overlap by enough for one to push the hook into another.
 fn clear_of_wheels(point: Vector, parts: Parts) -> Vector {
   for _, wheel in parts {
     spoke = point - wheel.position
@@ -100,14 +100,14 @@ fn Hook.courses(self, rope: Rope, parts: Parts) -> (Course, Course) {
   )
 }
 
-// Both legs together. The hand is a stop between two of the spans, as a wheel is.
+// Both legs together. The hook is a stop between two of the spans, as a wheel is.
 fn Hook.course(self, rope: Rope, parts: Parts) -> Course {
   (first, second) = @courses(rope, parts)
   Course { spans: first.spans + second.spans, length: first.length + second.length }
 }
 
 fn Hook.stops(self, rope: Rope) -> List<PartId> {
-  [rope.start] + @before.wheels() + [hand_id] + @after.wheels() + [rope.finish]
+  [rope.start] + @before.wheels() + [hook_id] + @after.wheels() + [rope.finish]
 }
 
 // These two give a rope's course and its stops, whether or not it's the one that's hooked.
@@ -142,7 +142,7 @@ pub fn Hook.body(self) -> Body {
 }
 
 pub fn Hook.force(self, axis: Axis, parts: Parts) -> Force {
-  hand.force_on_rope(hand_id, @leash.heading(@point, parts), axis)
+  muscle.force_on_rope(hook_id, @leash.heading(@point, parts), axis)
 }
 
 // What the meter reads. A slack rope takes no effort, since the hand's own weight is make-believe.
@@ -150,7 +150,7 @@ pub fn Hook.pounds_pulled(self) -> F64 {
   if @tension > 0.0 { @effort.length() } else { 0.0 }
 }
 
-// Moves the hand and everything in the shaft on by one tick.
+// Moves the hook and everything in the shaft on by one tick.
 pub fn Hook.step(edit self, edit rig: Rig, alterations: Alterations = Alterations()) {
   claim keeps_ropes(old rig.ropes, rig.ropes)
 
@@ -162,12 +162,12 @@ pub fn Hook.step(edit self, edit rig: Rig, alterations: Alterations = Alteration
   if @tension > 0.0 { @drive_wheels(edit rig) }
 }
 
-// While time is paused only the hand moves, so the rope gives nothing but its slack and stretch.
+// While time is paused only the hook moves, so the rope gives nothing but its slack and stretch.
 pub fn Hook.step_paused(edit self, rig: Rig) {
   rope = rig.rope(@rope)
   course = @course(rope, rig.parts)
-  var bodies = List.filled(hand_id + 1, Body {})
-  bodies[hand_id] = @body()
+  var bodies = List.filled(hook_id + 1, Body {})
+  bodies[hook_id] = @body()
   var acting = [
     @force(:across, rig.parts),
     @force(:up, rig.parts),
@@ -178,7 +178,7 @@ pub fn Hook.step_paused(edit self, rig: Rig) {
   solver.solve(edit acting, edit bodies)
   @effort = Vector(acting[0].pounds, acting[1].pounds)
   @tension = acting[2].pounds
-  @move(bodies[hand_id].velocity, rig)
+  @move(bodies[hook_id].velocity, rig)
 }
 
 // A tension that the hand caused mustn't stay on the rope's card. A paused pull left none there.
@@ -194,7 +194,7 @@ fn Hook.move(edit self, velocity: Vector, rig: Rig) {
   @leash.follow(point, rig.parts)
 
   // A hand that's held back pulls toward the pointer, whatever wheels that has wandered round.
-  is_held_back = @pounds_pulled() > 0.9 * hand.strength and @velocity.length() < 1.0
+  is_held_back = @pounds_pulled() > 0.9 * muscle.strength and @velocity.length() < 1.0
   if is_held_back and not @leash.route.wraps.is_empty() { @leash.straighten(point, rig.parts) }
 }
 

@@ -190,7 +190,7 @@ test "however a rope is pulled, it goes through no wheel, and keeps its list amo
     for _ in 0..dice.below(300) {
       if is_paused { hook.step_paused(rig) } else { hook.step(edit rig) }
       expect_same_way(hook, rig)
-      expect hook.effort.is_within(hand.strength) and hook.tension >= 0.0
+      expect hook.effort.is_within(muscle.strength) and hook.tension >= 0.0
     }
   }
 

@@ -1,8 +1,9 @@
 // Moves everything in the shaft on by one tick.
 import ./alteration { Alterations }
 import ./forces { Surface }
-import ./hand { Axis, Hand }
-import ./hook { Hook, course_of, hand_id, stops_of }
+import ./grip { Grip }
+import ./hook { Hook, course_of, hook_id, stops_of }
+import ./muscle { Axis }
 import ./operator { Ride }
 import ./part { Part, Parts, groove_radius, nothing_moves }
 import ./rig { Rig, SpringId, keeps_ropes }
@@ -64,13 +65,13 @@ spec fn least_out(rope: Rope, is_paused: Bool) -> Int {
 // the velocity that it should move at.
 pub fn step(
   edit rig: Rig,
-  hand: Hand? = none,
+  grip: Grip? = none,
   alterations: Alterations = Alterations(),
   hook: Hook? = none,
 ) -> ignorable Vector {
   claim keeps_ropes(old rig.ropes, rig.ropes)
   claim nothing_jumps(old rig.parts, rig.parts)
-  claim pins_hold(old rig.parts, rig.parts, hand)
+  claim pins_hold(old rig.parts, rig.parts, grip)
 
   // No rope goes onto a drum or comes off it by itself.
   claim every i, was in old rig.ropes {
@@ -83,21 +84,21 @@ pub fn step(
   }
 
   rig.turn_winches()
-  var bodies = List.filled(hand_id + 1, Body {})
+  var bodies = List.filled(hook_id + 1, Body {})
   for id, part in rig.parts {
-    invariant bodies.size == hand_id + 1
+    invariant bodies.size == hook_id + 1
       and every at, body in bodies { body.is_fixed() or rig.parts.get(at)?.mount == :loose }
 
     if part.mount == :loose { bodies[id] = in_free_fall(part) }
   }
 
-  if hook is some(held) { bodies[hand_id] = held.body() }
-  rig.loads = balance_with_hand(rig, hand, hook, alterations, edit bodies)
+  if hook is some(held) { bodies[hook_id] = held.body() }
+  rig.loads = balance_with_grip(rig, grip, hook, alterations, edit bodies)
   spec unmoved = rig.parts
   for id, edit part in rig.parts {
     invariant every at, was in unmoved {
       rig.parts.get(at) is some(now)
-        and if _rest.has(at) { identical(now, was) } else { pin_holds(at, was, now, hand) }
+        and if _rest.has(at) { identical(now, was) } else { pin_holds(at, was, now, grip) }
     }
 
     move(edit part, bodies[id].velocity)
@@ -105,22 +106,22 @@ pub fn step(
 
   rig.follow_ropes()
   take_off_nails(edit rig, hook)
-  bodies[hand_id].velocity
+  bodies[hook_id].velocity
 }
 
 // While time is paused, the part in the hand still moves, as far as the others allow.
-pub fn step_paused(edit rig: Rig, hand: Hand) {
+pub fn step_paused(edit rig: Rig, grip: Grip) {
   claim keeps_ropes(old rig.ropes, rig.ropes)
   claim nothing_jumps(old rig.parts, rig.parts)
-  claim pins_hold(old rig.parts, rig.parts, hand)
+  claim pins_hold(old rig.parts, rig.parts, grip)
   claim every i, was in old rig.ropes { rig.ropes[i].stock == was.stock }
   claim every was in old rig.ropes {
     only_pulls(was, was.stock.out, old rig.parts, none, rig.loads)
   }
 
-  var bodies = List.filled(hand_id + 1, Body {})
-  rig.loads = balance_with_hand(rig, hand, none, Alterations(), edit bodies, is_paused: true)
-  move(edit rig.parts[hand.part], bodies[hand.part].velocity)
+  var bodies = List.filled(hook_id + 1, Body {})
+  rig.loads = balance_with_grip(rig, grip, none, Alterations(), edit bodies, is_paused: true)
+  move(edit rig.parts[grip.part], bodies[grip.part].velocity)
   rig.follow_ropes()
 }
 
@@ -138,22 +139,22 @@ spec fn is_short_move(from: Vector, to: Vector) -> Bool {
 }
 
 // Whatever its load, a part on a pin or a nail stays just where it is unless it has been dragged.
-spec fn pins_hold(before: Parts, after: Parts, hand: Hand?) -> Bool {
-  every id, was in before { after.get(id) is some(now) and pin_holds(id, was, now, hand) }
+spec fn pins_hold(before: Parts, after: Parts, grip: Grip?) -> Bool {
+  every id, was in before { after.get(id) is some(now) and pin_holds(id, was, now, grip) }
 }
 
 // No part has the hook's id, or is anywhere near that far out.
-spec fn pin_holds(id: PartId, was: Part, now: Part, hand: Hand?) -> Bool {
+spec fn pin_holds(id: PartId, was: Part, now: Part, grip: Grip?) -> Bool {
   was.mount == :loose
-    or id == hand_id
+    or id == hook_id
     or not was.position.is_within(1e6)
     or now.position == was.position
-    or may_take(hand, id, now.position)
+    or may_take(grip, id, now.position)
 }
 
 // Once it's let go, it stays within 3 inches of the box between that place and its target.
-spec fn may_take(hand: Hand?, id: PartId, to: Vector) -> Bool {
-  hand is some(held) and held.part == id and match held.stage {
+spec fn may_take(grip: Grip?, id: PartId, to: Vector) -> Bool {
+  grip is some(held) and held.part == id and match held.stage {
     :pressed => false
     :dragged => true
     :let_go(at) => min(at.x, held.target.x) - 0.25 <= to.x <= max(at.x, held.target.x) + 0.25
@@ -175,9 +176,9 @@ spec fn only_pulls(
 }
 
 // Sets the part in the hand free to move, unless its pin is to hold it for this tick.
-fn balance_with_hand(
+fn balance_with_grip(
   rig: Rig,
-  hand: Hand?,
+  grip: Grip?,
   hook: Hook?,
   alterations: Alterations,
   edit bodies: List<Body>,
@@ -189,11 +190,11 @@ fn balance_with_hand(
 
   claim bodies.size == old bodies.size and every id, was in old bodies {
     if was.is_fixed() and rig.parts.get(id) is some(part) and part.mount != :loose {
-      bodies[id].is_fixed() or may_take(hand, id, next_position(part, bodies[id].velocity))
+      bodies[id].is_fixed() or may_take(grip, id, next_position(part, bodies[id].velocity))
     }
   }
 
-  if hand is some(held) and held.carries(rig.parts[held.part]) {
+  if grip is some(held) and held.carries(rig.parts[held.part]) {
     part = rig.parts[held.part]
     var freed = copy bodies
     freed[held.part] = in_free_fall(part)
@@ -209,7 +210,7 @@ fn balance_with_hand(
 
 fn balance_forces(
   rig: Rig,
-  hand: Hand?,
+  grip: Grip?,
   hook: Hook?,
   alterations: Alterations,
   edit bodies: [Body],
@@ -221,7 +222,7 @@ fn balance_forces(
   }
 
   var balance = Balance {}
-  if hand is some(held) {
+  if grip is some(held) {
     for axis in Axis.all {
       invariant balance.lists_ropes(rig, hook, is_paused, 0)
 
@@ -322,7 +323,7 @@ fn take_off_nails(edit rig: Rig, hook: Hook?) {
     rope => forces.pulls(stops_of(rope, hook), course_of(rope, rig.parts, hook))
   ) + rig.springs.flat_map(spring => forces.spring_pulls(spring, rig.parts))
   for action in lifted {
-    if action.part == hand_id { continue }
+    if action.part == hook_id { continue }
     edit part = rig.parts[action.part]
     if part.mount == :waiting and action.direction.y > 0.1 { part.mount = :loose }
   }

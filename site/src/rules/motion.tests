@@ -170,14 +170,14 @@ fn expect_rules_kept(edit rig: Rig, ticks: Int, move_on: fn(edit Rig, Int)) {
 fn handle_roughly(take rig: Rig, yanks: [Yank], is_paused: Bool = false) {
   for yank in yanks {
     target = Vector(F64(Int(yank.x) * 17 % 45), F64(Int(yank.y) * 19 % 46))
-    held = Hand { part: Int(yank.part) % rig.parts.size + 1, target }
+    held = Grip { part: Int(yank.part) % rig.parts.size + 1, target }
     for rope in copy rig.ropes {
       if rig.parts[rope.finish].kind == :winch { rig.set_lever(rope.id, yank.lever) }
     }
 
     expect_rules_kept(edit rig, 300, (it, elapsed) => {
-      hand: Hand? = if yank.is_thrown and elapsed > 120 { none } else { held }
-      if is_paused { step_paused(edit it, held) } else { step(edit it, hand) }
+      grip: Grip? = if yank.is_thrown and elapsed > 120 { none } else { held }
+      if is_paused { step_paused(edit it, held) } else { step(edit it, grip) }
     })
   }
 }

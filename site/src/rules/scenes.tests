@@ -1,5 +1,5 @@
 // Each scene has to do what its invitation says.
-import ./hand { Hand }
+import ./grip { Grip }
 import ./helpers { run }
 
 fn named(rig: Rig, name: Str) -> part.Part {
@@ -23,7 +23,7 @@ test "left alone, a scene keeps every rope on its wheels" {
 
 test "raising the middle car by a floor lowers the other two by half a floor each" {
   var rig = Scene.three_cars.rig()
-  run(edit rig, 20.0, Hand { part: named(rig, "Car 2").id, target: Vector(19.0, 21.6) })
+  run(edit rig, 20.0, Grip { part: named(rig, "Car 2").id, target: Vector(19.0, 21.6) })
   expect named(rig, "Car 1").height().is_near(9.0, 0.1)
   expect named(rig, "Car 3").height().is_near(18.0, 0.1)
 }
@@ -39,7 +39,7 @@ test "once it's off the ground, eight yards of line raise the piano nine inches"
 test "the sandbag throws the car well past floor 2, where it ends up" {
   var rig = Scene.sandbag_drop.rig()
   bag = named(rig, "Sandbag 1")
-  run(edit rig, 0.5, Hand { part: bag.id, target: bag.position - Vector(3.0, 0.0) })
+  run(edit rig, 0.5, Grip { part: bag.id, target: bag.position - Vector(3.0, 0.0) })
   var highest = 0.0
   for _ in 0..200 {
     run(edit rig, 0.1)
@@ -52,7 +52,7 @@ test "the sandbag throws the car well past floor 2, where it ends up" {
 
 test "pulling the heavy car down lifts both of the cars on its wheel" {
   var rig = Scene.wheel_on_a_rope.rig()
-  run(edit rig, 3.0, Hand { part: named(rig, "Car 1").id, target: Vector(7.0, 10.6) })
+  run(edit rig, 3.0, Grip { part: named(rig, "Car 1").id, target: Vector(7.0, 10.6) })
 
   // The wheel rises from 6 to 10 feet above the two that are 6 feet to either side.
   rise = (10.0).hypot(6.0) - (6.0).hypot(6.0)

@@ -1,4 +1,4 @@
-import ./hand { Hand }
+import ./grip { Grip }
 import ./helpers { block_and_tackle, drag_paused, hanging_bag, passes, passing, run }
 import ./motion
 import ./rig { Rig, spare_rope }
@@ -79,7 +79,7 @@ test "a winch that's paused in the middle of a haul adds nothing to its rope's t
   run(edit rig, 1.5)
   before = copy rig
   ring = rig.add(:ring, Vector(40.0, 30.0), :pinned)
-  drag_paused(edit rig, Hand { part: ring, target: Vector(40.0, 20.0) })
+  drag_paused(edit rig, Grip { part: ring, target: Vector(40.0, 20.0) })
   expect rig.load(:rope(1)).is_near((960.0 + 20.0) / 2.0, 25.0)
   expect rig.ropes[0].stock == before.ropes[0].stock and rig.ropes[0].winch == before.ropes[0].winch
 }

@@ -4,7 +4,7 @@ import ../gestures
 import ../rules/carry
 import ../rules/course { Course }
 import ../rules/drape { drape_lie }
-import ../rules/hand { Hand }
+import ../rules/grip { Grip }
 import ../rules/hook { Hook }
 import ../rules/lie { Lie }
 import ../rules/part { Part }
@@ -24,7 +24,7 @@ pub view Overlay() {
     <Meters/>
     if bench.is_paused { <Tag at={Vector(-3.0, 43.5)} text="Paused"/> }
     if bench.selection is some(:part(id)) { <Halo part={bench.rig.parts[id]}/> }
-    if bench.holding is :part(hand) { <Effort hand={hand}/> }
+    if bench.holding is :part(grip) { <Effort grip={grip}/> }
     if gestures.cursor is some(point) {
       <Ghost near={point}/>
       if gestures.is_cursor_keyed {
@@ -129,14 +129,14 @@ view Halo(part: Part) {
 }
 
 // A screen can't push back, so this says how hard the hand is working.
-view Effort(hand: Hand) {
-  live held = bench.rig.parts[hand.part]
-  live pounds = carry.effort(bench.rig, hand, bench.is_paused)
+view Effort(grip: Grip) {
+  live held = bench.rig.parts[grip.part]
+  live pounds = carry.effort(bench.rig, grip, bench.is_paused)
 
-  <path class="tether" d={picture.path([@held.position, hand.target])}/>
+  <path class="tether" d={picture.path([@held.position, grip.target])}/>
   <g class="effort">
     <Tag
-      at={hand.target + Vector(@held.kind.half_width + 3.0, 0.0)}
+      at={grip.target + Vector(@held.kind.half_width + 3.0, 0.0)}
       text={readings.pounds(@pounds)}
     />
   </g>

@@ -15,20 +15,20 @@ fn clothesline(mount: part.Mount) -> Rig {
 
 test "a pinned part goes where it's taken, and stays there" {
   var rig = clothesline(:pinned)
-  run(edit rig, 2.0, Hand { part: 3, target: Vector(30.0, 40.0) })
+  run(edit rig, 2.0, Grip { part: 3, target: Vector(30.0, 40.0) })
   run(edit rig, 1.0)
   expect rig.parts[3].position.distance_to(Vector(30.0, 40.0)) < 0.01
 }
 
 test "a hand can't drag a rope longer, apart from its stretch" {
   var rig = clothesline(:pinned)
-  run(edit rig, 2.0, Hand { part: 2, target: Vector(43.0, 20.0) })
+  run(edit rig, 2.0, Grip { part: 2, target: Vector(43.0, 20.0) })
   expect rig.parts[2].position.x.is_near(35.0 + 3000.0 / 15_000.0, 0.01)
 }
 
 test "a hand can't drag a wheel through a rope" {
   var rig = clothesline(:pinned)
-  run(edit rig, 2.0, Hand { part: 3, target: Vector(20.0, 2.0) })
+  run(edit rig, 2.0, Grip { part: 3, target: Vector(20.0, 2.0) })
   expect rig.parts[3].position.y > 16.0
   expect rig.ropes[0].route.wraps.map(wrap => (wrap.wheel, wrap.side)) == [(3, :counterclockwise)]
 }
@@ -39,33 +39,33 @@ test "a hanging pulley waits on its nail until a rope can hold it up" {
   run(edit rig, 1.0)
   expect rig.parts[3].position.y == 30.0
 
-  run(edit rig, 1.0, Hand { part: 3, target: Vector(20.0, 20.0) })
+  run(edit rig, 1.0, Grip { part: 3, target: Vector(20.0, 20.0) })
   expect rig.parts[3].mount == :loose
 }
 
 test "while time is paused, only the part in the hand moves" {
   var rig = clothesline(:pinned)
   bag = rig.add(:sandbag, Vector(10.0, 35.0), :loose)
-  drag_paused(edit rig, Hand { part: 3, target: Vector(30.0, 40.0) })
+  drag_paused(edit rig, Grip { part: 3, target: Vector(30.0, 40.0) })
   expect rig.parts[3].position.distance_to(Vector(30.0, 40.0)) < 0.01
   expect rig.parts[bag].position == Vector(10.0, 35.0)
 }
 
 test "while time is paused, a rope still holds the hand back, and doesn't push it" {
   var rig = clothesline(:pinned)
-  drag_paused(edit rig, Hand { part: 2, target: Vector(43.0, 20.0) })
+  drag_paused(edit rig, Grip { part: 2, target: Vector(43.0, 20.0) })
   expect rig.parts[2].position.x.is_near(35.0 + 3000.0 / 15_000.0, 0.01)
 
-  drag_paused(edit rig, Hand { part: 2, target: Vector(25.0, 20.0) })
+  drag_paused(edit rig, Grip { part: 2, target: Vector(25.0, 20.0) })
   expect rig.parts[2].position.x.is_near(25.0, 0.01) and rig.load(:rope(1)) == 0.0
 }
 
 test "while time is paused, a rope catches a wheel that's dragged into it, and lets it go again" {
   var rig = clothesline(:pinned)
-  drag_paused(edit rig, Hand { part: 3, target: Vector(20.0, 2.0) })
+  drag_paused(edit rig, Grip { part: 3, target: Vector(20.0, 2.0) })
   expect rig.parts[3].position.y > 16.0 and passes(rig.ropes[0]) == [(3, :counterclockwise)]
 
-  drag_paused(edit rig, Hand { part: 3, target: Vector(20.0, 30.0) })
+  drag_paused(edit rig, Grip { part: 3, target: Vector(20.0, 30.0) })
   expect passes(rig.ropes[0]).is_empty()
 }
 
@@ -73,7 +73,7 @@ test "the time to arrive is enough for the lightest part and the heaviest, acros
   var rig = Rig()
   rig.add(:piano, Vector(4.0, each(4.0, 22.0, 40.0)), :pinned)
   rig.parts[1].pounds = each(20, 1500)
-  held = Hand { part: 1, target: Vector(each(4.0, 22.0, 40.0), each(4.0, 16.0, 28.0, 40.0)) }
+  held = Grip { part: 1, target: Vector(each(4.0, 22.0, 40.0), each(4.0, 16.0, 28.0, 40.0)) }
   run(edit rig, F64(held.ticks_to_arrive(rig.parts[1])) * tick, held)
   expect rig.parts[1].position.distance_to(held.target) < 0.01
 }
@@ -84,9 +84,9 @@ test "a pinned part that the hand can lift still gets to where it was dropped, w
   rig.parts[1].pounds = each(20, 1500)
   rig.add_rope(1, Route(), rig.add(:piano, Vector(22.0, 20.0), :loose))
   run(edit rig, 2.0)
-  held = Hand { part: 1, target: Vector(each(12.0, 22.0, 25.0), each(20.0, 30.0, 33.0)) }
+  held = Grip { part: 1, target: Vector(each(12.0, 22.0, 25.0), each(20.0, 30.0, 33.0)) }
   run(edit rig, each(0.0, 0.2), held)
-  let_go = Hand { ..held, stage: :let_go(rig.parts[1].position) }
+  let_go = Grip { ..held, stage: :let_go(rig.parts[1].position) }
   var ticks_left = held.ticks_to_arrive(rig.parts[1])
   while rig.parts[1].position.distance_to(held.target) >= 0.01 {
     expect ticks_left > 0
