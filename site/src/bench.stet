@@ -3,6 +3,7 @@ import widgets/toasts
 import ./rules/alteration { Alteration, Alterations, Gauge, Halt }
 import ./rules/carry { Carry }
 import ./rules/grip { Grip }
+import ./rules/holding { Holding, RopePress }
 import ./rules/hook { Hook }
 import ./rules/lie { Lie }
 import ./rules/loose_end { LooseEnd }
@@ -16,25 +17,11 @@ import ./rules/route { PartId }
 import ./rules/scenes { Scene }
 import ./rules/shaft { Floor }
 import ./rules/solver { tick }
-import ./rules/thread { Thread }
 import ./rules/vector { Vector }
 import ./rules/winch { Lever }
 import ./saving
 import ./shelf
 import ./steps { Run, Steps }
-
-// A part that's `arriving` has been let go, and is being taken the rest of the way to its target. A
-// rope that's `pressed` isn't hooked, nor its knot untied, until it's dragged. If it's only
-// clicked, `next` is selected.
-pub type Holding =
-  | nothing
-  | part(Grip)
-  | arriving(Grip, ticks_left: Int)
-  | rope(Thread)
-  | spring(start: PartId)
-  | pressed(RopeId, knot: RopeEnd?, at: Vector, next: Thing?)
-  | hook(Hook)
-  | end(LooseEnd)
 
 // What's kept of a scene that isn't on show. A paused rig is kept whole, since a save leaves out
 // its tensions and the rest of a haul. So is one whose ropes are changing, since a save can be
@@ -58,22 +45,17 @@ var set_aside = Map<Scene, Aside>()
 // The pull on the hooked rope already has its step for Undo.
 var is_pull_recorded = false
 
-live grip: Grip? = match @holding {
-  :part(held) | :arriving(held, _) => held
-  else => none
-}
-
-live hooked: Hook? = if @holding is :hook(held) { held } else { none }
+live grip = @holding.as_grip()
+live hooked = @holding.as_hook()
 
 // The part that the rope or the spring in the hand is tied to.
 pub live tied_end: PartId? = match @holding {
-  :rope(thread) => thread.start
-  :spring(start) => start
+  :new_rope(thread) => thread.start
+  :new_spring(start) => start
   else => none
 }
 
-// The hand has hold of something that it drops when the press ends.
-pub live is_gripping = @holding is :part(_) | :pressed(..) | :hook(_)
+pub live is_pressing = @holding.is_pressing()
 
 // Time stands still while an end is loose, whatever the scene's own pause.
 pub live has_loose_end = @holding is :end(_)
@@ -192,7 +174,9 @@ pub fn toggle_pause() {
 
 // A loose part that's still arriving gets there before time runs, or the hand would slow it down.
 fn finish_trip() {
-  while @holding is :arriving(held, _) and @rig.parts[held.part].mount == :loose { advance(1) }
+  while @holding is :part(held) and held.is_let_go() and @rig.parts[held.part].mount == :loose {
+    advance(1)
+  }
 }
 
 pub fn select(thing: Thing?) {
@@ -202,7 +186,7 @@ pub fn select(thing: Thing?) {
 
 pub fn grab(id: PartId) {
   Part { position, velocity, .. } = @rig.parts[id]
-  @holding = :part(Grip { part: id, target: position, stage: :pressed })
+  @holding = :part(Grip { part: id, target: position, stage: :touched })
   @carrying = Carry { taken_from: position, speed: velocity }
 }
 
@@ -211,19 +195,24 @@ pub fn pull(id: PartId, target: Vector) {
   @holding = :part(Grip { part: id, target: @rig.parts[id].kind.kept_inside(target) })
 }
 
-// A loose part flies on from where it is. Any other would stop short of where it was dropped.
 pub fn let_go() {
-  if copy @holding is :pressed(_, _, _, some(next)) { select(next) }
-  if @holding is :pressed(..) | :hook(_) { return empty_hand() }
-  :part(held) = @holding else return
-  part = copy @rig.parts[held.part]
-  flies_on = part.mount == :loose and not @is_paused
-  if flies_on or not held.carries(part) or has_arrived(held) { return empty_hand() }
-  @holding = :arriving(Grip { ..held, stage: :let_go(part.position) }, held.ticks_to_arrive(part))
+  match copy @holding {
+    :part(held) => if not held.is_let_go() { drop(held) }
+    :rope_press(press) => {
+      if press.click_selects is some(next) { select(next) }
+      empty_hand()
+    }
+    :hook(_) => empty_hand()
+    else => {}
+  }
 }
 
-fn has_arrived(held: Grip) -> Bool {
-  @rig.parts[held.part].position.distance_to(held.target) < 0.01
+// A loose part flies on from where it is. Any other would stop short of where it was dropped.
+fn drop(held: Grip) {
+  part = copy @rig.parts[held.part]
+  flies_on = part.mount == :loose and not @is_paused
+  if flies_on or not held.carries(part) or held.has_arrived(part) { return empty_hand() }
+  @holding = :part(held.let_go(part))
 }
 
 pub fn empty_hand() {
@@ -233,9 +222,7 @@ pub fn empty_hand() {
   saving.save_work()
 }
 
-pub fn press_rope(id: RopeId, knot: RopeEnd?, point: Vector, next: Thing?) {
-  @holding = :pressed(id, knot, point, next)
-}
+pub fn press_rope(press: RopePress) { @holding = :rope_press(press) }
 
 pub fn hook_rope(id: RopeId, near: Vector) {
   select(:rope(id))
@@ -269,8 +256,8 @@ pub fn change_kind(id: PartId, kind: Kind) {
   if @grip?.part == id { empty_hand() }
 }
 
-pub fn start_rope(id: PartId) { @holding = :rope(@rig.start_thread(id)) }
-pub fn start_spring(id: PartId) { @holding = :spring(id) }
+pub fn start_rope(id: PartId) { @holding = :new_rope(@rig.start_thread(id)) }
+pub fn start_spring(id: PartId) { @holding = :new_spring(id) }
 
 pub fn untie(id: RopeId, end: RopeEnd) {
   select(:rope(id))
@@ -280,13 +267,13 @@ pub fn untie(id: RopeId, end: RopeEnd) {
 pub fn lead_rope(point: Vector) {
   if edit @holding is :hook(held) { held.aim(point, @rig.parts) }
   if edit @holding is :end(loose) { loose.thread.lead(point, @rig.parts) }
-  if edit @holding is :rope(thread) { thread.lead(point, @rig.parts) }
+  if edit @holding is :new_rope(thread) { thread.lead(point, @rig.parts) }
 }
 
 pub fn tie_off(id: PartId) {
   match copy @holding {
-    :rope(thread) => change(it => @selection = :rope(it.tie_off(thread, id)))
-    :spring(start) => change(it => @selection = :spring(it.add_spring(start, id)))
+    :new_rope(thread) => change(it => @selection = :rope(it.tie_off(thread, id)))
+    :new_spring(start) => change(it => @selection = :spring(it.add_spring(start, id)))
     :end(loose) => retie(loose, id)
     else => return
   }
@@ -407,7 +394,7 @@ fn advance(ticks: Int) {
       }
 
       alteration.carry_out(edit @alterations, edit @rig)
-      if edit @holding is :rope(thread) { thread.catch_up(@rig.parts) }
+      if edit @holding is :new_rope(thread) { thread.catch_up(@rig.parts) }
     }
   } else if gripped is some(held) {
     for _ in 0..ticks { @carrying.step(edit @rig, held) }
@@ -415,13 +402,7 @@ fn advance(ticks: Int) {
     for _ in 0..ticks { held.step_paused(@rig) }
   }
 
-  if @holding is :arriving(held, ticks_left) {
-    if has_arrived(held) or ticks_left <= 0 {
-      empty_hand()
-    } else {
-      @holding = :arriving(held, ticks_left - ticks)
-    }
-  }
-
+  if @holding is :part(held) and held.is_over(@rig.parts[held.part]) { empty_hand() }
+  if edit @holding is :part(held) { held.count_down(ticks) }
   saving.save_finished_work()
 }

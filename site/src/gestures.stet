@@ -2,8 +2,9 @@
 import widgets/toasts
 import ./bench
 import ./rules/grip { Grip }
+import ./rules/holding { RopePress }
 import ./rules/part { Kind }
-import ./rules/picking
+import ./rules/picking { Thing }
 import ./rules/rig { Refusal }
 import ./rules/rope { RopeEnd, RopeId }
 import ./rules/route { PartId }
@@ -18,7 +19,7 @@ pub var tool = Tool.hand
 var pressed_by: Int? = none
 
 // The keyboard has no button to release, so its press also ends if what it holds is taken away.
-live followed: Int? = if @pressed_by == keyboard and not bench.is_gripping {
+live followed: Int? = if @pressed_by == keyboard and not bench.is_pressing {
   none
 } else {
   @pressed_by
@@ -59,8 +60,8 @@ const edge = 2.0
 const reach = 2.0
 
 pub live hint: Text = match bench.holding {
-  :rope(_) => "Lead it round the wheels, and click a part to tie it off. To give up, choose Hand or press Escape."
-  :spring(_) => "Click another part to hook it on. To give up, choose Hand or press Escape."
+  :new_rope(_) => "Lead it round the wheels, and click a part to tie it off. To give up, choose Hand or press Escape."
+  :new_spring(_) => "Click another part to hook it on. To give up, choose Hand or press Escape."
   :end(_) if @errand == :on_the_way => "Time stands still. Go to the loose end to pick it up, or click where it should go. To give up, press Escape."
   :end(_) => "Time stands still. Lead the end round the wheels, and click a part to tie it. To give up, choose Hand or press Escape."
   else => @tool.hint
@@ -89,12 +90,15 @@ pub fn move(pointer: Int, point: Vector) {
   has_moved = @cursor != point  // A change of pressure is reported as a move too.
   aim(point)
   @is_cursor_keyed = pointer == keyboard
-  if has_moved and bench.holding is :part(grip) and not is_slip(grip, point + @offset) {
+  if has_moved and bench.holding is :part(grip) and is_drag(grip, point + @offset) {
     bench.pull(grip.part, point + @offset)
   }
 
-  if copy bench.holding is :pressed(id, knot, at, _) and point.distance_to(at) > click_slop {
-    if knot is some(end) { bench.untie(id, end) } else { bench.hook_rope(id, at) }
+  if copy bench.holding is :rope_press(held) and point.distance_to(held.at) > click_slop {
+    match held.knot {
+      some(end) => bench.untie(held.rope, end)
+      none => bench.hook_rope(held.rope, held.at)
+    }
 
     // With an end loose, the keyboard's next Enter is a click, which may tie it.
     if pointer == keyboard and bench.has_loose_end { @pressed_by = none }
@@ -105,8 +109,9 @@ pub fn move(pointer: Int, point: Vector) {
 }
 
 // A loose part follows the least move, but it takes a real drag to shift one that's pinned.
-fn is_slip(grip: Grip, target: Vector) -> Bool {
-  not grip.carries(bench.rig.parts[grip.part]) and target.distance_to(grip.target) <= click_slop
+fn is_drag(grip: Grip, target: Vector) -> Bool {
+  if grip.is_let_go() { return false }
+  grip.carries(bench.rig.parts[grip.part]) or target.distance_to(grip.target) > click_slop
 }
 
 fn fetch_end(point: Vector) {
@@ -156,7 +161,7 @@ pub fn enter() {
   point = copy @cursor else return
   if @followed == keyboard { return release(keyboard, point) }
   press(keyboard, point)
-  if not bench.is_gripping { release(keyboard, point) }
+  if not bench.is_pressing { release(keyboard, point) }
 }
 
 // The keyboard's pointer is on the spring that's selected.
@@ -206,25 +211,28 @@ fn is_another(pointer: Int) -> Bool { @followed is some(first) and first != poin
 fn grab(pointer: Int, point: Vector) {
   lines = picking.lines_at(bench.rig, point)
   next = picking.next_of(lines, bench.selection)
-  if bench.selection is some(:rope(id))
-      and picking.knot_at(bench.rig, bench.rig.rope(id), point) is some(end) {
-    return bench.press_rope(id, end, point, next)
-  }
-
-  // A press may be the start of a pull on the selected rope, so the next line waits for a click.
-  // Enter goes on at once, since it isn't let go by itself.
-  if next is not none
-      and pointer != keyboard
-      and picking.rope_of(lines, bench.selection) is some(id) {
-    return bench.press_rope(id, none, point, next)
-  }
+  if press_that_waits(pointer, point, lines, next) is some(held) { return bench.press_rope(held) }
 
   thing = if next is none { picking.thing_at(bench.rig, point) } else { next }
   bench.select(thing)
-  if picking.rope_of(lines, thing) is some(id) { return bench.press_rope(id, none, point, none) }
-  some(:part(id)) = thing else return
-  @offset = bench.rig.parts[id].position - point
-  bench.grab(id)
+  if picking.rope_of(lines, thing) is some(rope) {
+    bench.press_rope(RopePress { rope, at: point })
+  } else if thing is some(:part(id)) {
+    @offset = bench.rig.parts[id].position - point
+    bench.grab(id)
+  }
+}
+
+// A press on what's selected may be the start of a drag, so the `next` line waits for a click.
+fn press_that_waits(pointer: Int, at: Vector, lines: [Thing], next: Thing?) -> RopePress? {
+  if bench.selection is some(:rope(rope))
+      and picking.knot_at(bench.rig, bench.rig.rope(rope), at) is some(knot) {
+    return RopePress { rope, at, knot, click_selects: next }
+  }
+
+  // Except on a knot, Enter goes on at once, since it isn't let go by itself.
+  if next is none or pointer == keyboard { return none }
+  RopePress { rope: try picking.rope_of(lines, bench.selection), at, click_selects: next }
 }
 
 fn tie_on(point: Vector) {

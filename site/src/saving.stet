@@ -30,7 +30,7 @@ pub fn save_finished_work() {
 }
 
 fn is_being_worked() -> Bool {
-  bench.holding is :part(_) | :arriving(..) | :hook(_)
+  bench.holding is :part(_) | :hook(_)
     or not bench.alterations.is_empty()
     or bench.rig.ropes.any(rope => rope.winch.lever != :hold)
 }

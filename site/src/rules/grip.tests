@@ -86,7 +86,7 @@ test "a pinned part that the hand can lift still gets to where it was dropped, w
   run(edit rig, 2.0)
   held = Grip { part: 1, target: Vector(each(12.0, 22.0, 25.0), each(20.0, 30.0, 33.0)) }
   run(edit rig, each(0.0, 0.2), held)
-  let_go = Grip { ..held, stage: :let_go(rig.parts[1].position) }
+  let_go = held.let_go(rig.parts[1])
   var ticks_left = held.ticks_to_arrive(rig.parts[1])
   while rig.parts[1].position.distance_to(held.target) >= 0.01 {
     expect ticks_left > 0

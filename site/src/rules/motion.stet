@@ -155,9 +155,9 @@ spec fn pin_holds(id: PartId, was: Part, now: Part, grip: Grip?) -> Bool {
 // Once it's let go, it stays within 3 inches of the box between that place and its target.
 spec fn may_take(grip: Grip?, id: PartId, to: Vector) -> Bool {
   grip is some(held) and held.part == id and match held.stage {
-    :pressed => false
+    :touched => false
     :dragged => true
-    :let_go(at) => min(at.x, held.target.x) - 0.25 <= to.x <= max(at.x, held.target.x) + 0.25
+    :let_go(at, _) => min(at.x, held.target.x) - 0.25 <= to.x <= max(at.x, held.target.x) + 0.25
       and min(at.y, held.target.y) - 0.25 <= to.y <= max(at.y, held.target.y) + 0.25
   }
 }

@@ -24,19 +24,21 @@ pub view Overlay() {
     <Meters/>
     if bench.is_paused { <Tag at={Vector(-3.0, 43.5)} text="Paused"/> }
     if bench.selection is some(:part(id)) { <Halo part={bench.rig.parts[id]}/> }
-    if bench.holding is :part(grip) { <Effort grip={grip}/> }
+    if bench.holding is :part(grip) and not grip.is_let_go() { <Effort grip={grip}/> }
     if gestures.cursor is some(point) {
       <Ghost near={point}/>
       if gestures.is_cursor_keyed {
         <circle class="tip" transform={picture.moved_to(point)} r="4"/>
       }
-      if bench.holding is :spring(start) { <Coil from={bench.rig.parts[start].eye()} to={point}/> }
+      if bench.holding is :new_spring(start) {
+        <Coil from={bench.rig.parts[start].eye()} to={point}/>
+      }
       is_tying = gestures.tool is :rope | :spring or bench.has_loose_end
       if is_tying and picking.part_at(bench.rig, point) is some(id) {
         <Halo part={bench.rig.parts[id]}/>
       }
     }
-    if bench.holding is :rope(thread) { <Threading thread={thread}/> }
+    if bench.holding is :new_rope(thread) { <Threading thread={thread}/> }
     for rope in bench.rig.ropes {
       if bench.selection != :rope(rope.id) { continue }
       <Highlight lie={bench.lie_of(rope)}/>

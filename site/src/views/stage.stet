@@ -12,7 +12,7 @@ import ./picture
 import ./rigging { RopeLine, SpringLine }
 
 pub view Stage() {
-  live cursor_style: Literal = if bench.is_gripping {
+  live cursor_style: Literal = if bench.is_pressing {
     "grabbing"
   } else if gestures.tool != :hand or bench.has_loose_end {
     "aiming"
