@@ -16,7 +16,8 @@ import ./rules/rope { Rope, RopeEnd, RopeId }
 import ./rules/route { PartId }
 import ./rules/scenes { Scene }
 import ./rules/shaft { Floor }
-import ./rules/solver { tick }
+import ./rules/solver
+import ./rules/tick
 import ./rules/vector { Vector }
 import ./rules/winch { Lever }
 import ./saving
@@ -375,28 +376,19 @@ task keep_time {
     // A hidden tab gets no frames, so a long gap counts as a short one.
     seconds_owed += min(now - last_frame, 50.0) / 1000.0
     last_frame = now
-    ticks = (seconds_owed / tick).floor().to_int_clamped()
-    seconds_owed -= F64(ticks) * tick
+    ticks = (seconds_owed / solver.tick).floor().to_int_clamped()
+    seconds_owed -= F64(ticks) * solver.tick
     advance(ticks)
   }
 }
 
 fn advance(ticks: Int) {
   if @has_loose_end { return }
-  gripped = copy @grip
   if not @is_paused {
     for _ in 0..ticks {
-      for (id, halt) in alteration.plan(edit @alterations, @rig, @hooked) { report(id, halt) }
-      if edit @holding is :hook(held) {
-        held.step(edit @rig, @alterations)
-      } else {
-        motion.step(edit @rig, gripped, @alterations)
-      }
-
-      alteration.carry_out(edit @alterations, edit @rig)
-      if edit @holding is :new_rope(thread) { thread.catch_up(@rig.parts) }
+      for (id, halt) in tick.run(edit @rig, edit @holding, edit @alterations) { report(id, halt) }
     }
-  } else if gripped is some(held) {
+  } else if copy @grip is some(held) {
     for _ in 0..ticks { @carrying.step(edit @rig, held) }
   } else if edit @holding is :hook(held) {
     for _ in 0..ticks { held.step_paused(@rig) }

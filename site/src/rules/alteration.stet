@@ -105,34 +105,3 @@ pub fn Alteration.advance(edit self, gauge: Gauge) -> Halt? {
 fn pace_to_stop_in(mils: Int) -> Int {
   ((4.0 * F64(mils) + 1.0).sqrt() - 1.0).floor().to_int_clamped(0, top_pace)
 }
-
-// Decides how much each rope gains in the coming tick, and returns the changes that end short.
-pub fn plan(edit alterations: Alterations, rig: Rig, hook: Hook? = none) -> List<(RopeId, Halt)> {
-  var halts = List<(RopeId, Halt)>()
-  for id, edit alteration in alterations {
-    if alteration.advance(Gauge(rig, id, hook)) is some(halt) { halts.push((id, halt)) }
-  }
-
-  halts
-}
-
-// This comes after the tick, once the loads have followed. If it came first, a light load's rope
-// would be slack as each tick began, and the load would go down in jerks.
-pub fn carry_out(edit alterations: Alterations, edit rig: Rig) {
-  claim rig.ropes.size == old rig.ropes.size
-  claim every i, was in old rig.ropes {
-    gained = (old alterations).get(was.id)?.speed else 0
-    rig.ropes[i].stock.length == was.stock.length + gained
-  }
-
-  for id, alteration in alterations {
-    invariant every i, was in old rig.ropes {
-      gained = if _rest.has(was.id) { 0 } else { alterations.get(was.id)?.speed else 0 }
-      rig.ropes[i].id == was.id and rig.ropes[i].stock.length == was.stock.length + gained
-    }
-
-    rig.resize(id, alteration.speed)
-  }
-
-  alterations.retain((_, alteration) => not alteration.is_done())
-}

@@ -1,7 +1,8 @@
 import ./helpers { run }
-import ./motion
+import ./holding { Holding }
 import ./part { Kind, Pounds }
 import ./route { Route }
+import ./tick
 import ./vector { Vector }
 
 const foot = 12_000
@@ -29,13 +30,11 @@ data Outcome { halts: List<Halt> = [], tensions: List<F64> = [] }
 
 // Each press adds so many mils to rope 1, and is followed by so many ticks.
 fn press(edit rig: Rig, presses: [(Int, Int)]) -> Outcome {
-  var alterations = Alterations(), outcome = Outcome {}
+  var holding = Holding.nothing, alterations = Alterations(), outcome = Outcome {}
   for (mils, ticks) in presses {
     alterations.get_or_insert(1, Alteration {}).left += mils
     for _ in 0..ticks {
-      outcome.halts.append(plan(edit alterations, rig).map(entry => entry.1))
-      motion.step(edit rig, alterations: alterations)
-      carry_out(edit alterations, edit rig)
+      outcome.halts.append(tick.run(edit rig, edit holding, edit alterations).map(entry => entry.1))
       outcome.tensions.push(rig.load(:rope(1)))
     }
   }

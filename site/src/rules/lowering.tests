@@ -1,12 +1,14 @@
 // Whatever lets a hanging load down, and through whatever tackle, it has to go smoothly.
 import ./alteration { Alteration, Alterations }
 import ./helpers { block_and_tackle, hanging_bag, run }
+import ./holding { Holding }
 import ./motion
 import ./part { Pounds }
 import ./rig { Rig }
 import ./route { Route }
 import ./solver { ticks_per_second }
 import ./stock { mils_per_foot }
+import ./tick
 import ./vector { Vector }
 
 type Laps = Int where 0 <= it <= 40
@@ -34,7 +36,7 @@ fn Hoist.rig(self) -> Rig {
 type Means = winch | length_buttons
 
 fn expect_steady_descent(hoist: Hoist, means: Means) {
-  var rig = hoist.rig(), alterations = Alterations()
+  var rig = hoist.rig(), holding = Holding.nothing, alterations = Alterations()
   match means {
     :winch => rig.set_lever(1, :pay_out)
     :length_buttons => alterations[1] = Alteration { left: 50 * mils_per_foot }
@@ -44,9 +46,7 @@ fn expect_steady_descent(hoist: Hoist, means: Means) {
   speed = 6.0 / hoist.lines()
   pull = hoist.pull_at_rest() * (1.0 - 0.35 * speed / 32.2)
   for elapsed in 0..5 * ticks_per_second {
-    _ = alteration.plan(edit alterations, rig)
-    motion.step(edit rig, alterations: alterations)
-    alteration.carry_out(edit alterations, edit rig)
+    _ = tick.run(edit rig, edit holding, edit alterations)
     expect rig.ropes.all(rope => rope.stretch(rope.course(rig.parts)) > 0.0)
     expect rig.load(:rope(1)).is_near(pull, pull * 0.6)
     if elapsed < 4 * ticks_per_second { continue }
