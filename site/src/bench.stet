@@ -7,7 +7,6 @@ import ./rules/holding { Holding, RopePress }
 import ./rules/hook { Hook }
 import ./rules/lie { Lie }
 import ./rules/loose_end { LooseEnd }
-import ./rules/motion
 import ./rules/part { Kind, Mount, Part, Pounds }
 import ./rules/picking { Thing }
 import ./rules/readings
@@ -47,7 +46,7 @@ var set_aside = Map<Scene, Aside>()
 var is_pull_recorded = false
 
 live grip = @holding.as_grip()
-live hooked = @holding.as_hook()
+live hooked: Hook? = @holding.as_hook()
 
 // The part that the rope or the spring in the hand is tied to.
 pub live tied_end: PartId? = match @holding {

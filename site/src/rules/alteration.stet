@@ -33,7 +33,7 @@ pub type Alterations = Map<RopeId, Alteration>
 // What a change has to go by. Its lengths are in mils.
 pub data Gauge { length: Int, slack: Int, tension: F64 }
 
-pub fn Gauge.new(rig: Rig, id: RopeId, hook: Hook?) -> Gauge {
+pub fn Gauge.new(rig: Rig, id: RopeId, hook: read Hook?) -> Gauge {
   rope = rig.rope(id)
   slack = rope.stock.out - stock.to_mils(course_of(rope, rig.parts, hook).length)
   Gauge { length: rope.stock.length, slack, tension: rig.load(:rope(id)) }

@@ -25,7 +25,7 @@ pub fn Holding.as_grip(self) -> Grip? {
   if self is :part(grip) { grip } else { none }
 }
 
-pub fn Holding.as_hook(self) -> Hook? {
+pub fn Holding.as_hook(self) -> read Hook? {
   if self is :hook(hook) { hook } else { none }
 }
 

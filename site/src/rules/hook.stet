@@ -111,7 +111,7 @@ fn Hook.stops(self, rope: Rope) -> List<PartId> {
 }
 
 // These two give a rope's course and its stops, whether or not it's the one that's hooked.
-pub fn course_of(rope: Rope, parts: Parts, hook: Hook?) -> Course {
+pub fn course_of(rope: Rope, parts: Parts, hook: read Hook?) -> Course {
   if hook is some(held) and held.rope == rope.id {
     held.course(rope, parts)
   } else {
@@ -119,7 +119,7 @@ pub fn course_of(rope: Rope, parts: Parts, hook: Hook?) -> Course {
   }
 }
 
-pub fn stops_of(rope: Rope, hook: Hook?) -> List<PartId> {
+pub fn stops_of(rope: Rope, hook: read Hook?) -> List<PartId> {
   if hook is some(held) and held.rope == rope.id { held.stops(rope) } else { rope.stops() }
 }
 

@@ -1,16 +1,14 @@
 // Moves everything in the shaft on by one tick.
 import ./alteration { Alterations }
+import ./balance { Conditions, Source, only_pulls, ropes_only_pull }
 import ./forces { Surface }
 import ./grip { Grip }
 import ./hook { Hook, course_of, hook_id, stops_of }
-import ./muscle { Axis }
 import ./operator { Ride }
 import ./part { Part, Parts, groove_radius, nothing_moves }
 import ./rig { Rig, SpringId, keeps_ropes }
-import ./rope { Rope, RopeId }
 import ./route { PartId }
 import ./solver { Body, Force, keeps_fixed, tick }
-import ./stock
 import ./vector { Vector }
 
 pub const gravity = 32.2
@@ -21,53 +19,14 @@ pub const drag = Vector(1.2, 0.35)
 // At this speed a part moves a fifth of a wheel's radius in a tick, so no wheel can jump a rope.
 pub const top_speed = 60.0
 
-pub type Source =
-  | rope(RopeId)
-  | spring(SpringId)
-  | push(PartId, Surface)
-  | rub(PartId, Surface)
-  | hand(Axis)
-
-// The forces of one tick, and where each comes from.
-type Balance { sources: List<Source> = [], forces: List<Force> = [] }
-  claim @sources.size == @forces.size
-
-fn Balance.add(edit self, source: Source, take force: Force) {
-  @sources.push(source)
-  @forces.push(force)
-}
-
-// The first `count` ropes each have a force here, and no force lets a rope push or pull while
-// slack.
-spec fn Balance.lists_ropes(self, rig: Rig, hook: Hook?, is_paused: Bool, count: Int) -> Bool {
-  every i, rope in rig.ropes {
-    (i >= count or @sources.has(:rope(rope.id))) and every at, force in @forces {
-      if @sources[at] == :rope(rope.id) {
-        force.range is :idle
-          or (force.range is :one_way
-            and is_stretched(rope, least_out(rope, is_paused), rig.parts, hook))
-      }
-    }
-  }
-}
-
-// Its course needs more than `out` mils.
-spec fn is_stretched(rope: Rope, out: Int, parts: Parts, hook: Hook?) -> Bool {
-  course_of(rope, parts, hook).length > stock.to_feet(out)
-}
-
-// What was out before its winch turned or what's out now, whichever is less.
-spec fn least_out(rope: Rope, is_paused: Bool) -> Int {
-  if is_paused { rope.stock.out } else { rope.stock.out + min(rope.winch.speed, 0) }
-}
-
-// The alterations only say how much each rope is about to gain. If there's a hook, this returns
+// The motion of one running tick, which `tick.run` calls. The winches turn, the forces give each
+// body its velocity, the parts move, and the ropes follow them. If there's a hook, this returns
 // the velocity that it should move at.
 pub fn step(
   edit rig: Rig,
   grip: Grip? = none,
   alterations: Alterations = Alterations(),
-  hook: Hook? = none,
+  hook: read Hook? = none,
 ) -> ignorable Vector {
   claim keeps_ropes(old rig.ropes, rig.ropes)
   claim nothing_jumps(old rig.parts, rig.parts)
@@ -93,7 +52,8 @@ pub fn step(
   }
 
   if hook is some(held) { bodies[hook_id] = held.body() }
-  rig.loads = balance_with_grip(rig, grip, hook, alterations, edit bodies)
+  conditions = Conditions { hook, alterations, is_paused: false }
+  rig.loads = settle_with_grip(rig, grip, conditions, edit bodies)
   spec unmoved = rig.parts
   for id, edit part in rig.parts {
     invariant every at, was in unmoved {
@@ -120,7 +80,8 @@ pub fn step_paused(edit rig: Rig, grip: Grip) {
   }
 
   var bodies = List.filled(hook_id + 1, Body {})
-  rig.loads = balance_with_grip(rig, grip, none, Alterations(), edit bodies, is_paused: true)
+  conditions = Conditions { hook: none, alterations: Alterations(), is_paused: true }
+  rig.loads = settle_with_grip(rig, grip, conditions, edit bodies)
   move(edit rig.parts[grip.part], bodies[grip.part].velocity)
   rig.follow_ropes()
 }
@@ -162,32 +123,14 @@ spec fn may_take(grip: Grip?, id: PartId, to: Vector) -> Bool {
   }
 }
 
-// The rope has been given a tension, which isn't a push, and is nothing at all if it has slack.
-spec fn only_pulls(
-  rope: Rope,
-  out: Int,
-  parts: Parts,
-  hook: Hook?,
-  loads: Map<Source, F64>,
-) -> Bool {
-  loads.get(:rope(rope.id)) is some(pounds)
-    and pounds >= 0.0
-    and (is_stretched(rope, out, parts, hook) or pounds == 0.0)
-}
-
 // Sets the part in the hand free to move, unless its pin is to hold it for this tick.
-fn balance_with_grip(
+fn settle_with_grip(
   rig: Rig,
   grip: Grip?,
-  hook: Hook?,
-  alterations: Alterations,
+  conditions: Conditions,
   edit bodies: List<Body>,
-  is_paused: Bool = false,
 ) -> Map<Source, F64> {
-  claim every rope in rig.ropes {
-    only_pulls(rope, least_out(rope, is_paused), rig.parts, hook, result)
-  }
-
+  claim ropes_only_pull(rig, conditions, result)
   claim bodies.size == old bodies.size and every id, was in old bodies {
     if was.is_fixed() and rig.parts.get(id) is some(part) and part.mount != :loose {
       bodies[id].is_fixed() or may_take(grip, id, next_position(part, bodies[id].velocity))
@@ -198,100 +141,19 @@ fn balance_with_grip(
     part = rig.parts[held.part]
     var freed = copy bodies
     freed[held.part] = in_free_fall(part)
-    loads = balance_forces(rig, held, hook, alterations, edit freed, is_paused)
+    loads = balance.settle(rig, held, conditions, edit freed)
     if held.allows(part, next_position(part, freed[held.part].velocity)) {
       bodies = freed
       return loads
     }
   }
 
-  balance_forces(rig, none, hook, alterations, edit bodies, is_paused)
-}
-
-fn balance_forces(
-  rig: Rig,
-  grip: Grip?,
-  hook: Hook?,
-  alterations: Alterations,
-  edit bodies: [Body],
-  is_paused: Bool,
-) -> Map<Source, F64> {
-  claim keeps_fixed(old bodies, bodies)
-  claim every rope in rig.ropes {
-    only_pulls(rope, least_out(rope, is_paused), rig.parts, hook, result)
-  }
-
-  var balance = Balance {}
-  if grip is some(held) {
-    for axis in Axis.all {
-      invariant balance.lists_ropes(rig, hook, is_paused, 0)
-
-      balance.add(:hand(axis), held.force(rig.parts[held.part], axis))
-    }
-  } else if hook is some(held) {
-    for axis in Axis.all {
-      invariant balance.lists_ropes(rig, hook, is_paused, 0)
-
-      balance.add(:hand(axis), held.force(axis, rig.parts))
-    }
-  }
-
-  for i, rope in rig.ropes {
-    invariant balance.lists_ropes(rig, hook, is_paused, i)
-
-    // A paused winch keeps its speed for later, but takes nothing in.
-    hauled = if is_paused { 0 } else { rope.winch.speed }
-    spliced = alterations.get(rope.id)?.speed else 0
-    course = course_of(rope, rig.parts, hook)
-    balance.add(:rope(rope.id), forces.of_rope(rope, course, stops_of(rope, hook), hauled, spliced))
-  }
-
-  for spring in rig.springs {
-    invariant balance.lists_ropes(rig, hook, is_paused, rig.ropes.size)
-
-    balance.add(:spring(spring.id), forces.of_spring(spring, rig.parts))
-  }
-
-  balance.add_contacts(rig, bodies)
-  balance.settle(rig, edit bodies)
+  balance.settle(rig, none, conditions, edit bodies)
 }
 
 fn in_free_fall(part: Part) -> Body {
   slowing = Vector(part.velocity.x * drag.x, part.velocity.y * drag.y + gravity)
   Body { velocity: part.velocity - slowing * tick, mobility: gravity / F64(part.pounds) }
-}
-
-fn Balance.add_contacts(edit self, rig: Rig, bodies: [Body]) {
-  claim every hook: Hook?, is_paused: Bool {
-    if (old self).lists_ropes(rig, hook, is_paused, rig.ropes.size) {
-      @lists_ropes(rig, hook, is_paused, rig.ropes.size)
-    }
-  }
-
-  for contact in forces.contacts(rig.parts) {
-    can_move = bodies[contact.part].mobility > 0.0
-      or (contact.surface is :part(other) and bodies[other].mobility > 0.0)
-    if not can_move { continue }
-    push = Source.push(contact.part, contact.surface)
-    @add(:rub(contact.part, contact.surface), contact.rub(rig.load(push)))
-    @add(push, contact.push())
-  }
-}
-
-// Forces change little from one tick to the next, so each starts from what it last was.
-fn Balance.settle(edit self, rig: Rig, edit bodies: [Body]) -> Map<Source, F64> {
-  claim keeps_fixed(old bodies, bodies)
-  claim every source in old @sources { result.has(source) }
-  claim every source, pounds in result {
-    any i, force in old @forces { (old @sources)[i] == source and force.range.allows(pounds) }
-  }
-
-  for i, source in @sources { @forces[i].exert(rig.load(source), edit bodies) }
-  solver.solve(edit @forces, edit bodies)
-
-  var loads = Map<Source, F64>()
-  for i, source in @sources { loads[source] = @forces[i].pounds }
-  loads
 }
 
 fn move(edit part: Part, velocity: Vector) {
@@ -315,7 +177,7 @@ fn next_position(part: Part, velocity: Vector) -> Vector {
 }
 
 // A new hanging pulley comes off its nail once a rope or a spring is placed to hold it up.
-fn take_off_nails(edit rig: Rig, hook: Hook?) {
+fn take_off_nails(edit rig: Rig, hook: read Hook?) {
   claim nothing_moves(old rig.parts, rig.parts)
 
   if rig.parts.all((_, part) => part.mount != :waiting) { return }

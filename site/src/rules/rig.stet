@@ -1,8 +1,8 @@
 // Everything that's in the shaft, and the ways to add to it and take from it.
 import json { Json }
+import ./balance { Source }
 import ./landing { Landing }
 import ./loose_end { LooseEnd }
-import ./motion { Source }
 import ./part { Kind, Mount, Part, Parts, nothing_moves }
 import ./rope { Rope, RopeId }
 import ./route { PartId, Route }

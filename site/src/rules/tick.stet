@@ -6,7 +6,8 @@ import ./motion
 import ./rig { Rig }
 import ./rope { RopeId }
 
-// Moves the rig, the hand and the changes of length on together. Returns the changes that end short.
+// Moves the rig, the hand and the changes of length on together. Returns the changes that end
+// short.
 pub fn run(
   edit rig: Rig,
   edit holding: Holding,
@@ -25,7 +26,7 @@ pub fn run(
 }
 
 // Decides how much each rope gains in the coming tick, and returns the changes that end short.
-fn plan(edit alterations: Alterations, rig: Rig, hook: Hook?) -> List<(RopeId, Halt)> {
+fn plan(edit alterations: Alterations, rig: Rig, hook: read Hook?) -> List<(RopeId, Halt)> {
   var halts = List<(RopeId, Halt)>()
   for id, edit alteration in alterations {
     if alteration.advance(Gauge(rig, id, hook)) is some(halt) { halts.push((id, halt)) }
