@@ -7,6 +7,7 @@ import ./commands
 import ./gestures
 import ./rules/scenes { Scene }
 import ./steps
+import ./switcher
 import ./views/inspector { Inspector }
 import ./views/ropes { Ropes }
 import ./views/stage { Stage }
@@ -21,8 +22,8 @@ view Page() {
         id="scenes"
         aria-label="Rigs"
         items={Scene.all}
-        selected={bench.scene}
-        on.select={bench.open(value)}
+        selected={switcher.scene}
+        on.select={switcher.open(value)}
       >
         view label(scene) { {scene.title} }
       </tabs.Tabs>
@@ -32,7 +33,7 @@ view Page() {
         <Tray/>
         <div class="stage"><Stage/><p class="hint" role="status">{gestures.hint}</p></div>
         <div class="intro">
-          <p class="invitation">{scenes.invitation(bench.scene)}</p>
+          <p class="invitation">{scenes.invitation(switcher.scene)}</p>
           <Transport/>
           <Winches/>
         </div>

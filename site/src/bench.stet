@@ -1,5 +1,6 @@
 // The rig that's on show, the changes that can be made to it, and the clock that moves it.
 import widgets/toasts
+import ./lengths
 import ./rules/alteration { Alteration, Alterations, Gauge, Halt }
 import ./rules/carry { Carry }
 import ./rules/grip { Grip }
@@ -13,34 +14,21 @@ import ./rules/readings
 import ./rules/rig { Rig, SpringId, Stiffness }
 import ./rules/rope { Rope, RopeEnd, RopeId }
 import ./rules/route { PartId }
-import ./rules/scenes { Scene }
 import ./rules/shaft { Floor }
 import ./rules/solver
 import ./rules/tick
 import ./rules/vector { Vector }
-import ./rules/winch { Lever }
 import ./saving
 import ./shelf
 import ./steps { Run, Steps }
+import ./switcher { first_scene }
 
-// What's kept of a scene that isn't on show. A paused rig is kept whole, since a save leaves out
-// its tensions and the rest of a haul. So is one whose ropes are changing, since a save can be
-// lost.
-data Aside {
-  history: Steps = steps.empty_history(),
-  rig: Rig? = none,
-  was_paused: Bool = false,
-  alterations: Alterations = Alterations(),
-}
-
-pub var scene = Scene.three_cars
-pub var rig = shelf.take_down(:three_cars)
-pub var is_paused = shelf.is_paused(:three_cars)
+pub var rig = shelf.take_down(first_scene)
+pub var is_paused = shelf.is_paused(first_scene)
 pub var holding = Holding.nothing
 pub var alterations = Alterations()
 pub var selection: Thing? = none
 var carrying = Carry {}
-var set_aside = Map<Scene, Aside>()
 
 // The pull on the hooked rope already has its step for Undo.
 var is_pull_recorded = false
@@ -89,46 +77,8 @@ pub fn state_of(rope: Rope) -> Text {
   }
 }
 
-pub fn open(chosen: Scene) {
-  if chosen == @scene { return }
-  empty_hand()
-  release_levers()
-  aside = @set_aside.swap_remove(chosen) else Aside {}
-  @set_aside[@scene] = Aside {
-    history: steps.swap_history(aside.history),
-    rig: if @is_paused or not @alterations.is_empty() { @rig } else { none },
-    was_paused: @is_paused,
-    alterations: @alterations,
-  }
-
-  @scene = chosen
-  load(aside)
-}
-
-// A lever that's held down would never hear that it was let go.
-fn release_levers() {
-  for rope in copy @rig.ropes {
-    if rope.winch.ticks_left is none { @rig.set_lever(rope.id, :hold) }
-  }
-}
-
-// Another tab has changed a scene, and Undo here would erase its work.
-pub fn give_way(changed: Scene) {
-  _ = @set_aside.swap_remove(changed)
-  if changed != @scene { return }
-  steps.swap_history(steps.empty_history())
-  load(Aside {})
-}
-
-// Shows the scene as it was kept, or else as it was last saved, here or in another tab.
-fn load(aside: Aside) {
-  @is_paused = aside.was_paused or shelf.is_paused(@scene)
-  show(aside.rig else shelf.take_down(@scene), copy aside.alterations)
-  saving.resume_work()
-}
-
 pub fn reset() {
-  change(it => it = @scene.rig())
+  change(it => it = switcher.scene.rig())
   @alterations.clear()
   forget_held_and_selected()
 }
@@ -147,7 +97,7 @@ fn forget_held_and_selected() {
 }
 
 // Makes an edit, which is a step for Undo and is saved. One that's refused leaves no trace.
-fn change<E>(make: fn(edit Rig) fails E, run: Run? = none) fails E {
+pub fn change<E>(make: fn(edit Rig) fails E, run: Run? = none) fails E {
   var next = copy @rig
   make(edit next)
   steps.record(replace(edit @rig, next), run)
@@ -155,10 +105,19 @@ fn change<E>(make: fn(edit Rig) fails E, run: Run? = none) fails E {
 }
 
 // The clock is about to change the rig. Undo comes back to this moment.
-fn begin_work(run: Run? = none) {
+pub fn begin_work(run: Run? = none) {
   steps.record(@rig, run)
   saving.begin_work()
 }
+
+// Changes the rig with no step for Undo, and doesn't save it.
+pub fn adjust(make: fn(edit Rig)) { make(edit @rig) }
+
+// The clock is to make a rope this many mils longer, on top of whatever is still to come.
+pub fn alter(id: RopeId, mils: Int) { @alterations.get_or_insert(id, Alteration {}).left += mils }
+pub fn drop_alteration(id: RopeId) { _ = @alterations.swap_remove(id) }
+
+pub fn set_paused(is_paused: Bool) { @is_paused = is_paused }
 
 pub fn toggle_pause() {
   if @is_paused {
@@ -286,7 +245,7 @@ fn retie(loose: LooseEnd, part: PartId) {
   var next = copy @rig
   if not next.move_end(loose, part) { return }
   change(it => it = copy next)
-  _ = @alterations.swap_remove(was.id)
+  drop_alteration(was.id)
   toasts.show("{was.name()}: {readings.splice(was.stock, next.rope(was.id).stock)}")
 }
 
@@ -323,49 +282,7 @@ pub fn set_stiffness(id: SpringId, stiffness: Stiffness) {
   })
 }
 
-// Makes a rope this many mils longer. A press that can do nothing is no step for Undo.
-pub fn lengthen(id: RopeId, mils: Int) {
-  if @is_paused { return lengthen_at_once(id, mils) }
-  if not @alterations.has(id) and Gauge(@rig, id, @hooked).limit(mils) is (0, some(halt)) {
-    return report(id, halt)
-  }
-
-  begin_work(run: :length(id))
-  @alterations.get_or_insert(id, Alteration {}).left += mils
-}
-
-fn lengthen_at_once(id: RopeId, mils: Int) {
-  wanted = mils + (@alterations.swap_remove(id)?.left else 0)
-  (amount, halt) = Gauge(@rig, id, @hooked).limit_paused(wanted)
-  if halt is some(why) { report(id, why) }
-  if amount == 0 { return }
-  change(run: :length(id), it => {
-    it.resize(id, amount)
-    it.forget_tension(id)
-  })
-}
-
-fn report(id: RopeId, halt: Halt) {
-  toasts.show("{@rig.rope(id).name()}: {halt.reason}", kind: :warning)
-}
-
 pub fn send(car: PartId, floor: Floor) { change(it => it.send(car, floor)) }
-
-pub fn set_lever(id: RopeId, lever: Lever, ticks: Int? = none) {
-  if lever != :hold {
-    if @has_loose_end { return }
-    if @is_paused { toggle_pause() }  // A winch can't turn while time stands still.
-    begin_work()
-  }
-
-  @rig.set_lever(id, lever, ticks)
-  saving.save_work()
-}
-
-pub fn stop_winches() {
-  @rig.stop_winches()
-  saving.save_work()
-}
 
 task keep_time {
   var last_frame = await Window.next_frame(), seconds_owed = 0.0
@@ -385,7 +302,9 @@ fn advance(ticks: Int) {
   if @has_loose_end { return }
   if not @is_paused {
     for _ in 0..ticks {
-      for (id, halt) in tick.run(edit @rig, edit @holding, edit @alterations) { report(id, halt) }
+      for (id, halt) in tick.run(edit @rig, edit @holding, edit @alterations) {
+        lengths.report(id, halt)
+      }
     }
   } else if copy @grip is some(held) {
     for _ in 0..ticks { @carrying.step(edit @rig, held) }

@@ -1,6 +1,7 @@
 // Turns the pointer's presses and moves into changes to the rig.
 import widgets/toasts
 import ./bench
+import ./levers
 import ./rules/grip { Grip }
 import ./rules/holding { RopePress }
 import ./rules/part { Kind }
@@ -257,6 +258,6 @@ task cancel_on_blur {
   loop {
     await Window.wait_for(["blur"])
     if @pressed_by is not none { cancel() }
-    bench.stop_winches()
+    levers.stop_all()
   }
 }

@@ -5,10 +5,11 @@
 // ends. A rig that's only moving by itself isn't saved.
 import ./bench
 import ./shelf
+import ./switcher
 
 var has_unsaved_work = false
 
-pub fn save() { shelf.put_up(bench.scene, bench.rig, bench.is_paused) }
+pub fn save() { shelf.put_up(switcher.scene, bench.rig, bench.is_paused) }
 
 pub fn begin_work() {
   save()

@@ -5,6 +5,7 @@ import ./bench
 import ./rules/rig { Rig }
 import ./rules/scenes { Scene }
 import ./rules/soundness { is_sound }
+import ./switcher
 
 data Shelf { rigs: Map<Text, Rig> = Map(), paused: Set<Text> = Set() }
 Shelf is Json
@@ -24,7 +25,7 @@ fn hear_other_tab() {
   for scene in Scene.all {
     rig = @last_seen.rig_for(scene) else continue
     is_same_pause = before.paused.has(scene.name) == @last_seen.paused.has(scene.name)
-    if before.rig_for(scene) != rig or not is_same_pause { bench.give_way(scene) }
+    if before.rig_for(scene) != rig or not is_same_pause { switcher.give_way(scene) }
   }
 }
 

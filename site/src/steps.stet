@@ -1,6 +1,7 @@
 // The steps that Undo and Redo go through, in the scene that's on show.
 import extra/undo { History }
 import ./bench
+import ./levers
 import ./rules/rig { Rig, SpringId }
 import ./rules/rope { RopeId }
 import ./rules/route { PartId }
@@ -38,7 +39,7 @@ pub fn go_forward() { travel(rig => @history.redo(edit rig)) }
 
 // `move` returns false if there's no step that way.
 fn travel(move: fn(edit Rig) -> Bool) {
-  bench.stop_winches()
+  levers.stop_all()
   var rig = copy bench.rig
   if not move(edit rig) { return }
   bench.show(rig)

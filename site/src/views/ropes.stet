@@ -2,6 +2,7 @@
 import icons { Icon }
 import ../bench
 import ../gestures
+import ../lengths
 import ../rules/readings { yards }
 import ../rules/rope { Rope, RopeEnd }
 import ../rules/stock { mils_per_foot, mils_per_inch }
@@ -74,7 +75,7 @@ view Length(rope: Rope) {
         <button
           class="small"
           disabled={bench.has_loose_end}
-          on.click={bench.lengthen(rope.id, step.mils)}
+          on.click={lengths.lengthen(rope.id, step.mils)}
         >
           {step.label}
         </button>

@@ -1,6 +1,7 @@
 // The buttons that work the winches.
 import icons { Icon }
 import ../bench
+import ../levers
 import ../rules/readings
 import ../rules/rope { Rope, RopeId }
 import ../rules/winch { Lever, ticks_per_yard }
@@ -33,12 +34,12 @@ view LeverButton(rope: Rope, lever: Lever, children: view()) {
   <button
     class.primary={lever == :haul}
     aria-disabled={bench.has_loose_end}
-    on.pointerdown={if event.button == 0 { bench.set_lever(rope.id, lever) }}
+    on.pointerdown={if event.button == 0 { levers.set(rope.id, lever) }}
     on.pointermove={}
-    on.pointerup={bench.set_lever(rope.id, :hold)}
-    on.pointercancel={bench.set_lever(rope.id, :hold)}
+    on.pointerup={levers.set(rope.id, :hold)}
+    on.pointercancel={levers.set(rope.id, :hold)}
     on.contextmenu.prevent={}
-    on.click={if event.click_count == 0 { bench.set_lever(rope.id, lever, ticks_per_yard) }}
+    on.click={if event.click_count == 0 { levers.set(rope.id, lever, ticks_per_yard) }}
   >
     children()
   </button>

@@ -1,0 +1,28 @@
+// Works the winches' levers.
+import ./bench
+import ./rules/rope { RopeId }
+import ./rules/winch { Lever }
+import ./saving
+
+pub fn set(id: RopeId, lever: Lever, ticks: Int? = none) {
+  if lever != :hold {
+    if bench.has_loose_end { return }
+    if bench.is_paused { bench.toggle_pause() }  // A winch can't turn while time stands still.
+    bench.begin_work()
+  }
+
+  bench.adjust(rig => rig.set_lever(id, lever, ticks))
+  saving.save_work()
+}
+
+pub fn stop_all() {
+  bench.adjust(rig => rig.stop_winches())
+  saving.save_work()
+}
+
+// When its scene is left, a lever that's held down would never hear that it was let go.
+pub fn release_held() {
+  for rope in copy bench.rig.ropes {
+    if rope.winch.ticks_left is none { bench.adjust(rig => rig.set_lever(rope.id, :hold)) }
+  }
+}
