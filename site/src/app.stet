@@ -3,6 +3,7 @@ import widgets/tabs
 import widgets/toasts
 import widgets/tooltips
 import ./bench
+import ./clock
 import ./commands
 import ./gestures
 import ./rules/scenes { Scene }
@@ -48,8 +49,8 @@ view Page() {
 
 view Transport() {
   <div class="transport">
-    <button on.click={bench.toggle_pause()}>
-      if bench.is_paused {
+    <button on.click={clock.toggle_pause()}>
+      if clock.is_paused {
         <Icon name={icons.play}/>"Play"
       } else {
         <Icon name={icons.pause}/>"Pause"

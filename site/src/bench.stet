@@ -1,12 +1,9 @@
 // The rig that's on show, the changes that can be made to it, and the clock that moves it.
 import widgets/toasts
+import ./hand
 import ./lengths
 import ./rules/alteration { Alteration, Alterations, Gauge, Halt }
-import ./rules/carry { Carry }
-import ./rules/grip { Grip }
 import ./rules/holding { Holding, RopePress }
-import ./rules/hook { Hook }
-import ./rules/lie { Lie }
 import ./rules/loose_end { LooseEnd }
 import ./rules/part { Kind, Mount, Part, Pounds }
 import ./rules/picking { Thing }
@@ -15,7 +12,6 @@ import ./rules/rig { Rig, SpringId, Stiffness }
 import ./rules/rope { Rope, RopeEnd, RopeId }
 import ./rules/route { PartId }
 import ./rules/shaft { Floor }
-import ./rules/solver
 import ./rules/tick
 import ./rules/vector { Vector }
 import ./saving
@@ -24,58 +20,8 @@ import ./steps { Run, Steps }
 import ./switcher { first_scene }
 
 pub var rig = shelf.take_down(first_scene)
-pub var is_paused = shelf.is_paused(first_scene)
-pub var holding = Holding.nothing
 pub var alterations = Alterations()
 pub var selection: Thing? = none
-var carrying = Carry {}
-
-// The pull on the hooked rope already has its step for Undo.
-var is_pull_recorded = false
-
-live grip = @holding.as_grip()
-live hooked: Hook? = @holding.as_hook()
-
-// The part that the rope or the spring in the hand is tied to.
-pub live tied_end: PartId? = match @holding {
-  :new_rope(thread) => thread.start
-  :new_spring(start) => start
-  else => none
-}
-
-pub live is_pressing = @holding.is_pressing()
-
-// Time stands still while an end is loose, whatever the scene's own pause.
-pub live has_loose_end = @holding is :end(_)
-
-// The rope that doesn't lie as the rig has it. Asking this first saves redrawing all the others
-// whenever the hand moves.
-live held_rope: RopeId? = match @holding {
-  :hook(held) => held.rope
-  :end(loose) => loose.rope
-  else => none
-}
-
-pub fn loose_end_of(id: RopeId) -> RopeEnd? {
-  if @held_rope == id and @holding is :end(loose) { loose.end } else { none }
-}
-
-pub fn lie_of(rope: Rope) -> Lie {
-  if @held_rope != rope.id { return rope.lie(@rig.parts) }
-  match @holding {
-    :hook(held) => held.lie(@rig)
-    :end(loose) => loose.lie(@rig.parts)
-    else => rope.lie(@rig.parts)
-  }
-}
-
-pub fn state_of(rope: Rope) -> Text {
-  match @holding {
-    :hook(held) if held.rope == rope.id => readings.state(held.lie(@rig).stretch, held.tension)
-    :end(loose) if loose.rope == rope.id => "Untied"
-    else => readings.rope_state(@rig, rope)
-  }
-}
 
 pub fn reset() {
   change(it => it = switcher.scene.rig())
@@ -90,9 +36,9 @@ pub fn show(take rig: Rig, take alterations: Alterations = Alterations()) {
   forget_held_and_selected()
 }
 
-// They may no longer be there. Unlike `empty_hand`, this leaves the rig alone, and saves nothing.
+// They may no longer be in the rig.
 fn forget_held_and_selected() {
-  @holding = :nothing
+  hand.forget_hold()
   select(none)
 }
 
@@ -117,84 +63,13 @@ pub fn adjust(make: fn(edit Rig)) { make(edit @rig) }
 pub fn alter(id: RopeId, mils: Int) { @alterations.get_or_insert(id, Alteration {}).left += mils }
 pub fn drop_alteration(id: RopeId) { _ = @alterations.swap_remove(id) }
 
-pub fn set_paused(is_paused: Bool) { @is_paused = is_paused }
-
-pub fn toggle_pause() {
-  if @is_paused {
-    finish_trip()
-  } else if @grip is some(held) {
-    @carrying = Carry { taken_from: @carrying.taken_from, speed: @rig.parts[held.part].velocity }
-  }
-
-  @is_paused = not @is_paused
-  record_pull()
-  saving.save()
-}
-
-// A loose part that's still arriving gets there before time runs, or the hand would slow it down.
-fn finish_trip() {
-  while @holding is :part(held) and held.is_let_go() and @rig.parts[held.part].mount == :loose {
-    advance(1)
-  }
+pub fn run_tick(edit holding: Holding) -> List<(RopeId, Halt)> {
+  tick.run(edit @rig, edit holding, edit @alterations)
 }
 
 pub fn select(thing: Thing?) {
   @selection = thing
   steps.end_run()
-}
-
-pub fn grab(id: PartId) {
-  Part { position, velocity, .. } = @rig.parts[id]
-  @holding = :part(Grip { part: id, target: position, stage: :touched })
-  @carrying = Carry { taken_from: position, speed: velocity }
-}
-
-pub fn pull(id: PartId, target: Vector) {
-  if not steps.is_in(:drag) { begin_work(run: :drag) }
-  @holding = :part(Grip { part: id, target: @rig.parts[id].kind.kept_inside(target) })
-}
-
-pub fn let_go() {
-  match copy @holding {
-    :part(held) => if not held.is_let_go() { drop(held) }
-    :rope_press(press) => {
-      if press.click_selects is some(next) { select(next) }
-      empty_hand()
-    }
-    :hook(_) => empty_hand()
-    else => {}
-  }
-}
-
-// A loose part flies on from where it is. Any other would stop short of where it was dropped.
-fn drop(held: Grip) {
-  part = copy @rig.parts[held.part]
-  flies_on = part.mount == :loose and not @is_paused
-  if flies_on or not held.carries(part) or held.has_arrived(part) { return empty_hand() }
-  @holding = :part(held.let_go(part))
-}
-
-pub fn empty_hand() {
-  if copy @hooked is some(held) { held.let_go(edit @rig) }
-  @holding = :nothing
-  steps.end_run()
-  saving.save_work()
-}
-
-pub fn press_rope(press: RopePress) { @holding = :rope_press(press) }
-
-pub fn hook_rope(id: RopeId, near: Vector) {
-  select(:rope(id))
-  @holding = :hook(Hook(@rig, id, near))
-  @is_pull_recorded = false
-  record_pull()
-}
-
-// A pull changes nothing until time runs, so that's when it becomes a step for Undo.
-fn record_pull() {
-  if @is_paused or @hooked is none or @is_pull_recorded { return }
-  begin_work()
-  @is_pull_recorded = true
 }
 
 pub fn add_part(kind: Kind, near: Vector, mount: Mount) {
@@ -212,32 +87,18 @@ pub fn change_kind(id: PartId, kind: Kind) {
   @alterations.retain((altered, _) => not @rig.is_winch(@rig.rope(altered).finish))
 
   // The hand is aimed at the old part's middle, and would drag the new one there.
-  if @grip?.part == id { empty_hand() }
-}
-
-pub fn start_rope(id: PartId) { @holding = :new_rope(@rig.start_thread(id)) }
-pub fn start_spring(id: PartId) { @holding = :new_spring(id) }
-
-pub fn untie(id: RopeId, end: RopeEnd) {
-  select(:rope(id))
-  @holding = :end(LooseEnd(@rig.rope(id), end, @rig.parts))
-}
-
-pub fn lead_rope(point: Vector) {
-  if edit @holding is :hook(held) { held.aim(point, @rig.parts) }
-  if edit @holding is :end(loose) { loose.thread.lead(point, @rig.parts) }
-  if edit @holding is :new_rope(thread) { thread.lead(point, @rig.parts) }
+  if hand.holding.as_grip()?.part == id { hand.end_hold() }
 }
 
 pub fn tie_off(id: PartId) {
-  match copy @holding {
+  match copy hand.holding {
     :new_rope(thread) => change(it => @selection = :rope(it.tie_off(thread, id)))
     :new_spring(start) => change(it => @selection = :spring(it.add_spring(start, id)))
     :end(loose) => retie(loose, id)
     else => return
   }
 
-  empty_hand()
+  hand.end_hold()
 }
 
 fn retie(loose: LooseEnd, part: PartId) {
@@ -283,36 +144,3 @@ pub fn set_stiffness(id: SpringId, stiffness: Stiffness) {
 }
 
 pub fn send(car: PartId, floor: Floor) { change(it => it.send(car, floor)) }
-
-task keep_time {
-  var last_frame = await Window.next_frame(), seconds_owed = 0.0
-  loop {
-    now = await Window.next_frame()
-
-    // A hidden tab gets no frames, so a long gap counts as a short one.
-    seconds_owed += min(now - last_frame, 50.0) / 1000.0
-    last_frame = now
-    ticks = (seconds_owed / solver.tick).floor().to_int_clamped()
-    seconds_owed -= F64(ticks) * solver.tick
-    advance(ticks)
-  }
-}
-
-fn advance(ticks: Int) {
-  if @has_loose_end { return }
-  if not @is_paused {
-    for _ in 0..ticks {
-      for (id, halt) in tick.run(edit @rig, edit @holding, edit @alterations) {
-        lengths.report(id, halt)
-      }
-    }
-  } else if copy @grip is some(held) {
-    for _ in 0..ticks { @carrying.step(edit @rig, held) }
-  } else if edit @holding is :hook(held) {
-    for _ in 0..ticks { held.step_paused(@rig) }
-  }
-
-  if @holding is :part(held) and held.is_over(@rig.parts[held.part]) { empty_hand() }
-  if edit @holding is :part(held) { held.count_down(ticks) }
-  saving.save_finished_work()
-}

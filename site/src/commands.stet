@@ -2,6 +2,7 @@
 import widgets/dialog
 import widgets/shortcuts { Command }
 import ./bench
+import ./clock
 import ./gestures
 import ./steps
 import ./tools { Tool }
@@ -34,7 +35,7 @@ pub fn hear(event: KeyEvent) {
   if event.repeat and shortcut is not :undo | :redo { return }
   match shortcut {
     :choose(tool) => gestures.choose_by_key(tool)
-    :pause => bench.toggle_pause()
+    :pause => clock.toggle_pause()
     :pin => bench.toggle_pin()
     :remove => bench.remove_selected()
     :undo => steps.go_back()

@@ -1,6 +1,7 @@
 // Turns the pointer's presses and moves into changes to the rig.
 import widgets/toasts
 import ./bench
+import ./hand
 import ./levers
 import ./rules/grip { Grip }
 import ./rules/holding { RopePress }
@@ -20,7 +21,7 @@ pub var tool = Tool.hand
 var pressed_by: Int? = none
 
 // The keyboard has no button to release, so its press also ends if what it holds is taken away.
-live followed: Int? = if @pressed_by == keyboard and not bench.is_pressing {
+live followed: Int? = if @pressed_by == keyboard and not hand.is_pressing {
   none
 } else {
   @pressed_by
@@ -60,7 +61,7 @@ var errand = Errand.done
 const edge = 2.0
 const reach = 2.0
 
-pub live hint: Text = match bench.holding {
+pub live hint: Text = match hand.holding {
   :new_rope(_) => "Lead it round the wheels, and click a part to tie it off. To give up, choose Hand or press Escape."
   :new_spring(_) => "Click another part to hook it on. To give up, choose Hand or press Escape."
   :end(_) if @errand == :on_the_way => "Time stands still. Go to the loose end to pick it up, or click where it should go. To give up, press Escape."
@@ -80,8 +81,8 @@ pub fn press(pointer: Int, point: Vector) {
   @errand = :done
   aim(point)
   match @tool {
-    :hand => if bench.has_loose_end { bench.lead_rope(point) } else { grab(pointer, point) }
-    :rope | :spring => if bench.tied_end is none { tie_on(point) } else { bench.lead_rope(point) }
+    :hand => if hand.has_loose_end { hand.lead_rope(point) } else { grab(pointer, point) }
+    :rope | :spring => if hand.tied_end is none { tie_on(point) } else { hand.lead_rope(point) }
     else => {}
   }
 }
@@ -91,22 +92,22 @@ pub fn move(pointer: Int, point: Vector) {
   has_moved = @cursor != point  // A change of pressure is reported as a move too.
   aim(point)
   @is_cursor_keyed = pointer == keyboard
-  if has_moved and bench.holding is :part(grip) and is_drag(grip, point + @offset) {
-    bench.pull(grip.part, point + @offset)
+  if has_moved and hand.holding is :part(grip) and is_drag(grip, point + @offset) {
+    hand.drag_to(grip.part, point + @offset)
   }
 
-  if copy bench.holding is :rope_press(held) and point.distance_to(held.at) > click_slop {
+  if copy hand.holding is :rope_press(held) and point.distance_to(held.at) > click_slop {
     match held.knot {
-      some(end) => bench.untie(held.rope, end)
-      none => bench.hook_rope(held.rope, held.at)
+      some(end) => hand.untie(held.rope, end)
+      none => hand.hook_rope(held.rope, held.at)
     }
 
     // With an end loose, the keyboard's next Enter is a click, which may tie it.
-    if pointer == keyboard and bench.has_loose_end { @pressed_by = none }
+    if pointer == keyboard and hand.has_loose_end { @pressed_by = none }
   }
 
   if pointer == keyboard { @errand = :done } else { fetch_end(point) }
-  if @errand == :done { bench.lead_rope(point) }
+  if @errand == :done { hand.lead_rope(point) }
 }
 
 // A loose part follows the least move, but it takes a real drag to shift one that's pinned.
@@ -116,7 +117,7 @@ fn is_drag(grip: Grip, target: Vector) -> Bool {
 }
 
 fn fetch_end(point: Vector) {
-  :end(loose) = bench.holding else return
+  :end(loose) = hand.holding else return
   is_inside = edge < point.x < shaft.width - edge and edge < point.y < shaft.height - edge
   if @errand == :not_begun {
     @errand = if is_inside { :done } else { :on_the_way }
@@ -129,7 +130,7 @@ pub fn release(pointer: Int, point: Vector) {
   if @pressed_by != pointer { return }
   @pressed_by = none
   match @tool {
-    :hand => if bench.has_loose_end { tie_off(point) } else { bench.let_go() }
+    :hand => if hand.has_loose_end { tie_off(point) } else { hand.let_go() }
     :rope | :spring => tie_off(point)
     else => place(point)
   }
@@ -145,8 +146,8 @@ pub fn choose_by_key(chosen: Tool) {
 // The focus goes to the shaft for the arrow keys, and that brings it into view on a phone.
 pub fn untie(id: RopeId, end: RopeEnd, by_key: Bool) {
   choose(:hand)
-  bench.untie(id, end)
-  if bench.holding is :end(loose) { aim(loose.thread.tip) }
+  hand.untie(id, end)
+  if hand.holding is :end(loose) { aim(loose.thread.tip) }
   @is_cursor_keyed = by_key
   @errand = :not_begun
   Window.focus("shaft")
@@ -162,7 +163,7 @@ pub fn enter() {
   point = copy @cursor else return
   if @followed == keyboard { return release(keyboard, point) }
   press(keyboard, point)
-  if not bench.is_pressing { release(keyboard, point) }
+  if not hand.is_pressing { release(keyboard, point) }
 }
 
 // The keyboard's pointer is on the spring that's selected.
@@ -176,7 +177,7 @@ pub fn visit(id: PartId) {
   if @followed is not none { return }
   move(keyboard, copy bench.rig.parts[id].position)
   @visited = id
-  if @tool == :hand and not bench.has_loose_end { bench.select(:part(id)) }
+  if @tool == :hand and not hand.has_loose_end { bench.select(:part(id)) }
 }
 
 // A part is on its way from the tray, and is over this point if it has reached the shaft.
@@ -204,7 +205,7 @@ pub fn leave() {
 
 pub fn cancel() {
   @pressed_by = none
-  bench.empty_hand()
+  hand.end_hold()
 }
 
 fn is_another(pointer: Int) -> Bool { @followed is some(first) and first != pointer }
@@ -212,15 +213,15 @@ fn is_another(pointer: Int) -> Bool { @followed is some(first) and first != poin
 fn grab(pointer: Int, point: Vector) {
   lines = picking.lines_at(bench.rig, point)
   next = picking.next_of(lines, bench.selection)
-  if press_that_waits(pointer, point, lines, next) is some(held) { return bench.press_rope(held) }
+  if press_that_waits(pointer, point, lines, next) is some(held) { return hand.press_rope(held) }
 
   thing = if next is none { picking.thing_at(bench.rig, point) } else { next }
   bench.select(thing)
   if picking.rope_of(lines, thing) is some(rope) {
-    bench.press_rope(RopePress { rope, at: point })
+    hand.press_rope(RopePress { rope, at: point })
   } else if thing is some(:part(id)) {
     @offset = bench.rig.parts[id].position - point
-    bench.grab(id)
+    hand.grab(id)
   }
 }
 
@@ -241,14 +242,14 @@ fn tie_on(point: Vector) {
     else return toasts.show("Start from a part, such as a car, a sandbag or a ring.")
 
   bench.select(none)
-  if @tool == :spring { return bench.start_spring(id) }
-  bench.start_rope(id) catch refusal { explain(refusal) }
+  if @tool == :spring { return hand.start_spring(id) }
+  hand.start_rope(id) catch refusal { explain(refusal) }
 }
 
 // Letting go anywhere else leaves the end in the hand, so it can be led by a drag or by clicks.
 fn tie_off(point: Vector) {
   id = picking.part_at(bench.rig, point) else return
-  if not bench.has_loose_end and (bench.tied_end is none or bench.tied_end == id) { return }
+  if not hand.has_loose_end and (hand.tied_end is none or hand.tied_end == id) { return }
   bench.tie_off(id) catch refusal { return explain(refusal) }
   @tool = :hand
 }

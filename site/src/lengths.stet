@@ -1,12 +1,14 @@
 // Answers the buttons that make a rope longer or shorter.
 import widgets/toasts
 import ./bench
+import ./clock
+import ./hand
 import ./rules/alteration { Alteration, Gauge, Halt }
 import ./rules/rope { RopeId }
 
 // Makes a rope this many mils longer. A press that can do nothing is no step for Undo.
 pub fn lengthen(id: RopeId, mils: Int) {
-  if bench.is_paused { return lengthen_at_once(id, mils) }
+  if clock.is_paused { return lengthen_at_once(id, mils) }
   if not bench.alterations.has(id) and gauge(id).limit(mils) is (0, some(halt)) {
     return report(id, halt)
   }
@@ -27,7 +29,7 @@ fn lengthen_at_once(id: RopeId, mils: Int) {
   })
 }
 
-fn gauge(id: RopeId) -> Gauge { Gauge(bench.rig, id, bench.holding.as_hook()) }
+fn gauge(id: RopeId) -> Gauge { Gauge(bench.rig, id, hand.holding.as_hook()) }
 
 pub fn report(id: RopeId, halt: Halt) {
   toasts.show("{bench.rig.rope(id).name()}: {halt.reason}", kind: :warning)

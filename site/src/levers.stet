@@ -1,13 +1,15 @@
 // Works the winches' levers.
 import ./bench
+import ./clock
+import ./hand
 import ./rules/rope { RopeId }
 import ./rules/winch { Lever }
 import ./saving
 
 pub fn set(id: RopeId, lever: Lever, ticks: Int? = none) {
   if lever != :hold {
-    if bench.has_loose_end { return }
-    if bench.is_paused { bench.toggle_pause() }  // A winch can't turn while time stands still.
+    if hand.has_loose_end { return }
+    if clock.is_paused { clock.toggle_pause() }  // A winch can't turn while time stands still.
     bench.begin_work()
   }
 

@@ -4,12 +4,14 @@
 // length is *work*, which the clock carries out. So that's saved as it begins, and again as it
 // ends. A rig that's only moving by itself isn't saved.
 import ./bench
+import ./clock
+import ./hand
 import ./shelf
 import ./switcher
 
 var has_unsaved_work = false
 
-pub fn save() { shelf.put_up(switcher.scene, bench.rig, bench.is_paused) }
+pub fn save() { shelf.put_up(switcher.scene, bench.rig, clock.is_paused) }
 
 pub fn begin_work() {
   save()
@@ -31,7 +33,7 @@ pub fn save_finished_work() {
 }
 
 fn is_being_worked() -> Bool {
-  bench.holding is :part(_) | :hook(_)
+  hand.holding is :part(_) | :hook(..)
     or not bench.alterations.is_empty()
     or bench.rig.ropes.any(rope => rope.winch.lever != :hold)
 }
@@ -41,6 +43,6 @@ fn is_being_worked() -> Bool {
 task save_on_leaving {
   loop {
     await Window.wait_for(["pagehide"])
-    if bench.is_paused or not bench.alterations.is_empty() { save_work() }
+    if clock.is_paused or not bench.alterations.is_empty() { save_work() }
   }
 }

@@ -1,5 +1,7 @@
 // Which scene is on show, and what's kept of the others meanwhile.
 import ./bench
+import ./clock
+import ./hand
 import ./levers
 import ./rules/alteration { Alterations }
 import ./rules/rig { Rig }
@@ -25,13 +27,13 @@ var set_aside = Map<Scene, Aside>()
 
 pub fn open(chosen: Scene) {
   if chosen == @scene { return }
-  bench.empty_hand()
+  hand.end_hold()
   levers.release_held()
   aside = @set_aside.swap_remove(chosen) else Aside {}
   @set_aside[@scene] = Aside {
     history: steps.swap_history(aside.history),
-    rig: if bench.is_paused or not bench.alterations.is_empty() { bench.rig } else { none },
-    was_paused: bench.is_paused,
+    rig: if clock.is_paused or not bench.alterations.is_empty() { bench.rig } else { none },
+    was_paused: clock.is_paused,
     alterations: bench.alterations,
   }
 
@@ -49,7 +51,7 @@ pub fn give_way(changed: Scene) {
 
 // Shows the scene as it was kept, or else as it was last saved, here or in another tab.
 fn load(aside: Aside) {
-  bench.set_paused(aside.was_paused or shelf.is_paused(@scene))
+  clock.restore_pause(aside.was_paused or shelf.is_paused(@scene))
   bench.show(aside.rig else shelf.take_down(@scene), copy aside.alterations)
   saving.resume_work()
 }

@@ -12,11 +12,12 @@ import ./vector { Vector }
 // press is on one, and otherwise hooks the rope.
 pub data RopePress { rope: RopeId, at: Vector, knot: RopeEnd? = none, click_selects: Thing? = none }
 
+// A hook `has_step` once its pull has been made a step for Undo.
 pub type Holding =
   | nothing
   | part(Grip)
   | rope_press(RopePress)
-  | hook(Hook)
+  | hook(Hook, has_step: Bool)
   | end(LooseEnd)
   | new_rope(Thread)
   | new_spring(start: PartId)
@@ -26,14 +27,14 @@ pub fn Holding.as_grip(self) -> Grip? {
 }
 
 pub fn Holding.as_hook(self) -> read Hook? {
-  if self is :hook(hook) { hook } else { none }
+  if self is :hook(hook, _) { hook } else { none }
 }
 
 // It's something that the hand drops when the press ends.
 pub fn Holding.is_pressing(self) -> Bool {
   match self {
     :part(grip) => not grip.is_let_go()
-    :rope_press(_) | :hook(_) => true
+    :rope_press(_) | :hook(..) => true
     else => false
   }
 }

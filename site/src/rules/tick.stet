@@ -14,7 +14,7 @@ pub fn run(
   edit alterations: Alterations,
 ) -> List<(RopeId, Halt)> {
   halts = plan(edit alterations, rig, holding.as_hook())
-  if edit holding is :hook(hook) {
+  if edit holding is :hook(hook, _) {
     hook.step(edit rig, alterations)
   } else {
     motion.step(edit rig, holding.as_grip(), alterations)

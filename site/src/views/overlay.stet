@@ -1,6 +1,8 @@
 // What's drawn over the rig to show what the pointer is doing.
 import ../bench
+import ../clock
 import ../gestures
+import ../hand
 import ../rules/carry
 import ../rules/course { Course }
 import ../rules/drape { drape_lie }
@@ -22,30 +24,30 @@ import ./rigging { Coil, Cord }
 pub view Overlay() {
   <g class="overlay" aria-hidden="true">
     <Meters/>
-    if bench.is_paused { <Tag at={Vector(-3.0, 43.5)} text="Paused"/> }
+    if clock.is_paused { <Tag at={Vector(-3.0, 43.5)} text="Paused"/> }
     if bench.selection is some(:part(id)) { <Halo part={bench.rig.parts[id]}/> }
-    if bench.holding is :part(grip) and not grip.is_let_go() { <Effort grip={grip}/> }
+    if hand.holding is :part(grip) and not grip.is_let_go() { <Effort grip={grip}/> }
     if gestures.cursor is some(point) {
       <Ghost near={point}/>
       if gestures.is_cursor_keyed {
         <circle class="tip" transform={picture.moved_to(point)} r="4"/>
       }
-      if bench.holding is :new_spring(start) {
+      if hand.holding is :new_spring(start) {
         <Coil from={bench.rig.parts[start].eye()} to={point}/>
       }
-      is_tying = gestures.tool is :rope | :spring or bench.has_loose_end
+      is_tying = gestures.tool is :rope | :spring or hand.has_loose_end
       if is_tying and picking.part_at(bench.rig, point) is some(id) {
         <Halo part={bench.rig.parts[id]}/>
       }
     }
-    if bench.holding is :new_rope(thread) { <Threading thread={thread}/> }
+    if hand.holding is :new_rope(thread) { <Threading thread={thread}/> }
     for rope in bench.rig.ropes {
       if bench.selection != :rope(rope.id) { continue }
-      <Highlight lie={bench.lie_of(rope)}/>
-      if bench.holding is not :end(_) | :hook(_) { <Knots rope={rope}/> }
+      <Highlight lie={hand.lie_of(rope)}/>
+      if hand.holding is not :end(_) | :hook(..) { <Knots rope={rope}/> }
     }
-    if bench.holding is :hook(hook) { <Pulling hook={hook}/> }
-    if bench.holding is :end(loose) {
+    if hand.holding is :hook(hook, _) { <Pulling hook={hook}/> }
+    if hand.holding is :end(loose) {
       <circle class="tip" transform={picture.moved_to(loose.thread.tip)} r="4.5"/>
     }
     for spring in bench.rig.springs {
@@ -133,7 +135,7 @@ view Halo(part: Part) {
 // A screen can't push back, so this says how hard the hand is working.
 view Effort(grip: Grip) {
   live held = bench.rig.parts[grip.part]
-  live pounds = carry.effort(bench.rig, grip, bench.is_paused)
+  live pounds = carry.effort(bench.rig, grip, clock.is_paused)
 
   <path class="tether" d={picture.path([@held.position, grip.target])}/>
   <g class="effort">

@@ -1,5 +1,6 @@
 // Drawings of the ropes and the springs.
 import ../bench
+import ../hand
 import ../rules/drape { drape_lie }
 import ../rules/part { Parts }
 import ../rules/rig { Spring }
@@ -8,7 +9,7 @@ import ../rules/vector { Vector }
 import ./picture
 
 pub view RopeLine(rope: Rope, parts: Parts) {
-  <Cord id={rope.id} points={drape_lie(bench.lie_of(rope), parts)}/>
+  <Cord id={rope.id} points={drape_lie(hand.lie_of(rope), parts)}/>
 }
 
 // The strands are dashes, measured from the rope's start, so they travel with the rope itself.

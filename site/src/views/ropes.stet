@@ -2,6 +2,7 @@
 import icons { Icon }
 import ../bench
 import ../gestures
+import ../hand
 import ../lengths
 import ../rules/readings { yards }
 import ../rules/rope { Rope, RopeEnd }
@@ -34,7 +35,7 @@ view RopeCard(rope: Rope) {
   <article class="sheet dye-{rope.id % 6}" class.chosen={bench.selection == :rope(rope.id)}>
     <button class="plain summary" aria-expanded={@is_open} on.click={bench.select(:rope(rope.id))}>
       <strong>{rope.name()}</strong>
-      <span class="state">{bench.state_of(rope)}</span>
+      <span class="state">{hand.state_of(rope)}</span>
     </button>
     if @is_open {
       <Length rope={rope}/>
@@ -74,7 +75,7 @@ view Length(rope: Rope) {
       for step in Step.all {
         <button
           class="small"
-          disabled={bench.has_loose_end}
+          disabled={hand.has_loose_end}
           on.click={lengths.lengthen(rope.id, step.mils)}
         >
           {step.label}
@@ -87,7 +88,7 @@ view Length(rope: Rope) {
 view Itinerary(rope: Rope) {
   <ol class="itinerary" aria-label="Route of {rope.name()}">
     <li class="knot">"From {holder(rope, :start)}"</li>
-    for i, leg in bench.lie_of(rope).legs key i {
+    for i, leg in hand.lie_of(rope).legs key i {
       if i > 0 { <li class="held">"Through your hand"</li> }
       for place, pass in readings.passes(bench.rig, leg) key place {
         <li class="pass">"{pass.words} " <small>{pass.side.name}</small></li>
@@ -98,6 +99,6 @@ view Itinerary(rope: Rope) {
 }
 
 fn holder(rope: Rope, end: RopeEnd) -> Text {
-  if bench.loose_end_of(rope.id) == end { return "your hand" }
+  if hand.loose_end_of(rope.id) == end { return "your hand" }
   bench.rig.parts[rope.part_at(end)].name()
 }

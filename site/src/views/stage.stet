@@ -1,6 +1,7 @@
 // The shaft and everything in it.
 import ../bench
 import ../gestures
+import ../hand
 import ../rules/part { Part }
 import ../rules/picking
 import ../rules/vector { Vector }
@@ -12,9 +13,9 @@ import ./picture
 import ./rigging { RopeLine, SpringLine }
 
 pub view Stage() {
-  live cursor_style: Literal = if bench.is_pressing {
+  live cursor_style: Literal = if hand.is_pressing {
     "grabbing"
-  } else if gestures.tool != :hand or bench.has_loose_end {
+  } else if gestures.tool != :hand or hand.has_loose_end {
     "aiming"
   } else if gestures.cursor is some(point) and picking.part_at(bench.rig, point) is not none {
     "over-part"

@@ -1,6 +1,7 @@
 // The buttons that work the winches.
 import icons { Icon }
 import ../bench
+import ../hand
 import ../levers
 import ../rules/readings
 import ../rules/rope { Rope, RopeId }
@@ -33,7 +34,7 @@ view Status(troubles: [Text]) {
 view LeverButton(rope: Rope, lever: Lever, children: view()) {
   <button
     class.primary={lever == :haul}
-    aria-disabled={bench.has_loose_end}
+    aria-disabled={hand.has_loose_end}
     on.pointerdown={if event.button == 0 { levers.set(rope.id, lever) }}
     on.pointermove={}
     on.pointerup={levers.set(rope.id, :hold)}
