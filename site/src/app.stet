@@ -2,9 +2,9 @@ import icons { Icon }
 import widgets/tabs
 import widgets/toasts
 import widgets/tooltips
-import ./bench
 import ./clock
 import ./commands
+import ./edits
 import ./gestures
 import ./rules/scenes { Scene }
 import ./steps
@@ -56,7 +56,7 @@ view Transport() {
         <Icon name={icons.pause}/>"Pause"
       }
     </button>
-    <button on.click={bench.reset()}><Icon name={icons.rotate_ccw}/>"Reset"</button>
+    <button on.click={edits.reset()}><Icon name={icons.rotate_ccw}/>"Reset"</button>
     <button
       class="ghost icon end"
       aria-label="Undo"

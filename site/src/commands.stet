@@ -1,8 +1,8 @@
 // The keyboard's shortcuts, and the help that lists them.
 import widgets/dialog
 import widgets/shortcuts { Command }
-import ./bench
 import ./clock
+import ./edits
 import ./gestures
 import ./steps
 import ./tools { Tool }
@@ -36,8 +36,8 @@ pub fn hear(event: KeyEvent) {
   match shortcut {
     :choose(tool) => gestures.choose_by_key(tool)
     :pause => clock.toggle_pause()
-    :pin => bench.toggle_pin()
-    :remove => bench.remove_selected()
+    :pin => edits.toggle_pin()
+    :remove => edits.remove_selected()
     :undo => steps.go_back()
     :redo => steps.go_forward()
     :help => show_help()

@@ -1,7 +1,7 @@
 import test_tabs { BrowserTab, css, open_tab, wait }
 import ./helpers {
-  add, click_at, itinerary, open_scene, open_tight_rope, part, place_of, point_at, position,
-  press_all, readout, rope_points, tie,
+  add, click_at, itinerary, open_scene, open_tight_rope, part, point_at, position, press_all,
+  readout, rope_points, tie,
 }
 import ./rules/vector { Vector }
 

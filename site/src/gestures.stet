@@ -1,6 +1,7 @@
 // Turns the pointer's presses and moves into changes to the rig.
 import widgets/toasts
 import ./bench
+import ./edits
 import ./hand
 import ./levers
 import ./rules/grip { Grip }
@@ -185,12 +186,12 @@ pub fn carry(point: Vector?) { aim(point) }
 
 pub fn place(point: Vector) {
   (kind, mount) = supply(@tool) else return
-  bench.add_part(kind, point, mount) catch refusal { return explain(refusal) }
+  edits.add_part(kind, point, mount) catch refusal { return explain(refusal) }
   @tool = :hand
 }
 
 pub fn change_kind(id: PartId, kind: Kind) {
-  bench.change_kind(id, kind) catch refusal { explain(refusal) }
+  edits.change_kind(id, kind) catch refusal { explain(refusal) }
 }
 
 fn explain(refusal: Refusal) { toasts.show(refusal.message, kind: :warning) }
@@ -250,7 +251,7 @@ fn tie_on(point: Vector) {
 fn tie_off(point: Vector) {
   id = picking.part_at(bench.rig, point) else return
   if not hand.has_loose_end and (hand.tied_end is none or hand.tied_end == id) { return }
-  bench.tie_off(id) catch refusal { return explain(refusal) }
+  edits.tie_off(id) catch refusal { return explain(refusal) }
   @tool = :hand
 }
 

@@ -139,7 +139,7 @@ pub fn forget_hold() { @holding = :nothing }
 pub fn lend<T>(run: fn(edit Holding) -> T) -> T { run(edit @holding) }
 
 pub fn move_while_paused(ticks: Int) {
-  if copy @holding is :part(held) {
+  if @holding.as_grip() is some(held) {
     for _ in 0..ticks { bench.adjust(rig => @carrying.step(edit rig, held)) }
   } else if edit @holding is :hook(held, _) {
     for _ in 0..ticks { held.step_paused(bench.rig) }

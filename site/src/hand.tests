@@ -1,5 +1,5 @@
 import test_tabs { BrowserTab, css, open_tab, wait }
-import ./helpers { add, click_at, drag, open_scene, part, point_at, position, press_all }
+import ./helpers { add, drag, open_scene, part, point_at, position, press_all }
 
 with test_tabs
 

@@ -3,7 +3,7 @@ import widgets/toasts
 import ./bench
 import ./clock
 import ./hand
-import ./rules/alteration { Alteration, Gauge, Halt }
+import ./rules/alteration { Gauge, Halt }
 import ./rules/rope { RopeId }
 
 // Makes a rope this many mils longer. A press that can do nothing is no step for Undo.

@@ -1,7 +1,6 @@
 // Keeps each scene's rig and its pause in the browser, as they were just after its latest change.
 import json { Json }
 import storage
-import ./bench
 import ./rules/rig { Rig }
 import ./rules/scenes { Scene }
 import ./rules/soundness { is_sound }

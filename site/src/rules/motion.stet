@@ -1,14 +1,14 @@
 // Moves everything in the shaft on by one tick.
 import ./alteration { Alterations }
 import ./balance { Conditions, Source, only_pulls, ropes_only_pull }
-import ./forces { Surface }
+import ./forces
 import ./grip { Grip }
 import ./hook { Hook, course_of, hook_id, stops_of }
 import ./operator { Ride }
 import ./part { Part, Parts, groove_radius, nothing_moves }
-import ./rig { Rig, SpringId, keeps_ropes }
+import ./rig { Rig, keeps_ropes }
 import ./route { PartId }
-import ./solver { Body, Force, keeps_fixed, tick }
+import ./solver { Body, tick }
 import ./vector { Vector }
 
 pub const gravity = 32.2

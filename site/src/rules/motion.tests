@@ -1,9 +1,7 @@
 // These compare the motion with answers from a mechanics textbook.
 import math
 import random
-import ./helpers {
-  anywhere, block_and_tackle, expect_exact_lists, passes, passing, run, tangle, winding,
-}
+import ./helpers { block_and_tackle, expect_exact_lists, passes, passing, run, tangle, winding }
 import ./scenes { Scene }
 import ./soundness { is_sound }
 import ./winch { Lever }

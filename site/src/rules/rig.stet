@@ -8,10 +8,10 @@ import ./rope { Rope, RopeId }
 import ./route { PartId, Route }
 import ./shaft { Floor }
 import ./spin
-import ./stock { Mils, Stock, mils_per_foot, to_mils }
+import ./stock { Stock, mils_per_foot, to_mils }
 import ./thread { Thread }
 import ./vector { Vector }
-import ./winch { Lever, Winch }
+import ./winch { Lever }
 
 // These limits keep the page quick and the shaft readable.
 pub const most_parts = 40

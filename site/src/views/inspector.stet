@@ -2,6 +2,7 @@
 import icons { Icon }
 import widgets/menus
 import ../bench
+import ../edits
 import ../gestures
 import ../rules/part { Part }
 import ../rules/readings
@@ -26,7 +27,7 @@ view PartSettings(part: Part) {
         max="1500"
         step="20"
         value={part.pounds}
-        on.input={bench.set_weight(part.id, value)}
+        on.input={edits.set_weight(part.id, value)}
       />
       <span class="amount">{readings.pounds(F64(part.pounds))}</span>
     </div>
@@ -39,7 +40,7 @@ view PartSettings(part: Part) {
               class="small"
               aria-label="Floor {shaft.sign_for(floor)}"
               aria-pressed={operator.floor == floor}
-              on.click={bench.send(part.id, floor)}
+              on.click={edits.send(part.id, floor)}
             >
               {shaft.sign_for(floor)}
             </button>
@@ -53,7 +54,7 @@ view PartSettings(part: Part) {
           type="checkbox"
           role="switch"
           checked={part.mount == :pinned}
-          on.change={bench.toggle_pin()}
+          on.change={edits.toggle_pin()}
         />
         "Pinned to the wall"
       </label>
@@ -86,7 +87,7 @@ view SpringSettings(spring: Spring) {
         max="1000"
         step="50"
         value={spring.stiffness}
-        on.input={bench.set_stiffness(spring.id, value)}
+        on.input={edits.set_stiffness(spring.id, value)}
       />
       <span class="amount">"{spring.stiffness} lb/ft"</span>
     </div>
@@ -101,7 +102,7 @@ view Settings(name: Str, state: Str, children: view()) {
         class="ghost icon"
         aria-label="Remove {name}"
         data-tip="Remove"
-        on.click={bench.remove_selected()}
+        on.click={edits.remove_selected()}
       >
         <Icon name={icons.trash_2}/>
       </button>

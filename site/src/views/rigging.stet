@@ -1,5 +1,4 @@
 // Drawings of the ropes and the springs.
-import ../bench
 import ../hand
 import ../rules/drape { drape_lie }
 import ../rules/part { Parts }

@@ -1,6 +1,7 @@
 // The list of ropes, with each one's tension, its length and the wheels that it wraps.
 import icons { Icon }
 import ../bench
+import ../edits
 import ../gestures
 import ../hand
 import ../lengths
@@ -46,7 +47,7 @@ view RopeCard(rope: Rope) {
             "Untie from {bench.rig.parts[rope.part_at(end)].name()}"
           </button>
         }
-        <button class="small" on.click={bench.remove(:rope(rope.id))}>
+        <button class="small" on.click={edits.remove(:rope(rope.id))}>
           <Icon name={icons.scissors}/>"Cut {rope.name()}"
         </button>
       </div>

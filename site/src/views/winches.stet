@@ -4,7 +4,7 @@ import ../bench
 import ../hand
 import ../levers
 import ../rules/readings
-import ../rules/rope { Rope, RopeId }
+import ../rules/rope { Rope }
 import ../rules/winch { Lever, ticks_per_yard }
 
 pub view Winches() {
