@@ -3,7 +3,7 @@
 import ./hook { Hook, course_of }
 import ./rig { Rig }
 import ./rope { RopeId }
-import ./stall { ticks_to_stall }
+import ./solver { ticks_per_second }
 import ./stock { mils_per_foot }
 import ./winch { Lever, stalling_pounds }
 
@@ -15,6 +15,9 @@ const top_pace = 2 * Lever.haul.speed
 
 // A rope's damping adds about this much to its pull for each unit of pace.
 const pounds_per_pace = 2.5
+
+// The rest of a shortening is dropped once the pull has held it still for this long.
+const ticks_to_give_up = ticks_per_second / 4
 
 // Why the rest of a change was dropped.
 pub table Halt | reason: Str {
@@ -89,7 +92,7 @@ pub fn Alteration.advance(edit self, gauge: Gauge) -> Halt? {
   @pace = if bound is none { next } else { 2 * speed }
   @ticks_stalled = if is_strained and @speed == 0 { @ticks_stalled + 1 } else { 0 }
 
-  halt: Halt? = if @ticks_stalled >= ticks_to_stall {
+  halt: Halt? = if @ticks_stalled >= ticks_to_give_up {
     :stalled
   } else if reach == 0 and @speed == 0 {
     limit

@@ -11,7 +11,7 @@ import ./scenes { Scene }
 import ./soundness { is_sound }
 import ./stock { to_feet }
 import ./vector { Vector }
-import ./winch { Winch }
+import ./winch { Winch, Yard }
 
 expect Kind.sandbag.alternatives() == [:car, :piano, :ring, :winch]
 expect Kind.all.map(kind => kind.alternatives().size) == [4, 4, 4, 0, 4, 4, 0]
@@ -67,7 +67,7 @@ test "a new winch ends its rope's list, and starts with an empty drum" {
   expect rope.stops() == [bag, wheel, ring] and passes(rope) == [(wheel, :counterclockwise)]
   expect to_feet(rope.stock.out).is_near(50.0 + 1.25 * pi, 1e-4) and rope.stock.coiled == 0
 
-  rig.set_lever(1, :haul, winch.ticks_per_yard)
+  rig.set_lever(1, :haul, Yard {})
   run(edit rig, 3.0)
   expect rig.parts[bag].position.y.is_near(21.4, 0.03)
   rig.set_lever(1, :pay_out)

@@ -6,7 +6,7 @@ import ./rig { Rig, Stiffness }
 import ./route { Route, Side }
 import ./solver { ticks_per_second }
 import ./vector { Vector }
-import ./winch { ticks_per_yard }
+import ./winch { Yard }
 
 // Weights are set in steps of 20 lb.
 type Liftable = Int where 1 <= it <= 99
@@ -125,7 +125,7 @@ test "nor when a counterweight makes the load very slow to get going" {
 test "a key hauls any such load one yard" (steps: Liftable, is_hanging: Bool) {
   set_time_limit(2m)
   var rig = hoist(steps * 20, if is_hanging { :hanging } else { :standing })
-  rig.set_lever(1, :haul, ticks_per_yard)
+  rig.set_lever(1, :haul, Yard {})
   run(edit rig, 10.0)
   expect readings.hauled(rig.ropes[0].stock) == "1.0 yd hauled" and rig.ropes[0].winch.speed == 0
 }
@@ -134,7 +134,7 @@ test "it's still a yard if the load is snatched up as the winch is slowing down"
   var rig = hoist(each(400, 1500, 1920), :standing)
   pay_out(edit rig, each(1.0, 1.5, 2.0, 2.5))
   before = rig.ropes[0].stock.coiled
-  rig.set_lever(1, :haul, ticks_per_yard)
+  rig.set_lever(1, :haul, Yard {})
   run(edit rig, 5.0)
   expect (rig.ropes[0].stock.coiled - before - 36_000).abs() < 500 and rig.ropes[0].winch.speed == 0
 }
@@ -167,7 +167,7 @@ test "with no slack to take in, it says so within a second of the order" {
 
 test "a key gives up on a load that's too heavy, after saying so" {
   var rig = hoist(each(2000, 2160), each(Start.standing, Start.hanging)), ticks_shown = 0
-  rig.set_lever(1, :haul, ticks_per_yard)
+  rig.set_lever(1, :haul, Yard {})
   for _ in 0..5 * ticks_per_second {
     motion.step(edit rig)
     if says_stalled(rig) { ticks_shown += 1 }

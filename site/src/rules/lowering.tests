@@ -10,6 +10,7 @@ import ./solver { ticks_per_second }
 import ./stock { mils_per_foot }
 import ./tick
 import ./vector { Vector }
+import ./winch { Yard }
 
 type Laps = Int where 0 <= it <= 40
 
@@ -74,7 +75,7 @@ test "so do the lightest and the heaviest, on the fewest lines and the most" {
 test "however briefly a winch pays out, its rope stays tight" (hoist: Hoist, ticks: u8) {
   set_time_limit(2m)
   var rig = hoist.rig()
-  rig.set_lever(1, :pay_out, Int(ticks))
+  rig.set_lever(1, :pay_out, Yard { ticks_left: Int(ticks) })
   for _ in 0..3 * ticks_per_second {
     motion.step(edit rig)
     expect rig.load(:rope(1)).is_near(hoist.pull_at_rest(), hoist.pull_at_rest() * 0.8)

@@ -11,7 +11,7 @@ import ./spin
 import ./stock { Stock, mils_per_foot, to_mils }
 import ./thread { Thread }
 import ./vector { Vector }
-import ./winch { Lever }
+import ./winch { Lever, Yard }
 
 // These limits keep the page quick and the shaft readable.
 pub const most_parts = 40
@@ -345,17 +345,14 @@ pub fn Rig.send(edit self, car: PartId, floor: Floor) {
   if edit @parts[car].operator is some(operator) { operator.send(floor) }
 }
 
-pub fn Rig.set_lever(edit self, id: RopeId, lever: Lever, ticks: Int? = none) {
+pub fn Rig.set_lever(edit self, id: RopeId, lever: Lever, yard: Yard? = none) {
   for edit rope in @ropes {
-    if rope.id == id {
-      rope.winch.set_lever(lever)
-      rope.winch.ticks_left = ticks
-    }
+    if rope.id == id { rope.winch.set_lever(lever, yard) }
   }
 }
 
 pub fn Rig.stop_winches(edit self) {
-  for edit rope in @ropes { rope.winch.set_lever(:hold) }
+  for edit rope in @ropes { rope.winch.stop() }
 }
 
 pub fn Rig.turn_winches(edit self) {

@@ -4,6 +4,7 @@ import ./helpers { passing, run }
 import ./rig { Refusal }
 import ./scenes { Scene }
 import ./vector { Vector }
+import ./winch
 
 // If the shaft took more than a save may hold, the whole rig would be lost at the next reload.
 test "a shaft takes 12 ropes and 12 springs, and is still sound when it's full" {
@@ -46,6 +47,16 @@ test "a save from before a drum could begin empty opens as it was" {
   rig = Scene.counterweight.rig()
   saved = json.encode(rig).replace(`,"began_empty":false`, "")
   expect saved != json.encode(rig) and json.decode_saved<Rig>(saved) == rig
+}
+
+test "a key's yard is saved as just its ticks, as it always was" {
+  var rig = Scene.counterweight.rig()
+  rig.set_lever(2, :haul, winch.Yard {})
+  run(edit rig, 0.25)
+  rig.stop_winches()
+  saved = json.encode(rig.rope(2).winch)
+  expect saved == `{"lever":"hold","ticks_left":74,"speed":120,"began_empty":false}`
+  expect json.decode_saved<winch.Winch>(saved) == rig.rope(2).winch
 }
 
 test "a damaged save that passes as sound runs on in numbers, and loses no rope" {

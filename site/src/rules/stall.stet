@@ -5,10 +5,10 @@ import ./stock { mils_per_inch }
 const half_inch = mils_per_inch / 2
 const half_second = ticks_per_second / 2
 
-// A load that bounces can stop a winch for a moment, and that isn't a stall.
-pub const ticks_to_stall = ticks_per_second / 4
+// It's a stall to stop dead for this long. A load that bounces can stop a winch for less.
+const ticks_of_dead_stop = ticks_per_second / 4
 
-// Nor is it a dead stop while the pull is changing by this many pounds a tick, since the load may
+// It isn't a dead stop while the pull is changing by this many pounds a tick, since the load may
 // yet get going.
 const unsteady = 0.02
 
@@ -23,31 +23,35 @@ const ticks_to_creep_at_first = ticks_per_second * 8 / 10
 // In mils a tick, this is about an inch a second.
 const headway = 4
 
-// `recent` has the mils that were taken in on each tick of the last second. The answer may not
-// change again for `ticks_held`, so that it can't flash.
+// A stall has to show for this long before a key gives up on it.
+const ticks_to_be_seen = ticks_per_second / 4
+
+// Each answer stands for this long, so that it can't flash.
+const ticks_to_stand = half_second
+
+// `recent` has the mils that were taken in on each tick of the last second. `age` is the ticks
+// since the answer changed, which are counted only as far as `ticks_to_stand`.
 pub type Stall {
   pub readonly is_on: Bool,
   pub readonly recent: List<Int>,
-  ticks_held: Int,
+  age: Int,
   ticks_dead: Int,
   tension: F64,
 }
   // Whatever its pull, a winch that has taken in under half an inch in a second says so.
   claim if @recent.size == 240 and @recent.sum() < 500 { @is_on }
-  claim @recent.size <= 240 and 0 <= @ticks_held <= 120 and every mils in @recent { mils >= 0 }
+  claim @recent.size <= 240 and 0 <= @age <= 120 and every mils in @recent { mils >= 0 }
 
   // While it's held off, the haul that ended the stall is still within the last second.
-  claim if not @is_on and @ticks_held > 0 {
-    @recent[max(@recent.size - (240 - @ticks_held), 0)..].sum() >= 500
-  }
+  claim if not @is_on and @age < 120 { @recent[max(@recent.size - (120 + @age), 0)..].sum() >= 500 }
 
 pub fn Stall.new() -> Stall {
-  Stall { is_on: false, recent: [], ticks_held: 0, ticks_dead: 0, tension: 0.0 }
+  Stall { is_on: false, recent: [], age: ticks_to_stand, ticks_dead: 0, tension: 0.0 }
 }
 
 // It has been on for long enough to be seen, and the winch still isn't hauling.
 pub fn Stall.has_lasted(self) -> Bool {
-  @is_on and half_second - @ticks_held >= ticks_to_stall and not is_hauling(@recent)
+  @is_on and @age >= ticks_to_be_seen and not is_hauling(@recent)
 }
 
 // The last second's intake, one tick later.
@@ -61,16 +65,16 @@ pub fn Stall.note(edit self, speed: Int, tension: F64) {
 
   // Each answer stands for half a second.
   claim if @is_on == old @is_on {
-    @ticks_held == max(old @ticks_held - 1, 0)
+    @age == min(old @age + 1, 120)
   } else {
-    old @ticks_held <= 1 and @ticks_held == 120
+    old @age >= 119 and @age == 0
   }
 
   // It comes on only if the winch is slow, now or over the last second.
   claim if @is_on and not old @is_on { speed < 4 or @recent.sum() < 500 }
 
   // It goes off just when the winch is hauling an inch a second.
-  claim if old @is_on and old @ticks_held <= 1 {
+  claim if old @is_on and old @age >= 119 {
     last_half = @recent[max(@recent.size - 120, 0)..]
     @is_on != (speed >= 4 and @recent.sum() >= 1000 and last_half.sum() >= 500)
   }
@@ -81,15 +85,15 @@ pub fn Stall.note(edit self, speed: Int, tension: F64) {
   if speed == 0 and (tension - @tension).abs() < unsteady { @ticks_dead += 1 }
   @tension = tension
 
-  if @ticks_held > 0 { @ticks_held -= 1 }
-  if @ticks_held > 0 { return }
+  if @age < ticks_to_stand { @age += 1 }
+  if @age < ticks_to_stand { return }
   is_stuck = if @is_on {
     not is_hauling(@recent)
   } else {
-    @ticks_dead >= ticks_to_stall or is_creeping(@recent)
+    @ticks_dead >= ticks_of_dead_stop or is_creeping(@recent)
   }
 
-  if is_stuck != @is_on { @ticks_held = half_second }
+  if is_stuck != @is_on { @age = 0 }
   @is_on = is_stuck
 }
 

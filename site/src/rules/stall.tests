@@ -10,7 +10,7 @@ import ./scenes { Scene }
 import ./solver { ticks_per_second }
 import ./stock { mils_per_inch }
 import ./vector { Vector }
-import ./winch { ticks_per_yard }
+import ./winch { Yard }
 
 const second = ticks_per_second
 
@@ -109,7 +109,7 @@ test "a key that can't haul its yard says so and gives up, and leaves nothing fo
   run(edit rig, 16.0)
   rig.stop_winches()
   run(edit rig, 1.0)
-  rig.set_lever(1, :haul, ticks_per_yard)
+  rig.set_lever(1, :haul, Yard {})
   sights = watch(edit rig, 3)
   if taken_in(sights, second / 2, 2 * second) >= mils_per_inch / 2 { return }
   expect sights.count(sight => sight.says_stalled) >= second / 4

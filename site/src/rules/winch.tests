@@ -111,7 +111,7 @@ test "a sandbag that's let down pulls its weight less the air's drag, and goes s
 test "a single yard is let down without a jerk" {
   var rig = hanging_bag(200)
   before = rig.parts[1].height()
-  rig.set_lever(1, :pay_out, ticks_per_yard)
+  rig.set_lever(1, :pay_out, Yard {})
   expect_pull(edit rig, 1, 3.0, 100.0, 300.0)
   expect rig.parts[1].height().is_near(before - 3.0, 0.01)
 }

@@ -5,7 +5,7 @@ import ../hand
 import ../levers
 import ../rules/readings
 import ../rules/rope { Rope }
-import ../rules/winch { Lever, ticks_per_yard }
+import ../rules/winch { Lever, Yard }
 
 pub view Winches() {
   for rope in bench.rig.ropes {
@@ -40,7 +40,7 @@ view LeverButton(rope: Rope, lever: Lever, children: view()) {
     on.pointerup={levers.set(rope.id, :hold)}
     on.pointercancel={levers.set(rope.id, :hold)}
     on.contextmenu.prevent={}
-    on.click={if event.click_count == 0 { levers.set(rope.id, lever, ticks_per_yard) }}
+    on.click={if event.click_count == 0 { levers.set(rope.id, lever, Yard {}) }}
   >
     children()
   </button>
