@@ -16,11 +16,9 @@ pub var rig = shelf.take_down(first_scene)
 pub var alterations = Alterations()
 pub var selection: Thing? = none
 
-// Makes an edit, which is a step for Undo and is saved. One that's refused leaves no trace.
-pub fn change<E>(make: fn(edit Rig) fails E, run: Run? = none) fails E {
-  var next = copy @rig
-  make(edit next)
-  steps.record(replace(edit @rig, next), run)
+// Makes an edit, which is a step for Undo and is saved.
+pub fn commit(take edited: Rig, run: Run? = none) {
+  steps.record(replace(edit @rig, edited), run)
   saving.save()
 }
 

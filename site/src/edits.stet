@@ -1,19 +1,27 @@
 // The edits that can be made to the rig. Each is a step for Undo, and is saved.
 import widgets/toasts
-import ./bench { change }
+import ./bench
 import ./hand
 import ./rules/loose_end { LooseEnd }
 import ./rules/part { Kind, Mount, Pounds }
 import ./rules/picking { Thing }
 import ./rules/readings
-import ./rules/rig { SpringId, Stiffness }
+import ./rules/rig { Rig, SpringId, Stiffness }
 import ./rules/route { PartId }
 import ./rules/shaft { Floor }
 import ./rules/vector { Vector }
+import ./steps { Run }
 import ./switcher
 
+// An edit is tried on a copy, so one that's refused leaves no trace.
+fn change<E>(make: fn(edit Rig) fails E, run: Run? = none) fails E {
+  var next = copy bench.rig
+  make(edit next)
+  bench.commit(next, run: run)
+}
+
 pub fn reset() {
-  change(it => it = switcher.scene.rig())
+  bench.commit(switcher.scene.rig())
   bench.drop_all_alterations()
   bench.forget_held_and_selected()
 }
@@ -50,9 +58,9 @@ fn retie(loose: LooseEnd, part: PartId) {
   was = copy bench.rig.rope(loose.rope)
   var next = copy bench.rig
   if not next.move_end(loose, part) { return }
-  change(it => it = copy next)
+  bench.commit(next)
   bench.drop_alteration(was.id)
-  toasts.show("{was.name()}: {readings.splice(was.stock, next.rope(was.id).stock)}")
+  toasts.show("{was.name()}: {readings.splice(was.stock, bench.rig.rope(was.id).stock)}")
 }
 
 pub fn remove(thing: Thing) {

@@ -23,10 +23,10 @@ fn lengthen_at_once(id: RopeId, mils: Int) {
   (amount, halt) = gauge(id).limit_paused(wanted)
   if halt is some(why) { report(id, why) }
   if amount == 0 { return }
-  bench.change(run: :length(id), it => {
-    it.resize(id, amount)
-    it.forget_tension(id)
-  })
+  var next = copy bench.rig
+  next.resize(id, amount)
+  next.forget_tension(id)
+  bench.commit(next, run: :length(id))
 }
 
 fn gauge(id: RopeId) -> Gauge { Gauge(bench.rig, id, hand.holding.as_hook()) }
