@@ -14,7 +14,7 @@ import ./vector { Vector }
 pub data Landing { parts: Parts, routes: List<Route> }
 
 // Looks for the nearest space that's clear of other parts, and where it adds to no rope's stretch.
-pub fn find(part: Part, parts: Parts, ropes: [Rope]) -> Landing? {
+pub fn for_new_part(part: Part, parts: Parts, ropes: [Rope]) -> Landing? {
   claim if result is some(found) {
     found.routes.size == ropes.size
       and (part.kind != :pulley or stretches_none(ropes, parts, found.routes, found.parts))
@@ -45,7 +45,7 @@ pub fn find(part: Part, parts: Parts, ropes: [Rope]) -> Landing? {
 
 // Puts a part in place of the one that has its id. If it doesn't fit there, this looks for the
 // nearest clear space where it adds to no rope's stretch.
-pub fn find_instead(part: Part, parts: Parts, ropes: [Rope]) -> Landing? {
+pub fn for_changed_part(part: Part, parts: Parts, ropes: [Rope]) -> Landing? {
   claim if fits_in_place(part, parts) { result is not none }
   claim if result is some(found) {
     identical(found.parts[part.id], Part { ..part, position: found.parts[part.id].position })
@@ -102,8 +102,9 @@ fn fits_in_place(part: Part, parts: Parts) -> Bool {
     )
 }
 
-// These reach as far as `find` does, but on a finer grid, since a part's ropes can leave it only a
-// narrow space. The nearest comes first, and of two that are as near, the higher.
+// These reach as far as the search for a new part does, but on a finer grid, since a part's ropes
+// can leave it only a narrow space. The nearest comes first, and of two that are as near, the
+// higher.
 fn places_near(part: Part) -> List<Vector> {
   inside = part.kind.kept_inside(part.position)
   var places = List<Vector>()
@@ -117,6 +118,12 @@ fn places_near(part: Part) -> List<Vector> {
   places.sorted_by(place => (place.distance_to(part.position) * 1e6).round())
 }
 
+// The feet of stretch that a rope has gained, or none if it hasn't. Using up slack doesn't count.
+fn stretch_added(was: Rope, before: Parts, now: Rope, after: Parts) -> F64? {
+  (stretch, allowed) = (now.stretch(now.course(after)), max(was.stretch(was.course(before)), 0.0))
+  if stretch <= allowed { none } else { stretch - allowed }
+}
+
 // This is in feet, and is none if no rope's stretch is added to.
 fn most_stretch_added(ropes: [Rope], before: Parts, routes: [Route], after: Parts) -> F64? {
   claim if result is none { stretches_none(ropes, before, routes, after) }
@@ -124,8 +131,7 @@ fn most_stretch_added(ropes: [Rope], before: Parts, routes: [Route], after: Part
   var most: F64? = none
   for i, was in ropes {
     now = Rope { ..was, route: routes[i] }
-    (stretch, allowed) = (now.stretch(now.course(after)), max(was.stretch(was.course(before)), 0.0))
-    if not stretch <= allowed { most = max(most else 0.0, stretch - allowed) }
+    if stretch_added(was, before, now, after) is some(feet) { most = max(most else 0.0, feet) }
   }
 
   most
@@ -169,11 +175,10 @@ fn routes_past(
 
   var routes = List<Route>()
   for i, was in ropes {
-    now = Rope { ..was, route: route_past(wheel, was, sags[i], before, after) }
-    if not now.stretch(now.course(after)) <= max(was.stretch(was.course(before)), 0.0) {
-      return none
-    }
+    invariant routes.size == i and stretches_none(ropes[..i], before, routes, after)
 
+    now = Rope { ..was, route: route_past(wheel, was, sags[i], before, after) }
+    if stretch_added(was, before, now, after) is not none { return none }
     routes.push(now.route)
   }
 

@@ -144,7 +144,7 @@ pub fn Rig.add(edit self, kind: Kind, near: Vector, mount: Mount) -> ignorable P
 
   if @parts.size >= most_parts { fail Refusal.too_many }
   part = @new_part(kind, near, mount)
-  Landing { parts, routes } = landing.find(part, @parts, @ropes) else fail Refusal.no_room
+  Landing { parts, routes } = landing.for_new_part(part, @parts, @ropes) else fail Refusal.no_room
   @parts = parts
   for i, edit rope in @ropes { rope.route = routes[i] }
   part.id
@@ -153,7 +153,7 @@ pub fn Rig.add(edit self, kind: Kind, near: Vector, mount: Mount) -> ignorable P
 // Where `add` would put it.
 pub fn Rig.room_for(self, kind: Kind, near: Vector) -> Vector? {
   part = @new_part(kind, near, :loose)
-  (try landing.find(part, @parts, @ropes)).parts[part.id].position
+  (try landing.for_new_part(part, @parts, @ropes)).parts[part.id].position
 }
 
 fn Rig.new_part(self, kind: Kind, position: Vector, mount: Mount) -> Part {
@@ -206,7 +206,8 @@ pub fn Rig.change_kind(edit self, id: PartId, kind: Kind) {
   fresh = @new_part(kind, was.eye() - Vector(0.0, kind.eye), was.mount)
   part = Part { ..fresh, id, velocity: was.velocity }
   ropes = @ropes.map(rope => @refitted(rope, id, kind))
-  Landing { parts, routes } = landing.find_instead(part, @parts, ropes) else fail Refusal.no_room
+  Landing { parts, routes } =
+    landing.for_changed_part(part, @parts, ropes) else fail Refusal.no_room
   @parts = parts
   @ropes = List.filled_by(ropes.size, i => Rope { ..ropes[i], route: routes[i] })
   for rope in tied { @forget_tension(rope.id) }
