@@ -64,7 +64,7 @@ test "a new winch ends its rope's list, and starts with an empty drum" {
 
   rig.change_kind(ring, :winch)
   rope = copy rig.ropes[0]
-  expect rope.stops() == [bag, wheel, ring] and passes(rope) == [(wheel, :counterclockwise)]
+  expect rope.stops() == [bag, wheel, ring] and passes(rope.route) == [(wheel, :counterclockwise)]
   expect to_feet(rope.stock.out).is_near(50.0 + 1.25 * pi, 1e-4) and rope.stock.coiled == 0
 
   rig.set_lever(1, :haul, Yard {})
@@ -142,7 +142,7 @@ test "a rope catches a wheel that it's led past on the way" {
   rig.resize(1, 10 * stock.mils_per_foot)
   rig.change_kind(ring, :car)
   expect rig.parts[ring].position.distance_to(Vector(10.0, 3.6)) < 1e-9
-  expect passes(rig.ropes[0]) == [(wheel, :counterclockwise)]
+  expect passes(rig.ropes[0].route) == [(wheel, :counterclockwise)]
 }
 
 test "a part that tight ropes hold where there's no room is refused" {

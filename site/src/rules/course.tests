@@ -1,3 +1,4 @@
+import ./helpers { passes }
 import ./part { Part }
 
 fn wheels_at(centers: [(F64, F64)]) -> Parts {
@@ -59,8 +60,6 @@ test "each lap round a wheel takes one more circumference" {
 
   expect route.wraps.size == 1 and (lengths[300] - lengths[100]).is_near(2.0 * 1.25 * tau, 1e-9)
 }
-
-fn passes(route: Route) -> List<(PartId, Side)> { route.wraps.map(wrap => (wrap.wheel, wrap.side)) }
 
 test "a rope can leave one wheel and catch two others in the same call" {
   var route = Route()

@@ -4,7 +4,7 @@ import ./rig { Rig }
 import ./route { Route }
 
 // Rope 1 is strung level between rings 1 and 2, below pulley 3.
-fn clothesline(mount: part.Mount) -> Rig {
+fn rope_below_wheel(mount: part.Mount) -> Rig {
   var rig = Rig()
   rig.add(:ring, Vector(5.0, 20.0), :pinned)
   rig.add(:ring, Vector(35.0, 20.0), :pinned)
@@ -14,27 +14,27 @@ fn clothesline(mount: part.Mount) -> Rig {
 }
 
 test "a pinned part goes where it's taken, and stays there" {
-  var rig = clothesline(:pinned)
+  var rig = rope_below_wheel(:pinned)
   run(edit rig, 2.0, Grip { part: 3, target: Vector(30.0, 40.0) })
   run(edit rig, 1.0)
   expect rig.parts[3].position.distance_to(Vector(30.0, 40.0)) < 0.01
 }
 
 test "a hand can't drag a rope longer, apart from its stretch" {
-  var rig = clothesline(:pinned)
+  var rig = rope_below_wheel(:pinned)
   run(edit rig, 2.0, Grip { part: 2, target: Vector(43.0, 20.0) })
   expect rig.parts[2].position.x.is_near(35.0 + 3000.0 / 15_000.0, 0.01)
 }
 
 test "a hand can't drag a wheel through a rope" {
-  var rig = clothesline(:pinned)
+  var rig = rope_below_wheel(:pinned)
   run(edit rig, 2.0, Grip { part: 3, target: Vector(20.0, 2.0) })
   expect rig.parts[3].position.y > 16.0
-  expect rig.ropes[0].route.wraps.map(wrap => (wrap.wheel, wrap.side)) == [(3, :counterclockwise)]
+  expect passes(rig.ropes[0].route) == [(3, :counterclockwise)]
 }
 
 test "a hanging pulley waits on its nail until a rope can hold it up" {
-  var rig = clothesline(:waiting)
+  var rig = rope_below_wheel(:waiting)
   rig.add_rope(3, Route(), rig.add(:sandbag, Vector(20.0, 0.0), :loose))
   run(edit rig, 1.0)
   expect rig.parts[3].position.y == 30.0
@@ -44,7 +44,7 @@ test "a hanging pulley waits on its nail until a rope can hold it up" {
 }
 
 test "while time is paused, only the part in the hand moves" {
-  var rig = clothesline(:pinned)
+  var rig = rope_below_wheel(:pinned)
   bag = rig.add(:sandbag, Vector(10.0, 35.0), :loose)
   drag_paused(edit rig, Grip { part: 3, target: Vector(30.0, 40.0) })
   expect rig.parts[3].position.distance_to(Vector(30.0, 40.0)) < 0.01
@@ -52,7 +52,7 @@ test "while time is paused, only the part in the hand moves" {
 }
 
 test "while time is paused, a rope still holds the hand back, and doesn't push it" {
-  var rig = clothesline(:pinned)
+  var rig = rope_below_wheel(:pinned)
   drag_paused(edit rig, Grip { part: 2, target: Vector(43.0, 20.0) })
   expect rig.parts[2].position.x.is_near(35.0 + 3000.0 / 15_000.0, 0.01)
 
@@ -61,12 +61,12 @@ test "while time is paused, a rope still holds the hand back, and doesn't push i
 }
 
 test "while time is paused, a rope catches a wheel that's dragged into it, and lets it go again" {
-  var rig = clothesline(:pinned)
+  var rig = rope_below_wheel(:pinned)
   drag_paused(edit rig, Grip { part: 3, target: Vector(20.0, 2.0) })
-  expect rig.parts[3].position.y > 16.0 and passes(rig.ropes[0]) == [(3, :counterclockwise)]
+  expect rig.parts[3].position.y > 16.0 and passes(rig.ropes[0].route) == [(3, :counterclockwise)]
 
   drag_paused(edit rig, Grip { part: 3, target: Vector(20.0, 30.0) })
-  expect passes(rig.ropes[0]).is_empty()
+  expect passes(rig.ropes[0].route).is_empty()
 }
 
 test "the time to arrive is enough for the lightest part and the heaviest, across the shaft" {

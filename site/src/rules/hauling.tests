@@ -16,7 +16,7 @@ type TooHeavy = Int where 101 <= it <= 150
 type Start = standing | slack | hanging | sinking
 
 // Piano 1 is tied to a winch by rope 1. What it can't weigh itself is in a plank that's on top.
-fn hoist(pounds: Int, start: Start) -> Rig {
+fn piano_on_winch(pounds: Int, start: Start) -> Rig {
   var rig = Rig()
   height = if start is :hanging | :sinking { 10.0 } else { 3.0 }
   rig.add(:piano, Vector(20.0, height), :loose)
@@ -42,7 +42,7 @@ fn weigh(edit rig: Rig, pounds: Int) {
 fn says_stalled(rig: Rig) -> Bool { readings.winch_troubles(rig.ropes[0]).has("Stalled") }
 
 fn expect_steady_rise(pounds: Int, start: Start) {
-  var rig = hoist(pounds, start)
+  var rig = piano_on_winch(pounds, start)
   rig.set_lever(1, :haul)
   for elapsed in 0..9 * ticks_per_second / 2 {
     speed_before = rig.parts[1].velocity.y
@@ -110,7 +110,7 @@ test "nor when a soft spring holds the winch up for a while, before the load ris
 
 test "nor when a counterweight makes the load very slow to get going" {
   set_time_limit(2m)
-  var rig = hoist(2980, each(Start.standing, Start.hanging))
+  var rig = piano_on_winch(2980, each(Start.standing, Start.hanging))
   wheels = [21.25, 30.0].map(x => (rig.add(:pulley, Vector(x, 38.0), :pinned), Side.clockwise))
   bag = rig.add(:sandbag, Vector(31.25, 30.0), :loose)
   rig.parts[bag].pounds = 1000
@@ -124,14 +124,14 @@ test "nor when a counterweight makes the load very slow to get going" {
 
 test "a key hauls any such load one yard" (steps: Liftable, is_hanging: Bool) {
   set_time_limit(2m)
-  var rig = hoist(steps * 20, if is_hanging { :hanging } else { :standing })
+  var rig = piano_on_winch(steps * 20, if is_hanging { :hanging } else { :standing })
   rig.set_lever(1, :haul, Yard {})
   run(edit rig, 10.0)
   expect readings.hauled(rig.ropes[0].stock) == "1.0 yd hauled" and rig.ropes[0].winch.speed == 0
 }
 
 test "it's still a yard if the load is snatched up as the winch is slowing down" {
-  var rig = hoist(each(400, 1500, 1920), :standing)
+  var rig = piano_on_winch(each(400, 1500, 1920), :standing)
   pay_out(edit rig, each(1.0, 1.5, 2.0, 2.5))
   before = rig.ropes[0].stock.coiled
   rig.set_lever(1, :haul, Yard {})
@@ -144,7 +144,7 @@ test "a heavier load stays down, and once the winch says that it's stalled, it g
   has_slack: Bool,
 ) {
   set_time_limit(2m)
-  var rig = hoist(steps * 20, if has_slack { :slack } else { :standing }), has_said = false
+  var rig = piano_on_winch(steps * 20, if has_slack { :slack } else { :standing }), has_said = false
   rig.set_lever(1, :haul)
   for _ in 0..4 * ticks_per_second {
     motion.step(edit rig)
@@ -159,14 +159,14 @@ test "a heavier load stays down, and once the winch says that it's stalled, it g
 
 test "with no slack to take in, it says so within a second of the order" {
   set_time_limit(2m)
-  var rig = hoist(20 * each(100..=150), each(Start.standing, Start.hanging))
+  var rig = piano_on_winch(20 * each(100..=150), each(Start.standing, Start.hanging))
   rig.set_lever(1, :haul)
   run(edit rig, 1.0)
   expect says_stalled(rig)
 }
 
 test "a key gives up on a load that's too heavy, after saying so" {
-  var rig = hoist(each(2000, 2160), each(Start.standing, Start.hanging)), ticks_shown = 0
+  var rig = piano_on_winch(each(2000, 2160), each(Start.standing, Start.hanging)), ticks_shown = 0
   rig.set_lever(1, :haul, Yard {})
   for _ in 0..5 * ticks_per_second {
     motion.step(edit rig)

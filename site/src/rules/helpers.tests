@@ -5,6 +5,7 @@ import ./part { Kind, Parts, Pounds }
 import ./rig { Rig }
 import ./rope { Rope }
 import ./route { PartId, Route, Side, Wrap }
+import ./scenes { Scene }
 import ./solver { ticks_per_second }
 import ./stock { to_mils }
 import ./vector { Vector }
@@ -38,8 +39,8 @@ pub fn passing(wheels: [(PartId, Side)]) -> Route {
   Route(wheels.map(((wheel, side)) => Wrap { wheel, side, angle: 2.0 }))
 }
 
-pub fn passes(rope: Rope) -> List<(PartId, Side)> {
-  rope.route.wraps.map(wrap => (wrap.wheel, wrap.side))
+pub fn passes(route: Route) -> List<(PartId, Side)> {
+  route.wraps.map(wrap => (wrap.wheel, wrap.side))
 }
 
 pub fn anywhere(edit dice: random.Rng) -> Vector {
@@ -69,6 +70,23 @@ pub fn tangle(edit dice: random.Rng) -> Rig {
     rig.add_spring(start, 5 + dice.below(10))
   }
 
+  rig
+}
+
+// The first five seeds give the scenes that have ropes.
+pub fn scene_or_tangle(seed: Int, edit dice: random.Rng) -> Rig {
+  Scene.all[..5].get(seed)?.rig() else tangle(edit dice)
+}
+
+// Rope 1 hangs from ring 1 at (10, 30) to winch 2 at (34, 30), with this many feet of slack. Any
+// pulley 3 was there before the rope, so it isn't caught in the sag.
+pub fn washing_line(slack: F64, pulley: Vector? = none) -> Rig {
+  var rig = Rig()
+  rig.add(:ring, Vector(10.0, 30.0), :pinned)
+  rig.add(:winch, Vector(34.0, 30.0), :pinned)
+  if pulley is some(center) { rig.add(:pulley, center, :pinned) }
+  rig.add_rope(1, Route(), 2)
+  pay_out(edit rig, slack)
   rig
 }
 

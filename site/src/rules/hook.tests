@@ -1,7 +1,7 @@
 import random
-import ./helpers { anywhere, passes, passing, pay_out, run, tangle, way_among }
-import ./route { Side }
-import ./scenes { Scene }
+import ./helpers {
+  anywhere, passes, passing, pay_out, run, scene_or_tangle, washing_line, way_among,
+}
 import ./solver { ticks_per_second }
 import ./stock
 
@@ -10,10 +10,8 @@ fn pull(edit hook: Hook, edit rig: Rig, x: F64, y: F64, seconds: Int = 3) {
   for _ in 0..seconds * ticks_per_second { hook.step(edit rig) }
 }
 
-fn sides(route: Route) -> List<(PartId, Side)> { route.wraps.map(wrap => (wrap.wheel, wrap.side)) }
-
 // Rope 1 runs from a ring over pulley 2, and down to sandbag 3.
-fn hoist() -> Rig {
+fn bag_over_wheel() -> Rig {
   var rig = Rig()
   rig.add(:ring, Vector(10.0, 30.0), :pinned)
   rig.add(:pulley, Vector(30.0, 30.0), :pinned)
@@ -23,19 +21,8 @@ fn hoist() -> Rig {
   rig
 }
 
-// Rope 1 hangs between a ring at (10, 30) and a winch at (34, 30), past any pulley 3.
-fn sagging(slack: F64, pulley: Vector? = none) -> Rig {
-  var rig = Rig()
-  rig.add(:ring, Vector(10.0, 30.0), :pinned)
-  rig.add(:winch, Vector(34.0, 30.0), :pinned)
-  if pulley is some(center) { rig.add(:pulley, center, :pinned) }
-  rig.add_rope(1, Route(), 2)
-  pay_out(edit rig, slack)
-  rig
-}
-
 test "a rope slides through the hand, which feels both legs, and turns its wheel" {
-  var rig = hoist()
+  var rig = bag_over_wheel()
   var hook = Hook(rig, 1, Vector(20.0, 30.6))
   hook.aim(Vector(20.0, 22.0), rig.parts)
   for _ in 0..30 { hook.step(edit rig) }
@@ -49,7 +36,7 @@ test "a rope slides through the hand, which feels both legs, and turns its wheel
 
 test "slack comes first, and then the hand is held back at its strength, running or paused" {
   is_paused = each(true, false)
-  var rig = sagging(6.0)
+  var rig = washing_line(6.0)
   var hook = Hook(rig, 1, Vector(22.0, 22.0))
   for (y, reached, pounds_pulled) in [(24.0, 24.0, 0.0), (10.0, 20.86, 3000.0)] {
     hook.aim(Vector(22.0, y), rig.parts)
@@ -63,7 +50,7 @@ test "slack comes first, and then the hand is held back at its strength, running
 }
 
 test "both legs catch a wheel that the hand goes round, and the rig's own rope doesn't" {
-  var rig = sagging(24.0, Vector(22.0, 35.0))
+  var rig = washing_line(24.0, pulley: Vector(22.0, 35.0))
   var hook = Hook(rig, 1, Vector(22.0, 10.0))
 
   // The pointer may be all the way round before the hand has begun to move.
@@ -71,12 +58,12 @@ test "both legs catch a wheel that the hand goes round, and the rig's own rope d
   for (x, y) in [(18.0, 39.0), (26.0, 39.0)] { pull(edit hook, edit rig, x, y, seconds) }
   pull(edit hook, edit rig, 26.0, 33.0)
   expect hook.point.distance_to(Vector(26.0, 33.0)) < 0.01
-  expect sides(hook.before) == [(3, :clockwise)] and sides(hook.after) == [(3, :counterclockwise)]
-  expect passes(rig.ropes[0]).is_empty()
+  expect passes(hook.before) == [(3, :clockwise)] and passes(hook.after) == [(3, :counterclockwise)]
+  expect passes(rig.ropes[0].route).is_empty()
 }
 
 test "a hand that's held back doesn't later tour the wheels that the pointer went round" {
-  var rig = sagging(6.0, Vector(22.0, 10.0))
+  var rig = washing_line(6.0, pulley: Vector(22.0, 10.0))
   var hook = Hook(rig, 1, Vector(22.0, 22.0))
   for (x, y) in [(18.0, 5.0), (26.0, 5.0), (26.0, 15.0), (22.0, 25.0)] {
     pull(edit hook, edit rig, x, y, 1)
@@ -86,7 +73,7 @@ test "a hand that's held back doesn't later tour the wheels that the pointer wen
 }
 
 test "a hand that's aimed into a wheel comes to rest on its rim" {
-  var rig = sagging(24.0, Vector(22.0, 35.0))
+  var rig = washing_line(24.0, pulley: Vector(22.0, 35.0))
   var hook = Hook(rig, 1, Vector(22.0, 10.0))
   pull(edit hook, edit rig, 22.0 + each(-0.5, 0.0, 0.01), 35.0 + each(-1.0, 0.0, 0.5))
   expect hook.point.distance_to(Vector(22.0, 35.0)).is_near(1.28, 0.01)
@@ -94,7 +81,7 @@ test "a hand that's aimed into a wheel comes to rest on its rim" {
 }
 
 test "a winch that hauls draws the hand up until it stalls" {
-  var rig = sagging(6.0)
+  var rig = washing_line(6.0)
   var hook = Hook(rig, 1, Vector(22.0, 22.0))
   rig.set_lever(1, :haul)
   pull(edit hook, edit rig, 22.0, 27.0)
@@ -103,24 +90,24 @@ test "a winch that hauls draws the hand up until it stalls" {
 }
 
 test "a sag that's drawn past a wheel is hooked on the rope's own side of it, with no stretch" {
-  var rig = sagging(each(6.0, 24.0), Vector(22.0, each(28.5, 26.0, 24.0)))
+  var rig = washing_line(each(6.0, 24.0), pulley: Vector(22.0, each(28.5, 26.0, 24.0)))
   hook = Hook(rig, 1, Vector(22.0, 0.0))
   expect hook.lie(rig).stretch <= 0.0
   expect_same_way(hook, rig)
 }
 
 test "a wheel that falls into a pulled rope is still on it when that's let go" {
-  var rig = sagging(6.0, Vector(22.0, 35.0))
+  var rig = washing_line(6.0, pulley: Vector(22.0, 35.0))
   var hook = Hook(rig, 1, Vector(22.0, 22.0))
   pull(edit hook, edit rig, 14.0, 25.0, 1)
   rig.parts[3].mount = :loose
   pull(edit hook, edit rig, 14.0, 25.0, 6)
-  expect sides(hook.before) + sides(hook.after) != [] and rig.parts[3].position.y > 20.0
-  expect passes(rig.ropes[0]) == [(3, :counterclockwise)]
+  expect passes(hook.before) + passes(hook.after) != [] and rig.parts[3].position.y > 20.0
+  expect passes(rig.ropes[0].route) == [(3, :counterclockwise)]
 }
 
 test "a hanging pulley comes off its nail when a pulled rope holds it up" {
-  var rig = sagging(0.0, Vector(22.0, 31.5))
+  var rig = washing_line(0.0, pulley: Vector(22.0, 31.5))
   rig.parts[3].mount = :waiting
   pay_out(edit rig, 6.0)
   var hook = Hook(rig, 1, Vector(14.0, 25.0))
@@ -139,8 +126,9 @@ fn expect_same_way(hook: Hook, rig: Rig) {
   )
 }
 
-fn rig_for(seed: Int, edit dice: random.Rng) -> Rig {
-  var rig = Scene.all[..5].get(seed)?.rig() else tangle(edit dice)
+// Two in three of these have slack ropes.
+fn rig_to_pull(seed: Int, edit dice: random.Rng) -> Rig {
+  var rig = scene_or_tangle(seed, edit dice)
   if dice.below(3) > 0 {
     pay_out(edit rig, 30.0)
     for rope in copy rig.ropes {
@@ -154,7 +142,7 @@ fn rig_for(seed: Int, edit dice: random.Rng) -> Rig {
 test "a rope is hooked where it's drawn, unless a wheel is in the way, and gains no stretch" {
   seed = each(0..40)
   var dice = random.new(seed)
-  rig = rig_for(seed, edit dice)
+  rig = rig_to_pull(seed, edit dice)
   for rope in rig.ropes {
     line = drape(rope, rig.parts)
     for _ in 0..5 {
@@ -172,7 +160,7 @@ test "however a rope is pulled, it goes through no wheel, and keeps its list amo
   set_time_limit(5m)
   (seed, is_still) = (each(0..30), each(true, false))
   var dice = random.new(seed)
-  var rig = rig_for(seed, edit dice)
+  var rig = rig_to_pull(seed, edit dice)
   if is_still {
     for _, edit part in rig.parts { part.mount = :pinned }
   }
@@ -195,14 +183,15 @@ test "however a rope is pulled, it goes through no wheel, and keeps its list amo
   }
 
   expect rig.ropes.map(rope => rope.stock) == before.map(rope => rope.stock)
-  expect not is_still or rig.ropes.map(passes) == before.map(passes)
+  expect not is_still
+    or rig.ropes.map(rope => passes(rope.route)) == before.map(rope => passes(rope.route))
 }
 
 test "a hand either reaches the pointer, or comes to rest pulling at just its strength" {
   set_time_limit(2m)
   seed = each(0..20)
   var dice = random.new(seed)
-  rig = rig_for(seed, edit dice)
+  rig = rig_to_pull(seed, edit dice)
   var hook = Hook(rig, rig.ropes[dice.below(rig.ropes.size)].id, anywhere(edit dice))
   for _ in 0..2 { hook.aim(anywhere(edit dice), rig.parts) }
   for _ in 0..6 * ticks_per_second { hook.step_paused(rig) }

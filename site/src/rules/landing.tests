@@ -1,29 +1,20 @@
 import random
 import ./drape { drape }
 import ./helpers {
-  anywhere, block_and_tackle, expect_exact_lists, passes, pay_out, run, tangle, way_among, winding,
+  anywhere, block_and_tackle, expect_exact_lists, passes, pay_out, run, tangle, washing_line,
+  way_among, winding,
 }
 import ./picking
 import ./rig { Refusal, Rig }
 import ./route { Side, Wrap }
 import ./scenes { Scene }
 
-// Rope 1 runs level from ring 1 to winch 2, with this much slack.
-fn washing_line(slack: F64) -> Rig {
-  var rig = Rig()
-  rig.add(:ring, Vector(10.0, 30.0), :pinned)
-  rig.add(:winch, Vector(34.0, 30.0), :pinned)
-  rig.add_rope(1, Route(), 2)
-  pay_out(edit rig, slack)
-  rig
-}
-
 test "a pulley that's put down on a tight rope lands just clear of it, on the nearer side" {
   (y, landed) = each((30.2, 31.4), (29.6, 28.7))
   var rig = washing_line(0.0)
   wheel = rig.add(:pulley, Vector(22.0, y), each(part.Mount.pinned, part.Mount.waiting))
   expect rig.parts[wheel].position.distance_to(Vector(22.0, landed)) < 1e-9
-  expect passes(rig.ropes[0]).is_empty()
+  expect passes(rig.ropes[0].route).is_empty()
 }
 
 test "any other part still goes where it's put, since ropes pass behind it" {
@@ -37,7 +28,7 @@ test "a slack rope takes a pulley where it's put, if it has enough to spare" {
   var rig = washing_line(slack)
   wheel = rig.add(:pulley, Vector(22.0, 30.5), :pinned)
   expect rig.parts[wheel].position.distance_to(Vector(22.0, y)) < 1e-9
-  expect passes(rig.ropes[0]) == [(wheel, Side.counterclockwise)]
+  expect passes(rig.ropes[0].route) == [(wheel, Side.counterclockwise)]
 }
 
 test "a pulley is refused where tight ropes leave it no room" {
@@ -208,9 +199,9 @@ test "a pulley in a sag takes its place in the list, for each rope that sags rou
   pay_out(edit rig, 10.0)
   right = rig.add(:pulley, Vector(31.0, 32.0), :waiting)
   left = rig.add(:pulley, Vector(13.0, 36.5), :pinned)
-  expect passes(rig.ropes[0])
+  expect passes(rig.ropes[0].route)
     == [(left, :counterclockwise), (1, :clockwise), (right, :counterclockwise)]
-  expect passes(rig.ropes[1]) == [(right, :clockwise)]
+  expect passes(rig.ropes[1].route) == [(right, :clockwise)]
 }
 
 test "a pulley that a sag would catch, but hasn't the rope to go round, lands where it has" {
@@ -218,7 +209,7 @@ test "a pulley that a sag would catch, but hasn't the rope to go round, lands wh
   var rig = washing_line(6.0)
   wheel = rig.add(:pulley, Vector(22.0, 22.2), :pinned)
   expect rig.parts[wheel].position.distance_to(Vector(22.0, 22.5)) < 1e-9
-  expect passes(rig.ropes[0]) == [(wheel, :counterclockwise)]
+  expect passes(rig.ropes[0].route) == [(wheel, :counterclockwise)]
 }
 
 test "a wheel that was in the sag already stays on its side of the rope" {
@@ -226,5 +217,5 @@ test "a wheel that was in the sag already stays on its side of the rope" {
   earlier = rig.add(:pulley, Vector(16.0, 27.0), :pinned)
   pay_out(edit rig, 12.0)
   wheel = rig.add(:pulley, Vector(22.0, 23.0), :pinned)
-  expect passes(rig.ropes[0]) == [(earlier, :clockwise), (wheel, :counterclockwise)]
+  expect passes(rig.ropes[0].route) == [(earlier, :clockwise), (wheel, :counterclockwise)]
 }

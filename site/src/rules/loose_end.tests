@@ -1,9 +1,10 @@
 import math
 import random
-import ./helpers { anywhere, expect_exact_lists, passes, pay_out, run, tangle, way_among }
+import ./helpers {
+  anywhere, expect_exact_lists, passes, pay_out, run, scene_or_tangle, washing_line, way_among,
+}
 import ./rig { Refusal, Rig, spare_rope }
 import ./route { PartId }
-import ./scenes { Scene }
 import ./soundness { is_sound }
 import ./vector { Vector }
 import ./stock
@@ -15,20 +16,16 @@ fn untied(rig: Rig, id: RopeId, end: RopeEnd, through: [Vector] = []) -> LooseEn
   loose
 }
 
-// Rope 1 hangs from ring 1 to winch 2, with 6 feet of slack. Ring 3 and winch 4 are free.
-fn slack_rope() -> Rig {
-  var rig = Rig()
-  rig.add(:ring, Vector(10.0, 30.0), :pinned)
-  rig.add(:winch, Vector(34.0, 30.0), :pinned)
+// The washing line has 6 feet of slack, and ring 3 and winch 4 are free.
+fn line_with_spare_ends() -> Rig {
+  var rig = washing_line(6.0)
   rig.add(:ring, Vector(16.0, 30.0), :pinned)
   rig.add(:winch, Vector(22.0, 39.0), :pinned)
-  rig.add_rope(1, Route(), 2)
-  pay_out(edit rig, 6.0)
   rig
 }
 
 test "a drum keeps what it had, a new one has 20 yards, and one that's left loses its rope" {
-  var rig = slack_rope()
+  var rig = line_with_spare_ends()
   on_drum = rig.ropes[0].stock.coiled
   for (end, part, ends, feet_out, coiled) in [
     (RopeEnd.start, 3, (3, 2), 18.0, on_drum),
@@ -44,7 +41,7 @@ test "a drum keeps what it had, a new one has 20 yards, and one that's left lose
 }
 
 test "a rope that leaves a turning winch leaves its lever behind" {
-  var rig = slack_rope()
+  var rig = line_with_spare_ends()
   rig.set_lever(1, :haul)
   run(edit rig, 0.2)
   rig.move_end(untied(rig, 1, :finish), each(3, 4))
@@ -52,7 +49,7 @@ test "a rope that leaves a turning winch leaves its lever behind" {
 }
 
 test "the usual refusals apply, but an end can be moved when there are 12 ropes" {
-  var rig = slack_rope()
+  var rig = line_with_spare_ends()
   for _ in 0..11 { rig.add_rope(1, Route(), 3) }
   expect rig.move_end(untied(rig, 1, :start), 4) fails Refusal.two_winches
   expect rig.move_end(untied(rig, 1, :start), 2) fails Refusal.same_part
@@ -69,12 +66,12 @@ test "one more lap round a wheel is a change, though the wheels are the same" {
   before = rig.ropes[0].stock.length
   lap = [Vector(15.0, 20.0), Vector(15.0, 30.0), Vector(30.0, 30.0)]
   expect rig.move_end(untied(rig, 1, :finish, lap), 2)
-  expect passes(rig.ropes[0]) == [(wheel, :clockwise)]
+  expect passes(rig.ropes[0].route) == [(wheel, :clockwise)]
   expect stock.to_feet(rig.ropes[0].stock.length - before).is_near(1.25 * math.tau, 0.001)
 }
 
-fn rig_for(seed: Int, edit dice: random.Rng) -> Rig {
-  var rig = Scene.all[..5].get(seed)?.rig() else tangle(edit dice)
+fn rig_in_motion(seed: Int, edit dice: random.Rng) -> Rig {
+  var rig = scene_or_tangle(seed, edit dice)
   pay_out(edit rig, 5.0)
   run(edit rig, 0.3)
   rig
@@ -83,7 +80,7 @@ fn rig_for(seed: Int, edit dice: random.Rng) -> Rig {
 test "any end that's led away, led back the same way and tied again changes nothing" {
   seed = each(0..40)
   var dice = random.new(seed)
-  var rig = rig_for(seed, edit dice)
+  var rig = rig_in_motion(seed, edit dice)
   before = copy rig
   for rope in before.ropes {
     for end in RopeEnd.all {
@@ -100,7 +97,7 @@ test "any end that's led away, led back the same way and tied again changes noth
 test "a moved rope passes every wheel as it did, and then as the hand did, and just fits" {
   seed = each(0..40)
   var dice = random.new(seed)
-  var rig = rig_for(seed, edit dice)
+  var rig = rig_in_motion(seed, edit dice)
   for _ in 0..6 {
     was = copy rig.ropes[dice.below(rig.ropes.size)]
     end = RopeEnd.all[dice.below(2)]

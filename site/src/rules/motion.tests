@@ -112,7 +112,7 @@ test "however hard a wheel and a rope are flung at each other, it's caught on th
   }
 
   run(edit rig, 0.1)
-  expect passes(rig.ropes[0]) == [(wheel, :counterclockwise)]
+  expect passes(rig.ropes[0].route) == [(wheel, :counterclockwise)]
 }
 
 // If they overlapped, there'd be no room between them for a rope.

@@ -7,8 +7,6 @@ import ./route { Side, Wrap }
 import ./scenes { Scene }
 import ./stock { to_feet }
 
-fn over(wheel: PartId) -> Route { Route([Wrap { wheel, side: :clockwise, angle: 2.0 }]) }
-
 test "a new part never overlaps another, or the wall" {
   var rig = Rig()
   first = rig.add(:car, Vector(0.0, 0.0), :loose)
@@ -34,9 +32,9 @@ test "a rope is cut to fit, and one that starts at a winch is turned round" {
   winch = rig.add(:winch, Vector(8.75, 10.0), :pinned)
   wheel = rig.add(:pulley, Vector(10.0, 30.0), :pinned)
   ring = rig.add(:ring, Vector(11.25, 25.0), :pinned)
-  rig.add_rope(winch, over(wheel), ring)
+  rig.add_rope(winch, passing([(wheel, :clockwise)]), ring)
   rope = rig.ropes[0]
-  expect rope.stops() == [ring, wheel, winch] and passes(rope) == [(wheel, :counterclockwise)]
+  expect rope.stops() == [ring, wheel, winch] and passes(rope.route) == [(wheel, :counterclockwise)]
   expect to_feet(rope.stock.out).is_near(25.0 + 1.25 * pi, 1e-4)
     and to_feet(rope.stock.coiled) == 60.0
 }
@@ -49,7 +47,7 @@ test "a rope that's tied off goes round the wheels between the hand and the knot
   var thread = rig.start_thread(ring)
   thread.lead(Vector(30.0, 7.0), rig.parts)
   rig.tie_off(thread, car)
-  expect passes(rig.ropes[0]) == [(wheel, :counterclockwise)]
+  expect passes(rig.ropes[0].route) == [(wheel, :counterclockwise)]
 }
 
 test "a winch takes one rope, and a rope takes one winch" {
@@ -72,10 +70,10 @@ test "when its wheel is removed, a rope drops onto the one below and keeps its l
   right = rig.add(:ring, Vector(35.0, 5.0), :pinned)
   top = rig.add(:pulley, Vector(20.0, 35.0), :pinned)
   below = rig.add(:pulley, Vector(20.0, 20.0), :pinned)
-  rig.add_rope(left, over(top), right)
+  rig.add_rope(left, passing([(top, :clockwise)]), right)
   stock = copy rig.ropes[0].stock
   rig.remove(top)
-  expect passes(rig.ropes[0]) == [(below, :clockwise)] and rig.ropes[0].stock == stock
+  expect passes(rig.ropes[0].route) == [(below, :clockwise)] and rig.ropes[0].stock == stock
 
   rig.add_spring(left, right)
   rig.remove(right)
@@ -94,7 +92,7 @@ test "removing a wheel from a long route leaves the others in their order and on
   rig.add_rope(1, passing(wheels), 38)
   removed = each(2, 3, 20, 37)
   rig.remove(removed)
-  expect passes(rig.ropes[0]) == wheels.filter(((wheel, _)) => wheel != removed)
+  expect passes(rig.ropes[0].route) == wheels.filter(((wheel, _)) => wheel != removed)
 }
 
 test "a rope that's wound round one wheel stays wound when another is removed" {
@@ -109,7 +107,7 @@ test "a rope that's wound round one wheel stays wound when another is removed" {
   ])
   rig.add_rope(left, route, right)
   rig.remove(other)
-  expect passes(rig.ropes[0]) == [(wound, :clockwise)]
+  expect passes(rig.ropes[0].route) == [(wound, :clockwise)]
   expect rig.ropes[0].route.wraps[0].angle.is_near(5.0 * pi, 1e-9)
 }
 

@@ -1,4 +1,4 @@
-import ./helpers { crossings }
+import ./helpers { crossings, passes }
 import ./part { Part }
 import ./route { Side }
 
@@ -16,7 +16,7 @@ fn led_through(points: [(F64, F64)]) -> List<(PartId, Side)> {
   parts = board()
   var thread = Thread(9, parts)
   for (x, y) in points { thread.lead(Vector(x, y), parts) }
-  thread.route.wraps.map(wrap => (wrap.wheel, wrap.side))
+  passes(thread.route)
 }
 
 test "a rope that's led over, under and over lists those wheels in that order" {
@@ -44,7 +44,7 @@ test "a long rope that's swept just beyond a wheel catches it on the near side" 
   var thread = Thread(1, parts)
   thread.lead(Vector(42.3, 25.0 + F64(each(0..40)) * 0.037), parts)
   thread.lead(Vector(42.3, 10.0), parts)
-  expect thread.route.wraps.map(wrap => (wrap.wheel, wrap.side)) == [(2, :clockwise)]
+  expect passes(thread.route) == [(2, :clockwise)]
 }
 
 test "when the hand crosses a wheel's axle, the tip goes right round to the far side" {

@@ -43,10 +43,10 @@ test "a winch stalls when the pulley can go no higher" {
 
 test "a winch stalls when the wheels of a tackle meet, even with sixteen laps" {
   var rig = block_and_tackle(16, 4.0)
-  wheels = passes(rig.ropes[0])
+  wheels = passes(rig.ropes[0].route)
   rig.set_lever(1, :haul)
   run(edit rig, 30.0)
-  expect passes(rig.ropes[0]) == wheels and wheels.size == 33
+  expect passes(rig.ropes[0].route) == wheels and wheels.size == 33
   expect rig.parts[1].gap_to(rig.parts[2]).width > -0.2 and rig.ropes[0].winch.speed == 0
 }
 
