@@ -2,6 +2,7 @@ import random
 import ./grip { Grip }
 import ./motion
 import ./part { Kind, Parts, Pounds }
+import ./readings
 import ./rig { Rig }
 import ./rope { Rope }
 import ./route { PartId, Route, Side, Wrap }
@@ -116,6 +117,53 @@ pub fn block_and_tackle(laps: Int, feet_apart: F64) -> Rig {
   rig.tie_off(thread, winch)
   rig
 }
+
+// Piano 1 hangs from a pulley, which rides in a loop of rope 1.
+pub fn tackle() -> Rig {
+  var rig = Rig()
+  piano = rig.add(:piano, Vector(10.0, 8.0), :loose)
+  ring = rig.add(:ring, Vector(8.75, 44.0), :pinned)
+  block = rig.add(:pulley, Vector(10.0, 15.0), :waiting)
+  fixed = rig.add(:pulley, Vector(12.5, 43.0), :pinned)
+  winch = rig.add(:winch, Vector(30.0, 2.0), :pinned)
+  rig.add_rope(ring, passing([(block, :counterclockwise), (fixed, :clockwise)]), winch)
+  rig.add_rope(block, Route(), piano)
+  run(edit rig, 2.0)
+  rig
+}
+
+// A load that a winch can lift, in the slider's steps of 20 lb.
+pub type Liftable = Int where 1 <= it <= 99
+
+// The rope may have slack to snatch up, or the load may be on its way down.
+pub type Start = standing | slack | hanging | sinking
+
+// Piano 1 is tied to a winch by rope 1. What it can't weigh itself is in a plank that's on top.
+pub fn piano_on_winch(pounds: Int, start: Start) -> Rig {
+  var rig = Rig()
+  height = if start is :hanging | :sinking { 10.0 } else { 3.0 }
+  rig.add(:piano, Vector(20.0, height), :loose)
+  rig.add_rope(1, Route(), rig.add(:winch, Vector(20.0, 43.0), :pinned))
+  weigh(edit rig, pounds)
+  if start == :slack { pay_out(edit rig, 3.0) }
+  run(edit rig, 3.0)
+  if start == :sinking {
+    rig.set_lever(1, :pay_out)
+    run(edit rig, 1.0)
+  }
+
+  rig
+}
+
+pub fn weigh(edit rig: Rig, pounds: Int) {
+  rig.parts[1].pounds = min(pounds, 1500)
+  if pounds <= 1500 { return }
+  upper = rig.add(:plank, rig.parts[1].position + Vector(0.0, 3.35), :loose)
+  rig.parts[upper].pounds = pounds - 1500
+}
+
+// The card of rope 1's winch says so.
+pub fn says_stalled(rig: Rig) -> Bool { readings.winch_troubles(rig.rope(1)).has("Stalled") }
 
 // Each rope bends round every wheel on its list, and cuts into no wheel that the list leaves out.
 pub fn expect_exact_lists(rig: Rig) {

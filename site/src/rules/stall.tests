@@ -1,11 +1,13 @@
-// Whether a winch says "Stalled" has to agree with how much rope it's taking in, in any rig.
+// When a winch stalls, and when it says so.
 import random
-import ./helpers { run, tangle }
+import ./helpers {
+  Liftable, Start, block_and_tackle, passes, passing, piano_on_winch, run, says_stalled, tackle,
+  tangle, weigh,
+}
 import ./motion
 import ./part { Pounds }
-import ./readings
-import ./rig { Rig, Stiffness }
-import ./route { Route }
+import ./rig { Rig, Stiffness, spare_rope }
+import ./route { Route, Side }
 import ./scenes { Scene }
 import ./solver { ticks_per_second }
 import ./stock { mils_per_inch }
@@ -14,6 +16,156 @@ import ./winch { Yard }
 
 const second = ticks_per_second
 
+// --- A winch that's stuck ---
+
+test "a winch stalls when the pulley can go no higher" {
+  var rig = tackle()
+  rig.set_lever(1, :haul)
+  run(edit rig, 14.0)
+  expect rig.ropes[0].winch.speed == 0 and rig.load(:rope(1)).is_near(2000.0, 200.0)
+  expect rig.ropes[0].route.wraps.size == 2
+}
+
+test "a winch stalls when the wheels of a tackle meet, even with sixteen laps" {
+  var rig = block_and_tackle(16, 4.0)
+  wheels = passes(rig.ropes[0].route)
+  rig.set_lever(1, :haul)
+  run(edit rig, 30.0)
+  expect passes(rig.ropes[0].route) == wheels and wheels.size == 33
+  expect rig.parts[1].gap_to(rig.parts[2]).width > -0.2 and rig.ropes[0].winch.speed == 0
+}
+
+test "each winch answers to its own lever, and stalls on its own rope" {
+  var rig = tackle()
+  ring = rig.add(:ring, Vector(40.0, 40.0), :pinned)
+  stuck = rig.add_rope(ring, Route(), rig.add(:winch, Vector(40.0, 2.0), :pinned))
+  rig.set_lever(stuck, :haul)
+  run(edit rig, 2.0)
+  expect rig.ropes[2].winch.speed == 0 and rig.load(:rope(stuck)).is_near(2000.0, 200.0)
+  expect rig.ropes[0].stock.coiled == spare_rope
+
+  rig.set_lever(1, :haul)
+  run(edit rig, 1.0)
+  expect rig.ropes.map(rope => rope.winch.speed) == [300, 0, 0]
+}
+
+// This is in steps of 20 lb.
+type TooHeavy = Int where 101 <= it <= 150
+
+test "too heavy a load stays down, and once the winch says that it's stalled, it goes on saying so" (
+  steps: TooHeavy,
+  has_slack: Bool,
+) {
+  set_time_limit(2m)
+  var rig = piano_on_winch(steps * 20, if has_slack { :slack } else { :standing }), has_said = false
+  rig.set_lever(1, :haul)
+  for _ in 0..4 * ticks_per_second {
+    motion.step(edit rig)
+    expect says_stalled(rig) or not has_said
+    has_said = says_stalled(rig)
+    expect rig.parts[1].height() < 0.1
+  }
+
+  // Snatching up slack at full speed stretches the rope a little past the winch's limit.
+  expect has_said and 1990.0 < rig.load(:rope(1)) < (if has_slack { 2150.0 } else { 2070.0 })
+}
+
+test "with no slack to take in, it says so within a second of the order" {
+  set_time_limit(2m)
+  var rig = piano_on_winch(20 * each(100..=150), each(Start.standing, Start.hanging))
+  rig.set_lever(1, :haul)
+  run(edit rig, 1.0)
+  expect says_stalled(rig)
+}
+
+test "a key gives up on a load that's too heavy, after saying so" {
+  var rig = piano_on_winch(each(2000, 2160), each(Start.standing, Start.hanging)), ticks_shown = 0
+  rig.set_lever(1, :haul, Yard {})
+  for _ in 0..5 * ticks_per_second {
+    motion.step(edit rig)
+    if says_stalled(rig) { ticks_shown += 1 }
+  }
+
+  expect rig.ropes[0].winch.lever == :hold and ticks_shown >= ticks_per_second / 4
+}
+
+test "a tackle's load rises steadily too, and a stalled winch goes on once it's lightened" {
+  var rig = block_and_tackle(1, 20.0)
+  rig.parts[2].pounds = 1500
+  for (y, above) in [(14.0, 2), (8.0, 5)] {
+    bag = rig.add(:sandbag, Vector(20.0, y), :loose)
+    rig.parts[bag].pounds = 1500
+    rig.add_rope(above, Route(), bag)
+  }
+
+  run(edit rig, 5.0)
+  rig.set_lever(1, :haul)
+  run(edit rig, 2.0)
+  expect says_stalled(rig)
+
+  rig.parts[2].pounds = each(20, 900)
+  run(edit rig, 1.0)
+  for _ in 0..3 * ticks_per_second {
+    motion.step(edit rig)
+    expect not says_stalled(rig) and rig.parts[2].velocity.y > 0.0
+  }
+}
+
+// --- A winch that's only slow ---
+
+// Piano 1 stands on the ground, below a spring that rope 1 hauls on.
+fn sprung(pounds: Int, stiffness: Stiffness) -> Rig {
+  var rig = Rig()
+  rig.add(:piano, Vector(20.0, 3.0), :loose)
+  weigh(edit rig, max(pounds - 20, 20))
+  link = rig.add(:ring, Vector(20.0, 13.0), :loose)
+  rig.add_spring(1, link)
+  rig.springs[0].stiffness = stiffness
+  rig.add_rope(link, Route(), rig.add(:winch, Vector(20.0, 43.0), :pinned))
+  rig
+}
+
+fn expect_no_stall(edit rig: Rig, seconds: Int) {
+  for _ in 0..seconds * ticks_per_second {
+    motion.step(edit rig)
+    expect not says_stalled(rig)
+  }
+}
+
+test "it doesn't stall when a load that it can lift is on a spring" (
+  steps: Liftable,
+  stiffness: Stiffness,
+) {
+  set_time_limit(2m)
+  var rig = sprung(steps * 20, stiffness)
+  rig.set_lever(1, :haul)
+  expect_no_stall(edit rig, 4)
+}
+
+test "nor when a soft spring holds the winch up for a while, before the load rises" {
+  set_time_limit(2m)
+  var rig = sprung(each(1900, 1940, 1960, 1980), 50 * each(2..=6))
+  rig.set_lever(1, :haul)
+  expect_no_stall(edit rig, 9)
+  expect rig.parts[1].height() > 1.0
+}
+
+test "nor when a counterweight makes the load very slow to get going" {
+  set_time_limit(2m)
+  var rig = piano_on_winch(2980, each(Start.standing, Start.hanging))
+  wheels = [21.25, 30.0].map(x => (rig.add(:pulley, Vector(x, 38.0), :pinned), Side.clockwise))
+  bag = rig.add(:sandbag, Vector(31.25, 30.0), :loose)
+  rig.parts[bag].pounds = 1000
+  rig.add_rope(1, passing(wheels), bag)
+  run(edit rig, 5.0)
+  before = rig.parts[1].height()
+  rig.set_lever(1, :haul)
+  expect_no_stall(edit rig, 6)
+  expect before + 0.5 < rig.parts[1].height() < before + 2.0
+}
+
+// --- In any rig, the card agrees with the drum ---
+
 // What could be seen of a winch after one tick.
 data Sight { coiled: Int, says_stalled: Bool }
 
@@ -21,8 +173,7 @@ data Sight { coiled: Int, says_stalled: Bool }
 fn watch(edit rig: Rig, seconds: Int) -> List<Sight> {
   List.filled_by(seconds * second + 1, at => {
     if at > 0 { motion.step(edit rig) }
-    rope = rig.rope(1)
-    Sight { coiled: rope.stock.coiled, says_stalled: readings.winch_troubles(rope).has("Stalled") }
+    Sight { coiled: rig.rope(1).stock.coiled, says_stalled: says_stalled(rig) }
   })
 }
 
