@@ -1,14 +1,8 @@
 import test_tabs { BrowserTab, css, open_blank_tab, role, wait }
-import ./helpers { add, click_at, itinerary, open_scene, part, position, press_all, readout, tie }
+import ./helpers { add, click_at, itinerary, open_paused, part, position, press_all, readout, tie }
 import ./rules/vector { Vector }
 
 with test_tabs
-
-fn open_paused() -> BrowserTab {
-  tab = open_scene("Your own")
-  tab.click("Pause")
-  tab
-}
 
 fn change(tab: BrowserTab, name: Str, kind: Str) {
   tab.focus(part(name))
@@ -24,7 +18,7 @@ fn is_at(tab: BrowserTab, name: Str, x: F64, y: F64) -> Bool {
 fn card(tab: BrowserTab) -> List<Text> { tab.texts(css(".inspector h2, .amount")) }
 
 // Sandbag 1 is at (20, 22), on a rope from Ring 1.
-fn open_hanging_bag() -> BrowserTab {
+fn open_bag_on_ring() -> BrowserTab {
   tab = open_paused()
   add(tab, "Ring", 20.0, 40.0)
   add(tab, "Sandbag", 20.0, 22.0)
@@ -33,7 +27,7 @@ fn open_hanging_bag() -> BrowserTab {
 }
 
 test "a hanging sandbag becomes a car on the same rope, as one step for Undo that's saved" {
-  tab = open_hanging_bag()
+  tab = open_bag_on_ring()
   change(tab, "Sandbag 1", "Car")
   expect is_at(tab, "Car 1", 20.0, 20.0) and card(tab) == ["Car 1", "400 lb"]
   expect tab.attribute("Floor 1", "aria-pressed") == "true"
@@ -169,7 +163,7 @@ test "a part can be changed in a full shaft, unless it's a pulley or a plank" {
 
 test "a rope keeps its whole length as its ring becomes a winch, hauls, and is a ring again" {
   set_time_limit(2m)
-  tab = open_hanging_bag()
+  tab = open_bag_on_ring()
   expect readout(tab) == ["Just tight", "16 ft 5 in long"]
   change(tab, "Ring 1", "Winch")
   expect itinerary(tab) == ["From Sandbag 1", "To Winch 1"]
@@ -192,7 +186,7 @@ test "a change of length that's under way goes on, unless its rope gets a winch"
   set_time_limit(2m)
   (kind, ledger) =
     each(("Sandbag", "22 ft 5 in long"), ("Winch", "5.5 yd out + 0.0 yd on the drum = 5.5 yd"))
-  tab = open_hanging_bag()
+  tab = open_bag_on_ring()
   tab.click("Play")
   for _ in 0..6 { tab.click("+1 ft") }
   change(tab, "Ring 1", kind)
@@ -201,7 +195,7 @@ test "a change of length that's under way goes on, unless its rope gets a winch"
 }
 
 test "the keyboard alone can change a part, and its hand doesn't move the new one" {
-  tab = open_hanging_bag()
+  tab = open_bag_on_ring()
   tab.press_in(part("Sandbag 1"), "enter")
   for _ in 0..30 {
     if not tab.is_focused("Change to") { tab.press("tab") }

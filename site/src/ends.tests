@@ -1,7 +1,7 @@
 import test_tabs { BrowserTab, css, open_tab, wait }
 import ./helpers {
-  add, click_at, itinerary, open_scene, open_tight_rope, part, point_at, position, press_all,
-  readout, rope_points, tie,
+  add, click_at, hold_down, itinerary, open_scene, open_tight_rope, part, point_at, position,
+  press_all, readout, rope_points, tie,
 }
 import ./rules/vector { Vector }
 
@@ -39,12 +39,6 @@ test "an end is led on round a wheel, the other is led back off one, and each is
   expect readout(tab) == ["Just tight", "23 ft 8 in long"]
 }
 
-fn hold(tab: BrowserTab, button: Str, time: Duration) {
-  tab.hover(button)
-  tab.pointer_down()
-  wait(time)
-}
-
 test "a refusal leaves the end in the hand, and a winch's rope keeps what's on its drum" {
   set_time_limit(3m)
   tab = helpers.open_sagging_rope()
@@ -64,10 +58,12 @@ test "a refusal leaves the end in the hand, and a winch's rope keeps what's on i
   click_at(tab, Vector(16.0, 30.0))
   expect tab.texts(css(".ledger")) == ["6.0 yd out + 18.0 yd on the drum = 24.0 yd"]
   expect tab.is_visible("Rope 1: 12 ft 0 in cut off")
-  hold(tab, "Haul", 1s)
+  hold_down(tab, "Haul")
+  wait(1s)
   expect tab.is_visible("Stalled")
   tab.pointer_up()
-  hold(tab, "Pay out", 11s)
+  hold_down(tab, "Pay out")
+  wait(11s)
   expect tab.is_visible("No more rope")
   expect tab.texts(css(".ledger")) == ["24.0 yd out + 0.0 yd on the drum = 24.0 yd"]
 }
@@ -96,7 +92,7 @@ test "time stands still while an end is loose, and a reload finds the rope tied 
   expect readout(tab) == ["Just tight", "10 ft 0 in long"]
 }
 
-fn rig_as_shown(tab: BrowserTab) -> (List<Vector>, List<Text>) {
+fn rope_as_shown(tab: BrowserTab) -> (List<Vector>, List<Text>) {
   (rope_points(tab, 1), tab.texts(css(".state, .ledger, .itinerary li, .meter, .remark")))
 }
 
@@ -122,10 +118,10 @@ test "however an end is given up, the rig goes on as it would have" {
     key => tab.press(key)
   }
 
-  expect rig_as_shown(tab) == rig_as_shown(tabs[1]) and tab.stored(:local, "rigs") == saved
+  expect rope_as_shown(tab) == rope_as_shown(tabs[1]) and tab.stored(:local, "rigs") == saved
   for twin in tabs { twin.click("Play") }
   wait(500ms)
-  expect rig_as_shown(tab) == rig_as_shown(tabs[1])
+  expect rope_as_shown(tab) == rope_as_shown(tabs[1])
   tab.click("Undo")
   expect tab.is_disabled("Undo")
 }

@@ -1,6 +1,6 @@
 import random
 import test_tabs { css, wait }
-import ./helpers { add, click_at, drag, drawn_length, open_scene, point_at, position }
+import ./helpers { add, click_at, drag, drawn_length, open_paused, open_scene, point_at, position }
 
 with test_tabs
 
@@ -32,7 +32,7 @@ test "the hand shows the weight that it carries, and the slack rope keeps its le
 
 test "the hand has 3,000 lb across and 3,000 up, so it has more on a slant" {
   set_time_limit(2m)
-  tab = helpers.open_paused()
+  tab = open_paused()
   for at in [10.0, 20.0] { add(tab, "Ring", at, at) }
   helpers.tie(tab, [(10.0, 10.0), (20.0, 20.0)])
   tab.click("Play")
@@ -51,8 +51,7 @@ test "a fixed pulley that's dragged quickly still gets to where it was dropped" 
 }
 
 test "a wheel that's dragged into a rope while paused is caught, and the rope only stretches" {
-  tab = open_scene("Your own")
-  tab.click("Pause")
+  tab = open_paused()
   add(tab, "Ring", 5.0, 20.0)
   add(tab, "Ring", 35.0, 20.0)
   add(tab, "Fixed pulley", 20.0, 30.0)

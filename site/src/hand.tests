@@ -31,7 +31,7 @@ test "a falling sandbag keeps its speed if it's clicked while paused, but not if
 }
 
 // Where these parts are drawn, and what the ropes' cards and the operators say.
-fn rig_as_shown(tab: BrowserTab, names: [Text]) -> (List<Vector>, List<Text>) {
+fn parts_as_shown(tab: BrowserTab, names: [Text]) -> (List<Vector>, List<Text>) {
   (names.map(name => position(tab, name)), tab.texts(css(".state, .pass, .remark")))
 }
 
@@ -55,13 +55,13 @@ test "however a part is looked at while paused, the rig stays, and goes on as it
 
   tabs[0].focus(part(name))
   follow_script(tabs[0], look)
-  expect rig_as_shown(tabs[0], names) == rig_as_shown(tabs[1], names)
+  expect parts_as_shown(tabs[0], names) == parts_as_shown(tabs[1], names)
   expect tabs[0].is_disabled("Undo")
 
   tabs[0].press("escape")
   for tab in tabs { tab.click("Play") }
   wait(1s)
-  expect rig_as_shown(tabs[0], names) == rig_as_shown(tabs[1], names)
+  expect parts_as_shown(tabs[0], names) == parts_as_shown(tabs[1], names)
 }
 
 test "a part keeps its speed just when it ends near where it was taken, however soon Play comes" {

@@ -1,4 +1,4 @@
-// Ways for a page test to read the drawing, in feet.
+// Ways for a page test to open a rig, work the page and read the drawing. Places are in feet.
 import json
 import test_tabs { BrowserTab, css, open_blank_tab, open_tab, wait }
 import ./rules/rig { Rig }
@@ -132,6 +132,12 @@ pub fn press_all(tab: BrowserTab, keys: Str) {
 pub fn tie(tab: BrowserTab, points: [(F64, F64)]) {
   tab.click("Rope")
   for (x, y) in points { click_at(tab, Vector(x, y)) }
+}
+
+// Presses a button with the mouse, and doesn't let go.
+pub fn hold_down(tab: BrowserTab, button: Str) {
+  tab.hover(button)
+  tab.pointer_down()
 }
 
 pub fn pay_out(tab: BrowserTab, yards: Int) {

@@ -1,5 +1,7 @@
 import test_tabs { BrowserTab, css, wait }
-import ./helpers { add, number_in, open_scene, open_tight_rope, position, readout, tie }
+import ./helpers {
+  add, number_in, open_paused, open_scene, open_tight_rope, position, readout, tie,
+}
 
 with test_tabs
 
@@ -11,8 +13,7 @@ fn length(tab: BrowserTab) -> Text { tab.texts(css(".ledger"))[0] }
 
 test "a hanging car is let down and raised without a jerk, and one Undo takes it all back" {
   set_time_limit(2m)
-  tab = open_scene("Your own")
-  tab.click("Pause")
+  tab = open_paused()
   add(tab, "Ring", 20.0, 40.0)
   add(tab, "Car", 20.0, 20.0)
   tie(tab, [(20.0, 40.0), (20.0, 20.0)])

@@ -1,7 +1,7 @@
 import test_tabs { BrowserTab, css, wait }
 import ./helpers {
-  add, itinerary, number_in, open_sagging_rope, open_scene, open_tight_rope, pay_out, place_of,
-  point_at, position, press_all, readout, rope_points, tie,
+  add, itinerary, number_in, open_paused, open_sagging_rope, open_scene, open_tight_rope, pay_out,
+  place_of, point_at, position, press_all, readout, rope_points, tie,
 }
 import ./rules/vector { Vector }
 
@@ -21,9 +21,8 @@ fn bottom_of_sag(tab: BrowserTab) -> Vector {
 fn hand(tab: BrowserTab) -> Vector { place_of(tab, css(".hook")) }
 
 // Rope 1 runs from a ring at (10, 30), over a pulley, to a sandbag that hangs at (31.25, 10).
-fn open_hoist() -> BrowserTab {
-  tab = open_scene("Your own")
-  tab.click("Pause")
+fn open_bag_over_wheel() -> BrowserTab {
+  tab = open_paused()
   add(tab, "Ring", 10.0, 30.0)
   add(tab, "Fixed pulley", 30.0, 30.0)
   add(tab, "Sandbag", 31.25, 10.0)
@@ -35,7 +34,7 @@ fn open_hoist() -> BrowserTab {
 
 test "pulling a rope aside lifts its load, which settles back when it's let go" {
   set_time_limit(2m)
-  tab = open_hoist()
+  tab = open_bag_over_wheel()
   hung_at = position(tab, "Sandbag 1")
   expect readout(tab) == ["Pulling 200 lb", "40 ft 5 in long"]
   pull(tab, Vector(20.0, 30.6), [(20.0, 22.0)])

@@ -1,6 +1,6 @@
 import random
 import test_tabs { BrowserTab, css, open_tab, wait }
-import ./helpers { add, drag, open_scene, part, position, press_all }
+import ./helpers { add, drag, hold_down, open_paused, open_scene, part, position, press_all }
 import ./rules/damage { damaged_versions }
 import ./rules/vector { Vector }
 
@@ -33,8 +33,7 @@ test "a reload keeps what was hauled, and doesn't leave the winch running" {
   is_released = each(true, false)
   tab = open_scene("Three cars")
   wait(200ms)
-  tab.hover("Haul")
-  tab.pointer_down()
+  hold_down(tab, "Haul")
   wait(1s)
   if is_released { tab.pointer_up() }
   tab.reload()
@@ -56,7 +55,7 @@ test "a damaged save gives the scene as it came" {
 }
 
 test "a save that's no longer JSON is dropped with no message, and the next one is kept" {
-  tab = helpers.open_paused()
+  tab = open_paused()
   blank = tab.screen()
   add(tab, "Ring", 20.0, 30.0)
   saved = tab.stored(:local, "rigs") else panic("nothing was saved")
@@ -250,8 +249,7 @@ test "the rig on show stays if its save is wiped from outside" {
 }
 
 test "a scene that was left paused opens paused, with its loads in midair" {
-  tab = open_scene("Your own")
-  tab.click("Pause")
+  tab = open_paused()
   add(tab, "Car", 15.0, 30.0)
   add(tab, "Sandbag", 25.0, 30.0)
   for is_reloaded in [false, true] {
@@ -310,8 +308,7 @@ test "a look at another scene leaves a paused rig's readings, and the rest of it
 
 test "a lever that's held down as a paused scene is left has sprung back on its return" {
   tab = open_scene("Counterweight")
-  tab.hover("Haul")
-  tab.pointer_down()
+  hold_down(tab, "Haul")
   wait(500ms)
   tab.press("p")
   tab.press_in("Counterweight", "right")

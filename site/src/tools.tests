@@ -1,5 +1,7 @@
 import test_tabs { css, wait }
-import ./helpers { add, click_at, open_scene, point_at, position, rope_points }
+import ./helpers {
+  add, click_at, itinerary, open_paused, open_scene, point_at, position, readout, rope_points, tie,
+}
 import ./rules/vector { Vector }
 
 with test_tabs
@@ -40,8 +42,7 @@ test "a sandbag that's dropped on one car's roof sends the others up" {
 test "the invitation to build your own works, by dragging or by clicking" {
   set_time_limit(120s)
   is_dragged = each(true, false)
-  tab = open_scene("Your own")
-  tab.click("Pause")
+  tab = open_paused()
   add(tab, "Fixed pulley", 20.0, 40.0)
   add(tab, "Car", 16.0, 14.0)
   add(tab, "Sandbag", 24.0, 20.0)
@@ -86,8 +87,7 @@ test "a rope that's being threaded stays tied to a load that falls" {
 }
 
 test "a spring holds a load up by Hooke's law" {
-  tab = open_scene("Your own")
-  tab.click("Pause")
+  tab = open_paused()
   add(tab, "Ring", 20.0, 40.0)
   add(tab, "Piano", 20.0, 30.0)
   add(tab, "Spring", 20.0, 40.0)
@@ -99,17 +99,17 @@ test "a spring holds a load up by Hooke's law" {
 
 test "the first rig in README.md works just as it's shown" {
   set_time_limit(3m)
-  tab = helpers.open_paused()
+  tab = open_paused()
   add(tab, "Fixed pulley", 22.0, 40.0)
   add(tab, "Sandbag", 16.0, 1.6)
   add(tab, "Car", 26.0, 25.0)
-  helpers.tie(tab, [(16.0, 1.6), (18.0, 42.0), (26.0, 42.0), (26.0, 25.0)])
-  expect helpers.itinerary(tab) == ["From Sandbag 1", "Over Pulley A clockwise", "To Car 1"]
-  expect helpers.readout(tab) == ["Just tight", "52 ft 9 in long"]
+  tie(tab, [(16.0, 1.6), (18.0, 42.0), (26.0, 42.0), (26.0, 25.0)])
+  expect itinerary(tab) == ["From Sandbag 1", "Over Pulley A clockwise", "To Car 1"]
+  expect readout(tab) == ["Just tight", "52 ft 9 in long"]
 
   tab.click("Play")
   wait(20s)
   expect position(tab, "Car 1").y.is_near(3.6, 0.01)
   expect position(tab, "Sandbag 1").distance_to(Vector(20.75, 22.4)) < 0.1
-  expect helpers.readout(tab) == ["Pulling 200 lb", "52 ft 9 in long"]
+  expect readout(tab) == ["Pulling 200 lb", "52 ft 9 in long"]
 }

@@ -1,5 +1,7 @@
 import test_tabs { BrowserTab, css, wait }
-import ../helpers { add, click_at, drag, open_sagging_rope, open_scene, position }
+import ../helpers {
+  add, click_at, drag, hold_down, open_paused, open_sagging_rope, open_scene, position,
+}
 import ../rules/vector { Vector }
 
 with test_tabs
@@ -91,8 +93,7 @@ test "a pulley that's put in the sag of a rope is caught, and hauling draws the 
   expect tab.texts(css(".ledger")) == ["10.0 yd out + 18.0 yd on the drum = 28.0 yd"]
   expect tab.texts(css(".state")) == ["Slack by 4 ft 2 in"]
 
-  tab.hover("Haul")
-  tab.pointer_down()
+  hold_down(tab, "Haul")
   wait(3s)
   expect tab.texts(css(".itinerary li")) == listed
   expect tab.texts(css(".ledger")) == ["8.6 yd out + 19.4 yd on the drum = 28.0 yd"]
@@ -113,12 +114,11 @@ test "a slack rope passes under a pulley just below its tight line, and misses a
 
 // Rope 1 runs level from a ring to a winch, which has paid out all of it.
 fn open_paid_out(left: F64, right: F64, height: F64) -> BrowserTab {
-  tab = helpers.open_paused()
+  tab = open_paused()
   add(tab, "Ring", left, height)
   add(tab, "Winch", right, height)
   helpers.tie(tab, [(left, height), (right, height)])
-  tab.hover("Pay out")
-  tab.pointer_down()
+  hold_down(tab, "Pay out")
   wait(11s)
   tab.pointer_up()
   expect tab.texts(css(".state")) == ["Slack by 60 ft 0 in"]

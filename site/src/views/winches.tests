@@ -1,24 +1,31 @@
 import test_tabs { BrowserTab, css, wait }
-import ../helpers { add, number_in, open_scene, position, readout, tie }
+import ../helpers { add, hold_down, number_in, open_paused, open_scene, position, readout, tie }
 import ../rules/helpers as lines
 
 with test_tabs
 
-// The pointer slips off the button before it's released.
-fn hold(tab: BrowserTab, button: Str, time: Duration) {
-  tab.hover(button)
-  tab.pointer_down()
+// Holds a button for so long, and lets the rig settle. The pointer slips off before it's released.
+fn work_winch(tab: BrowserTab, button: Str, time: Duration) {
+  hold_down(tab, button)
   wait(time)
   tab.hover("Reset")
   tab.pointer_up()
   wait(3s)
 }
 
+fn status_of(tab: BrowserTab) -> Text { tab.texts(css(".winch small"))[0] }
+fn meter_of(tab: BrowserTab) -> Text { tab.texts(css(".meter"))[0] }
+
+// The winch's card says this on every frame.
+fn expect_status(tab: BrowserTab, status: Str, time: Duration) {
+  always(() => status_of(tab) == status, () => wait(time))
+}
+
 test "hauling yards of line raises the piano by inches, and each rope carries half of the last" {
   tab = open_scene("The piano")
   wait(200ms)
   expect tab.texts(css(".ledger")) == ["34.2 yd out + 20.0 yd on the drum = 54.2 yd"]
-  hold(tab, "Haul", 4s)
+  work_winch(tab, "Haul", 4s)
   expect tab.texts(css(".ledger")) == ["26.2 yd out + 28.0 yd on the drum = 54.2 yd"]
 
   // That's 288 inches over 32, less the inch that the ropes stretch.
@@ -34,7 +41,7 @@ test "rope that's paid out lies slack, and all of it is drawn" {
   tab = open_scene("Counterweight")
   wait(200ms)
   before = helpers.drawn_length(tab, 2)
-  hold(tab, "Pay out", 11s)
+  work_winch(tab, "Pay out", 11s)
   expect tab.texts(css(".meter")) == ["20.0 yd paid out"]
   expect helpers.drawn_length(tab, 2).is_near(before + 60.0, 0.1)
 }
@@ -42,7 +49,7 @@ test "rope that's paid out lies slack, and all of it is drawn" {
 test "rope that's paid out hangs in one loop below the pulley that it passes under" {
   tab = open_scene("The piano")
   wait(200ms)
-  hold(tab, "Pay out", 6s)
+  work_winch(tab, "Pay out", 6s)
   expect tab.texts(css(".pass"))
     == ["Under Pulley E counterclockwise", "Over Pulley F clockwise", "Over Pulley G clockwise"]
   expect tab.texts(css(".ledger")) == ["46.2 yd out + 8.0 yd on the drum = 54.2 yd"]
@@ -98,8 +105,7 @@ test "a winch says when it's stalled, and when its drum is empty" {
   set_time_limit(2m)
   tab = helpers.open_sagging_rope()
   status = css(".winch small")
-  tab.hover("Haul")
-  tab.pointer_down()
+  hold_down(tab, "Haul")
   wait(500ms)
   expect tab.texts(status) == ["Press and hold"]
   wait(2s)
@@ -107,7 +113,7 @@ test "a winch says when it's stalled, and when its drum is empty" {
   tab.pointer_up()
   expect tab.texts(status) == ["Press and hold"]
 
-  hold(tab, "Pay out", 11s)
+  work_winch(tab, "Pay out", 11s)
   expect tab.texts(status) == ["No more rope"]
   expect tab.texts(css(".ledger")) == ["28.0 yd out + 0.0 yd on the drum = 28.0 yd"]
   tab.press_in("Haul", "enter")
@@ -116,9 +122,8 @@ test "a winch says when it's stalled, and when its drum is empty" {
 }
 
 // A sandbag hangs at rest at (20, 34), from a winch at (20, 42).
-fn open_hanging_bag() -> BrowserTab {
-  tab = open_scene("Your own")
-  tab.click("Pause")
+fn open_bag_on_winch() -> BrowserTab {
+  tab = open_paused()
   add(tab, "Sandbag", 20.0, 34.0)
   add(tab, "Winch", 20.0, 42.0)
   tie(tab, [(20.0, 34.0), (20.0, 42.0)])
@@ -129,9 +134,8 @@ fn open_hanging_bag() -> BrowserTab {
 
 test "the card gives a steady pull while a sandbag is let down" {
   set_time_limit(2m)
-  tab = open_hanging_bag()
-  tab.hover("Pay out")
-  tab.pointer_down()
+  tab = open_bag_on_winch()
+  hold_down(tab, "Pay out")
   wait(1s)
   from = position(tab, "Sandbag 1").y
   always(() => tab.texts(css(".state")) == ["Pulling 187 lb"], () => wait(2s))
@@ -143,7 +147,7 @@ test "the card gives a steady pull while a sandbag is let down" {
 
 test "a key lets a sandbag down one yard, without a jerk" {
   set_time_limit(2m)
-  tab = open_hanging_bag()
+  tab = open_bag_on_winch()
   from = position(tab, "Sandbag 1").y
   always(
     () => 100.0 <= number_in(tab, css(".state")) <= 300.0,
@@ -158,15 +162,15 @@ test "a key lets a sandbag down one yard, without a jerk" {
 
 test "a rope goes slack once its sandbag has landed" {
   set_time_limit(2m)
-  tab = open_hanging_bag()
-  hold(tab, "Pay out", 11s)
+  tab = open_bag_on_winch()
+  work_winch(tab, "Pay out", 11s)
   expect tab.is_visible("No more rope") and position(tab, "Sandbag 1").y.is_near(1.6, 0.01)
   expect readout(tab) == ["Slack by 27 ft 7 in", "22.1 yd out + 0.0 yd on the drum = 22.1 yd"]
 }
 
 // A piano stands at (20, 3), tied to a winch at (20, 42). It may have one of 960 lb on top.
 fn open_standing_piano(pounds: Str, has_another: Bool = false) -> BrowserTab {
-  tab = helpers.open_paused()
+  tab = open_paused()
   add(tab, "Piano", 20.0, 3.0)
   tab.type("Weight", pounds)
   add(tab, "Winch", 20.0, 42.0)
@@ -180,8 +184,7 @@ fn open_standing_piano(pounds: Str, has_another: Bool = false) -> BrowserTab {
 test "a piano of 1,500 lb rises steadily, with its true pull on the card" {
   set_time_limit(2m)
   tab = open_standing_piano("1500")
-  tab.hover("Haul")
-  tab.pointer_down()
+  hold_down(tab, "Haul")
   always(() => not tab.is_visible("Stalled"), () => wait(4s))
   always(
     () => not tab.is_visible("Stalled") and number_in(tab, css(".state")).is_near(1598.0, 32.0),
@@ -201,8 +204,7 @@ test "a key hauls a piano of 1,500 lb one yard" {
 test "two pianos of 1,920 lb in all rise without jerks, and the winch never says that it's stalled" {
   set_time_limit(3m)
   tab = open_standing_piano("960", has_another: true)
-  tab.hover("Haul")
-  tab.pointer_down()
+  hold_down(tab, "Haul")
   always(() => not tab.is_visible("Stalled"), () => wait(1s))
   for _ in 0..18 {
     from = position(tab, "Piano 1").y
@@ -217,8 +219,7 @@ test "two pianos of 1,920 lb in all rise without jerks, and the winch never says
 test "two pianos of 2,160 lb in all stay down, and the winch goes on saying that it's stalled" {
   set_time_limit(2m)
   tab = open_standing_piano("1200", has_another: true)
-  tab.hover("Haul")
-  tab.pointer_down()
+  hold_down(tab, "Haul")
   wait(1s)
   always(() => tab.is_visible("Stalled") and position(tab, "Piano 1").y < 3.01, () => wait(4s))
 }
@@ -227,22 +228,9 @@ test "two pianos of 1,980 lb in all are slow to get going, and that isn't a stal
   set_time_limit(3m)
   tab = open_standing_piano("1020", has_another: true)
   wait(1s)
-  press_haul(tab)
+  hold_down(tab, "Haul")
   expect_status(tab, "Press and hold", 10s)
   expect position(tab, "Piano 1").y >= 6.0
-}
-
-fn press_haul(tab: BrowserTab) {
-  tab.hover("Haul")
-  tab.pointer_down()
-}
-
-fn status_of(tab: BrowserTab) -> Text { tab.texts(css(".winch small"))[0] }
-fn meter_of(tab: BrowserTab) -> Text { tab.texts(css(".meter"))[0] }
-
-// The winch's card says this on every frame.
-fn expect_status(tab: BrowserTab, status: Str, time: Duration) {
-  always(() => status_of(tab) == status, () => wait(time))
 }
 
 fn remove_by_key(tab: BrowserTab, name: Str) {
@@ -262,7 +250,7 @@ test "with the three cars at the top, the winch says that it's stalled until it'
     wait(5s)
   }
 
-  press_haul(tab)
+  hold_down(tab, "Haul")
   expect_status(tab, "Press and hold", 14s)
   wait(2500ms)
   expect meter_of(tab) == "29.2 yd hauled"
@@ -274,7 +262,7 @@ test "with the three cars at the top, the winch says that it's stalled until it'
 test "with the three cars at the top, a key gives up after saying so, and hauls nothing later" {
   set_time_limit(5m)
   tab = open_scene("Three cars")
-  press_haul(tab)
+  hold_down(tab, "Haul")
   wait(17s)
   tab.pointer_up()
   wait(2s)
@@ -296,7 +284,7 @@ test "with the three cars at the top, a key gives up after saying so, and hauls 
 test "a stalled winch that's still held hauls on when a wheel is removed, and then stalls again" {
   set_time_limit(5m)
   tab = open_scene("Three cars")
-  press_haul(tab)
+  hold_down(tab, "Haul")
   wait(17s)
   expect status_of(tab) == "Stalled"
   remove_by_key(tab, "Pulley I")
@@ -313,7 +301,7 @@ test "the other scenes' winches say that they're stalled within a second of stop
   set_time_limit(5m)
   (scene, hauled) = each(("Counterweight", "11.7 yd hauled"), ("The piano", "13.7 yd hauled"))
   tab = open_scene(scene)
-  press_haul(tab)
+  hold_down(tab, "Haul")
   expect test_tabs.becomes_true(9s, () => meter_of(tab) == hauled)
   expect test_tabs.becomes_true(1s, () => status_of(tab) == "Stalled")
   expect_status(tab, "Stalled", 4s)
