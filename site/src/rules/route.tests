@@ -1,4 +1,4 @@
-fn passes(route: Route) -> List<(PartId, Side)> { route.wraps.map(wrap => (wrap.wheel, wrap.side)) }
+import ./helpers { passes }
 
 test "wheels join and leave a route without disturbing the others" {
   var route = Route()
