@@ -23,13 +23,18 @@ pub type Source =
 pub data Conditions { hook: read Hook?, alterations: read Alterations, is_paused: Bool }
 
 fn Conditions.force_of(self, rope: Rope, parts: Parts) -> Force {
-  claim result.range is :idle
-    or (result.range is :one_way and is_stretched(rope, least_out(rope, @is_paused), parts, @hook))
+  claim @allows(result, rope, parts)
 
   // A paused winch keeps its speed for later, but takes nothing in.
   hauled = if @is_paused { 0 } else { rope.winch.speed }
   spliced = @alterations.get(rope.id)?.speed else 0
   forces.of_rope(rope, course_of(rope, parts, @hook), stops_of(rope, @hook), hauled, spliced)
+}
+
+// This force lets the rope neither push nor pull while slack.
+spec fn Conditions.allows(self, force: Force, rope: Rope, parts: Parts) -> Bool {
+  force.range is :idle
+    or (force.range is :one_way and is_stretched(rope, least_out(rope, @is_paused), parts, @hook))
 }
 
 // Returns the pounds that each source exerts, and changes the bodies' velocities to match.
@@ -112,16 +117,7 @@ fn Balance.add(edit self, source: Source, take force: Force) {
 spec fn Balance.lists_ropes(self, rig: Rig, conditions: Conditions, count: Int) -> Bool {
   every i, rope in rig.ropes {
     (i >= count or @sources.has(:rope(rope.id))) and every at, force in @forces {
-      if @sources[at] == :rope(rope.id) {
-        force.range is :idle
-          or (force.range is :one_way
-            and is_stretched(
-              rope,
-              least_out(rope, conditions.is_paused),
-              rig.parts,
-              conditions.hook,
-            ))
-      }
+      if @sources[at] == :rope(rope.id) { conditions.allows(force, rope, rig.parts) }
     }
   }
 }
